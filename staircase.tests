@@ -1,0 +1,58 @@
+import random
+
+test "decoding undoes encoding" (samples: List<i32>) { expect decode(encode(samples)) == samples }
+
+fn noise(size: Size, bits: Int) -> List<i32> {
+  var rng = random.new(size)
+  List.filled_by(size, _ => i32.wrap(rng.below(1 << bits)))
+}
+
+test "noise of any width survives, at the edges of a block" {
+  samples = noise(each(0, 1, block_size - 1, block_size, block_size + 1), each(0, 1, 12, 31, 32))
+  expect decode(encode(samples)) == samples
+}
+
+test "how the samples are cut into pieces doesn't change the bytes" {
+  samples = noise(block_size + 500, 6)
+  var encoder = Encoder.new(), out = List<u8>()
+  for piece in samples.chunks(each(1, 777, block_size)) { encoder.push(piece, edit out) }
+  encoder.finish(edit out)
+  expect out == encode(samples)
+}
+
+test "after a flush, a decoder has every sample so far" (pieces: List<List<i32>>) {
+  var encoder = Encoder.new(), decoder = Decoder.new(), out = List<u8>()
+  for piece in pieces {
+    encoder.push(piece, edit out)
+    encoder.flush(edit out)
+    decoder.push(replace(edit out, []))
+
+    var received = List<i32>()
+    while decoder.next() is some(block) { received.extend(block.samples) }
+    expect received == piece
+  }
+
+  expect decoder.finish() fails :truncated(_)
+  encoder.finish(edit out)
+  decoder.push(out)
+  expect decoder.next() is none
+  expect decoder.finish() succeeds
+}
+
+// A recording of any payloads, with checksums that match.
+fn framed(blocks: [(frames.SampleCount, List<u8>)]) -> List<u8> {
+  var writer = frames.Writer.new(), out = List<u8>()
+  for (count, payload) in blocks { writer.put(count, payload, edit out) }
+  writer.finish(edit out)
+  out
+}
+
+test "a decoder gives the blocks before a bad one, and none after it" {
+  good: List<u8> = [0b111_00000]
+  var decoder = Decoder.new()
+  decoder.push(framed([(3, good), (9, good), (3, good)]))
+  expect decoder.next()?.samples == [0, 0, 0]
+  expect decoder.next() fails :bad_block(13)
+  expect decoder.next() fails :bad_block(13)
+  expect decoder.finish() fails :bad_block(13)
+}
