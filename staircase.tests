@@ -1,4 +1,5 @@
 import random
+import ./demo/sensor
 
 test "decoding undoes encoding" (samples: List<i32>) { expect decode(encode(samples)) == samples }
 
@@ -55,4 +56,9 @@ test "a decoder gives the blocks before a bad one, and none after it" {
   expect decoder.next() fails :bad_block(13)
   expect decoder.next() fails :bad_block(13)
   expect decoder.finish() fails :bad_block(13)
+}
+
+test "every simulated sensor's signal survives" {
+  samples = each(sensor.all()).record(block_size + 900, 1)
+  expect decode(encode(samples)) == samples
 }
