@@ -10,7 +10,9 @@ pub module
 import ./coder/block { Block }
 import ./coder/differences { Differences }
 import ./coder/frames
+import ./coder/planner
 import ./coder/rice
+import ./coder/steps
 
 // An encoder holds back samples until it has this many, or is flushed.
 pub const block_size = frames.max_samples
@@ -67,12 +69,22 @@ pub fn Encoder.finish(take self, edit out: List<u8>) {
 
 fn Encoder.payload(self) -> List<u8> {
   plain = Differences.of(@block)
-  var writer = rice.Writer.new(plain.bits)
-  plain.write(edit writer)
+  plan = planner.plan(@block)
+  has_steps = plan.bits < plain.bits
+
+  var writer = rice.Writer.new(1 + min(plan.bits, plain.bits))
+  writer.put(u64(has_steps), 1)
+  if has_steps { plan.write(@block, edit writer) } else { plain.write(edit writer) }
   writer.finish()
 }
 
-pub data DecodedBlock { samples: List<i32> }
+// The samples from `start` up to `end` of a block, which rest at one level.
+pub data Stretch { start: Size, end: Size, level: i32 }
+
+// A block that has steps is divided into stretches, which are in order and cover all of it.
+pub type Storage = differences | steps(List<Stretch>)
+
+pub data DecodedBlock { samples: List<i32>, storage: Storage }
 
 // Reads one channel's recording from pieces of any size.
 pub type Decoder { frames: frames.Reader, last_sample: i32 = 0, damage: Damaged? = none }
@@ -101,9 +113,17 @@ pub fn Decoder.finish(self) fails Damaged {
 fn Decoder.read_block(edit self) -> DecodedBlock? fails Damaged {
   frame = try @frames.next()
   var reader = rice.Reader.new(frame.payload)
-  samples = differences.read(edit reader, frame.count, @last_sample)
+  var samples = List.filled(frame.count, i32(0)), storage = Storage.differences
+  if reader.get(1) == 1 {
+    stretches =
+      steps.read(edit reader, @last_sample, edit samples) else fail :bad_block(frame.offset)
+    storage = :steps(stretches.map(s => Stretch { start: s.start, end: s.end, level: s.level }))
+  } else {
+    differences.read(edit reader, @last_sample, edit samples)
+  }
+
   if not reader.is_at_end() { fail :bad_block(frame.offset) }
 
   @last_sample = samples[frame.count - 1]
-  DecodedBlock { samples }
+  DecodedBlock { samples, storage }
 }

@@ -49,10 +49,10 @@ fn framed(blocks: [(frames.SampleCount, List<u8>)]) -> List<u8> {
 }
 
 test "a decoder gives the blocks before a bad one, and none after it" {
-  good: List<u8> = [0b111_00000]
+  good: List<u8> = [0b11_00000_0]
   var decoder = Decoder.new()
-  decoder.push(framed([(3, good), (9, good), (3, good)]))
-  expect decoder.next()?.samples == [0, 0, 0]
+  decoder.push(framed([(2, good), (9, good), (2, good)]))
+  expect decoder.next()?.samples == [0, 0]
   expect decoder.next() fails :bad_block(13)
   expect decoder.next() fails :bad_block(13)
   expect decoder.finish() fails :bad_block(13)
@@ -61,4 +61,19 @@ test "a decoder gives the blocks before a bad one, and none after it" {
 test "every simulated sensor's signal survives" {
   samples = each(sensor.all()).record(block_size + 900, 1)
   expect decode(encode(samples)) == samples
+}
+
+fn blocks_of(bytes: [u8]) -> List<DecodedBlock> {
+  var decoder = Decoder.new(), blocks = List<DecodedBlock>()
+  decoder.push(bytes)
+  while decoder.next() is some(block) { blocks.push(block) }
+  decoder.finish()
+  blocks
+}
+
+test "noise is coded around its level, and a ramp as differences" {
+  ramp = List.filled_by(block_size, i => i32(3 * i))
+  blocks = blocks_of(encode(ramp + noise(1000, 6)))
+  expect blocks[0].storage is :differences
+  expect blocks[1].storage is :steps([only]) and 29 <= only.level <= 35
 }

@@ -34,8 +34,6 @@ fn difference_bits(signal: [i32]) -> Int {
   bits
 }
 
-type WrongSamples { sensor: Text }
-
 fn measure(source: Sensor) {
   signals = List.filled_by(channels, seed => source.record(samples_per_channel, seed))
   start = Clock.monotonic()
@@ -43,7 +41,7 @@ fn measure(source: Sensor) {
   encoded = Clock.monotonic()
   decoded_signals = recordings.map(bytes => staircase.decode(bytes))
   decoded = Clock.monotonic()
-  if decoded_signals != signals { fail WrongSamples { sensor: source.name } }
+  if decoded_signals != signals { panic("the decoded samples differ") }
 
   total = F64(channels * samples_per_channel)
   print_row(source.name, [

@@ -2,16 +2,22 @@
 
 import ./frames { SampleCount, max_samples }
 
-// `values` begins with the last sample of the block before, or 0, since every part of a block is
-// coded from the sample before it.
-pub type Block { values: [i32; 1 + max_samples], pub readonly size: SampleCount = 0 }
+// Vector code works on this many samples at a time.
+pub const row_size = 8
 
-pub fn Block.new() -> Block { Block { values: [0; 1 + max_samples] } }
+// `values` begins with the last sample of the block before, or 0, since every part of a block is
+// coded from the sample before it. It ends with a spare row, so that a row can start anywhere.
+pub type Block { values: [i32; 1 + max_samples + row_size], pub readonly size: SampleCount = 0 }
+
+pub fn Block.new() -> Block { Block { values: [0; 1 + max_samples + row_size] } }
 
 pub fn Block.samples(self) -> [i32] { @values[1..1 + @size] }
 
 // The sample before the one at a position.
 pub fn Block.before(self, at: SampleCount) -> i32 { @values[at] }
+
+// The row that starts at a position. Any lanes past the block's end are meaningless.
+pub inline fn Block.row(self, at: SampleCount) -> [i32] { @values[1 + at..1 + at + row_size] }
 
 // Adds as many of the samples as there's room for, and returns how many that was.
 pub fn Block.fill(edit self, samples: [i32]) -> Size {

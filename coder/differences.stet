@@ -1,7 +1,6 @@
 // Stores a block as plain differences: a shift, and then a code for each sample's change.
 
 import ./block { Block }
-import ./frames { SampleCount }
 import ./rice { Shift }
 
 pub type Differences { numbers: List<u32>, shift: Shift, pub readonly bits: Int }
@@ -18,13 +17,11 @@ pub fn Differences.write(self, edit writer: rice.Writer) {
   for number in @numbers { writer.put_code(number, @shift) }
 }
 
-pub fn read(edit reader: rice.Reader, count: SampleCount, before: i32) -> List<i32> {
+pub fn read(edit reader: rice.Reader, before: i32, edit samples: [i32]) {
   shift = reader.get(rice.shift_width)
-  var samples = List.filled(count, i32(0)), previous = before
+  var previous = before
   for edit sample in samples {
     previous = rice.unfold(reader.get_code(shift), previous)
     sample = previous
   }
-
-  samples
 }
