@@ -12,7 +12,7 @@ import ./coder/differences { Differences }
 import ./coder/frames
 import ./coder/planner
 import ./coder/rice
-import ./coder/steps
+import ./coder/steps { Codebook }
 
 // An encoder holds back samples until it has this many, or is flushed.
 pub const block_size = frames.max_samples
@@ -41,7 +41,7 @@ pub fn decode(bytes: [u8]) -> List<i32> fails Damaged {
 
 // Codes one channel. Each call appends the bytes that are ready to `out`, which the caller may
 // empty between calls.
-pub unique type Encoder { block: Block, frames: frames.Writer }
+pub unique type Encoder { block: Block, codebook: Codebook = Codebook {}, frames: frames.Writer }
 
 pub fn Encoder.new() -> Encoder { Encoder { block: Block.new(), frames: frames.Writer.new() } }
 
@@ -56,7 +56,8 @@ pub fn Encoder.push(edit self, samples: [i32], edit out: List<u8>) {
 // Ends the block early, so that a decoder can have every sample so far. That costs about 10 bytes.
 pub fn Encoder.flush(edit self, edit out: List<u8>) {
   if @block.size == 0 { return }
-  @frames.put(@block.size, @payload(), edit out)
+  payload = @payload()
+  @frames.put(@block.size, payload, edit out)
   @block.advance()
 }
 
@@ -67,10 +68,11 @@ pub fn Encoder.finish(take self, edit out: List<u8>) {
   encoder.frames.finish(edit out)
 }
 
-fn Encoder.payload(self) -> List<u8> {
+fn Encoder.payload(edit self) -> List<u8> {
   plain = Differences.of(@block)
-  plan = planner.plan(@block)
+  plan = planner.plan(@block, @codebook)
   has_steps = plan.bits < plain.bits
+  if has_steps { @codebook = plan.codebook }
 
   var writer = rice.Writer.new(1 + min(plan.bits, plain.bits))
   writer.put(u64(has_steps), 1)

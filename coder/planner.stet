@@ -1,15 +1,50 @@
 // Decides how to code a block as steps.
 
 import ./block { Block }
-import ./rice
+import ./fitting
+import ./pruning
+import ./rice { Shift }
+import ./search
 import ./steps { Codebook, Plan, Stretch }
 
-// Codes the whole block as one stretch, around its mean.
-pub fn plan(block: Block) -> Plan {
+// `previous` is the codebook of the last block that had steps.
+pub fn plan(block: Block, previous: Codebook) -> Plan {
   require block.size > 0
 
-  level = i32(block.samples().sum(sample => Int(sample)) / block.size)
-  (shift, _) = rice.best_shift(block.samples().map(sample => rice.fold(sample, level)))
-  codebook = Codebook { length_shift: 11, jump_shift: shift, usual_shift: shift }
-  Plan.new(block, codebook, [Stretch { start: 0, end: block.size, level, shift }])
+  divisor = search.typical_divisor(block)
+  shift = divisor.log2().round().to_int_clamped(0, 31)
+  codebook = Codebook { ..previous, usual_shift: shift }
+  stretches = search.divide(block, divisor, step_price(codebook)).map(span => {
+    fitting.fit(block, codebook, Stretch {
+      start: span.start,
+      end: span.end,
+      level: span.level,
+      shift,
+    }).stretch
+  })
+
+  // Pruning comes last, since any change to the codebook changes what a step is worth.
+  final = tuned(block, codebook, stretches)
+  Plan.new(block, final, pruning.prune(block, final, stretches))
+}
+
+// About what one more step would cost: the shortest codes for a length, a jump and a shift.
+fn step_price(codebook: Codebook) -> Int { codebook.length_shift + codebook.jump_shift + 3 }
+
+// Returns the codebook with the shifts that suit these stretches.
+fn tuned(block: Block, codebook: Codebook, stretches: [Stretch]) -> Codebook {
+  (length_shift, _) = rice.best_shift(stretches.map(s => u32(s.size() - 1)))
+  (jump_shift, _) = rice.best_shift(stretches.map(s => rice.fold(s.level, block.before(s.start))))
+  Codebook { ..codebook, length_shift, jump_shift, usual_shift: median_shift(stretches) }
+}
+
+fn median_shift(stretches: [Stretch]) -> Shift {
+  var counts = [0; 1 << rice.shift_width], seen = 0
+  for stretch in stretches { counts[stretch.shift] += 1 }
+  for shift, count in counts {
+    seen += count
+    if 2 * seen >= stretches.size { return shift }
+  }
+
+  panic("the counts add up to the number of stretches")
 }

@@ -14,7 +14,7 @@ pub data Stretch { start: SampleCount, end: SampleCount, level: i32, shift: Shif
 pub fn Stretch.size(self) -> SampleCount { @end - @start }
 
 // What a block's stretches are coded with.
-pub data Codebook { length_shift: Shift = 0, jump_shift: Shift = 0, usual_shift: Shift = 0 }
+pub data Codebook { length_shift: Shift = 6, jump_shift: Shift = 6, usual_shift: Shift = 0 }
 
 fn Codebook.bits(self) -> Int { 3 * rice.shift_width }
 
@@ -53,7 +53,7 @@ pub inline fn leftover_bits(block: Block, stretch: Stretch) -> Int {
   total
 }
 
-pub simd fn Codebook.stretch_bits(self, block: Block, stretch: Stretch) -> Int {
+pub inline fn Codebook.stretch_bits(self, block: Block, stretch: Stretch) -> Int {
   @step_bits(block, stretch) + leftover_bits(block, stretch)
 }
 
@@ -64,7 +64,7 @@ pub type Plan {
   pub readonly bits: Int,
 }
 
-pub fn Plan.new(block: Block, codebook: Codebook, take stretches: List<Stretch>) -> Plan {
+pub simd fn Plan.new(block: Block, codebook: Codebook, take stretches: List<Stretch>) -> Plan {
   bits = codebook.bits() + stretches.sum(stretch => codebook.stretch_bits(block, stretch))
   Plan { codebook, stretches, bits }
 }

@@ -24,7 +24,7 @@ test "any plan is as large as it says, and is read back" (codebook: Codebook, pi
 // Reads a block of two samples, from a codebook of zeros and then these numbers.
 fn read_numbers(numbers: [u32]) -> List<Stretch>? {
   var writer = rice.Writer.new(1000)
-  Codebook {}.write(edit writer)
+  Codebook { length_shift: 0, jump_shift: 0 }.write(edit writer)
   for number in numbers { writer.put_code(number, 0) }
   bytes = writer.finish()
   var reader = rice.Reader.new(bytes), samples = [i32(0); 2]

@@ -1,0 +1,73 @@
+// Finds the level and the shift that code one stretch in the fewest bits.
+
+import ./block { Block, row_size }
+import ./rice { Shift, escape_quotient }
+import ./steps { Codebook, Stretch }
+
+// A stretch with its exact size under some codebook.
+pub data Priced { stretch: Stretch, bits: Int }
+
+pub simd fn price(block: Block, codebook: Codebook, stretch: Stretch) -> Priced {
+  Priced { stretch, bits: codebook.stretch_bits(block, stretch) }
+}
+
+// Improves on a guess, and never returns anything larger than it.
+pub fn fit(block: Block, codebook: Codebook, guess: Stretch) -> Priced {
+  var best = with_best_shift(block, codebook, price(block, codebook, guess))
+  loop {
+    level = center(block, best.stretch)
+    if level == best.stretch.level { return best }
+
+    // A level that's off can make the best divisor twice its folded error. A smaller move than that
+    // is small beside the noise, so it's the last, and won't change the shift.
+    is_far = 2 * Int(rice.fold(level, best.stretch.level)) >= 1 << best.stretch.shift
+    var moved = price(block, codebook, Stretch { ..best.stretch, level })
+    if is_far { moved = with_best_shift(block, codebook, moved) }
+    if moved.bits >= best.bits { return best }
+    if not is_far { return moved }
+    best = moved
+  }
+}
+
+fn with_best_shift(block: Block, codebook: Codebook, start: Priced) -> Priced {
+  var best = start
+  stretch = start.stretch
+  for shift in stretch.shift + 1..1 << rice.shift_width {
+    wider = price(block, codebook, Stretch { ..stretch, shift })
+    if wider.bits < best.bits {
+      best = wider
+    } else if wider.bits < stretch.size() * (shift + escape_quotient) {
+      // While most codes are escapes, the size stays flat, so only now is the best shift behind us.
+      break
+    }
+  }
+
+  if best.bits < start.bits { return best }
+  for shift in reverse 0..stretch.shift {
+    narrower = price(block, codebook, Stretch { ..stretch, shift })
+    if narrower.bits > best.bits { break }
+    best = narrower  // A tie goes to the narrower shift, which gives a spike less reach.
+  }
+
+  best
+}
+
+// Returns the mean of a stretch's samples, with each held to within an escape of its present level
+// so that a spike can't drag it away.
+simd fn center(block: Block, stretch: Stretch) -> i32 {
+  reach = F32((escape_quotient / 2) << stretch.shift)
+  var totals = [F32(0); row_size]
+  for at in stretch.start..stretch.end by row_size {
+    row = block.row(at)
+    left = u32(stretch.end - at)
+    for lane in 0..row_size {
+      leftover = F32(row[lane] -% stretch.level).clamp(-reach, reach)
+      totals[lane] += if u32(lane) < left { leftover } else { 0.0 }
+    }
+  }
+
+  // Folding makes -1 as cheap as 0, so the best level is the one just above the mean.
+  mean = totals.sum() / F32(stretch.size())
+  stretch.level
+    +% i32.wrap((mean + if stretch.shift == 0 { 0.75 } else { 1.0 }).floor().to_int_clamped())
+}

@@ -1,0 +1,76 @@
+import ../demo/sensor { Sensor }
+
+fn block_of(samples: [i32]) -> Block {
+  var block = Block.new()
+  _ = block.fill(samples)
+  block
+}
+
+// Counts bits by writing them, so that it doesn't rely on the sizes that the planner worked with.
+fn written_bits(block: Block, codebook: Codebook, stretches: [Stretch]) -> Int {
+  var writer = rice.Writer.new(2000 + 200 * block.size)
+  Plan.new(block, codebook, stretches).write(block, edit writer)
+  writer.position()
+}
+
+fn expect_every_step_pays(block: Block, chosen: Plan) {
+  bits = written_bits(block, chosen.codebook, chosen.stretches)
+  for at in 1..chosen.stretches.size {
+    (left, right) = (chosen.stretches[at - 1], chosen.stretches[at])
+    for side in [left, right] {
+      var without = copy chosen.stretches
+      without.remove(at)
+      without[at - 1] = Stretch { ..side, start: left.start, end: right.end }
+      expect written_bits(block, chosen.codebook, without) > bits
+    }
+  }
+}
+
+test "leaving out any step of a sensor's block makes it larger" {
+  block = block_of(each(sensor.all()).record(700, each(1, 2)))
+
+  // A codebook that makes steps look cheap has the search propose far too many.
+  previous = each(Codebook {}, Codebook { length_shift: 0, jump_shift: 0 })
+  expect_every_step_pays(block, plan(block, previous))
+}
+
+test "leaving out any step of any block makes it larger" (
+  first: i32,
+  rest: List<i32>,
+  previous: Codebook,
+) {
+  block = block_of([first] + rest)
+  expect_every_step_pays(block, plan(block, previous))
+}
+
+// The unpruned search, by exact sizes. It tries every stretch, around its median, at every shift.
+fn exhaustive_bits(block: Block, codebook: Codebook) -> Int {
+  var fewest: List<Int> = [written_bits(block, codebook, [])]
+  for end in 1..=block.size {
+    var best = Int.max_value()
+    for start in 0..end {
+      level = block.samples()[start..end].sorted()[(end - start) / 2]
+      for shift in 0..8 {
+        stretch = Stretch { start, end, level, shift }
+        best = min(best, fewest[start] + codebook.stretch_bits(block, stretch))
+      }
+    }
+
+    fewest.push(best)
+  }
+
+  fewest[block.size]
+}
+
+test "the pruned search comes within 3% of an exhaustive one" {
+  source = Sensor { name: "brief", levels: sensor.ladder(100, 1.5, 4.0), mean_dwell: 12.0 }
+  var found = 0, fewest = 0
+  for seed in 0..6 {
+    block = block_of(source.record(100, seed))
+    chosen = plan(block, Codebook {})
+    found += chosen.bits
+    fewest += exhaustive_bits(block, chosen.codebook)
+  }
+
+  expect 100 * found <= 103 * fewest
+}
