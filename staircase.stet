@@ -89,7 +89,12 @@ pub type Storage = differences | steps(List<Stretch>)
 pub data DecodedBlock { samples: List<i32>, storage: Storage }
 
 // Reads one channel's recording from pieces of any size.
-pub type Decoder { frames: frames.Reader, last_sample: i32 = 0, damage: Damaged? = none }
+pub type Decoder {
+  frames: frames.Reader,
+  codebook: Codebook = Codebook {},
+  last_sample: i32 = 0,
+  damage: Damaged? = none,
+}
 
 pub fn Decoder.new() -> Decoder { Decoder { frames: frames.Reader.new() } }
 
@@ -117,8 +122,9 @@ fn Decoder.read_block(edit self) -> DecodedBlock? fails Damaged {
   var reader = rice.Reader.new(frame.payload)
   var samples = List.filled(frame.count, i32(0)), storage = Storage.differences
   if reader.get(1) == 1 {
-    stretches =
-      steps.read(edit reader, @last_sample, edit samples) else fail :bad_block(frame.offset)
+    @codebook = @codebook.read_next(edit reader) else fail :bad_block(frame.offset)
+    stretches = @codebook.read_stretches(edit reader, @last_sample, edit samples)
+      else fail :bad_block(frame.offset)
     storage = :steps(stretches.map(s => Stretch { start: s.start, end: s.end, level: s.level }))
   } else {
     differences.read(edit reader, @last_sample, edit samples)

@@ -25,7 +25,7 @@ pub fn plan(block: Block, previous: Codebook) -> Plan {
 
   // Pruning comes last, since any change to the codebook changes what a step is worth.
   final = tuned(block, codebook, stretches)
-  Plan.new(block, final, pruning.prune(block, final, stretches))
+  Plan.new(block, previous, final, pruning.prune(block, final, stretches))
 }
 
 // About what one more step would cost: the shortest codes for a length, a jump and a shift.

@@ -9,7 +9,7 @@ fn block_of(samples: [i32]) -> Block {
 // Counts bits by writing them, so that it doesn't rely on the sizes that the planner worked with.
 fn written_bits(block: Block, codebook: Codebook, stretches: [Stretch]) -> Int {
   var writer = rice.Writer.new(2000 + 200 * block.size)
-  Plan.new(block, codebook, stretches).write(block, edit writer)
+  Plan.new(block, codebook, codebook, stretches).write(block, edit writer)
   writer.position()
 }
 
@@ -68,7 +68,7 @@ test "the pruned search comes within 3% of an exhaustive one" {
   for seed in 0..6 {
     block = block_of(source.record(100, seed))
     chosen = plan(block, Codebook {})
-    found += chosen.bits
+    found += written_bits(block, chosen.codebook, chosen.stretches)
     fewest += exhaustive_bits(block, chosen.codebook)
   }
 

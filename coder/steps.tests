@@ -1,7 +1,11 @@
 // The samples of a stretch, with any level and shift.
 data Piece { first: i32, rest: List<i32>, level: i32, shift: Shift }
 
-test "any plan is as large as it says, and is read back" (codebook: Codebook, pieces: List<Piece>) {
+test "any plan is as large as it says, and is read back" (
+  previous: Codebook,
+  codebook: Codebook,
+  pieces: List<Piece>,
+) {
   var block = Block.new(), stretches = List<Stretch>()
   for piece in pieces {
     start = block.size
@@ -10,29 +14,36 @@ test "any plan is as large as it says, and is read back" (codebook: Codebook, pi
     stretches.push(Stretch { start, end: block.size, level: piece.level, shift: piece.shift })
   }
 
-  plan = Plan.new(block, codebook, stretches)
+  plan = Plan.new(block, each(previous, codebook), codebook, stretches)
   var writer = rice.Writer.new(plan.bits)
   plan.write(block, edit writer)
   expect writer.position() == plan.bits
 
   bytes = writer.finish()
   var reader = rice.Reader.new(bytes), samples = List.filled(block.size, i32(0))
-  expect read(edit reader, 0, edit samples) == stretches
+  expect plan.previous.read_next(edit reader) == codebook
+  expect codebook.read_stretches(edit reader, 0, edit samples) == stretches
   expect samples == block.samples() and reader.is_at_end()
 }
 
-// Reads a block of two samples, from a codebook of zeros and then these numbers.
+// Reads a block of two samples, from these numbers, with every shift 0.
 fn read_numbers(numbers: [u32]) -> List<Stretch>? {
   var writer = rice.Writer.new(1000)
-  Codebook { length_shift: 0, jump_shift: 0 }.write(edit writer)
   for number in numbers { writer.put_code(number, 0) }
   bytes = writer.finish()
   var reader = rice.Reader.new(bytes), samples = [i32(0); 2]
-  read(edit reader, 0, edit samples)
+  Codebook { length_shift: 0, jump_shift: 0 }.read_stretches(edit reader, 0, edit samples)
 }
 
 test "a stretch that overruns its block, or has an impossible shift, is refused" {
   expect read_numbers([1, 6, 0, 0, 0]) == [Stretch { start: 0, end: 2, level: 3, shift: 0 }]
   expect read_numbers([2, 6, 0, 0, 0]) is none
   expect read_numbers([1, 6, each(1, 64), 0, 0]) is none
+}
+
+test "samples that follow the curve cost a bit each" {
+  var block = Block.new()
+  _ = block.fill([500, 750, 875, 1000, 1000, 1000, 1000, 1000, 1000, 1000])
+  codebook = Codebook { curve: Curve { taps: [2048, 1024, 512, 0, 0, 0, 0, 0] } }
+  expect codebook.leftover_bits(block, Stretch { start: 0, end: 10, level: 1000, shift: 0 }) == 10
 }
