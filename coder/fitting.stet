@@ -2,6 +2,7 @@
 
 import ./block { Block, row_size }
 import ./rice { Shift, escape_quotient }
+import ./settling { Curve }
 import ./steps { Codebook, Stretch }
 
 // A stretch with its exact size under some codebook.
@@ -15,7 +16,7 @@ pub simd fn price(block: Block, codebook: Codebook, stretch: Stretch) -> Priced 
 pub fn fit(block: Block, codebook: Codebook, guess: Stretch) -> Priced {
   var best = with_best_shift(block, codebook, price(block, codebook, guess))
   loop {
-    level = center(block, best.stretch)
+    level = center(block, codebook.curve, best.stretch)
     if level == best.stretch.level { return best }
 
     // A level that's off can make the best divisor twice its folded error. A smaller move than that
@@ -52,22 +53,30 @@ fn with_best_shift(block: Block, codebook: Codebook, start: Priced) -> Priced {
   best
 }
 
-// Returns the mean of a stretch's samples, with each held to within an escape of its present level
-// so that a spike can't drag it away.
-simd fn center(block: Block, stretch: Stretch) -> i32 {
+// Returns the level that fits a stretch by least squares, with each leftover held to the size of an
+// escape so that a spike can't drag it away.
+simd fn center(block: Block, curve: Curve, stretch: Stretch) -> i32 {
   reach = F32((escape_quotient / 2) << stretch.shift)
-  var totals = [F32(0); row_size]
+  var expected = curve.expected_row(block.before(stretch.start), stretch.level)
+  var gains = [F32(0); row_size], pulls = [F32(0); row_size], weights = [F32(0); row_size]
+  for lane in 0..row_size { gains[lane] = curve.gain(lane) }
   for at in stretch.start..stretch.end by row_size {
     row = block.row(at)
     left = u32(stretch.end - at)
     for lane in 0..row_size {
-      leftover = F32(row[lane] -% stretch.level).clamp(-reach, reach)
-      totals[lane] += if u32(lane) < left { leftover } else { 0.0 }
+      gain = if u32(lane) < left { gains[lane] } else { 0.0 }
+      pulls[lane] += gain * F32(row[lane] -% expected[lane]).clamp(-reach, reach)
+      weights[lane] += gain * gain
+      expected[lane] = stretch.level
+      gains[lane] = 1.0
     }
   }
 
-  // Folding makes -1 as cheap as 0, so the best level is the one just above the mean.
-  mean = totals.sum() / F32(stretch.size())
-  stretch.level
-    +% i32.wrap((mean + if stretch.shift == 0 { 0.75 } else { 1.0 }).floor().to_int_clamped())
+  // A stretch that ends before its curve has moved says nothing about its level.
+  weight = weights.sum()
+  if weight == 0.0 { return stretch.level }
+
+  // Folding makes -1 as cheap as 0, so the best level is a little above the mean.
+  lean: F32 = if stretch.shift == 0 { 0.25 } else { 0.5 }
+  stretch.level +% i32.wrap((pulls.sum() / weight + lean + 0.5).floor().to_int_clamped())
 }

@@ -2,30 +2,43 @@
 
 import ./block { Block }
 import ./fitting
+import ./learning
 import ./pruning
 import ./rice { Shift }
 import ./search
 import ./steps { Codebook, Plan, Stretch }
+
+// A new curve changes where the steps are found, and they then show the curve more clearly. Once
+// it's been learned, a block needs no further search.
+const max_curves_tried = 2
 
 // `previous` is the codebook of the last block that had steps.
 pub fn plan(block: Block, previous: Codebook) -> Plan {
   require block.size > 0
 
   divisor = search.typical_divisor(block)
-  shift = divisor.log2().round().to_int_clamped(0, 31)
-  codebook = Codebook { ..previous, usual_shift: shift }
-  stretches = search.divide(block, divisor, step_price(codebook)).map(span => {
-    fitting.fit(block, codebook, Stretch {
-      start: span.start,
-      end: span.end,
-      level: span.level,
-      shift,
-    }).stretch
-  })
+  var best = draft(block, previous, previous, divisor)
+  for _ in 0..max_curves_tried {
+    curve = learning.better_curve(block, best.codebook.curve, best.stretches) else break
+    next = draft(block, previous, Codebook { ..best.codebook, curve }, divisor)
+    if next.bits >= best.bits { break }
+    best = next
+  }
 
   // Pruning comes last, since any change to the codebook changes what a step is worth.
-  final = tuned(block, codebook, stretches)
-  Plan.new(block, previous, final, pruning.prune(block, final, stretches))
+  Plan.new(block, previous, best.codebook, pruning.prune(block, best.codebook, best.stretches))
+}
+
+// Searches for steps with the curve and the prices of `trial`, and fits each stretch.
+fn draft(block: Block, previous: Codebook, trial: Codebook, divisor: F32) -> Plan {
+  shift = divisor.log2().round().to_int_clamped(0, 31)
+  codebook = Codebook { ..trial, usual_shift: shift }
+  stretches = search.divide(block, codebook.curve, divisor, step_price(codebook)).map(span => {
+    guess = Stretch { start: span.start, end: span.end, level: span.level, shift }
+    fitting.fit(block, codebook, guess).stretch
+  })
+
+  Plan.new(block, previous, tuned(block, codebook, stretches), stretches)
 }
 
 // About what one more step would cost: the shortest codes for a length, a jump and a shift.

@@ -6,12 +6,14 @@
 // sample the one that has fallen furthest behind makes way for a new one.
 //
 // Costs are in bits, but they're estimates: each sample is charged for a Rice code around the level
-// and noise that its stretch has shown so far. The planner counts the exact bits afterward.
+// and noise that its stretch has shown so far, allowing for the settling curve. The planner counts
+// the exact bits afterward.
 
 import arrays
 import ./block { Block }
 import ./frames { SampleCount, max_samples }
 import ./rice { escape_quotient }
+import ./settling { Curve, max_taps }
 
 const lanes = 16
 
@@ -36,18 +38,20 @@ data Candidate {
   key: i32,
   origin: i32,  // The sample before the stretch.
   jump: F32,    // From the origin to the level, which a float couldn't always hold.
-  weight: F32,  // How many samples the level is the mean of.
-  age: F32,
+  weight: F32,  // How many settled samples the estimate of the level is worth.
+  age: u32,
   divisor: F32,  // The Rice divisor that suits its noise, which needn't be a power of two here.
 }
 
-// Charges the candidate for one more sample, and then lets it learn from that sample.
-inline fn Candidate.extended(self, sample: i32) -> Candidate {
-  error = F32(sample -% @origin) - @jump
-  share = 1.0 / (@weight + 1.0)
+// Charges the candidate for one more sample, and then lets it learn from that sample. `gain` is
+// the part of the jump that the sample should show.
+inline fn Candidate.extended(self, sample: i32, gain: F32) -> Candidate {
+  error = F32(sample -% @origin) - gain * @jump
+  weight = @weight + gain * gain
+  share = 1.0 / weight
 
   // The final level will have moved toward this sample, so part of the error won't be paid for.
-  number = error.abs() * (2.0 - share)
+  number = error.abs() * (2.0 * (@weight * share).sqrt())
   quotient = number / @divisor
   is_spike = quotient >= F32(escape_quotient)
   prefix_bits = if is_spike { F32(escape_quotient + rice.shift_width - 1) } else { quotient }
@@ -55,13 +59,14 @@ inline fn Candidate.extended(self, sample: i32) -> Candidate {
 
   // A spike leaves the level alone, and has a limited effect on the noise.
   suited = 0.5 * divisor_per_error * if is_spike { F32(escape_quotient) * @divisor } else { number }
-  divisor = @divisor + (suited - @divisor) * (1.0 / (@age + 1.0 + noise_prior_weight))
+  divisor =
+    @divisor + (suited - @divisor) * (1.0 / (F32(i32.wrap(@age)) + 1.0 + noise_prior_weight))
   Candidate {
     key: @key +% to_key(bits),
     origin: @origin,
-    jump: if is_spike { @jump } else { @jump + error * share },
-    weight: if is_spike { @weight } else { @weight + 1.0 },
-    age: @age + 1.0,
+    jump: if is_spike { @jump } else { @jump + error * (gain * share) },
+    weight: if is_spike { @weight } else { weight },
+    age: @age +% 1,
     divisor: if divisor > 1.0 { divisor } else { 1.0 },
   }
 }
@@ -72,12 +77,18 @@ type Candidates {
   origins: [i32; lanes] = [0; lanes],
   jumps: [F32; lanes] = [0.0; lanes],
   weights: [F32; lanes] = [1.0; lanes],
-  ages: [F32; lanes] = [1.0; lanes],
+  ages: [u32; lanes] = [1; lanes],
   divisors: [F32; lanes] = [1.0; lanes],
 }
 
 // Extends every candidate by a sample, apart from the dearest, whose place goes to the newcomer.
-inline fn Candidates.advance(edit self, sample: i32, newcomer: Candidate, best_cost: i32) {
+inline fn Candidates.advance(
+  edit self,
+  sample: i32,
+  gains: [F32; max_taps],
+  newcomer: Candidate,
+  best_cost: i32,
+) {
   var worst = i32.min_value()
   for lane in 0..lanes { worst = max(worst, @keys[lane]) }
 
@@ -89,7 +100,7 @@ inline fn Candidates.advance(edit self, sample: i32, newcomer: Candidate, best_c
       weight: @weights[lane],
       age: @ages[lane],
       divisor: @divisors[lane],
-    }.extended(sample)
+    }.extended(sample, gains[Int(min(@ages[lane] -% 1, max_taps - 1))])
 
     is_dropped = @keys[lane] == worst
     @keys[lane] = if is_dropped { newcomer.key } else { next.key }
@@ -114,9 +125,14 @@ inline fn Candidates.cheapest(self) -> (i32, F32) {
 
 // Returns stretches that cover the block. `divisor` suits the block's noise, and `step_bits` is the
 // price of each stretch.
-pub simd fn divide(block: Block, divisor: F32, step_bits: Int) -> List<Span> {
+pub simd fn divide(block: Block, curve: Curve, divisor: F32, step_bits: Int) -> List<Span> {
   // For each sample, the start and the jump of the last stretch in the best division up to it.
   var starts = [u16(0); max_samples], jumps = [F32(0); max_samples]
+
+  // A first sample that shows next to none of the jump still has to give an estimate of it.
+  first_gain = max(curve.gain(0), 1.0 / 256.0)
+  later_gains: [F32; max_taps] =
+    arrays.filled_by(age => if age + 1 < max_taps { curve.gain(age + 1) } else { 1.0 })
 
   var live = Candidates { keys: arrays.filled_by(lane => i32(unused_key + lane)) }
   var best_cost: i32 = 0
@@ -127,13 +143,13 @@ pub simd fn divide(block: Block, divisor: F32, step_bits: Int) -> List<Span> {
     newcomer = Candidate {
       key,
       origin,
-      jump: F32(sample -% origin),
-      weight: 1.0,
-      age: 1.0,
+      jump: F32(sample -% origin) * (1.0 / first_gain),
+      weight: first_gain * first_gain,
+      age: 1,
       divisor,
     }
 
-    live.advance(sample, newcomer, best_cost)
+    live.advance(sample, later_gains, newcomer, best_cost)
 
     (best, jump) = live.cheapest()
     best_cost = best & ~start_mask

@@ -12,9 +12,9 @@ fn noisy(levels: [(Int, Size)]) -> List<i32> {
   levels.flat_map(((level, size)) => List.filled_by(size, _ => i32(level + rng.below(7) - 3)))
 }
 
-fn starts_in(samples: [i32]) -> List<Int> {
+fn starts_in(samples: [i32], curve: Curve = Curve {}) -> List<Int> {
   block = block_of(samples)
-  divide(block, typical_divisor(block), 16).map(span => Int(span.start))
+  divide(block, curve, typical_divisor(block), 16).map(span => Int(span.start))
 }
 
 test "clear steps are found exactly, however long or short their stretches" {
@@ -37,10 +37,21 @@ test "a change in the noise alone starts a stretch" {
   expect starts_in(samples) is [0, start] and 595 <= start <= 605
 }
 
-test "the stretches cover the block in order" (first: i32, rest: List<i32>, step_bits: u8) {
+test "with its curve, a jump that settles slowly is one step" {
+  samples = noisy([(0, 100), (100, 1), (500, 1), (900, 1), (1000, 100)])
+  expect starts_in(samples).size > 2
+  expect starts_in(samples, Curve { taps: [3686, 2048, 410, 0, 0, 0, 0, 0] }) == [0, 100]
+}
+
+test "the stretches cover the block in order" (
+  first: i32,
+  rest: List<i32>,
+  curve: Curve,
+  step_bits: u8,
+) {
   block = block_of([first] + rest)
   var end = 0
-  for span in divide(block, typical_divisor(block), step_bits) {
+  for span in divide(block, curve, typical_divisor(block), step_bits) {
     expect span.start == end
     end = span.end
   }

@@ -35,6 +35,9 @@ pub inline fn Curve.expected_row(self, origin: i32, level: i32) -> [i32; max_tap
   row
 }
 
+// The part of a jump that has happened by one of a stretch's first samples.
+pub inline fn Curve.gain(self, age: Int) -> F32 { 1.0 - F32(@taps[age]) / F32(whole) }
+
 // Zeros at the end aren't written.
 fn Curve.tap_count(self) -> Int { (@taps.find_last_where(tap => tap != 0) else -1) + 1 }
 

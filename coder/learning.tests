@@ -1,0 +1,39 @@
+import ../demo/sensor { Sensor }
+import ./planner
+import ./steps { Codebook }
+
+// The codebook after each of a sensor's next blocks.
+fn codebooks(source: Sensor, count: Size, start: Codebook = Codebook {}) -> List<Codebook> {
+  var block = Block.new(), codebook = start, all = List<Codebook>()
+  for samples in source.record(count * frames.max_samples, 1).chunks(frames.max_samples) {
+    _ = block.fill(samples)
+    codebook = planner.plan(block, codebook).codebook
+    all.push(codebook)
+    block.advance()
+  }
+
+  all
+}
+
+fn expect_near(curve: Curve, parts: [F64]) {
+  for age, tap in curve.taps {
+    expect (F64(tap) / F64(whole) - (parts.get(age) else 0.0)).abs() < 0.025
+  }
+}
+
+test "a filter's curve is learned from one block, and then isn't sent again" {
+  learned = codebooks(sensor.two_levels(), 3)
+  expect_near(learned[0].curve, sensor.filter_settling)
+  expect learned.all(codebook => codebook.curve == learned[0].curve)
+}
+
+test "brief levels between jumps don't bend the curve" {
+  settling: List<F64> = each([], [0.5, 0.25, 0.125, 0.06, 0.03])
+  source = Sensor { name: "busy", levels: sensor.ladder(5, 200.0, 3.0), mean_dwell: 15.0, settling }
+  expect_near(codebooks(source, 1)[0].curve, settling)
+}
+
+test "a curve is dropped when the signal stops following it" {
+  learned = codebooks(sensor.two_levels(), 1)[0]
+  expect_near(codebooks(Sensor { ..sensor.two_levels(), settling: [] }, 1, learned)[0].curve, [])
+}
