@@ -6,6 +6,7 @@
 
 import ./block { Block, row_size }
 import ./frames { SampleCount, max_samples }
+import ./levels { Level, Levels }
 import ./rice { Shift }
 import ./settling { Curve, max_taps }
 
@@ -21,10 +22,13 @@ pub data Codebook {
   jump_shift: Shift = 6,
   usual_shift: Shift = 0,
   curve: Curve = Curve {},
+  levels: Levels = [],
 }
 
 fn Codebook.bits(self, previous: Codebook) -> Int {
-  3 * rice.shift_width + 1 + if @curve != previous.curve { @curve.bits() } else { 0 }
+  curve_bits = if @curve != previous.curve { @curve.bits() } else { 0 }
+  levels_bits = if @levels != previous.levels { levels.bits(@levels, @jump_shift) } else { 0 }
+  3 * rice.shift_width + 1 + curve_bits + 1 + levels_bits
 }
 
 fn Codebook.write(self, previous: Codebook, edit writer: rice.Writer) {
@@ -34,6 +38,8 @@ fn Codebook.write(self, previous: Codebook, edit writer: rice.Writer) {
 
   writer.put(u64(@curve != previous.curve), 1)
   if @curve != previous.curve { @curve.write(edit writer) }
+  writer.put(u64(@levels != previous.levels), 1)
+  if @levels != previous.levels { levels.write(@levels, @jump_shift, edit writer) }
 }
 
 // Returns the next block's codebook, or none if a field is out of range.
@@ -42,18 +48,45 @@ pub fn Codebook.read_next(self, edit reader: rice.Reader) -> Codebook? {
   jump_shift = reader.get(rice.shift_width)
   usual_shift = reader.get(rice.shift_width)
   curve = if reader.get(1) == 1 { try settling.read(edit reader) } else { @curve }
-  Codebook { length_shift, jump_shift, usual_shift, curve }
+  known = if reader.get(1) == 1 { try levels.read(edit reader, jump_shift) } else { @levels }
+  Codebook { length_shift, jump_shift, usual_shift, curve, levels: known }
+}
+
+// Returns the position of the stretch's level among those that are remembered.
+pub inline fn Codebook.recall(self, stretch: Stretch) -> Int? {
+  @levels.find(Level { value: stretch.level, shift: stretch.shift })
+}
+
+pub inline fn Codebook.level_bits(self, origin: i32, stretch: Stretch) -> Int {
+  if @recall(stretch) is not none { return 1 + levels.index_width(@levels.size) }
+  jump = rice.code_size(rice.fold(stretch.level, origin), @jump_shift)
+  shift = rice.code_size(rice.fold(i32(stretch.shift), i32(@usual_shift)), 0)
+  Int(not @levels.is_empty()) + jump + shift
+}
+
+inline fn Codebook.write_level(self, origin: i32, stretch: Stretch, edit writer: rice.Writer) {
+  if @recall(stretch) is some(index) {
+    writer.put(1, 1)
+    writer.put(u64(index), levels.index_width(@levels.size))
+  } else {
+    if not @levels.is_empty() { writer.put(0, 1) }
+    writer.put_code(rice.fold(stretch.level, origin), @jump_shift)
+    writer.put_code(rice.fold(i32(stretch.shift), i32(@usual_shift)), 0)
+  }
+}
+
+inline fn Codebook.read_level(self, origin: i32, edit reader: rice.Reader) -> Level? {
+  if not @levels.is_empty() and reader.get(1) == 1 {
+    return try @levels.get(reader.get(levels.index_width(@levels.size)))
+  }
+
+  value = rice.unfold(reader.get_code(@jump_shift), origin)
+  Level { value, shift: try Shift.of(rice.unfold(reader.get_code(0), i32(@usual_shift))) }
 }
 
 pub inline fn Codebook.stretch_bits(self, block: Block, stretch: Stretch) -> Int {
-  @step_bits(block, stretch) + @leftover_bits(block, stretch)
-}
-
-// The size of all of a stretch but its leftovers.
-inline fn Codebook.step_bits(self, block: Block, stretch: Stretch) -> Int {
-  length = rice.code_size(u32(stretch.size() - 1), @length_shift)
-  jump = rice.code_size(rice.fold(stretch.level, block.before(stretch.start)), @jump_shift)
-  length + jump + rice.code_size(rice.fold(i32(stretch.shift), i32(@usual_shift)), 0)
+  length_bits = rice.code_size(u32(stretch.size() - 1), @length_shift)
+  length_bits + @level_bits(block.before(stretch.start), stretch) + @leftover_bits(block, stretch)
 }
 
 inline fn Codebook.leftover_bits(self, block: Block, stretch: Stretch) -> Int {
@@ -100,8 +133,7 @@ pub simd fn Plan.write(self, block: Block, edit writer: rice.Writer) {
   for stretch in @stretches {
     origin = block.before(stretch.start)
     writer.put_code(u32(stretch.size() - 1), @codebook.length_shift)
-    writer.put_code(rice.fold(stretch.level, origin), @codebook.jump_shift)
-    writer.put_code(rice.fold(i32(stretch.shift), i32(@codebook.usual_shift)), 0)
+    @codebook.write_level(origin, stretch, edit writer)
 
     first_row = @codebook.curve.expected_row(origin, stretch.level)
     for age, sample in block.samples()[stretch.start..stretch.end] {
@@ -125,8 +157,7 @@ pub simd fn Codebook.read_stretches(
     end = start + 1 + reader.get_code(@length_shift)
     if end > samples.size { return none }
     origin = if start == 0 { before } else { samples[start - 1] }
-    level = rice.unfold(reader.get_code(@jump_shift), origin)
-    shift = try Shift.of(rice.unfold(reader.get_code(0), i32(@usual_shift)))
+    Level { value: level, shift } = try @read_level(origin, edit reader)
 
     first_row = @curve.expected_row(origin, level)
     for age, edit sample in samples[start..end] {

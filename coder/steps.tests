@@ -1,5 +1,5 @@
-// The samples of a stretch, with any level and shift.
-data Piece { first: i32, rest: List<i32>, level: i32, shift: Shift }
+// The samples of a stretch, with any level, or else one that's remembered.
+data Piece { first: i32, rest: List<i32>, level: Level, recalled: u8 }
 
 test "any plan is as large as it says, and is read back" (
   previous: Codebook,
@@ -11,7 +11,8 @@ test "any plan is as large as it says, and is read back" (
     start = block.size
     _ = block.fill([piece.first])
     _ = block.fill(piece.rest)
-    stretches.push(Stretch { start, end: block.size, level: piece.level, shift: piece.shift })
+    level = codebook.levels.get(piece.recalled % 20) else piece.level
+    stretches.push(Stretch { start, end: block.size, level: level.value, shift: level.shift })
   }
 
   plan = Plan.new(block, each(previous, codebook), codebook, stretches)
@@ -46,4 +47,18 @@ test "samples that follow the curve cost a bit each" {
   _ = block.fill([500, 750, 875, 1000, 1000, 1000, 1000, 1000, 1000, 1000])
   codebook = Codebook { curve: Curve { taps: [2048, 1024, 512, 0, 0, 0, 0, 0] } }
   expect codebook.leftover_bits(block, Stretch { start: 0, end: 10, level: 1000, shift: 0 }) == 10
+}
+
+test "a remembered level is named by its position, which has to exist" {
+  codebook = Codebook { levels: List.filled_by(3, i => Level { value: i32(10 * i), shift: i }) }
+  bytes: List<u8> = [0b111_10_1]
+  var reader = rice.Reader.new(bytes)
+  expect codebook.read_level(0, edit reader) == Level { value: 20, shift: 2 }
+  expect codebook.read_level(0, edit reader) is none
+}
+
+test "more than 16 levels are refused" {
+  bytes = [u8(each(17..32))]
+  var reader = rice.Reader.new(bytes)
+  expect levels.read(edit reader, 0) is none
 }
