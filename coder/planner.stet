@@ -3,7 +3,9 @@
 import ./block { Block }
 import ./fitting
 import ./learning
+import ./levels
 import ./pruning
+import ./recurring
 import ./rice { Shift }
 import ./search
 import ./steps { Codebook, Plan, Stretch }
@@ -20,20 +22,23 @@ pub fn plan(block: Block, previous: Codebook) -> Plan {
   var best = draft(block, previous, previous, divisor)
   for _ in 0..max_curves_tried {
     curve = learning.better_curve(block, best.codebook.curve, best.stretches) else break
-    next = draft(block, previous, Codebook { ..best.codebook, curve }, divisor)
+    next =
+      draft(block, previous, Codebook { ..best.codebook, curve, levels: previous.levels }, divisor)
     if next.bits >= best.bits { break }
     best = next
   }
+
+  best = with_levels(block, previous, best)
 
   // Pruning comes last, since any change to the codebook changes what a step is worth.
   Plan.new(block, previous, best.codebook, pruning.prune(block, best.codebook, best.stretches))
 }
 
-// Searches for steps with the curve and the prices of `trial`, and fits each stretch.
+// Searches for steps with the curve and the prices of `trial`, and fits a level to each stretch.
 fn draft(block: Block, previous: Codebook, trial: Codebook, divisor: F32) -> Plan {
   shift = divisor.log2().round().to_int_clamped(0, 31)
-  codebook = Codebook { ..trial, usual_shift: shift }
-  stretches = search.divide(block, codebook.curve, divisor, step_price(codebook)).map(span => {
+  codebook = Codebook { ..trial, usual_shift: shift, levels: [] }
+  stretches = search.divide(block, codebook.curve, divisor, step_price(trial)).map(span => {
     guess = Stretch { start: span.start, end: span.end, level: span.level, shift }
     fitting.fit(block, codebook, guess).stretch
   })
@@ -41,8 +46,32 @@ fn draft(block: Block, previous: Codebook, trial: Codebook, divisor: F32) -> Pla
   Plan.new(block, previous, tuned(block, codebook, stretches), stretches)
 }
 
-// About what one more step would cost: the shortest codes for a length, a jump and a shift.
-fn step_price(codebook: Codebook) -> Int { codebook.length_shift + codebook.jump_shift + 3 }
+// Returns the smallest of three plans: with no levels remembered, with the ones that the decoder
+// already has, or with the ones that recur in this block.
+fn with_levels(block: Block, previous: Codebook, unshared: Plan) -> Plan {
+  var best = unshared
+  found = recurring.find_levels(block, unshared.codebook, unshared.stretches)
+  for known in [previous.levels, found] {
+    if known.is_empty() { continue }
+    codebook = Codebook { ..unshared.codebook, levels: known }
+    shared =
+      Plan.new(block, previous, codebook, recurring.snap(block, codebook, unshared.stretches))
+    if shared.bits < best.bits { best = shared }
+  }
+
+  best
+}
+
+// About what one more step would cost: the shortest codes for a length and a level.
+fn step_price(codebook: Codebook) -> Int {
+  level_bits = if codebook.levels.is_empty() {
+    codebook.jump_shift
+  } else {
+    levels.index_width(codebook.levels.size)
+  }
+
+  codebook.length_shift + level_bits + 3
+}
 
 // Returns the codebook with the shifts that suit these stretches.
 fn tuned(block: Block, codebook: Codebook, stretches: [Stretch]) -> Codebook {
