@@ -15,7 +15,9 @@ import ./frames { SampleCount, max_samples }
 import ./rice { escape_quotient }
 import ./settling { Curve, max_taps }
 
-const lanes = 16
+// Twice as many would save about 0.2% on steps that are as faint as the noise, and nothing on
+// others.
+const lanes = 8
 
 // A key holds a candidate's cost above its start, so one comparison finds both for the cheapest.
 // Costs are measured from the cheapest. A sample adds under 50 bits and the dearest candidate is
@@ -26,101 +28,107 @@ const ticks_per_bit: F32 = 64.0
 const unused_key = 1 << 30
 
 // A new stretch is taken to have the block's noise, as if it had shown that for this many samples.
-const noise_prior_weight: F32 = 6.0
+const noise_prior_weight: F32 = 8.0
 
-// The best Rice divisor for leftovers, as a multiple of their mean size. That's 2 ln 2.
-const divisor_per_error: F32 = 1.386
+// The best Rice divisor for some numbers is ln 2 times their mean.
+const divisor_per_number: F32 = 0.693
+
+// What an escape takes, on average, besides the logarithm of its number.
+const escape_bits = F32(escape_quotient + rice.shift_width) - 0.5
 
 pub data Span { start: SampleCount, end: SampleCount, level: i32 } where start < end
 
-// A stretch that might be the last one in the cheapest division.
-data Candidate {
-  key: i32,
-  origin: i32,  // The sample before the stretch.
-  jump: F32,    // From the origin to the level, which a float couldn't always hold.
-  weight: F32,  // How many settled samples the estimate of the level is worth.
-  age: u32,
-  divisor: F32,  // The Rice divisor that suits its noise, which needn't be a power of two here.
-}
-
-// Charges the candidate for one more sample, and then lets it learn from that sample. `gain` is
-// the part of the jump that the sample should show.
-inline fn Candidate.extended(self, sample: i32, gain: F32) -> Candidate {
-  error = F32(sample -% @origin) - gain * @jump
-  weight = @weight + gain * gain
-  share = 1.0 / weight
-
-  // The final level will have moved toward this sample, so part of the error won't be paid for.
-  number = error.abs() * (2.0 * (@weight * share).sqrt())
-  quotient = number / @divisor
-  is_spike = quotient >= F32(escape_quotient)
-  prefix_bits = if is_spike { F32(escape_quotient + rice.shift_width - 1) } else { quotient }
-  bits = prefix_bits + 0.5 + log2(if is_spike { number } else { @divisor })
-
-  // A spike leaves the level alone, and has a limited effect on the noise.
-  suited = 0.5 * divisor_per_error * if is_spike { F32(escape_quotient) * @divisor } else { number }
-  divisor =
-    @divisor + (suited - @divisor) * (1.0 / (F32(i32.wrap(@age)) + 1.0 + noise_prior_weight))
-  Candidate {
-    key: @key +% to_key(bits),
-    origin: @origin,
-    jump: if is_spike { @jump } else { @jump + error * (gain * share) },
-    weight: if is_spike { @weight } else { weight },
-    age: @age +% 1,
-    divisor: if divisor > 1.0 { divisor } else { 1.0 },
-  }
-}
-
-// Each field of the candidates is a vector of its own.
+// The stretches that might be the last one in the cheapest division, with one in each lane.
 type Candidates {
   keys: [i32; lanes],
-  origins: [i32; lanes] = [0; lanes],
-  jumps: [F32; lanes] = [0.0; lanes],
-  weights: [F32; lanes] = [1.0; lanes],
-  ages: [u32; lanes] = [1; lanes],
-  divisors: [F32; lanes] = [1.0; lanes],
+  origins: [i32; lanes] = [0; lanes],  // The sample before the stretch.
+  jumps: [F32; lanes] = [0.0; lanes],  // From the origin to the level, which a float couldn't hold.
+  weights: [F32; lanes] = [1.0; lanes],  // How many settled samples the jump's estimate is worth.
+  ages: [u32; lanes] = [0; lanes],  // How many samples it has had after its first.
+  divisors: [F32; lanes] = [1.0; lanes],  // The Rice divisor for its noise, not rounded.
 }
 
-// Extends every candidate by a sample, apart from the dearest, whose place goes to the newcomer.
+// What a stretch begins with, and what the settling curve means for it at each age.
+type Outlook {
+  opening_cost: i32,
+  divisor: F32,
+  first_gain: F32,
+
+  // The part of the jump that a sample should show. The last item stands for every later age.
+  gains: [F32; max_taps] = [1.0; max_taps],
+
+  // What to multiply an error by for the number that would be coded. Folding doubles it, but a
+  // young stretch's level will still move toward the sample, so part of the error won't be paid
+  // for.
+  scales: [F32; max_taps] = [2.0; max_taps],
+}
+
+fn Outlook.new(curve: Curve, divisor: F32, step_bits: Int) -> Outlook {
+  // A first sample that shows next to none of the jump still has to give an estimate of it.
+  first_gain = max(curve.gain(0), 1.0 / 256.0)
+  opening_cost = to_key(F32(step_bits) + 0.5 + log2(divisor))
+  var outlook = Outlook { opening_cost, divisor, first_gain }, weight = first_gain * first_gain
+  for age in 0..max_taps - 1 {
+    gain = curve.gain(age + 1)
+    outlook.gains[age] = gain
+    outlook.scales[age] = 2.0 * (weight / (weight + gain * gain)).sqrt()
+    weight += gain * gain
+  }
+
+  outlook
+}
+
+// Charges each candidate for the sample at a position and lets it learn from that sample, apart
+// from the dearest, whose lane goes to a stretch that starts there.
 inline fn Candidates.advance(
   edit self,
-  sample: i32,
-  gains: [F32; max_taps],
-  newcomer: Candidate,
-  best_cost: i32,
+  block: Block,
+  at: SampleCount,
+  outlook: Outlook,
+  best: [i32; lanes],
 ) {
-  var worst = i32.min_value()
-  for lane in 0..lanes { worst = max(worst, @keys[lane]) }
-
+  (origin, sample) = (block.before(at), block.row(at)[0])
+  worst = across_lanes(@keys, (a, b) => max(a, b))
   for lane in 0..lanes {
-    next = Candidate {
-      key: @keys[lane] -% best_cost,
-      origin: @origins[lane],
-      jump: @jumps[lane],
-      weight: @weights[lane],
-      age: @ages[lane],
-      divisor: @divisors[lane],
-    }.extended(sample, gains[Int(min(@ages[lane] -% 1, max_taps - 1))])
+    stage = Int(min(@ages[lane], max_taps - 1))
+    (gain, divisor) = (outlook.gains[stage], @divisors[lane])
+    error = F32(sample -% @origins[lane]) - gain * @jumps[lane]
+    number = error.abs() * outlook.scales[stage]
+    spike_size = F32(escape_quotient) * divisor
+    is_spike = number >= spike_size
+    bits = if is_spike {
+      escape_bits + rough_log2(number)
+    } else {
+      number / divisor + (0.5 + log2(divisor))
+    }
 
-    is_dropped = @keys[lane] == worst
-    @keys[lane] = if is_dropped { newcomer.key } else { next.key }
-    @origins[lane] = if is_dropped { newcomer.origin } else { next.origin }
-    @jumps[lane] = if is_dropped { newcomer.jump } else { next.jump }
-    @weights[lane] = if is_dropped { newcomer.weight } else { next.weight }
-    @ages[lane] = if is_dropped { newcomer.age } else { next.age }
-    @divisors[lane] = if is_dropped { newcomer.divisor } else { next.divisor }
+    key = @keys[lane] -% (best[lane] & ~start_mask) +% to_key(bits)
+
+    // A spike leaves the level alone, and has a limited effect on the noise.
+    weight = @weights[lane] + gain * gain
+    jump = @jumps[lane] + if is_spike { 0.0 } else { error * (gain / weight) }
+    suited = divisor_per_number * if is_spike { spike_size } else { number }
+    share = 1.0 / (F32(i32.wrap(@ages[lane])) + noise_prior_weight)
+    learned = divisor + (suited - divisor) * share
+
+    is_new = @keys[lane] == worst[lane]
+    @keys[lane] = if is_new { outlook.opening_cost | i32(at) } else { key }
+    @origins[lane] = if is_new { origin } else { @origins[lane] }
+    @jumps[lane] = if is_new { F32(sample -% origin) * (1.0 / outlook.first_gain) } else { jump }
+    @weights[lane] = if is_new { outlook.first_gain * outlook.first_gain } else { weight }
+    @ages[lane] = if is_new { 0 } else { @ages[lane] +% 1 }
+    @divisors[lane] = if is_new { outlook.divisor } else if learned > 1.0 { learned } else { 1.0 }
   }
 }
 
-// Returns the key and the jump of the cheapest candidate.
-inline fn Candidates.cheapest(self) -> (i32, F32) {
-  var best = i32.max_value(), jump: u32 = 0
-  for lane in 0..lanes { best = min(best, @keys[lane]) }
-  for lane in 0..lanes {
-    jump |= if @keys[lane] == best { @jumps[lane].bits() } else { 0 }
-  }
-
-  (best, F32.from_bits(jump))
+// Combines all the lanes, and leaves the answer in each. The search waits for this at every sample,
+// and a trip through a scalar register would double the wait.
+inline fn across_lanes(row: [i32; lanes], combine: fn(i32, i32) -> i32) -> [i32; lanes] {
+  var halves = row, quarters = row, all = row
+  for lane in 0..lanes { halves[lane] = combine(row[lane], row[lane ^ 4]) }
+  for lane in 0..lanes { quarters[lane] = combine(halves[lane], halves[lane ^ 2]) }
+  for lane in 0..lanes { all[lane] = combine(quarters[lane], quarters[lane ^ 1]) }
+  all
 }
 
 // Returns stretches that cover the block. `divisor` suits the block's noise, and `step_bits` is the
@@ -129,32 +137,20 @@ pub simd fn divide(block: Block, curve: Curve, divisor: F32, step_bits: Int) -> 
   // For each sample, the start and the jump of the last stretch in the best division up to it.
   var starts = [u16(0); max_samples], jumps = [F32(0); max_samples]
 
-  // A first sample that shows next to none of the jump still has to give an estimate of it.
-  first_gain = max(curve.gain(0), 1.0 / 256.0)
-  later_gains: [F32; max_taps] =
-    arrays.filled_by(age => if age + 1 < max_taps { curve.gain(age + 1) } else { 1.0 })
-
+  outlook = Outlook.new(curve, divisor, step_bits)
   var live = Candidates { keys: arrays.filled_by(lane => i32(unused_key + lane)) }
-  var best_cost: i32 = 0
-  opening_cost = to_key(F32(step_bits) + 0.5 + log2(divisor))
-  for at, sample in block.samples() {
-    origin = block.before(at)
-    key = opening_cost | i32(at)
-    newcomer = Candidate {
-      key,
-      origin,
-      jump: F32(sample -% origin) * (1.0 / first_gain),
-      weight: first_gain * first_gain,
-      age: 1,
-      divisor,
+  var best = [i32(0); lanes]
+  for at in 0..block.size {
+    live.advance(block, at, outlook, best)
+    best = across_lanes(live.keys, (a, b) => min(a, b))
+
+    var jump: u32 = 0
+    for lane in 0..lanes {
+      jump |= if live.keys[lane] == best[lane] { live.jumps[lane].bits() } else { 0 }
     }
 
-    live.advance(sample, later_gains, newcomer, best_cost)
-
-    (best, jump) = live.cheapest()
-    best_cost = best & ~start_mask
-    starts[at] = u16(best & start_mask)
-    jumps[at] = jump
+    starts[at] = u16(best[0] & start_mask)
+    jumps[at] = F32.from_bits(jump)
   }
 
   trace_back(block, starts, jumps)
@@ -178,10 +174,12 @@ inline fn to_key(bits: F32) -> i32 {
   i32.wrap((bits * ticks_per_bit + F32(1 << 23)).bits() <<% start_width)
 }
 
-// Is within 0.01 of the logarithm. A float's bits alone come within 0.09, but over a long stretch
-// that error adds up to the price of a false step.
+// Reads a float's exponent and fraction as one number, which is within 0.09 of its logarithm.
+inline fn rough_log2(x: F32) -> F32 { F32(i32.wrap(x.bits())) / F32(1 << 23) - 127.0 }
+
+// Is within 0.01. Over a long stretch, the rough one's error adds up to the price of a false step.
 inline fn log2(x: F32) -> F32 {
-  rough = F32(i32.wrap(x.bits())) / F32(1 << 23) - 127.0
+  rough = rough_log2(x)
   fraction = rough - rough.floor()
   rough + 0.346 * fraction * (1.0 - fraction)
 }
@@ -198,7 +196,6 @@ pub simd fn typical_divisor(block: Block) -> F32 {
     cap = u32(min(3 * total / u64(block.size) + 1, u64(cap)))
   }
 
-  // Folding doubles a size, and a difference has twice the noise's variance.
-  mean_error = F32(total) / F32(block.size) / (2.0 * F32(2).sqrt())
-  max(divisor_per_error * mean_error, 1.0)
+  // A difference has twice the noise's variance.
+  max(divisor_per_number * F32(total) / F32(block.size) / F32(2).sqrt(), 1.0)
 }
