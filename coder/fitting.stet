@@ -8,13 +8,17 @@ import ./steps { Codebook, Stretch }
 // A stretch with its exact size under some codebook.
 pub data Priced { stretch: Stretch, bits: Int }
 
-pub simd fn price(block: Block, codebook: Codebook, stretch: Stretch) -> Priced {
+pub inline fn price(block: Block, codebook: Codebook, stretch: Stretch) -> Priced {
   Priced { stretch, bits: codebook.stretch_bits(block, stretch) }
 }
 
 // Improves on a guess, and never returns anything larger than it.
-pub fn fit(block: Block, codebook: Codebook, guess: Stretch) -> Priced {
-  var best = with_best_shift(block, codebook, price(block, codebook, guess))
+pub simd fn fit(block: Block, codebook: Codebook, guess: Stretch) -> Priced {
+  improve(block, codebook, price(block, codebook, guess))
+}
+
+pub simd fn improve(block: Block, codebook: Codebook, guess: Priced) -> Priced {
+  var best = with_best_shift(block, codebook, guess)
   loop {
     level = center(block, codebook.curve, best.stretch)
     if level == best.stretch.level { return best }
@@ -30,7 +34,7 @@ pub fn fit(block: Block, codebook: Codebook, guess: Stretch) -> Priced {
   }
 }
 
-fn with_best_shift(block: Block, codebook: Codebook, start: Priced) -> Priced {
+inline fn with_best_shift(block: Block, codebook: Codebook, start: Priced) -> Priced {
   var best = start
   stretch = start.stretch
   for shift in stretch.shift + 1..1 << rice.shift_width {
@@ -55,7 +59,7 @@ fn with_best_shift(block: Block, codebook: Codebook, start: Priced) -> Priced {
 
 // Returns the level that fits a stretch by least squares, with each leftover held to the size of an
 // escape so that a spike can't drag it away.
-simd fn center(block: Block, curve: Curve, stretch: Stretch) -> i32 {
+inline fn center(block: Block, curve: Curve, stretch: Stretch) -> i32 {
   reach = F32((escape_quotient / 2) << stretch.shift)
   var expected = curve.expected_row(block.before(stretch.start), stretch.level)
   var gains = [F32(0); row_size], pulls = [F32(0); row_size], weights = [F32(0); row_size]

@@ -22,8 +22,12 @@ pub fn plan(block: Block, previous: Codebook) -> Plan {
   var best = draft(block, previous, previous, divisor)
   for _ in 0..max_curves_tried {
     curve = learning.better_curve(block, best.codebook.curve, best.stretches) else break
-    next =
-      draft(block, previous, Codebook { ..best.codebook, curve, levels: previous.levels }, divisor)
+    next = draft(
+      block,
+      previous,
+      Codebook { ..best.codebook, curve, levels: copy previous.levels },
+      divisor,
+    )
     if next.bits >= best.bits { break }
     best = next
   }
@@ -48,8 +52,8 @@ fn draft(block: Block, previous: Codebook, trial: Codebook, divisor: F32) -> Pla
 
 // Returns the smallest of three plans: with no levels remembered, with the ones that the decoder
 // already has, or with the ones that recur in this block.
-fn with_levels(block: Block, previous: Codebook, unshared: Plan) -> Plan {
-  var best = unshared
+fn with_levels(block: Block, previous: Codebook, take unshared: Plan) -> Plan {
+  var best = copy unshared
   found = recurring.find_levels(block, unshared.codebook, unshared.stretches)
   for known in [previous.levels, found] {
     if known.is_empty() { continue }

@@ -86,7 +86,7 @@ fn gather(block: Block, codebook: Codebook, stretches: [Stretch]) -> List<Group>
 }
 
 // Moves each stretch to the nearest of the codebook's levels, if that makes it smaller.
-pub fn snap(block: Block, codebook: Codebook, stretches: [Stretch]) -> List<Stretch> {
+pub simd fn snap(block: Block, codebook: Codebook, stretches: [Stretch]) -> List<Stretch> {
   stretches.map(own => {
     nearest =
       codebook.levels.min_by(level => (Int(level.value) - Int(own.level)).abs()) else return own

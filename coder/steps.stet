@@ -48,7 +48,7 @@ pub fn Codebook.read_next(self, edit reader: rice.Reader) -> Codebook? {
   jump_shift = reader.get(rice.shift_width)
   usual_shift = reader.get(rice.shift_width)
   curve = if reader.get(1) == 1 { try settling.read(edit reader) } else { @curve }
-  known = if reader.get(1) == 1 { try levels.read(edit reader, jump_shift) } else { @levels }
+  known = if reader.get(1) == 1 { try levels.read(edit reader, jump_shift) } else { copy @levels }
   Codebook { length_shift, jump_shift, usual_shift, curve, levels: known }
 }
 
