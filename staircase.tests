@@ -1,4 +1,5 @@
 import random
+import ./demo/awkward { Signal }
 import ./demo/sensor
 
 test "decoding undoes encoding" (samples: List<i32>) { expect decode(encode(samples)) == samples }
@@ -71,9 +72,14 @@ fn blocks_of(bytes: [u8]) -> List<DecodedBlock> {
   blocks
 }
 
-test "noise is coded around its level, and a ramp as differences" {
-  ramp = List.filled_by(block_size, i => i32(3 * i))
-  blocks = blocks_of(encode(ramp + noise(1000, 6)))
+test "noise is coded around its level, and a random walk as differences" {
+  walk = sensor.random_walk().record(block_size, 1)
+  blocks = blocks_of(encode(walk + noise(1000, 6)))
   expect blocks[0].storage is :differences
   expect blocks[1].storage is :steps([only]) and 29 <= only.level <= 35
+}
+
+test "every awkward signal survives" {
+  samples = each(Signal.all).record(block_size + 300)
+  expect decode(encode(samples)) == samples
 }

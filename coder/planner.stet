@@ -4,6 +4,7 @@ import ./block { Block }
 import ./fitting
 import ./learning
 import ./levels
+import ./noise { Noise }
 import ./pruning
 import ./recurring
 import ./rice { Shift }
@@ -18,15 +19,15 @@ const max_curves_tried = 2
 pub fn plan(block: Block, previous: Codebook) -> Plan {
   require block.size > 0
 
-  divisor = search.typical_divisor(block)
-  var best = draft(block, previous, previous, divisor)
+  estimate = Noise.of(block)
+  var best = draft(block, previous, previous, estimate)
   for _ in 0..max_curves_tried {
     curve = learning.better_curve(block, best.codebook.curve, best.stretches) else break
     next = draft(
       block,
       previous,
       Codebook { ..best.codebook, curve, levels: copy previous.levels },
-      divisor,
+      estimate,
     )
     if next.bits >= best.bits { break }
     best = next
@@ -39,10 +40,10 @@ pub fn plan(block: Block, previous: Codebook) -> Plan {
 }
 
 // Searches for steps with the curve and the prices of `trial`, and fits a level to each stretch.
-fn draft(block: Block, previous: Codebook, trial: Codebook, divisor: F32) -> Plan {
-  shift = divisor.log2().round().to_int_clamped(0, 31)
+fn draft(block: Block, previous: Codebook, trial: Codebook, estimate: Noise) -> Plan {
+  shift = estimate.typical.log2().round().to_int_clamped(0, 31)
   codebook = Codebook { ..trial, usual_shift: shift, levels: [] }
-  stretches = search.divide(block, codebook.curve, divisor, step_price(trial)).map(span => {
+  stretches = search.divide(block, codebook.curve, estimate, step_price(trial)).map(span => {
     guess = Stretch { start: span.start, end: span.end, level: span.level, shift }
     fitting.fit(block, codebook, guess).stretch
   })

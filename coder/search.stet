@@ -12,6 +12,7 @@
 import arrays
 import ./block { Block }
 import ./frames { SampleCount, max_samples }
+import ./noise { Noise }
 import ./rice { escape_quotient }
 import ./settling { Curve, max_taps }
 
@@ -27,7 +28,8 @@ const start_mask: i32 = (1 << start_width) - 1
 const ticks_per_bit: F32 = 64.0
 const unused_key = 1 << 30
 
-// A new stretch is taken to have the block's noise, as if it had shown that for this many samples.
+// A new stretch is taken to have the noise ahead of it, as if it had shown that for this many
+// samples.
 const noise_prior_weight: F32 = 8.0
 
 // The best Rice divisor for some numbers is ln 2 times their mean.
@@ -50,8 +52,8 @@ type Candidates {
 
 // What a stretch begins with, and what the settling curve means for it at each age.
 type Outlook {
-  opening_cost: i32,
-  divisor: F32,
+  opening_cost: i32 = 0,
+  divisor: F32 = 1.0,
   first_gain: F32,
 
   // The part of the jump that a sample should show. The last item stands for every later age.
@@ -63,11 +65,10 @@ type Outlook {
   scales: [F32; max_taps] = [2.0; max_taps],
 }
 
-fn Outlook.new(curve: Curve, divisor: F32, step_bits: Int) -> Outlook {
+fn Outlook.new(curve: Curve) -> Outlook {
   // A first sample that shows next to none of the jump still has to give an estimate of it.
   first_gain = max(curve.gain(0), 1.0 / 256.0)
-  opening_cost = to_key(F32(step_bits) + 0.5 + log2(divisor))
-  var outlook = Outlook { opening_cost, divisor, first_gain }, weight = first_gain * first_gain
+  var outlook = Outlook { first_gain }, weight = first_gain * first_gain
   for age in 0..max_taps - 1 {
     gain = curve.gain(age + 1)
     outlook.gains[age] = gain
@@ -131,26 +132,30 @@ inline fn across_lanes(row: [i32; lanes], combine: fn(i32, i32) -> i32) -> [i32;
   all
 }
 
-// Returns stretches that cover the block. `divisor` suits the block's noise, and `step_bits` is the
-// price of each stretch.
-pub simd fn divide(block: Block, curve: Curve, divisor: F32, step_bits: Int) -> List<Span> {
+// Returns stretches that cover the block. `step_bits` is the price of each.
+pub simd fn divide(block: Block, curve: Curve, estimate: Noise, step_bits: Int) -> List<Span> {
   // For each sample, the start and the jump of the last stretch in the best division up to it.
   var starts = [u16(0); max_samples], jumps = [F32(0); max_samples]
 
-  outlook = Outlook.new(curve, divisor, step_bits)
+  var outlook = Outlook.new(curve)
   var live = Candidates { keys: arrays.filled_by(lane => i32(unused_key + lane)) }
   var best = [i32(0); lanes]
-  for at in 0..block.size {
-    live.advance(block, at, outlook, best)
-    best = across_lanes(live.keys, (a, b) => min(a, b))
+  for index, divisor in estimate.ahead {
+    outlook.divisor = divisor
+    outlook.opening_cost = to_key(F32(step_bits) + 0.5 + log2(divisor))
+    start = index * noise.part_size
+    for at in start..min(start + noise.part_size, block.size) {
+      live.advance(block, at, outlook, best)
+      best = across_lanes(live.keys, (a, b) => min(a, b))
 
-    var jump: u32 = 0
-    for lane in 0..lanes {
-      jump |= if live.keys[lane] == best[lane] { live.jumps[lane].bits() } else { 0 }
+      var jump: u32 = 0
+      for lane in 0..lanes {
+        jump |= if live.keys[lane] == best[lane] { live.jumps[lane].bits() } else { 0 }
+      }
+
+      starts[at] = u16(best[0] & start_mask)
+      jumps[at] = F32.from_bits(jump)
     }
-
-    starts[at] = u16(best[0] & start_mask)
-    jumps[at] = F32.from_bits(jump)
   }
 
   trace_back(block, starts, jumps)
@@ -182,20 +187,4 @@ inline fn log2(x: F32) -> F32 {
   rough = rough_log2(x)
   fraction = rough - rough.floor()
   rough + 0.346 * fraction * (1.0 - fraction)
-}
-
-// Estimates the Rice divisor for the block's noise from the differences between its samples. Each
-// round caps them at three times the last round's mean, so that jumps and spikes count for little.
-pub simd fn typical_divisor(block: Block) -> F32 {
-  require block.size > 0
-
-  var cap = u32.max_value(), total = u64(0)
-  for _ in 0..4 {
-    total = 0
-    for at, sample in block.samples() { total += min(rice.fold(sample, block.before(at)), cap) }
-    cap = u32(min(3 * total / u64(block.size) + 1, u64(cap)))
-  }
-
-  // A difference has twice the noise's variance.
-  max(divisor_per_number * F32(total) / F32(block.size) / F32(2).sqrt(), 1.0)
 }

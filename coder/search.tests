@@ -14,7 +14,7 @@ fn noisy(levels: [(Int, Size)]) -> List<i32> {
 
 fn starts_in(samples: [i32], curve: Curve = Curve {}) -> List<Int> {
   block = block_of(samples)
-  divide(block, curve, typical_divisor(block), 16).map(span => Int(span.start))
+  divide(block, curve, Noise.of(block), 16).map(span => Int(span.start))
 }
 
 test "clear steps are found exactly, however long or short their stretches" {
@@ -51,7 +51,7 @@ test "the stretches cover the block in order" (
 ) {
   block = block_of([first] + rest)
   var end = 0
-  for span in divide(block, curve, typical_divisor(block), step_bits) {
+  for span in divide(block, curve, Noise.of(block), step_bits) {
     expect span.start == end
     end = span.end
   }

@@ -27,6 +27,10 @@ pub fn two_levels() -> Sensor {
   }
 }
 
+pub fn random_walk() -> Sensor {
+  Sensor { name: "random walk", levels: ladder(1, 0.0, 0.0), mean_dwell: 1000.0, drift: 5.0 }
+}
+
 // `count` levels, evenly spaced and equally noisy.
 pub fn ladder(count: Size, spacing: F64, noise: F64) -> List<Level> {
   List.filled_by(count, i => Level { current: F64(i) * spacing, noise })
@@ -61,7 +65,7 @@ pub fn all() -> List<Sensor> {
       mean_dwell: 200.0,
     },
     Sensor { name: "no steps", levels: ladder(1, 0.0, 5.0), mean_dwell: 1000.0 },
-    Sensor { name: "random walk", levels: ladder(1, 0.0, 0.0), mean_dwell: 1000.0, drift: 5.0 },
+    random_walk(),
   ]
 }
 
