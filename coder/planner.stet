@@ -67,12 +67,13 @@ fn with_levels(block: Block, previous: Codebook, take unshared: Plan) -> Plan {
   best
 }
 
-// About what one more step would cost: the shortest codes for a length and a level.
+// About what one more step would cost: the shortest codes for a length and a level. The search
+// can't tell which levels are remembered, so it charges halfway between the two kinds. Taking all
+// to be remembered would make steps look so cheap that loud noise was cut into single samples.
 fn step_price(codebook: Codebook) -> Int {
-  level_bits = if codebook.levels.is_empty() {
-    codebook.jump_shift
-  } else {
-    levels.index_width(codebook.levels.size)
+  var level_bits: Int = codebook.jump_shift
+  if not codebook.levels.is_empty() {
+    level_bits = (level_bits + levels.index_width(codebook.levels.size)) / 2
   }
 
   codebook.length_shift + level_bits + 3
