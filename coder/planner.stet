@@ -33,10 +33,23 @@ pub fn plan(block: Block, previous: Codebook) -> Plan {
     best = next
   }
 
-  best = with_levels(block, previous, best)
+  pruned(block, previous, with_levels(block, previous, best))
+}
 
-  // Pruning comes last, since any change to the codebook changes what a step is worth.
-  Plan.new(block, previous, best.codebook, pruning.prune(block, best.codebook, best.stretches))
+// Pruning can change which shifts suit the stretches, and new shifts change what a step is worth.
+// So the two take turns, and pruning has the last.
+fn pruned(block: Block, previous: Codebook, unpruned: Plan) -> Plan {
+  var codebook = copy unpruned.codebook, stretches = copy unpruned.stretches
+  loop {
+    count = stretches.size
+    stretches = pruning.prune(block, codebook, stretches)
+    if stretches.size == count { break }
+    retuned = tuned(block, codebook, stretches)
+    if retuned == codebook { break }
+    codebook = retuned
+  }
+
+  Plan.new(block, previous, codebook, stretches)
 }
 
 // Searches for steps with the curve and the prices of `trial`, and fits a level to each stretch.

@@ -1,3 +1,4 @@
+import ../demo/awkward { Signal }
 import ../demo/sensor { Sensor }
 
 fn block_of(samples: [i32]) -> Block {
@@ -13,17 +14,26 @@ fn written_bits(block: Block, codebook: Codebook, stretches: [Stretch]) -> Int {
   writer.position()
 }
 
+// Leaves out each step, and each two in a row, by letting the stretch on either side run on.
 fn expect_every_step_pays(block: Block, chosen: Plan) {
   bits = written_bits(block, chosen.codebook, chosen.stretches)
-  for at in 1..chosen.stretches.size {
-    (left, right) = (chosen.stretches[at - 1], chosen.stretches[at])
-    for side in [left, right] {
-      var without = copy chosen.stretches
-      without.remove(at)
-      without[at - 1] = Stretch { ..side, start: left.start, end: right.end }
-      expect written_bits(block, chosen.codebook, without) > bits
+  for step_count in 1..=2 {
+    for at in step_count..chosen.stretches.size {
+      (first, last) = (chosen.stretches[at - step_count], chosen.stretches[at])
+      for side in [first, last] {
+        var without = copy chosen.stretches
+        without[at] = Stretch { ..side, start: first.start, end: last.end }
+        without.remove_range(at - step_count, at)
+        expect written_bits(block, chosen.codebook, without) > bits
+      }
     }
   }
+}
+
+test "leaving out any step of an awkward block makes it larger" {
+  block = block_of(each(Signal.all).record(400))
+  previous = each(Codebook {}, Codebook { length_shift: 0, jump_shift: 0 })
+  expect_every_step_pays(block, plan(block, previous))
 }
 
 test "leaving out any step of a sensor's block makes it larger" {
