@@ -83,3 +83,20 @@ test "every awkward signal survives" {
   samples = each(Signal.all).record(block_size + 300)
   expect decode(encode(samples)) == samples
 }
+
+// The checksums would stop almost all damage before it reached the code that reads a block.
+test "a block of any bits is read or refused" (count: u8, payload: List<u8>) {
+  bytes = framed([(Int(count) + 1, payload)])
+  samples = decode(bytes) catch :bad_block(4) { return }
+  expect samples.size == Int(count) + 1 and samples.size <= 8 * payload.size
+}
+
+test "a real block with any bit flipped is read or refused" {
+  bytes = encode(sensor.all()[1].record(500, 1))
+  for bit in 0..8 * 60 {
+    var payload = copy bytes[8..bytes.size - 12]
+    payload[bit / 8] ^= u8(1) << (bit % 8)
+    samples = decode(framed([(500, payload)])) catch :bad_block(4) { continue }
+    expect samples.size == 500
+  }
+}

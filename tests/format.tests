@@ -1,0 +1,67 @@
+// Checks what the encoder writes against FORMAT.md.
+
+import ../demo/awkward { Signal }
+import ../demo/sensor
+import ../staircase { Encoder }
+import ./plain
+
+fn encode_blocks(blocks: [List<i32>]) -> List<u8> {
+  var encoder = Encoder.new(), out = List<u8>()
+  for block in blocks {
+    encoder.push(block, edit out)
+    encoder.flush(edit out)
+  }
+
+  encoder.finish(edit out)
+  out
+}
+
+fn expect_exact_and_small(blocks: [List<i32>]) {
+  bytes = encode_blocks(blocks)
+  samples = blocks.flat_map(block => block)
+  expect plain.decode(bytes) == samples
+  expect staircase.decode(bytes) == samples
+
+  var at = 0
+  for (count, payload) in plain.blocks(bytes) {
+    before = if at == 0 { 0 } else { samples[at - 1] }
+    expect payload.size <= plain.size_as_differences(before, samples[at..at + count])
+    at += count
+  }
+}
+
+test "any blocks are exact, and no larger than their differences" (blocks: List<List<i32>>) {
+  expect_exact_and_small(blocks)
+}
+
+test "a sensor's blocks are exact, and no larger than their differences" {
+  samples = each(sensor.all()).record(1800, 3)
+  expect_exact_and_small(samples.chunks(each(7, 600)).map(block => copy block))
+}
+
+test "awkward blocks are exact, and no larger than their differences" {
+  expect_exact_and_small(each(Signal.all).record(1400).chunks(700).map(block => copy block))
+}
+
+// The blocks that are stored as differences mustn't disturb the codebook that both ends keep.
+test "a channel may change its kind of signal at every block" {
+  var blocks = List<List<i32>>()
+  for seed, source in sensor.all() {
+    blocks.push(source.record(800, seed))
+    blocks.push(sensor.random_walk().record(300, seed))
+    blocks.push(source.record(300, seed + 1))
+  }
+
+  expect_exact_and_small(blocks)
+}
+
+test "a spike of one reading survives, of any height and at any place" (at: u8, height: i32) {
+  var samples = sensor.two_levels().record(256, 5)
+  samples[at] = height
+  expect_exact_and_small([samples])
+}
+
+test "differences, worked by hand" {
+  // A 0 and the shift 1. The changes 1, -1 and 2 are the numbers 2, 1 and 4.
+  expect plain.blocks(staircase.encode([1, 0, 2])) is [(3, [0b10_00001_0, 0b0_0100_11_0])]
+}
