@@ -1,6 +1,7 @@
 // Stores a block as plain differences: a shift, and then a code for each sample's change.
 
 import ./block { Block }
+import ./frames { max_samples }
 import ./rice { Shift }
 
 pub type Differences { numbers: List<u32>, shift: Shift, pub readonly bits: Int }
@@ -18,9 +19,13 @@ pub fn Differences.write(self, edit writer: rice.Writer) {
 }
 
 pub fn read(edit reader: rice.Reader, before: i32, edit samples: [i32]) {
+  require reader.position <= 1, samples.size <= max_samples
+
   shift = reader.get(rice.shift_width)
   var previous = before
-  for edit sample in samples {
+  for at, edit sample in samples {
+    invariant reader.position <= old reader.position + 48 * (at + 1)
+
     previous = rice.unfold(reader.get_code(shift), previous)
     sample = previous
   }

@@ -77,6 +77,8 @@ pub fn Reader.push(edit self, bytes: [u8]) {
 
 // Returns the next block's frame, or none if more bytes are needed or the recording has ended.
 pub fn Reader.next(edit self) -> Frame? fails Damaged {
+  claim if succeeds and result is some(frame) { frame.count > 0 }
+
   if @stage is :before_signature {
     start = try @buffer.slice(@used, @used + signature.size)
     if start != signature.bytes { fail :not_a_recording }
@@ -117,5 +119,10 @@ fn Reader.skip(edit self, size: Size) {
   require @used + size <= @buffer.size
 
   @used += size
-  @offset += size
+  @offset = @offset.checked_add(size) else offset_overflow()
+}
+
+// This is the one panic that the decoder's claims allow.
+pub fn offset_overflow() -> never {
+  panic("a recording of 2^63 bytes can't be read in a lifetime")
 }

@@ -38,11 +38,16 @@ pub fn write(levels: Levels, jump_shift: Shift, edit writer: rice.Writer) {
 }
 
 pub fn read(edit reader: rice.Reader, jump_shift: Shift) -> Levels? {
+  require reader.position <= 200
+  claim reader.position <= 1100
+
   count = reader.get(count_width)
   if count > max_levels { return none }
 
   var levels = List<Level>(), value = i32(0)
-  for _ in 0..count {
+  for at in 0..count {
+    invariant reader.position <= 210 + 53 * at
+
     value = rice.unfold(reader.get_code(jump_shift), value)
     levels.push(Level { value, shift: reader.get(rice.shift_width) })
   }

@@ -63,6 +63,37 @@ inline fn parse_code(bits: u64, shift: Shift) -> (u32, Width) {
 
 inline fn low_part(bits: u64, width: Width) -> u64 { bits & ((u64(1) << width) - 1) }
 
+// A code fits the size that's counted for it, and is read back exactly, whatever bits follow it.
+pub proof fn codes_read_back(number: u32, shift: Shift, later_bits: u64) {
+  spec size = code_size(number, shift)
+  spec bits = code_bits(number, shift) | (later_bits <<% size)
+
+  claim code_bits(number, shift) >> size == 0 by bits
+  claim parse_code(bits, shift) == (number, size)
+
+  quotient = number >> shift
+  if quotient < escape_quotient {
+    prove bits & ((u64(2) << Int(quotient)) - 1) == u64(1) << Int(quotient) by bits
+    lowest_one(bits, quotient)
+    prove low_part(bits >> (Int(quotient) + 1), shift) == low_part(number, shift) by bits
+    prove (u64(quotient) << shift) | low_part(number, shift) == u64(number) by bits
+  } else {
+    top = 31 - number.leading_zeros()
+    prove number >> top == 1 by bits
+    prove bits.trailing_zeros() >= escape_quotient by bits
+    prove Int(low_part(bits >> escape_quotient, shift_width)) == top by bits
+    prove low_part(bits >> (escape_quotient + shift_width), top) == low_part(number, top) by bits
+    prove (u64(1) << top) | low_part(number, top) == u64(number) by bits
+  }
+}
+
+proof fn lowest_one(bits: u64, position: Int) {
+  require 0 <= position < escape_quotient
+  require bits & ((u64(2) << position) - 1) == u64(1) << position
+
+  claim bits.trailing_zeros() == position by bits
+}
+
 // Returns the shift that codes the numbers in the fewest bits, and that count of bits.
 pub simd fn best_shift(numbers: [u32]) -> (Shift, Int) {
   var best: Shift = 0, fewest = Int.max_value()
@@ -106,7 +137,8 @@ pub fn Writer.finish(take self) -> List<u8> {
 }
 
 // Reads zeros once the bytes have run out, so that no read has to fail. Ask `is_at_end` afterward.
-pub type Reader { bytes: [u8], position: Int = 0 }
+// The limits on `position` in the other modules only serve to show that it can't overflow.
+pub type Reader { bytes: [u8], pub readonly position: Int = 0 } where position >= 0
 
 pub fn Reader.new(bytes: [u8]) -> Reader { Reader { bytes } }
 

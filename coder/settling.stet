@@ -49,10 +49,18 @@ pub fn Curve.write(self, edit writer: rice.Writer) {
 }
 
 pub fn read(edit reader: rice.Reader) -> Curve? {
+  require reader.position <= 20
+  claim reader.position <= 150
+
   count = reader.get(count_width)
   if count > max_taps { return none }
 
   var curve = Curve {}
-  for age in 0..count { curve.taps[age] = i32(reader.get(tap_width) - 2 * whole) }
+  for age in 0..count {
+    invariant reader.position <= 30 + tap_width * age
+
+    curve.taps[age] = i32(reader.get(tap_width) - 2 * whole)
+  }
+
   curve
 }

@@ -44,6 +44,9 @@ fn Codebook.write(self, previous: Codebook, edit writer: rice.Writer) {
 
 // Returns the next block's codebook, or none if a field is out of range.
 pub fn Codebook.read_next(self, edit reader: rice.Reader) -> Codebook? {
+  require reader.position <= 1
+  claim reader.position <= 1100
+
   length_shift = reader.get(rice.shift_width)
   jump_shift = reader.get(rice.shift_width)
   usual_shift = reader.get(rice.shift_width)
@@ -150,10 +153,12 @@ pub simd fn Codebook.read_stretches(
   before: i32,
   edit samples: [i32],
 ) -> List<Stretch>? {
-  require samples.size <= max_samples
+  require reader.position <= 1100, samples.size <= max_samples
 
   var stretches = List<Stretch>(), start: SampleCount = 0
   while start < samples.size {
+    invariant reader.position <= old reader.position + 200 * start
+
     end = start + 1 + reader.get_code(@length_shift)
     if end > samples.size { return none }
     origin = if start == 0 { before } else { samples[start - 1] }
@@ -161,6 +166,8 @@ pub simd fn Codebook.read_stretches(
 
     first_row = @curve.expected_row(origin, level)
     for age, edit sample in samples[start..end] {
+      invariant reader.position <= old reader.position + 200 * start + 150 + 48 * age
+
       expected = if age < max_taps { first_row[age] } else { level }
       sample = rice.unfold(reader.get_code(shift), expected)
     }
