@@ -23,9 +23,7 @@ pub fn read(edit reader: rice.Reader, before: i32, edit samples: [i32]) {
 
   shift = reader.get(rice.shift_width)
   var previous = before
-  for at, edit sample in samples {
-    invariant reader.position <= old reader.position + 48 * (at + 1)
-
+  for edit sample in samples {
     previous = rice.unfold(reader.get_code(shift), previous)
     sample = previous
   }

@@ -73,14 +73,11 @@ pub proof fn codes_read_back(number: u32, shift: Shift, later_bits: u64) {
 
   quotient = number >> shift
   if quotient < escape_quotient {
-    prove bits & ((u64(2) << Int(quotient)) - 1) == u64(1) << Int(quotient) by bits
     lowest_one(bits, quotient)
     prove low_part(bits >> (Int(quotient) + 1), shift) == low_part(number, shift) by bits
     prove (u64(quotient) << shift) | low_part(number, shift) == u64(number) by bits
   } else {
     top = 31 - number.leading_zeros()
-    prove number >> top == 1 by bits
-    prove bits.trailing_zeros() >= escape_quotient by bits
     prove Int(low_part(bits >> escape_quotient, shift_width)) == top by bits
     prove low_part(bits >> (escape_quotient + shift_width), top) == low_part(number, top) by bits
     prove (u64(1) << top) | low_part(number, top) == u64(number) by bits

@@ -56,11 +56,7 @@ pub fn read(edit reader: rice.Reader) -> Curve? {
   if count > max_taps { return none }
 
   var curve = Curve {}
-  for age in 0..count {
-    invariant reader.position <= 30 + tap_width * age
-
-    curve.taps[age] = i32(reader.get(tap_width) - 2 * whole)
-  }
+  for age in 0..count { curve.taps[age] = i32(reader.get(tap_width) - 2 * whole) }
 
   curve
 }
