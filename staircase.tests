@@ -85,10 +85,11 @@ test "every awkward signal survives" {
 }
 
 // The checksums would stop almost all damage before it reached the code that reads a block.
-test "a block of any bits is read or refused" (count: u8, payload: List<u8>) {
-  bytes = framed([(Int(count) + 1, payload)])
-  samples = decode(bytes) catch :bad_block(4) { return }
-  expect samples.size == Int(count) + 1 and samples.size <= 8 * payload.size
+test "a block of any bits is read or refused" (payload: List<u8>) {
+  for count in 1..=256 {
+    samples = decode(framed([(count, payload)])) catch :bad_block(4) { continue }
+    expect samples.size == count and count <= 8 * payload.size
+  }
 }
 
 test "a real block with any bit flipped is read or refused" {
