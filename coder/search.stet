@@ -9,7 +9,6 @@
 // and noise that its stretch has shown so far, allowing for the settling curve. The planner counts
 // the exact bits afterward.
 
-import arrays
 import ./block { Block }
 import ./frames { SampleCount, max_samples }
 import ./noise { Noise }
@@ -138,7 +137,9 @@ pub simd fn divide(block: Block, curve: Curve, estimate: Noise, step_bits: Int) 
   var starts = [u16(0); max_samples], jumps = [F32(0); max_samples]
 
   var outlook = Outlook.new(curve)
-  var live = Candidates { keys: arrays.filled_by(lane => i32(unused_key + lane)) }
+  var live = Candidates { keys: [0; lanes] }
+  for lane in 0..lanes { live.keys[lane] = i32(unused_key + lane) }
+
   var best = [i32(0); lanes]
   for index, divisor in estimate.ahead {
     outlook.divisor = divisor
