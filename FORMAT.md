@@ -15,7 +15,7 @@ A payload is a series of bits, which fill each byte from its lowest, and is padd
 - **code(shift)** is a Rice code. If `number >> shift` is under 12, it's that many zeros, a one, and the number's low `shift` bits. Otherwise it's an escape: 12 zeros, 5 bits for the position of the number's highest one, and the bits below that one.
 - **offset(base, shift)** is a code(shift) whose numbers 0, 1, 2, 3, 4… stand for `base` plus 0, -1, 1, -2, 2….
 
-The sample *before* a block's first is the last of the block before, or 0. A payload's first bit is 0 for differences, or 1 for steps.
+The sample *before* a block's first is the last of the block before. The first block has none, so its payload begins with 32 bits that stand in for it. The next bit, or any other payload's first, is 0 for differences or 1 for steps.
 
 ## Differences
 5 bits give a shift. Then each sample is an offset(the sample before, shift).

@@ -17,6 +17,8 @@ import ./coder/steps { Codebook }
 // An encoder holds back samples until it has this many, or is flushed.
 pub const block_size = frames.max_samples
 
+const sample_width = 32
+
 pub type Damaged = frames.Damaged
 
 // Returns a whole recording of one channel's samples.
@@ -43,7 +45,12 @@ pub fn decode(bytes: [u8]) -> List<i32> fails Damaged {
 
 // Codes one channel. Each call appends the bytes that are ready to `out`, which the caller may
 // empty between calls.
-pub unique type Encoder { block: Block, codebook: Codebook = Codebook {}, frames: frames.Writer }
+pub unique type Encoder {
+  block: Block,
+  codebook: Codebook = Codebook {},
+  has_begun: Bool = false,
+  frames: frames.Writer,
+}
 
 pub fn Encoder.new() -> Encoder { Encoder { block: Block.new(), frames: frames.Writer.new() } }
 
@@ -71,18 +78,23 @@ pub fn Encoder.finish(take self, edit out: List<u8>) {
 }
 
 fn Encoder.payload(edit self) -> List<u8> {
+  is_first = not replace(edit @has_begun, true)
+  if is_first { @block.begin_recording() }
+
   plain = Differences.of(@block)
   plan = planner.plan(@block, @codebook)
   has_steps = plan.bits < plain.bits
   if has_steps { @codebook = plan.codebook }
 
-  var writer = rice.Writer.new(1 + min(plan.bits, plain.bits))
+  var writer = rice.Writer.new(sample_width + 1 + min(plan.bits, plain.bits))
+  if is_first { writer.put(u64(u32.wrap(@block.before(0))), sample_width) }
   writer.put(u64(has_steps), 1)
   if has_steps { plan.write(@block, edit writer) } else { plain.write(edit writer) }
   writer.finish()
 }
 
-// The samples from `start` up to `end` of a block, which rest at one level.
+// The samples from `start` up to `end` of a block, which rest at one level. If a stretch ends
+// before it has settled, its level is the one that it was heading for.
 pub data Stretch { start: Size, end: Size, level: i32 }
 
 // A block that has steps is divided into stretches, which are in order and cover all of it.
@@ -94,7 +106,7 @@ pub data DecodedBlock { samples: List<i32>, storage: Storage }
 pub type Decoder {
   frames: frames.Reader,
   codebook: Codebook = Codebook {},
-  last_sample: i32 = 0,
+  last_sample: i32? = none,
   damage: Damaged? = none,
 }
 
@@ -124,14 +136,15 @@ pub fn Decoder.finish(self) fails Damaged {
 fn Decoder.read_block(edit self) -> DecodedBlock? fails Damaged {
   frame = try @frames.next()
   var reader = rice.Reader.new(frame.payload)
+  before = @last_sample else i32.wrap(reader.get(sample_width))
   var samples = List.filled(frame.count, i32(0)), storage = Storage.differences
   if reader.get(1) == 1 {
     @codebook = @codebook.read_next(edit reader) else fail :bad_block(frame.offset)
-    stretches = @codebook.read_stretches(edit reader, @last_sample, edit samples)
-      else fail :bad_block(frame.offset)
+    stretches =
+      @codebook.read_stretches(edit reader, before, edit samples) else fail :bad_block(frame.offset)
     storage = :steps(stretches.map(s => Stretch { start: s.start, end: s.end, level: s.level }))
   } else {
-    differences.read(edit reader, @last_sample, edit samples)
+    differences.read(edit reader, before, edit samples)
   }
 
   if not reader.is_at_end() { fail :bad_block(frame.offset) }

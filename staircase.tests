@@ -41,6 +41,9 @@ test "after a flush, a decoder has every sample so far" (pieces: List<List<i32>>
   expect decoder.finish() succeeds
 }
 
+// What a recording's first payload begins with.
+const opening: List<u8> = [0, 0, 0, 0]
+
 // A recording of any payloads, with checksums that match.
 fn framed(blocks: [(frames.SampleCount, List<u8>)]) -> List<u8> {
   var writer = frames.Writer.new(), out = List<u8>()
@@ -52,16 +55,21 @@ fn framed(blocks: [(frames.SampleCount, List<u8>)]) -> List<u8> {
 test "a decoder gives the blocks before a bad one, and none after it" {
   good: List<u8> = [0b11_00000_0]
   var decoder = Decoder.new()
-  decoder.push(framed([(2, good), (9, good), (2, good)]))
+  decoder.push(framed([(2, concat([opening, good])), (9, good), (2, good)]))
   expect decoder.next()?.samples == [0, 0]
-  expect decoder.next() fails :bad_block(13)
-  expect decoder.next() fails :bad_block(13)
-  expect decoder.finish() fails :bad_block(13)
+  expect decoder.next() fails :bad_block(17)
+  expect decoder.next() fails :bad_block(17)
+  expect decoder.finish() fails :bad_block(17)
 }
 
 test "every simulated sensor's signal survives" {
   samples = each(sensor.all()).record(block_size + 900, 1)
   expect decode(encode(samples)) == samples
+}
+
+test "a recording doesn't open with a false step" {
+  samples = sensor.two_levels().record(block_size, 1)
+  expect blocks_of(encode(samples))[0].storage is :steps([first, ..]) and first.end > 100
 }
 
 fn blocks_of(bytes: [u8]) -> List<DecodedBlock> {
@@ -87,7 +95,7 @@ test "every awkward signal survives" {
 // The checksums would stop almost all damage before it reached the code that reads a block.
 test "a block of any bits is read or refused" (payload: List<u8>) {
   for count in 1..=256 {
-    samples = decode(framed([(count, payload)])) catch :bad_block(4) { continue }
+    samples = decode(framed([(count, concat([opening, payload]))])) catch :bad_block(4) { continue }
     expect samples.size == count and count <= 8 * payload.size
   }
 }

@@ -5,7 +5,7 @@ import ./frames { SampleCount, max_samples }
 // Vector code works on this many samples at a time.
 pub const row_size = 8
 
-// `values` begins with the last sample of the block before, or 0, since every part of a block is
+// `values` begins with the last sample of the block before, since every part of a block is
 // coded from the sample before it. It ends with a spare row, so that a row can start anywhere.
 pub type Block { values: [i32; 1 + max_samples + row_size], pub readonly size: SampleCount = 0 }
 
@@ -26,6 +26,10 @@ pub fn Block.fill(edit self, samples: [i32]) -> Size {
   @size += count
   count
 }
+
+// The first block of a recording has no sample before it, so its own first sample stands in.
+// Starting from 0 would look like a jump that didn't settle.
+pub fn Block.begin_recording(edit self) { @values[0] = @values[1] }
 
 // Starts the block that follows this one.
 pub fn Block.advance(edit self) {

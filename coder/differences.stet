@@ -19,7 +19,7 @@ pub fn Differences.write(self, edit writer: rice.Writer) {
 }
 
 pub fn read(edit reader: rice.Reader, before: i32, edit samples: [i32]) {
-  require reader.position <= 1, samples.size <= max_samples
+  require reader.position <= 40, samples.size <= max_samples
 
   shift = reader.get(rice.shift_width)
   var previous = before

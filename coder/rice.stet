@@ -105,7 +105,7 @@ pub simd fn best_shift(numbers: [u32]) -> (Shift, Int) {
   (best, fewest)
 }
 
-// Writes a number of bits that's known in advance, so that no write has to make room.
+// Writes up to a number of bits that's known in advance, so that no write has to make room.
 pub type Writer { bytes: List<u8>, at: Int = 0, word: u64 = 0, waiting: Int = 0 }
 
 pub fn Writer.new(bits: Size) -> Writer {

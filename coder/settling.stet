@@ -49,8 +49,8 @@ pub fn Curve.write(self, edit writer: rice.Writer) {
 }
 
 pub fn read(edit reader: rice.Reader) -> Curve? {
-  require reader.position <= 20
-  claim reader.position <= 150
+  require reader.position <= 60
+  claim reader.position <= 190
 
   count = reader.get(count_width)
   if count > max_taps { return none }

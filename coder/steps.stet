@@ -44,7 +44,7 @@ fn Codebook.write(self, previous: Codebook, edit writer: rice.Writer) {
 
 // Returns the next block's codebook, or none if a field is out of range.
 pub fn Codebook.read_next(self, edit reader: rice.Reader) -> Codebook? {
-  require reader.position <= 1
+  require reader.position <= 40
   claim reader.position <= 1100
 
   length_shift = reader.get(rice.shift_width)

@@ -24,8 +24,8 @@ fn expect_exact_and_small(blocks: [List<i32>]) {
 
   var at = 0
   for (count, payload) in plain.blocks(bytes) {
-    before = if at == 0 { 0 } else { samples[at - 1] }
-    expect payload.size <= plain.size_as_differences(before, samples[at..at + count])
+    (before, opening_size) = if at == 0 { (samples[0], 4) } else { (samples[at - 1], 0) }
+    expect payload.size - opening_size <= plain.size_as_differences(before, samples[at..at + count])
     at += count
   }
 }
@@ -62,6 +62,7 @@ test "a spike of one reading survives, of any height and at any place" (at: u8, 
 }
 
 test "differences, worked by hand" {
-  // A 0 and the shift 1. The changes 1, -1 and 2 are the numbers 2, 1 and 4.
-  expect plain.blocks(staircase.encode([1, 0, 2])) is [(3, [0b10_00001_0, 0b0_0100_11_0])]
+  // The first sample, a 0 and the shift 1. The changes 0, 1 and 3 are the numbers 0, 2 and 6.
+  bytes = staircase.encode([7, 8, 11])
+  expect plain.blocks(bytes) is [(3, [7, 0, 0, 0, 0b01_00001_0, 0b0_1000_0_10])]
 }

@@ -31,9 +31,16 @@ fn Bits.offset(edit self, base: Int, shift: Int) -> Int {
 
 fn signed(number: Int) -> Int { (number + (1 << 31)).floor_mod(1 << 32) - (1 << 31) }
 
-type Channel { samples: List<i32> = [], taps: List<Int> = [], levels: List<(Int, Int)> = [] }
+type Channel {
+  opening: Int = 0,
+  samples: List<i32> = [],
+  taps: List<Int> = [],
+  levels: List<(Int, Int)> = [],
+}
 
-fn Channel.last(self) -> Int { @samples.last() else 0 }
+fn Channel.last(self) -> Int {
+  if @samples.last() is some(sample) { Int(sample) } else { @opening }
+}
 
 fn Channel.read_differences(edit self, edit bits: Bits, count: Int) {
   shift = bits.field(5)
@@ -95,6 +102,7 @@ pub fn decode(bytes: [u8]) -> List<i32> {
   var channel = Channel {}
   for (count, payload) in blocks(bytes) {
     var bits = Bits { bytes: payload }
+    if channel.samples.is_empty() { channel.opening = signed(bits.field(32)) }
     if bits.field(1) == 0 {
       channel.read_differences(edit bits, count)
     } else {
