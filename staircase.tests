@@ -109,3 +109,19 @@ test "a real block with any bit flipped is read or refused" {
     expect samples.size == 500
   }
 }
+
+// A round trip would still pass if the coder stopped finding steps, curves or levels.
+test "each kind of signal stays as small as it has been" {
+  (name, most_bits) = each(
+    ("two levels", 4.6),
+    ("five busy levels", 4.65),
+    ("many brief levels", 5.45),
+    ("faint steps", 4.87),
+    ("24-bit", 12.08),
+    ("no steps", 4.6),
+  )
+
+  source = sensor.all().first_where(source => source.name == name) else panic("no such sensor")
+  samples = source.record(3 * block_size, 1)
+  expect F64(8 * encode(samples).size) / F64(samples.size) < most_bits
+}
