@@ -12,3 +12,12 @@
 4. A recording that's damaged or cut short is refused. It never crashes my program, or passes for a good one.
 5. How I cut my samples or bytes into pieces makes no difference to what comes out.
 6. The coder keeps up with hundreds of channels.
+
+## Other rules that a user would notice
+- Rule 2 holds for two steps in a row as well, so a spike that's cheaper as a leftover gets no steps.
+- Every block starts a new stretch, whether or not the signal jumps there.
+- A stretch may begin where only the noise changes. Its level is the one that codes it best, which can be a little off its mean.
+- Levels and the settling curve carry over from block to block, so decoding starts at the beginning and stops for good at the first damaged block. `Decoder` still gives the blocks before it.
+- An encoder does its work in the call that completes a block. If all channels start together, their work comes in bursts.
+- Every sample takes at least one bit, even in a constant signal.
+- Flushing changes the bytes of a recording, but not its samples.
