@@ -78,7 +78,10 @@ fn Channel.next(edit self) -> i32 {
   var reading = @baseline + F64(@level) * spacing + @noise
   for age, part in settling { reading -= part * @jumps[age] }
   if drift > 0.0 { @baseline += drift * @rng.normal() }
-  if hum > 0.0 { reading += hum * (tau * mains_hertz * F64(@time) / F64(samples_per_second)).sin() }
+  if hum > 0.0 {
+    reading += hum * (tau * mains_hertz * F64(@time) / F64(samples_per_second)).sin()
+  }
+
   if @rng.chance(spike_chance) { reading += 100.0 * @deviation * @rng.normal() }
   i32(reading.round().to_int() else panic("the reading isn't finite"))
 }

@@ -1,0 +1,27 @@
+// Stores a block as plain differences: a shift, and then a code for each sample's change.
+
+import ./block { Block }
+import ./rice { Shift }
+
+pub type Differences { numbers: List<u32>, shift: Shift, pub readonly bits: Int }
+
+pub simd fn Differences.of(block: Block) -> Differences {
+  var numbers = List.filled(block.size, u32(0))
+  for at, sample in block.samples() { numbers[at] = rice.fold(sample, block.before(at)) }
+  (shift, bits) = rice.best_shift(numbers)
+  Differences { numbers, shift, bits: rice.shift_width + bits }
+}
+
+pub fn Differences.write(self, edit writer: rice.Writer) {
+  writer.put(u64(@shift), rice.shift_width)
+  for number in @numbers { writer.put_code(number, @shift) }
+}
+
+pub fn read(edit reader: rice.Reader, before: i32, edit samples: [i32]) {
+  shift = reader.get(rice.shift_width)
+  var previous = before
+  for edit sample in samples {
+    previous = rice.unfold(reader.get_code(shift), previous)
+    sample = previous
+  }
+}

@@ -1,0 +1,111 @@
+// Decides how to code a block as steps.
+
+import ./block { Block }
+import ./fitting
+import ./learning
+import ./levels
+import ./noise { Noise }
+import ./pruning
+import ./recurring
+import ./rice { Shift }
+import ./search
+import ./steps { Codebook, Plan, Stretch }
+
+// A new curve changes where the steps are found, and they then show the curve more clearly. Once
+// it's been learned, a block needs no further search.
+const max_curves_tried = 2
+
+// `previous` is the codebook of the last block that had steps.
+pub fn plan(block: Block, previous: Codebook) -> Plan {
+  require block.size > 0
+
+  estimate = Noise.of(block)
+  var best = draft(block, previous, previous, estimate)
+  for _ in 0..max_curves_tried {
+    curve = learning.better_curve(block, best.codebook.curve, best.stretches) else break
+    next = draft(
+      block,
+      previous,
+      Codebook { ..best.codebook, curve, levels: copy previous.levels },
+      estimate,
+    )
+    if next.bits >= best.bits { break }
+    best = next
+  }
+
+  pruned(block, previous, with_levels(block, previous, best))
+}
+
+// Pruning can change which shifts suit the stretches, and new shifts change what a step is worth.
+// So the two take turns, and pruning has the last.
+fn pruned(block: Block, previous: Codebook, unpruned: Plan) -> Plan {
+  var codebook = copy unpruned.codebook, stretches = copy unpruned.stretches
+  loop {
+    count = stretches.size
+    stretches = pruning.prune(block, codebook, stretches)
+    if stretches.size == count { break }
+    retuned = tuned(block, codebook, stretches)
+    if retuned == codebook { break }
+    codebook = retuned
+  }
+
+  Plan.new(block, previous, codebook, stretches)
+}
+
+// Searches for steps with the curve and the prices of `trial`, and fits a level to each stretch.
+fn draft(block: Block, previous: Codebook, trial: Codebook, estimate: Noise) -> Plan {
+  shift = estimate.typical.log2().round().to_int_clamped(0, 31)
+  codebook = Codebook { ..trial, usual_shift: shift, levels: [] }
+  stretches = search.divide(block, codebook.curve, estimate, step_price(trial)).map(span => {
+    guess = Stretch { start: span.start, end: span.end, level: span.level, shift }
+    fitting.fit(block, codebook, guess).stretch
+  })
+
+  Plan.new(block, previous, tuned(block, codebook, stretches), stretches)
+}
+
+// Returns the smallest of three plans: with no levels remembered, with the ones that the decoder
+// already has, or with the ones that recur in this block.
+fn with_levels(block: Block, previous: Codebook, take unshared: Plan) -> Plan {
+  var best = copy unshared
+  found = recurring.find_levels(block, unshared.codebook, unshared.stretches)
+  for known in [previous.levels, found] {
+    if known.is_empty() { continue }
+    codebook = Codebook { ..unshared.codebook, levels: known }
+    shared =
+      Plan.new(block, previous, codebook, recurring.snap(block, codebook, unshared.stretches))
+    if shared.bits < best.bits { best = shared }
+  }
+
+  best
+}
+
+// About what one more step would cost: the shortest codes for a length and a level. The search
+// can't tell which levels are remembered, so it charges halfway between the two kinds. Taking all
+// to be remembered would make steps look so cheap that loud noise was cut into single samples.
+fn step_price(codebook: Codebook) -> Int {
+  var level_bits: Int = codebook.jump_shift
+  if not codebook.levels.is_empty() {
+    level_bits = (level_bits + levels.index_width(codebook.levels.size)) / 2
+  }
+
+  codebook.length_shift + level_bits + 3
+}
+
+// Returns the codebook with the shifts that suit these stretches.
+fn tuned(block: Block, codebook: Codebook, stretches: [Stretch]) -> Codebook {
+  (length_shift, _) = rice.best_shift(stretches.map(s => u32(s.size() - 1)))
+  (jump_shift, _) = rice.best_shift(stretches.map(s => rice.fold(s.level, block.before(s.start))))
+  Codebook { ..codebook, length_shift, jump_shift, usual_shift: median_shift(stretches) }
+}
+
+fn median_shift(stretches: [Stretch]) -> Shift {
+  var counts = [0; 1 << rice.shift_width], seen = 0
+  for stretch in stretches { counts[stretch.shift] += 1 }
+  for shift, count in counts {
+    seen += count
+    if 2 * seen >= stretches.size { return shift }
+  }
+
+  panic("the counts add up to the number of stretches")
+}

@@ -1,0 +1,126 @@
+// Rice codes, and the streams of bits that hold them. Bits fill each byte from its lowest.
+//
+// A number's quotient is `number >> shift`. If that's under 12, the code is that many zeros, a one,
+// and the number's low `shift` bits. Otherwise it's an escape, which keeps a spike cheap however
+// tall it is: 12 zeros, five bits for the position of the number's highest one, and the bits below.
+
+import cursor/low_bits
+
+pub const escape_quotient = 12
+pub const shift_width = 5
+
+// The Rice parameter. A code is shortest when its number is about `1 << shift`.
+pub type Shift = Int where 0 <= it < 1 << shift_width
+
+// The most bits that are read or written at once, which is the size of the longest escape.
+pub type Width = Int where 0 <= it <= escape_quotient + shift_width + 31
+
+// Folds the differences 0, -1, 1, -2, 2… into the numbers 0, 1, 2, 3, 4…. The subtraction wraps, so
+// any value can be reached from any base.
+pub inline fn fold(value: i32, base: i32) -> u32 {
+  difference = value -% base
+  (u32.wrap(difference) <<% 1) ^ u32.wrap(difference >> 31)
+}
+
+pub inline fn unfold(number: u32, base: i32) -> i32 {
+  base +% i32.wrap((number >> 1) ^ (u32(0) -% (number & 1)))
+}
+
+// Returns how many bits a number's code takes.
+pub inline fn code_size(number: u32, shift: Shift) -> Width {
+  quotient = number >> shift
+  if quotient < escape_quotient {
+    Int(quotient) + 1 + shift
+  } else {
+    escape_quotient + shift_width + 31 - number.leading_zeros()
+  }
+}
+
+// Returns the bits of a number's code.
+inline fn code_bits(number: u32, shift: Shift) -> u64 {
+  quotient = number >> shift
+  if quotient < escape_quotient { return ((low_part(number, shift) << 1) | 1) << Int(quotient) }
+
+  top = 31 - number.leading_zeros()
+  ((low_part(number, top) << shift_width) | u64(top)) << escape_quotient
+}
+
+// Returns the number whose code is at the low end of `bits`, and the size of that code.
+inline fn parse_code(bits: u64, shift: Shift) -> (u32, Width) {
+  quotient = bits.trailing_zeros()
+  if quotient < escape_quotient {
+    // Codes are defined modulo 2^32, though no writer makes one that wraps.
+    number = u32.wrap((u64(quotient) << shift) | low_part(bits >> (quotient + 1), shift))
+    return (number, quotient + 1 + shift)
+  }
+
+  top = Int(low_part(bits >> escape_quotient, shift_width))
+  below = low_part(bits >> (escape_quotient + shift_width), top)
+  (u32((u64(1) << top) | below), escape_quotient + shift_width + top)
+}
+
+inline fn low_part(bits: u64, width: Width) -> u64 { bits & ((u64(1) << width) - 1) }
+
+// Returns the shift that codes the numbers in the fewest bits, and that count of bits.
+pub simd fn best_shift(numbers: [u32]) -> (Shift, Int) {
+  var best: Shift = 0, fewest = Int.max_value()
+  for shift in 0..1 << shift_width {
+    // Each code is longer than its shift, so no larger shift can do better.
+    if numbers.size * (shift + 1) >= fewest { break }
+    var bits = 0
+    for number in numbers { bits += code_size(number, shift) }
+    if bits < fewest { (best, fewest) = (shift, bits) }
+  }
+
+  (best, fewest)
+}
+
+// Writes up to a number of bits that's known in advance, so that no write has to make room.
+pub type Writer { bytes: List<u8>, at: Int = 0, word: u64 = 0, waiting: Int = 0 }
+
+pub fn Writer.new(bits: Size) -> Writer {
+  // Each write stores a whole word, so there's one to spare.
+  Writer { bytes: List.filled(bits / 8 + 8, u8(0)) }
+}
+
+// How many bits have been written.
+pub fn Writer.position(self) -> Int { 8 * @at + @waiting }
+
+pub inline fn Writer.put(edit self, bits: u64, width: Width) {
+  low_bits.add_bits(edit @word, edit @waiting, bits, width)
+  low_bits.flush_bytes(edit @bytes, edit @at, edit @word, edit @waiting)
+}
+
+pub inline fn Writer.put_code(edit self, number: u32, shift: Shift) {
+  @put(code_bits(number, shift), code_size(number, shift))
+}
+
+// Returns what was written, padded with zeros to a whole byte.
+pub fn Writer.finish(take self) -> List<u8> {
+  size = @position().ceil_div(8)
+  var bytes = take @bytes
+  bytes.truncate(size)
+  bytes
+}
+
+// Reads zeros once the bytes have run out, so that no read has to fail. Ask `is_at_end` afterward.
+pub type Reader { bytes: [u8], pub readonly position: Int = 0 } where position >= 0
+
+pub fn Reader.new(bytes: [u8]) -> Reader { Reader { bytes } }
+
+pub inline fn Reader.get(edit self, width: Width) -> Int {
+  bits = low_part(low_bits.peek_at(@bytes, @position), width)
+  @position += width
+  Int(bits)
+}
+
+pub inline fn Reader.get_code(edit self, shift: Shift) -> u32 {
+  (number, size) = parse_code(low_bits.peek_at(@bytes, @position), shift)
+  @position += size
+  number
+}
+
+// Whether the reads took up exactly the bytes, apart from the zeros that pad the last one.
+pub fn Reader.is_at_end(self) -> Bool {
+  @position.ceil_div(8) == @bytes.size and low_bits.peek_at(@bytes, @position) == 0
+}

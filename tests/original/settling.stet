@@ -1,0 +1,59 @@
+// The curve by which a signal settles after a jump.
+//
+// Each tap is the part of the jump that's still to come at one of a stretch's first samples. The
+// jump is measured from the sample before the stretch, so one that interrupts another starts from
+// wherever the signal had got to.
+
+import ./block { row_size }
+import ./rice
+
+pub const max_taps = row_size
+pub const tap_width = 14
+const count_width = 4
+const fraction_width = 12
+
+// The tap for the whole of a jump.
+pub const whole = 1 << fraction_width
+
+// From -2 to 2 jumps, which leaves room for any overshoot.
+pub type Tap = i32 where -2 * whole <= it < 2 * whole
+
+pub data Curve { taps: [Tap; max_taps] = [0; max_taps] }
+
+// Returns the sample that's expected at a tap, on the way from `origin` to `level`.
+pub inline fn expected(origin: i32, level: i32, tap: Tap) -> i32 {
+  // The product needs 46 bits, so it's made in two halves that each fit a vector's lane.
+  jump = origin -% level
+  low_half = (jump & (whole - 1)) * tap + whole / 2
+  level +% (jump >> fraction_width) *% tap +% (low_half >> fraction_width)
+}
+
+// Returns the first samples that are expected of a stretch. After them, its level is.
+pub inline fn Curve.expected_row(self, origin: i32, level: i32) -> [i32; max_taps] {
+  var row = [i32(0); max_taps]
+  for age in 0..max_taps { row[age] = expected(origin, level, @taps[age]) }
+  row
+}
+
+// The part of a jump that has happened by one of a stretch's first samples.
+pub inline fn Curve.gain(self, age: Int) -> F32 { 1.0 - F32(@taps[age]) / F32(whole) }
+
+// Zeros at the end aren't written.
+fn Curve.tap_count(self) -> Int { (@taps.find_last_where(tap => tap != 0) else -1) + 1 }
+
+pub fn Curve.bits(self) -> Int { count_width + tap_width * @tap_count() }
+
+pub fn Curve.write(self, edit writer: rice.Writer) {
+  writer.put(u64(@tap_count()), count_width)
+  for tap in @taps[..@tap_count()] { writer.put(u64(tap + 2 * whole), tap_width) }
+}
+
+pub fn read(edit reader: rice.Reader) -> Curve? {
+  count = reader.get(count_width)
+  if count > max_taps { return none }
+
+  var curve = Curve {}
+  for age in 0..count { curve.taps[age] = i32(reader.get(tap_width) - 2 * whole) }
+
+  curve
+}

@@ -1,0 +1,171 @@
+// Stores a block as level stretches. Each has its length, its level, a Rice shift of its own, and
+// then its leftovers, which are what the samples differ by from the settling curve and the level.
+//
+// A stretch is coded from the sample before it, and never from the stretch before it. So its size
+// doesn't depend on how its neighbors are coded, and the worth of a step can be counted exactly.
+
+import ./block { Block, row_size }
+import ./frames { SampleCount, max_samples }
+import ./levels { Level, Levels }
+import ./rice { Shift }
+import ./settling { Curve, max_taps }
+
+pub data Stretch { start: SampleCount, end: SampleCount, level: i32, shift: Shift }
+  where start < end
+
+pub fn Stretch.size(self) -> SampleCount { @end - @start }
+
+// What a block's stretches are coded with. Both ends keep it from one block to the next, so that
+// what's been learned is only sent when it changes.
+pub data Codebook {
+  length_shift: Shift = 6,
+  jump_shift: Shift = 6,
+  usual_shift: Shift = 0,
+  curve: Curve = Curve {},
+  levels: Levels = [],
+}
+
+fn Codebook.bits(self, previous: Codebook) -> Int {
+  curve_bits = if @curve != previous.curve { @curve.bits() } else { 0 }
+  levels_bits = if @levels != previous.levels { levels.bits(@levels, @jump_shift) } else { 0 }
+  3 * rice.shift_width + 1 + curve_bits + 1 + levels_bits
+}
+
+fn Codebook.write(self, previous: Codebook, edit writer: rice.Writer) {
+  for shift in [@length_shift, @jump_shift, @usual_shift] {
+    writer.put(u64(shift), rice.shift_width)
+  }
+
+  writer.put(u64(@curve != previous.curve), 1)
+  if @curve != previous.curve { @curve.write(edit writer) }
+  writer.put(u64(@levels != previous.levels), 1)
+  if @levels != previous.levels { levels.write(@levels, @jump_shift, edit writer) }
+}
+
+// Returns the next block's codebook, or none if a field is out of range.
+pub fn Codebook.read_next(self, edit reader: rice.Reader) -> Codebook? {
+  length_shift = reader.get(rice.shift_width)
+  jump_shift = reader.get(rice.shift_width)
+  usual_shift = reader.get(rice.shift_width)
+  curve = if reader.get(1) == 1 { try settling.read(edit reader) } else { @curve }
+  known = if reader.get(1) == 1 { try levels.read(edit reader, jump_shift) } else { copy @levels }
+  Codebook { length_shift, jump_shift, usual_shift, curve, levels: known }
+}
+
+// Returns the position of the stretch's level among those that are remembered.
+pub inline fn Codebook.recall(self, stretch: Stretch) -> Int? {
+  @levels.find(Level { value: stretch.level, shift: stretch.shift })
+}
+
+pub inline fn Codebook.level_bits(self, origin: i32, stretch: Stretch) -> Int {
+  if @recall(stretch) is not none { return 1 + levels.index_width(@levels.size) }
+  jump = rice.code_size(rice.fold(stretch.level, origin), @jump_shift)
+  shift = rice.code_size(rice.fold(i32(stretch.shift), i32(@usual_shift)), 0)
+  Int(not @levels.is_empty()) + jump + shift
+}
+
+inline fn Codebook.write_level(self, origin: i32, stretch: Stretch, edit writer: rice.Writer) {
+  if @recall(stretch) is some(index) {
+    writer.put(1, 1)
+    writer.put(u64(index), levels.index_width(@levels.size))
+  } else {
+    if not @levels.is_empty() { writer.put(0, 1) }
+    writer.put_code(rice.fold(stretch.level, origin), @jump_shift)
+    writer.put_code(rice.fold(i32(stretch.shift), i32(@usual_shift)), 0)
+  }
+}
+
+inline fn Codebook.read_level(self, origin: i32, edit reader: rice.Reader) -> Level? {
+  if not @levels.is_empty() and reader.get(1) == 1 {
+    return try @levels.get(reader.get(levels.index_width(@levels.size)))
+  }
+
+  value = rice.unfold(reader.get_code(@jump_shift), origin)
+  Level { value, shift: try Shift.of(rice.unfold(reader.get_code(0), i32(@usual_shift))) }
+}
+
+pub inline fn Codebook.stretch_bits(self, block: Block, stretch: Stretch) -> Int {
+  length_bits = rice.code_size(u32(stretch.size() - 1), @length_shift)
+  length_bits + @level_bits(block.before(stretch.start), stretch) + @leftover_bits(block, stretch)
+}
+
+inline fn Codebook.leftover_bits(self, block: Block, stretch: Stretch) -> Int {
+  var expected = @curve.expected_row(block.before(stretch.start), stretch.level)
+  var totals = [u32(0); row_size]
+  for at in stretch.start..stretch.end by row_size {
+    row = block.row(at)
+    left = u32(stretch.end - at)
+    for lane in 0..row_size {
+      // A block has under 2^18 bits of leftovers, so these sums never wrap.
+      size = rice.code_size(rice.fold(row[lane], expected[lane]), stretch.shift)
+      totals[lane] = totals[lane] +% if u32(lane) < left { u32(size) } else { 0 }
+      expected[lane] = stretch.level
+    }
+  }
+
+  var total: u32 = 0
+  for lane in 0..row_size { total = total +% totals[lane] }
+  total
+}
+
+// One way to code a block, and the exact size that it comes to.
+pub type Plan {
+  previous: Codebook,
+  pub readonly codebook: Codebook,
+  pub readonly stretches: List<Stretch>,
+  pub readonly bits: Int,
+}
+
+// `previous` is the codebook that the decoder already has.
+pub simd fn Plan.new(
+  block: Block,
+  previous: Codebook,
+  codebook: Codebook,
+  take stretches: List<Stretch>,
+) -> Plan {
+  var bits = codebook.bits(previous)
+  for stretch in stretches { bits += codebook.stretch_bits(block, stretch) }
+  Plan { previous, codebook, stretches, bits }
+}
+
+pub simd fn Plan.write(self, block: Block, edit writer: rice.Writer) {
+  @codebook.write(@previous, edit writer)
+  for stretch in @stretches {
+    origin = block.before(stretch.start)
+    writer.put_code(u32(stretch.size() - 1), @codebook.length_shift)
+    @codebook.write_level(origin, stretch, edit writer)
+
+    first_row = @codebook.curve.expected_row(origin, stretch.level)
+    for age, sample in block.samples()[stretch.start..stretch.end] {
+      expected = if age < max_taps { first_row[age] } else { stretch.level }
+      writer.put_code(rice.fold(sample, expected), stretch.shift)
+    }
+  }
+}
+
+// Fills in the samples and returns their stretches, or returns none if a field is out of range.
+pub simd fn Codebook.read_stretches(
+  self,
+  edit reader: rice.Reader,
+  before: i32,
+  edit samples: [i32],
+) -> List<Stretch>? {
+  var stretches = List<Stretch>(), start: SampleCount = 0
+  while start < samples.size {
+    end = start + 1 + reader.get_code(@length_shift)
+    if end > samples.size { return none }
+    origin = if start == 0 { before } else { samples[start - 1] }
+    Level { value: level, shift } = try @read_level(origin, edit reader)
+
+    first_row = @curve.expected_row(origin, level)
+    for age, edit sample in samples[start..end] {
+      expected = if age < max_taps { first_row[age] } else { level }
+      sample = rice.unfold(reader.get_code(shift), expected)
+    }
+
+    stretches.push(Stretch { start, end, level, shift })
+    start = end
+  }
+
+  stretches
+}

@@ -1,0 +1,115 @@
+// Checks that the package writes the bytes that the plain version in original/ does, and reads or
+// refuses any bytes as that does.
+
+import random
+import ../coder/frames
+import ../demo/awkward { Signal }
+import ../demo/instrument { Channel, Kind }
+import ../demo/sensor { Sensor }
+import ../staircase { Decoder, Encoder, block_size }
+import ./original/coder as original
+
+// Each block's samples and steps, and then how the recording ended. It's text, since the two
+// versions have types of their own.
+fn reading(bytes: [u8]) -> List<Text> {
+  var decoder = Decoder.new(), lines = List<Text>()
+  decoder.push(bytes)
+  {
+    while decoder.next() is some(block) { lines.push("{block}") }
+    decoder.finish()
+  } catch damage {
+    lines.push("{damage}")
+  }
+
+  lines
+}
+
+fn original_reading(bytes: [u8]) -> List<Text> {
+  var decoder = original.Decoder.new(), lines = List<Text>()
+  decoder.push(bytes)
+  {
+    while decoder.next() is some(block) { lines.push("{block}") }
+    decoder.finish()
+  } catch damage {
+    lines.push("{damage}")
+  }
+
+  lines
+}
+
+// Flushes after each piece.
+fn expect_same(pieces: [List<i32>]) {
+  var encoder = Encoder.new(), bytes = List<u8>()
+  var original_encoder = original.Encoder.new(), original_bytes = List<u8>()
+  for piece in pieces {
+    encoder.push(piece, edit bytes)
+    encoder.flush(edit bytes)
+    original_encoder.push(piece, edit original_bytes)
+    original_encoder.flush(edit original_bytes)
+  }
+
+  encoder.finish(edit bytes)
+  original_encoder.finish(edit original_bytes)
+  expect bytes == original_bytes
+  expect reading(bytes) == original_reading(bytes)
+}
+
+test "any blocks are coded as they were" (blocks: List<List<i32>>) { expect_same(blocks) }
+
+test "the instrument's channels are coded as they were" {
+  var channel = Channel.new(each(Kind.all), 1)
+  expect_same([channel.record(block_size + 1500)])
+}
+
+test "the sensors are coded as they were" {
+  expect_same([each(sensor.all()).record(block_size + 700, 2)])
+}
+
+test "awkward signals are coded as they were" { expect_same([each(Signal.all).record(2500)]) }
+
+// Every scale is equally likely, from the smallest to the widest that a sample can hold.
+fn any_signal(seed: Int, size: Size) -> List<i32> {
+  var rng = random.new(seed)
+  spacing = (24.0 * rng.float()).exp2()
+  decay = 1.6 * rng.float() - 0.7
+  source = Sensor {
+    name: "generated",
+    levels: sensor.ladder(1 << rng.below(7), spacing, (12.0 * rng.float() - 2.0).exp2()),
+    mean_dwell: (9.0 * rng.float()).exp2(),
+    settling: List.filled_by(rng.below(12), age => decay.powi(age + 1)),
+    spike_chance: 0.02 * rng.float().powi(4),
+    drift: 4.0 * rng.float().powi(4),
+  }
+
+  // Some signals wrap around the ends of the range.
+  offset = i32.wrap(rng.below(4) << 30)
+  source.record(size / 4 + rng.below(size), seed).map(sample => sample +% offset)
+}
+
+test "generated signals are coded as they were" (seed: u32, is_changing: Bool) {
+  expect_same([any_signal(seed, 1000), any_signal(Int(seed) + Int(is_changing), 400)])
+}
+
+// A recording of one payload, with checksums that match.
+fn framed(count: frames.SampleCount, payload: [u8]) -> List<u8> {
+  var writer = frames.Writer.new(), out = List<u8>()
+  writer.put(count, payload, edit out)
+  writer.finish(edit out)
+  out
+}
+
+test "a block of any bits is read or refused as it was" (payload: List<u8>) {
+  for count in 1..=64 {
+    bytes = framed(count, concat([[u8(0); 4], payload]))
+    expect reading(bytes) == original_reading(bytes)
+  }
+}
+
+test "a real block with a bit flipped is read or refused as it was" (seed: u32, bit: u16) {
+  samples = any_signal(seed, 200)
+  whole = original.encode(samples)
+  var payload = copy whole[8..whole.size - 12]
+  payload[bit / 8 % payload.size] ^= u8(1) << (bit % 8)
+  bytes = framed(samples.size, payload)
+  expect reading(bytes) == original_reading(bytes)
+}
