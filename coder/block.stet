@@ -1,9 +1,7 @@
 // The samples that an encoder has gathered for its next block.
 
 import ./frames { SampleCount, max_samples }
-
-// Vector code works on this many samples at a time.
-pub const row_size = 8
+import ./rows { row_size }
 
 // `values` begins with the last sample of the block before, since every part of a block is
 // coded from the sample before it. It ends with a spare row, so that a row can start anywhere.

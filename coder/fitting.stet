@@ -1,44 +1,44 @@
 // Finds the level and the shift that code one stretch in the fewest bits.
 
-import ./block { Block, row_size }
+import cpu/simd512
+import ./block { Block }
 import ./rice { Shift, escape_quotient }
-import ./settling { Curve }
-import ./steps { Codebook, Stretch }
-
-// A stretch with its exact size under some codebook.
-pub data Priced { stretch: Stretch, bits: Int }
-
-pub inline fn price(block: Block, codebook: Codebook, stretch: Stretch) -> Priced {
-  Priced { stretch, bits: codebook.stretch_bits(block, stretch) }
-}
+import ./settling { max_taps }
+import ./steps { Stretch }
+import ./tariff { Priced, Tariff }
 
 // Improves on a guess, and never returns anything larger than it.
-pub simd fn fit(block: Block, codebook: Codebook, guess: Stretch) -> Priced {
-  improve(block, codebook, price(block, codebook, guess))
+pub simd fn fit(block: Block, prices: Tariff, guess: Stretch) -> Priced {
+  simd512.enable()
+  improve(block, prices, prices.price(block, guess))
 }
 
-pub simd fn improve(block: Block, codebook: Codebook, guess: Priced) -> Priced {
-  var best = with_best_shift(block, codebook, guess)
+pub simd fn improve(block: Block, prices: Tariff, guess: Priced) -> Priced {
+  simd512.enable()
+  var best = with_best_shift(block, prices, guess)
   loop {
-    level = center(block, codebook.curve, best.stretch)
+    level = center(block, prices, best.stretch)
     if level == best.stretch.level { return best }
 
     // A level that's off can make the best divisor twice its folded error. A smaller move than that
     // is small beside the noise, so it's the last, and won't change the shift.
     is_far = 2 * Int(rice.fold(level, best.stretch.level)) >= 1 << best.stretch.shift
-    var moved = price(block, codebook, Stretch { ..best.stretch, level })
-    if is_far { moved = with_best_shift(block, codebook, moved) }
+    var moved = prices.price(block, Stretch { ..best.stretch, level })
+    if is_far { moved = with_best_shift(block, prices, moved) }
     if moved.bits >= best.bits { return best }
     if not is_far { return moved }
     best = moved
   }
 }
 
-inline fn with_best_shift(block: Block, codebook: Codebook, start: Priced) -> Priced {
+inline fn with_best_shift(block: Block, prices: Tariff, start: Priced) -> Priced {
   var best = start
   stretch = start.stretch
+  least_header = prices.least_header_bits(stretch.size())
   for shift in stretch.shift + 1..1 << rice.shift_width {
-    wider = price(block, codebook, Stretch { ..stretch, shift })
+    // Each code is longer than its shift, so no larger shift can do better.
+    if least_header + stretch.size() * (shift + 1) >= best.bits { break }
+    wider = prices.price(block, Stretch { ..stretch, shift })
     if wider.bits < best.bits {
       best = wider
     } else if wider.bits < stretch.size() * (shift + escape_quotient) {
@@ -49,7 +49,7 @@ inline fn with_best_shift(block: Block, codebook: Codebook, start: Priced) -> Pr
 
   if best.bits < start.bits { return best }
   for shift in reverse 0..stretch.shift {
-    narrower = price(block, codebook, Stretch { ..stretch, shift })
+    narrower = prices.price(block, Stretch { ..stretch, shift })
     if narrower.bits > best.bits { break }
     best = narrower  // A tie goes to the narrower shift, which gives a spike less reach.
   }
@@ -59,28 +59,42 @@ inline fn with_best_shift(block: Block, codebook: Codebook, start: Priced) -> Pr
 
 // Returns the level that fits a stretch by least squares, with each leftover held to the size of an
 // escape so that a spike can't drag it away.
-inline fn center(block: Block, curve: Curve, stretch: Stretch) -> i32 {
-  reach = F32((escape_quotient / 2) << stretch.shift)
-  var expected = curve.expected_row(block.before(stretch.start), stretch.level)
-  var gains = [F32(0); row_size], pulls = [F32(0); row_size], weights = [F32(0); row_size]
-  for lane in 0..row_size { gains[lane] = curve.gain(lane) }
-  for at in stretch.start..stretch.end by row_size {
+inline fn center(block: Block, prices: Tariff, stretch: Stretch) -> i32 {
+  origin = block.before(stretch.start)
+  var expected = [i32(0); max_taps], gains = copy prices.gains
+  var pulls = [F32(0); max_taps], weights = [F32(0); max_taps]
+  for lane in 0..max_taps {
+    expected[lane] = settling.expected(origin, stretch.level, prices.taps[lane])
+  }
+
+  for at in stretch.start..stretch.end by max_taps {
     row = block.row(at)
     left = u32(stretch.end - at)
-    for lane in 0..row_size {
+    for lane in 0..max_taps {
       gain = if u32(lane) < left { gains[lane] } else { 0.0 }
-      pulls[lane] += gain * F32(row[lane] -% expected[lane]).clamp(-reach, reach)
+      pulls[lane] += gain * held(row[lane] -% expected[lane], u32(stretch.shift))
       weights[lane] += gain * gain
       expected[lane] = stretch.level
       gains[lane] = 1.0
     }
   }
 
-  // A stretch that ends before its curve has moved says nothing about its level.
-  weight = weights.sum()
-  if weight == 0.0 { return stretch.level }
+  pulled(stretch.level, u32(stretch.shift), pulls.sum(), weights.sum())
+}
 
+// Holds a leftover to the size of an escape.
+pub inline fn held(leftover: i32, shift: u32) -> F32 {
+  reach = F32(escape_quotient / 2) * F32.from_bits((shift +% 127) <<% 23)
+  below = if F32(leftover) < reach { F32(leftover) } else { reach }
+  if below > -reach { below } else { -reach }
+}
+
+// Moves a level by the weighted mean of its leftovers.
+pub inline fn pulled(level: i32, shift: u32, pull: F32, weight: F32) -> i32 {
   // Folding makes -1 as cheap as 0, so the best level is a little above the mean.
-  lean: F32 = if stretch.shift == 0 { 0.25 } else { 0.5 }
-  stretch.level +% i32.wrap((pulls.sum() / weight + lean + 0.5).floor().to_int_clamped())
+  lean: F32 = if shift == 0 { 0.25 } else { 0.5 }
+  moved = level +% i32.wrap((pull / weight + lean + 0.5).floor().to_int_clamped())
+
+  // A stretch that ends before its curve has moved says nothing about its level.
+  if weight == 0.0 { level } else { moved }
 }

@@ -5,6 +5,7 @@ import ./frames { SampleCount }
 import ./rice { Shift }
 import ./settling { Curve, max_taps, whole }
 import ./steps { Stretch }
+import ./tariff { Priced }
 
 const fitting_rounds = 8
 
@@ -16,7 +17,7 @@ const tolerance: F32 = 0.02
 data Jump { start: SampleCount, level: i32, shift: Shift }
 
 // Returns a curve that looks as if it would save more bits than it takes to send, if there is one.
-pub simd fn better_curve(block: Block, current: Curve, stretches: [Stretch]) -> Curve? {
+pub simd fn better_curve(block: Block, current: Curve, stretches: [Priced]) -> Curve? {
   jumps = find_jumps(block, stretches)
   if jumps.is_empty() { return none }
 
@@ -38,9 +39,9 @@ pub simd fn better_curve(block: Block, current: Curve, stretches: [Stretch]) -> 
 
 // Until the curve is known, the search codes the middle of a jump as brief stretches, and its start
 // as spikes at the end of the stretch before. So this looks past both.
-fn find_jumps(block: Block, stretches: [Stretch]) -> List<Jump> {
+fn find_jumps(block: Block, stretches: [Priced]) -> List<Jump> {
   var jumps = List<Jump>(), last_settled: Stretch? = none
-  for stretch in stretches {
+  for Priced { stretch, .. } in stretches {
     if stretch.size() <= max_taps { continue }
     if last_settled is some(before) and stretch.start - before.end < max_taps {
       start = departure(block, before, stretch.level)

@@ -10,10 +10,14 @@ import ./recurring
 import ./rice { Shift }
 import ./search
 import ./steps { Codebook, Plan, Stretch }
+import ./tariff { Priced, Tariff }
 
 // A new curve changes where the steps are found, and they then show the curve more clearly. Once
 // it's been learned, a block needs no further search.
 const max_curves_tried = 2
+
+// A way to code a block that may still have steps that don't pay. `bits` is its exact size.
+data Draft { codebook: Codebook, stretches: List<Priced>, bits: Int }
 
 // `previous` is the codebook of the last block that had steps.
 pub fn plan(block: Block, previous: Codebook) -> Plan {
@@ -38,43 +42,47 @@ pub fn plan(block: Block, previous: Codebook) -> Plan {
 
 // Pruning can change which shifts suit the stretches, and new shifts change what a step is worth.
 // So the two take turns, and pruning has the last.
-fn pruned(block: Block, previous: Codebook, unpruned: Plan) -> Plan {
-  var codebook = copy unpruned.codebook, stretches = copy unpruned.stretches
+fn pruned(block: Block, previous: Codebook, take unpruned: Draft) -> Plan {
+  var codebook = take unpruned.codebook, stretches = take unpruned.stretches
   loop {
     count = stretches.size
-    stretches = pruning.prune(block, codebook, stretches)
+    stretches = pruning.prune(block, Tariff.of(codebook), stretches)
     if stretches.size == count { break }
     retuned = tuned(block, codebook, stretches)
     if retuned == codebook { break }
     codebook = retuned
   }
 
-  Plan.new(block, previous, codebook, stretches)
+  Plan.new(previous, codebook, stretches)
 }
 
 // Searches for steps with the curve and the prices of `trial`, and fits a level to each stretch.
-fn draft(block: Block, previous: Codebook, trial: Codebook, estimate: Noise) -> Plan {
+fn draft(block: Block, previous: Codebook, trial: Codebook, estimate: Noise) -> Draft {
   shift = estimate.typical.log2().round().to_int_clamped(0, 31)
-  codebook = Codebook { ..trial, usual_shift: shift, levels: [] }
-  stretches = search.divide(block, codebook.curve, estimate, step_price(trial)).map(span => {
+  untuned = Codebook { ..trial, usual_shift: shift, levels: [] }
+  guessed_prices = Tariff.of(untuned)
+  stretches = search.divide(block, untuned.curve, estimate, step_price(trial)).map(span => {
     guess = Stretch { start: span.start, end: span.end, level: span.level, shift }
-    fitting.fit(block, codebook, guess).stretch
+    fitting.fit(block, guessed_prices, guess)
   })
 
-  Plan.new(block, previous, tuned(block, codebook, stretches), stretches)
+  codebook = tuned(block, untuned, stretches)
+  prices = Tariff.of(codebook)
+  bits = stretches.sum(one => prices.priced(block, one.stretch, one.leftover_bits).bits)
+  Draft { codebook, stretches, bits: codebook.bits(previous) + bits }
 }
 
-// Returns the smallest of three plans: with no levels remembered, with the ones that the decoder
+// Returns the smallest of three drafts: with no levels remembered, with the ones that the decoder
 // already has, or with the ones that recur in this block.
-fn with_levels(block: Block, previous: Codebook, take unshared: Plan) -> Plan {
+fn with_levels(block: Block, previous: Codebook, take unshared: Draft) -> Draft {
   var best = copy unshared
-  found = recurring.find_levels(block, unshared.codebook, unshared.stretches)
+  found = recurring.find_levels(block, Tariff.of(unshared.codebook), unshared.stretches)
   for known in [previous.levels, found] {
     if known.is_empty() { continue }
     codebook = Codebook { ..unshared.codebook, levels: known }
-    shared =
-      Plan.new(block, previous, codebook, recurring.snap(block, codebook, unshared.stretches))
-    if shared.bits < best.bits { best = shared }
+    stretches = recurring.snap(block, Tariff.of(codebook), known, unshared.stretches)
+    bits = codebook.bits(previous) + stretches.sum(one => one.bits)
+    if bits < best.bits { best = Draft { codebook, stretches, bits } }
   }
 
   best
@@ -93,15 +101,17 @@ fn step_price(codebook: Codebook) -> Int {
 }
 
 // Returns the codebook with the shifts that suit these stretches.
-fn tuned(block: Block, codebook: Codebook, stretches: [Stretch]) -> Codebook {
-  (length_shift, _) = rice.best_shift(stretches.map(s => u32(s.size() - 1)))
-  (jump_shift, _) = rice.best_shift(stretches.map(s => rice.fold(s.level, block.before(s.start))))
+fn tuned(block: Block, codebook: Codebook, stretches: [Priced]) -> Codebook {
+  (length_shift, _) = rice.best_shift(stretches.map(one => u32(one.stretch.size() - 1)))
+  (jump_shift, _) = rice.best_shift(
+    stretches.map(one => rice.fold(one.stretch.level, block.before(one.stretch.start)))
+  )
   Codebook { ..codebook, length_shift, jump_shift, usual_shift: median_shift(stretches) }
 }
 
-fn median_shift(stretches: [Stretch]) -> Shift {
+fn median_shift(stretches: [Priced]) -> Shift {
   var counts = [0; 1 << rice.shift_width], seen = 0
-  for stretch in stretches { counts[stretch.shift] += 1 }
+  for one in stretches { counts[one.stretch.shift] += 1 }
   for shift, count in counts {
     seen += count
     if 2 * seen >= stretches.size { return shift }

@@ -10,7 +10,8 @@ fn block_of(samples: [i32]) -> Block {
 // Counts bits by writing them, so that it doesn't rely on the sizes that the planner worked with.
 fn written_bits(block: Block, codebook: Codebook, stretches: [Stretch]) -> Int {
   var writer = rice.Writer.new(2000 + 200 * block.size)
-  Plan.new(block, codebook, codebook, stretches).write(block, edit writer)
+  unpriced = stretches.map(stretch => Priced { stretch, leftover_bits: 0, bits: 0 })
+  Plan.new(codebook, codebook, unpriced).write(block, edit writer)
   writer.position()
 }
 
@@ -55,6 +56,7 @@ test "leaving out any step of any block makes it larger" (
 
 // The unpruned search, by exact sizes. It tries every stretch, around its median, at every shift.
 fn exhaustive_bits(block: Block, codebook: Codebook) -> Int {
+  prices = Tariff.of(codebook)
   var fewest: List<Int> = [written_bits(block, codebook, [])]
   for end in 1..=block.size {
     var best = Int.max_value()
@@ -62,7 +64,7 @@ fn exhaustive_bits(block: Block, codebook: Codebook) -> Int {
       level = block.samples()[start..end].sorted()[(end - start) / 2]
       for shift in 0..8 {
         stretch = Stretch { start, end, level, shift }
-        best = min(best, fewest[start] + codebook.stretch_bits(block, stretch))
+        best = min(best, fewest[start] + prices.price(block, stretch).bits)
       }
     }
 

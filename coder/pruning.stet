@@ -1,68 +1,95 @@
 // Removes each step that doesn't save more bits than it costs, by an exact count.
 
+import cpu/simd512
 import ./block { Block }
-import ./fitting { Priced }
-import ./steps { Codebook, Stretch }
+import ./fitting
+import ./levels { Level }
+import ./steps { Stretch }
+import ./tariff { Priced, Tariff }
 
 // Fitting seldom improves on `between` by more than this many bits, and a quarter for each sample.
 const fitting_gain = 4
 
 // A stretch's size doesn't depend on its neighbors, so joining some can only change the worth of
 // the steps near them. One pass with a stack therefore leaves no step that should go.
-pub simd fn prune(block: Block, codebook: Codebook, stretches: [Stretch]) -> List<Stretch> {
+pub simd fn prune(block: Block, prices: Tariff, stretches: [Priced]) -> List<Priced> {
+  simd512.enable()
   var kept = List<Priced>()
-  for stretch in stretches {
-    kept.push(fitting.price(block, codebook, stretch))
+  kept.reserve(stretches.size)
+  for next in stretches {
+    var right = prices.priced(block, next.stretch, next.leftover_bits)
     loop {
-      if kept.last_items(2) is [left, right]
-          and join(block, codebook, left, right) is some(joined) {
+      if kept.last() is some(left) and join(block, prices, left, right) is some(joined) {
+        kept.truncate(kept.size - 1)
+        right = joined
+      } else if kept.last_items(2) is [left, blip]
+          and bridge(block, prices, left, blip, right) is some(joined) {
         kept.truncate(kept.size - 2)
-        kept.push(joined)
-      } else if kept.last_items(3) is [left, blip, right]
-          and run_on(block, codebook, left, right, left.bits + blip.bits + right.bits)
-            is some(joined) {
-        // The steps into and out of a spike can each need the other, and still not pay as a pair.
-        kept.truncate(kept.size - 3)
-        kept.push(joined)
+        right = joined
       } else {
         break
       }
     }
+
+    kept.push(right)
   }
 
-  kept.map(priced => priced.stretch)
+  kept
 }
 
 // Returns one stretch that's no larger than the two, if one of theirs or a level between will do.
-inline fn join(block: Block, codebook: Codebook, left: Priced, right: Priced) -> Priced? {
-  apart_bits = left.bits + right.bits
-  var middle = fitting.price(block, codebook, between(left.stretch, right.stretch))
+inline fn join(block: Block, prices: Tariff, left: Priced, right: Priced) -> Priced? {
+  guess = between(left.stretch, right.stretch)
+  choices = [left.stretch.as_level(), right.stretch.as_level(), guess.as_level()]
+  leftovers = prices.leftover_bits(block, guess.start, guess.end, choices)
 
   // Most steps are worth far more than fitting could win back, and fitting is slow.
-  if middle.bits <= apart_bits + fitting_gain + middle.stretch.size() / 4 {
-    middle = fitting.improve(block, codebook, middle)
-  }
+  apart_bits = left.bits + right.bits
+  close_bits = apart_bits + fitting_gain + guess.size() / 4
+  least_header = prices.least_header_bits(guess.size())
+  is_side_far = least_header + min(leftovers[0], leftovers[1]) > apart_bits
+  if is_side_far & (least_header + leftovers[2] > close_bits) { return none }
 
-  if run_on(block, codebook, left, right, min(middle.bits, apart_bits)) is some(side) {
-    return side
-  }
+  var middle = prices.priced(block, guess, leftovers[2])
+  if middle.bits <= close_bits { middle = fitting.improve(block, prices, middle) }
 
-  if middle.bits <= apart_bits { middle } else { none }
+  side = run_on(block, prices, left.stretch, right.stretch, leftovers[0], leftovers[1])
+  best = if side.bits <= middle.bits { side } else { middle }
+  if best.bits <= apart_bits { best } else { none }
 }
 
-// Lets the first or the last of some stretches cover them all, if that takes at most `limit` bits.
+// The steps into and out of a spike can each need the other, and still not pay as a pair.
+inline fn bridge(
+  block: Block,
+  prices: Tariff,
+  left: Priced,
+  blip: Priced,
+  right: Priced,
+) -> Priced? {
+  (start, end) = (left.stretch.start, right.stretch.end)
+  leftovers =
+    prices.leftover_bits(block, start, end, [left.stretch.as_level(), right.stretch.as_level()])
+  apart_bits = left.bits + blip.bits + right.bits
+  if prices.least_header_bits(end - start) + min(leftovers[0], leftovers[1]) > apart_bits {
+    return none
+  }
+
+  side = run_on(block, prices, left.stretch, right.stretch, leftovers[0], leftovers[1])
+  if side.bits <= apart_bits { side } else { none }
+}
+
+// Lets the first or the last of some stretches cover them all, whichever takes fewer bits.
 inline fn run_on(
   block: Block,
-  codebook: Codebook,
-  first: Priced,
-  last: Priced,
-  limit: Int,
-) -> Priced? {
-  (start, end) = (first.stretch.start, last.stretch.end)
-  forward = fitting.price(block, codebook, Stretch { ..first.stretch, end })
-  backward = fitting.price(block, codebook, Stretch { ..last.stretch, start })
-  best = if forward.bits <= backward.bits { forward } else { backward }
-  if best.bits <= limit { best } else { none }
+  prices: Tariff,
+  first: Stretch,
+  last: Stretch,
+  first_leftovers: Int,
+  last_leftovers: Int,
+) -> Priced {
+  forward = prices.priced(block, Stretch { ..first, end: last.end }, first_leftovers)
+  backward = prices.priced(block, Stretch { ..last, start: first.start }, last_leftovers)
+  if forward.bits <= backward.bits { forward } else { backward }
 }
 
 // Guesses the level and the shift of two stretches taken as one.

@@ -1,10 +1,11 @@
 // Finds the levels that recur in a block, and moves stretches onto them where that saves bits.
 
+import cpu/simd512
 import ./block { Block }
-import ./fitting
 import ./levels { Level, Levels, max_levels }
 import ./rice
-import ./steps { Codebook, Stretch }
+import ./steps { Stretch }
+import ./tariff { Priced, Tariff }
 
 // More are tracked than can be kept, since it takes a while to see which will recur.
 const max_groups = 2 * max_levels
@@ -32,13 +33,13 @@ fn Group.absorb(edit self, other: Group, cost: F64) {
 }
 
 // Returns the levels that look worth remembering, in rising order. The stretches have been fitted
-// with `codebook`, which remembers none.
-pub fn find_levels(block: Block, codebook: Codebook, stretches: [Stretch]) -> Levels {
-  var groups = gather(block, codebook, stretches)
+// with `prices`, which remember none.
+pub fn find_levels(block: Block, prices: Tariff, stretches: [Priced]) -> Levels {
+  var groups = gather(block, prices, stretches)
   groups.sort_by(group => -group.saved_bits)
 
   // Each level has to be sent, each use needs an index, and every stretch needs a flag.
-  entry_bits = codebook.jump_shift + 2 + rice.shift_width
+  entry_bits = prices.jump_shift + 2 + rice.shift_width
   var saved = 0.0, uses = 0, best_count = 0, most_saved = 0.0
   for at, group in groups.first_items(max_levels) {
     saved += group.saved_bits - F64(entry_bits)
@@ -54,15 +55,15 @@ pub fn find_levels(block: Block, codebook: Codebook, stretches: [Stretch]) -> Le
 }
 
 // Puts each stretch in the group that suits it best, or else in a new one.
-fn gather(block: Block, codebook: Codebook, stretches: [Stretch]) -> List<Group> {
+fn gather(block: Block, prices: Tariff, stretches: [Priced]) -> List<Group> {
   var groups = List<Group>()
-  for stretch in stretches {
+  for Priced { stretch, .. } in stretches {
     alone = Group {
       level: F64(stretch.level),
       shift: F64(stretch.shift),
       samples: F64(stretch.size()),
       uses: 1,
-      saved_bits: F64(codebook.level_bits(block.before(stretch.start), stretch)),
+      saved_bits: F64(prices.level_bits(block, stretch)),
     }
 
     divisor = F64(1 << stretch.shift)
@@ -85,14 +86,15 @@ fn gather(block: Block, codebook: Codebook, stretches: [Stretch]) -> List<Group>
   groups
 }
 
-// Moves each stretch to the nearest of the codebook's levels, if that makes it smaller.
-pub simd fn snap(block: Block, codebook: Codebook, stretches: [Stretch]) -> List<Stretch> {
-  stretches.map(own => {
+// Moves each stretch to the nearest of the remembered levels, if that makes it smaller.
+pub simd fn snap(block: Block, prices: Tariff, known: Levels, stretches: [Priced]) -> List<Priced> {
+  simd512.enable()
+  stretches.map(unshared => {
+    own = prices.priced(block, unshared.stretch, unshared.leftover_bits)
     nearest =
-      codebook.levels.min_by(level => (Int(level.value) - Int(own.level)).abs()) else return own
-    moved = Stretch { ..own, level: nearest.value, shift: nearest.shift }
-    is_smaller =
-      fitting.price(block, codebook, moved).bits < fitting.price(block, codebook, own).bits
-    if is_smaller { moved } else { own }
+      known.min_by(level => (Int(level.value) - Int(own.stretch.level)).abs()) else return own
+    moved =
+      prices.price(block, Stretch { ..own.stretch, level: nearest.value, shift: nearest.shift })
+    if moved.bits < own.bits { moved } else { own }
   })
 }

@@ -1,6 +1,6 @@
 import ../demo/sensor { Sensor }
 import ./planner
-import ./steps { Plan }
+import ./steps { Codebook, Plan }
 import ./frames
 
 fn first_plan(source: Sensor, seed: Int, previous: Codebook = Codebook {}) -> Plan {

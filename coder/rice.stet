@@ -38,6 +38,13 @@ pub inline fn code_size(number: u32, shift: Shift) -> Width {
   }
 }
 
+// The same as `code_size`, for a lane of a row, which has no ranges on its numbers.
+pub inline fn lane_size(number: u32, shift: u32) -> u32 {
+  quotient = number >> Int(shift & 31)
+  escape = u32(escape_quotient + shift_width + 31) -% u32(number.leading_zeros())
+  if quotient < escape_quotient { quotient +% (shift +% 1) } else { escape }
+}
+
 // Returns the bits of a number's code.
 inline fn code_bits(number: u32, shift: Shift) -> u64 {
   quotient = number >> shift

@@ -47,3 +47,7 @@ test "no shift beats the best one" (numbers: List<u32>, other: Shift) {
   expect bits == numbers.sum(number => code_size(number, shift))
   expect bits <= numbers.sum(number => code_size(number, other))
 }
+
+test "a lane's size is the code's" (number: u32, shift: Shift) {
+  expect lane_size(number, u32(shift)) == code_size(number, shift)
+}

@@ -4,10 +4,9 @@
 // jump is measured from the sample before the stretch, so one that interrupts another starts from
 // wherever the signal had got to.
 
-import ./block { row_size }
 import ./rice
 
-pub const max_taps = row_size
+pub const max_taps = 8
 pub const tap_width = 14
 const count_width = 4
 const fraction_width = 12

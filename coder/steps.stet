@@ -4,16 +4,19 @@
 // A stretch is coded from the sample before it, and never from the stretch before it. So its size
 // doesn't depend on how its neighbors are coded, and the worth of a step can be counted exactly.
 
-import ./block { Block, row_size }
+import ./block { Block }
 import ./frames { SampleCount, max_samples }
 import ./levels { Level, Levels }
 import ./rice { Shift }
 import ./settling { Curve, max_taps }
+import ./tariff { Priced }
 
 pub data Stretch { start: SampleCount, end: SampleCount, level: i32, shift: Shift }
   where start < end
 
 pub fn Stretch.size(self) -> SampleCount { @end - @start }
+
+pub fn Stretch.as_level(self) -> Level { Level { value: @level, shift: @shift } }
 
 // What a block's stretches are coded with. Both ends keep it from one block to the next, so that
 // what's been learned is only sent when it changes.
@@ -25,7 +28,7 @@ pub data Codebook {
   levels: Levels = [],
 }
 
-fn Codebook.bits(self, previous: Codebook) -> Int {
+pub fn Codebook.bits(self, previous: Codebook) -> Int {
   curve_bits = if @curve != previous.curve { @curve.bits() } else { 0 }
   levels_bits = if @levels != previous.levels { levels.bits(@levels, @jump_shift) } else { 0 }
   3 * rice.shift_width + 1 + curve_bits + 1 + levels_bits
@@ -56,16 +59,7 @@ pub fn Codebook.read_next(self, edit reader: rice.Reader) -> Codebook? {
 }
 
 // Returns the position of the stretch's level among those that are remembered.
-pub inline fn Codebook.recall(self, stretch: Stretch) -> Int? {
-  @levels.find(Level { value: stretch.level, shift: stretch.shift })
-}
-
-pub inline fn Codebook.level_bits(self, origin: i32, stretch: Stretch) -> Int {
-  if @recall(stretch) is not none { return 1 + levels.index_width(@levels.size) }
-  jump = rice.code_size(rice.fold(stretch.level, origin), @jump_shift)
-  shift = rice.code_size(rice.fold(i32(stretch.shift), i32(@usual_shift)), 0)
-  Int(not @levels.is_empty()) + jump + shift
-}
+pub inline fn Codebook.recall(self, stretch: Stretch) -> Int? { @levels.find(stretch.as_level()) }
 
 inline fn Codebook.write_level(self, origin: i32, stretch: Stretch, edit writer: rice.Writer) {
   if @recall(stretch) is some(index) {
@@ -87,30 +81,6 @@ inline fn Codebook.read_level(self, origin: i32, edit reader: rice.Reader) -> Le
   Level { value, shift: try Shift.of(rice.unfold(reader.get_code(0), i32(@usual_shift))) }
 }
 
-pub inline fn Codebook.stretch_bits(self, block: Block, stretch: Stretch) -> Int {
-  length_bits = rice.code_size(u32(stretch.size() - 1), @length_shift)
-  length_bits + @level_bits(block.before(stretch.start), stretch) + @leftover_bits(block, stretch)
-}
-
-inline fn Codebook.leftover_bits(self, block: Block, stretch: Stretch) -> Int {
-  var expected = @curve.expected_row(block.before(stretch.start), stretch.level)
-  var totals = [u32(0); row_size]
-  for at in stretch.start..stretch.end by row_size {
-    row = block.row(at)
-    left = u32(stretch.end - at)
-    for lane in 0..row_size {
-      // A block has under 2^18 bits of leftovers, so these sums never wrap.
-      size = rice.code_size(rice.fold(row[lane], expected[lane]), stretch.shift)
-      totals[lane] = totals[lane] +% if u32(lane) < left { u32(size) } else { 0 }
-      expected[lane] = stretch.level
-    }
-  }
-
-  var total: u32 = 0
-  for lane in 0..row_size { total = total +% totals[lane] }
-  total
-}
-
 // One way to code a block, and the exact size that it comes to.
 pub type Plan {
   previous: Codebook,
@@ -120,15 +90,9 @@ pub type Plan {
 }
 
 // `previous` is the codebook that the decoder already has.
-pub simd fn Plan.new(
-  block: Block,
-  previous: Codebook,
-  codebook: Codebook,
-  take stretches: List<Stretch>,
-) -> Plan {
-  var bits = codebook.bits(previous)
-  for stretch in stretches { bits += codebook.stretch_bits(block, stretch) }
-  Plan { previous, codebook, stretches, bits }
+pub fn Plan.new(previous: Codebook, take codebook: Codebook, priced: [Priced]) -> Plan {
+  bits = codebook.bits(previous) + priced.sum(one => one.bits)
+  Plan { previous, codebook, stretches: priced.map(one => one.stretch), bits }
 }
 
 pub simd fn Plan.write(self, block: Block, edit writer: rice.Writer) {

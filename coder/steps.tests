@@ -1,3 +1,5 @@
+import ./tariff { Tariff }
+
 // The samples of a stretch, with any level, or else one that's remembered.
 data Piece { first: i32, rest: List<i32>, level: Level, recalled: u8 }
 
@@ -15,7 +17,8 @@ test "any plan is as large as it says, and is read back" (
     stretches.push(Stretch { start, end: block.size, level: level.value, shift: level.shift })
   }
 
-  plan = Plan.new(block, each(previous, codebook), codebook, stretches)
+  priced = stretches.map(stretch => Tariff.of(codebook).price(block, stretch))
+  plan = Plan.new(each(previous, codebook), codebook, priced)
   var writer = rice.Writer.new(plan.bits)
   plan.write(block, edit writer)
   expect writer.position() == plan.bits
@@ -46,7 +49,8 @@ test "samples that follow the curve cost a bit each" {
   var block = Block.new()
   _ = block.fill([500, 750, 875, 1000, 1000, 1000, 1000, 1000, 1000, 1000])
   codebook = Codebook { curve: Curve { taps: [2048, 1024, 512, 0, 0, 0, 0, 0] } }
-  expect codebook.leftover_bits(block, Stretch { start: 0, end: 10, level: 1000, shift: 0 }) == 10
+  stretch = Stretch { start: 0, end: 10, level: 1000, shift: 0 }
+  expect Tariff.of(codebook).price(block, stretch).leftover_bits == 10
 }
 
 test "a remembered level is named by its position, which has to exist" {

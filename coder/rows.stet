@@ -1,0 +1,20 @@
+// Small arrays that the compiler keeps in vectors.
+
+pub const row_size = 16
+
+// Adds up counts of bits. A block has under 2^24 of them, so the sum never wraps.
+pub inline fn total(row: [u32; row_size]) -> u32 {
+  var sum: u32 = 0
+  for lane in 0..row_size { sum = sum +% row[lane] }
+  sum
+}
+
+// Returns a bit for each lane, which is set if the lane passes.
+pub inline fn mask(passes: fn(Int) -> Bool) -> u32 {
+  var bits: u32 = 0
+  for lane in 0..row_size {
+    bits |= if passes(lane) { u32(1) << lane } else { 0 }
+  }
+
+  bits
+}
