@@ -8,6 +8,7 @@ const count_width = 5
 // The shift is remembered too, since each level has noise of its own.
 pub data Level { value: i32, shift: Shift }
 
+pub type LevelCount = Int where 0 <= it <= max_levels
 pub type Levels = List<Level> where it.size <= max_levels
 
 // The bits that it takes to say which of `count` levels is meant.

@@ -1,7 +1,7 @@
 // Decides how to code a block as steps.
 
+import ./batches { Batch }
 import ./block { Block }
-import ./fitting
 import ./learning
 import ./levels
 import ./noise { Noise }
@@ -17,7 +17,7 @@ import ./tariff { Priced, Tariff }
 const max_curves_tried = 2
 
 // A way to code a block that may still have steps that don't pay. `bits` is its exact size.
-data Draft { codebook: Codebook, stretches: List<Priced>, bits: Int }
+data Draft { codebook: Codebook, fitted: List<Batch>, stretches: List<Priced>, bits: Int }
 
 // `previous` is the codebook of the last block that had steps.
 pub fn plan(block: Block, previous: Codebook) -> Plan {
@@ -37,13 +37,19 @@ pub fn plan(block: Block, previous: Codebook) -> Plan {
     best = next
   }
 
-  pruned(block, previous, with_levels(block, previous, best))
+  (codebook, stretches) = with_levels(block, previous, best)
+  pruned(block, previous, codebook, stretches)
 }
 
 // Pruning can change which shifts suit the stretches, and new shifts change what a step is worth.
 // So the two take turns, and pruning has the last.
-fn pruned(block: Block, previous: Codebook, take unpruned: Draft) -> Plan {
-  var codebook = take unpruned.codebook, stretches = take unpruned.stretches
+fn pruned(
+  block: Block,
+  previous: Codebook,
+  take first: Codebook,
+  take unpruned: List<Priced>,
+) -> Plan {
+  var codebook = take first, stretches = take unpruned
   loop {
     count = stretches.size
     stretches = pruning.prune(block, Tariff.of(codebook), stretches)
@@ -51,6 +57,8 @@ fn pruned(block: Block, previous: Codebook, take unpruned: Draft) -> Plan {
     retuned = tuned(block, codebook, stretches)
     if retuned == codebook { break }
     codebook = retuned
+    prices = Tariff.of(codebook)
+    for edit one in stretches { one = prices.priced(block, one.stretch, one.leftover_bits) }
   }
 
   Plan.new(previous, codebook, stretches)
@@ -60,32 +68,30 @@ fn pruned(block: Block, previous: Codebook, take unpruned: Draft) -> Plan {
 fn draft(block: Block, previous: Codebook, trial: Codebook, estimate: Noise) -> Draft {
   shift = estimate.typical.log2().round().to_int_clamped(0, 31)
   untuned = Codebook { ..trial, usual_shift: shift, levels: [] }
-  guessed_prices = Tariff.of(untuned)
-  stretches = search.divide(block, untuned.curve, estimate, step_price(trial)).map(span => {
-    guess = Stretch { start: span.start, end: span.end, level: span.level, shift }
-    fitting.fit(block, guessed_prices, guess)
-  })
+  spans = search.divide(block, untuned.curve, estimate, step_price(trial))
+  var fitted = batches.sorted(block, spans, shift)
+  batches.fit(edit fitted, block, Tariff.of(untuned))
 
+  stretches = batches.in_order(fitted)
   codebook = tuned(block, untuned, stretches)
-  prices = Tariff.of(codebook)
-  bits = stretches.sum(one => prices.priced(block, one.stretch, one.leftover_bits).bits)
-  Draft { codebook, stretches, bits: codebook.bits(previous) + bits }
+  bits = codebook.bits(previous) + batches.reprice(edit fitted, Tariff.of(codebook))
+  Draft { codebook, fitted, stretches, bits }
 }
 
-// Returns the smallest of three drafts: with no levels remembered, with the ones that the decoder
+// Returns the smallest of three codings: with no levels remembered, with the ones that the decoder
 // already has, or with the ones that recur in this block.
-fn with_levels(block: Block, previous: Codebook, take unshared: Draft) -> Draft {
-  var best = copy unshared
+fn with_levels(block: Block, previous: Codebook, unshared: Draft) -> (Codebook, List<Priced>) {
+  var best = copy unshared.codebook, fewest = unshared.bits, snapped: List<Batch>? = none
   found = recurring.find_levels(block, Tariff.of(unshared.codebook), unshared.stretches)
   for known in [previous.levels, found] {
     if known.is_empty() { continue }
     codebook = Codebook { ..unshared.codebook, levels: known }
-    stretches = recurring.snap(block, Tariff.of(codebook), known, unshared.stretches)
-    bits = codebook.bits(previous) + stretches.sum(one => one.bits)
-    if bits < best.bits { best = Draft { codebook, stretches, bits } }
+    var shared = copy unshared.fitted
+    bits = codebook.bits(previous) + batches.snap(edit shared, block, Tariff.of(codebook))
+    if bits < fewest { (best, fewest, snapped) = (codebook, bits, shared) }
   }
 
-  best
+  (best, batches.in_order(if snapped is some(shared) { shared[..] } else { unshared.fitted[..] }))
 }
 
 // About what one more step would cost: the shortest codes for a length and a level. The search

@@ -17,7 +17,7 @@ pub simd fn prune(block: Block, prices: Tariff, stretches: [Priced]) -> List<Pri
   var kept = List<Priced>()
   kept.reserve(stretches.size)
   for next in stretches {
-    var right = prices.priced(block, next.stretch, next.leftover_bits)
+    var right = next
     loop {
       if kept.last() is some(left) and join(block, prices, left, right) is some(joined) {
         kept.truncate(kept.size - 1)

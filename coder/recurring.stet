@@ -1,6 +1,5 @@
-// Finds the levels that recur in a block, and moves stretches onto them where that saves bits.
+// Finds the levels that recur in a block.
 
-import cpu/simd512
 import ./block { Block }
 import ./levels { Level, Levels, max_levels }
 import ./rice
@@ -84,17 +83,4 @@ fn gather(block: Block, prices: Tariff, stretches: [Priced]) -> List<Group> {
   }
 
   groups
-}
-
-// Moves each stretch to the nearest of the remembered levels, if that makes it smaller.
-pub simd fn snap(block: Block, prices: Tariff, known: Levels, stretches: [Priced]) -> List<Priced> {
-  simd512.enable()
-  stretches.map(unshared => {
-    own = prices.priced(block, unshared.stretch, unshared.leftover_bits)
-    nearest =
-      known.min_by(level => (Int(level.value) - Int(own.stretch.level)).abs()) else return own
-    moved =
-      prices.price(block, Stretch { ..own.stretch, level: nearest.value, shift: nearest.shift })
-    if moved.bits < own.bits { moved } else { own }
-  })
 }

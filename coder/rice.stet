@@ -45,6 +45,13 @@ pub inline fn lane_size(number: u32, shift: u32) -> u32 {
   if quotient < escape_quotient { quotient +% (shift +% 1) } else { escape }
 }
 
+// How much longer a number's code is than the shortest, which takes `shift + 1` bits.
+pub inline fn lane_excess(number: u32, shift: u32) -> u32 {
+  quotient = number >> Int(shift & 31)
+  escape = (u32(escape_quotient + shift_width + 30) -% shift) -% u32(number.leading_zeros())
+  if quotient < escape_quotient { quotient } else { escape }
+}
+
 // Returns the bits of a number's code.
 inline fn code_bits(number: u32, shift: Shift) -> u64 {
   quotient = number >> shift

@@ -50,4 +50,5 @@ test "no shift beats the best one" (numbers: List<u32>, other: Shift) {
 
 test "a lane's size is the code's" (number: u32, shift: Shift) {
   expect lane_size(number, u32(shift)) == code_size(number, shift)
+  expect lane_excess(number, u32(shift)) == code_size(number, shift) - shift - 1
 }

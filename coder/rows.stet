@@ -2,8 +2,11 @@
 
 pub const row_size = 16
 
+pub type Samples = [i32; row_size]
+pub type Counts = [u32; row_size]
+
 // Adds up counts of bits. A block has under 2^24 of them, so the sum never wraps.
-pub inline fn total(row: [u32; row_size]) -> u32 {
+pub inline fn total(row: Counts) -> u32 {
   var sum: u32 = 0
   for lane in 0..row_size { sum = sum +% row[lane] }
   sum
@@ -18,3 +21,5 @@ pub inline fn mask(passes: fn(Int) -> Bool) -> u32 {
 
   bits
 }
+
+pub inline fn is_zero(row: Counts) -> Bool { mask(lane => row[lane] != 0) == 0 }

@@ -17,6 +17,8 @@ pub const whole = 1 << fraction_width
 // From -2 to 2 jumps, which leaves room for any overshoot.
 pub type Tap = i32 where -2 * whole <= it < 2 * whole
 
+pub type TapCount = Int where 0 <= it <= max_taps
+
 pub data Curve { taps: [Tap; max_taps] = [0; max_taps] }
 
 // Returns the sample that's expected at a tap, on the way from `origin` to `level`.
@@ -38,7 +40,7 @@ pub inline fn Curve.expected_row(self, origin: i32, level: i32) -> [i32; max_tap
 pub inline fn Curve.gain(self, age: Int) -> F32 { 1.0 - F32(@taps[age]) / F32(whole) }
 
 // Zeros at the end aren't written.
-fn Curve.tap_count(self) -> Int { (@taps.find_last_where(tap => tap != 0) else -1) + 1 }
+pub fn Curve.tap_count(self) -> TapCount { (@taps.find_last_where(tap => tap != 0) else -1) + 1 }
 
 pub fn Curve.bits(self) -> Int { count_width + tap_width * @tap_count() }
 

@@ -17,8 +17,9 @@ pub data Tariff {
   jump_shift: Shift,
   usual_shift: Shift,
   taps: [Tap; max_taps + row_size],  // With zeros after them, so that a row can start at any age.
+  tap_count: settling.TapCount,
   gains: [F32; max_taps],
-  level_count: Size,
+  level_count: levels.LevelCount,
   level_values: [i32; row_size],
   level_shifts: [u32; row_size],
   flag_bits: u32,      // For saying that a level isn't a remembered one.
@@ -32,6 +33,7 @@ pub fn Tariff.of(codebook: Codebook) -> Tariff {
     jump_shift: codebook.jump_shift,
     usual_shift: codebook.usual_shift,
     taps: [0; max_taps + row_size],
+    tap_count: codebook.curve.tap_count(),
     gains: [0.0; max_taps],
     level_count: count,
     level_values: [0; row_size],

@@ -1,0 +1,30 @@
+import ./steps { Codebook }
+
+// The samples of a stretch, and a guess at its level.
+data Piece { first: i32, rest: List<i8>, level: i32, is_near: Bool }
+
+test "stretches are fitted in a batch just as they are alone" (
+  pieces: List<Piece>,
+  codebook: Codebook,
+  shift: Shift,
+) {
+  var block = Block.new(), spans = List<Span>()
+  for piece in pieces {
+    start = block.size
+    _ = block.fill([piece.first] + piece.rest.map(noise => piece.first +% i32(noise)))
+    level = if piece.is_near { piece.first } else { piece.level }
+    spans.push(Span { start, end: block.size, level })
+  }
+
+  prices = Tariff.of(Codebook { ..codebook, levels: [] })
+  var batches = sorted(block, spans, shift)
+  fit(edit batches, block, prices)
+  expect in_order(batches) == spans.map(span => {
+    fitting.fit(block, prices, Stretch {
+      start: span.start,
+      end: span.end,
+      level: span.level,
+      shift,
+    })
+  })
+}
