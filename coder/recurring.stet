@@ -1,9 +1,9 @@
 // Finds the levels that recur in a block.
 
+import cpu/simd512
 import ./block { Block }
 import ./levels { Level, Levels, max_levels }
 import ./rice
-import ./steps { Stretch }
 import ./tariff { Priced, Tariff }
 
 // More are tracked than can be kept, since it takes a while to see which will recur.
@@ -13,17 +13,25 @@ const max_groups = 2 * max_levels
 const misfit_bits = 0.87
 
 // Stretches that could share a level. `level` and `shift` are means over their samples.
-data Group { level: F64, shift: F64, samples: F64, uses: Int, saved_bits: F64 }
+// `first` is where its first stretch starts, and a tie between groups goes to the earlier.
+data Group {
+  first: Int = 0,
+  level: F64 = 0.0,
+  shift: F64 = 0.0,
+  samples: F64 = 0.0,
+  uses: Int = 0,
+  saved_bits: F64 = 0.0,
+}
 
 // Estimates the leftover bits that two groups would lose by sharing a level and a shift.
-inline fn Group.sharing_cost(self, other: Group, divisor: F64) -> F64 {
-  offset = (other.level - @level) / divisor
+inline fn Group.sharing_cost(self, other: Group, per_divisor: F64) -> F64 {
+  offset = (other.level - @level) * per_divisor
   widening = max((other.shift - @shift).abs() - 1.0, 0.0)
   weight = @samples * other.samples / (@samples + other.samples)
   weight * (misfit_bits * offset * offset + widening)
 }
 
-fn Group.absorb(edit self, other: Group, cost: F64) {
+inline fn Group.absorb(edit self, other: Group, cost: F64) {
   @samples += other.samples
   @level += (other.level - @level) * other.samples / @samples
   @shift += (other.shift - @shift) * other.samples / @samples
@@ -35,7 +43,9 @@ fn Group.absorb(edit self, other: Group, cost: F64) {
 // with `prices`, which remember none.
 pub fn find_levels(block: Block, prices: Tariff, stretches: [Priced]) -> Levels {
   var groups = gather(block, prices, stretches)
-  groups.sort_by(group => -group.saved_bits)
+  groups.sort_with((a, b) => {
+    (a.saved_bits > b.saved_bits) | ((a.saved_bits == b.saved_bits) & (a.first < b.first))
+  })
 
   // Each level has to be sent, each use needs an index, and every stretch needs a flag.
   entry_bits = prices.jump_shift + 2 + rice.shift_width
@@ -53,34 +63,92 @@ pub fn find_levels(block: Block, prices: Tariff, stretches: [Priced]) -> Levels 
   })
 }
 
-// Puts each stretch in the group that suits it best, or else in a new one.
-fn gather(block: Block, prices: Tariff, stretches: [Priced]) -> List<Group> {
-  var groups = List<Group>()
+// The groups in rough numbers, which are enough to rule most of them out for a stretch.
+type Sketch {
+  levels: [i32; max_groups] = [0; max_groups],
+  samples: [F32; max_groups] = [0.0; max_groups],
+}
+
+inline fn Sketch.set(edit self, slot: Int, level: i32, samples: F32) {
+  for lane in 0..max_groups {
+    is_set = u32(lane) == u32.wrap(slot)
+    @levels[lane] = if is_set { level } else { @levels[lane] }
+    @samples[lane] = if is_set { samples } else { @samples[lane] }
+  }
+}
+
+// Returns a bit for each group whose misfit might be under `limit`, in bits times divisors squared.
+inline fn Sketch.within(self, level: i32, samples: F32, limit: F32) -> u32 {
+  var near: u32 = 0
+  for lane in 0..max_groups {
+    // The levels have been cut to whole numbers, and the 0.99 allows for rounding.
+    apart = F32(@levels[lane] -% level).abs() - 1.0
+    distance = if apart > 0.0 { apart } else { 0.0 }
+    misfit = @samples[lane] * (F32(0.99 * misfit_bits) * samples) * (distance * distance)
+    near |= if misfit < limit * (@samples[lane] + samples) { u32(1) << lane } else { 0 }
+  }
+
+  near
+}
+
+// Puts each stretch in the group that suits it best, or else in a new one. The groups are returned
+// in no particular order.
+simd fn gather(block: Block, prices: Tariff, stretches: [Priced]) -> List<Group> {
+  simd512.enable()
+  var groups = [Group {}; max_groups], sketch = Sketch {}, count = 0
+
+  // A ring of the slots in the order that they were filled, apart from some that have recurred.
+  var queue = [0; max_groups], queued: u32 = 0, unqueued: u32 = 0
   for Priced { stretch, .. } in stretches {
+    jump_bits = prices.jump_bits(block.before(stretch.start), stretch.level)
     alone = Group {
+      first: stretch.start,
       level: F64(stretch.level),
       shift: F64(stretch.shift),
       samples: F64(stretch.size()),
       uses: 1,
-      saved_bits: F64(prices.level_bits(block, stretch)),
+      saved_bits: F64(jump_bits +% prices.shift_bits(u32(stretch.shift))),
     }
 
-    divisor = F64(1 << stretch.shift)
-    var nearest: Int? = none, lowest_cost = alone.saved_bits
-    for at, group in groups {
-      cost = group.sharing_cost(alone, divisor)
-      if cost < lowest_cost { (nearest, lowest_cost) = (at, cost) }
+    limit = F32(alone.saved_bits) * F32.from_bits(u32(127 + 2 * stretch.shift) << 23)
+    var near =
+      u64(sketch.within(stretch.level, F32(stretch.size()), limit)) & ((u64(1) << count) - 1)
+    var slot = -1, lowest_cost = alone.saved_bits, earliest = 0
+    per_divisor = F64.from_bits(u64(1023 - stretch.shift) << 52)
+    while near != 0 {
+      at = near.trailing_zeros()
+      near &= near - 1
+      cost = groups[at].sharing_cost(alone, per_divisor)
+      if (cost < lowest_cost) | ((cost == lowest_cost) & (groups[at].first < earliest)) {
+        (slot, lowest_cost, earliest) = (at, cost, groups[at].first)
+      }
     }
 
-    if nearest is some(at) {
-      groups[at].absorb(alone, lowest_cost)
-    } else if groups.size < max_groups {
-      groups.push(alone)
-    } else if groups.find_where(group => group.uses == 1) is some(at) {
-      groups.remove(at)  // It's the oldest that hasn't recurred.
-      groups.push(alone)
+    if slot >= 0 {
+      edit group = groups[slot]
+      group.absorb(alone, lowest_cost)
+      sketch.set(slot, i32.wrap(group.level.to_int_clamped()), F32(group.samples))
+      continue
     }
+
+    if count < max_groups {
+      slot = count
+      count += 1
+    }
+
+    // Otherwise it replaces the oldest that hasn't recurred, if there is one.
+    while slot < 0 and unqueued < queued {
+      oldest = queue[unqueued % max_groups]
+      unqueued += 1
+      if groups[oldest].uses == 1 { slot = oldest }
+    }
+
+    if slot < 0 { continue }
+    groups[slot] = alone
+    sketch.set(slot, stretch.level, F32(stretch.size()))
+    queue[queued % max_groups] = slot
+    queued += 1
   }
 
-  groups
+  copy groups[..count]
 }
