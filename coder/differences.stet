@@ -2,6 +2,7 @@
 
 import ./block { Block }
 import ./frames { max_samples }
+import ./packing { Codes }
 import ./rice { Shift }
 
 pub type Differences { numbers: List<u32>, shift: Shift, pub readonly bits: Int }
@@ -15,7 +16,7 @@ pub simd fn Differences.of(block: Block) -> Differences {
 
 pub fn Differences.write(self, edit writer: rice.Writer) {
   writer.put(u64(@shift), rice.shift_width)
-  for number in @numbers { writer.put_code(number, @shift) }
+  Codes.of(@numbers, @shift).write(edit writer)
 }
 
 pub fn read(edit reader: rice.Reader, before: i32, edit samples: [i32]) {

@@ -17,7 +17,7 @@ test "two levels are remembered with their own noise, and used in the next block
 
   second = first_plan(sensor.two_levels(), 2, first.codebook)
   expect second.codebook.levels == first.codebook.levels
-  recalled = second.stretches.count(stretch => second.codebook.recall(stretch) is not none)
+  recalled = second.stretches.count(stretch => second.codebook.levels.has(stretch.as_level()))
   expect 4 * recalled >= 3 * second.stretches.size
 }
 

@@ -61,6 +61,15 @@ inline fn code_bits(number: u32, shift: Shift) -> u64 {
   ((low_part(number, top) << shift_width) | u64(top)) << escape_quotient
 }
 
+// The low 32 bits of a number's code, for a lane of a row.
+pub inline fn lane_bits(number: u32, shift: u32) -> u32 {
+  quotient = number >> Int(shift & 31)
+  low = number -% (quotient <<% Int(shift & 31))
+  top = 31 -% u32(number.leading_zeros())
+  escape = (((number ^ (u32(1) << Int(top & 31))) <<% shift_width) | top) <<% escape_quotient
+  if quotient < escape_quotient { ((low <<% 1) | 1) <<% Int(quotient & 31) } else { escape }
+}
+
 // Returns the number whose code is at the low end of `bits`, and the size of that code.
 inline fn parse_code(bits: u64, shift: Shift) -> (u32, Width) {
   quotient = bits.trailing_zeros()
@@ -119,6 +128,9 @@ pub simd fn best_shift(numbers: [u32]) -> (Shift, Int) {
   (best, fewest)
 }
 
+// The most bits that fit in a word after those that are waiting for a whole byte.
+pub const max_run = 56
+
 // Writes up to a number of bits that's known in advance, so that no write has to make room.
 pub type Writer { bytes: List<u8>, at: Int = 0, word: u64 = 0, waiting: Int = 0 }
 
@@ -137,6 +149,20 @@ pub inline fn Writer.put(edit self, bits: u64, width: Width) {
 
 pub inline fn Writer.put_code(edit self, number: u32, shift: Shift) {
   @put(code_bits(number, shift), code_size(number, shift))
+}
+
+// Writes several runs of bits, which have none set above their sizes.
+pub inline fn Writer.put_runs(edit self, runs: [u64], sizes: [u64]) {
+  var at = @at, word = @word, waiting = u64(@waiting)
+  for index, run in runs {
+    word |= run <<% Int(waiting & 7)
+    @bytes.store_le64(at, word)
+    waiting = (waiting & 7) +% sizes[index]
+    at = at +% Int(waiting >> 3)
+    word >>= Int(waiting & 56)
+  }
+
+  (@at, @word, @waiting) = (at, word, Int(waiting & 7))
 }
 
 // Returns what was written, padded with zeros to a whole byte.

@@ -4,12 +4,15 @@
 // A stretch is coded from the sample before it, and never from the stretch before it. So its size
 // doesn't depend on how its neighbors are coded, and the worth of a step can be counted exactly.
 
+import cpu/simd512
 import ./block { Block }
 import ./frames { SampleCount, max_samples }
 import ./levels { Level, Levels }
+import ./packing { Codes }
 import ./rice { Shift }
+import ./rows { row_size }
 import ./settling { Curve, max_taps }
-import ./tariff { Priced }
+import ./tariff { Priced, Tariff }
 
 pub data Stretch { start: SampleCount, end: SampleCount, level: i32, shift: Shift }
   where start < end
@@ -58,20 +61,6 @@ pub fn Codebook.read_next(self, edit reader: rice.Reader) -> Codebook? {
   Codebook { length_shift, jump_shift, usual_shift, curve, levels: known }
 }
 
-// Returns the position of the stretch's level among those that are remembered.
-pub inline fn Codebook.recall(self, stretch: Stretch) -> Int? { @levels.find(stretch.as_level()) }
-
-inline fn Codebook.write_level(self, origin: i32, stretch: Stretch, edit writer: rice.Writer) {
-  if @recall(stretch) is some(index) {
-    writer.put(1, 1)
-    writer.put(u64(index), levels.index_width(@levels.size))
-  } else {
-    if not @levels.is_empty() { writer.put(0, 1) }
-    writer.put_code(rice.fold(stretch.level, origin), @jump_shift)
-    writer.put_code(rice.fold(i32(stretch.shift), i32(@usual_shift)), 0)
-  }
-}
-
 inline fn Codebook.read_level(self, origin: i32, edit reader: rice.Reader) -> Level? {
   if not @levels.is_empty() and reader.get(1) == 1 {
     return try @levels.get(reader.get(levels.index_width(@levels.size)))
@@ -96,18 +85,44 @@ pub fn Plan.new(previous: Codebook, take codebook: Codebook, priced: [Priced]) -
 }
 
 pub simd fn Plan.write(self, block: Block, edit writer: rice.Writer) {
+  simd512.enable()
   @codebook.write(@previous, edit writer)
+  prices = Tariff.of(@codebook)
+  index_width = Int(prices.recalled_bits) - 1
+  var codes = Codes.new(block.size + 3 * @stretches.size)
   for stretch in @stretches {
     origin = block.before(stretch.start)
-    writer.put_code(u32(stretch.size() - 1), @codebook.length_shift)
-    @codebook.write_level(origin, stretch, edit writer)
+    matches = prices.matches(stretch)
+    is_recalled = matches != 0
+    codes.push(
+      u32(stretch.size() - 1),
+      prices.length_shift,
+      (prices.level_count > 0) & (not is_recalled),
+    )
 
-    first_row = @codebook.curve.expected_row(origin, stretch.level)
-    for age, sample in block.samples()[stretch.start..stretch.end] {
-      expected = if age < max_taps { first_row[age] } else { stretch.level }
-      writer.put_code(rice.fold(sample, expected), stretch.shift)
+    // A one and then an index is the index's code, with its width as the shift.
+    (index, jump) = (u32(matches.trailing_zeros()), rice.fold(stretch.level, origin))
+    codes.push(
+      if is_recalled { index } else { jump },
+      if is_recalled { index_width } else { prices.jump_shift },
+    )
+    codes.push(rice.fold(i32(stretch.shift), i32(prices.usual_shift)), 0)
+    codes.unpush(Int(is_recalled))
+
+    var expected = prices.expected_row(origin, stretch.level)
+    for at in stretch.start..stretch.end by row_size {
+      row = block.row(at)
+      var numbers = [u32(0); row_size]
+      for lane in 0..row_size {
+        numbers[lane] = rice.fold(row[lane], expected[lane])
+        expected[lane] = stretch.level
+      }
+
+      codes.push_row(numbers, stretch.shift, min(stretch.end - at, row_size))
     }
   }
+
+  codes.write(edit writer)
 }
 
 // Fills in the samples and returns their stretches, or returns none if a field is out of range.

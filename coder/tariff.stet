@@ -5,7 +5,7 @@ import ./block { Block }
 import ./frames { SampleCount }
 import ./levels { Level }
 import ./rice { Shift }
-import ./rows { row_size }
+import ./rows { Samples, row_size }
 import ./settling { Curve, Tap, max_taps }
 import ./steps { Codebook, Stretch }
 
@@ -16,7 +16,7 @@ pub data Tariff {
   length_shift: Shift,
   jump_shift: Shift,
   usual_shift: Shift,
-  taps: [Tap; max_taps + row_size],  // With zeros after them, so that a row can start at any age.
+  taps: [Tap; row_size],  // With zeros after the curve's.
   tap_count: settling.TapCount,
   gains: [F32; max_taps],
   level_count: levels.LevelCount,
@@ -32,7 +32,7 @@ pub fn Tariff.of(codebook: Codebook) -> Tariff {
     length_shift: codebook.length_shift,
     jump_shift: codebook.jump_shift,
     usual_shift: codebook.usual_shift,
-    taps: [0; max_taps + row_size],
+    taps: [0; row_size],
     tap_count: codebook.curve.tap_count(),
     gains: [0.0; max_taps],
     level_count: count,
@@ -104,6 +104,13 @@ pub inline fn Tariff.least_header_bits(self, size: SampleCount) -> Int {
   Int(@length_bits(u32(size))) + level_bits
 }
 
+// Returns the first samples that are expected of a stretch. After them, its level is.
+pub inline fn Tariff.expected_row(self, origin: i32, level: i32) -> Samples {
+  var row = [i32(0); row_size]
+  for age in 0..row_size { row[age] = settling.expected(origin, level, @taps[age]) }
+  row
+}
+
 // Returns the bits of some samples' leftovers, as one stretch at each of several levels.
 pub inline fn Tariff.leftover_bits<n>(
   self,
@@ -115,9 +122,7 @@ pub inline fn Tariff.leftover_bits<n>(
   origin = block.before(start)
   var expected = [[i32(0); row_size]; n], totals = [[u32(0); row_size]; n]
   for choice in 0..n {
-    for lane in 0..row_size {
-      expected[choice][lane] = settling.expected(origin, choices[choice].value, @taps[lane])
-    }
+    expected[choice] = @expected_row(origin, choices[choice].value)
   }
 
   for at in start..end by row_size {
