@@ -1,5 +1,6 @@
 // Stores a block as plain differences: a shift, and then a code for each sample's change.
 
+import cpu/simd512
 import ./block { Block }
 import ./frames { max_samples }
 import ./packing { Codes }
@@ -8,6 +9,7 @@ import ./rice { Shift }
 pub type Differences { numbers: List<u32>, shift: Shift, pub readonly bits: Int }
 
 pub simd fn Differences.of(block: Block) -> Differences {
+  simd512.enable()
   var numbers = List.filled(block.size, u32(0))
   for at, sample in block.samples() { numbers[at] = rice.fold(sample, block.before(at)) }
   (shift, bits) = rice.best_shift(numbers)

@@ -4,8 +4,11 @@
 // and averages their widths in bits, so that what does get through counts for little however tall
 // it is.
 
+import cpu/simd512
 import ./block { Block }
+import ./frames { max_samples }
 import ./rice
+import ./rows
 
 pub const part_size = 16
 
@@ -20,16 +23,24 @@ pub data Noise {
 }
 
 pub simd fn Noise.of(block: Block) -> Noise {
-  widths = List.filled_by(max(block.size - 2, 0) / part_size, i => mean_width(block, i * part_size))
+  simd512.enable()
+  count = max(block.size - 2, 0) / part_size
+  var widths = [u32(0); max_samples / part_size], total = 0
+  for part in 0..count {
+    widths[part] = total_width(block, part * part_size)
+    total += widths[part]
+  }
 
   // A block of under 18 samples gives too little to go on, and the search learns the noise anyway.
-  overall = if widths.is_empty() { 2.0 } else { widths.sum() / F32(widths.size) }
+  overall = if count == 0 { 2.0 } else { F32(total) / F32(part_size) / F32(count) }
   typical = divisor_for(overall)
-  ahead = List.filled_by(block.size.ceil_div(part_size), i => {
-    near = widths.first_items(i + 3).last_items(2)
-    local = if near.is_empty() { overall } else { near.sum() / F32(near.size) }
-    if (local - overall).abs() > max_scatter { divisor_for(local) } else { typical }
-  })
+  var ahead = List.filled(block.size.ceil_div(part_size), typical)
+  if count == 0 { return Noise { typical, ahead } }
+  for part, edit divisor in ahead {
+    second = min(part + 2, count - 1)
+    near = Int(widths[max(second - 1, 0)]) + Int(widths[second])
+    if (F32(near) / F32(2 * part_size) - overall).abs() > max_scatter { divisor = divisors[near] }
+  }
 
   Noise { typical, ahead }
 }
@@ -37,16 +48,21 @@ pub simd fn Noise.of(block: Block) -> Noise {
 // The constants were measured on rounded Gaussian noise.
 fn divisor_for(width: F32) -> F32 { max(1.27 * width.exp2() - 0.8, 1.0) }
 
-inline fn mean_width(block: Block, start: Int) -> F32 {
+// The divisor for each total that the widths of two parts can have.
+const divisors: List<F32> =
+  List.filled_by(2 * part_size * 32 + 1, total => divisor_for(F32(total) / F32(2 * part_size)))
+
+inline fn total_width(block: Block, start: Int) -> u32 {
   require 0 <= start, start + part_size + 2 <= block.size
 
-  var total: u32 = 0
-  for at in start..start + part_size {
+  var widths = [u32(0); part_size]
+  for lane in 0..part_size {
+    at = start + lane
     smallest = min(min(difference(block, at), difference(block, at + 1)), difference(block, at + 2))
-    total += u32(32 - smallest.leading_zeros())
+    widths[lane] = u32(smallest.bit_width())
   }
 
-  F32(total) / F32(part_size)
+  rows.total(widths)
 }
 
 inline fn difference(block: Block, at: Int) -> u32 {

@@ -4,7 +4,9 @@
 // and the number's low `shift` bits. Otherwise it's an escape, which keeps a spike cheap however
 // tall it is: 12 zeros, five bits for the position of the number's highest one, and the bits below.
 
+import cpu/simd512
 import cursor/low_bits
+import ./frames { max_samples }
 
 pub const escape_quotient = 12
 pub const shift_width = 5
@@ -114,14 +116,36 @@ proof fn lowest_one(bits: u64, position: Int) {
   claim bits.trailing_zeros() == position by bits
 }
 
-// Returns the shift that codes the numbers in the fewest bits, and that count of bits.
+// Returns the smallest shift that codes the numbers in the fewest bits, and that count of bits.
 pub simd fn best_shift(numbers: [u32]) -> (Shift, Int) {
+  require numbers.size <= max_samples
+
+  simd512.enable()
+  var widths: u32 = 0
+  for number in numbers { widths = widths +% u32(number.bit_width()) }
+  guess = min(Int(widths) / max(numbers.size, 1), 31)
+
   var best: Shift = 0, fewest = Int.max_value()
-  for shift in 0..1 << shift_width {
+  for shift in reverse 0..=guess {
+    var excess: u32 = 0, shortest_count: u32 = 0
+    for number in numbers {
+      excess = excess +% lane_excess(number, u32(shift))
+      shortest_count = shortest_count +% u32(number >> shift == 0)
+    }
+
+    bits = numbers.size * (shift + 1) + excess
+    if bits <= fewest { (best, fewest) = (shift, bits) }
+
+    // A smaller shift only shortens the codes whose quotient is 0, and by `shift` bits at most.
+    if bits - Int(shortest_count) * shift > fewest { break }
+  }
+
+  for shift in guess + 1..1 << shift_width {
     // Each code is longer than its shift, so no larger shift can do better.
     if numbers.size * (shift + 1) >= fewest { break }
-    var bits = 0
-    for number in numbers { bits += code_size(number, shift) }
+    var excess: u32 = 0
+    for number in numbers { excess = excess +% lane_excess(number, u32(shift)) }
+    bits = numbers.size * (shift + 1) + excess
     if bits < fewest { (best, fewest) = (shift, bits) }
   }
 
