@@ -3,6 +3,7 @@
 import cpu/simd512
 import ./block { Block }
 import ./rice { Shift, escape_quotient }
+import ./rows
 import ./settling { max_taps }
 import ./steps { Stretch }
 import ./tariff { Priced, Tariff }
@@ -84,7 +85,7 @@ inline fn center(block: Block, prices: Tariff, stretch: Stretch) -> i32 {
 
 // Holds a leftover to the size of an escape.
 pub inline fn held(leftover: i32, shift: u32) -> F32 {
-  reach = F32(escape_quotient / 2) * F32.from_bits((shift +% 127) <<% 23)
+  reach = F32(escape_quotient / 2) * rows.power_of_two(shift)
   below = if F32(leftover) < reach { F32(leftover) } else { reach }
   if below > -reach { below } else { -reach }
 }

@@ -1,8 +1,10 @@
 // Learns the settling curve from the jumps in a block.
 
+import cpu/simd512
 import ./block { Block }
 import ./frames { SampleCount }
-import ./rice { Shift }
+import ./rice
+import ./rows { Counts, Samples, row_size }
 import ./settling { Curve, max_taps, whole }
 import ./steps { Stretch }
 import ./tariff { Priced }
@@ -13,17 +15,26 @@ const fitting_rounds = 8
 // one can't outvote the rest.
 const tolerance: F32 = 0.02
 
-// A move from one settled stretch to the next. The curve would begin at `start`.
-data Jump { start: SampleCount, level: i32, shift: Shift }
+// Moves from one settled stretch to the next, with one in each lane. The curve would begin at a
+// move's start. The lanes from `count` on are meaningless.
+data Jumps {
+  count: Int = 0,
+  starts: Counts = [0; row_size],
+  origins: Samples = [0; row_size],
+  levels: Samples = [0; row_size],
+  shifts: Counts = [0; row_size],
+  samples: [Samples; max_taps] = [[0; row_size]; max_taps],  // With a row for each age.
+}
 
 // Returns a curve that looks as if it would save more bits than it takes to send, if there is one.
 pub simd fn better_curve(block: Block, current: Curve, stretches: [Priced]) -> Curve? {
+  simd512.enable()
   jumps = find_jumps(block, stretches)
   if jumps.is_empty() { return none }
 
   var curve = fit_curve(block, jumps)
-  with_taps = bits_by_age(block, jumps, curve)
-  without_taps = bits_by_age(block, jumps, Curve {})
+  with_taps = bits_by_age(jumps, curve)
+  without_taps = bits_by_age(jumps, Curve {})
 
   // Keep as many taps as pay for themselves.
   var count = 0, saved = 0, most_saved = 0
@@ -34,59 +45,88 @@ pub simd fn better_curve(block: Block, current: Curve, stretches: [Priced]) -> C
 
   for age in count..max_taps { curve.taps[age] = 0 }
   new_bits = with_taps[..count].sum() + without_taps[count..].sum() + curve.bits()
-  if new_bits < bits_by_age(block, jumps, current).sum() { curve } else { none }
+  if new_bits < bits_by_age(jumps, current).sum() { curve } else { none }
 }
 
 // Until the curve is known, the search codes the middle of a jump as brief stretches, and its start
 // as spikes at the end of the stretch before. So this looks past both.
-fn find_jumps(block: Block, stretches: [Priced]) -> List<Jump> {
-  var jumps = List<Jump>(), last_settled: Stretch? = none
-  for Priced { stretch, .. } in stretches {
-    if stretch.size() <= max_taps { continue }
-    if last_settled is some(before) and stretch.start - before.end < max_taps {
-      start = departure(block, before, stretch.level)
-      jumps.push(Jump { start, level: stretch.level, shift: stretch.shift })
-    }
-
-    last_settled = stretch
+inline fn find_jumps(block: Block, stretches: [Priced]) -> List<Jumps> {
+  var settled = List.filled(stretches.size + 1, u16(0)), settled_count = 0
+  for at, one in stretches {
+    settled[settled_count] = u16(at)
+    settled_count += Int(one.stretch.size() > max_taps)
   }
 
-  jumps
+  // Each pair is stored, and then counted only if it's close, which needs no branch.
+  var all = List.filled(settled_count / row_size + 1, Jumps {}), count = 0
+  for at in 1..settled_count {
+    (before, after) = (stretches[settled[at - 1]].stretch, stretches[settled[at]].stretch)
+    start = departure(block, before, after.level)
+    edit jumps = all[count >> 4]
+    lane = count & (row_size - 1)
+    (jumps.starts[lane], jumps.origins[lane]) = (u32(start), block.before(start))
+    (jumps.levels[lane], jumps.shifts[lane]) = (after.level, u32(after.shift))
+    count += Int(after.start - before.end < max_taps)
+  }
+
+  all.truncate(count.ceil_div(row_size))
+  for index, edit jumps in all {
+    jumps.count = min(count - index * row_size, row_size)
+    columns = block.columns(jumps.starts, 0)
+    for age in 0..max_taps { jumps.samples[age] = columns[age] }
+  }
+
+  all
 }
 
 // Returns where the samples at the end of a stretch have clearly left for the next level.
-fn departure(block: Block, stretch: Stretch, next_level: i32) -> SampleCount {
+inline fn departure(block: Block, stretch: Stretch, next_level: i32) -> SampleCount {
   require stretch.size() > max_taps
 
   direction = (Int(next_level) - Int(stretch.level)).sign()
-  for start in reverse stretch.end - max_taps + 1..=stretch.end {
-    moved = direction * (Int(block.before(start)) - Int(stretch.level))
-    if moved <= 3 << stretch.shift { return start }
+  last = block.row(stretch.end - max_taps)
+  var have_stayed: u32 = 0
+  for lane in 0..max_taps {
+    moved = direction * (Int(last[lane]) - Int(stretch.level))
+    have_stayed |= if moved <= 3 << stretch.shift { u32(1) << lane } else { 0 }
   }
 
-  stretch.end
+  if have_stayed == 0 { stretch.end } else { stretch.end - max_taps + have_stayed.bit_width() }
 }
 
 // Fits the taps by least squares, and then repeatedly gives less weight to the jumps that they fit
 // badly. Those are the ones with a spike or a brief level in the middle.
-inline fn fit_curve(block: Block, jumps: [Jump]) -> Curve {
+inline fn fit_curve(block: Block, all: [Jumps]) -> Curve {
   var parts = [F32(0); max_taps]
   for _ in 0..fitting_rounds {
     var sums = [F32(0); max_taps], total: F32 = 0.0
-    for jump in jumps {
-      height = F32(block.before(jump.start) -% jump.level)
-      row = block.row(jump.start)
-      var remaining = [F32(0); max_taps], misfits = [F32(0); max_taps]
-      for age in 0..max_taps {
-        remaining[age] = F32(row[age] -% jump.level)
-        error = remaining[age] - parts[age] * height
-        misfits[age] = error * error
+    for jumps in all {
+      var heights = [F32(0); row_size], misfits = [F32(0); row_size]
+      for lane in 0..row_size {
+        heights[lane] = F32(jumps.origins[lane] -% jumps.levels[lane])
       }
 
-      expected_error = F32(1 << jump.shift) + tolerance * height.abs()
-      weight = height / (misfits.sum() + F32(max_taps) * expected_error * expected_error)
-      for age in 0..max_taps { sums[age] += weight * remaining[age] }
-      total += weight * height
+      for age in 0..max_taps {
+        for lane in 0..row_size {
+          error = F32(jumps.samples[age][lane] -% jumps.levels[lane]) - parts[age] * heights[lane]
+          misfits[lane] += error * error
+        }
+      }
+
+      var weights = [F32(0); row_size], moments = [F32(0); row_size]
+      for lane in 0..row_size {
+        expected_error = rows.power_of_two(jumps.shifts[lane]) + tolerance * heights[lane].abs()
+        weights[lane] =
+          heights[lane] / (misfits[lane] + F32(max_taps) * expected_error * expected_error)
+        moments[lane] = weights[lane] * heights[lane]
+      }
+
+      for lane in 0..jumps.count {
+        row = block.row(jumps.starts[lane])
+        (weight, level) = (weights[lane], jumps.levels[lane])
+        for age in 0..max_taps { sums[age] += weight * F32(row[age] -% level) }
+        total += moments[lane]
+      }
     }
 
     if total == 0.0 { break }
@@ -103,14 +143,19 @@ inline fn fit_curve(block: Block, jumps: [Jump]) -> Curve {
 }
 
 // Returns the bits of all the jumps' first leftovers, of their second ones, and so on.
-inline fn bits_by_age(block: Block, jumps: [Jump], curve: Curve) -> [Int; max_taps] {
+inline fn bits_by_age(all: [Jumps], curve: Curve) -> [Int; max_taps] {
   var totals = [0; max_taps]
-  for jump in jumps {
-    row = block.row(jump.start)
-    expected = curve.expected_row(block.before(jump.start), jump.level)
-    for age in 0..max_taps {
-      totals[age] += rice.code_size(rice.fold(row[age], expected[age]), jump.shift)
+  for age, tap in curve.taps {
+    var sums = [u32(0); row_size]
+    for jumps in all {
+      for lane in 0..row_size {
+        expected = settling.expected(jumps.origins[lane], jumps.levels[lane], tap)
+        size = rice.lane_size(rice.fold(jumps.samples[age][lane], expected), jumps.shifts[lane])
+        sums[lane] = if u32(lane) < u32.wrap(jumps.count) { sums[lane] +% size } else { sums[lane] }
+      }
     }
+
+    totals[age] = rows.total(sums)
   }
 
   totals

@@ -4,6 +4,7 @@ import cpu/simd512
 import ./block { Block }
 import ./levels { Level, Levels, max_levels }
 import ./rice
+import ./rows
 import ./tariff { Priced, Tariff }
 
 // More are tracked than can be kept, since it takes a while to see which will recur.
@@ -110,7 +111,7 @@ simd fn gather(block: Block, prices: Tariff, stretches: [Priced]) -> List<Group>
       saved_bits: F64(jump_bits +% prices.shift_bits(u32(stretch.shift))),
     }
 
-    limit = F32(alone.saved_bits) * F32.from_bits(u32(127 + 2 * stretch.shift) << 23)
+    limit = F32(alone.saved_bits) * rows.power_of_two(u32(2 * stretch.shift))
     var near =
       u64(sketch.within(stretch.level, F32(stretch.size()), limit)) & ((u64(1) << count) - 1)
     var slot = -1, lowest_cost = alone.saved_bits, earliest = 0

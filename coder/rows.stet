@@ -23,3 +23,6 @@ pub inline fn mask(passes: fn(Int) -> Bool) -> u32 {
 }
 
 pub inline fn is_zero(row: Counts) -> Bool { mask(lane => row[lane] != 0) == 0 }
+
+// Two to the power of a shift.
+pub inline fn power_of_two(shift: u32) -> F32 { F32.from_bits((shift +% 127) <<% 23) }
