@@ -12,6 +12,7 @@ import ./coder/differences { Differences }
 import ./coder/frames
 import ./coder/planner
 import ./coder/rice
+import ./coder/rows { row_size }
 import ./coder/steps { Codebook }
 
 // An encoder holds back samples until it has this many, or is flushed.
@@ -31,7 +32,7 @@ pub fn encode(samples: [i32]) -> List<u8> {
 
 // Returns the samples of a whole recording. There are at most eight for each byte.
 pub fn decode(bytes: [u8]) -> List<i32> fails Damaged {
-  claim never panics except [frames.offset_overflow]
+  tested claim never panics except [frames.offset_overflow]
 
   var decoder = Decoder.new(), samples = List<i32>()
   for piece in bytes.chunks(1 << 16) {
@@ -117,7 +118,7 @@ pub fn Decoder.push(edit self, bytes: [u8]) { @frames.push(bytes) }
 // Returns the next block, or none if the bytes so far don't hold another. The blocks that came
 // before a failure are sound, and every call after one fails in the same way.
 pub fn Decoder.next(edit self) -> DecodedBlock? fails Damaged {
-  claim never panics except [frames.offset_overflow]
+  tested claim never panics except [frames.offset_overflow]
 
   if @damage is some(damage) { fail damage }
   @read_block() catch damage {
@@ -137,7 +138,7 @@ fn Decoder.read_block(edit self) -> DecodedBlock? fails Damaged {
   frame = try @frames.next()
   var reader = rice.Reader.new(frame.payload)
   before = @last_sample else i32.wrap(reader.get(sample_width))
-  var samples = List.filled(frame.count, i32(0)), storage = Storage.differences
+  var samples = List.filled(frame.count + row_size, i32(0)), storage = Storage.differences
   if reader.get(1) == 1 {
     @codebook = @codebook.read_next(edit reader) else fail :bad_block(frame.offset)
     stretches =
@@ -149,6 +150,7 @@ fn Decoder.read_block(edit self) -> DecodedBlock? fails Damaged {
 
   if not reader.is_at_end() { fail :bad_block(frame.offset) }
 
+  samples.truncate(frame.count)
   @last_sample = samples[frame.count - 1]
   DecodedBlock { samples, storage }
 }

@@ -5,6 +5,7 @@ import ./block { Block }
 import ./frames { max_samples }
 import ./packing { Codes }
 import ./rice { Shift }
+import ./rows { row_size }
 
 pub type Differences { numbers: List<u32>, shift: Shift, pub readonly bits: Int }
 
@@ -21,13 +22,21 @@ pub fn Differences.write(self, edit writer: rice.Writer) {
   Codes.of(@numbers, @shift).write(edit writer)
 }
 
-pub fn read(edit reader: rice.Reader, before: i32, edit samples: [i32]) {
-  require reader.position <= 40, samples.size <= max_samples
+// `padded` has a row to spare after the samples.
+pub simd fn read(edit reader: rice.Reader, before: i32, edit padded: [i32]) {
+  require row_size <= padded.size <= max_samples + row_size
 
+  count = padded.size - row_size
   shift = reader.get(rice.shift_width)
+  var windows = [u32(0); max_samples + row_size]
+  reader.find_codes(shift, count, edit windows, edit padded)
+  for at, edit change in padded[..count] {
+    change = rice.unfold(rice.number_in(windows[at], shift, change), 0)
+  }
+
   var previous = before
-  for edit sample in samples {
-    previous = rice.unfold(reader.get_code(shift), previous)
+  for edit sample in padded[..count] {
+    previous = previous +% sample
     sample = previous
   }
 }

@@ -215,6 +215,86 @@ pub inline fn Reader.get_code(edit self, shift: Shift) -> u32 {
   number
 }
 
+// Finds where `count` codes start, which has to be done one by one, and leaves taking them apart to
+// `number_in`, which can do a row at once. Each item of `windows` gets the bits that its code
+// begins with, or else 0, and then `numbers` gets the number. The next three may be overwritten.
+pub inline fn Reader.find_codes(
+  edit self,
+  shift: Shift,
+  count: Size,
+  edit windows: [u32],
+  edit numbers: [i32],
+) {
+  require count + 3 <= windows.size, count <= numbers.size
+
+  var at: Size = 0
+  while at < count {
+    if shift <= max_four_shift { at = @find_fours(shift, at, count, edit windows) }
+    if at == count { return }
+    (windows[at], numbers[at]) = (0, i32.wrap(@get_code(shift)))
+    at += 1
+  }
+}
+
+// Returns the number of a code that `find_codes` has found.
+pub inline fn number_in(window: u32, shift: Shift, number: i32) -> u32 {
+  quotient = 31 -% u32((window & (0 -% window)).leading_zeros())
+  low = ((window >> 1) >> Int(quotient & 31)) & ((u32(1) << shift) - 1)
+  if window == 0 { u32.wrap(number) } else { (quotient <<% shift) | low }
+}
+
+// Four codes with a larger shift would seldom fit in one run.
+const max_four_shift = 11
+
+// Finds codes from `from` on, four at a time, and returns how far it got. It stops short of any
+// four that might have an escape, or that take more than one run of bits.
+inline fn Reader.find_fours(
+  edit self,
+  shift: Shift,
+  from: Size,
+  count: Size,
+  edit windows: [u32],
+) -> Size {
+  require from < count, count + 3 <= windows.size, shift <= max_four_shift
+
+  var at = from, position = @position, bits = low_bits.peek_at(@bytes, position)
+  var reached = count
+  loop {
+    // This doesn't depend on the four's sizes, so it's loaded while they're being found.
+    later = low_bits.peek_at(@bytes, position +% max_run)
+    var quotients = [0; 4]
+    for index in 0..4 {
+      windows[at + index] = u32.wrap(bits)
+      quotients[index] = bits.trailing_zeros()
+      bits = (bits >> (shift + 1)) >> (quotients[index] & 63)
+    }
+
+    (first, second, third, fourth) = (quotients[0], quotients[1], quotients[2], quotients[3])
+    spare = max_run - 4 * (shift + 1) - first - second - third - fourth
+    if (first | second | third | fourth) >= escape_quotient or spare < 0 {
+      reached = at
+      break
+    }
+
+    left = count - at
+    if left <= 4 {
+      position += left * (shift + 1)
+        + first
+        + second * Int(left > 1)
+        + third * Int(left > 2)
+        + fourth * Int(left > 3)
+      break
+    }
+
+    bits |= later <<% spare
+    position = position +% (max_run - spare)
+    at += 4
+  }
+
+  @position = position
+  reached
+}
+
 // Whether the reads took up exactly the bytes, apart from the zeros that pad the last one.
 pub fn Reader.is_at_end(self) -> Bool {
   @position.ceil_div(8) == @bytes.size and low_bits.peek_at(@bytes, @position) == 0

@@ -52,3 +52,21 @@ test "a lane's size is the code's" (number: u32, shift: Shift) {
   expect lane_size(number, u32(shift)) == code_size(number, shift)
   expect lane_excess(number, u32(shift)) == code_size(number, shift) - shift - 1
 }
+
+// A high `sparseness` makes long runs of zeros, and so escapes.
+test "codes that are found together are those read one by one" (
+  noise: List<(u8, u8)>,
+  sparseness: u8,
+  shift: Shift,
+  count: u8,
+) {
+  bytes = noise.map(((byte, chance)) => if chance < sparseness / 4 { 0 } else { byte })
+  var together = Reader.new(bytes), one_by_one = Reader.new(bytes)
+  var windows = [u32(0); 260], numbers = [i32(0); 260]
+  together.find_codes(shift, count, edit windows, edit numbers)
+  for at in 0..count {
+    expect number_in(windows[at], shift, numbers[at]) == one_by_one.get_code(shift)
+  }
+
+  expect together.position == one_by_one.position
+}

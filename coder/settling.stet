@@ -29,13 +29,6 @@ pub inline fn expected(origin: i32, level: i32, tap: Tap) -> i32 {
   level +% (jump >> fraction_width) *% tap +% (low_half >> fraction_width)
 }
 
-// Returns the first samples that are expected of a stretch. After them, its level is.
-pub inline fn Curve.expected_row(self, origin: i32, level: i32) -> [i32; max_taps] {
-  var row = [i32(0); max_taps]
-  for age in 0..max_taps { row[age] = expected(origin, level, @taps[age]) }
-  row
-}
-
 // The part of a jump that has happened by one of a stretch's first samples.
 pub inline fn Curve.gain(self, age: Int) -> F32 { 1.0 - F32(@taps[age]) / F32(whole) }
 

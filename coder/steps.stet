@@ -11,7 +11,7 @@ import ./levels { Level, Levels }
 import ./packing { Codes }
 import ./rice { Shift }
 import ./rows { row_size }
-import ./settling { Curve, max_taps }
+import ./settling { Curve, Tap }
 import ./tariff { Priced, Tariff }
 
 pub data Stretch { start: SampleCount, end: SampleCount, level: i32, shift: Shift }
@@ -126,29 +126,39 @@ pub simd fn Plan.write(self, block: Block, edit writer: rice.Writer) {
 }
 
 // Fills in the samples and returns their stretches, or returns none if a field is out of range.
+// `padded` has a row to spare after the samples.
 pub simd fn Codebook.read_stretches(
   self,
   edit reader: rice.Reader,
   before: i32,
-  edit samples: [i32],
+  edit padded: [i32],
 ) -> List<Stretch>? {
-  require reader.position <= 1100, samples.size <= max_samples
+  require row_size <= padded.size <= max_samples + row_size
+
+  simd512.enable()
+  count = padded.size - row_size
+  var taps = [Tap(0); row_size]
+  for age, tap in @curve.taps { taps[age] = tap }
 
   var stretches = List<Stretch>(), start: SampleCount = 0
-  while start < samples.size {
-    invariant reader.position <= old reader.position + 200 * start
-
+  var windows = [u32(0); max_samples + row_size]
+  stretches.reserve(count >> @length_shift)
+  while start < count {
     end = start + 1 + reader.get_code(@length_shift)
-    if end > samples.size { return none }
-    origin = if start == 0 { before } else { samples[start - 1] }
+    if end > count { return none }
+    origin = if start == 0 { before } else { padded[start - 1] }
     Level { value: level, shift } = try @read_level(origin, edit reader)
+    reader.find_codes(shift, end - start, edit windows[start..], edit padded[start..])
 
-    first_row = @curve.expected_row(origin, level)
-    for age, edit sample in samples[start..end] {
-      invariant reader.position <= old reader.position + 200 * start + 150 + 48 * age
-
-      expected = if age < max_taps { first_row[age] } else { level }
-      sample = rice.unfold(reader.get_code(shift), expected)
+    var expected = [i32(0); row_size]
+    for age in 0..row_size { expected[age] = settling.expected(origin, level, taps[age]) }
+    for at in start..end by row_size {
+      edit row = padded[at..at + row_size]
+      for lane in 0..row_size {
+        row[lane] =
+          rice.unfold(rice.number_in(windows[at + lane], shift, row[lane]), expected[lane])
+        expected[lane] = level
+      }
     }
 
     stretches.push(Stretch { start, end, level, shift })

@@ -24,10 +24,10 @@ test "any plan is as large as it says, and is read back" (
   expect writer.position() == plan.bits
 
   bytes = writer.finish()
-  var reader = rice.Reader.new(bytes), samples = List.filled(block.size, i32(0))
+  var reader = rice.Reader.new(bytes), samples = List.filled(block.size + row_size, i32(0))
   expect plan.previous.read_next(edit reader) == codebook
   expect codebook.read_stretches(edit reader, 0, edit samples) == stretches
-  expect samples == block.samples() and reader.is_at_end()
+  expect samples[..block.size] == block.samples() and reader.is_at_end()
 }
 
 // Reads a block of two samples, from these numbers, with every shift 0.
@@ -35,7 +35,7 @@ fn read_numbers(numbers: [u32]) -> List<Stretch>? {
   var writer = rice.Writer.new(1000)
   for number in numbers { writer.put_code(number, 0) }
   bytes = writer.finish()
-  var reader = rice.Reader.new(bytes), samples = [i32(0); 2]
+  var reader = rice.Reader.new(bytes), samples = [i32(0); 2 + row_size]
   Codebook { length_shift: 0, jump_shift: 0 }.read_stretches(edit reader, 0, edit samples)
 }
 
