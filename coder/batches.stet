@@ -112,20 +112,7 @@ pub simd fn reprice(edit batches: [Batch], prices: Tariff) -> Int {
   var sums = [u32(0); row_size]
   for edit batch in batches {
     edit choices = batch.choices
-    var level_bits = [u32(0); row_size]
-    for lane in 0..row_size {
-      jump_bits = prices.jump_bits(batch.origins[lane], choices.levels[lane])
-      level_bits[lane] = jump_bits +% prices.shift_bits(choices.shifts[lane])
-    }
-
-    for at in 0..prices.level_count {
-      (value, shift) = (prices.level_values[at], prices.level_shifts[at])
-      for lane in 0..row_size {
-        is_recalled = (choices.levels[lane] == value) & (choices.shifts[lane] == shift)
-        level_bits[lane] = if is_recalled { prices.recalled_bits } else { level_bits[lane] }
-      }
-    }
-
+    level_bits = prices.row_level_bits(batch.origins, choices.levels, choices.shifts)
     for lane in 0..row_size {
       bits =
         prices.length_bits(batch.sizes[lane]) +% level_bits[lane] +% choices.leftover_bits[lane]

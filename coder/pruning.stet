@@ -4,31 +4,42 @@ import cpu/simd512
 import ./block { Block }
 import ./fitting
 import ./levels { Level }
+import ./screening
 import ./steps { Stretch }
 import ./tariff { Priced, Tariff }
 
 // Fitting seldom improves on `between` by more than this many bits, and a quarter for each sample.
-const fitting_gain = 4
+pub const fitting_gain = 4
 
 // A stretch's size doesn't depend on its neighbors, so joining some can only change the worth of
 // the steps near them. One pass with a stack therefore leaves no step that should go.
 pub simd fn prune(block: Block, prices: Tariff, stretches: [Priced]) -> List<Priced> {
   simd512.enable()
+  doubts = screening.screen(block, prices, stretches)
   var kept = List<Priced>()
   kept.reserve(stretches.size)
-  for next in stretches {
+
+  // The screening only knows of stretches as they came, so it's no guide near one that was joined.
+  var intact_count = 0
+  for at, next in stretches {
     var right = next
+    intact_count += 1
     loop {
-      if kept.last() is some(left) and join(block, prices, left, right) is some(joined) {
+      if (intact_count < 2 or doubts.has_pair(at))
+          and kept.last() is some(left)
+          and join(block, prices, left, right) is some(joined) {
         kept.truncate(kept.size - 1)
         right = joined
-      } else if kept.last_items(2) is [left, blip]
+      } else if (intact_count < 3 or doubts.has_triple(at))
+          and kept.last_items(2) is [left, blip]
           and bridge(block, prices, left, blip, right) is some(joined) {
         kept.truncate(kept.size - 2)
         right = joined
       } else {
         break
       }
+
+      intact_count = 0
     }
 
     kept.push(right)

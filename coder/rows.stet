@@ -26,3 +26,18 @@ pub inline fn is_zero(row: Counts) -> Bool { mask(lane => row[lane] != 0) == 0 }
 
 // Two to the power of a shift.
 pub inline fn power_of_two(shift: u32) -> F32 { F32.from_bits((shift +% 127) <<% 23) }
+
+// The row that begins `offset` lanes into one, and goes on into the next.
+pub inline fn slid<T: Plain + Copy>(
+  row: [T; row_size],
+  next: [T; row_size],
+  offset: Int,
+) -> [T; row_size] {
+  var lanes = copy row
+  for lane in 0..row_size {
+    from = lane + offset
+    lanes[lane] = if from < row_size { row[from % row_size] } else { next[from % row_size] }
+  }
+
+  lanes
+}

@@ -5,7 +5,7 @@ import ./block { Block }
 import ./frames { SampleCount }
 import ./levels { Level }
 import ./rice { Shift }
-import ./rows { Samples, row_size }
+import ./rows { Counts, Samples, row_size }
 import ./settling { Curve, Tap, max_taps }
 import ./steps { Codebook, Stretch }
 
@@ -82,6 +82,32 @@ pub inline fn Tariff.matches(self, stretch: Stretch) -> u32 {
 pub inline fn Tariff.level_bits(self, block: Block, stretch: Stretch) -> u32 {
   fresh = @jump_bits(block.before(stretch.start), stretch.level) +% @shift_bits(u32(stretch.shift))
   if @matches(stretch) != 0 { @recalled_bits } else { fresh }
+}
+
+// The same as `level_bits`, for a stretch in each lane.
+pub inline fn Tariff.row_level_bits(
+  self,
+  origins: Samples,
+  values: Samples,
+  shifts: Counts,
+) -> Counts {
+  var bits = [u32(0); row_size]
+  for lane in 0..row_size {
+    bits[lane] = @jump_bits(origins[lane], values[lane]) +% @shift_bits(shifts[lane])
+  }
+
+  for at in 0..@level_count {
+    (value, shift) = (@level_values[at], @level_shifts[at])
+    for lane in 0..row_size {
+      bits[lane] = if (values[lane] == value) & (shifts[lane] == shift) {
+        @recalled_bits
+      } else {
+        bits[lane]
+      }
+    }
+  }
+
+  bits
 }
 
 // These two make up the size of a level that isn't remembered.
