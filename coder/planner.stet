@@ -16,6 +16,9 @@ import ./tariff { Priced, Tariff }
 // it's been learned, a block needs no further search.
 const max_curves_tried = 2
 
+// Stretches whose lengths call for this shift last 500 samples or more.
+const rare_shift = 9
+
 // A way to code a block that may still have steps that don't pay. `bits` is its exact size.
 data Draft { codebook: Codebook, fitted: List<Batch>, stretches: List<Priced>, bits: Int }
 
@@ -68,7 +71,13 @@ fn pruned(
 fn draft(block: Block, previous: Codebook, trial: Codebook, estimate: Noise) -> Draft {
   shift = estimate.typical.log2().round().to_int_clamped(0, 31)
   untuned = Codebook { ..trial, usual_shift: shift, levels: [] }
-  spans = search.divide(block, untuned.curve, estimate, step_price(trial))
+  spans = search.divide(
+    block,
+    untuned.curve,
+    estimate,
+    step_price(trial),
+    trial.length_shift >= rare_shift,
+  )
   var fitted = batches.sorted(block, spans, shift)
   batches.fit(edit fitted, block, Tariff.of(untuned))
 

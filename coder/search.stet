@@ -9,16 +9,18 @@
 // and noise that its stretch has shown so far, allowing for the settling curve. The planner counts
 // the exact bits afterward.
 //
-// A second search starts afresh at the middle of the block, in the other half of a wide vector. A
-// step wipes out what a search remembers, so soon after the next one the first search usually has
-// just the candidates and costs that the second had there. The rest of its work is then already
-// done. If that never happens it carries on alone, so the answer is always that of one search.
+// One search spends most of its time waiting for its last sample's results, so four run side by
+// side, each starting afresh in its own quarter of the block. A step wipes out what a search
+// remembers. So soon after one, a search that has run on into the next quarter usually has just the
+// candidates and costs that the next search had there, and can take that one's work as its own.
+// Until then it carries on alone, so the answer is always that of one search from the start.
 
 import cpu/simd512
 import ./block { Block }
 import ./frames { SampleCount, max_samples }
 import ./noise { Noise, part_size }
 import ./rice { escape_quotient }
+import ./rows { row_size }
 import ./settling { Curve, max_taps }
 
 // Twice as many would save about 0.2% on steps that are as faint as the noise, and nothing on
@@ -45,6 +47,11 @@ const escape_bits = F32(escape_quotient + rice.shift_width) - 0.5
 
 pub data Span { start: SampleCount, end: SampleCount, level: i32 } where start < end
 
+const searches = 4
+
+// How many parts a search goes on into the next quarter, at least, before it's left to go alone.
+const overlap = 4
+
 const max_parts = max_samples / part_size
 
 type Part = Int where 0 <= it < max_parts
@@ -55,8 +62,8 @@ type Trail {
   jumps: [F32; max_samples] = [0.0; max_samples],
 }
 
-// The stretches that might be the last one in the cheapest division, with one in each lane. With
-// twice as many lanes, the even ones are the first search's and the odd ones the second's.
+// The stretches that might be the last one in the cheapest division, with one in each lane. One
+// search has a row of 8. Four searches share two rows of 16, and take the lanes in turn.
 type Candidates<n> {
   keys: [i32; n],
   origins: [i32; n],   // The sample before the stretch.
@@ -66,9 +73,13 @@ type Candidates<n> {
   divisors: [u32; n],  // The bits of a float, which is the Rice divisor for its noise.
 }
 
-inline fn Candidates.new() -> Candidates<n> {
+type One = Candidates<lanes>
+type Half = Candidates<row_size>
+
+// `first` keeps the keys of a search's two rows apart.
+inline fn Candidates.new(first: Int) -> Candidates<n> {
   var keys = [i32(0); n]
-  for lane in 0..n { keys[lane] = i32(unused_key + lane) }
+  for lane in 0..n { keys[lane] = i32(unused_key + first + lane) }
   Candidates {
     keys,
     origins: [0; n],
@@ -79,20 +90,27 @@ inline fn Candidates.new() -> Candidates<n> {
   }
 }
 
-inline fn of_search<T: Plain + Copy>(row: [T; 2 * lanes], search: Int) -> [T; lanes] {
-  var own = [row[0]; lanes]
-  for lane in 0..lanes { own[lane] = row[2 * lane + search] }
+inline fn lanes_of<T: Plain + Copy>(
+  search: Int,
+  low: [T; row_size],
+  high: [T; row_size],
+) -> [T; lanes] {
+  var own = [low[0]; lanes]
+  for at in 0..lanes / 2 {
+    (own[at], own[lanes / 2 + at]) = (low[searches * at + search], high[searches * at + search])
+  }
+
   own
 }
 
-inline fn first_search(both: Candidates<16>) -> Candidates<8> {
+inline fn one_of(search: Int, low: Half, high: Half) -> One {
   Candidates {
-    keys: of_search(both.keys, 0),
-    origins: of_search(both.origins, 0),
-    jumps: of_search(both.jumps, 0),
-    weights: of_search(both.weights, 0),
-    counts: of_search(both.counts, 0),
-    divisors: of_search(both.divisors, 0),
+    keys: lanes_of(search, low.keys, high.keys),
+    origins: lanes_of(search, low.origins, high.origins),
+    jumps: lanes_of(search, low.jumps, high.jumps),
+    weights: lanes_of(search, low.weights, high.weights),
+    counts: lanes_of(search, low.counts, high.counts),
+    divisors: lanes_of(search, low.divisors, high.divisors),
   }
 }
 
@@ -102,13 +120,14 @@ type Outlook {
   divisors: [u32; max_parts] = [0; max_parts],
   first_gain: F32,
 
-  // The part of the jump that a sample should show. The last item stands for every later age.
-  gains: [F32; max_taps] = [1.0; max_taps],
+  // The part of the jump that a sample should show. The last age stands for every later one. The
+  // ages are listed twice, so that a count can pick from a row of either width.
+  gains: [F32; row_size] = [1.0; row_size],
 
   // What to multiply an error by for the number that would be coded. Folding doubles it, but a
   // young stretch's level will still move toward the sample, so part of the error won't be paid
   // for.
-  scales: [F32; max_taps] = [2.0; max_taps],
+  scales: [F32; row_size] = [2.0; row_size],
 }
 
 inline fn Outlook.new(curve: Curve, estimate: Noise, step_bits: Int) -> Outlook {
@@ -117,8 +136,9 @@ inline fn Outlook.new(curve: Curve, estimate: Noise, step_bits: Int) -> Outlook 
   var outlook = Outlook { first_gain }, weight = first_gain * first_gain
   for age in 0..max_taps - 1 {
     gain = curve.gain(age + 1)
-    outlook.gains[age] = gain
-    outlook.scales[age] = 2.0 * (weight / (weight + gain * gain)).sqrt()
+    scale = 2.0 * (weight / (weight + gain * gain)).sqrt()
+    (outlook.gains[age], outlook.gains[max_taps + age]) = (gain, gain)
+    (outlook.scales[age], outlook.scales[max_taps + age]) = (scale, scale)
     weight += gain * gain
   }
 
@@ -130,151 +150,329 @@ inline fn Outlook.new(curve: Curve, estimate: Noise, step_bits: Int) -> Outlook 
   outlook
 }
 
-// Puts two parts' values for each sample side by side, as the lanes of two searches are.
-inline fn paired<T: Plain + Copy>(rows: [[T; part_size]; 2]) -> [T; 2 * part_size] {
-  var pairs = [rows[0][0]; 2 * part_size]
-  for at in 0..2 * part_size { pairs[at] = rows[at & 1][at >> 1] }
-  pairs
+// What each of `n` searches needs for a part. Their items for a sample are side by side, so with
+// one search, only the start of each array is used.
+type Feed<n> {
+  befores: [i32; searches * (part_size + 1)],  // The sample before each, and the last.
+  opening_costs: [i32; searches * part_size],
+  opening_jumps: [u32; searches * part_size],
+  opening_divisors: [u32; n],
 }
 
-// Takes each search through its part. For each sample, it charges the candidates and lets them
-// learn from it, apart from the dearest, whose lane goes to a stretch that starts there.
-inline fn Candidates.advance(
+inline fn Feed.new() -> Feed<n> {
+  Feed {
+    befores: [0; searches * (part_size + 1)],
+    opening_costs: [0; searches * part_size],
+    opening_jumps: [0; searches * part_size],
+    opening_divisors: [0; n],
+  }
+}
+
+inline fn Feed.fill(edit self, block: Block, outlook: Outlook, first: Part, spacing: Part) {
+  var befores = [[i32(0); part_size]; n]
+  var costs = [[i32(0); part_size]; n]
+  var jumps = [[u32(0); part_size]; n]
+  for search in 0..n {
+    part: Part = first + search * spacing
+    start = part * part_size
+    for at in 0..part_size {
+      befores[search][at] = block.before(start + at)
+      costs[search][at] = (outlook.opening_costs[part] | i32(start)) +% i32(at) -% start_mask
+      jump = block.before(start + at + 1) -% block.before(start + at)
+      jumps[search][at] = (F32(jump) * (1.0 / outlook.first_gain)).bits()
+    }
+
+    @befores[n * part_size + search] = block.before(start + part_size)
+    @opening_divisors[search] = outlook.divisors[part]
+  }
+
+  for k in 0..n * part_size { @befores[k] = befores[k % n][k / n] }
+  for k in 0..n * part_size { @opening_costs[k] = costs[k % n][k / n] }
+  for k in 0..n * part_size { @opening_jumps[k] = jumps[k % n][k / n] }
+}
+
+// How a sample compares with each candidate. These are slow to work out, so both rows' are begun
+// before either is needed.
+type Comparison<n> {
+  errors: [F32; n],
+  numbers: [F32; n],         // What would be coded.
+  weights: [F32; n],         // With the sample's.
+  jump_shares: [F32; n],     // How much of the error the jump should take up.
+  divisor_shares: [F32; n],  // How far the divisor should move toward one that suits the sample.
+  shortest_codes: [F32; n],
+}
+
+inline fn Candidates.compare<n, m>(
+  self,
+  feed: Feed<m>,
+  at: Int,
+  outlook: Outlook,
+) -> Comparison<n> {
+  zeros = [F32(0); n]
+  var seen = Comparison {
+    errors: zeros,
+    numbers: zeros,
+    weights: zeros,
+    jump_shares: zeros,
+    divisor_shares: zeros,
+    shortest_codes: zeros,
+  }
+
+  var gains = [F32(0); n], scales = [F32(0); n]
+  for lane in 0..n {
+    (gains[lane], scales[lane]) = (outlook.gains[lane], outlook.scales[lane])
+  }
+
+  for lane in 0..n {
+    stage = Int(min(@counts[lane], noise_prior_weight + max_taps - 1)) % n
+    gain = gains[stage]
+    seen.divisor_shares[lane] = 1.0 / F32(i32.wrap(@counts[lane]))
+    seen.errors[lane] =
+      F32(feed.befores[m * (at + 1) + lane % m] -% @origins[lane]) - gain * @jumps[lane]
+    seen.weights[lane] = @weights[lane] + gain * gain
+    seen.numbers[lane] = seen.errors[lane].abs() * scales[stage]
+    seen.jump_shares[lane] = gain / seen.weights[lane]
+    seen.shortest_codes[lane] = 0.5 + log2(@divisors[lane])
+  }
+
+  seen
+}
+
+// Lets each candidate learn from a sample, and returns the bits to charge it. The dearest gives its
+// lane to a stretch that starts there.
+inline fn Candidates.learn<n, m>(
   edit self,
-  block: Block,
-  parts: [Part; 2],
+  seen: Comparison<n>,
+  worst: [i32; n],
+  feed: Feed<m>,
+  at: Int,
+  outlook: Outlook,
+) -> [F32; n] {
+  var bits = [F32(0); n]
+  for lane in 0..n {
+    (number, divisor) = (seen.numbers[lane], F32.from_bits(@divisors[lane]))
+    quotient = number / divisor
+
+    // A spike leaves the level alone, and has a limited effect on the noise.
+    spike_size = F32(escape_quotient) * divisor
+    is_spike = number >= spike_size
+    suited = divisor_per_number * if number < spike_size { number } else { spike_size }
+    learned = divisor + (suited - divisor) * seen.divisor_shares[lane]
+    moved = @jumps[lane] + seen.errors[lane] * seen.jump_shares[lane]
+    jump = if is_spike { @jumps[lane] } else { moved }
+
+    is_new = @keys[lane] == worst[lane]
+    @origins[lane] = if is_new { feed.befores[m * at + lane % m] } else { @origins[lane] }
+    @counts[lane] = if is_new { noise_prior_weight } else { @counts[lane] +% 1 }
+    @weights[lane] = if is_new {
+      outlook.first_gain * outlook.first_gain
+    } else {
+      seen.weights[lane]
+    }
+
+    @jumps[lane] = if is_new { F32.from_bits(feed.opening_jumps[m * at + lane % m]) } else { jump }
+    @divisors[lane] = if is_new { feed.opening_divisors[lane % m] } else { bits_from_one(learned) }
+    bits[lane] = if is_spike {
+      escape_bits + rough_log2(bits_from_one(number))
+    } else {
+      quotient + seen.shortest_codes[lane]
+    }
+  }
+
+  bits
+}
+
+// A new stretch costs as much as the best division before it, and its opening.
+inline fn Candidates.charge<n, m>(
+  edit self,
+  bits: [F32; n],
+  best: [i32; n],
+  worst: [i32; n],
+  feed: Feed<m>,
+  at: Int,
+) {
+  for lane in 0..n {
+    opening_key = (best[lane] | start_mask) +% feed.opening_costs[m * at + lane % m]
+    @keys[lane] = if @keys[lane] == worst[lane] {
+      opening_key
+    } else {
+      @keys[lane] +% to_key(bits[lane])
+    }
+  }
+}
+
+inline fn Candidates.measure_from(edit self, best: [i32; n]) {
+  for lane in 0..n { @keys[lane] = @keys[lane] -% (best[lane] & ~start_mask) }
+}
+
+// Returns a bit for each lane, which is set if its candidate is its search's cheapest.
+inline fn Candidates.winners(self, best: [i32; n]) -> u32 {
+  var bits: u32 = 0
+  for lane in 0..n {
+    bits |= if @keys[lane] == best[lane] { u32(1) << lane } else { 0 }
+  }
+
+  bits
+}
+
+// Combines each lane with the one that's `apart` from it.
+inline fn paired<n>(row: [i32; n], apart: Int, combine: fn(i32, i32) -> i32) -> [i32; n] {
+  var combined = row
+  for lane in 0..n { combined[lane] = combine(row[lane], row[lane ^ apart]) }
+  combined
+}
+
+// These combine all of a search's keys, and leave the answer in each of its lanes. The search waits
+// for that at every sample, and a trip through a scalar register would double the wait.
+inline fn across_one(one: One, combine: fn(i32, i32) -> i32) -> [i32; lanes] {
+  paired(paired(paired(one.keys, 4, combine), 2, combine), 1, combine)
+}
+
+inline fn across_four(low: Half, high: Half, combine: fn(i32, i32) -> i32) -> [i32; row_size] {
+  var both = [i32(0); row_size]
+  for lane in 0..row_size { both[lane] = combine(low.keys[lane], high.keys[lane]) }
+  paired(paired(both, 8, combine), 4, combine)
+}
+
+// Takes one search through a part.
+inline fn advance_one(
+  edit one: One,
+  feed: Feed<1>,
+  start: Int,
   size: Size,
   outlook: Outlook,
   edit trail: Trail,
 ) {
   require size <= part_size
 
-  searches = n / lanes
-  var samples = [[i32(0); part_size]; 2], costs = [[i32(0); part_size]; 2]
-  var first_jumps = [[F32(0); part_size]; 2]
-  for search in 0..2 {
-    start = parts[search] * part_size
-    opening_cost = outlook.opening_costs[parts[search]] | i32(start)
-    for at in 0..part_size {
-      samples[search][at] = block.before(start + at + 1)
-      jump = samples[search][at] -% block.before(start + at)
-      first_jumps[search][at] = F32(jump) * (1.0 / outlook.first_gain)
-      costs[search][at] = opening_cost +% i32(at) -% start_mask
-    }
-  }
-
-  (sample_pairs, cost_pairs, jump_pairs) = (paired(samples), paired(costs), paired(first_jumps))
-  befores = [block.before(parts[0] * part_size), block.before(parts[1] * part_size)]
-  divisors = [outlook.divisors[parts[0]], outlook.divisors[parts[1]]]
-  var before = [i32(0); n], opening_divisors = [u32(0); n], best = [i32(0); n]
-  var gains = [F32(0); n], scales = [F32(0); n]
-  for lane in 0..n {
-    (before[lane], opening_divisors[lane]) = (befores[lane % searches], divisors[lane % searches])
-    (gains[lane], scales[lane]) = (outlook.gains[lane % max_taps], outlook.scales[lane % max_taps])
-  }
-
+  var best = [i32(0); lanes]
   for at in 0..size {
-    worst = across_lanes(@keys, (a, b) => max(a, b))
-    for lane in 0..n {
-      pair_at = 2 * at + lane % searches
-      sample = sample_pairs[pair_at]
-      stage = Int(min(@counts[lane], noise_prior_weight + max_taps - 1)) % n
-      (gain, divisor) = (gains[stage], F32.from_bits(@divisors[lane]))
+    worst = across_one(one, (a, b) => max(a, b))
+    bits = one.learn(one.compare(feed, at, outlook), worst, feed, at, outlook)
+    one.charge(bits, best, worst, feed, at)
+    best = across_one(one, (a, b) => min(a, b))
 
-      // The slow operations come first, so that the rest needn't wait for them.
-      share = 1.0 / F32(i32.wrap(@counts[lane]))
-      shortest_code = 0.5 + log2(@divisors[lane])
-      error = F32(sample -% @origins[lane]) - gain * @jumps[lane]
-      number = error.abs() * scales[stage]
-      weight = @weights[lane] + gain * gain
-      quotient = number / divisor
-      pull = gain / weight
+    // Only this copy is indexed by data, so the candidates can stay in registers.
+    var jumps = [F32(0); lanes]
+    for lane in 0..lanes { jumps[lane] = one.jumps[lane] }
+    trail.keys[start + at] = u16.wrap(best[0])
+    trail.jumps[start + at] = jumps[one.winners(best).trailing_zeros() % lanes]
+  }
 
-      // A spike leaves the level alone, and has a limited effect on the noise.
-      spike_size = F32(escape_quotient) * divisor
-      is_spike = number >= spike_size
-      suited = divisor_per_number * if number < spike_size { number } else { spike_size }
-      learned = divisor + (suited - divisor) * share
-      jump = if is_spike { @jumps[lane] } else { @jumps[lane] + error * pull }
-      bits = if is_spike {
-        escape_bits + rough_log2(bits_from_one(number))
-      } else {
-        quotient + shortest_code
-      }
+  one.measure_from(best)
+}
 
-      is_new = @keys[lane] == worst[lane]
-      opening_key = (best[lane] | start_mask) +% cost_pairs[pair_at]
-      @origins[lane] = if is_new { before[lane] } else { @origins[lane] }
-      @counts[lane] = if is_new { noise_prior_weight } else { @counts[lane] +% 1 }
-      @weights[lane] = if is_new { outlook.first_gain * outlook.first_gain } else { weight }
-      @jumps[lane] = if is_new { jump_pairs[pair_at] } else { jump }
-      @divisors[lane] = if is_new { opening_divisors[lane] } else { bits_from_one(learned) }
-      @keys[lane] = if is_new { opening_key } else { @keys[lane] +% to_key(bits) }
-      before[lane] = sample
+// Takes four searches through parts that are `spacing` samples apart.
+inline fn advance_four(
+  edit low: Half,
+  edit high: Half,
+  feed: Feed<searches>,
+  start: Int,
+  spacing: Int,
+  size: Size,
+  outlook: Outlook,
+  edit trail: Trail,
+) {
+  require size <= part_size
+
+  var best = [i32(0); row_size]
+  for at in 0..size {
+    worst = across_four(low, high, (a, b) => max(a, b))
+    low_seen = low.compare(feed, at, outlook)
+    high_seen = high.compare(feed, at, outlook)
+    low_bits = low.learn(low_seen, worst, feed, at, outlook)
+    high_bits = high.learn(high_seen, worst, feed, at, outlook)
+    low.charge(low_bits, best, worst, feed, at)
+    high.charge(high_bits, best, worst, feed, at)
+    best = across_four(low, high, (a, b) => min(a, b))
+
+    var keys = [i32(0); 2 * row_size], jumps = [F32(0); 2 * row_size]
+    for lane in 0..row_size {
+      (keys[lane], keys[row_size + lane]) = (low.keys[lane], high.keys[lane])
+      (jumps[lane], jumps[row_size + lane]) = (low.jumps[lane], high.jumps[lane])
     }
 
-    best = across_lanes(@keys, (a, b) => min(a, b))
-    @record(best, [parts[0] * part_size + at, parts[1] * part_size + at], edit trail)
+    winners = low.winners(best) | (high.winners(best) << row_size)
+    trail.note(start + at, keys, jumps, winners & 0x1111_1111)
+    trail.note(start + spacing + at, keys, jumps, winners & 0x2222_2222)
+    trail.note(start + 2 * spacing + at, keys, jumps, winners & 0x4444_4444)
+    trail.note(start + 3 * spacing + at, keys, jumps, winners & 0x8888_8888)
   }
 
-  for lane in 0..n { @keys[lane] = @keys[lane] -% (best[lane] & ~start_mask) }
+  low.measure_from(best)
+  high.measure_from(best)
 }
 
-// Notes each search's cheapest candidate, at the position that it has reached.
-inline fn Candidates.record(self, best: [i32; n], positions: [Int; 2], edit trail: Trail) {
-  // Only these copies are indexed by data, so the candidates can stay in registers.
-  var winners: u32 = 0, keys = [i32(0); n], jumps = [F32(0); n]
-  for lane in 0..n {
-    winners |= if @keys[lane] == best[lane] { u32(1) << lane } else { 0 }
-  }
-
-  for lane in 0..n { (keys[lane], jumps[lane]) = (@keys[lane], @jumps[lane]) }
-  for search in 0..n / lanes {
-    own_lanes: u32 = if n == lanes { 0xff } else { u32(0x5555) << search }
-    winner = (winners & own_lanes).trailing_zeros() % n
-    trail.keys[positions[search]] = u16.wrap(keys[winner])
-    trail.jumps[positions[search]] = jumps[winner]
-  }
+inline fn Trail.note(
+  edit self,
+  at: Int,
+  keys: [i32; 2 * row_size],
+  jumps: [F32; 2 * row_size],
+  winner: u32,
+) {
+  lane = winner.trailing_zeros() % (2 * row_size)
+  (@keys[at], @jumps[at]) = (u16.wrap(keys[lane]), jumps[lane])
 }
 
-// Combines all of a search's lanes, and leaves the answer in each. The search waits for this at
-// every sample, and a trip through a scalar register would double the wait.
-inline fn across_lanes<n>(row: [i32; n], combine: fn(i32, i32) -> i32) -> [i32; n] {
-  var halves = row, quarters = row, all = row
-  for lane in 0..n { halves[lane] = combine(row[lane], row[lane ^ (n / 2)]) }
-  for lane in 0..n {
-    quarters[lane] = combine(halves[lane], halves[lane ^ (n / 4)])
-  }
-
-  for lane in 0..n {
-    all[lane] = combine(quarters[lane], quarters[lane ^ (n / 8)])
-  }
-
-  all
-}
-
-// Returns stretches that cover the block. `step_bits` is the price of each.
-pub simd fn divide(block: Block, curve: Curve, estimate: Noise, step_bits: Int) -> List<Span> {
+// Returns stretches that cover the block. `step_bits` is the price of each. `are_steps_rare` is a
+// hint that only affects the speed.
+pub simd fn divide(
+  block: Block,
+  curve: Curve,
+  estimate: Noise,
+  step_bits: Int,
+  are_steps_rare: Bool = false,
+) -> List<Span> {
   simd512.enable()
   outlook = Outlook.new(curve, estimate, step_bits)
   part_count = estimate.ahead.size
-  middle = part_count / 2
-
-  var trail = Trail {}, both = Candidates<16>.new()
-  var second_keys = [[i32(0); lanes]; max_parts / 2]
-  paired_count = if middle > 1 { part_count - middle } else { 0 }
-  whole_size = min(block.size, part_size)  // A constant would have the loop unrolled, and slower.
-  for part in 0..paired_count {
-    both.advance(block, [part, middle + part], whole_size, outlook, edit trail)
-    second_keys[part] = of_search(both.keys, 1)
+  spacing = max(part_count - overlap, 0) / searches
+  shared_count = if spacing < overlap or are_steps_rare {
+    0
+  } else {
+    part_count - (searches - 1) * spacing
   }
 
-  // All else about a candidate follows from its start, so equal keys mean equal searches.
-  var live = first_search(both)
-  for part in paired_count..part_count {
-    size = min(block.size - part * part_size, part_size)
-    live.advance(block, [part, part], size, outlook, edit trail)
-    if paired_count > 0 and are_same(live.keys, second_keys[part - middle]) { break }
+  var trail = Trail {}, low = Half.new(0), high = Half.new(row_size), feeds = Feed<searches>.new()
+  var keys_after = List<([i32; row_size], [i32; row_size])>()
+  keys_after.reserve(shared_count)
+
+  // The last part's samples past the block's end do no harm. With a constant here, the loops would
+  // be unrolled, and slower.
+  size = min(block.size, part_size)
+  for part in 0..shared_count {
+    feeds.fill(block, outlook, part, spacing)
+    advance_four(
+      edit low,
+      edit high,
+      feeds,
+      part * part_size,
+      spacing * part_size,
+      size,
+      outlook,
+      edit trail,
+    )
+    keys_after.push((low.keys, high.keys))
+  }
+
+  // Where searches overlap, the earlier one came last, so its trail is the one that was left.
+  var one = one_of(0, low, high), feed = Feed<1>.new(), done = shared_count, next = 1
+  ends = (copy low, copy high)
+  while done < part_count {
+    if shared_count > 0 {
+      // All else about a candidate follows from its start, so equal keys mean equal searches.
+      if done >= next * spacing + shared_count { next += 1 }
+      (low_keys, high_keys) = keys_after[done - 1 - next * spacing]
+      if are_same(one.keys, lanes_of(next, low_keys, high_keys)) {
+        (one, done) = (one_of(next, ends.0, ends.1), next * spacing + shared_count)
+        continue
+      }
+    }
+
+    feed.fill(block, outlook, done, 0)
+    start = done * part_size
+    advance_one(edit one, feed, start, size, outlook, edit trail)
+    done += 1
   }
 
   trace_back(block, trail)

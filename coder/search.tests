@@ -58,3 +58,16 @@ test "the stretches cover the block in order" (
 
   expect end == block.size
 }
+
+// Rare steps leave some searches to go a long way alone, or never to meet the next.
+test "four searches find what one does" (seed: u32, dwell: u8, quarter: u8, curve: Curve) {
+  var rng = random.new(seed), level = 0
+  block = block_of(List.filled_by(300 + 4 * Int(quarter), _ => {
+    if rng.below(1 + 2 * Int(dwell)) == 0 { level = rng.below(100) }
+    i32(level + rng.below(7))
+  }))
+
+  estimate = Noise.of(block)
+  expect divide(block, curve, estimate, 14)
+    == divide(block, curve, estimate, 14, are_steps_rare: true)
+}
