@@ -7,6 +7,7 @@
 
 pub module
 
+import ./coder/backlog { Backlog }
 import ./coder/block { Block }
 import ./coder/differences { Differences }
 import ./coder/frames
@@ -47,28 +48,36 @@ pub fn decode(bytes: [u8]) -> List<i32> fails Damaged {
 // Codes one channel. Each call appends the bytes that are ready to `out`, which the caller may
 // empty between calls.
 pub unique type Encoder {
-  block: Block,
+  backlog: Backlog,
   codebook: Codebook = Codebook {},
-  has_begun: Bool = false,
+  last_sample: i32? = none,
   frames: frames.Writer,
 }
 
-pub fn Encoder.new() -> Encoder { Encoder { block: Block.new(), frames: frames.Writer.new() } }
+pub fn Encoder.new() -> Encoder {
+  Encoder { backlog: Backlog.new(), frames: frames.Writer.new() }
+}
 
 pub fn Encoder.push(edit self, samples: [i32], edit out: List<u8>) {
   var rest = samples
   while not rest.is_empty() {
-    rest = rest[@block.fill(rest)..]
-    if @block.size == block_size { @flush(edit out) }
+    rest = rest[@backlog.fill(rest)..]
+    if @backlog.size == block_size { @flush(edit out) }
   }
 }
 
 // Ends the block early, so that a decoder can have every sample so far. That costs about 10 bytes.
 pub fn Encoder.flush(edit self, edit out: List<u8>) {
-  if @block.size == 0 { return }
-  payload = @payload()
-  @frames.put(@block.size, payload, edit out)
-  @block.advance()
+  if @backlog.size == 0 { return }
+  var block = Block.new()
+  @backlog.drain(edit block)
+
+  // The first block has no sample before it, so its own first sample stands in. Starting from 0
+  // would look like a jump that didn't settle.
+  block.follow(@last_sample else block.samples()[0])
+  payload = @payload(block)
+  @frames.put(block.size, payload, edit out)
+  @last_sample = block.samples().last()
 }
 
 // Writes the samples that were held back, and marks the end of the recording.
@@ -78,19 +87,16 @@ pub fn Encoder.finish(take self, edit out: List<u8>) {
   encoder.frames.finish(edit out)
 }
 
-fn Encoder.payload(edit self) -> List<u8> {
-  is_first = not replace(edit @has_begun, true)
-  if is_first { @block.begin_recording() }
-
-  plain = Differences.of(@block)
-  plan = planner.plan(@block, @codebook)
+fn Encoder.payload(edit self, block: Block) -> List<u8> {
+  plain = Differences.of(block)
+  plan = planner.plan(block, @codebook)
   has_steps = plan.bits < plain.bits
   if has_steps { @codebook = plan.codebook }
 
   var writer = rice.Writer.new(sample_width + 1 + min(plan.bits, plain.bits))
-  if is_first { writer.put(u64(u32.wrap(@block.before(0))), sample_width) }
+  if @last_sample is none { writer.put(u64(u32.wrap(block.before(0))), sample_width) }
   writer.put(u64(has_steps), 1)
-  if has_steps { plan.write(@block, edit writer) } else { plain.write(edit writer) }
+  if has_steps { plan.write(block, edit writer) } else { plain.write(edit writer) }
   writer.finish()
 }
 

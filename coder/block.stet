@@ -1,4 +1,4 @@
-// The samples that an encoder has gathered for its next block.
+// The samples that are being coded.
 
 import ./frames { SampleCount, max_samples }
 import ./rows { Counts, Samples, row_size }
@@ -40,9 +40,16 @@ pub fn Block.fill(edit self, samples: [i32]) -> Size {
   count
 }
 
-// The first block of a recording has no sample before it, so its own first sample stands in.
-// Starting from 0 would look like a jump that didn't settle.
-pub fn Block.begin_recording(edit self) { @values[0] = @values[1] }
+// Gives an empty block some samples, and returns them to be filled in.
+pub fn Block.grow_to(edit self, size: SampleCount) -> edit [i32] {
+  require @size == 0
+
+  @size = size
+  @values[1..1 + size]
+}
+
+// Says which sample came before the block's first.
+pub fn Block.follow(edit self, before: i32) { @values[0] = before }
 
 // Starts the block that follows this one.
 pub fn Block.advance(edit self) {

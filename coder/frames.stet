@@ -87,13 +87,18 @@ pub fn Reader.next(edit self) -> Frame? fails Damaged {
   }
 
   if @stage is :in_frames {
-    frame = try @next_frame()
+    frame = @next_frame() else {
+      @shrink()
+      return none
+    }
+
     if frame.count > 0 { return frame }
     if not frame.payload.is_empty() { fail :bad_block(frame.offset) }
     @stage = :ended
   }
 
   if @used < @buffer.size { fail :trailing_bytes(@offset) }
+  @shrink()
   none
 }
 
@@ -113,6 +118,14 @@ fn Reader.next_frame(edit self) -> Frame? fails Damaged {
   @checksum = stated
   @skip(end + checksum_size)
   frame
+}
+
+// There may be hundreds of readers waiting for bytes, so each keeps just those that it hasn't read.
+fn Reader.shrink(edit self) {
+  if @used == 0 { return }
+  unread = copy @buffer[@used..]
+  @used = 0
+  @buffer = unread
 }
 
 fn Reader.skip(edit self, size: Size) {
