@@ -8,7 +8,7 @@ import cpu/simd512
 import ./block { Block }
 import ./frames { max_samples }
 import ./rice
-import ./rows
+import ./rows { row_size }
 
 pub const part_size = 16
 
@@ -36,10 +36,21 @@ pub simd fn Noise.of(block: Block) -> Noise {
   typical = divisor_for(overall)
   var ahead = List.filled(block.size.ceil_div(part_size), typical)
   if count == 0 { return Noise { typical, ahead } }
-  for part, edit divisor in ahead {
-    second = min(part + 2, count - 1)
-    near = Int(widths[max(second - 1, 0)]) + Int(widths[second])
-    if (F32(near) / F32(2 * part_size) - overall).abs() > max_scatter { divisor = divisors[near] }
+
+  // Few parts are far from the block's estimate, so they're picked out a row at a time.
+  var near = [u32(0); max_samples / part_size]
+  for part in 0..count - 2 { near[part] = widths[part + 1] +% widths[part + 2] }
+  near[max(count - 2, 0)..ahead.size].fill(widths[max(count - 2, 0)] + widths[count - 1])
+  for first in 0..ahead.size by row_size {
+    var are_far = rows.mask(lane => {
+      (F32(i32.wrap(near[first + lane])) / F32(2 * part_size) - overall).abs() > max_scatter
+    })
+
+    while are_far != 0 {
+      part = first + are_far.trailing_zeros()
+      if part < ahead.size { ahead[part] = divisors[near[part]] }
+      are_far &= are_far - 1
+    }
   }
 
   Noise { typical, ahead }

@@ -55,7 +55,7 @@ fn pruned(
   var codebook = take first, stretches = take unpruned
   loop {
     count = stretches.size
-    stretches = pruning.prune(block, Tariff.of(codebook), stretches)
+    pruning.prune(block, Tariff.of(codebook), edit stretches)
     if stretches.size == count { break }
     retuned = tuned(block, codebook, stretches)
     if retuned == codebook { break }
@@ -92,8 +92,8 @@ fn draft(block: Block, previous: Codebook, trial: Codebook, estimate: Noise) -> 
 fn with_levels(block: Block, previous: Codebook, unshared: Draft) -> (Codebook, List<Priced>) {
   var best = copy unshared.codebook, fewest = unshared.bits, snapped: List<Batch>? = none
   found = recurring.find_levels(block, Tariff.of(unshared.codebook), unshared.stretches)
-  for known in [previous.levels, found] {
-    if known.is_empty() { continue }
+  for at, known in [previous.levels, found] {
+    if known.is_empty() or (at > 0 and known == previous.levels) { continue }
     codebook = Codebook { ..unshared.codebook, levels: known }
     var shared = copy unshared.fitted
     bits = codebook.bits(previous) + batches.snap(edit shared, block, Tariff.of(codebook))
@@ -116,21 +116,28 @@ fn step_price(codebook: Codebook) -> Int {
 }
 
 // Returns the codebook with the shifts that suit these stretches.
-fn tuned(block: Block, codebook: Codebook, stretches: [Priced]) -> Codebook {
-  (length_shift, _) = rice.best_shift(stretches.map(one => u32(one.stretch.size() - 1)))
-  (jump_shift, _) = rice.best_shift(
-    stretches.map(one => rice.fold(one.stretch.level, block.before(one.stretch.start)))
-  )
-  Codebook { ..codebook, length_shift, jump_shift, usual_shift: median_shift(stretches) }
-}
-
-fn median_shift(stretches: [Priced]) -> Shift {
-  var counts = [0; 1 << rice.shift_width], seen = 0
-  for one in stretches { counts[one.stretch.shift] += 1 }
-  for shift, count in counts {
-    seen += count
-    if 2 * seen >= stretches.size { return shift }
+simd fn tuned(block: Block, codebook: Codebook, stretches: [Priced]) -> Codebook {
+  var lengths = List.filled(stretches.size, u32(0)), jumps = copy lengths
+  var shifts = List.filled(stretches.size, u8(0))
+  for at, Priced { stretch, .. } in stretches {
+    lengths[at] = u32(stretch.size() - 1)
+    jumps[at] = rice.fold(stretch.level, block.before(stretch.start))
+    shifts[at] = u8(stretch.shift)
   }
 
-  panic("the counts add up to the number of stretches")
+  (length_shift, jump_shift) = (rice.best_shift(lengths).0, rice.best_shift(jumps).0)
+  Codebook { ..codebook, length_shift, jump_shift, usual_shift: median(shifts) }
+}
+
+// The smallest shift that at least half of them don't exceed.
+inline fn median(shifts: [u8]) -> Shift {
+  var found: Shift = 0
+  for bit in reverse 0..rice.shift_width {
+    trial = found | (1 << bit)
+    var below: u16 = 0
+    for shift in shifts { below = below +% u16(shift < u8(trial)) }
+    if 2 * Int(below) < shifts.size { found = trial }
+  }
+
+  found
 }

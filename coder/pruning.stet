@@ -13,28 +13,33 @@ pub const fitting_gain = 4
 
 // A stretch's size doesn't depend on its neighbors, so joining some can only change the worth of
 // the steps near them. One pass with a stack therefore leaves no step that should go.
-pub simd fn prune(block: Block, prices: Tariff, stretches: [Priced]) -> List<Priced> {
+pub simd fn prune(block: Block, prices: Tariff, edit stretches: List<Priced>) {
   simd512.enable()
   doubts = screening.screen(block, prices, stretches)
-  var kept = List<Priced>()
-  kept.reserve(stretches.size)
 
-  // The screening only knows of stretches as they came, so it's no guide near one that was joined.
-  var intact_count = 0
-  for at, next in stretches {
-    var right = next
+  // The stack is the first `kept` items. The screening only knows the stretches as they came, so
+  // it's no guide near one that has been joined.
+  var kept: Size = 0, at: Size = 0, intact_count = 0
+  while at < stretches.size {
+    if intact_count >= 2 {
+      cleared_count = min(doubts.next(at), stretches.size) - at
+      if kept < at { stretches.copy_items(at, kept, cleared_count) }
+      (kept, at) = (kept + cleared_count, at + cleared_count)
+      if at == stretches.size { break }
+    }
+
+    var right = copy stretches[at]
     intact_count += 1
     loop {
       if (intact_count < 2 or doubts.has_pair(at))
-          and kept.last() is some(left)
-          and join(block, prices, left, right) is some(joined) {
-        kept.truncate(kept.size - 1)
-        right = joined
+          and kept >= 1
+          and join(block, prices, stretches[kept - 1], right) is some(joined) {
+        (right, kept) = (joined, kept - 1)
       } else if (intact_count < 3 or doubts.has_triple(at))
-          and kept.last_items(2) is [left, blip]
-          and bridge(block, prices, left, blip, right) is some(joined) {
-        kept.truncate(kept.size - 2)
-        right = joined
+          and kept >= 2
+          and bridge(block, prices, stretches[kept - 2], stretches[kept - 1], right)
+            is some(joined) {
+        (right, kept) = (joined, kept - 2)
       } else {
         break
       }
@@ -42,10 +47,11 @@ pub simd fn prune(block: Block, prices: Tariff, stretches: [Priced]) -> List<Pri
       intact_count = 0
     }
 
-    kept.push(right)
+    stretches[kept] = right
+    (kept, at) = (kept + 1, at + 1)
   }
 
-  kept
+  stretches.truncate(kept)
 }
 
 // Returns one stretch that's no larger than the two, if one of theirs or a level between will do.

@@ -11,16 +11,26 @@ import ./rows { Counts, Samples, row_size }
 import ./settling
 import ./tariff { Priced, Tariff }
 
-// Has a bit for each stretch, in words of 16. It's set if the stretch might join the one before
-// it, or the two before it.
+// Has a word for each 16 stretches, and a bit in it for each. That's set if the stretch might join
+// the one before it, or the two before it.
 pub type Doubts { pairs: List<u32>, triples: List<u32> }
 
-pub inline fn Doubts.has_pair(self, at: Size) -> Bool {
-  (@pairs[at / row_size] >> (at % row_size)) & 1 != 0
-}
+pub inline fn Doubts.has_pair(self, at: Size) -> Bool { has_bit(@pairs, at) }
 
-pub inline fn Doubts.has_triple(self, at: Size) -> Bool {
-  (@triples[at / row_size] >> (at % row_size)) & 1 != 0
+pub inline fn Doubts.has_triple(self, at: Size) -> Bool { has_bit(@triples, at) }
+
+inline fn has_bit(words: [u32], at: Size) -> Bool { (words[at >> 4] >> (at & 15)) & 1 != 0 }
+
+// Returns the first stretch from `at` on that's in any doubt, or else a position past the last.
+pub inline fn Doubts.next(self, at: Size) -> Size {
+  var skipped = at & 15
+  for word in at >> 4..@pairs.size {
+    bits = ((@pairs[word] | @triples[word]) & 0xffff) >> skipped
+    if bits != 0 { return 16 * word + skipped + bits.trailing_zeros() }
+    skipped = 0
+  }
+
+  16 * @pairs.size
 }
 
 // Stretches in a row, with one in each lane.

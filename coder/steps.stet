@@ -88,7 +88,7 @@ pub simd fn Plan.write(self, block: Block, edit writer: rice.Writer) {
   simd512.enable()
   @codebook.write(@previous, edit writer)
   prices = Tariff.of(@codebook)
-  index_width = Int(prices.recalled_bits) - 1
+  level_shifts: [Shift; 2] = [prices.jump_shift, Int(prices.recalled_bits) - 1]
   var codes = Codes.new(block.size + 3 * @stretches.size)
   for stretch in @stretches {
     origin = block.before(stretch.start)
@@ -102,15 +102,14 @@ pub simd fn Plan.write(self, block: Block, edit writer: rice.Writer) {
 
     // A one and then an index is the index's code, with its width as the shift.
     (index, jump) = (u32(matches.trailing_zeros()), rice.fold(stretch.level, origin))
-    codes.push(
-      if is_recalled { index } else { jump },
-      if is_recalled { index_width } else { prices.jump_shift },
-    )
+    choice = Int(is_recalled)
+    codes.push([jump, index][choice], level_shifts[choice])
     codes.push(rice.fold(i32(stretch.shift), i32(prices.usual_shift)), 0)
-    codes.unpush(Int(is_recalled))
+    codes.unpush(choice)
 
-    var expected = prices.expected_row(origin, stretch.level)
-    for at in stretch.start..stretch.end by row_size {
+    // A `for` would be unrolled, which only adds branches when most stretches take a row or two.
+    var expected = prices.expected_row(origin, stretch.level), at: Int = stretch.start
+    loop {
       row = block.row(at)
       var numbers = [u32(0); row_size]
       for lane in 0..row_size {
@@ -119,6 +118,8 @@ pub simd fn Plan.write(self, block: Block, edit writer: rice.Writer) {
       }
 
       codes.push_row(numbers, stretch.shift, min(stretch.end - at, row_size))
+      at += row_size
+      if at >= stretch.end { break }
     }
   }
 
