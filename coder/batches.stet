@@ -126,20 +126,28 @@ pub simd fn reprice(edit batches: [Batch], prices: Tariff) -> Int {
 
 // A short batch's samples, with a row for each age, and their leftovers at some levels. A lane's
 // numbers are 0 once its stretch has ended.
-type Columns {
-  samples: [Samples; short_size] = [[0; row_size]; short_size],
-  numbers: [Counts; short_size] = [[0; row_size]; short_size],
+type Columns { samples: List<Samples>, numbers: List<Counts> }
+
+// Has room for any of these batches that's short.
+fn Columns.new(batches: [Batch]) -> Columns {
+  var size = 0
+  for batch in batches {
+    if batch.longest <= short_size { size = max(size, batch.longest.round_up(row_size)) }
+  }
+
+  Columns { samples: List.filled(size, [0; row_size]), numbers: List.filled(size, [0; row_size]) }
 }
 
 inline fn Columns.load(edit self, block: Block, batch: Batch) {
-  for age in 0..min(batch.longest, short_size) by row_size {
+  for age in 0..batch.longest by row_size {
     columns = block.columns(batch.starts, age)
-    for at in 0..row_size { @samples[age + at] = columns[at] }
+    edit samples = @samples[age..age + row_size]
+    for at in 0..row_size { samples[at] = columns[at] }
   }
 }
 
 inline fn Columns.fold(edit self, batch: Batch, prices: Tariff, levels: Samples) {
-  longest = min(batch.longest, short_size)
+  longest = batch.longest
   settled = min(longest, prices.tap_count)
   for age in 0..settled {
     tap = prices.taps[age]
@@ -162,9 +170,9 @@ inline fn Columns.leftover_bits(self, batch: Batch, shifts: Counts) -> Counts {
   // Every code takes `shift + 1` bits, so the loop only counts the rest, which is none for a 0.
   var bits = [u32(0); row_size]
   for lane in 0..row_size { bits[lane] = batch.sizes[lane] *% (shifts[lane] +% 1) }
-  for age in 0..min(batch.longest, short_size) {
+  for numbers in @numbers[..batch.longest] {
     for lane in 0..row_size {
-      bits[lane] = bits[lane] +% rice.lane_excess(@numbers[age][lane], shifts[lane])
+      bits[lane] = bits[lane] +% rice.lane_excess(numbers[lane], shifts[lane])
     }
   }
 
@@ -176,7 +184,7 @@ inline fn Columns.leftover_bits(self, batch: Batch, shifts: Counts) -> Counts {
 pub simd fn snap(edit batches: [Batch], block: Block, prices: Tariff) -> Int {
   simd512.enable()
   _ = reprice(edit batches, prices)
-  var columns = Columns {}, sums = [u32(0); row_size]
+  var columns = Columns.new(batches), sums = [u32(0); row_size]
   for edit batch in batches {
     own = copy batch.choices
     var moved = nearest_levels(own.levels, prices)
@@ -227,7 +235,7 @@ inline fn nearest_levels(levels: Samples, prices: Tariff) -> Choices {
 // Does what `fitting.fit` does to each stretch. The prices mustn't remember any levels.
 pub simd fn fit(edit batches: [Batch], block: Block, prices: Tariff) {
   simd512.enable()
-  var columns = Columns {}
+  var columns = Columns.new(batches)
   for edit batch in batches {
     if batch.longest <= short_size {
       columns.load(block, batch)
@@ -352,7 +360,7 @@ inline fn Columns.priced(
 
 // Does what `fitting.center` does, and adds the floats in the same order.
 inline fn Columns.centers(self, batch: Batch, prices: Tariff, folded: Choices) -> Samples {
-  longest = min(batch.longest, short_size)
+  longest = batch.longest
   var pulls = [F32(0); row_size], weights = [F32(0); row_size]
   for first in 0..min(longest, max_taps) {
     gain = prices.gains[first]

@@ -28,7 +28,7 @@ pub simd fn read(edit reader: rice.Reader, before: i32, edit padded: [i32]) {
 
   count = padded.size - row_size
   shift = reader.get(rice.shift_width)
-  var windows = [u32(0); max_samples + row_size]
+  var windows = List.filled(padded.size, u32(0))
   reader.find_codes(shift, count, edit windows, edit padded)
   for at, edit change in padded[..count] {
     change = rice.unfold(rice.number_in(windows[at], shift, change), 0)

@@ -11,6 +11,9 @@ import ./rows { Counts, Samples, row_size }
 import ./settling
 import ./tariff { Priced, Tariff }
 
+// It's quicker to count a few stretches' joins than to screen them.
+const fewest_screened = 5
+
 // Has a word for each 16 stretches, and a bit in it for each. That's set if the stretch might join
 // the one before it, or the two before it.
 pub type Doubts { pairs: List<u32>, triples: List<u32> }
@@ -57,6 +60,7 @@ inline fn slid(run: Run, next: Run, offset: Int) -> Run {
 
 pub simd fn screen(block: Block, prices: Tariff, stretches: [Priced]) -> Doubts {
   simd512.enable()
+  if stretches.size < fewest_screened { return Doubts { pairs: [0xffff], triples: [0xffff] } }
 
   // There's an empty run at each end, for the neighbors that the first and the last don't have.
   run_count = stretches.size.ceil_div(row_size)

@@ -56,11 +56,9 @@ const max_parts = max_samples / part_size
 
 type Part = Int where 0 <= it < max_parts
 
-// For each sample, the start and the jump of the last stretch in the best division up to it.
-type Trail {
-  keys: [u16; max_samples] = [0; max_samples],  // Their low bits, which have the start.
-  jumps: [F32; max_samples] = [0.0; max_samples],
-}
+// For each sample of a part, the start and the jump of the last stretch in the best division up to
+// it. The start is in the low bits of the key.
+data Trail { keys: [u16; part_size] = [0; part_size], jumps: [F32; part_size] = [0.0; part_size] }
 
 // The stretches that might be the last one in the cheapest division, with one in each lane. One
 // search has a row of 8. Four searches share two rows of 16, and take the lanes in turn.
@@ -338,7 +336,6 @@ inline fn across_four(low: Half, high: Half, combine: fn(i32, i32) -> i32) -> [i
 inline fn advance_one(
   edit one: One,
   feed: Feed<1>,
-  start: Int,
   size: Size,
   outlook: Outlook,
   edit trail: Trail,
@@ -355,25 +352,25 @@ inline fn advance_one(
     // Only this copy is indexed by data, so the candidates can stay in registers.
     var jumps = [F32(0); lanes]
     for lane in 0..lanes { jumps[lane] = one.jumps[lane] }
-    trail.keys[start + at] = u16.wrap(best[0])
-    trail.jumps[start + at] = jumps[one.winners(best).trailing_zeros() % lanes]
+    trail.keys[at] = u16.wrap(best[0])
+    trail.jumps[at] = jumps[one.winners(best).trailing_zeros() % lanes]
   }
 
   one.measure_from(best)
 }
 
-// Takes four searches through parts that are `spacing` samples apart.
+// Takes four searches through parts that are `spacing` apart.
 inline fn advance_four(
   edit low: Half,
   edit high: Half,
   feed: Feed<searches>,
-  start: Int,
-  spacing: Int,
+  first: Part,
+  spacing: Part,
   size: Size,
   outlook: Outlook,
-  edit trail: Trail,
+  edit trails: [Trail],
 ) {
-  require size <= part_size
+  require size <= part_size, first + (searches - 1) * spacing < trails.size
 
   var best = [i32(0); row_size]
   for at in 0..size {
@@ -393,10 +390,10 @@ inline fn advance_four(
     }
 
     winners = low.winners(best) | (high.winners(best) << row_size)
-    trail.note(start + at, keys, jumps, winners & 0x1111_1111)
-    trail.note(start + spacing + at, keys, jumps, winners & 0x2222_2222)
-    trail.note(start + 2 * spacing + at, keys, jumps, winners & 0x4444_4444)
-    trail.note(start + 3 * spacing + at, keys, jumps, winners & 0x8888_8888)
+    trails[first].note(at, keys, jumps, winners & 0x1111_1111)
+    trails[first + spacing].note(at, keys, jumps, winners & 0x2222_2222)
+    trails[first + 2 * spacing].note(at, keys, jumps, winners & 0x4444_4444)
+    trails[first + 3 * spacing].note(at, keys, jumps, winners & 0x8888_8888)
   }
 
   low.measure_from(best)
@@ -433,7 +430,8 @@ pub simd fn divide(
     part_count - (searches - 1) * spacing
   }
 
-  var trail = Trail {}, low = Half.new(0), high = Half.new(row_size), feeds = Feed<searches>.new()
+  var trails = List.filled(part_count, Trail {})
+  var low = Half.new(0), high = Half.new(row_size), feeds = Feed<searches>.new()
   var keys_after = List<([i32; row_size], [i32; row_size])>()
   keys_after.reserve(shared_count)
 
@@ -442,16 +440,7 @@ pub simd fn divide(
   size = min(block.size, part_size)
   for part in 0..shared_count {
     feeds.fill(block, outlook, part, spacing)
-    advance_four(
-      edit low,
-      edit high,
-      feeds,
-      part * part_size,
-      spacing * part_size,
-      size,
-      outlook,
-      edit trail,
-    )
+    advance_four(edit low, edit high, feeds, part, spacing, size, outlook, edit trails)
     keys_after.push((low.keys, high.keys))
   }
 
@@ -470,12 +459,11 @@ pub simd fn divide(
     }
 
     feed.fill(block, outlook, done, 0)
-    start = done * part_size
-    advance_one(edit one, feed, start, size, outlook, edit trail)
+    advance_one(edit one, feed, size, outlook, edit trails[done])
     done += 1
   }
 
-  trace_back(block, trail)
+  trace_back(block, trails)
 }
 
 // Whether two searches have the same keys, in any lanes.
@@ -489,11 +477,13 @@ inline fn are_same(keys: [i32; lanes], others: [i32; lanes]) -> Bool {
   total == lanes
 }
 
-inline fn trace_back(block: Block, trail: Trail) -> List<Span> {
+inline fn trace_back(block: Block, trails: [Trail]) -> List<Span> {
   var spans = List<Span>(), end: SampleCount = block.size
   while end > 0 {
-    start = Int(trail.keys[end - 1]) & start_mask
-    level = block.before(start) +% i32.wrap(trail.jumps[end - 1].round().to_int_clamped())
+    trail = trails[(end - 1) / part_size]
+    at = (end - 1) % part_size
+    start = Int(trail.keys[at]) & start_mask
+    level = block.before(start) +% i32.wrap(trail.jumps[at].round().to_int_clamped())
     spans.push(Span { start, end, level })
     end = start
   }

@@ -142,7 +142,7 @@ pub simd fn Codebook.read_stretches(
   for age, tap in @curve.taps { taps[age] = tap }
 
   var stretches = List<Stretch>(), start: SampleCount = 0
-  var windows = [u32(0); max_samples + row_size]
+  var windows = List.filled(padded.size, u32(0))
   stretches.reserve(count >> @length_shift)
   while start < count {
     end = start + 1 + reader.get_code(@length_shift)
