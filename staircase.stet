@@ -33,7 +33,7 @@ pub fn encode(samples: [i32]) -> List<u8> {
 
 // Returns the samples of a whole recording. There are at most eight for each byte.
 pub fn decode(bytes: [u8]) -> List<i32> fails Damaged {
-  tested claim never panics except [frames.offset_overflow]
+  claim never panics except [frames.offset_overflow]
 
   var decoder = Decoder.new(), samples = List<i32>()
   for piece in bytes.chunks(1 << 16) {
@@ -124,7 +124,7 @@ pub fn Decoder.push(edit self, bytes: [u8]) { @frames.push(bytes) }
 // Returns the next block, or none if the bytes so far don't hold another. The blocks that came
 // before a failure are sound, and every call after one fails in the same way.
 pub fn Decoder.next(edit self) -> DecodedBlock? fails Damaged {
-  tested claim never panics except [frames.offset_overflow]
+  claim never panics except [frames.offset_overflow]
 
   if @damage is some(damage) { fail damage }
   @read_block() catch damage {

@@ -24,7 +24,7 @@ pub fn Differences.write(self, edit writer: rice.Writer) {
 
 // `padded` has a row to spare after the samples.
 pub simd fn read(edit reader: rice.Reader, before: i32, edit padded: [i32]) {
-  require row_size <= padded.size <= max_samples + row_size
+  require reader.position <= 40, row_size <= padded.size <= max_samples + row_size
 
   count = padded.size - row_size
   shift = reader.get(rice.shift_width)

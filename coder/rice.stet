@@ -109,6 +109,13 @@ pub proof fn codes_read_back(number: u32, shift: Shift, later_bits: u64) {
   }
 }
 
+// A lane of a row counts and makes that same code.
+pub proof fn lanes_agree(number: u32, shift: Shift) {
+  claim lane_size(number, u32(shift)) == code_size(number, shift) by bits
+  claim lane_excess(number, u32(shift)) == code_size(number, shift) - shift - 1 by bits
+  claim lane_bits(number, u32(shift)) == u32.wrap(code_bits(number, shift)) by bits
+}
+
 proof fn lowest_one(bits: u64, position: Int) {
   require 0 <= position < escape_quotient
   require bits & ((u64(2) << position) - 1) == u64(1) << position
@@ -182,7 +189,7 @@ pub inline fn Writer.put_runs(edit self, runs: [u64], sizes: [u64]) {
     word |= run <<% Int(waiting & 7)
     @bytes.store_le64(at, word)
     waiting = (waiting & 7) +% sizes[index]
-    at = at +% Int(waiting >> 3)
+    at += Int(waiting >> 3)
     word >>= Int(waiting & 56)
   }
 
@@ -226,9 +233,12 @@ pub inline fn Reader.find_codes(
   edit numbers: [i32],
 ) {
   require count + 3 <= windows.size, count <= numbers.size
+  require count <= max_samples, @position <= 1 << 30
 
   var at: Size = 0
   while at < count {
+    invariant @position <= old @position + 48 * at
+
     if shift <= max_four_shift { at = @find_fours(shift, at, count, edit windows) }
     if at == count { return }
     (windows[at], numbers[at]) = (0, i32.wrap(@get_code(shift)))
@@ -256,16 +266,22 @@ inline fn Reader.find_fours(
   edit windows: [u32],
 ) -> Size {
   require from < count, count + 3 <= windows.size, shift <= max_four_shift
+  require count <= max_samples, @position <= 1 << 31
+  claim from <= result <= count, @position <= old @position + 48 * (result - from)
 
   var at = from, position = @position, bits = low_bits.peek_at(@bytes, position)
   var reached = count
   loop {
+    invariant from <= at < count, 0 <= position <= @position + 48 * (at - from)
+
     // This doesn't depend on the four's sizes, so it's loaded while they're being found.
-    later = low_bits.peek_at(@bytes, position +% max_run)
+    later = low_bits.peek_at(@bytes, position + max_run)
     var quotients = [0; 4]
     for index in 0..4 {
       windows[at + index] = u32.wrap(bits)
       quotients[index] = bits.trailing_zeros()
+
+      // The quotient is 64 once the bits have run out, and then this four isn't used.
       bits = (bits >> (shift + 1)) >> (quotients[index] & 63)
     }
 
@@ -278,16 +294,13 @@ inline fn Reader.find_fours(
 
     left = count - at
     if left <= 4 {
-      position += left * (shift + 1)
-        + first
-        + second * Int(left > 1)
-        + third * Int(left > 2)
-        + fourth * Int(left > 3)
+      sums = [first, first + second, first + second + third, first + second + third + fourth]
+      position += left * (shift + 1) + sums[left - 1]
       break
     }
 
     bits |= later <<% spare
-    position = position +% (max_run - spare)
+    position += max_run - spare
     at += 4
   }
 

@@ -134,7 +134,7 @@ pub simd fn Codebook.read_stretches(
   before: i32,
   edit padded: [i32],
 ) -> List<Stretch>? {
-  require row_size <= padded.size <= max_samples + row_size
+  require reader.position <= 1100, row_size <= padded.size <= max_samples + row_size
 
   simd512.enable()
   count = padded.size - row_size
@@ -145,6 +145,8 @@ pub simd fn Codebook.read_stretches(
   var windows = List.filled(padded.size, u32(0))
   stretches.reserve(count >> @length_shift)
   while start < count {
+    invariant reader.position <= old reader.position + 200 * start
+
     end = start + 1 + reader.get_code(@length_shift)
     if end > count { return none }
     origin = if start == 0 { before } else { padded[start - 1] }

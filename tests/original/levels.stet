@@ -42,7 +42,7 @@ pub fn read(edit reader: rice.Reader, jump_shift: Shift) -> Levels? {
   if count > max_levels { return none }
 
   var levels = List<Level>(), value = i32(0)
-  for at in 0..count {
+  for _ in 0..count {
     value = rice.unfold(reader.get_code(jump_shift), value)
     levels.push(Level { value, shift: reader.get(rice.shift_width) })
   }
