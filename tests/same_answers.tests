@@ -1,12 +1,12 @@
 // Checks that the package writes the bytes that the plain version in original/ does, and reads or
 // refuses any bytes as that does.
 
-import random
 import ../coder/frames
 import ../demo/awkward { Signal }
 import ../demo/instrument { Channel, Kind }
-import ../demo/sensor { Sensor }
+import ../demo/sensor
 import ../staircase { Decoder, Encoder, block_size }
+import ./generated { any_signal }
 import ./original/coder as original
 
 // Each block's samples and steps, and then how the recording ended. It's text, since the two
@@ -66,25 +66,6 @@ test "the sensors are coded as they were" {
 }
 
 test "awkward signals are coded as they were" { expect_same([each(Signal.all).record(2500)]) }
-
-// Every scale is equally likely, from the smallest to the widest that a sample can hold.
-fn any_signal(seed: Int, size: Size) -> List<i32> {
-  var rng = random.new(seed)
-  spacing = (24.0 * rng.float()).exp2()
-  decay = 1.6 * rng.float() - 0.7
-  source = Sensor {
-    name: "generated",
-    levels: sensor.ladder(1 << rng.below(7), spacing, (12.0 * rng.float() - 2.0).exp2()),
-    mean_dwell: (9.0 * rng.float()).exp2(),
-    settling: List.filled_by(rng.below(12), age => decay.powi(age + 1)),
-    spike_chance: 0.02 * rng.float().powi(4),
-    drift: 4.0 * rng.float().powi(4),
-  }
-
-  // Some signals wrap around the ends of the range.
-  offset = i32.wrap(rng.below(4) << 30)
-  source.record(size / 4 + rng.below(size), seed).map(sample => sample +% offset)
-}
 
 test "generated signals are coded as they were" (seed: u32, is_changing: Bool) {
   expect_same([any_signal(seed, 1000), any_signal(Int(seed) + Int(is_changing), 400)])

@@ -1,0 +1,61 @@
+// Compares the package with its plain version on long recordings. test/vector_code.sh runs it.
+//
+// Its arguments are the first seed and the number of generated recordings.
+
+import random
+import ../demo/awkward { Signal }
+import ../demo/instrument { Channel, Kind }
+import ../demo/sensor
+import ../staircase { Encoder }
+import ./generated { any_signal }
+import ./original/coder as original
+
+const size = 200_000
+
+// Flushes after each piece.
+fn is_same(pieces: [List<i32>]) -> Bool {
+  var encoder = Encoder.new(), bytes = List<u8>()
+  var original_encoder = original.Encoder.new(), original_bytes = List<u8>()
+  for piece in pieces {
+    encoder.push(piece, edit bytes)
+    encoder.flush(edit bytes)
+    original_encoder.push(piece, edit original_bytes)
+    original_encoder.flush(edit original_bytes)
+  }
+
+  encoder.finish(edit bytes)
+  original_encoder.finish(edit original_bytes)
+  bytes == original_bytes and staircase.decode(bytes) == pieces.flat_map(piece => piece)
+}
+
+// A few signals in a row, so that each meets what was learned from another.
+fn generated_pieces(seed: Int) -> List<List<i32>> {
+  var rng = random.new(seed)
+  List.filled_by(3, at => any_signal(3 * seed + at, 1 << rng.between(4, 15)))
+}
+
+fn main() -> u8 {
+  numbers = Env.args().map(argument => argument.to_int() else panic("expected a number"))
+  [first, count] = numbers else panic("expected a seed and a count")
+
+  var wrong = List<Text>()
+  for kind in Kind.all {
+    var channel = Channel.new(kind, first)
+    if not is_same([channel.record(size)]) { wrong.push(kind.name) }
+  }
+
+  for source in sensor.all() {
+    if not is_same([source.record(size, first)]) { wrong.push(source.name) }
+  }
+
+  for signal in Signal.all {
+    if not is_same([signal.record(size)]) { wrong.push(signal.name) }
+  }
+
+  for seed in first..first + count {
+    if not is_same(generated_pieces(seed)) { wrong.push("seed {seed}") }
+  }
+
+  for name in wrong { Log.line("the two versions differ on {name}") }
+  if wrong.is_empty() { 0 } else { 1 }
+}

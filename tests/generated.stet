@@ -1,0 +1,24 @@
+// Signals of every shape, for comparing the package with its plain version.
+
+import random
+import ../demo/sensor { Sensor }
+
+// Every scale is equally likely, from the smallest to the widest that a sample can hold.
+pub fn any_signal(seed: Int, size: Size) -> List<i32> {
+  var rng = random.new(seed)
+  spacing = (22.0 * rng.float()).exp2()
+  decay = 1.6 * rng.float() - 0.7
+  source = Sensor {
+    name: "generated",
+    levels: sensor.ladder(1 << rng.below(7), spacing, (12.0 * rng.float() - 2.0).exp2()),
+    mean_dwell: (9.0 * rng.float()).exp2(),
+    settling: List.filled_by(rng.below(12), age => decay.powi(age + 1)),
+    spike_chance: 0.02 * rng.float().powi(4),
+    drift: 4.0 * rng.float().powi(4),
+  }
+
+  // Some signals are scaled up or moved until they wrap around the ends of the range.
+  scale = if rng.chance(0.1) { rng.below(32) } else { 0 }
+  offset = i32.wrap(rng.below(4) << 30)
+  source.record(size / 4 + rng.below(size), seed).map(sample => (sample <<% scale) +% offset)
+}
