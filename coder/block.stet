@@ -18,6 +18,7 @@ pub fn Block.before(self, at: SampleCount) -> i32 { @values[at] }
 pub inline fn Block.row(self, at: SampleCount) -> [i32] { @values[1 + at..1 + at + row_size] }
 
 // Takes the row that's `age` samples after each start, and returns a row for each of its samples.
+// A lane that has gone past the end of the block gets meaningless ones.
 pub inline fn Block.columns(self, starts: Counts, age: SampleCount) -> [Samples; row_size] {
   var taken = [[i32(0); row_size]; row_size], columns = [[i32(0); row_size]; row_size]
   for lane in 0..row_size {

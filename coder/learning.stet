@@ -151,7 +151,7 @@ inline fn bits_by_age(all: [Jumps], curve: Curve) -> [Int; max_taps] {
       for lane in 0..row_size {
         expected = settling.expected(jumps.origins[lane], jumps.levels[lane], tap)
         size = rice.lane_size(rice.fold(jumps.samples[age][lane], expected), jumps.shifts[lane])
-        sums[lane] = if u32(lane) < u32.wrap(jumps.count) { sums[lane] +% size } else { sums[lane] }
+        sums[lane] = if u32(lane) < u32(jumps.count) { sums[lane] +% size } else { sums[lane] }
       }
     }
 

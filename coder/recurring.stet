@@ -72,7 +72,7 @@ type Sketch {
 
 inline fn Sketch.set(edit self, slot: Int, level: i32, samples: F32) {
   for lane in 0..max_groups {
-    is_set = u32(lane) == u32.wrap(slot)
+    is_set = u32(lane) == u32(slot)
     @levels[lane] = if is_set { level } else { @levels[lane] }
     @samples[lane] = if is_set { samples } else { @samples[lane] }
   }

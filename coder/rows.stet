@@ -1,11 +1,13 @@
 // Small arrays that the compiler keeps in vectors.
+//
+// Lanes count bits with wrapping operators. A block has under 2^24 bits, so a lane that's in use
+// never wraps. One that's spare or switched off may, and its answer is thrown away.
 
 pub const row_size = 16
 
 pub type Samples = [i32; row_size]
 pub type Counts = [u32; row_size]
 
-// Adds up counts of bits. A block has under 2^24 of them, so the sum never wraps.
 pub inline fn total(row: Counts) -> u32 {
   var sum: u32 = 0
   for lane in 0..row_size { sum = sum +% row[lane] }

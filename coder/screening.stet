@@ -70,7 +70,7 @@ pub simd fn screen(block: Block, prices: Tariff, stretches: [Priced]) -> Doubts 
     lane = at % row_size
     (run.starts[lane], run.sizes[lane]) = (u32(stretch.start), u32(stretch.size()))
     (run.origins[lane], run.levels[lane]) = (block.before(stretch.start), stretch.level)
-    (run.shifts[lane], run.bits[lane]) = (u32(stretch.shift), u32.wrap(bits))
+    (run.shifts[lane], run.bits[lane]) = (u32(stretch.shift), u32(bits))
   }
 
   var doubts = Doubts {
@@ -85,7 +85,6 @@ pub simd fn screen(block: Block, prices: Tariff, stretches: [Priced]) -> Doubts 
     (next, last) = (slid(own, runs[index + 2], 1), slid(own, runs[index + 2], 2))
     window = block.columns(own.starts, 0)
 
-    // A join's bit goes to its last stretch, which may be in the next run.
     (over_one, over_two) = might_run_on(window, prices, before, own, next)
     middle = between(own, next)
     var pair_sizes = [u32(0); row_size], triple_sizes = [u32(0); row_size]
@@ -97,17 +96,16 @@ pub simd fn screen(block: Block, prices: Tariff, stretches: [Priced]) -> Doubts 
     back_one = least_bits(window, prices, own.origins, pair_sizes, next)
     back_two = least_bits(window, prices, own.origins, triple_sizes, last)
     halfway = least_bits(window, prices, own.origins, pair_sizes, middle)
-    pairs |= over_one
-      | (rows.mask(lane => {
-        apart = own.bits[lane] +% next.bits[lane]
-        (back_one[lane] <= apart) | (halfway[lane] <= apart +% fitting_gain +% pair_sizes[lane] / 4)
-      }) << 1)
+    back_over_one = rows.mask(lane => back_one[lane] <= own.bits[lane] +% next.bits[lane])
+    back_over_two =
+      rows.mask(lane => back_two[lane] <= own.bits[lane] +% next.bits[lane] +% last.bits[lane])
+    close_calls = rows.mask(lane => {
+      halfway[lane] <= own.bits[lane] +% next.bits[lane] +% fitting_gain +% pair_sizes[lane] / 4
+    })
 
-    triples |= (over_two << 1)
-      | (rows.mask(lane => {
-        back_two[lane] <= own.bits[lane] +% next.bits[lane] +% last.bits[lane]
-      }) << 2)
-
+    // A join's bit goes to its last stretch, which may be in the next run.
+    pairs |= over_one | ((back_over_one | close_calls) << 1)
+    triples |= (over_two << 1) | (back_over_two << 2)
     (doubts.pairs[index], doubts.triples[index]) = (pairs, triples)
     (pairs, triples) = (pairs >> row_size, triples >> row_size)
   }

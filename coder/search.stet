@@ -152,7 +152,7 @@ inline fn Outlook.new(curve: Curve, estimate: Noise, step_bits: Int) -> Outlook 
 // one search, only the start of each array is used.
 type Feed<n> {
   befores: [i32; searches * (part_size + 1)],  // The sample before each, and the last.
-  opening_costs: [i32; searches * part_size],
+  opening_costs: [i32; searches * part_size],  // With the start, and less `start_mask`.
   opening_jumps: [u32; searches * part_size],
   opening_divisors: [u32; n],
 }
@@ -446,7 +446,7 @@ pub simd fn divide(
 
   // Where searches overlap, the earlier one came last, so its trail is the one that was left.
   var one = one_of(0, low, high), feed = Feed<1>.new(), done = shared_count, next = 1
-  ends = (copy low, copy high)
+  ends = (copy low, copy high)  // Picking lanes by data would keep `low` and `high` in memory.
   while done < part_count {
     if shared_count > 0 {
       // All else about a candidate follows from its start, so equal keys mean equal searches.
