@@ -39,29 +39,36 @@ An encoder holds back up to 4,096 samples. `encoder.flush(edit out)` sends them 
 For a demo on a simulated sensor, run `stet build demo/main.stet -o tmp/demo && tmp/demo`.
 
 ## Size and speed
-`stet build bench/main.stet -o tmp/bench && tmp/bench` streams 20,000 samples of each of 512 simulated channels. These results are from one core of an AMD EPYC server. No real instrument's data has been tried.
+`stet build bench/main.stet -o tmp/bench && tmp/bench` streams 20,000 samples of each of 512 simulated channels. These results are from one core of an Intel Xeon server with AVX-512. No real instrument's data has been tried.
 
 | Signal | Bits a sample as differences | As staircase, with frames | Million samples encoded a second |
 |-|-:|-:|-:|
-| Two levels, with settling and spikes | 5.48 | 4.48 | 25 |
-| Five levels, a step every 25 samples | 5.95 | 4.60 | 18 |
-| 1,000 levels, a step every 10 samples | 6.35 | 5.39 | 11 |
+| Two levels, with settling and spikes | 5.48 | 4.48 | 34 |
+| Five levels, a step every 25 samples | 5.95 | 4.60 | 28 |
+| 1,000 levels, a step every 10 samples | 6.35 | 5.39 | 20 |
 | Steps as faint as the noise | 5.24 | 4.83 | 30 |
-| 24-bit, three levels | 12.86 | 12.02 | 27 |
-| A quiet level and a loud one | 7.86 | 4.99 | 27 |
-| Noise with no steps | 4.95 | 4.56 | 41 |
-| A random walk | 4.54 | 4.56 | 10 |
+| 24-bit, three levels | 12.86 | 12.02 | 30 |
+| A quiet level and a loud one | 7.86 | 4.99 | 36 |
+| Noise with no steps | 4.95 | 4.56 | 40 |
+| A random walk | 4.54 | 4.56 | 13 |
 
-At 20,000 samples a second, a core keeps up with 500 to 2,000 such channels. A step every two or three samples slows it to about 200, and the slowest block in a search of random signals took 6 ms. Decoding runs at over 100 million samples a second.
+At 20,000 samples a second, a core keeps up with 650 to 2,000 such channels, and about 600 with a step every two samples. These signals decode at over 100 million samples a second.
+
+`stet build bench/load.stet -o tmp/load && tmp/load` times a mixed instrument: 10 seconds of 512 channels at that rate. It encodes in about 3.5 s and decodes in under 0.5 s. Without AVX-512, it takes about 6 s to encode.
+
+An encoder keeps about 9 KB between calls, or 17 KB if its samples don't fit in signed 16 bits. A decoder keeps the bytes that it hasn't yet read.
 
 ## What's proved, and what's tested
 **Proved**
 - No input can crash `decode` or `Decoder.next`, short of running out of memory or reading 2⁶³ bytes.
 - A single Rice code, for any number and any shift, fits the size that's counted for it and is parsed back exactly.
+- The vector formulas for one code give that same size, and the same bits, up to the first 32.
 - Folding a sample's difference from any prediction loses nothing, even where the subtraction overflows.
 
 **Only tested**
 - That whole recordings come back exactly, spikes included. They're also read by a second, plain decoder that follows FORMAT.md.
+- That long series of codes come back exactly. They're joined, found and taken apart four or more at a time, by code that the proof about a single one doesn't cover.
+- That the bytes written, and what's read or refused, are the same as for the plain, untuned version in tests/original/, in builds with and without AVX-512.
 - That every step pays. The tests leave out each step, and each two in a row, let the stretch on either side run on, and check that the block then takes more bits.
 - That no block is larger than its plain differences at their best Rice parameter.
 - That damaged, reordered or cut recordings are refused. That rests on a 32-bit checksum, which stops accidents but not forgery.
@@ -69,4 +76,4 @@ At 20,000 samples a second, a core keeps up with 500 to 2,000 such channels. A s
 - That the search comes within 3% of an exhaustive one, on short blocks. It isn't guaranteed to find the best division.
 - That the encoder doesn't crash. Its indexes and sums that aren't proved are checked at run time.
 
-Speed is measured by the benchmark, and no test enforces it.
+Speed is measured by the benchmarks, and memory by hand. No test enforces either.
