@@ -1,24 +1,33 @@
 // Streams a long recording of every sensor and every awkward signal from an encoder to a decoder.
-// Hundreds of blocks in a row reach changes of codebook that the short tests don't.
+// Hundreds of blocks in a row reach changes of codebook that the short tests don't. Each
+// block's bytes are also held to rules 2 and 3, without the help of tests/original/.
 
 import ../demo/awkward { Signal }
 import ../demo/sensor
 import ../staircase { Decoder, Encoder }
+import ../tests/audit
+import ../tests/generated { any_signal }
 
 const size = 1_000_000
+const generated_count = 200
 
-fn survives(samples: [i32]) -> Bool {
+fn broken_rules(samples: [i32]) -> List<Text> {
   var encoder = Encoder.new(), decoder = Decoder.new()
-  var bytes = List<u8>(), received = List<i32>()
+  var bytes = List<u8>(), sent = List<u8>(), received = List<i32>()
   for piece in samples.chunks(1000) {
     encoder.push(piece, edit bytes)
+    sent.extend(bytes)
     deliver(edit bytes, edit decoder, edit received)
   }
 
   encoder.finish(edit bytes)
+  sent.extend(bytes)
   deliver(edit bytes, edit decoder, edit received)
   decoder.finish()
-  received == samples
+
+  var broken = audit.broken_rules(sent, samples)
+  if received != samples { broken.push("the decoder gave other samples") }
+  broken
 }
 
 fn deliver(edit bytes: List<u8>, edit decoder: Decoder, edit received: List<i32>) {
@@ -27,16 +36,26 @@ fn deliver(edit bytes: List<u8>, edit decoder: Decoder, edit received: List<i32>
   while decoder.next() is some(block) { received.extend(block.samples) }
 }
 
+// Logs the first few rules that are broken.
+fn keeps_rules(name: Str, samples: [i32]) -> Bool {
+  broken = broken_rules(samples)
+  for rule in broken.first_items(3) { Log.line("{name}: {rule}") }
+  broken.is_empty()
+}
+
 fn main() -> u8 {
-  var wrong = List<Text>()
+  var results = List<Bool>()
   for source in sensor.all() {
-    if not survives(source.record(size, 1)) { wrong.push(source.name) }
+    results.push(keeps_rules(source.name, source.record(size, 1)))
   }
 
-  for signal in Signal.all {
-    if not survives(signal.record(size)) { wrong.push(signal.name) }
+  for signal in Signal.all { results.push(keeps_rules(signal.name, signal.record(size))) }
+
+  // Two signals in a row, so that the second meets what was learned from the first.
+  for seed in 0..generated_count {
+    samples = any_signal(2 * seed, 10_000) + any_signal(2 * seed + 1, 10_000)
+    results.push(keeps_rules("seed {seed}", samples))
   }
 
-  for name in wrong { Log.line("the samples of {name} came back changed") }
-  if wrong.is_empty() { 0 } else { 1 }
+  if results.has(false) { 1 } else { 0 }
 }

@@ -1,8 +1,10 @@
-// Checks what the encoder writes against FORMAT.md.
+// Checks what the encoder writes against FORMAT.md, and against rules 1 to 3 of NOTES.md.
 
 import ../demo/awkward { Signal }
 import ../demo/sensor
-import ../staircase { Encoder }
+import ../staircase { Encoder, block_size }
+import ./audit
+import ./generated { any_signal }
 import ./plain
 
 fn encode_blocks(blocks: [List<i32>]) -> List<u8> {
@@ -16,31 +18,29 @@ fn encode_blocks(blocks: [List<i32>]) -> List<u8> {
   out
 }
 
-fn expect_exact_and_small(blocks: [List<i32>]) {
+fn expect_rules_kept(blocks: [List<i32>]) {
   bytes = encode_blocks(blocks)
   samples = blocks.flat_map(block => block)
-  expect plain.decode(bytes) == samples
+  expect audit.broken_rules(bytes, samples) == []
   expect staircase.decode(bytes) == samples
-
-  var at = 0
-  for (count, payload) in plain.blocks(bytes) {
-    (before, opening_size) = if at == 0 { (samples[0], 4) } else { (samples[at - 1], 0) }
-    expect payload.size - opening_size <= plain.size_as_differences(before, samples[at..at + count])
-    at += count
-  }
 }
 
-test "any blocks are exact, and no larger than their differences" (blocks: List<List<i32>>) {
-  expect_exact_and_small(blocks)
+test "any blocks are exact and small, and their steps pay" (blocks: List<List<i32>>) {
+  expect_rules_kept(blocks)
 }
 
-test "a sensor's blocks are exact, and no larger than their differences" {
+test "a sensor's blocks are exact and small, and their steps pay" {
   samples = each(sensor.all()).record(1800, 3)
-  expect_exact_and_small(samples.chunks(each(7, 600)).map(block => copy block))
+  expect_rules_kept(samples.chunks(each(7, 600)).map(block => copy block))
 }
 
-test "awkward blocks are exact, and no larger than their differences" {
-  expect_exact_and_small(each(Signal.all).record(1400).chunks(700).map(block => copy block))
+test "awkward blocks are exact and small, and their steps pay" {
+  expect_rules_kept(each(Signal.all).record(1400).chunks(700).map(block => copy block))
+}
+
+// Only a full block has four searches, and only a later one starts with a curve and levels.
+test "full blocks in a row are exact and small, and their steps pay" (seed: u32) {
+  expect_rules_kept([any_signal(seed, 2 * block_size), any_signal(seed, 500)])
 }
 
 // The blocks that are stored as differences mustn't disturb the codebook that both ends keep.
@@ -52,17 +52,17 @@ test "a channel may change its kind of signal at every block" {
     blocks.push(source.record(300, seed + 1))
   }
 
-  expect_exact_and_small(blocks)
+  expect_rules_kept(blocks)
 }
 
 test "a spike of one reading survives, of any height and at any place" (at: u8, height: i32) {
   var samples = sensor.two_levels().record(256, 5)
   samples[at] = height
-  expect_exact_and_small([samples])
+  expect_rules_kept([samples])
 }
 
 test "differences, worked by hand" {
   // The first sample, a 0 and the shift 1. The changes 0, 1 and 3 are the numbers 0, 2 and 6.
   bytes = staircase.encode([7, 8, 11])
-  expect plain.blocks(bytes) is [(3, [7, 0, 0, 0, 0b01_00001_0, 0b0_1000_0_10])]
+  expect plain.frames(bytes) is [(3, [7, 0, 0, 0, 0b01_00001_0, 0b0_1000_0_10])]
 }
