@@ -8,17 +8,35 @@ pub type Backlog {
   lows: [i16; max_samples] = [0; max_samples],
   highs: List<i16> = [],  // What's left of each sample once its low half is subtracted.
   pub readonly size: SampleCount = 0,
+} where highs.size == 0 or highs.size == max_samples
+
+// The samples that are held, in the order that they came.
+pub spec fn Backlog.samples(self) -> [i32] {
+  claim result.size == @size
+
+  range_list(0, @size).map(at => joined(@lows[at], @highs.get(at) else 0))
 }
 
-pub fn Backlog.new() -> Backlog { Backlog {} }
+pub fn Backlog.new() -> Backlog {
+  claim result.size == 0
+
+  Backlog {}
+}
 
 // Adds as many of the samples as there's room for, and returns how many that was.
 pub simd fn Backlog.fill(edit self, samples: [i32]) -> Size {
+  claim result == min(samples.size, max_samples - old @size), @size == old @size + result
+  claim @samples() == (old self).samples() + samples[..result]
+
   added = samples.first_items(max_samples - @size)
   (start, end) = (@size, @size + added.size)
   var any_high = i32(0)
   edit lows = @lows[start..end]
   for at, sample in added {
+    invariant if any_high == 0 {
+      every i in 0..at { high_half(added[i]) == 0 }
+    }
+
     lows[at] = i16.wrap(sample)
     any_high |= high_half(sample)
   }
@@ -34,10 +52,19 @@ pub simd fn Backlog.fill(edit self, samples: [i32]) -> Size {
   added.size
 }
 
-inline fn high_half(sample: i32) -> i32 { (sample +% (1 << 15)) >> 16 }
+inline fn high_half(sample: i32) -> i32 {
+  claim joined(i16.wrap(sample), i16.wrap(result)) == sample by bits
+
+  (sample +% (1 << 15)) >> 16
+}
+
+inline fn joined(low: i32, high: i16) -> i32 { low +% (i32(high) <<% 16) }
 
 // Moves all the samples into an empty block.
 pub simd fn Backlog.drain(edit self, edit block: Block) {
+  require block.size == 0
+  claim block.samples() == (old self).samples(), @size == 0
+
   count = replace(edit @size, 0)
   edit samples = block.grow_to(count)
   for at, edit sample in samples { sample = @lows[at] }
@@ -45,7 +72,7 @@ pub simd fn Backlog.drain(edit self, edit block: Block) {
 
   var any_high = i16(0)
   for at, high in @highs[..count] {
-    samples[at] = samples[at] +% (i32(high) <<% 16)
+    samples[at] = joined(samples[at], high)
     any_high |= high
   }
 
