@@ -4,8 +4,11 @@
 // and the number's low `shift` bits. Otherwise it's an escape, which keeps a spike cheap however
 // tall it is: 12 zeros, five bits for the position of the number's highest one, and the bits below.
 
+part proofs/rice
+
 import cpu/simd512
 import cursor/low_bits
+import ./bit_lists { field, has_bits, is_padded }
 import ./frames { max_samples }
 
 pub const escape_quotient = 12
@@ -72,6 +75,21 @@ pub inline fn lane_bits(number: u32, shift: u32) -> u32 {
   if quotient < escape_quotient { ((low <<% 1) | 1) <<% Int(quotient & 31) } else { escape }
 }
 
+// The bits of a number's code, in the order that they're written.
+pub spec fn code(number: u32, shift: Shift) -> [Bool] {
+  opaque
+
+  claim result.size == code_size(number, shift)
+
+  field(code_bits(number, shift), code_size(number, shift))
+}
+
+// The bits of several numbers' codes, one after another.
+pub spec fn codes(numbers: [u32], shift: Shift) -> [Bool] {
+  last = numbers.last() else return []
+  codes(numbers[..numbers.size - 1], shift) + code(last, shift)
+}
+
 // Returns the number whose code is at the low end of `bits`, and the size of that code.
 inline fn parse_code(bits: u64, shift: Shift) -> (u32, Width) {
   quotient = bits.trailing_zeros()
@@ -114,6 +132,20 @@ pub proof fn lanes_agree(number: u32, shift: Shift) {
   claim lane_size(number, u32(shift)) == code_size(number, shift) by bits
   claim lane_excess(number, u32(shift)) == code_size(number, shift) - shift - 1 by bits
   claim lane_bits(number, u32(shift)) == u32.wrap(code_bits(number, shift)) by bits
+}
+
+// So a lane has the whole of any code that's 32 bits or less.
+pub proof fn short_lane_is_code(number: u32, shift: Shift) {
+  spec (bits, size) = (u64(lane_bits(number, u32(shift))), code_size(number, shift))
+  claim lane_size(number, u32(shift)) == size
+  claim if size <= 32 {
+    bits >> size == 0 and field(bits, size) == code(number, shift)
+  }
+
+  lanes_agree(number, shift)
+  codes_read_back(number, shift, 0)
+  unfold code(number, shift)
+  prove if size <= 32 { bits == code_bits(number, shift) }
 }
 
 proof fn lowest_one(bits: u64, position: Int) {
@@ -163,41 +195,93 @@ pub simd fn best_shift(numbers: [u32]) -> (Shift, Int) {
 pub const max_run = 56
 
 // Writes up to a number of bits that's known in advance, so that no write has to make room.
-pub type Writer { bytes: List<u8>, at: Int = 0, word: u64 = 0, waiting: Int = 0 }
+pub type Writer {
+  bytes: List<u8>,
+  at: Int = 0,
+  word: u64 = 0,
+  waiting: Int = 0,
+  pub readonly capacity: ProofOnly<Size>,
+  pub readonly written: ProofOnly<List<Bool>> = proof_only([]),
+}
+  claim @bytes.size == @capacity / 8 + 8
+  claim is_holding(@bytes, @at, @word, @waiting, @written)
 
 pub fn Writer.new(bits: Size) -> Writer {
+  claim result.written == [], result.capacity == bits
+
   // Each write stores a whole word, so there's one to spare.
-  Writer { bytes: List.filled(bits / 8 + 8, u8(0)) }
+  Writer { bytes: List.filled(bits / 8 + 8, u8(0)), capacity: proof_only(bits) }
 }
 
 // How many bits have been written.
-pub fn Writer.position(self) -> Int { 8 * @at + @waiting }
+pub fn Writer.position(self) -> Int {
+  claim result == @written.size
+
+  8 * @at + @waiting
+}
 
 pub inline fn Writer.put(edit self, bits: u64, width: Width) {
+  proved require bits >> width == 0
+  claim @written == old @written + field(bits, width)
+
+  spec (before, at, word, waiting) = (@bytes, @at, @word, @waiting)
+  prove low_bits.word_with_bits(word, waiting, bits, width) == word | (bits <<% waiting) by bits
   low_bits.add_bits(edit @word, edit @waiting, bits, width)
   low_bits.flush_bytes(edit @bytes, edit @at, edit @word, edit @waiting)
+  proof store_adds_run(before, @bytes, at, word, waiting, @written, bits, width)
+  @written = proof_only(@written + field(bits, width))
 }
 
 pub inline fn Writer.put_code(edit self, number: u32, shift: Shift) {
+  claim @written == old @written + code(number, shift)
+
+  proof codes_read_back(number, shift, 0)
   @put(code_bits(number, shift), code_size(number, shift))
 }
 
-// Writes several runs of bits, which have none set above their sizes.
+// Whether each run fits in a word with the waiting bits, and has no bits set above its size.
+pub spec fn are_runs(runs: [u64], sizes: [u64]) -> Bool {
+  runs.size == sizes.size
+    and every at in 0..runs.size { sizes[at] <= max_run and runs[at] >> Int(sizes[at]) == 0 }
+}
+
+// The bits of the first `count` runs.
+pub spec fn run_bits(runs: [u64], sizes: [u64], count: Int) -> [Bool] {
+  require are_runs(runs, sizes), 0 <= count <= runs.size
+
+  if count == 0 { return [] }
+  run_bits(runs, sizes, count - 1) + field(runs[count - 1], Int(sizes[count - 1]))
+}
+
 pub inline fn Writer.put_runs(edit self, runs: [u64], sizes: [u64]) {
+  proved require are_runs(runs, sizes)
+  claim @written == old @written + run_bits(runs, sizes, runs.size)
+
   var at = @at, word = @word, waiting = u64(@waiting)
   for index, run in runs {
+    spec so_far = @written + run_bits(runs, sizes, index)
+
+    invariant is_holding(@bytes, at, word, Int(waiting & 7), so_far)
+
+    spec (before, was_at, was, had) = (@bytes, at, word, Int(waiting & 7))
+    spec bits = @written + run_bits(runs, sizes, index)
     word |= run <<% Int(waiting & 7)
     @bytes.store_le64(at, word)
+    proof store_adds_run(before, @bytes, was_at, was, had, bits, run, Int(sizes[index]))
     waiting = (waiting & 7) +% sizes[index]
     at += Int(waiting >> 3)
     word >>= Int(waiting & 56)
   }
 
   (@at, @word, @waiting) = (at, word, Int(waiting & 7))
+  @written = proof_only(@written + run_bits(runs, sizes, runs.size))
 }
 
 // Returns what was written, padded with zeros to a whole byte.
 pub fn Writer.finish(take self) -> List<u8> {
+  claim is_padded(result, @written)
+
+  proof cut_is_padded(@bytes, @at, @word, @waiting, @written)
   size = @position().ceil_div(8)
   var bytes = take @bytes
   bytes.truncate(size)

@@ -104,8 +104,7 @@ pub simd fn Plan.write(self, block: Block, edit writer: rice.Writer) {
     (index, jump) = (u32(matches.trailing_zeros()), rice.fold(stretch.level, origin))
     choice = Int(is_recalled)
     codes.push([jump, index][choice], level_shifts[choice])
-    codes.push(rice.fold(i32(stretch.shift), i32(prices.usual_shift)), 0)
-    codes.unpush(choice)
+    codes.push_if(not is_recalled, rice.fold(i32(stretch.shift), i32(prices.usual_shift)), 0)
 
     // A `for` would be unrolled, which only adds branches when most stretches take a row or two.
     var expected = prices.expected_row(origin, stretch.level), at: Int = stretch.start
