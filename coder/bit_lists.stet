@@ -1,6 +1,7 @@
 // Describes a stream as a plain list of bits, for claims about what's written and read. None of
 // this is compiled.
 
+import lemmas
 import cursor/low_bits { bit_at }
 
 // The low `width` bits of a number, from its lowest.
@@ -61,4 +62,38 @@ pub proof fn joined_bit(low: u64, low_width: Int, high: u64, place: Int) {
     } else {
       has_bit(high, place - low_width)
     } by bits
+}
+
+// Bytes have two lists in a row just if they have each in its place.
+pub proof fn has_both(bytes: [u8], position: Int, first: [Bool], second: [Bool]) {
+  claim has_bits(bytes, position, first + second)
+    == (has_bits(bytes, position, first) and has_bits(bytes, position + first.size, second))
+
+  unfold has_bits(bytes, position, first + second)
+  unfold has_bits(bytes, position, first)
+  unfold has_bits(bytes, position + first.size, second)
+  prove every at in 0..first.size { (first + second)[at] == first[at] }
+  prove every at in 0..second.size { (first + second)[first.size + at] == second[at] }
+}
+
+pub proof fn field_reads_back(bytes: [u8], position: Int, value: u64, width: Int) {
+  require 0 <= width < 64, value >> width == 0, has_bits(bytes, position, field(value, width))
+
+  spec word = low_bits.word_at(bytes, position)
+  claim word & low_bits.low_mask(width) == value
+  claim low_bits.number_at(bytes, position, width) == value
+
+  unfold has_bits(bytes, position, field(value, width))
+  field_bits(value, width)
+  low_bits.word_at_matches(bytes, position)
+  prove every place in 0..64 {
+    has_bit(word & low_bits.low_mask(width), place) == has_bit(value, place)
+  } by {
+    prove has_bit(word & low_bits.low_mask(width), place)
+      == (place < width and has_bit(word, place)) by bits
+    prove place < width or not has_bit(value, place) by bits
+  }
+
+  lemmas.same_bits_are_equal(word & low_bits.low_mask(width), value)
+  low_bits.number_is_in_word(bytes, position, 0, width)
 }

@@ -6,6 +6,7 @@
 
 part proofs/rice
 
+import lemmas
 import cpu/simd512
 import cursor/low_bits
 import ./bit_lists { field, has_bits, is_padded }
@@ -290,17 +291,81 @@ pub fn Writer.finish(take self) -> List<u8> {
 
 // Reads zeros once the bytes have run out, so that no read has to fail. Ask `is_at_end` afterward.
 // The limits on `position` in the other modules only serve to show that it can't overflow.
-pub type Reader { bytes: [u8], pub readonly position: Int = 0 } where position >= 0
+pub type Reader { pub readonly bytes: [u8], pub readonly position: Int = 0 } where position >= 0
 
 pub fn Reader.new(bytes: [u8]) -> Reader { Reader { bytes } }
 
+// The number whose code is at a position, and the size of that code.
+pub spec fn code_at(bytes: [u8], position: Int, shift: Shift) -> (u32, Width) {
+  opaque
+  parse_code(low_bits.word_at(bytes, position), shift)
+}
+
+// Where a series of `count` codes ends, if they're read one by one.
+pub spec fn codes_end(bytes: [u8], start: Int, shift: Shift, count: Int) -> Int {
+  if count <= 0 { return start }
+  last = codes_end(bytes, start, shift, count - 1)
+  last + code_at(bytes, last, shift).1
+}
+
+// The number in a series that has `index` others before it.
+pub spec fn nth_number(bytes: [u8], start: Int, shift: Shift, index: Int) -> u32 {
+  code_at(bytes, codes_end(bytes, start, shift, index), shift).0
+}
+
+// Wherever bytes have a number's code, that number is read.
+pub proof fn code_reads_back(bytes: [u8], position: Int, number: u32, shift: Shift) {
+  require has_bits(bytes, position, code(number, shift))
+  claim code_at(bytes, position, shift) == (number, code_size(number, shift))
+
+  (word, size) = (low_bits.word_at(bytes, position), code_size(number, shift))
+  unfold code(number, shift)
+  unfold code_at(bytes, position, shift)
+  codes_read_back(number, shift, word >> size)
+  bit_lists.field_reads_back(bytes, position, code_bits(number, shift), size)
+  prove (word & low_bits.low_mask(size)) | ((word >> size) <<% size) == word by bits
+}
+
+// So is each of a series.
+pub proof fn series_reads_back(bytes: [u8], start: Int, numbers: [u32], shift: Shift) {
+  require has_bits(bytes, start, codes(numbers, shift))
+  decreases numbers.size
+  claim codes_end(bytes, start, shift, numbers.size) == start + codes(numbers, shift).size
+  claim every at in 0..numbers.size { nth_number(bytes, start, shift, at) == numbers[at] }
+
+  if numbers.last() is some(last) {
+    earlier = numbers[..numbers.size - 1]
+    bit_lists.has_both(bytes, start, codes(earlier, shift), code(last, shift))
+    series_reads_back(bytes, start, earlier, shift)
+    code_reads_back(bytes, start + codes(earlier, shift).size, last, shift)
+  }
+}
+
 pub inline fn Reader.get(edit self, width: Width) -> Int {
+  claim result == low_bits.number_at(@bytes, old @position, width)
+
+  proof low_bits.buffer_has_number(
+    low_bits.peek_at(@bytes, @position),
+    @bytes,
+    @position,
+    64 - (@position & 7),
+    width,
+  )
   bits = low_part(low_bits.peek_at(@bytes, @position), width)
   @position += width
   Int(bits)
 }
 
 pub inline fn Reader.get_code(edit self, shift: Shift) -> u32 {
+  claim (result, @position - old @position) == code_at(@bytes, old @position, shift)
+
+  proof buffer_has_code(
+    low_bits.peek_at(@bytes, @position),
+    @bytes,
+    @position,
+    64 - (@position & 7),
+    shift,
+  )
   (number, size) = parse_code(low_bits.peek_at(@bytes, @position), shift)
   @position += size
   number
@@ -318,12 +383,25 @@ pub inline fn Reader.find_codes(
 ) {
   require count + 3 <= windows.size, count <= numbers.size
   require count <= max_samples, @position <= 1 << 30
+  claim @position <= old @position + 48 * count
+  claim @position == codes_end(@bytes, old @position, shift, count)
+  claim every i in 0..count {
+    number_in(windows[i], shift, numbers[i]) == nth_number(@bytes, old @position, shift, i)
+  }
 
   var at: Size = 0
+  spec start = @position
   while at < count {
     invariant @position <= old @position + 48 * at
+    invariant at <= count, @position == codes_end(@bytes, old @position, shift, at)
+    invariant every i in 0..at {
+      number_in(windows[i], shift, numbers[i]) == nth_number(@bytes, old @position, shift, i)
+    }
 
-    if shift <= max_four_shift { at = @find_fours(shift, at, count, edit windows) }
+    if shift <= max_four_shift {
+      at = @find_fours(shift, at, count, edit windows, proof_only(start))
+    }
+
     if at == count { return }
     (windows[at], numbers[at]) = (0, i32.wrap(@get_code(shift)))
     at += 1
@@ -348,20 +426,38 @@ inline fn Reader.find_fours(
   from: Size,
   count: Size,
   edit windows: [u32],
+  start: ProofOnly<Int>,  // Where the first of all the codes is.
 ) -> Size {
   require from < count, count + 3 <= windows.size, shift <= max_four_shift
   require count <= max_samples, @position <= 1 << 31
   claim from <= result <= count, @position <= old @position + 48 * (result - from)
+  proved require @position == codes_end(@bytes, start, shift, from)
+  claim @position == codes_end(@bytes, start, shift, result)
+  claim every i in 0..from { windows[i] == (old windows)[i] }
+  claim every i in from..result { is_window(windows[i], @bytes, start, shift, i) }
 
   var at = from, position = @position, bits = low_bits.peek_at(@bytes, position)
   var reached = count
+  proof low_bits.buffer_has_fewer_bits(bits, @bytes, position, 64 - (position & 7), max_run)
   loop {
     invariant from <= at < count, 0 <= position <= @position + 48 * (at - from)
+    invariant position == codes_end(@bytes, start, shift, at)
+    invariant low_bits.is_buffer_at(bits, @bytes, position, max_run)
+    invariant every i in 0..from { windows[i] == (old windows)[i] }
+    invariant every i in from..at { is_window(windows[i], @bytes, start, shift, i) }
 
     // This doesn't depend on the four's sizes, so it's loaded while they're being found.
     later = low_bits.peek_at(@bytes, position + max_run)
     var quotients = [0; 4]
+    spec (buffer, earlier) = (bits, windows)
     for index in 0..4 {
+      invariant bits == after_codes(buffer, shift, index)
+      invariant every i in 0..at { windows[i] == earlier[i] }
+      invariant every i in 0..index { windows[at + i] == u32.wrap(after_codes(buffer, shift, i)) }
+      invariant every i in 0..index {
+        quotients[i] == after_codes(buffer, shift, i).trailing_zeros()
+      }
+
       windows[at + index] = u32.wrap(bits)
       quotients[index] = bits.trailing_zeros()
 
@@ -376,6 +472,11 @@ inline fn Reader.find_fours(
       break
     }
 
+    proof four_are_found(buffer, @bytes, start, shift, at, quotients)
+    prove every i in at..at + 4 { is_window(windows[i], @bytes, start, shift, i) } by {
+      prove windows[i] == u32.wrap(after_codes(buffer, shift, i - at))
+    }
+
     left = count - at
     if left <= 4 {
       sums = [first, first + second, first + second + third, first + second + third + fourth]
@@ -383,8 +484,11 @@ inline fn Reader.find_fours(
       break
     }
 
-    bits |= later <<% spare
     position += max_run - spare
+    spec added = 64 - ((position + spare) & 7)
+    proof low_bits.fill_keeps_buffer(bits, @bytes, position, spare, later, added)
+    bits |= later <<% spare
+    proof low_bits.buffer_has_fewer_bits(bits, @bytes, position, min(spare + added, 64), max_run)
     at += 4
   }
 
@@ -394,5 +498,13 @@ inline fn Reader.find_fours(
 
 // Whether the reads took up exactly the bytes, apart from the zeros that pad the last one.
 pub fn Reader.is_at_end(self) -> Bool {
+  claim result == ends_at(@bytes, @position)
+
+  proof zero_is_padding(@bytes, @position)
   @position.ceil_div(8) == @bytes.size and low_bits.peek_at(@bytes, @position) == 0
+}
+
+pub spec fn ends_at(bytes: [u8], position: Int) -> Bool {
+  (position + 7) / 8 == bytes.size
+    and every at in position..8 * bytes.size { low_bits.bit_at(bytes, at) == 0 }
 }

@@ -67,3 +67,153 @@ proof fn cut_is_padded(bytes: [u8], at: Int, word: u64, waiting: Int, written: [
     prove not has_bit(word, i - 8 * at) by bits
   }
 }
+
+// A buffer that has all of a code parses as the stream does.
+proof fn buffer_has_code(bits: u64, bytes: [u8], position: Int, count: Int, shift: Shift) {
+  require low_bits.is_buffer_at(bits, bytes, position, count), 48 <= count
+  claim parse_code(bits, shift) == code_at(bytes, position, shift)
+
+  word = low_bits.word_at(bytes, position)
+  low_bits.buffer_has_number(bits, bytes, position, count, 48)
+  same_low_bits_parse_alike(bits, word, shift)
+  unfold code_at(bytes, position, shift)
+}
+
+proof fn same_low_bits_parse_alike(a: u64, b: u64, shift: Shift) {
+  require low_part(a, 48) == low_part(b, 48)
+  claim parse_code(a, shift) == parse_code(b, shift)
+
+  quotient = a.trailing_zeros()
+  prove min(quotient, escape_quotient) == min(b.trailing_zeros(), escape_quotient) by bits
+  if quotient < escape_quotient {
+    prove low_part(a >> (quotient + 1), shift) == low_part(b >> (quotient + 1), shift) by bits
+  } else {
+    top = Int(low_part(a >> escape_quotient, shift_width))
+    prove Int(low_part(b >> escape_quotient, shift_width)) == top by bits
+    prove low_part(a >> 17, top) == low_part(b >> 17, top) by bits
+  }
+}
+
+// What `find_fours` has left in its buffer once it has passed a code.
+spec fn after_code(bits: u64, shift: Shift) -> u64 {
+  (bits >> (shift + 1)) >> (bits.trailing_zeros() & 63)
+}
+
+// A buffer that has all of a short code gives a window that holds it, and moves on past it.
+proof fn window_has_code(bits: u64, bytes: [u8], position: Int, count: Int, shift: Shift) {
+  spec size = bits.trailing_zeros() + 1 + shift
+
+  require shift <= max_four_shift, bits.trailing_zeros() < escape_quotient
+  require low_bits.is_buffer_at(bits, bytes, position, count), size <= count
+
+  claim u32.wrap(bits) != 0
+  claim code_at(bytes, position, shift) == (number_in(u32.wrap(bits), shift, 0), size)
+  claim low_bits.is_buffer_at(after_code(bits, shift), bytes, position + size, count - size)
+
+  (word, quotient) = (low_bits.word_at(bytes, position), bits.trailing_zeros())
+  low_bits.buffer_has_number(bits, bytes, position, count, size)
+  short_code_in_window(bits, word, shift)
+  unfold code_at(bytes, position, shift)
+  low_bits.shift_keeps_buffer(bits, bytes, position, count, shift + 1)
+  low_bits.shift_keeps_buffer(
+    bits >> (shift + 1),
+    bytes,
+    position + shift + 1,
+    count - shift - 1,
+    quotient,
+  )
+}
+
+proof fn short_code_in_window(bits: u64, word: u64, shift: Shift) {
+  spec size = bits.trailing_zeros() + 1 + shift
+
+  require shift <= max_four_shift, bits.trailing_zeros() < escape_quotient
+  require bits & low_bits.low_mask(size) == word & low_bits.low_mask(size)
+
+  claim u32.wrap(bits) != 0 by bits
+  claim parse_code(word, shift) == (number_in(u32.wrap(bits), shift, 0), size)
+
+  (window, quotient) = (u32.wrap(bits), bits.trailing_zeros())
+  prove word.trailing_zeros() == quotient by bits
+  prove 31 - (window & (0 -% window)).leading_zeros() == quotient by bits
+  prove low_part(word >> (quotient + 1), shift)
+    == ((window >> 1) >> quotient) & ((u32(1) << shift) - 1) by bits
+  prove parse_code(word, shift).0 == number_in(window, shift, 0) by bits
+}
+
+// The buffer after each of up to four codes.
+spec fn after_codes(bits: u64, shift: Shift, count: Int) -> u64 {
+  if count <= 0 { bits } else { after_code(after_codes(bits, shift, count - 1), shift) }
+}
+
+// Four short codes that fit in one run are the next four of a series.
+proof fn four_are_found(
+  bits: u64,
+  bytes: [u8],
+  start: Int,
+  shift: Shift,
+  at: Int,
+  quotients: [Int; 4],
+) {
+  spec position = codes_end(bytes, start, shift, at)
+  spec used = 4 * (shift + 1) + quotients[0] + quotients[1] + quotients[2] + quotients[3]
+
+  require 0 <= at, shift <= max_four_shift, used <= max_run
+  require low_bits.is_buffer_at(bits, bytes, position, max_run)
+  require every i in 0..4 {
+    after_codes(bits, shift, i).trailing_zeros() == quotients[i] < escape_quotient
+  }
+
+  claim every i in 0..4 {
+    is_window(u32.wrap(after_codes(bits, shift, i)), bytes, start, shift, at + i)
+  }
+
+  claim codes_end(bytes, start, shift, at + 1) == position + (shift + 1) + quotients[0]
+  claim codes_end(bytes, start, shift, at + 2)
+    == position + 2 * (shift + 1) + quotients[0] + quotients[1]
+  claim codes_end(bytes, start, shift, at + 3) == position + used - (shift + 1) - quotients[3]
+  claim codes_end(bytes, start, shift, at + 4) == position + used
+  claim low_bits.is_buffer_at(after_codes(bits, shift, 4), bytes, position + used, max_run - used)
+
+  prove every i in 0..4 { quotients[i] >= 0 }
+  one = shift + 1 + quotients[0]
+  two = one + shift + 1 + quotients[1]
+  three = two + shift + 1 + quotients[2]
+  window_has_code(after_codes(bits, shift, 0), bytes, position, max_run, shift)
+  prove codes_end(bytes, start, shift, at + 1) == position + one
+  window_has_code(after_codes(bits, shift, 1), bytes, position + one, max_run - one, shift)
+  prove codes_end(bytes, start, shift, at + 2) == position + two
+  window_has_code(after_codes(bits, shift, 2), bytes, position + two, max_run - two, shift)
+  prove codes_end(bytes, start, shift, at + 3) == position + three
+  window_has_code(after_codes(bits, shift, 3), bytes, position + three, max_run - three, shift)
+}
+
+// Whether a window holds the code that has `index` others before it.
+spec fn is_window(window: u32, bytes: [u8], start: Int, shift: Shift, index: Int) -> Bool {
+  window != 0 and number_in(window, shift, 0) == nth_number(bytes, start, shift, index)
+}
+
+proof fn zero_is_padding(bytes: [u8], position: Int) {
+  require 0 <= position
+
+  spec bits = low_bits.word_at(bytes, 8 * (position >> 3)) >> (position & 7)
+  claim if (position + 7) / 8 == bytes.size { (bits == 0) == ends_at(bytes, position) }
+
+  if (position + 7) / 8 == bytes.size {
+    (word, valid) = (low_bits.word_at(bytes, 8 * (position >> 3)), 64 - (position & 7))
+    low_bits.word_at_matches(bytes, 8 * (position >> 3))
+    low_bits.right_shift_matches(word, bytes, 8 * (position >> 3), 64, position & 7)
+    if bits == 0 {
+      prove every at in position..8 * bytes.size { low_bits.bit_at(bytes, at) == 0 } by {
+        prove not has_bit(bits, at - position)
+      }
+    } else if ends_at(bytes, position) {
+      prove every place in 0..64 { has_bit(bits, place) == has_bit(0, place) } by {
+        prove place < valid or not has_bit(bits, place) by bits
+        prove low_bits.bit_at(bytes, position + place) == 0
+      }
+
+      lemmas.same_bits_are_equal(bits, 0)
+    }
+  }
+}
