@@ -87,8 +87,17 @@ pub spec fn code(number: u32, shift: Shift) -> [Bool] {
 
 // The bits of several numbers' codes, one after another.
 pub spec fn codes(numbers: [u32], shift: Shift) -> [Bool] {
+  claim result.size == total_size(numbers, shift)
+
   last = numbers.last() else return []
   codes(numbers[..numbers.size - 1], shift) + code(last, shift)
+}
+
+pub spec fn total_size(numbers: [u32], shift: Shift) -> Int {
+  claim numbers.size * (shift + 1) <= result <= 48 * numbers.size
+
+  last = numbers.last() else return 0
+  total_size(numbers[..numbers.size - 1], shift) + code_size(last, shift)
 }
 
 // Returns the number whose code is at the low end of `bits`, and the size of that code.
@@ -159,6 +168,8 @@ proof fn lowest_one(bits: u64, position: Int) {
 // Returns the smallest shift that codes the numbers in the fewest bits, and that count of bits.
 pub simd fn best_shift(numbers: [u32]) -> (Shift, Int) {
   require numbers.size <= max_samples
+  claim result.1 == total_size(numbers, result.0)
+  claim every other in 0..32 { result.1 <= total_size(numbers, other) }
 
   simd512.enable()
   var widths: u32 = 0
@@ -166,9 +177,16 @@ pub simd fn best_shift(numbers: [u32]) -> (Shift, Int) {
   guess = min(Int(widths) / max(numbers.size, 1), 31)
 
   var best: Shift = 0, fewest = Int.max_value()
-  for shift in reverse 0..=guess {
+  for shift in reverse 0..guess + 1 {
+    invariant fewest == total_size(numbers, best) or (shift > guess and fewest == Int.max_value())
+    invariant every other in shift..guess + 1 { fewest <= total_size(numbers, other) }
+
     var excess: u32 = 0, shortest_count: u32 = 0
-    for number in numbers {
+    for at, number in numbers {
+      invariant at * (shift + 1) + excess == total_size(numbers[..at], shift)
+      invariant shortest_count <= at, shortest_count == zero_quotients(numbers[..at], shift)
+
+      proof lanes_agree(number, shift)
       excess = excess +% lane_excess(number, u32(shift))
       shortest_count = shortest_count +% u32(number >> shift == 0)
     }
@@ -177,14 +195,30 @@ pub simd fn best_shift(numbers: [u32]) -> (Shift, Int) {
     if bits <= fewest { (best, fewest) = (shift, bits) }
 
     // A smaller shift only shortens the codes whose quotient is 0, and by `shift` bits at most.
+    prove every other in 0..shift {
+      total_size(numbers, other) >= bits - shortest_count * shift
+    } by {
+      smaller_shift_saves_little(numbers, shift, other)
+    }
+
     if bits - Int(shortest_count) * shift > fewest { break }
   }
 
   for shift in guess + 1..1 << shift_width {
+    invariant fewest == total_size(numbers, best)
+    invariant every other in 0..shift { fewest <= total_size(numbers, other) }
+
     // Each code is longer than its shift, so no larger shift can do better.
+    prove every other in shift..32 { total_size(numbers, other) >= numbers.size * (shift + 1) }
     if numbers.size * (shift + 1) >= fewest { break }
     var excess: u32 = 0
-    for number in numbers { excess = excess +% lane_excess(number, u32(shift)) }
+    for at, number in numbers {
+      invariant at * (shift + 1) + excess == total_size(numbers[..at], shift)
+
+      proof lanes_agree(number, shift)
+      excess = excess +% lane_excess(number, u32(shift))
+    }
+
     bits = numbers.size * (shift + 1) + excess
     if bits < fewest { (best, fewest) = (shift, bits) }
   }

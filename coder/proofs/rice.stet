@@ -217,3 +217,21 @@ proof fn zero_is_padding(bytes: [u8], position: Int) {
     }
   }
 }
+
+spec fn zero_quotients(numbers: [u32], shift: Shift) -> Int {
+  last = numbers.last() else return 0
+  zero_quotients(numbers[..numbers.size - 1], shift) + Int(last >> shift == 0)
+}
+
+proof fn smaller_shift_saves_little(numbers: [u32], shift: Shift, smaller: Shift) {
+  require smaller < shift
+  decreases numbers.size
+  claim total_size(numbers, smaller)
+    >= total_size(numbers, shift) - zero_quotients(numbers, shift) * shift
+
+  if numbers.last() is some(last) {
+    smaller_shift_saves_little(numbers[..numbers.size - 1], shift, smaller)
+    prove last >> shift == 0 or code_size(last, smaller) >= code_size(last, shift) by bits
+    prove last >> shift != 0 or code_size(last, shift) == shift + 1
+  }
+}
