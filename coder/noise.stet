@@ -42,9 +42,12 @@ pub simd fn Noise.of(block: Block) -> Noise {
   for part in 0..count - 2 { near[part] = widths[part + 1] +% widths[part + 2] }
   near[max(count - 2, 0)..ahead.size].fill(widths[max(count - 2, 0)] + widths[count - 1])
   for first in 0..ahead.size by row_size {
-    var are_far = rows.mask(lane => {
-      (F32(i32.wrap(near[first + lane])) / F32(2 * part_size) - overall).abs() > max_scatter
-    })
+    var means = [F32(0); row_size]
+    for lane in 0..row_size {
+      means[lane] = F32(i32.wrap(near[first + lane])) / F32(2 * part_size)
+    }
+
+    var are_far = rows.mask(lane => (means[lane] - overall).abs() > max_scatter)
 
     while are_far != 0 {
       part = first + are_far.trailing_zeros()

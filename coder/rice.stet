@@ -46,6 +46,8 @@ pub inline fn code_size(number: u32, shift: Shift) -> Width {
 
 // The same as `code_size`, for a lane of a row, which has no ranges on its numbers.
 pub inline fn lane_size(number: u32, shift: u32) -> u32 {
+  claim if shift < 32 { result == code_size(number, Int(shift)) } by bits
+
   quotient = number >> Int(shift & 31)
   escape = u32(escape_quotient + shift_width + 31) -% u32(number.leading_zeros())
   if quotient < escape_quotient { quotient +% (shift +% 1) } else { escape }
@@ -53,6 +55,8 @@ pub inline fn lane_size(number: u32, shift: u32) -> u32 {
 
 // How much longer a number's code is than the shortest, which takes `shift + 1` bits.
 pub inline fn lane_excess(number: u32, shift: u32) -> u32 {
+  claim if shift < 32 { result == code_size(number, Int(shift)) - shift - 1 } by bits
+
   quotient = number >> Int(shift & 31)
   escape = (u32(escape_quotient + shift_width + 30) -% shift) -% u32(number.leading_zeros())
   if quotient < escape_quotient { quotient } else { escape }
@@ -139,8 +143,8 @@ pub proof fn codes_read_back(number: u32, shift: Shift, later_bits: u64) {
 
 // A lane of a row counts and makes that same code.
 pub proof fn lanes_agree(number: u32, shift: Shift) {
-  claim lane_size(number, u32(shift)) == code_size(number, shift) by bits
-  claim lane_excess(number, u32(shift)) == code_size(number, shift) - shift - 1 by bits
+  claim lane_size(number, u32(shift)) == code_size(number, shift)
+  claim lane_excess(number, u32(shift)) == code_size(number, shift) - shift - 1
   claim lane_bits(number, u32(shift)) == u32.wrap(code_bits(number, shift)) by bits
 }
 
@@ -186,7 +190,6 @@ pub simd fn best_shift(numbers: [u32]) -> (Shift, Int) {
       invariant at * (shift + 1) + excess == total_size(numbers[..at], shift)
       invariant shortest_count <= at, shortest_count == zero_quotients(numbers[..at], shift)
 
-      proof lanes_agree(number, shift)
       excess = excess +% lane_excess(number, u32(shift))
       shortest_count = shortest_count +% u32(number >> shift == 0)
     }
@@ -215,7 +218,6 @@ pub simd fn best_shift(numbers: [u32]) -> (Shift, Int) {
     for at, number in numbers {
       invariant at * (shift + 1) + excess == total_size(numbers[..at], shift)
 
-      proof lanes_agree(number, shift)
       excess = excess +% lane_excess(number, u32(shift))
     }
 

@@ -9,22 +9,46 @@ pub type Samples = [i32; row_size]
 pub type Counts = [u32; row_size]
 
 pub inline fn total(row: Counts) -> u32 {
+  claim if row.sum() < 1 << 32 { result == row.sum() }
+
   var sum: u32 = 0
-  for lane in 0..row_size { sum = sum +% row[lane] }
+  for lane in 0..row_size {
+    invariant sum == row[..lane].sum() % (1 << 32)
+
+    sum = sum +% row[lane]
+  }
+
   sum
 }
 
 // Returns a bit for each lane, which is set if the lane passes.
 pub inline fn mask(passes: fn(Int) -> Bool) -> u32 {
+  claim result < 1 << row_size
+  claim every lane in 0..row_size { has_bit32(result, lane) == passes(lane) }
+
   var bits: u32 = 0
   for lane in 0..row_size {
+    invariant bits >> lane == 0
+    invariant every i in 0..lane { has_bit32(bits, i) == passes(i) }
+
+    proof set_bit_if32(bits, lane, passes(lane))
     bits |= if passes(lane) { u32(1) << lane } else { 0 }
   }
 
   bits
 }
 
-pub inline fn is_zero(row: Counts) -> Bool { mask(lane => row[lane] != 0) == 0 }
+// A mask's trailing zeros count up to its first lane that passes.
+pub proof fn lowest_lane(bits: u32) {
+  claim bits == 0 or has_bit32(bits, bits.trailing_zeros()) by bits
+  claim every lane in 0..32 { lane >= bits.trailing_zeros() or not has_bit32(bits, lane) } by bits
+}
+
+pub inline fn is_zero(row: Counts) -> Bool {
+  claim result == every lane in 0..row_size { row[lane] == 0 }
+
+  mask(lane => row[lane] != 0) == 0
+}
 
 // Two to the power of a shift.
 pub inline fn power_of_two(shift: u32) -> F32 { F32.from_bits((shift +% 127) <<% 23) }

@@ -23,17 +23,26 @@ pub data Curve { taps: [Tap; max_taps] = [0; max_taps] }
 
 // Returns the sample that's expected at a tap, on the way from `origin` to `level`.
 pub inline fn expected(origin: i32, level: i32, tap: Tap) -> i32 {
+  claim if tap == 0 { result == level }
+
   // The product needs 46 bits, so it's made in two halves that each fit a vector's lane.
   jump = origin -% level
   low_half = (jump & (whole - 1)) * tap + whole / 2
   level +% (jump >> fraction_width) *% tap +% (low_half >> fraction_width)
 }
 
+// The tap for any sample of a stretch.
+pub spec fn Curve.tap(self, age: Int) -> Tap { @taps.get(age) else 0 }
+
 // The part of a jump that has happened by one of a stretch's first samples.
 pub inline fn Curve.gain(self, age: Int) -> F32 { 1.0 - F32(@taps[age]) / F32(whole) }
 
 // Zeros at the end aren't written.
-pub fn Curve.tap_count(self) -> TapCount { (@taps.find_last_where(tap => tap != 0) else -1) + 1 }
+pub fn Curve.tap_count(self) -> TapCount {
+  claim every age in result..max_taps { @taps[age] == 0 }
+
+  (@taps.find_last_where(tap => tap != 0) else -1) + 1
+}
 
 pub fn Curve.bits(self) -> Int { count_width + tap_width * @tap_count() }
 
