@@ -3,9 +3,9 @@
 
 import ./bit_lists { field }
 import ./block { Block }
-import ./levels { Level }
+import ./levels { Level, Levels }
 import ./rice { Shift, shift_width }
-import ./settling { Curve }
+import ./settling { Curve, tap_width, whole }
 import ./steps { Codebook, Stretch }
 
 // The folded change at each sample.
@@ -19,6 +19,51 @@ pub spec fn changes(before: i32, samples: [i32]) -> [u32] {
 
 pub spec fn differences(before: i32, samples: [i32], shift: Shift) -> [Bool] {
   field(u64(shift), shift_width) + rice.codes(changes(before, samples), shift)
+}
+
+// The first `count` taps of a curve.
+pub spec fn tap_fields(curve: Curve, count: Int) -> [Bool] {
+  claim result.size == tap_width * max(count, 0)
+
+  if count <= 0 { return [] }
+  tap_fields(curve, count - 1) + field(u64(curve.tap(count - 1) + 2 * whole), tap_width)
+}
+
+pub spec fn curve_fields(curve: Curve) -> [Bool] {
+  field(u64(curve.tap_count()), 4) + tap_fields(curve, curve.tap_count())
+}
+
+// The first `count` of a codebook's levels.
+pub spec fn entry_fields(known: Levels, jump_shift: Shift, count: Int) -> [Bool] {
+  require 0 <= count <= known.size
+  claim result.size <= 53 * count
+
+  if count == 0 { return [] }
+  (level, previous) = (known[count - 1], if count == 1 { 0 } else { known[count - 2].value })
+  entry_fields(known, jump_shift, count - 1) + (
+    rice.code(rice.fold(level.value, previous), jump_shift) + field(u64(level.shift), shift_width)
+  )
+}
+
+pub spec fn levels_fields(known: Levels, jump_shift: Shift) -> [Bool] {
+  field(u64(known.size), 5) + entry_fields(known, jump_shift, known.size)
+}
+
+// A bit for whether something has changed, and if it has, its fields.
+pub spec fn update(has_changed: Bool, fields: [Bool]) -> [Bool] {
+  field(u64(has_changed), 1) + if has_changed { fields } else { [] }
+}
+
+// `previous` is the codebook that the decoder already has.
+pub spec fn codebook_fields(codebook: Codebook, previous: Codebook) -> [Bool] {
+  field(u64(codebook.length_shift), shift_width)
+    + field(u64(codebook.jump_shift), shift_width)
+    + field(u64(codebook.usual_shift), shift_width)
+    + update(codebook.curve != previous.curve, curve_fields(codebook.curve))
+    + update(
+      codebook.levels != previous.levels,
+      levels_fields(codebook.levels, codebook.jump_shift),
+    )
 }
 
 // What's left of the sample that's `age` into a stretch, once the curve and the level are taken
@@ -62,4 +107,63 @@ pub spec fn span_size(block: Block, codebook: Codebook, start: Int, end: Int, le
 
 pub spec fn stretch_size(block: Block, codebook: Codebook, stretch: Stretch) -> Int {
   span_size(block, codebook, stretch.start, stretch.end, stretch.as_level())
+}
+
+pub spec fn leftovers(block: Block, curve: Curve, start: Int, level: i32, count: Int) -> [u32] {
+  range_list(0, count).map(age => leftover(block, curve, start, level, age))
+}
+
+// A level that's remembered is always written by its index.
+pub spec fn level_fields(codebook: Codebook, origin: i32, level: Level) -> [Bool] {
+  claim result.size == level_size(codebook, origin, level)
+
+  if codebook.levels.find(level) is some(index) {
+    return field(1, 1) + field(u64(index), levels.index_width(codebook.levels.size))
+  }
+
+  field(0, Int(codebook.levels.size > 0))
+    + rice.code(rice.fold(level.value, origin), codebook.jump_shift)
+    + rice.code(rice.fold(i32(level.shift), i32(codebook.usual_shift)), 0)
+}
+
+pub spec fn stretch_fields(block: Block, codebook: Codebook, stretch: Stretch) -> [Bool] {
+  opaque
+
+  claim result.size == stretch_size(block, codebook, stretch)
+
+  proof leftovers_have_size(
+    block,
+    codebook.curve,
+    stretch.start,
+    stretch.as_level(),
+    stretch.size(),
+  )
+
+  rice.code(u32(stretch.size() - 1), codebook.length_shift)
+    + level_fields(codebook, block.sample(stretch.start - 1), stretch.as_level())
+    + rice.codes(
+      leftovers(block, codebook.curve, stretch.start, stretch.level, stretch.size()),
+      stretch.shift,
+    )
+}
+
+pub spec fn stretches_fields(block: Block, codebook: Codebook, stretches: [Stretch]) -> [Bool] {
+  claim result.size == stretches.sum(stretch => stretch_size(block, codebook, stretch))
+
+  last = stretches.last() else return []
+  stretches_fields(block, codebook, stretches[..stretches.size - 1])
+    + stretch_fields(block, codebook, last)
+}
+
+proof fn leftovers_have_size(block: Block, curve: Curve, start: Int, level: Level, count: Int) {
+  require count >= 0
+  decreases count
+  claim rice.total_size(leftovers(block, curve, start, level.value, count), level.shift)
+    == leftovers_size(block, curve, start, level, count)
+
+  if count > 0 {
+    leftovers_have_size(block, curve, start, level, count - 1)
+    prove leftovers(block, curve, start, level.value, count)[..count - 1]
+      == leftovers(block, curve, start, level.value, count - 1)
+  }
 }

@@ -1,5 +1,6 @@
 // The levels that a signal keeps coming back to. A stretch at one of them only has to say which.
 
+import ./layout
 import ./rice { Shift }
 
 pub const max_levels = 16
@@ -19,8 +20,13 @@ pub fn index_width(count: Int) -> rice.Width {
 }
 
 pub fn bits(levels: Levels, jump_shift: Shift) -> Int {
+  claim result == layout.levels_fields(levels, jump_shift).size
+
   var total = count_width, previous = i32(0)
-  for level in levels {
+  for at, level in levels {
+    invariant total == count_width + layout.entry_fields(levels, jump_shift, at).size
+    invariant previous == if at == 0 { 0 } else { levels[at - 1].value }
+
     total += rice.code_size(rice.fold(level.value, previous), jump_shift) + rice.shift_width
     previous = level.value
   }
@@ -29,9 +35,15 @@ pub fn bits(levels: Levels, jump_shift: Shift) -> Int {
 }
 
 pub fn write(levels: Levels, jump_shift: Shift, edit writer: rice.Writer) {
+  claim writer.written == old writer.written + layout.levels_fields(levels, jump_shift)
+
   writer.put(u64(levels.size), count_width)
   var previous = i32(0)
-  for level in levels {
+  spec before = writer.written
+  for at, level in levels {
+    invariant writer.written == before + layout.entry_fields(levels, jump_shift, at)
+    invariant previous == if at == 0 { 0 } else { levels[at - 1].value }
+
     writer.put_code(rice.fold(level.value, previous), jump_shift)
     writer.put(u64(level.shift), rice.shift_width)
     previous = level.value

@@ -162,6 +162,23 @@ pub proof fn short_lane_is_code(number: u32, shift: Shift) {
   prove if size <= 32 { bits == code_bits(number, shift) }
 }
 
+// The code of a number that's no wider than its shift is a one, and then that number.
+pub proof fn narrow_code(number: u32, shift: Shift) {
+  require number >> shift == 0
+  claim code(number, shift) == field(1, 1) + field(u64(number), shift)
+
+  unfold code(number, shift)
+  prove code_bits(number, shift) == 1 | (u64(number) <<% 1) by bits
+  bit_lists.fields_join(1, 1, u64(number), shift)
+}
+
+pub proof fn series_join(first: [u32], second: [u32], shift: Shift) {
+  decreases second.size
+  claim codes(first + second, shift) == codes(first, shift) + codes(second, shift)
+
+  if second.size > 0 { series_join(first, second[..second.size - 1], shift) }
+}
+
 proof fn lowest_one(bits: u64, position: Int) {
   require 0 <= position < escape_quotient
   require bits & ((u64(2) << position) - 1) == u64(1) << position

@@ -4,6 +4,7 @@
 // jump is measured from the sample before the stretch, so one that interrupts another starts from
 // wherever the signal had got to.
 
+import ./layout
 import ./rice
 
 pub const max_taps = 8
@@ -44,11 +45,22 @@ pub fn Curve.tap_count(self) -> TapCount {
   (@taps.find_last_where(tap => tap != 0) else -1) + 1
 }
 
-pub fn Curve.bits(self) -> Int { count_width + tap_width * @tap_count() }
+pub fn Curve.bits(self) -> Int {
+  claim result == layout.curve_fields(self).size
+
+  count_width + tap_width * @tap_count()
+}
 
 pub fn Curve.write(self, edit writer: rice.Writer) {
+  claim writer.written == old writer.written + layout.curve_fields(self)
+
   writer.put(u64(@tap_count()), count_width)
-  for tap in @taps[..@tap_count()] { writer.put(u64(tap + 2 * whole), tap_width) }
+  spec before = writer.written
+  for age, tap in @taps[..@tap_count()] {
+    invariant writer.written == before + layout.tap_fields(self, age)
+
+    writer.put(u64(tap + 2 * whole), tap_width)
+  }
 }
 
 pub fn read(edit reader: rice.Reader) -> Curve? {

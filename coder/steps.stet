@@ -7,6 +7,7 @@
 import cpu/simd512
 import ./block { Block }
 import ./frames { SampleCount, max_samples }
+import ./layout
 import ./levels { Level, Levels }
 import ./packing { Codes }
 import ./rice { Shift }
@@ -32,16 +33,19 @@ pub data Codebook {
 }
 
 pub fn Codebook.bits(self, previous: Codebook) -> Int {
+  claim result == layout.codebook_fields(self, previous).size
+
   curve_bits = if @curve != previous.curve { @curve.bits() } else { 0 }
   levels_bits = if @levels != previous.levels { levels.bits(@levels, @jump_shift) } else { 0 }
   3 * rice.shift_width + 1 + curve_bits + 1 + levels_bits
 }
 
 fn Codebook.write(self, previous: Codebook, edit writer: rice.Writer) {
-  for shift in [@length_shift, @jump_shift, @usual_shift] {
-    writer.put(u64(shift), rice.shift_width)
-  }
+  claim writer.written == old writer.written + layout.codebook_fields(self, previous)
 
+  writer.put(u64(@length_shift), rice.shift_width)
+  writer.put(u64(@jump_shift), rice.shift_width)
+  writer.put(u64(@usual_shift), rice.shift_width)
   writer.put(u64(@curve != previous.curve), 1)
   if @curve != previous.curve { @curve.write(edit writer) }
   writer.put(u64(@levels != previous.levels), 1)
@@ -72,10 +76,16 @@ inline fn Codebook.read_level(self, origin: i32, edit reader: rice.Reader) -> Le
 
 // One way to code a block, and the exact size that it comes to.
 pub type Plan {
-  previous: Codebook,
+  pub readonly previous: Codebook,
   pub readonly codebook: Codebook,
   pub readonly stretches: List<Stretch>,
   pub readonly bits: Int,
+}
+
+// The bits that `write` would write.
+pub spec fn Plan.coded(self, block: Block) -> [Bool] {
+  layout.codebook_fields(@codebook, @previous)
+    + layout.stretches_fields(block, @codebook, @stretches)
 }
 
 // `previous` is the codebook that the decoder already has.
@@ -85,44 +95,76 @@ pub fn Plan.new(previous: Codebook, take codebook: Codebook, priced: [Priced]) -
 }
 
 pub simd fn Plan.write(self, block: Block, edit writer: rice.Writer) {
+  claim writer.written == old writer.written + @coded(block)
+
   simd512.enable()
   @codebook.write(@previous, edit writer)
   prices = Tariff.of(@codebook)
-  level_shifts: [Shift; 2] = [prices.jump_shift, Int(prices.recalled_bits) - 1]
   var codes = Codes.new(block.size + 3 * @stretches.size)
-  for stretch in @stretches {
-    origin = block.before(stretch.start)
-    matches = prices.matches(stretch)
-    is_recalled = matches != 0
-    codes.push(
-      u32(stretch.size() - 1),
-      prices.length_shift,
-      (prices.level_count > 0) & (not is_recalled),
-    )
+  for at, stretch in @stretches {
+    invariant codes.bits() == layout.stretches_fields(block, @codebook, @stretches[..at])
 
-    // A one and then an index is the index's code, with its width as the shift.
-    (index, jump) = (u32(matches.trailing_zeros()), rice.fold(stretch.level, origin))
-    choice = Int(is_recalled)
-    codes.push([jump, index][choice], level_shifts[choice])
-    codes.push_if(not is_recalled, rice.fold(i32(stretch.shift), i32(prices.usual_shift)), 0)
-
-    // A `for` would be unrolled, which only adds branches when most stretches take a row or two.
-    var expected = prices.expected_row(origin, stretch.level), at: Int = stretch.start
-    loop {
-      row = block.row(at)
-      var numbers = [u32(0); row_size]
-      for lane in 0..row_size {
-        numbers[lane] = rice.fold(row[lane], expected[lane])
-        expected[lane] = stretch.level
-      }
-
-      codes.push_row(numbers, stretch.shift, min(stretch.end - at, row_size))
-      at += row_size
-      if at >= stretch.end { break }
-    }
+    list_header(stretch, block.before(stretch.start), prices, edit codes)
+    list_leftovers(stretch, block, prices, edit codes)
+    proof unfold layout.stretch_fields(block, @codebook, stretch)
   }
 
   codes.write(edit writer)
+}
+
+// Lists the codes of a stretch's length, its level and its shift.
+inline fn list_header(stretch: Stretch, origin: i32, prices: Tariff, edit codes: Codes) {
+  claim codes.bits()
+    == (old codes).bits()
+      + rice.code(u32(stretch.size() - 1), prices.length_shift)
+      + layout.level_fields(prices.codebook, origin, stretch.as_level())
+
+  matches = prices.matches(stretch)
+  is_recalled = matches != 0
+  codes.push(
+    u32(stretch.size() - 1),
+    prices.length_shift,
+    (prices.level_count > 0) & (not is_recalled),
+  )
+
+  // A one and then an index is the index's code, with its width as the shift.
+  (index, jump) = (u32(matches.trailing_zeros()), rice.fold(stretch.level, origin))
+  level_shifts: [Shift; 2] = [prices.jump_shift, Int(prices.recalled_bits) - 1]
+  proof if is_recalled { rice.narrow_code(index, level_shifts[1]) }
+  choice = Int(is_recalled)
+  codes.push([jump, index][choice], level_shifts[choice])
+  codes.push_if(not is_recalled, rice.fold(i32(stretch.shift), i32(prices.usual_shift)), 0)
+}
+
+inline fn list_leftovers(stretch: Stretch, block: Block, prices: Tariff, edit codes: Codes) {
+  spec curve = prices.codebook.curve
+  spec all = layout.leftovers(block, curve, stretch.start, stretch.level, stretch.size())
+  claim codes.bits() == (old codes).bits() + rice.codes(all, stretch.shift)
+
+  // A `for` would be unrolled, which only adds branches when most stretches take a row or two.
+  var at: Int = stretch.start
+  var expected = prices.expected_row(block.before(stretch.start), stretch.level)
+  loop {
+    spec age = at - stretch.start
+
+    invariant stretch.start <= at < stretch.end
+    invariant codes.bits() == (old codes).bits() + rice.codes(all[..age], stretch.shift)
+    invariant tariff.are_expected(block, curve, stretch.start, stretch.level, age, expected)
+
+    row = block.row(at)
+    var numbers = [u32(0); row_size]
+    for lane in 0..row_size { numbers[lane] = rice.fold(row[lane], expected[lane]) }
+    expected = [stretch.level; row_size]
+
+    count = min(stretch.end - at, row_size)
+    spec done = at - stretch.start
+    prove numbers[..count] == all[done..done + count]
+    proof rice.series_join(all[..done], numbers[..count], stretch.shift)
+    codes.push_row(numbers, stretch.shift, count)
+    at += row_size
+    if at >= stretch.end { break }
+    proof tariff.level_is_expected(block, curve, stretch.start, stretch.level, at - stretch.start)
+  }
 }
 
 // Fills in the samples and returns their stretches, or returns none if a field is out of range.
