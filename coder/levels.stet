@@ -1,6 +1,7 @@
 // The levels that a signal keeps coming back to. A stretch at one of them only has to say which.
 
 import ./layout
+import ./parsing
 import ./rice { Shift }
 
 pub const max_levels = 16
@@ -53,13 +54,18 @@ pub fn write(levels: Levels, jump_shift: Shift, edit writer: rice.Writer) {
 pub fn read(edit reader: rice.Reader, jump_shift: Shift) -> Levels? {
   require reader.position <= 200
   claim reader.position <= 1100
+  spec parsed = parsing.levels_at(old reader.bytes, old reader.position, jump_shift)
+  claim if result is some(known) { parsed == (known, reader.position) } else { parsed is none }
 
   count = reader.get(count_width)
   if count > max_levels { return none }
 
   var levels = List<Level>(), value = i32(0)
+  spec start = reader.position
   for at in 0..count {
     invariant reader.position <= 210 + 53 * at
+    invariant (levels, reader.position) == parsing.entries(reader.bytes, start, jump_shift, at)
+    invariant value == if at == 0 { 0 } else { levels[at - 1].value }
 
     value = rice.unfold(reader.get_code(jump_shift), value)
     levels.push(Level { value, shift: reader.get(rice.shift_width) })

@@ -5,6 +5,7 @@
 // wherever the signal had got to.
 
 import ./layout
+import ./parsing
 import ./rice
 
 pub const max_taps = 8
@@ -66,12 +67,20 @@ pub fn Curve.write(self, edit writer: rice.Writer) {
 pub fn read(edit reader: rice.Reader) -> Curve? {
   require reader.position <= 60
   claim reader.position <= 190
+  spec parsed = parsing.curve_at(old reader.bytes, old reader.position)
+  claim if result is some(curve) { parsed == (curve, reader.position) } else { parsed is none }
 
   count = reader.get(count_width)
   if count > max_taps { return none }
 
   var curve = Curve {}
-  for age in 0..count { curve.taps[age] = i32(reader.get(tap_width) - 2 * whole) }
+  spec start = reader.position
+  for age in 0..count {
+    invariant reader.position == start + tap_width * age
+    invariant curve == parsing.taps(reader.bytes, start, age)
+
+    curve.taps[age] = i32(reader.get(tap_width) - 2 * whole)
+  }
 
   curve
 }

@@ -10,6 +10,7 @@ import ./frames { SampleCount, max_samples }
 import ./layout
 import ./levels { Level, Levels }
 import ./packing { Codes }
+import ./parsing
 import ./rice { Shift }
 import ./rows { row_size }
 import ./settling { Curve, Tap }
@@ -56,6 +57,8 @@ fn Codebook.write(self, previous: Codebook, edit writer: rice.Writer) {
 pub fn Codebook.read_next(self, edit reader: rice.Reader) -> Codebook? {
   require reader.position <= 40
   claim reader.position <= 1100
+  spec parsed = parsing.codebook_at(old reader.bytes, old reader.position, self)
+  claim if result is some(next) { parsed == (next, reader.position) } else { parsed is none }
 
   length_shift = reader.get(rice.shift_width)
   jump_shift = reader.get(rice.shift_width)
@@ -66,6 +69,10 @@ pub fn Codebook.read_next(self, edit reader: rice.Reader) -> Codebook? {
 }
 
 inline fn Codebook.read_level(self, origin: i32, edit reader: rice.Reader) -> Level? {
+  spec parsed = parsing.level_at(old reader.bytes, old reader.position, self, origin)
+  claim if result is some(level) { parsed == (level, reader.position) } else { parsed is none }
+  claim reader.position <= old reader.position + 97
+
   if not @levels.is_empty() and reader.get(1) == 1 {
     return try @levels.get(reader.get(levels.index_width(@levels.size)))
   }
@@ -176,11 +183,18 @@ pub simd fn Codebook.read_stretches(
   edit padded: [i32],
 ) -> List<Stretch>? {
   require reader.position <= 1100, row_size <= padded.size <= max_samples + row_size
+  spec size = old padded.size - row_size
+  spec parsed = parsing.stretches_at(old reader.bytes, old reader.position, self, before, size)
+  claim (result is none) == (parsed is none)
+  claim if parsed is some(found) {
+    padded[..size] == found.samples and reader.position == found.end
+  }
 
   simd512.enable()
   count = padded.size - row_size
   var taps = [Tap(0); row_size]
   for age, tap in @curve.taps { taps[age] = tap }
+  prove every age in 0..row_size { taps[age] == @curve.tap(age) }
 
   var stretches = List<Stretch>(), start: SampleCount = 0
   var windows = List.filled(padded.size, u32(0))
@@ -188,26 +202,74 @@ pub simd fn Codebook.read_stretches(
   while start < count {
     invariant reader.position <= old reader.position + 200 * start
 
-    end = start + 1 + reader.get_code(@length_shift)
-    if end > count { return none }
-    origin = if start == 0 { before } else { padded[start - 1] }
-    Level { value: level, shift } = try @read_level(origin, edit reader)
-    reader.find_codes(shift, end - start, edit windows[start..], edit padded[start..])
+    spec last = if start == 0 { before } else { padded[start - 1] }
+    spec rest = parsing.stretches_at(reader.bytes, reader.position, self, last, count - start)
 
-    var expected = [i32(0); row_size]
-    for age in 0..row_size { expected[age] = settling.expected(origin, level, taps[age]) }
-    for at in start..end by row_size {
-      edit row = padded[at..at + row_size]
-      for lane in 0..row_size {
-        row[lane] =
-          rice.unfold(rice.number_in(windows[at + lane], shift, row[lane]), expected[lane])
-        expected[lane] = level
-      }
+    invariant start <= count, (rest is none) == (parsed is none)
+    invariant if rest is some(later) and parsed is some(found) {
+      found.samples == padded[..start] + later.samples and found.end == later.end
     }
 
+    origin = if start == 0 { before } else { padded[start - 1] }
+    spec (done, position) = (padded[..start], reader.position)
+    proof unfold parsing.stretch_at(reader.bytes, position, self, origin)
+    end = start + 1 + reader.get_code(@length_shift)
+    if end > count { return none }
+    Level { value: level, shift } = try @read_level(origin, edit reader)
+    spec samples = parsing.settled(
+      reader.bytes,
+      reader.position,
+      @curve,
+      origin,
+      Level { value: level, shift },
+      end - start,
+    )
+    reader.find_codes(shift, end - start, edit windows[start..], edit padded[start..])
+    add_expected(origin, level, shift, taps, windows[start..], edit padded[start..], end - start)
+    prove padded[start..end] == samples and padded[..start] == done
+    prove parsing.stretch_at(reader.bytes, position, self, origin)
+      == parsing.Samples { samples, end: reader.position }
     stretches.push(Stretch { start, end, level, shift })
     start = end
   }
 
   stretches
+}
+
+// Turns the codes that were found for a stretch into its samples. It spills into the next row.
+inline fn add_expected(
+  origin: i32,
+  level: i32,
+  shift: Shift,
+  taps: [Tap; row_size],
+  windows: [u32],
+  edit samples: [i32],
+  count: Size,
+) {
+  require count + row_size <= windows.size, count + row_size <= samples.size
+  claim every age in 0..count {
+    number = rice.number_in(windows[age], shift, (old samples)[age])
+    samples[age] == rice.unfold(number, settling.expected(origin, level, taps.get(age) else 0))
+  }
+
+  var expected = [i32(0); row_size]
+  for age in 0..row_size { expected[age] = settling.expected(origin, level, taps[age]) }
+  for at in 0..count by row_size {
+    invariant every lane in 0..row_size {
+      expected[lane] == settling.expected(origin, level, taps.get(at + lane) else 0)
+    }
+
+    invariant every age in at..count { samples[age] == (old samples)[age] }
+    invariant every age in 0..min(at, count) {
+      number = rice.number_in(windows[age], shift, (old samples)[age])
+      samples[age] == rice.unfold(number, settling.expected(origin, level, taps.get(age) else 0))
+    }
+
+    edit row = samples[at..at + row_size]
+    for lane in 0..row_size {
+      row[lane] = rice.unfold(rice.number_in(windows[at + lane], shift, row[lane]), expected[lane])
+    }
+
+    expected = [level; row_size]
+  }
 }
