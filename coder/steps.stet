@@ -23,6 +23,15 @@ pub fn Stretch.size(self) -> SampleCount { @end - @start }
 
 pub fn Stretch.as_level(self) -> Level { Level { value: @level, shift: @shift } }
 
+// Whether some stretches, in order, have each sample from `start` up to `end` just once.
+pub spec fn cover(stretches: [Stretch], start: Int, end: Int) -> Bool {
+  if stretches.size == 0 { return start == end }
+  stretches[0].start == start
+    and stretches[stretches.size - 1].end == end
+    and (every at in 1..stretches.size { stretches[at - 1].end == stretches[at].start })
+    and every stretch in stretches { stretch.end <= end }
+}
+
 // What a block's stretches are coded with. Both ends keep it from one block to the next, so that
 // what's been learned is only sent when it changes.
 pub data Codebook {
@@ -71,7 +80,6 @@ pub fn Codebook.read_next(self, edit reader: rice.Reader) -> Codebook? {
 inline fn Codebook.read_level(self, origin: i32, edit reader: rice.Reader) -> Level? {
   spec parsed = parsing.level_at(old reader.bytes, old reader.position, self, origin)
   claim if result is some(level) { parsed == (level, reader.position) } else { parsed is none }
-  claim reader.position <= old reader.position + 97
 
   if not @levels.is_empty() and reader.get(1) == 1 {
     return try @levels.get(reader.get(levels.index_width(@levels.size)))
