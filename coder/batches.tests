@@ -1,5 +1,3 @@
-import ./steps { Codebook }
-
 // The samples of a stretch, and a guess at its level.
 data Piece { first: i32, rest: List<i8>, level: i32, is_near: Bool }
 
@@ -17,9 +15,9 @@ test "stretches are fitted in a batch just as they are alone" (
   }
 
   prices = Tariff.of(Codebook { ..codebook, levels: [] })
-  var batches = sorted(block, spans, shift)
-  fit(edit batches, block, prices)
-  expect in_order(batches) == spans.map(span => {
+  var batches = Batches.of(block, spans, shift)
+  batches.fit(block, prices)
+  expect batches.in_order(proof_only(block), proof_only(codebook)) == spans.map(span => {
     fitting.fit(block, prices, Stretch {
       start: span.start,
       end: span.end,

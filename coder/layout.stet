@@ -88,6 +88,19 @@ pub spec fn leftovers_size(
   leftovers_size(block, curve, start, level, count - 1) + rice.code_size(last, level.shift)
 }
 
+// The same, if those after the first `seen` had the shortest code.
+pub spec fn least_leftovers(
+  block: Block,
+  curve: Curve,
+  start: Int,
+  level: Level,
+  count: Int,
+  seen: Int,
+) -> Int {
+  leftovers_size(block, curve, start, level, min(seen, count))
+    + max(count - seen, 0) * (level.shift + 1)
+}
+
 // The size of the fields that give a stretch's level and its shift.
 pub spec fn level_size(codebook: Codebook, origin: i32, level: Level) -> Int {
   claim 1 <= result <= 97

@@ -1,6 +1,6 @@
 // Decides how to code a block as steps.
 
-import ./batches { Batch }
+import ./batches { Batches }
 import ./block { Block }
 import ./learning
 import ./levels
@@ -20,7 +20,13 @@ const max_curves_tried = 2
 const rare_shift = 9
 
 // A way to code a block that may still have steps that don't pay. `bits` is its exact size.
-data Draft { codebook: Codebook, fitted: List<Batch>, stretches: List<Priced>, bits: Int }
+data Draft { codebook: Codebook, fitted: Batches, stretches: List<Priced>, bits: Int }
+
+spec fn Draft.is_exact(self, block: Block) -> Bool {
+  @fitted.cover(block)
+    and @fitted.are_exact(block, @codebook)
+    and tariff.cover(@stretches, block.size)
+}
 
 // `previous` is the codebook of the last block that had steps.
 pub fn plan(block: Block, previous: Codebook) -> Plan {
@@ -29,6 +35,8 @@ pub fn plan(block: Block, previous: Codebook) -> Plan {
   estimate = Noise.of(block)
   var best = draft(block, previous, previous, estimate)
   for _ in 0..max_curves_tried {
+    invariant best.is_exact(block)
+
     curve = learning.better_curve(block, best.codebook.curve, best.stretches) else break
     next = draft(
       block,
@@ -69,6 +77,9 @@ fn pruned(
 
 // Searches for steps with the curve and the prices of `trial`, and fits a level to each stretch.
 fn draft(block: Block, previous: Codebook, trial: Codebook, estimate: Noise) -> Draft {
+  require block.size > 0
+  claim result.is_exact(block)
+
   shift = estimate.typical.log2().round().to_int_clamped(0, 31)
   untuned = Codebook { ..trial, usual_shift: shift, levels: [] }
   spans = search.divide(
@@ -78,29 +89,39 @@ fn draft(block: Block, previous: Codebook, trial: Codebook, estimate: Noise) -> 
     step_price(trial),
     trial.length_shift >= rare_shift,
   )
-  var fitted = batches.sorted(block, spans, shift)
-  batches.fit(edit fitted, block, Tariff.of(untuned))
+  var fitted = Batches.of(block, spans, shift)
+  fitted.fit(block, Tariff.of(untuned))
 
-  stretches = batches.in_order(fitted)
+  stretches = fitted.in_order(proof_only(block), proof_only(untuned))
   codebook = tuned(block, untuned, stretches)
-  bits = codebook.bits(previous) + batches.reprice(edit fitted, Tariff.of(codebook))
+  bits = codebook.bits(previous) + fitted.reprice(proof_only(block), Tariff.of(codebook))
   Draft { codebook, fitted, stretches, bits }
 }
 
 // Returns the smallest of three codings: with no levels remembered, with the ones that the decoder
 // already has, or with the ones that recur in this block.
 fn with_levels(block: Block, previous: Codebook, unshared: Draft) -> (Codebook, List<Priced>) {
-  var best = copy unshared.codebook, fewest = unshared.bits, snapped: List<Batch>? = none
+  proved require unshared.is_exact(block)
+  claim tariff.cover(result.1, block.size), tariff.are_exact(result.1, block, result.0)
+
+  var best = copy unshared.codebook, fewest = unshared.bits, snapped: Batches? = none
   found = recurring.find_levels(block, Tariff.of(unshared.codebook), unshared.stretches)
   for at, known in [previous.levels, found] {
+    invariant if snapped is some(shared) {
+      shared.cover(block) and shared.are_exact(block, best)
+    } else {
+      best == unshared.codebook
+    }
+
     if known.is_empty() or (at > 0 and known == previous.levels) { continue }
     codebook = Codebook { ..unshared.codebook, levels: known }
     var shared = copy unshared.fitted
-    bits = codebook.bits(previous) + batches.snap(edit shared, block, Tariff.of(codebook))
+    bits = codebook.bits(previous) + shared.snap(block, Tariff.of(codebook))
     if bits < fewest { (best, fewest, snapped) = (codebook, bits, shared) }
   }
 
-  (best, batches.in_order(if snapped is some(shared) { shared[..] } else { unshared.fitted[..] }))
+  chosen = if snapped is some(shared) { shared } else { unshared.fitted }
+  (best, chosen.in_order(proof_only(block), proof_only(best)))
 }
 
 // About what one more step would cost: the shortest codes for a length and a level. The search
@@ -117,6 +138,8 @@ fn step_price(codebook: Codebook) -> Int {
 
 // Returns the codebook with the shifts that suit these stretches.
 simd fn tuned(block: Block, codebook: Codebook, stretches: [Priced]) -> Codebook {
+  claim result.curve == codebook.curve
+
   var lengths = List.filled(stretches.size, u32(0)), jumps = copy lengths
   var shifts = List.filled(stretches.size, u8(0))
   for at, Priced { stretch, .. } in stretches {

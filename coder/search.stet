@@ -47,6 +47,15 @@ const escape_bits = F32(escape_quotient + rice.shift_width) - 0.5
 
 pub data Span { start: SampleCount, end: SampleCount, level: i32 } where start < end
 
+// Whether the spans, in order, have each of a block's samples just once.
+pub spec fn cover(spans: [Span], size: Int) -> Bool {
+  0 < spans.size <= size
+    and spans[0].start == 0
+    and spans[spans.size - 1].end == size
+    and (every at in 1..spans.size { spans[at - 1].end == spans[at].start })
+    and every span in spans { span.end <= size }
+}
+
 const searches = 4
 
 // How many parts a search goes on into the next quarter, at least, before it's left to go alone.
@@ -420,6 +429,8 @@ pub simd fn divide(
   step_bits: Int,
   are_steps_rare: Bool = false,
 ) -> List<Span> {
+  claim block.size == 0 or cover(result, block.size)
+
   simd512.enable()
   outlook = Outlook.new(curve, estimate, step_bits)
   part_count = estimate.ahead.size
@@ -478,8 +489,19 @@ inline fn are_same(keys: [i32; lanes], others: [i32; lanes]) -> Bool {
 }
 
 inline fn trace_back(block: Block, trails: [Trail]) -> List<Span> {
+  claim block.size == 0 or cover(result, block.size)
+
   var spans = List<Span>(), end: SampleCount = block.size
   while end > 0 {
+    invariant spans.size <= block.size - end, every span in spans { span.end <= block.size }
+    invariant if spans.last() is some(last) {
+      last.start == end and spans[0].end == block.size
+    } else {
+      end == block.size
+    }
+
+    invariant every i in 1..spans.size { spans[i].end == spans[i - 1].start }
+
     trail = trails[(end - 1) / part_size]
     at = (end - 1) % part_size
     start = Int(trail.keys[at]) & start_mask

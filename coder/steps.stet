@@ -86,7 +86,8 @@ inline fn Codebook.read_level(self, origin: i32, edit reader: rice.Reader) -> Le
   }
 
   value = rice.unfold(reader.get_code(@jump_shift), origin)
-  Level { value, shift: try Shift.of(rice.unfold(reader.get_code(0), i32(@usual_shift))) }
+  change = reader.get_code(0)
+  Level { value, shift: try Shift.of(rice.unfold(change, i32(@usual_shift))) }
 }
 
 // One way to code a block, and the exact size that it comes to.

@@ -83,6 +83,27 @@ pub spec fn Priced.has_leftovers(self, block: Block, curve: Curve) -> Bool {
     == layout.leftovers_size(block, curve, @stretch.start, @stretch.as_level(), @stretch.size())
 }
 
+// Whether the two have the same samples, whatever their levels.
+pub spec fn Priced.spans(self, stretch: Stretch) -> Bool {
+  @stretch.start == stretch.start and @stretch.end == stretch.end
+}
+
+// Whether the stretches, in order, have each sample up to `end` just once.
+pub spec fn cover(stretches: [Priced], end: Int) -> Bool {
+  if stretches.size == 0 { return end == 0 }
+  stretches.size <= end
+    and stretches[0].stretch.start == 0
+    and stretches[stretches.size - 1].stretch.end == end
+    and (every at in 1..stretches.size {
+      stretches[at - 1].stretch.end == stretches[at].stretch.start
+    })
+    and every one in stretches { one.stretch.end <= end }
+}
+
+pub spec fn are_exact(stretches: [Priced], block: Block, codebook: Codebook) -> Bool {
+  every one in stretches { one.is_exact(block, codebook) }
+}
+
 pub inline fn Tariff.price(self, block: Block, stretch: Stretch) -> Priced {
   claim result.stretch == stretch, result.is_exact(block, @codebook)
 
