@@ -2,6 +2,7 @@
 
 import ./batches { Batches }
 import ./block { Block }
+import ./layout
 import ./learning
 import ./levels
 import ./noise { Noise }
@@ -31,6 +32,7 @@ spec fn Draft.is_exact(self, block: Block) -> Bool {
 // `previous` is the codebook of the last block that had steps.
 pub fn plan(block: Block, previous: Codebook) -> Plan {
   require block.size > 0
+  claim result.previous == previous, result.is_exact(block)
 
   estimate = Noise.of(block)
   var best = draft(block, previous, previous, estimate)
@@ -60,8 +62,13 @@ fn pruned(
   take first: Codebook,
   take unpruned: List<Priced>,
 ) -> Plan {
+  proved require tariff.cover(unpruned, block.size), tariff.are_exact(unpruned, block, first)
+  claim result.previous == previous, result.is_exact(block)
+
   var codebook = take first, stretches = take unpruned
   loop {
+    invariant tariff.cover(stretches, block.size), tariff.are_exact(stretches, block, codebook)
+
     count = stretches.size
     pruning.prune(block, Tariff.of(codebook), edit stretches)
     if stretches.size == count { break }
@@ -69,9 +76,21 @@ fn pruned(
     if retuned == codebook { break }
     codebook = retuned
     prices = Tariff.of(codebook)
-    for edit one in stretches { one = prices.priced(block, one.stretch, one.leftover_bits) }
+    spec before = stretches
+    for at, edit one in stretches {
+      invariant every i in 0..at {
+        stretches[i].stretch == before[i].stretch and stretches[i].is_exact(block, codebook)
+      }
+
+      invariant stretches[at..] == before[at..]
+
+      one = prices.priced(block, one.stretch, one.leftover_bits)
+    }
   }
 
+  prove stretches.sum(one => one.bits) == stretches
+    .map(one => one.stretch)
+    .sum(stretch => layout.stretch_size(block, codebook, stretch))
   Plan.new(previous, codebook, stretches)
 }
 

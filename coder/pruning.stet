@@ -1,11 +1,13 @@
 // Removes each step that doesn't save more bits than it costs, by an exact count.
 
+part proofs/pruning
+
 import cpu/simd512
 import ./block { Block }
 import ./fitting
 import ./levels { Level }
 import ./screening
-import ./steps { Stretch }
+import ./steps { Codebook, Stretch }
 import ./tariff { Priced, Tariff }
 
 // Fitting seldom improves on `between` by more than this many bits, and a quarter for each sample.
@@ -14,6 +16,10 @@ pub const fitting_gain = 4
 // A stretch's size doesn't depend on its neighbors, so joining some can only change the worth of
 // the steps near them. One pass with a stack therefore leaves no step that should go.
 pub simd fn prune(block: Block, prices: Tariff, edit stretches: List<Priced>) {
+  spec codebook = prices.codebook
+  proved require tariff.cover(stretches, block.size), tariff.are_exact(stretches, block, codebook)
+  claim tariff.cover(stretches, block.size), tariff.are_exact(stretches, block, codebook)
+
   simd512.enable()
   doubts = screening.screen(block, prices, stretches)
 
@@ -21,9 +27,15 @@ pub simd fn prune(block: Block, prices: Tariff, edit stretches: List<Priced>) {
   // it's no guide near one that has been joined.
   var kept: Size = 0, at: Size = 0, intact_count = 0
   while at < stretches.size {
+    invariant kept <= at <= stretches.size, stretches[at..] == (old stretches)[at..]
+    invariant is_stack(stretches[..kept], block, codebook, end_before(old stretches, at))
+
     if intact_count >= 2 {
       cleared_count = min(doubts.next(at), stretches.size) - at
+      spec stack = stretches[..kept]
       if kept < at { stretches.copy_items(at, kept, cleared_count) }
+      prove stretches[..kept + cleared_count] == stack + (old stretches)[at..at + cleared_count]
+      proof stack_takes_run(stack, block, codebook, old stretches, at, at + cleared_count)
       (kept, at) = (kept + cleared_count, at + cleared_count)
       if at == stretches.size { break }
     }
@@ -31,6 +43,11 @@ pub simd fn prune(block: Block, prices: Tariff, edit stretches: List<Priced>) {
     var right = copy stretches[at]
     intact_count += 1
     loop {
+      invariant kept <= at,
+        right.is_exact(block, codebook),
+        right.stretch.end == stretches[at].stretch.end
+      invariant is_stack(stretches[..kept], block, codebook, right.stretch.start)
+
       if (intact_count < 2 or doubts.has_pair(at))
           and kept >= 1
           and join(block, prices, stretches[kept - 1], right) is some(joined) {
@@ -47,7 +64,10 @@ pub simd fn prune(block: Block, prices: Tariff, edit stretches: List<Priced>) {
       intact_count = 0
     }
 
+    spec below = stretches[..kept]
     stretches[kept] = right
+    prove stretches[..kept + 1] == below + [right]
+    proof stack_takes_one(below, block, codebook, right)
     (kept, at) = (kept + 1, at + 1)
   }
 
@@ -56,6 +76,9 @@ pub simd fn prune(block: Block, prices: Tariff, edit stretches: List<Priced>) {
 
 // Returns one stretch that's no larger than the two, if one of theirs or a level between will do.
 inline fn join(block: Block, prices: Tariff, left: Priced, right: Priced) -> Priced? {
+  proved require left.stretch.end == right.stretch.start
+  claim if result is some(joined) { is_join(joined, left, right, block, prices.codebook) }
+
   guess = between(left.stretch, right.stretch)
   choices = [left.stretch.as_level(), right.stretch.as_level(), guess.as_level()]
   leftovers = prices.leftover_bits(block, guess.start, guess.end, choices)
@@ -83,6 +106,9 @@ inline fn bridge(
   blip: Priced,
   right: Priced,
 ) -> Priced? {
+  proved require left.stretch.end < right.stretch.start
+  claim if result is some(joined) { is_join(joined, left, right, block, prices.codebook) }
+
   (start, end) = (left.stretch.start, right.stretch.end)
   leftovers =
     prices.leftover_bits(block, start, end, [left.stretch.as_level(), right.stretch.as_level()])

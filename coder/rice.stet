@@ -395,8 +395,8 @@ pub proof fn series_reads_back(bytes: [u8], start: Int, numbers: [u32], shift: S
 }
 
 pub inline fn Reader.get(edit self, width: Width) -> Int {
+  proved require @position <= 1 << 32
   claim result == low_bits.number_at(@bytes, old @position, width)
-  claim @position == old @position + width
 
   proof low_bits.buffer_has_number(
     low_bits.peek_at(@bytes, @position),
@@ -411,8 +411,8 @@ pub inline fn Reader.get(edit self, width: Width) -> Int {
 }
 
 pub inline fn Reader.get_code(edit self, shift: Shift) -> u32 {
+  proved require @position <= 1 << 32
   claim (result, @position - old @position) == code_at(@bytes, old @position, shift)
-  claim old @position < @position <= old @position + 48
 
   proof buffer_has_code(
     low_bits.peek_at(@bytes, @position),

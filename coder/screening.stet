@@ -26,6 +26,8 @@ inline fn has_bit(words: [u32], at: Size) -> Bool { (words[at >> 4] >> (at & 15)
 
 // Returns the first stretch from `at` on that's in any doubt, or else a position past the last.
 pub inline fn Doubts.next(self, at: Size) -> Size {
+  claim at <= result or result == 16 * @pairs.size
+
   var skipped = at & 15
   for word in at >> 4..@pairs.size {
     bits = ((@pairs[word] | @triples[word]) & 0xffff) >> skipped

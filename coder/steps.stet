@@ -78,6 +78,7 @@ pub fn Codebook.read_next(self, edit reader: rice.Reader) -> Codebook? {
 }
 
 inline fn Codebook.read_level(self, origin: i32, edit reader: rice.Reader) -> Level? {
+  proved require reader.position <= 1 << 30
   spec parsed = parsing.level_at(old reader.bytes, old reader.position, self, origin)
   claim if result is some(level) { parsed == (level, reader.position) } else { parsed is none }
 
@@ -104,8 +105,17 @@ pub spec fn Plan.coded(self, block: Block) -> [Bool] {
     + layout.stretches_fields(block, @codebook, @stretches)
 }
 
+// Whether the plan has each of a block's samples just once, and is as large as it says.
+pub spec fn Plan.is_exact(self, block: Block) -> Bool {
+  cover(@stretches, 0, block.size) and @stretches.size <= block.size and @bits == @coded(block).size
+}
+
 // `previous` is the codebook that the decoder already has.
 pub fn Plan.new(previous: Codebook, take codebook: Codebook, priced: [Priced]) -> Plan {
+  claim result.previous == previous, result.codebook == codebook
+  claim result.stretches == priced.map(one => one.stretch)
+  claim result.bits == layout.codebook_fields(codebook, previous).size + priced.sum(one => one.bits)
+
   bits = codebook.bits(previous) + priced.sum(one => one.bits)
   Plan { previous, codebook, stretches: priced.map(one => one.stretch), bits }
 }
