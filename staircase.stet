@@ -11,6 +11,8 @@ import ./coder/backlog { Backlog }
 import ./coder/block { Block }
 import ./coder/differences { Differences }
 import ./coder/frames
+import ./coder/layout
+import ./coder/parsing
 import ./coder/planner
 import ./coder/rice
 import ./coder/rows { row_size }
@@ -88,6 +90,20 @@ pub fn Encoder.finish(take self, edit out: List<u8>) {
 }
 
 fn Encoder.payload(edit self, block: Block) -> List<u8> {
+  require block.size > 0
+  proved require @last_sample is none or @last_sample == block.before(0)
+
+  // A decoder that has kept up reads just these samples, and is left with this codebook.
+  claim parsing.payload(result, block.size, old @codebook, @last_sample)
+    == parsing.Payload { samples: block.samples(), codebook: @codebook }
+
+  // The payload is no larger than it would be as plain differences, with any shift.
+  claim every shift in 0..32 {
+    opening = layout.opening(@last_sample, block.before(0), false)
+    result.size
+      <= (opening + layout.differences(block.before(0), block.samples(), shift)).size.ceil_div(8)
+  }
+
   plain = Differences.of(block)
   plan = planner.plan(block, @codebook)
   has_steps = plan.bits < plain.bits
@@ -97,7 +113,14 @@ fn Encoder.payload(edit self, block: Block) -> List<u8> {
   if @last_sample is none { writer.put(u64(u32.wrap(block.before(0))), sample_width) }
   writer.put(u64(has_steps), 1)
   if has_steps { plan.write(block, edit writer) } else { plain.write(edit writer) }
-  writer.finish()
+  bytes = writer.finish()
+  proof if has_steps {
+    parsing.stepped_payload_reads_back(bytes, block, plan, @last_sample)
+  } else {
+    parsing.plain_payload_reads_back(bytes, block, plain.shift, @codebook, @last_sample)
+  }
+
+  bytes
 }
 
 // The samples from `start` up to `end` of a block, which rest at one level. If a stretch ends
@@ -142,19 +165,32 @@ pub fn Decoder.finish(self) fails Damaged {
 
 fn Decoder.read_block(edit self) -> DecodedBlock? fails Damaged {
   frame = try @frames.next()
+  @read_payload(frame) else fail :bad_block(frame.offset)
+}
+
+// Returns none if the payload doesn't follow the format.
+fn Decoder.read_payload(edit self, frame: frames.Frame) -> DecodedBlock? {
+  require frame.count > 0
+  spec parsed = parsing.payload(frame.payload, frame.count, old @codebook, old @last_sample)
+  claim (result is none) == (parsed is none)
+  claim if result is some(block) {
+    parsed == parsing.Payload { samples: block.samples, codebook: @codebook }
+      and @last_sample == block.samples.last()
+  }
+
+  proof unfold parsing.payload(frame.payload, frame.count, @codebook, @last_sample)
   var reader = rice.Reader.new(frame.payload)
   before = @last_sample else i32.wrap(reader.get(sample_width))
   var samples = List.filled(frame.count + row_size, i32(0)), storage = Storage.differences
   if reader.get(1) == 1 {
-    @codebook = @codebook.read_next(edit reader) else fail :bad_block(frame.offset)
-    stretches =
-      @codebook.read_stretches(edit reader, before, edit samples) else fail :bad_block(frame.offset)
+    @codebook = try @codebook.read_next(edit reader)
+    stretches = try @codebook.read_stretches(edit reader, before, edit samples)
     storage = :steps(stretches.map(s => Stretch { start: s.start, end: s.end, level: s.level }))
   } else {
     differences.read(edit reader, before, edit samples)
   }
 
-  if not reader.is_at_end() { fail :bad_block(frame.offset) }
+  if not reader.is_at_end() { return none }
 
   samples.truncate(frame.count)
   @last_sample = samples[frame.count - 1]

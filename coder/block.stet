@@ -7,7 +7,11 @@ import ./rows { Counts, Samples, row_size }
 // coded from the sample before it. It ends with a spare row, so that a row can start anywhere.
 pub type Block { values: [i32; 1 + max_samples + row_size], pub readonly size: SampleCount = 0 }
 
-pub fn Block.new() -> Block { Block { values: [0; 1 + max_samples + row_size] } }
+pub fn Block.new() -> Block {
+  claim result.size == 0
+
+  Block { values: [0; 1 + max_samples + row_size] }
+}
 
 pub fn Block.samples(self) -> [i32] { @values[1..1 + @size] }
 

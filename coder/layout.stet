@@ -168,6 +168,12 @@ pub spec fn stretches_fields(block: Block, codebook: Codebook, stretches: [Stret
     + stretch_fields(block, codebook, last)
 }
 
+// What comes before a payload's differences or steps. `before` stands in for the last sample.
+pub spec fn opening(last_sample: i32?, before: i32, has_steps: Bool) -> [Bool] {
+  (if last_sample is none { field(u64(u32.wrap(before)), 32) } else { [] })
+    + field(u64(has_steps), 1)
+}
+
 proof fn leftovers_have_size(block: Block, curve: Curve, start: Int, level: Level, count: Int) {
   require count >= 0
   decreases count

@@ -4,13 +4,13 @@
 part proofs/parsing
 
 import cursor/low_bits { number_at }
-import ./bit_lists { field, has_bits, has_both }
+import ./bit_lists { field, has_bits, has_both, is_padded }
 import ./block { Block }
 import ./layout
 import ./levels { Level, Levels, max_levels }
 import ./rice { Shift, shift_width }
 import ./settling { Curve, max_taps, tap_width, whole }
-import ./steps { Codebook, Stretch }
+import ./steps { Codebook, Plan, Stretch }
 
 // Some samples, and the position of the bit after them.
 pub spec data Samples { samples: List<i32>, end: Int }
@@ -153,4 +153,28 @@ pub spec fn stretches_at(
   if size > count { return none }
   rest = try stretches_at(bytes, first.end, codebook, first.samples[size - 1], count - size)
   Samples { samples: first.samples + rest.samples, end: rest.end }
+}
+
+// A block's samples, and the codebook that it leaves for the next.
+pub spec data Payload { samples: List<i32>, codebook: Codebook }
+
+pub spec fn payload(bytes: [u8], count: Int, previous: Codebook, last_sample: i32?) -> Payload? {
+  opaque
+
+  claim if result is some(found) { found.samples.size == max(count, 0) }
+
+  before = last_sample else i32.wrap(number_at(bytes, 0, 32))
+  flag = if last_sample is none { 32 } else { 0 }
+  if is_set(bytes, flag) {
+    (codebook, start) = try codebook_at(bytes, flag + 1, previous)
+    found = try stretches_at(bytes, start, codebook, before, count)
+    if rice.ends_at(bytes, found.end) { Payload { samples: found.samples, codebook } } else { none }
+  } else {
+    found = differences(bytes, flag + 1, before, count)
+    if rice.ends_at(bytes, found.end) {
+      Payload { samples: found.samples, codebook: previous }
+    } else {
+      none
+    }
+  }
 }

@@ -1,6 +1,68 @@
 part of parsing
 
-pub proof fn differences_read_back(
+// A payload of differences is read as the samples that it was made from.
+pub proof fn plain_payload_reads_back(
+  bytes: [u8],
+  block: Block,
+  shift: Shift,
+  previous: Codebook,
+  last_sample: i32?,
+) {
+  spec before = block.sample(-1)
+  spec head = layout.opening(last_sample, before, false)
+  spec body = layout.differences(before, block.samples(), shift)
+
+  require last_sample is none or last_sample == before, is_padded(bytes, head + body)
+
+  claim payload(bytes, block.size, previous, last_sample)
+    == Payload { samples: block.samples(), codebook: previous }
+
+  unfold payload(bytes, block.size, previous, last_sample)
+  opening_reads_back(bytes, last_sample, before, false, body)
+  differences_read_back(bytes, head.size, before, block.samples(), shift)
+}
+
+// So is a payload of steps, by any plan that covers the block.
+pub proof fn stepped_payload_reads_back(bytes: [u8], block: Block, plan: Plan, last_sample: i32?) {
+  spec before = block.sample(-1)
+  spec head = layout.opening(last_sample, before, true)
+
+  require last_sample is none or last_sample == before
+  require steps.cover(plan.stretches, 0, block.size), is_padded(bytes, head + plan.coded(block))
+
+  claim payload(bytes, block.size, plan.previous, last_sample)
+    == Payload { samples: block.samples(), codebook: plan.codebook }
+
+  book = layout.codebook_fields(plan.codebook, plan.previous)
+  unfold payload(bytes, block.size, plan.previous, last_sample)
+  opening_reads_back(bytes, last_sample, before, true, plan.coded(block))
+  has_both(bytes, head.size, book, layout.stretches_fields(block, plan.codebook, plan.stretches))
+  codebook_reads_back(bytes, head.size, plan.codebook, plan.previous)
+  stretches_read_back(bytes, head.size + book.size, block, plan.codebook, plan.stretches, 0)
+}
+
+proof fn opening_reads_back(
+  bytes: [u8],
+  last_sample: i32?,
+  before: i32,
+  has_steps: Bool,
+  body: [Bool],
+) {
+  spec head = layout.opening(last_sample, before, has_steps)
+
+  require has_bits(bytes, 0, head + body)
+
+  claim if last_sample is none { i32.wrap(number_at(bytes, 0, 32)) == before }
+  claim is_set(bytes, head.size - 1) == has_steps, has_bits(bytes, head.size, body)
+
+  if last_sample is none {
+    first_field(bytes, 0, u64(u32.wrap(before)), 32, field(u64(has_steps), 1) + body)
+  }
+
+  first_field(bytes, head.size - 1, u64(has_steps), 1, body)
+}
+
+proof fn differences_read_back(
   bytes: [u8],
   position: Int,
   before: i32,
@@ -127,12 +189,7 @@ proof fn update_reads_back(bytes: [u8], position: Int, has_changed: Bool, fields
   first_field(bytes, position, u64(has_changed), 1, if has_changed { fields } else { [] })
 }
 
-pub proof fn codebook_reads_back(
-  bytes: [u8],
-  position: Int,
-  codebook: Codebook,
-  previous: Codebook,
-) {
+proof fn codebook_reads_back(bytes: [u8], position: Int, codebook: Codebook, previous: Codebook) {
   spec bits = layout.codebook_fields(codebook, previous)
 
   require has_bits(bytes, position, bits)
@@ -242,7 +299,7 @@ proof fn stretch_reads_back(
 }
 
 // Wherever bytes have stretches that cover the rest of a block, those samples are read.
-pub proof fn stretches_read_back(
+proof fn stretches_read_back(
   bytes: [u8],
   position: Int,
   block: Block,
