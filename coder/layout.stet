@@ -122,6 +122,19 @@ pub spec fn stretch_size(block: Block, codebook: Codebook, stretch: Stretch) -> 
   span_size(block, codebook, stretch.start, stretch.end, stretch.as_level())
 }
 
+// Whether the steps from one stretch to a later one pay for themselves. `bits` are those of all
+// these stretches, and there would be more if either end ran on over the rest.
+pub spec fn pays(
+  block: Block,
+  codebook: Codebook,
+  first: Stretch,
+  last: Stretch,
+  bits: Int,
+) -> Bool {
+  span_size(block, codebook, first.start, last.end, first.as_level()) > bits
+    and span_size(block, codebook, first.start, last.end, last.as_level()) > bits
+}
+
 pub spec fn leftovers(block: Block, curve: Curve, start: Int, level: i32, count: Int) -> [u32] {
   range_list(0, count).map(age => leftover(block, curve, start, level, age))
 }

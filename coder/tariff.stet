@@ -104,6 +104,19 @@ pub spec fn are_exact(stretches: [Priced], block: Block, codebook: Codebook) -> 
   every one in stretches { one.is_exact(block, codebook) }
 }
 
+// Whether the step into a stretch pays, and whether it does together with the one before.
+pub spec fn pair_pays(stretches: [Priced], at: Int, block: Block, codebook: Codebook) -> Bool {
+  if at < 1 or at >= stretches.size { return true }
+  (left, right) = (stretches[at - 1], stretches[at])
+  layout.pays(block, codebook, left.stretch, right.stretch, left.bits + right.bits)
+}
+
+pub spec fn triple_pays(stretches: [Priced], at: Int, block: Block, codebook: Codebook) -> Bool {
+  if at < 2 or at >= stretches.size { return true }
+  (left, blip, right) = (stretches[at - 2], stretches[at - 1], stretches[at])
+  layout.pays(block, codebook, left.stretch, right.stretch, left.bits + blip.bits + right.bits)
+}
+
 pub inline fn Tariff.price(self, block: Block, stretch: Stretch) -> Priced {
   claim result.stretch == stretch, result.is_exact(block, @codebook)
 
