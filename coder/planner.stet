@@ -32,7 +32,7 @@ spec fn Draft.is_exact(self, block: Block) -> Bool {
 // `previous` is the codebook of the last block that had steps.
 pub fn plan(block: Block, previous: Codebook) -> Plan {
   require block.size > 0
-  claim result.previous == previous, result.is_exact(block)
+  claim result.previous == previous, result.is_exact(block), result.steps_pay(block)
 
   estimate = Noise.of(block)
   var best = draft(block, previous, previous, estimate)
@@ -63,7 +63,7 @@ fn pruned(
   take unpruned: List<Priced>,
 ) -> Plan {
   proved require tariff.cover(unpruned, block.size), tariff.are_exact(unpruned, block, first)
-  claim result.previous == previous, result.is_exact(block)
+  claim result.previous == previous, result.is_exact(block), result.steps_pay(block)
 
   var codebook = take first, stretches = take unpruned
   loop {
@@ -88,10 +88,31 @@ fn pruned(
     }
   }
 
-  prove stretches.sum(one => one.bits) == stretches
-    .map(one => one.stretch)
-    .sum(stretch => layout.stretch_size(block, codebook, stretch))
-  Plan.new(previous, codebook, stretches)
+  chosen = Plan.new(previous, codebook, stretches)
+  proof plan_is_as_priced(chosen, stretches, block)
+  chosen
+}
+
+proof fn plan_is_as_priced(chosen: Plan, stretches: [Priced], block: Block) {
+  spec codebook = chosen.codebook
+
+  require chosen.stretches == stretches.map(one => one.stretch)
+  require tariff.are_exact(stretches, block, codebook), tariff.steps_pay(stretches, block, codebook)
+
+  claim chosen.steps_pay(block)
+  claim stretches.sum(one => one.bits)
+    == layout.stretches_fields(block, codebook, chosen.stretches).size
+
+  prove every at, one in stretches {
+    layout.stretch_size(block, codebook, chosen.stretches[at]) == one.bits
+  }
+
+  prove every at in 2..stretches.size {
+    bits = stretches[at - 2].bits + stretches[at - 1].bits + stretches[at].bits
+    layout.pays(block, codebook, chosen.stretches[at - 2], chosen.stretches[at], bits)
+  } by {
+    prove tariff.triple_pays(stretches, at, block, codebook)
+  }
 }
 
 // Searches for steps with the curve and the prices of `trial`, and fits a level to each stretch.

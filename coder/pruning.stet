@@ -5,6 +5,7 @@ part proofs/pruning
 import cpu/simd512
 import ./block { Block }
 import ./fitting
+import ./layout
 import ./levels { Level }
 import ./screening
 import ./steps { Codebook, Stretch }
@@ -19,6 +20,8 @@ pub simd fn prune(block: Block, prices: Tariff, edit stretches: List<Priced>) {
   spec codebook = prices.codebook
   proved require tariff.cover(stretches, block.size), tariff.are_exact(stretches, block, codebook)
   claim tariff.cover(stretches, block.size), tariff.are_exact(stretches, block, codebook)
+  claim tariff.steps_pay(stretches, block, codebook)
+  claim stretches.size <= (old stretches).size
 
   simd512.enable()
   doubts = screening.screen(block, prices, stretches)
@@ -29,6 +32,8 @@ pub simd fn prune(block: Block, prices: Tariff, edit stretches: List<Priced>) {
   while at < stretches.size {
     invariant kept <= at <= stretches.size, stretches[at..] == (old stretches)[at..]
     invariant is_stack(stretches[..kept], block, codebook, end_before(old stretches, at))
+    invariant 0 <= intact_count <= at,
+      are_intact(stretches[..kept], old stretches, at, intact_count)
 
     if intact_count >= 2 {
       cleared_count = min(doubts.next(at), stretches.size) - at
@@ -47,6 +52,10 @@ pub simd fn prune(block: Block, prices: Tariff, edit stretches: List<Priced>) {
         right.is_exact(block, codebook),
         right.stretch.end == stretches[at].stretch.end
       invariant is_stack(stretches[..kept], block, codebook, right.stretch.start)
+      invariant intact_count == 0
+        or (right == (old stretches)[at]
+          and 0 < intact_count <= at + 1
+          and are_intact(stretches[..kept], old stretches, at, intact_count - 1))
 
       if (intact_count < 2 or doubts.has_pair(at))
           and kept >= 1
@@ -58,6 +67,7 @@ pub simd fn prune(block: Block, prices: Tariff, edit stretches: List<Priced>) {
             is some(joined) {
         (right, kept) = (joined, kept - 2)
       } else {
+        prove pays_on(stretches[..kept], right, block, codebook)
         break
       }
 
@@ -78,6 +88,8 @@ pub simd fn prune(block: Block, prices: Tariff, edit stretches: List<Priced>) {
 inline fn join(block: Block, prices: Tariff, left: Priced, right: Priced) -> Priced? {
   proved require left.stretch.end == right.stretch.start
   claim if result is some(joined) { is_join(joined, left, right, block, prices.codebook) }
+  claim result is not none
+    or layout.pays(block, prices.codebook, left.stretch, right.stretch, left.bits + right.bits)
 
   guess = between(left.stretch, right.stretch)
   choices = [left.stretch.as_level(), right.stretch.as_level(), guess.as_level()]
@@ -108,6 +120,14 @@ inline fn bridge(
 ) -> Priced? {
   proved require left.stretch.end < right.stretch.start
   claim if result is some(joined) { is_join(joined, left, right, block, prices.codebook) }
+  claim result is not none
+    or layout.pays(
+      block,
+      prices.codebook,
+      left.stretch,
+      right.stretch,
+      left.bits + blip.bits + right.bits,
+    )
 
   (start, end) = (left.stretch.start, right.stretch.end)
   leftovers =

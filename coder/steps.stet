@@ -110,6 +110,18 @@ pub spec fn Plan.is_exact(self, block: Block) -> Bool {
   cover(@stretches, 0, block.size) and @stretches.size <= block.size and @bits == @coded(block).size
 }
 
+// Whether leaving out any step, or any two in a row, would make the block larger.
+pub spec fn Plan.steps_pay(self, block: Block) -> Bool {
+  sizes = @stretches.map(stretch => layout.stretch_size(block, @codebook, stretch))
+  (every at in 1..@stretches.size {
+    layout.pays(block, @codebook, @stretches[at - 1], @stretches[at], sizes[at - 1] + sizes[at])
+  })
+    and every at in 2..@stretches.size {
+      bits = sizes[at - 2] + sizes[at - 1] + sizes[at]
+      layout.pays(block, @codebook, @stretches[at - 2], @stretches[at], bits)
+    }
+}
+
 // `previous` is the codebook that the decoder already has.
 pub fn Plan.new(previous: Codebook, take codebook: Codebook, priced: [Priced]) -> Plan {
   claim result.previous == previous, result.codebook == codebook
@@ -121,6 +133,8 @@ pub fn Plan.new(previous: Codebook, take codebook: Codebook, priced: [Priced]) -
 }
 
 pub simd fn Plan.write(self, block: Block, edit writer: rice.Writer) {
+  // A step is only ever written if it saves more bits than it costs.
+  proved require @is_exact(block), @steps_pay(block)
   claim writer.written == old writer.written + @coded(block)
 
   simd512.enable()

@@ -117,6 +117,11 @@ pub spec fn triple_pays(stretches: [Priced], at: Int, block: Block, codebook: Co
   layout.pays(block, codebook, left.stretch, right.stretch, left.bits + blip.bits + right.bits)
 }
 
+pub spec fn steps_pay(stretches: [Priced], block: Block, codebook: Codebook) -> Bool {
+  (every at in 0..stretches.size { pair_pays(stretches, at, block, codebook) })
+    and every at in 0..stretches.size { triple_pays(stretches, at, block, codebook) }
+}
+
 pub inline fn Tariff.price(self, block: Block, stretch: Stretch) -> Priced {
   claim result.stretch == stretch, result.is_exact(block, @codebook)
 

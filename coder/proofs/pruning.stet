@@ -14,7 +14,10 @@ spec fn is_join(
 }
 
 spec fn is_stack(stack: [Priced], block: Block, codebook: Codebook, end: Int) -> Bool {
-  tariff.cover(stack, end) and tariff.are_exact(stack, block, codebook) and is_rising(stack)
+  tariff.cover(stack, end)
+    and tariff.are_exact(stack, block, codebook)
+    and is_rising(stack)
+    and tariff.steps_pay(stack, block, codebook)
 }
 
 // Whether each stretch starts late enough to have those before it, and after they've ended.
@@ -29,8 +32,36 @@ spec fn end_before(stretches: [Priced], at: Int) -> Int {
   if stretches.get(at - 1) is some(one) { one.stretch.end } else { 0 }
 }
 
+// Whether the steps into a stretch from the top one or two of the stack pay.
+spec fn pays_on(stack: [Priced], one: Priced, block: Block, codebook: Codebook) -> Bool {
+  size = stack.size
+  (size < 1
+      or layout.pays(
+        block,
+        codebook,
+        stack[size - 1].stretch,
+        one.stretch,
+        stack[size - 1].bits + one.bits,
+      ))
+    and (size < 2
+      or layout.pays(
+        block,
+        codebook,
+        stack[size - 2].stretch,
+        one.stretch,
+        stack[size - 2].bits + stack[size - 1].bits + one.bits,
+      ))
+}
+
+// Whether the top `count` of the stack, or its top two, are the given stretches before `at`.
+spec fn are_intact(stack: [Priced], given: [Priced], at: Int, count: Int) -> Bool {
+  (count < 1 or (stack.size >= 1 and given.get(at - 1) == stack[stack.size - 1]))
+    and (count < 2 or (stack.size >= 2 and given.get(at - 2) == stack[stack.size - 2]))
+}
+
 proof fn stack_takes_one(stack: [Priced], block: Block, codebook: Codebook, one: Priced) {
   require is_stack(stack, block, codebook, one.stretch.start), one.is_exact(block, codebook)
+  require pays_on(stack, one, block, codebook)
   claim is_stack(stack + [one], block, codebook, one.stretch.end)
 }
 
@@ -44,7 +75,13 @@ proof fn stack_takes_run(
 ) {
   require 0 <= from <= to <= given.size, is_stack(stack, block, codebook, end_before(given, from))
   require tariff.cover(given, block.size), tariff.are_exact(given, block, codebook)
+  require are_intact(stack, given, from, 2)
+  require every at in from..to {
+    tariff.pair_pays(given, at, block, codebook) and tariff.triple_pays(given, at, block, codebook)
+  }
+
   decreases to
+  claim are_intact(stack + given[from..to], given, to, 2)
   claim is_stack(stack + given[from..to], block, codebook, end_before(given, to))
 
   if from < to {
