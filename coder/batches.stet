@@ -80,6 +80,8 @@ pub spec fn Batches.are_exact(self, block: Block, codebook: Codebook) -> Bool {
 pub fn Batches.of(block: Block, spans: [Span], shift: Shift) -> Batches {
   proved require search.cover(spans, block.size)
   claim result.cover(block)
+  claim never panics
+  claim terminates
 
   (firsts, taken) = first_slots(spans)
   var next_slots = copy firsts
@@ -157,6 +159,8 @@ pub fn Batches.in_order(
   proved require @cover(block)
   claim tariff.cover(result, block.size)
   claim if @are_exact(block, codebook) { tariff.are_exact(result, block, codebook) }
+  claim never panics
+  claim terminates
 
   @slots.map(slot => {
     (batch, lane) = (@batches[slot >> 4], Int(slot) & (row_size - 1))
@@ -182,6 +186,8 @@ inline fn Batch.stretch(self, lane: Int, choices: Choices) -> Stretch {
 pub simd fn Batches.reprice(edit self, block: ProofOnly<Block>, prices: Tariff) -> Int {
   proved require @cover(block), @have_leftovers(block, prices.codebook.curve)
   claim @cover(block), @are_exact(block, prices.codebook), 0 <= result < 1 << 32
+  claim never panics
+  claim terminates
 
   simd512.enable()
   var sums = [u32(0); row_size]
@@ -219,9 +225,15 @@ type Columns { block: ProofOnly<Block>, samples: List<Samples>, numbers: List<Co
 // Has room for any of these batches that's short.
 fn Columns.new(block: ProofOnly<Block>, batches: [Batch]) -> Columns {
   claim result.block == block
+  claim every batch in batches { result.has_room(batch) }
 
   var size = 0
-  for batch in batches {
+  for at, batch in batches {
+    invariant 0 <= size <= short_size
+    invariant every i in 0..at {
+      batches[i].longest > short_size or batches[i].longest.round_up(row_size) <= size
+    }
+
     if batch.longest <= short_size { size = max(size, batch.longest.round_up(row_size)) }
   }
 
@@ -326,12 +338,15 @@ pub simd fn Batches.snap(edit self, block: Block, prices: Tariff) -> Int {
     @have_leftovers(block, prices.codebook.curve),
     prices.level_count > 0
   claim @cover(block), @are_exact(block, prices.codebook), 0 <= result < 1 << 32
+  claim never panics
+  claim terminates
 
   simd512.enable()
   _ = @reprice(proof_only(block), prices)
   spec repriced = @batches
   var columns = Columns.new(proof_only(block), @batches), sums = [u32(0); row_size]
   for edit batch in @batches {
+    invariant every each in repriced { columns.has_room(each) }
     invariant are_alike(@batches, repriced),
       every each in @batches { each.is_exact(block, prices.codebook) }
 
@@ -435,10 +450,13 @@ inline fn nearest_levels(levels: Samples, prices: Tariff) -> Choices {
 pub simd fn Batches.fit(edit self, block: Block, prices: Tariff) {
   proved require @cover(block)
   claim @cover(block), @have_leftovers(block, prices.codebook.curve)
+  claim never panics
+  claim terminates
 
   simd512.enable()
   var columns = Columns.new(proof_only(block), @batches)
   for at, edit batch in @batches {
+    invariant every each in old @batches { columns.has_room(each) }
     invariant are_alike(@batches, old @batches), every each in @batches { each.is_in(block) }
     invariant every i in 0..at {
       @batches[i].has_leftovers(block, prices.codebook.curve, @batches[i].choices)
@@ -487,6 +505,7 @@ inline fn Columns.fit(edit self, batch: Batch, prices: Tariff) -> Choices {
   }
 
   loop {
+    decreases best.bits.sum()
     invariant best.has_shifts(), @is_loaded(batch, batch.longest)
     invariant every lane in 0..row_size {
       batch.lane_has_leftovers(@block, curve, best, lane)
@@ -497,10 +516,13 @@ inline fn Columns.fit(edit self, batch: Batch, prices: Tariff) -> Choices {
     for lane in 0..row_size { is_far[lane] &= is_open[lane] }
     moved = @with_best_shifts(batch, prices, levels, best.shifts, is_far)
     for lane in 0..row_size { is_open[lane] &= u32(moved.bits[lane] < best.bits[lane]) }
+    spec before = best.bits
     best.adopt(moved, lane => is_open[lane] != 0)
+    prove every lane in 0..row_size { best.bits[lane] + Int(is_open[lane] != 0) <= before[lane] }
     prove best.has_shifts() and batch.has_leftovers(@block, curve, best)
     for lane in 0..row_size { is_open[lane] &= is_far[lane] }
     if rows.is_zero(is_open) { return best }
+    proof sum_falls(best.bits, before)
 
     levels = @centers(batch, prices, best)
     for lane in 0..row_size {
@@ -535,9 +557,14 @@ inline fn Columns.with_best_shifts(
 
   start = @priced(batch, prices, levels, shifts, fixed_bits)
   var best = copy start, trial = copy shifts, is_going = copy is_free
+  spec var widened = 0
   loop {
+    decreases 32 - widened
     invariant batch.is_fitted(@block, curve, best)
+    invariant 0 <= widened <= 32,
+      every lane in 0..row_size { trial[lane] == shifts[lane] + widened }
 
+    spec widened += 1
     for lane in 0..row_size {
       // Each code is longer than its shift, so from some shift on, none can do better.
       shift = trial[lane] +% 1
@@ -564,18 +591,30 @@ inline fn Columns.with_best_shifts(
     is_going[lane] = is_free[lane] & u32(best.bits[lane] == start.bits[lane])
   }
 
+  spec var narrowed = 0
   loop {
-    invariant batch.is_fitted(@block, curve, best)
-    invariant every lane in 0..row_size { is_going[lane] == 0 or trial[lane] <= last_shift }
+    decreases 32 - narrowed
+    invariant batch.is_fitted(@block, curve, best), 0 <= narrowed <= 32
+    invariant every lane in 0..row_size {
+      is_going[lane] == 0 or trial[lane] + narrowed <= last_shift
+    }
 
+    spec (was_going, tried) = (is_going, trial)
     for lane in 0..row_size {
+      invariant every i in 0..lane { is_going[i] == 0 or trial[i] + narrowed < last_shift }
+      invariant every i in lane..row_size { is_going[i] == was_going[i] and trial[i] == tried[i] }
+
       is_going[lane] &= u32(trial[lane] > 0)
       trial[lane] = trial[lane] -% 1
     }
 
     if rows.is_zero(is_going) { return best }
+    spec narrowed += 1
+    prove narrowed <= 32
     narrower = @priced(batch, prices, levels, trial, fixed_bits)
     for lane in 0..row_size {
+      invariant every i in 0..row_size { is_going[i] == 0 or trial[i] + narrowed <= last_shift }
+
       is_going[lane] &= u32(narrower.bits[lane] <= best.bits[lane])
     }
 

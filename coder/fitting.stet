@@ -11,18 +11,24 @@ import ./tariff { Priced, Tariff }
 // Improves on a guess, and never returns anything larger than it.
 pub simd fn fit(block: Block, prices: Tariff, guess: Stretch) -> Priced {
   claim result.spans(guess), result.is_exact(block, prices.codebook)
+  claim never panics
+  claim terminates
 
   simd512.enable()
   improve(block, prices, prices.price(block, guess))
 }
 
 pub simd fn improve(block: Block, prices: Tariff, guess: Priced) -> Priced {
-  claim result.spans(guess.stretch), result == guess or result.is_exact(block, prices.codebook)
+  claim result.spans(guess.stretch), result.is_exact(block, prices.codebook)
+  proved require guess.is_exact(block, prices.codebook)
+  claim never panics
+  claim terminates
 
   simd512.enable()
   var best = with_best_shift(block, prices, guess)
   loop {
-    invariant best.spans(guess.stretch), best == guess or best.is_exact(block, prices.codebook)
+    invariant best.spans(guess.stretch), best.is_exact(block, prices.codebook)
+    decreases best.bits
 
     level = center(block, prices, best.stretch)
     if level == best.stretch.level { return best }
@@ -39,7 +45,8 @@ pub simd fn improve(block: Block, prices: Tariff, guess: Priced) -> Priced {
 }
 
 inline fn with_best_shift(block: Block, prices: Tariff, start: Priced) -> Priced {
-  claim result.spans(start.stretch), result == start or result.is_exact(block, prices.codebook)
+  proved require start.is_exact(block, prices.codebook)
+  claim result.spans(start.stretch), result.is_exact(block, prices.codebook)
 
   var best = start
   stretch = start.stretch

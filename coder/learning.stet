@@ -2,12 +2,12 @@
 
 import cpu/simd512
 import ./block { Block }
-import ./frames { SampleCount }
+import ./frames { SampleCount, max_samples }
 import ./rice
-import ./rows { Counts, Samples, row_size }
+import ./rows { Counts, LaneCount, Samples, row_size }
 import ./settling { Curve, max_taps, whole }
 import ./steps { Stretch }
-import ./tariff { Priced }
+import ./tariff { BitCount, Priced }
 
 const fitting_rounds = 8
 
@@ -18,7 +18,7 @@ const tolerance: F32 = 0.02
 // Moves from one settled stretch to the next, with one in each lane. The curve would begin at a
 // move's start. The lanes from `count` on are meaningless.
 data Jumps {
-  count: Int = 0,
+  count: LaneCount = 0,
   starts: Counts = [0; row_size],
   origins: Samples = [0; row_size],
   levels: Samples = [0; row_size],
@@ -26,8 +26,16 @@ data Jumps {
   samples: [Samples; max_taps] = [[0; row_size]; max_taps],  // With a row for each age.
 }
 
+spec fn Jumps.are_in_block(self) -> Bool {
+  every start in @starts { start <= max_samples }
+}
+
 // Returns a curve that looks as if it would save more bits than it takes to send, if there is one.
 pub simd fn better_curve(block: Block, current: Curve, stretches: [Priced]) -> Curve? {
+  require stretches.size <= max_samples
+  claim never panics
+  claim terminates
+
   simd512.enable()
   jumps = find_jumps(block, stretches)
   if jumps.is_empty() { return none }
@@ -51,8 +59,16 @@ pub simd fn better_curve(block: Block, current: Curve, stretches: [Priced]) -> C
 // Until the curve is known, the search codes the middle of a jump as brief stretches, and its start
 // as spikes at the end of the stretch before. So this looks past both.
 inline fn find_jumps(block: Block, stretches: [Priced]) -> List<Jumps> {
+  require stretches.size <= max_samples
+  claim every jumps in result { jumps.are_in_block() }
+
   var settled = List.filled(stretches.size + 1, u16(0)), settled_count = 0
   for at, one in stretches {
+    invariant 0 <= settled_count <= at
+    invariant every i in 0..settled_count {
+      settled[i] < at and stretches[settled[i]].stretch.size() > max_taps
+    }
+
     settled[settled_count] = u16(at)
     settled_count += Int(one.stretch.size() > max_taps)
   }
@@ -60,6 +76,8 @@ inline fn find_jumps(block: Block, stretches: [Priced]) -> List<Jumps> {
   // Each pair is stored, and then counted only if it's close, which needs no branch.
   var all = List.filled(settled_count / row_size + 1, Jumps {}), count = 0
   for at in 1..settled_count {
+    invariant 0 <= count < at, every each in all { each.are_in_block() }
+
     (before, after) = (stretches[settled[at - 1]].stretch, stretches[settled[at]].stretch)
     start = departure(block, before, after.level)
     edit jumps = all[count >> 4]
@@ -71,6 +89,8 @@ inline fn find_jumps(block: Block, stretches: [Priced]) -> List<Jumps> {
 
   all.truncate(count.ceil_div(row_size))
   for index, edit jumps in all {
+    invariant every each in all { each.are_in_block() }
+
     jumps.count = min(count - index * row_size, row_size)
     columns = block.columns(jumps.starts, 0)
     for age in 0..max_taps { jumps.samples[age] = columns[age] }
@@ -143,8 +163,8 @@ inline fn fit_curve(block: Block, all: [Jumps]) -> Curve {
 }
 
 // Returns the bits of all the jumps' first leftovers, of their second ones, and so on.
-inline fn bits_by_age(all: [Jumps], curve: Curve) -> [Int; max_taps] {
-  var totals = [0; max_taps]
+inline fn bits_by_age(all: [Jumps], curve: Curve) -> [BitCount; max_taps] {
+  var totals = [BitCount(0); max_taps]
   for age, tap in curve.taps {
     var sums = [u32(0); row_size]
     for jumps in all {

@@ -12,6 +12,9 @@ import ./rows { row_size }
 
 pub const part_size = 16
 
+// The most that the widths of a part's differences can add up to.
+const max_width = 32 * part_size
+
 // An estimate from two parts is off by about half a bit. Unless it's further than this from the
 // whole block's, the block's is the better one.
 const max_scatter: F32 = 1.0
@@ -23,10 +26,16 @@ pub data Noise {
 }
 
 pub simd fn Noise.of(block: Block) -> Noise {
+  claim result.ahead.size == block.size.ceil_div(part_size)
+  claim never panics
+  claim terminates
+
   simd512.enable()
   count = max(block.size - 2, 0) / part_size
   var widths = [u32(0); max_samples / part_size], total = 0
   for part in 0..count {
+    invariant every width in widths { width <= max_width }
+
     widths[part] = total_width(block, part * part_size)
     total += widths[part]
   }
@@ -39,8 +48,14 @@ pub simd fn Noise.of(block: Block) -> Noise {
 
   // Few parts are far from the block's estimate, so they're picked out a row at a time.
   var near = [u32(0); max_samples / part_size]
-  for part in 0..count - 2 { near[part] = widths[part + 1] +% widths[part + 2] }
+  for part in 0..count - 2 {
+    invariant every width in near { width <= 2 * max_width }
+
+    near[part] = widths[part + 1] +% widths[part + 2]
+  }
+
   near[max(count - 2, 0)..ahead.size].fill(widths[max(count - 2, 0)] + widths[count - 1])
+  prove every width in near { width <= 2 * max_width }
   for first in 0..ahead.size by row_size {
     var means = [F32(0); row_size]
     for lane in 0..row_size {
@@ -64,10 +79,11 @@ fn divisor_for(width: F32) -> F32 { max(1.27 * width.exp2() - 0.8, 1.0) }
 
 // The divisor for each total that the widths of two parts can have.
 const divisors: List<F32> =
-  List.filled_by(2 * part_size * 32 + 1, total => divisor_for(F32(total) / F32(2 * part_size)))
+  List.filled_by(2 * max_width + 1, total => divisor_for(F32(total) / F32(2 * part_size)))
 
 inline fn total_width(block: Block, start: Int) -> u32 {
   require 0 <= start, start + part_size + 2 <= block.size
+  claim result <= max_width
 
   var widths = [u32(0); part_size]
   for lane in 0..part_size {
@@ -76,6 +92,7 @@ inline fn total_width(block: Block, start: Int) -> u32 {
     widths[lane] = u32(smallest.bit_width())
   }
 
+  prove every width in widths { width <= 32 }
   rows.total(widths)
 }
 

@@ -2,6 +2,7 @@
 
 import ./batches { Batches }
 import ./block { Block }
+import ./frames
 import ./layout
 import ./learning
 import ./levels
@@ -33,6 +34,8 @@ spec fn Draft.is_exact(self, block: Block) -> Bool {
 pub fn plan(block: Block, previous: Codebook) -> Plan {
   require block.size > 0
   claim result.previous == previous, result.is_exact(block), result.steps_pay(block)
+  claim never panics
+  claim terminates
 
   estimate = Noise.of(block)
   var best = draft(block, previous, previous, estimate)
@@ -64,9 +67,12 @@ fn pruned(
 ) -> Plan {
   proved require tariff.cover(unpruned, block.size), tariff.are_exact(unpruned, block, first)
   claim result.previous == previous, result.is_exact(block), result.steps_pay(block)
+  claim never panics
+  claim terminates
 
   var codebook = take first, stretches = take unpruned
   loop {
+    decreases stretches.size
     invariant tariff.cover(stretches, block.size), tariff.are_exact(stretches, block, codebook)
 
     count = stretches.size
@@ -119,6 +125,10 @@ proof fn plan_is_as_priced(chosen: Plan, stretches: [Priced], block: Block) {
 fn draft(block: Block, previous: Codebook, trial: Codebook, estimate: Noise) -> Draft {
   require block.size > 0
   claim result.is_exact(block)
+  proved require estimate.ahead.size == block.size.ceil_div(noise.part_size)
+  claim 0 <= result.bits < 1 << 33
+  claim never panics
+  claim terminates
 
   shift = estimate.typical.log2().round().to_int_clamped(0, 31)
   untuned = Codebook { ..trial, usual_shift: shift, levels: [] }
@@ -143,6 +153,8 @@ fn draft(block: Block, previous: Codebook, trial: Codebook, estimate: Noise) -> 
 fn with_levels(block: Block, previous: Codebook, unshared: Draft) -> (Codebook, List<Priced>) {
   proved require unshared.is_exact(block)
   claim tariff.cover(result.1, block.size), tariff.are_exact(result.1, block, result.0)
+  claim never panics
+  claim terminates
 
   var best = copy unshared.codebook, fewest = unshared.bits, snapped: Batches? = none
   found = recurring.find_levels(block, Tariff.of(unshared.codebook), unshared.stretches)
@@ -178,6 +190,7 @@ fn step_price(codebook: Codebook) -> Int {
 
 // Returns the codebook with the shifts that suit these stretches.
 simd fn tuned(block: Block, codebook: Codebook, stretches: [Priced]) -> Codebook {
+  require stretches.size <= frames.max_samples
   claim result.curve == codebook.curve
 
   var lengths = List.filled(stretches.size, u32(0)), jumps = copy lengths

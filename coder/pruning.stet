@@ -22,6 +22,8 @@ pub simd fn prune(block: Block, prices: Tariff, edit stretches: List<Priced>) {
   claim tariff.cover(stretches, block.size), tariff.are_exact(stretches, block, codebook)
   claim tariff.steps_pay(stretches, block, codebook)
   claim stretches.size <= (old stretches).size
+  claim never panics
+  claim terminates
 
   simd512.enable()
   doubts = screening.screen(block, prices, stretches)
@@ -32,6 +34,7 @@ pub simd fn prune(block: Block, prices: Tariff, edit stretches: List<Priced>) {
   while at < stretches.size {
     invariant kept <= at <= stretches.size, stretches[at..] == (old stretches)[at..]
     invariant is_stack(stretches[..kept], block, codebook, end_before(old stretches, at))
+    decreases stretches.size - at
     invariant 0 <= intact_count <= at,
       are_intact(stretches[..kept], old stretches, at, intact_count)
 
@@ -157,9 +160,14 @@ inline fn run_on(
 
 // Guesses the level and the shift of two stretches taken as one.
 inline fn between(left: Stretch, right: Stretch) -> Stretch {
+  proved require left.end == right.start
+  claim result.start == left.start, result.end == right.end
+  claim never panics
+
   size = left.size() + right.size()
   height = Int(right.level) - Int(left.level)
   rise = height * right.size() / size
+  proof rise_is_between(height, left.size(), right.size())
 
   // The two levels' distances from their mean add to the noise.
   mean_distance = 2 * rise.abs() * left.size() / size

@@ -2,6 +2,7 @@
 
 import cpu/simd512
 import ./block { Block }
+import ./frames { max_samples }
 import ./levels { Level, Levels, max_levels }
 import ./rice
 import ./rows
@@ -43,6 +44,10 @@ inline fn Group.absorb(edit self, other: Group, cost: F64) {
 // Returns the levels that look worth remembering, in rising order. The stretches have been fitted
 // with `prices`, which remember none.
 pub fn find_levels(block: Block, prices: Tariff, stretches: [Priced]) -> Levels {
+  require stretches.size <= max_samples
+  claim never panics
+  claim terminates
+
   var groups = gather(block, prices, stretches)
   groups.sort_with((a, b) => {
     (a.saved_bits > b.saved_bits) | ((a.saved_bits == b.saved_bits) & (a.first < b.first))
@@ -52,15 +57,18 @@ pub fn find_levels(block: Block, prices: Tariff, stretches: [Priced]) -> Levels 
   entry_bits = prices.jump_shift + 2 + rice.shift_width
   var saved = 0.0, uses = 0, best_count = 0, most_saved = 0.0
   for at, group in groups.first_items(max_levels) {
+    invariant 0 <= uses <= at * max_samples
+
     saved += group.saved_bits - F64(entry_bits)
     uses += group.uses
     net = saved - F64(uses * levels.index_width(at + 1) + stretches.size)
     if net > most_saved { (best_count, most_saved) = (at + 1, net) }
   }
 
+  // Means stay in range. Any level could be coded, so one that rounding took out would do no harm.
   groups[..best_count].sorted_by(group => group.level).map(group => Level {
-    value: i32(group.level.round().to_int() else panic("a mean of levels is finite")),
-    shift: group.shift.round().to_int() else panic("a mean of shifts is finite"),
+    value: i32(group.level.round().to_int_clamped(-(1 << 31), (1 << 31) - 1)),
+    shift: group.shift.round().to_int_clamped(0, 31),
   })
 }
 
@@ -95,12 +103,17 @@ inline fn Sketch.within(self, level: i32, samples: F32, limit: F32) -> u32 {
 // Puts each stretch in the group that suits it best, or else in a new one. The groups are returned
 // in no particular order.
 simd fn gather(block: Block, prices: Tariff, stretches: [Priced]) -> List<Group> {
+  require stretches.size <= max_samples
+  claim every group in result { 0 <= group.uses <= max_samples }
+
   simd512.enable()
   var groups = [Group {}; max_groups], sketch = Sketch {}, count = 0
 
   // A ring of the slots in the order that they were filled, apart from some that have recurred.
   var queue = [0; max_groups], queued: u32 = 0, unqueued: u32 = 0
-  for Priced { stretch, .. } in stretches {
+  for index, Priced { stretch, .. } in stretches {
+    invariant queued <= index, every each in groups { 0 <= each.uses <= index }
+
     jump_bits = prices.jump_bits(block.before(stretch.start), stretch.level)
     alone = Group {
       first: stretch.start,

@@ -5,6 +5,7 @@
 
 pub const row_size = 16
 
+pub type LaneCount = Int where 0 <= it <= row_size
 pub type Samples = [i32; row_size]
 pub type Counts = [u32; row_size]
 

@@ -43,11 +43,20 @@ pub spec fn Doubts.is_pair(self, at: Int) -> Bool { is_set(@pairs, at) }
 
 pub spec fn Doubts.is_triple(self, at: Int) -> Bool { is_set(@triples, at) }
 
-pub inline fn Doubts.has_pair(self, at: Size) -> Bool { has_bit(@pairs, at) }
+pub inline fn Doubts.has_pair(self, at: Size) -> Bool {
+  proved require at < @size()
 
-pub inline fn Doubts.has_triple(self, at: Size) -> Bool { has_bit(@triples, at) }
+  has_bit(@pairs, at)
+}
+
+pub inline fn Doubts.has_triple(self, at: Size) -> Bool {
+  proved require at < @size()
+
+  has_bit(@triples, at)
+}
 
 inline fn has_bit(words: [u32], at: Size) -> Bool {
+  proved require at < row_size * words.size
   claim result == is_set(words, at)
 
   (words[at >> 4] >> (at & 15)) & 1 != 0
@@ -108,6 +117,8 @@ pub simd fn screen(block: Block, prices: Tariff, stretches: [Priced]) -> Doubts 
   spec codebook = prices.codebook
   proved require tariff.cover(stretches, block.size), tariff.are_exact(stretches, block, codebook)
   claim result.are_sound(stretches, block, codebook)
+  claim never panics
+  claim terminates
 
   simd512.enable()
   if stretches.size < fewest_screened { return Doubts { pairs: [0xffff], triples: [0xffff] } }

@@ -429,7 +429,10 @@ pub simd fn divide(
   step_bits: Int,
   are_steps_rare: Bool = false,
 ) -> List<Span> {
+  proved require estimate.ahead.size == block.size.ceil_div(part_size)
   claim block.size == 0 or cover(result, block.size)
+  claim never panics
+  claim terminates
 
   simd512.enable()
   outlook = Outlook.new(curve, estimate, step_bits)
@@ -504,7 +507,10 @@ inline fn trace_back(block: Block, trails: [Trail]) -> List<Span> {
 
     trail = trails[(end - 1) / part_size]
     at = (end - 1) % part_size
-    start = Int(trail.keys[at]) & start_mask
+
+    // The cheapest candidate has always started by now. But that rests on estimates in floats, and
+    // one that was wrong should only cost some bits, and not the recording.
+    start = min(Int(trail.keys[at]) & start_mask, end - 1)
     level = block.before(start) +% i32.wrap(trail.jumps[at].round().to_int_clamped())
     spans.push(Span { start, end, level })
     end = start

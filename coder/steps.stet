@@ -43,6 +43,7 @@ pub data Codebook {
 }
 
 pub fn Codebook.bits(self, previous: Codebook) -> Int {
+  claim 0 <= result <= 1100
   claim result == layout.codebook_fields(self, previous).size
 
   curve_bits = if @curve != previous.curve { @curve.bits() } else { 0 }
@@ -124,6 +125,8 @@ pub spec fn Plan.steps_pay(self, block: Block) -> Bool {
 
 // `previous` is the codebook that the decoder already has.
 pub fn Plan.new(previous: Codebook, take codebook: Codebook, priced: [Priced]) -> Plan {
+  proved require priced.size <= max_samples, every one in priced { 0 <= one.bits < 1 << 24 }
+  claim never panics
   claim result.previous == previous, result.codebook == codebook
   claim result.stretches == priced.map(one => one.stretch)
   claim result.bits == layout.codebook_fields(codebook, previous).size + priced.sum(one => one.bits)

@@ -70,8 +70,10 @@ pub fn Tariff.of(codebook: Codebook) -> Tariff {
   tariff
 }
 
+pub type BitCount = Int where 0 <= it < 1 << 32
+
 // A stretch with its exact size. Only the curve affects `leftover_bits`, so they're counted once.
-pub data Priced { stretch: Stretch, leftover_bits: Int, bits: Int }
+pub data Priced { stretch: Stretch, leftover_bits: BitCount, bits: BitCount }
 
 // Whether a stretch's sizes are those of the format.
 pub spec fn Priced.is_exact(self, block: Block, codebook: Codebook) -> Bool {
@@ -132,7 +134,13 @@ pub inline fn Tariff.price(self, block: Block, stretch: Stretch) -> Priced {
   )
 }
 
-pub inline fn Tariff.priced(self, block: Block, stretch: Stretch, leftover_bits: Int) -> Priced {
+pub inline fn Tariff.priced(
+  self,
+  block: Block,
+  stretch: Stretch,
+  leftover_bits: BitCount,
+) -> Priced {
+  proved require leftover_bits < 1 << 24
   claim result.stretch == stretch, result.leftover_bits == leftover_bits
   claim if result.has_leftovers(block, @codebook.curve) { result.is_exact(block, @codebook) }
 
@@ -255,7 +263,7 @@ pub inline fn Tariff.leftover_bits<n>(
   start: SampleCount,
   end: SampleCount,
   choices: [Level; n],
-) -> [Int; n] {
+) -> [BitCount; n] {
   claim every choice in 0..n {
     result[choice]
       == layout.leftovers_size(block, @codebook.curve, start, choices[choice], end - start)
@@ -309,7 +317,7 @@ pub inline fn Tariff.leftover_bits<n>(
     }
   }
 
-  var bits = [0; n]
+  var bits = [BitCount(0); n]
   for choice in 0..n {
     invariant every i in 0..choice {
       bits[i] == layout.leftovers_size(block, curve, start, choices[i], end - start)

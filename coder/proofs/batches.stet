@@ -87,6 +87,22 @@ spec fn Batch.is_fitted(self, block: Block, curve: Curve, choices: Choices) -> B
     and every lane in 0..row_size { @sizes[lane] == 0 or choices.bits[lane] < u32.max_value() }
 }
 
+spec fn Columns.has_room(self, batch: Batch) -> Bool {
+  @samples.size == @numbers.size
+    and (batch.longest > short_size or batch.longest.round_up(row_size) <= @samples.size)
+}
+
+proof fn sum_falls(after: Counts, before: Counts) {
+  require every lane in 0..row_size { after[lane] <= before[lane] }
+  require any lane in 0..row_size { after[lane] < before[lane] }
+  claim after.sum() < before.sum()
+
+  prove every count in 0..row_size + 1 {
+    after[..count].sum() + Int(any lane in 0..count { after[lane] < before[lane] })
+      <= before[..count].sum()
+  }
+}
+
 // Whether the first `count` ages have been loaded.
 spec fn Columns.is_loaded(self, batch: Batch, count: Int) -> Bool {
   count <= @samples.size and every age in 0..count {

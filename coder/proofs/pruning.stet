@@ -90,3 +90,21 @@ proof fn stack_takes_run(
     prove stack + given[from..to] == stack + given[from..to - 1] + [given[to - 1]]
   }
 }
+
+// The mean of two levels is between them, and their distances from it fit a sample's width.
+proof fn rise_is_between(height: Int, left_size: Int, right_size: Int) {
+  require height.abs() < 1 << 32, 0 < left_size, 0 < right_size
+
+  spec size = left_size + right_size
+  spec rise = height * right_size / size
+  claim min(height, 0) <= rise <= max(height, 0)
+  claim 0 <= 2 * rise.abs() * left_size / size < 1 << 32
+
+  prove rise.abs() * size <= height.abs() * right_size
+  if left_size <= right_size {
+    prove 2 * rise.abs() * left_size <= rise.abs() * size
+  } else {
+    prove 2 * rise.abs() <= height.abs()
+    prove 2 * rise.abs() * left_size <= height.abs() * size
+  }
+}
