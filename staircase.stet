@@ -27,6 +27,9 @@ pub type Damaged = frames.Damaged
 
 // Returns a whole recording of one channel's samples.
 pub fn encode(samples: [i32]) -> List<u8> {
+  claim never panics
+  claim terminates
+
   var encoder = Encoder.new(), out = List<u8>()
   encoder.push(samples, edit out)
   encoder.finish(edit out)
@@ -36,6 +39,7 @@ pub fn encode(samples: [i32]) -> List<u8> {
 // Returns the samples of a whole recording. There are at most eight for each byte.
 pub fn decode(bytes: [u8]) -> List<i32> fails Damaged {
   claim never panics except [frames.offset_overflow]
+  claim terminates
 
   var decoder = Decoder.new(), samples = List<i32>()
   for piece in bytes.chunks(1 << 16) {
@@ -57,12 +61,20 @@ pub unique type Encoder {
 }
 
 pub fn Encoder.new() -> Encoder {
+  claim never panics
+  claim terminates
+
   Encoder { backlog: Backlog.new(), frames: frames.Writer.new() }
 }
 
 pub fn Encoder.push(edit self, samples: [i32], edit out: List<u8>) {
+  claim never panics
+  claim terminates
+
   var rest = samples
   while not rest.is_empty() {
+    decreases (rest.size, @backlog.size)
+
     rest = rest[@backlog.fill(rest)..]
     if @backlog.size == block_size { @flush(edit out) }
   }
@@ -70,6 +82,9 @@ pub fn Encoder.push(edit self, samples: [i32], edit out: List<u8>) {
 
 // Ends the block early, so that a decoder can have every sample so far. That costs about 10 bytes.
 pub fn Encoder.flush(edit self, edit out: List<u8>) {
+  claim never panics
+  claim terminates
+
   if @backlog.size == 0 { return }
   var block = Block.new()
   @backlog.drain(edit block)
@@ -84,6 +99,9 @@ pub fn Encoder.flush(edit self, edit out: List<u8>) {
 
 // Writes the samples that were held back, and marks the end of the recording.
 pub fn Encoder.finish(take self, edit out: List<u8>) {
+  claim never panics
+  claim terminates
+
   var encoder = take self
   encoder.flush(edit out)
   encoder.frames.finish(edit out)
@@ -92,6 +110,7 @@ pub fn Encoder.finish(take self, edit out: List<u8>) {
 fn Encoder.payload(edit self, block: Block) -> List<u8> {
   require block.size > 0
   proved require @last_sample is none or @last_sample == block.before(0)
+  claim result.size <= 0xffff
 
   // A decoder that has kept up reads just these samples, and is left with this codebook.
   claim parsing.payload(result, block.size, old @codebook, @last_sample)
@@ -142,12 +161,17 @@ pub type Decoder {
 
 pub fn Decoder.new() -> Decoder { Decoder { frames: frames.Reader.new() } }
 
-pub fn Decoder.push(edit self, bytes: [u8]) { @frames.push(bytes) }
+pub fn Decoder.push(edit self, bytes: [u8]) {
+  claim never panics
+
+  @frames.push(bytes)
+}
 
 // Returns the next block, or none if the bytes so far don't hold another. The blocks that came
 // before a failure are sound, and every call after one fails in the same way.
 pub fn Decoder.next(edit self) -> DecodedBlock? fails Damaged {
   claim never panics except [frames.offset_overflow]
+  claim terminates
 
   if @damage is some(damage) { fail damage }
   @read_block() catch damage {
@@ -159,6 +183,8 @@ pub fn Decoder.next(edit self) -> DecodedBlock? fails Damaged {
 // Fails unless the whole recording has been read. Call it once the bytes have run out, and `next`
 // has returned none.
 pub fn Decoder.finish(self) fails Damaged {
+  claim never panics
+
   if @damage is some(damage) { fail damage }
   @frames.finish()
 }

@@ -27,6 +27,10 @@ pub simd fn Differences.of(block: Block) -> Differences {
     result.bits <= layout.differences(before, block.samples(), other).size
   }
 
+  claim 0 <= result.bits <= rice.shift_width + 48 * max_samples
+  claim never panics
+  claim terminates
+
   simd512.enable()
   var numbers = List.filled(block.size, u32(0))
   for at, sample in block.samples() { numbers[at] = rice.fold(sample, block.before(at)) }
@@ -36,7 +40,10 @@ pub simd fn Differences.of(block: Block) -> Differences {
 }
 
 pub fn Differences.write(self, edit writer: rice.Writer) {
+  proved require @bits <= writer.room()
   claim writer.written == old writer.written + @coded()
+  claim never panics
+  claim terminates
 
   writer.put(u64(@shift), rice.shift_width)
   Codes.of(@numbers, @shift).write(edit writer)

@@ -199,3 +199,11 @@ proof fn leftovers_have_size(block: Block, curve: Curve, start: Int, level: Leve
       == leftovers(block, curve, start, level.value, count - 1)
   }
 }
+
+pub proof fn entries_grow(known: Levels, jump_shift: Shift, fewer: Int, more: Int) {
+  require 0 <= fewer <= more <= known.size
+  decreases more
+  claim entry_fields(known, jump_shift, fewer).size <= entry_fields(known, jump_shift, more).size
+
+  if fewer < more { entries_grow(known, jump_shift, fewer, more - 1) }
+}

@@ -36,6 +36,7 @@ pub fn bits(levels: Levels, jump_shift: Shift) -> Int {
 }
 
 pub fn write(levels: Levels, jump_shift: Shift, edit writer: rice.Writer) {
+  proved require layout.levels_fields(levels, jump_shift).size <= writer.room()
   claim writer.written == old writer.written + layout.levels_fields(levels, jump_shift)
 
   writer.put(u64(levels.size), count_width)
@@ -45,6 +46,7 @@ pub fn write(levels: Levels, jump_shift: Shift, edit writer: rice.Writer) {
     invariant writer.written == before + layout.entry_fields(levels, jump_shift, at)
     invariant previous == if at == 0 { 0 } else { levels[at - 1].value }
 
+    proof layout.entries_grow(levels, jump_shift, at + 1, levels.size)
     writer.put_code(rice.fold(level.value, previous), jump_shift)
     writer.put(u64(level.shift), rice.shift_width)
     previous = level.value

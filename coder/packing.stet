@@ -14,11 +14,14 @@ const zero_after = 1 << shift_width
 const pack_size = 2 * row_size
 const four_count = pack_size / 4
 
-pub type Codes { numbers: List<u32>, shifts: List<u8>, pub readonly count: Size = 0 }
+pub type Codes { numbers: List<u32>, shifts: List<u8>, count: Size = 0 }
   claim @count <= @numbers.size == @shifts.size
 
 // The bits that `write` would write.
 pub spec fn Codes.bits(self) -> [Bool] { listed(@numbers[..@count], @shifts[..@count]) }
+
+// How many more codes there's room for.
+pub spec fn Codes.room(self) -> Int { @numbers.size - row_size - @count }
 
 spec fn listed(numbers: [u32], shifts: [u8]) -> [Bool] {
   require shifts.size == numbers.size
@@ -34,7 +37,7 @@ spec fn entry(number: u32, shift: u8) -> [Bool] {
 
 // Leaves a row to spare, so that a whole one can be stored wherever a code can.
 pub fn Codes.new(capacity: Size) -> Codes {
-  claim result.bits() == []
+  claim result.bits() == [], result.room() == capacity
 
   size = capacity + row_size
   Codes { numbers: List.filled(size, u32(0)), shifts: List.filled(size, u8(0)) }
@@ -49,6 +52,8 @@ pub fn Codes.of(numbers: [u32], shift: Shift) -> Codes {
 }
 
 pub inline fn Codes.push(edit self, number: u32, shift: Shift, has_zero_after: Bool = false) {
+  proved require @room() >= 1
+  claim @room() == (old self).room() - 1
   claim @bits() == (old self).bits() + rice.code(number, shift) + field(0, Int(has_zero_after))
 
   @numbers[@count] = number
@@ -58,6 +63,8 @@ pub inline fn Codes.push(edit self, number: u32, shift: Shift, has_zero_after: B
 
 // Stores the code either way, which is quicker than a branch that can't be predicted.
 pub inline fn Codes.push_if(edit self, is_wanted: Bool, number: u32, shift: Shift) {
+  proved require @room() >= 1
+  claim @room() >= (old self).room() - 1
   claim @bits() == (old self).bits() + if is_wanted { rice.code(number, shift) } else { [] }
 
   (@numbers[@count], @shifts[@count]) = (number, u8(shift))
@@ -67,6 +74,8 @@ pub inline fn Codes.push_if(edit self, is_wanted: Bool, number: u32, shift: Shif
 // Adds the first `count` numbers of a row.
 pub inline fn Codes.push_row(edit self, numbers: Counts, shift: Shift, count: Size) {
   require count <= row_size
+  proved require @room() >= count
+  claim @room() == (old self).room() - count
   claim @bits() == (old self).bits() + rice.codes(numbers[..count], shift)
 
   edit number_slots = @numbers[@count..@count + row_size]
@@ -82,7 +91,10 @@ pub inline fn Codes.push_row(edit self, numbers: Counts, shift: Shift, count: Si
 }
 
 pub simd fn Codes.write(self, edit writer: rice.Writer) {
+  proved require @bits().size <= writer.room()
   claim writer.written == old writer.written + @bits()
+  claim never panics
+  claim terminates
 
   simd512.enable()
   var start: Size = 0
@@ -93,12 +105,14 @@ pub simd fn Codes.write(self, edit writer: rice.Writer) {
     end = min(start + pack_size, @count)
     (numbers, shifts) = (@numbers[start..end], @shifts[start..end])
     proof listed_splits(@numbers, @shifts, start, end)
+    proof listed_splits(@numbers, @shifts, end, @count)
     start = end
     if numbers.size == pack_size and put_pack(numbers, shifts, edit writer) { continue }
     spec before = writer.written
     for at, number in numbers {
       invariant writer.written == before + listed(numbers[..at], shifts[..at])
 
+      proof listed_splits(numbers, shifts, at + 1, numbers.size)
       writer.put_code(number, shifts[at] % zero_after)
       writer.put(0, shifts[at] / zero_after)
     }
@@ -108,6 +122,7 @@ pub simd fn Codes.write(self, edit writer: rice.Writer) {
 // Returns false, and writes nothing, if any of the codes are too long to be joined.
 inline fn put_pack(numbers: [u32], shifts: [u8], edit writer: rice.Writer) -> Bool {
   require numbers.size == pack_size, shifts.size == pack_size
+  proved require listed(numbers, shifts).size <= writer.room()
   claim writer.written == old writer.written + if result { listed(numbers, shifts) } else { [] }
 
   var codes = [u32(0); pack_size], sizes = [u32(0); pack_size], too_long: u32 = 0

@@ -267,6 +267,9 @@ pub fn Writer.new(bits: Size) -> Writer {
   Writer { bytes: List.filled(bits / 8 + 8, u8(0)), capacity: proof_only(bits) }
 }
 
+// How many more bits there's room for.
+pub spec fn Writer.room(self) -> Int { @capacity - @written.size }
+
 // How many bits have been written.
 pub fn Writer.position(self) -> Int {
   claim result == @written.size
@@ -275,7 +278,8 @@ pub fn Writer.position(self) -> Int {
 }
 
 pub inline fn Writer.put(edit self, bits: u64, width: Width) {
-  proved require bits >> width == 0
+  proved require bits >> width == 0, width <= @room()
+  claim never panics
   claim @written == old @written + field(bits, width)
 
   spec (before, at, word, waiting) = (@bytes, @at, @word, @waiting)
@@ -287,6 +291,7 @@ pub inline fn Writer.put(edit self, bits: u64, width: Width) {
 }
 
 pub inline fn Writer.put_code(edit self, number: u32, shift: Shift) {
+  proved require code_size(number, shift) <= @room()
   claim @written == old @written + code(number, shift)
 
   proof codes_read_back(number, shift, 0)
@@ -308,7 +313,8 @@ pub spec fn run_bits(runs: [u64], sizes: [u64], count: Int) -> [Bool] {
 }
 
 pub inline fn Writer.put_runs(edit self, runs: [u64], sizes: [u64]) {
-  proved require are_runs(runs, sizes)
+  proved require are_runs(runs, sizes), run_bits(runs, sizes, runs.size).size <= @room()
+  claim never panics
   claim @written == old @written + run_bits(runs, sizes, runs.size)
 
   var at = @at, word = @word, waiting = u64(@waiting)
@@ -319,6 +325,7 @@ pub inline fn Writer.put_runs(edit self, runs: [u64], sizes: [u64]) {
 
     spec (before, was_at, was, had) = (@bytes, at, word, Int(waiting & 7))
     spec bits = @written + run_bits(runs, sizes, index)
+    proof runs_grow(runs, sizes, index + 1, runs.size)
     word |= run <<% Int(waiting & 7)
     @bytes.store_le64(at, word)
     proof store_adds_run(before, @bytes, was_at, was, had, bits, run, Int(sizes[index]))

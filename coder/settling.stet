@@ -53,6 +53,7 @@ pub fn Curve.bits(self) -> Int {
 }
 
 pub fn Curve.write(self, edit writer: rice.Writer) {
+  proved require layout.curve_fields(self).size <= writer.room()
   claim writer.written == old writer.written + layout.curve_fields(self)
 
   writer.put(u64(@tap_count()), count_width)

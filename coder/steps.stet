@@ -52,6 +52,7 @@ pub fn Codebook.bits(self, previous: Codebook) -> Int {
 }
 
 fn Codebook.write(self, previous: Codebook, edit writer: rice.Writer) {
+  proved require layout.codebook_fields(self, previous).size <= writer.room()
   claim writer.written == old writer.written + layout.codebook_fields(self, previous)
 
   writer.put(u64(@length_shift), rice.shift_width)
@@ -138,7 +139,10 @@ pub fn Plan.new(previous: Codebook, take codebook: Codebook, priced: [Priced]) -
 pub simd fn Plan.write(self, block: Block, edit writer: rice.Writer) {
   // A step is only ever written if it saves more bits than it costs.
   proved require @is_exact(block), @steps_pay(block)
+  proved require @bits <= writer.room()
   claim writer.written == old writer.written + @coded(block)
+  claim never panics
+  claim terminates
 
   simd512.enable()
   @codebook.write(@previous, edit writer)
@@ -146,6 +150,8 @@ pub simd fn Plan.write(self, block: Block, edit writer: rice.Writer) {
   var codes = Codes.new(block.size + 3 * @stretches.size)
   for at, stretch in @stretches {
     invariant codes.bits() == layout.stretches_fields(block, @codebook, @stretches[..at])
+    invariant at == @stretches.size
+      or codes.room() >= block.size - @stretches[at].start + 3 * (@stretches.size - at)
 
     list_header(stretch, block.before(stretch.start), prices, edit codes)
     list_leftovers(stretch, block, prices, edit codes)
@@ -157,6 +163,8 @@ pub simd fn Plan.write(self, block: Block, edit writer: rice.Writer) {
 
 // Lists the codes of a stretch's length, its level and its shift.
 inline fn list_header(stretch: Stretch, origin: i32, prices: Tariff, edit codes: Codes) {
+  proved require codes.room() >= 3
+  claim codes.room() >= (old codes).room() - 3
   claim codes.bits()
     == (old codes).bits()
       + rice.code(u32(stretch.size() - 1), prices.length_shift)
@@ -182,6 +190,8 @@ inline fn list_header(stretch: Stretch, origin: i32, prices: Tariff, edit codes:
 inline fn list_leftovers(stretch: Stretch, block: Block, prices: Tariff, edit codes: Codes) {
   spec curve = prices.codebook.curve
   spec all = layout.leftovers(block, curve, stretch.start, stretch.level, stretch.size())
+  proved require codes.room() >= stretch.size()
+  claim codes.room() == (old codes).room() - stretch.size()
   claim codes.bits() == (old codes).bits() + rice.codes(all, stretch.shift)
 
   // A `for` would be unrolled, which only adds branches when most stretches take a row or two.
@@ -190,7 +200,7 @@ inline fn list_leftovers(stretch: Stretch, block: Block, prices: Tariff, edit co
   loop {
     spec age = at - stretch.start
 
-    invariant stretch.start <= at < stretch.end
+    invariant stretch.start <= at < stretch.end, codes.room() == (old codes).room() - age
     invariant codes.bits() == (old codes).bits() + rice.codes(all[..age], stretch.shift)
     invariant tariff.are_expected(block, curve, stretch.start, stretch.level, age, expected)
 

@@ -48,6 +48,14 @@ proof fn store_adds_run(
   }
 }
 
+proof fn runs_grow(runs: [u64], sizes: [u64], fewer: Int, more: Int) {
+  require are_runs(runs, sizes), 0 <= fewer <= more <= runs.size
+  decreases more
+  claim run_bits(runs, sizes, fewer).size <= run_bits(runs, sizes, more).size
+
+  if fewer < more { runs_grow(runs, sizes, fewer, more - 1) }
+}
+
 proof fn byte_has_bit(bytes: [u8], at: Int, place: Int) {
   require 0 <= at < bytes.size, 0 <= place < 8
   claim low_bits.bit_at(bytes, 8 * at + place) == Int(has_bit(u64(bytes[at]), place))
