@@ -41,6 +41,15 @@ test "after a flush, a decoder has every sample so far" (pieces: List<List<i32>>
   expect decoder.finish() succeeds
 }
 
+test "bytes after the end are refused, even if no more blocks are asked for" {
+  bytes = encode([])
+  var decoder = Decoder.new()
+  decoder.push(bytes)
+  expect decoder.next() is none
+  decoder.push([0])
+  expect decoder.finish() fails :trailing_bytes(12)
+}
+
 // What a recording's first payload begins with.
 const opening: List<u8> = [0, 0, 0, 0]
 

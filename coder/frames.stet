@@ -102,9 +102,10 @@ pub fn Reader.next(edit self) -> Frame? fails Damaged {
   none
 }
 
-// Fails unless the frame that ends the recording has been read.
+// Fails unless the frame that ends the recording has been read, and nothing has come after it.
 pub fn Reader.finish(self) fails Damaged {
   if @stage is not :ended { fail :truncated(@offset) }
+  if @used < @buffer.size { fail :trailing_bytes(@offset) }
 }
 
 fn Reader.next_frame(edit self) -> Frame? fails Damaged {
