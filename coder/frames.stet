@@ -4,6 +4,8 @@
 // Each frame's checksum carries on from the one before. A block is coded in terms of those before
 // it, so a frame that's lost, repeated or moved has to be caught just as a changed one is.
 
+part proofs/frames
+
 import crc
 
 pub const signature = "STR1"
@@ -34,12 +36,84 @@ pub Damaged is Shown {
   }
 }
 
+pub type Stage = before_signature | in_frames | ended
+
+// How far a recording has been read, and the bytes that have come since.
+pub spec data Place { stage: Stage, checksum: u32, unread: List<u8> }
+
+pub spec fn Place.with_more(self, bytes: [u8]) -> Place {
+  Place { ..self, unread: @unread + bytes }
+}
+
+// What comes next in a recording. A frame has its count and its payload.
+pub spec type Next = damaged | waiting(Place) | frame(Int, List<u8>, Place)
+
+// Reads up to the end of the next block's frame, as FORMAT.md says.
+pub spec fn Place.next(self) -> Next {
+  opaque
+
+  claim if result is :frame(count, _, after) {
+    0 < count <= max_samples and after.unread.size < @unread.size
+  }
+
+  match @stage {
+    :before_signature => {
+      if @unread.size < 4 { return :waiting(self) }
+      if @unread[..4] != signature.bytes { return :damaged }
+      Place { ..self, stage: :in_frames, unread: @unread[4..] }.next_frame()
+    }
+    :in_frames => @next_frame()
+    :ended => if @unread.size == 0 { :waiting(self) } else { :damaged }
+  }
+}
+
+spec fn Place.next_frame(self) -> Next {
+  if @unread.size < header_size { return :waiting(self) }
+  (count, end) = (two_bytes(@unread, 0), header_size + two_bytes(@unread, 2))
+  if @unread.size < end + checksum_size { return :waiting(self) }
+
+  checksum = crc.crc32c_of(@checksum, @unread[..end])
+  if checksum != two_bytes(@unread, end) + 0x1_0000 * two_bytes(@unread, end + 2)
+      or count > max_samples {
+    return :damaged
+  }
+
+  after = Place { ..self, checksum, unread: @unread[end + checksum_size..] }
+  if count > 0 { return :frame(count, @unread[header_size..end], after) }
+  if end > header_size or after.unread.size > 0 { return :damaged }
+  :waiting(Place { ..after, stage: :ended })
+}
+
+spec fn two_bytes(bytes: [u8], at: Int) -> Int {
+  require 0 <= at, at + 2 <= bytes.size
+
+  Int(bytes[at]) + 0x100 * Int(bytes[at + 1])
+}
+
 pub type Writer { checksum: u32 = 0, has_begun: Bool = false }
+
+// Where a reader would be, once it had read all that's been written.
+pub spec fn Writer.place(self) -> Place {
+  Place {
+    stage: if @has_begun { :in_frames } else { :before_signature },
+    checksum: @checksum,
+    unread: [],
+  }
+}
 
 pub fn Writer.new() -> Writer { Writer {} }
 
 pub fn Writer.put(edit self, count: SampleCount, payload: [u8], edit out: List<u8>) {
   require payload.size <= 0xffff
+  spec before = (old self).place()
+  claim (old out).is_prefix_of(out)
+  claim if count > 0 {
+    before.with_more(out[(old out).size..]).next() == :frame(count, payload, @place())
+  }
+
+  claim if count == 0 and payload.size == 0 {
+    before.with_more(out[(old out).size..]).next() == :waiting(Place { ..@place(), stage: :ended })
+  }
 
   if not @has_begun { out.extend(signature) }
   @has_begun = true
@@ -49,14 +123,17 @@ pub fn Writer.put(edit self, count: SampleCount, payload: [u8], edit out: List<u
   out.put_le16(u16(payload.size))
   out.extend(payload)
   @checksum = crc.crc32c(@checksum, out[start..])
+  spec checked = out[start..]
   out.put_le32(@checksum)
+  prove out[start..][..checked.size] == checked
+  proof frame_reads_back(out[start..], old @checksum, count, payload)
+  proof unfold before.with_more(out[(old out).size..]).next()
+  prove out[(old out).size..] == (if old @has_begun { [] } else { signature.bytes }) + out[start..]
 }
 
 pub fn Writer.finish(edit self, edit out: List<u8>) { @put(0, [], edit out) }
 
 pub data Frame { offset: Int, count: SampleCount, payload: List<u8> }
-
-type Stage = before_signature | in_frames | ended
 
 // Takes a recording's bytes in pieces of any size, and gives out the frames that are whole.
 pub type Reader {
@@ -67,9 +144,15 @@ pub type Reader {
   stage: Stage = :before_signature,
 } where used <= buffer.size
 
+pub spec fn Reader.place(self) -> Place {
+  Place { stage: @stage, checksum: @checksum, unread: @buffer[@used..] }
+}
+
 pub fn Reader.new() -> Reader { Reader {} }
 
 pub fn Reader.push(edit self, bytes: [u8]) {
+  claim @place() == (old self).place().with_more(bytes)
+
   // Waiting until half is spent keeps the cost of moving the rest in proportion to the input.
   if @used > @buffer.size / 2 { @buffer.remove_range(0, replace(edit @used, 0)) }
   @buffer.extend(bytes)
@@ -78,7 +161,17 @@ pub fn Reader.push(edit self, bytes: [u8]) {
 // Returns the next block's frame, or none if more bytes are needed or the recording has ended.
 pub fn Reader.next(edit self) -> Frame? fails Damaged {
   claim if succeeds and result is some(frame) { frame.count > 0 }
+  claim match (old self).place().next() {
+    :damaged => fails
+    :waiting(after) => succeeds and result is none and @place() == after
+    :frame(count, payload, after) => succeeds
+      and result is some(frame)
+      and frame.count == count
+      and frame.payload == payload
+      and @place() == after
+  }
 
+  proof unfold @place().next()
   if @stage is :before_signature {
     start = try @buffer.slice(@used, @used + signature.size)
     if start != signature.bytes { fail :not_a_recording }
@@ -104,6 +197,8 @@ pub fn Reader.next(edit self) -> Frame? fails Damaged {
 
 // Fails unless the frame that ends the recording has been read, and nothing has come after it.
 pub fn Reader.finish(self) fails Damaged {
+  claim succeeds == (@place().stage is :ended and @place().unread.size == 0)
+
   if @stage is not :ended { fail :truncated(@offset) }
   if @used < @buffer.size { fail :trailing_bytes(@offset) }
 }
@@ -123,6 +218,8 @@ fn Reader.next_frame(edit self) -> Frame? fails Damaged {
 
 // There may be hundreds of readers waiting for bytes, so each keeps just those that it hasn't read.
 fn Reader.shrink(edit self) {
+  claim @place() == (old self).place()
+
   if @used == 0 { return }
   unread = copy @buffer[@used..]
   @used = 0
