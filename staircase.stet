@@ -14,6 +14,7 @@ import ./coder/frames
 import ./coder/layout
 import ./coder/parsing
 import ./coder/planner
+import ./coder/recordings { Reading }
 import ./coder/rice
 import ./coder/rows { row_size }
 import ./coder/steps { Codebook }
@@ -27,6 +28,7 @@ pub type Damaged = frames.Damaged
 
 // Returns a whole recording of one channel's samples.
 pub fn encode(samples: [i32]) -> List<u8> {
+  claim recordings.samples_of(result) == samples
   claim never panics
   claim terminates
 
@@ -58,30 +60,45 @@ pub unique type Encoder {
   codebook: Codebook = Codebook {},
   last_sample: i32? = none,
   frames: frames.Writer,
+  pub readonly given: ProofOnly<List<i32>> = proof_only([]),  // All that's been pushed.
+  pub readonly sent: ProofOnly<List<u8>> = proof_only([]),    // All that's been added to `out`.
 }
+  // The bytes so far have just the samples so far, apart from those that are held back.
+  claim recordings.read(@sent) is some(found)
+    and found.samples + @backlog.samples() == @given
+    and found
+      == Reading { ..found, place: @frames.place(), codebook: @codebook, last_sample: @last_sample }
 
 pub fn Encoder.new() -> Encoder {
+  claim result.given == [], result.sent == []
   claim never panics
   claim terminates
 
+  proof unfold frames.Place { stage: :before_signature, checksum: 0, unread: [] }.next()
   Encoder { backlog: Backlog.new(), frames: frames.Writer.new() }
 }
 
 pub fn Encoder.push(edit self, samples: [i32], edit out: List<u8>) {
+  claim @given == old @given + samples, grew_alike(old out, out, old @sent, @sent)
   claim never panics
   claim terminates
 
   var rest = samples
   while not rest.is_empty() {
+    invariant @given + rest == old @given + samples, grew_alike(old out, out, old @sent, @sent)
     decreases (rest.size, @backlog.size)
 
-    rest = rest[@backlog.fill(rest)..]
+    count = @backlog.fill(rest)
+    @given = proof_only(@given + rest[..count])
+    rest = rest[count..]
     if @backlog.size == block_size { @flush(edit out) }
   }
 }
 
 // Ends the block early, so that a decoder can have every sample so far. That costs about 10 bytes.
 pub fn Encoder.flush(edit self, edit out: List<u8>) {
+  claim @given == old @given, grew_alike(old out, out, old @sent, @sent)
+  claim recordings.read(@sent) is some(found) and found.samples == @given, @backlog.size == 0
   claim never panics
   claim terminates
 
@@ -92,51 +109,65 @@ pub fn Encoder.flush(edit self, edit out: List<u8>) {
   // The first block has no sample before it, so its own first sample stands in. Starting from 0
   // would look like a jump that didn't settle.
   block.follow(@last_sample else block.samples()[0])
-  payload = @payload(block)
+  payload = payload_of(block, edit @codebook, @last_sample)
   @frames.put(block.size, payload, edit out)
   @last_sample = block.samples().last()
+
+  spec added = out[(old out).size..]
+  proof recordings.cuts_make_no_difference(@sent, added)
+  proof unfold @frames.place().next()
+  @sent = proof_only(@sent + added)
 }
 
 // Writes the samples that were held back, and marks the end of the recording.
 pub fn Encoder.finish(take self, edit out: List<u8>) {
+  claim (old out).is_prefix_of(out), recordings.samples_of(@sent + out[(old out).size..]) == @given
   claim never panics
   claim terminates
 
   var encoder = take self
   encoder.flush(edit out)
+  spec flushed = out.size
   encoder.frames.finish(edit out)
+  proof recordings.cuts_make_no_difference(encoder.sent, out[flushed..])
 }
 
-fn Encoder.payload(edit self, block: Block) -> List<u8> {
+// Whether two lists have had the same bytes added to their ends.
+pub spec fn grew_alike(a_before: [u8], a: [u8], b_before: [u8], b: [u8]) -> Bool {
+  a_before.is_prefix_of(a) and b == b_before + a[a_before.size..]
+}
+
+// Codes a block as steps if that's smaller, and then keeps their codebook for the next.
+fn payload_of(block: Block, edit codebook: Codebook, last_sample: i32?) -> List<u8> {
   require block.size > 0
-  proved require @last_sample is none or @last_sample == block.before(0)
+  proved require last_sample is none or last_sample == block.before(0)
   claim result.size <= 0xffff
 
   // A decoder that has kept up reads just these samples, and is left with this codebook.
-  claim parsing.payload(result, block.size, old @codebook, @last_sample)
-    == parsing.Payload { samples: block.samples(), codebook: @codebook }
+  claim parsing.payload(result, block.size, old codebook, last_sample)
+    == parsing.Payload { samples: block.samples(), codebook }
 
   // The payload is no larger than it would be as plain differences, with any shift.
   claim every shift in 0..32 {
-    opening = layout.opening(@last_sample, block.before(0), false)
+    opening = layout.opening(last_sample, block.before(0), false)
     result.size
       <= (opening + layout.differences(block.before(0), block.samples(), shift)).size.ceil_div(8)
   }
 
   plain = Differences.of(block)
-  plan = planner.plan(block, @codebook)
+  plan = planner.plan(block, codebook)
   has_steps = plan.bits < plain.bits
-  if has_steps { @codebook = plan.codebook }
+  if has_steps { codebook = plan.codebook }
 
   var writer = rice.Writer.new(sample_width + 1 + min(plan.bits, plain.bits))
-  if @last_sample is none { writer.put(u64(u32.wrap(block.before(0))), sample_width) }
+  if last_sample is none { writer.put(u64(u32.wrap(block.before(0))), sample_width) }
   writer.put(u64(has_steps), 1)
   if has_steps { plan.write(block, edit writer) } else { plain.write(edit writer) }
   bytes = writer.finish()
   proof if has_steps {
-    parsing.stepped_payload_reads_back(bytes, block, plan, @last_sample)
+    parsing.stepped_payload_reads_back(bytes, block, plan, last_sample)
   } else {
-    parsing.plain_payload_reads_back(bytes, block, plain.shift, @codebook, @last_sample)
+    parsing.plain_payload_reads_back(bytes, block, plain.shift, codebook, last_sample)
   }
 
   bytes
