@@ -40,13 +40,25 @@ pub fn encode(samples: [i32]) -> List<u8> {
 
 // Returns the samples of a whole recording. There are at most eight for each byte.
 pub fn decode(bytes: [u8]) -> List<i32> fails Damaged {
+  claim recordings.samples_of(bytes) == if succeeds { result } else { none }
   claim never panics except [frames.offset_overflow]
   claim terminates
 
   var decoder = Decoder.new(), samples = List<i32>()
-  for piece in bytes.chunks(1 << 16) {
+  var rest = bytes
+  while not rest.is_empty() {
+    invariant decoder.received + rest == bytes, decoder.given == samples, decoder.is_waiting()
+
+    piece = rest.first_items(1 << 16)
+    rest = rest[piece.size..]
     decoder.push(piece)
-    while decoder.next() is some(block) { samples.extend(block.samples) }
+    proof recordings.cuts_make_no_difference(decoder.received, rest)
+    while decoder.next() is some(block) {
+      invariant decoder.received + rest == bytes, decoder.given == samples
+      decreases decoder.unread_size()
+
+      samples.extend(block.samples)
+    }
   }
 
   decoder.finish()
@@ -188,60 +200,104 @@ pub type Decoder {
   codebook: Codebook = Codebook {},
   last_sample: i32? = none,
   damage: Damaged? = none,
+  pub readonly received: ProofOnly<List<u8>> = proof_only([]),  // All that's been pushed.
+  pub readonly given: ProofOnly<List<i32>> = proof_only([]),    // All that `next` has returned.
+}
+  // Reading on from here comes to the same as reading all the bytes from their start.
+  claim recordings.read(@received) == if @damage is none { @reading().advanced() } else { none }
+
+spec fn Decoder.reading(self) -> Reading {
+  Reading {
+    place: @frames.place(),
+    codebook: @codebook,
+    last_sample: @last_sample,
+    samples: @given,
+  }
 }
 
-pub fn Decoder.new() -> Decoder { Decoder { frames: frames.Reader.new() } }
+// Whether it has given out all the blocks that its bytes have, and found no damage.
+pub spec fn Decoder.is_waiting(self) -> Bool {
+  @damage is none and recordings.read(@received) == @reading()
+}
+
+spec fn Decoder.unread_size(self) -> Int { @frames.place().unread.size }
+
+pub fn Decoder.new() -> Decoder {
+  claim result.received == [], result.given == [], result.is_waiting()
+
+  proof unfold frames.Place { stage: :before_signature, checksum: 0, unread: [] }.next()
+  Decoder { frames: frames.Reader.new() }
+}
 
 pub fn Decoder.push(edit self, bytes: [u8]) {
+  claim @received == old @received + bytes, @given == old @given
   claim never panics
 
+  proof recordings.cuts_make_no_difference(@received, bytes)
+  proof recordings.advancing_ignores_cuts(@reading(), bytes)
   @frames.push(bytes)
+  @received = proof_only(@received + bytes)
 }
 
 // Returns the next block, or none if the bytes so far don't hold another. The blocks that came
 // before a failure are sound, and every call after one fails in the same way.
 pub fn Decoder.next(edit self) -> DecodedBlock? fails Damaged {
+  claim @received == old @received
+  claim if fails { recordings.read(@received) is none }
+  claim if succeeds and result is none { @is_waiting() and @given == old @given }
+  claim if succeeds and result is some(block) {
+    @given == old @given + block.samples and @unread_size() < (old self).unread_size()
+  }
+
   claim never panics except [frames.offset_overflow]
   claim terminates
 
   if @damage is some(damage) { fail damage }
-  @read_block() catch damage {
+  proof frames.waiting_lasts(@frames.place())
+  next = @frames.next() catch damage {
     @damage = damage
     fail damage
   }
+
+  frame = try next
+  block = read_payload(frame, edit @codebook, @last_sample) else {
+    @damage = :bad_block(frame.offset)
+    fail :bad_block(frame.offset)
+  }
+
+  @last_sample = block.samples.last()
+  @given = proof_only(@given + block.samples)
+  block
 }
 
 // Fails unless the whole recording has been read. Call it once the bytes have run out, and `next`
 // has returned none.
 pub fn Decoder.finish(self) fails Damaged {
+  claim if succeeds { recordings.samples_of(@received) == @given }
+  claim if fails and @is_waiting() { recordings.samples_of(@received) is none }
   claim never panics
 
   if @damage is some(damage) { fail damage }
+  proof unfold @frames.place().next()
   @frames.finish()
 }
 
-fn Decoder.read_block(edit self) -> DecodedBlock? fails Damaged {
-  frame = try @frames.next()
-  @read_payload(frame) else fail :bad_block(frame.offset)
-}
-
 // Returns none if the payload doesn't follow the format.
-fn Decoder.read_payload(edit self, frame: frames.Frame) -> DecodedBlock? {
+fn read_payload(frame: frames.Frame, edit codebook: Codebook, last_sample: i32?) -> DecodedBlock? {
   require frame.count > 0
-  spec parsed = parsing.payload(frame.payload, frame.count, old @codebook, old @last_sample)
+  spec parsed = parsing.payload(frame.payload, frame.count, old codebook, last_sample)
   claim (result is none) == (parsed is none)
   claim if result is some(block) {
-    parsed == parsing.Payload { samples: block.samples, codebook: @codebook }
-      and @last_sample == block.samples.last()
+    parsed == parsing.Payload { samples: block.samples, codebook }
   }
 
-  proof unfold parsing.payload(frame.payload, frame.count, @codebook, @last_sample)
+  proof unfold parsing.payload(frame.payload, frame.count, codebook, last_sample)
   var reader = rice.Reader.new(frame.payload)
-  before = @last_sample else i32.wrap(reader.get(sample_width))
+  before = last_sample else i32.wrap(reader.get(sample_width))
   var samples = List.filled(frame.count + row_size, i32(0)), storage = Storage.differences
   if reader.get(1) == 1 {
-    @codebook = try @codebook.read_next(edit reader)
-    stretches = try @codebook.read_stretches(edit reader, before, edit samples)
+    codebook = try codebook.read_next(edit reader)
+    stretches = try codebook.read_stretches(edit reader, before, edit samples)
     storage = :steps(stretches.map(s => Stretch { start: s.start, end: s.end, level: s.level }))
   } else {
     differences.read(edit reader, before, edit samples)
@@ -250,6 +306,5 @@ fn Decoder.read_payload(edit self, frame: frames.Frame) -> DecodedBlock? {
   if not reader.is_at_end() { return none }
 
   samples.truncate(frame.count)
-  @last_sample = samples[frame.count - 1]
   DecodedBlock { samples, storage }
 }

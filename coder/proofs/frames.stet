@@ -60,3 +60,12 @@ proof fn frame_ignores_cuts(place: Place, more: [u8]) {
     prove all[end + checksum_size..] == bytes[end + checksum_size..] + more
   }
 }
+
+// Asking again changes nothing until more bytes have come.
+pub proof fn waiting_lasts(place: Place) {
+  claim if place.next() is :waiting(after) { after.next() == :waiting(after) }
+
+  next_ignores_cuts(place, [])
+  prove place.with_more([]) == place
+  if place.next() is :waiting(after) { prove after.with_more([]) == after }
+}

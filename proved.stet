@@ -1,0 +1,33 @@
+// Rules that take more than one call to state. Nothing has to run these, since they're proved.
+
+import ./coder/recordings
+import ./staircase { decode, encode }
+
+// Every sample comes back exactly.
+pub fn decoding_undoes_encoding(samples: [i32]) -> Bool {
+  claim succeeds and result
+
+  decode(encode(samples)) == samples
+}
+
+// A recording that's cut short anywhere is refused.
+pub fn refuses_cut_recording(samples: [i32], size: Size) -> Bool {
+  claim result
+
+  bytes = encode(samples)
+  if size >= bytes.size { return true }
+  proof recordings.only_whole_recordings_pass(bytes[..size], bytes[size..])
+  _ = decode(bytes[..size]) catch _ { return true }
+  false
+}
+
+// So is one that has anything added to its end.
+pub fn refuses_extended_recording(samples: [i32], more: [u8]) -> Bool {
+  require more.size > 0
+  claim result
+
+  bytes = encode(samples)
+  proof recordings.only_whole_recordings_pass(bytes, more)
+  _ = decode(concat([bytes, more])) catch _ { return true }
+  false
+}
