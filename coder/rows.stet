@@ -60,10 +60,10 @@ pub inline fn slid<T: Plain + Copy>(
   next: [T; row_size],
   offset: Int,
 ) -> [T; row_size] {
+  require 0 <= offset < row_size
   claim every lane in 0..row_size {
     from = lane + offset
-    from < 0
-      or identical(result[lane], if from < row_size { row[from] } else { next[from % row_size] })
+    identical(result[lane], if from < row_size { row[from] } else { next[from % row_size] })
   }
 
   var lanes = copy row

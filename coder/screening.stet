@@ -93,7 +93,7 @@ data Run {
 
 // The run that begins `offset` stretches later than one, and goes on into the next.
 inline fn slid(run: Run, next: Run, offset: Int) -> Run {
-  proved require 0 <= offset < row_size
+  require 0 <= offset < row_size
   claim every lane in 0..row_size {
     result.lane(lane)
       == if lane + offset < row_size {

@@ -37,7 +37,11 @@ pub inline fn expected(origin: i32, level: i32, tap: Tap) -> i32 {
 pub spec fn Curve.tap(self, age: Int) -> Tap { @taps.get(age) else 0 }
 
 // The part of a jump that has happened by one of a stretch's first samples.
-pub inline fn Curve.gain(self, age: Int) -> F32 { 1.0 - F32(@taps[age]) / F32(whole) }
+pub inline fn Curve.gain(self, age: Int) -> F32 {
+  require 0 <= age < max_taps
+
+  1.0 - F32(@taps[age]) / F32(whole)
+}
 
 // Zeros at the end aren't written.
 pub fn Curve.tap_count(self) -> TapCount {
