@@ -89,7 +89,6 @@ pub fn Encoder.new() -> Encoder {
   claim never panics
   claim terminates
 
-  proof unfold frames.Place { stage: :before_signature, checksum: 0, unread: [] }.next()
   Encoder { backlog: Backlog.new(), frames: frames.Writer.new() }
 }
 
@@ -100,7 +99,6 @@ pub fn Encoder.push(edit self, samples: [i32], edit out: List<u8>) {
 
   var rest = samples
   while not rest.is_empty() {
-    invariant @given + rest == old @given + samples, grew_alike(old out, out, old @sent, @sent)
     decreases (rest.size, @backlog.size)
 
     count = @backlog.fill(rest)
@@ -228,7 +226,6 @@ spec fn Decoder.unread_size(self) -> Int { @frames.place().unread.size }
 pub fn Decoder.new() -> Decoder {
   claim result.received == [], result.given == [], result.is_waiting()
 
-  proof unfold frames.Place { stage: :before_signature, checksum: 0, unread: [] }.next()
   Decoder { frames: frames.Reader.new() }
 }
 
@@ -281,7 +278,6 @@ pub fn Decoder.finish(self) fails Damaged {
   claim never panics
 
   if @damage is some(damage) { fail damage }
-  proof unfold @frames.place().next()
   @frames.finish()
 }
 
@@ -294,7 +290,6 @@ fn read_payload(frame: frames.Frame, edit codebook: Codebook, last_sample: i32?)
     parsed == parsing.Payload { samples: block.samples, codebook }
   }
 
-  proof unfold parsing.payload(frame.payload, frame.count, codebook, last_sample)
   var reader = rice.Reader.new(frame.payload)
   before = last_sample else i32.wrap(reader.get(sample_width))
   var samples = List.filled(frame.count + row_size, i32(0)), storage = Storage.differences

@@ -36,10 +36,6 @@ pub inline fn Choices.adopt(edit self, other: Choices, passes: fn(Int) -> Bool) 
   }
 
   for lane in 0..row_size {
-    invariant every i in 0..row_size {
-      @lane(i) == if i < lane and passes(i) { other.lane(i) } else { (old self).lane(i) }
-    }
-
     is_taken = passes(lane)
     @levels[lane] = if is_taken { other.levels[lane] } else { @levels[lane] }
     @shifts[lane] = if is_taken { other.shifts[lane] } else { @shifts[lane] }
@@ -98,16 +94,14 @@ pub fn Batches.of(block: Block, spans: [Span], shift: Shift) -> Batches {
     }
 
     invariant every i in 0..position { has_span(batches, slots[i], spans[i].start, spans[i].end) }
-    invariant every batch in batches { batch.is_in(block) }
 
     size = span.end - span.start
     slot = next_slots[kind_of(span)]
     prove every kind in 0..kind_count {
       tally(spans, position + 1, kind) <= tally(spans, spans.size, kind)
-    } by {
-      tally_grows(spans, position + 1, spans.size, kind)
     }
 
+    // Each kind has slots of its own, so no stretch takes another's.
     prove every i in 0..position { slots[i] != slot }
     next_slots[kind_of(span)] = slot + 1
     slots[position] = u32(slot)
@@ -141,7 +135,6 @@ inline fn first_slots(spans: [Span]) -> ([Int; kind_count], Int) {
 
   for kind, edit slot in slots {
     invariant 0 <= taken <= 5000 * kind, are_apart(spans, slots, kind, taken)
-    invariant every later in kind..kind_count { slots[later] == tally(spans, spans.size, later) }
 
     if kind > short_size { taken = taken.round_up(row_size) }
     taken += replace(edit slot, taken)
@@ -191,16 +184,11 @@ pub simd fn Batches.reprice(edit self, block: ProofOnly<Block>, prices: Tariff) 
 
   simd512.enable()
   var sums = [u32(0); row_size]
-  for at, edit batch in @batches {
-    invariant are_alike(@batches, old @batches),
-      every i in at..@batches.size { @batches[i] == (old @batches)[i] }
-    invariant every i in 0..at { @batches[i].is_exact(block, prices.codebook) }
-
+  for edit batch in @batches {
     batch.choices.bits = batch.sizes_at(block, prices)
     for lane in 0..row_size { sums[lane] = sums[lane] +% batch.choices.bits[lane] }
   }
 
-  proof alike_are_in_order(@batches, old @batches, @slots, block.size)
   rows.total(sums)
 }
 
@@ -228,12 +216,7 @@ fn Columns.new(block: ProofOnly<Block>, batches: [Batch]) -> Columns {
   claim every batch in batches { result.has_room(batch) }
 
   var size = 0
-  for at, batch in batches {
-    invariant 0 <= size <= short_size
-    invariant every i in 0..at {
-      batches[i].longest > short_size or batches[i].longest.round_up(row_size) <= size
-    }
-
+  for batch in batches {
     if batch.longest <= short_size { size = max(size, batch.longest.round_up(row_size)) }
   }
 
@@ -314,15 +297,6 @@ inline fn Columns.leftover_bits(
           == batch.least_leftovers(@block, curve, lane, level_of(levels[lane], shifts[lane]), age)
     }
 
-    prove every lane in 0..row_size {
-      level = level_of(levels[lane], shifts[lane])
-      batch.least_leftovers(@block, curve, lane, level, age + 1)
-        == batch.least_leftovers(@block, curve, lane, level, age)
-          + rice.code_size(numbers[lane], level.shift)
-          - level.shift
-          - 1
-    }
-
     for lane in 0..row_size {
       bits[lane] = bits[lane] +% rice.lane_excess(numbers[lane], shifts[lane])
     }
@@ -394,7 +368,6 @@ inline fn Batch.long_leftover_bits(self, block: Block, prices: Tariff, moved: Ch
 
   var bits = copy @choices.leftover_bits
   for lane in 0..row_size {
-    invariant every i in lane..row_size { bits[i] == @choices.leftover_bits[i] }
     invariant every i in 0..lane {
       @sizes[i] == 0 or bits[i] == @leftovers_size(block, curve, i, moved.level(i))
     }
@@ -427,13 +400,8 @@ inline fn nearest_levels(levels: Samples, prices: Tariff) -> Choices {
 
     (value, shift) = (prices.level_values[at], prices.level_shifts[at])
     prove shift <= last_shift and prices.codebook.levels[at] == level_of(value, shift)
-    spec (was, were) = (nearest, distances)
     for lane in 0..row_size {
-      invariant nearest.has_shifts()
       invariant every i in 0..lane { prices.codebook.levels.has(nearest.level(i)) }
-      invariant every i in lane..row_size {
-        nearest.level(i) == was.level(i) and distances[i] == were[i]
-      }
 
       distance = u32.wrap(max(levels[lane], value) -% min(levels[lane], value))
       is_nearest = distance <= distances[lane]

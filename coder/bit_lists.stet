@@ -1,7 +1,6 @@
 // Describes a stream as a plain list of bits, for claims about what's written and read. None of
 // this is compiled.
 
-import lemmas
 import cursor/low_bits { bit_at }
 
 // The low `width` bits of a number, from its lowest.
@@ -30,8 +29,6 @@ pub spec fn is_padded(bytes: [u8], bits: [Bool]) -> Bool {
 pub proof fn field_bits(value: u64, width: Int) {
   require 0 <= width <= 64
   claim every place in 0..width { field(value, width)[place] == has_bit(value, place) }
-
-  unfold field(value, width)
 }
 
 // Two fields in a row are one, with the second above the first.
@@ -68,12 +65,6 @@ pub proof fn joined_bit(low: u64, low_width: Int, high: u64, place: Int) {
 pub proof fn has_both(bytes: [u8], position: Int, first: [Bool], second: [Bool]) {
   claim has_bits(bytes, position, first + second)
     == (has_bits(bytes, position, first) and has_bits(bytes, position + first.size, second))
-
-  unfold has_bits(bytes, position, first + second)
-  unfold has_bits(bytes, position, first)
-  unfold has_bits(bytes, position + first.size, second)
-  prove every at in 0..first.size { (first + second)[at] == first[at] }
-  prove every at in 0..second.size { (first + second)[first.size + at] == second[at] }
 }
 
 pub proof fn field_reads_back(bytes: [u8], position: Int, value: u64, width: Int) {
@@ -94,6 +85,5 @@ pub proof fn field_reads_back(bytes: [u8], position: Int, value: u64, width: Int
     prove place < width or not has_bit(value, place) by bits
   }
 
-  lemmas.same_bits_are_equal(word & low_bits.low_mask(width), value)
   low_bits.number_is_in_word(bytes, position, 0, width)
 }

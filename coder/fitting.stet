@@ -27,7 +27,6 @@ pub simd fn improve(block: Block, prices: Tariff, guess: Priced) -> Priced {
   simd512.enable()
   var best = with_best_shift(block, prices, guess)
   loop {
-    invariant best.spans(guess.stretch), best.is_exact(block, prices.codebook)
     decreases best.bits
 
     level = center(block, prices, best.stretch)

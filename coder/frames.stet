@@ -123,12 +123,7 @@ pub fn Writer.put(edit self, count: SampleCount, payload: [u8], edit out: List<u
   out.put_le16(u16(payload.size))
   out.extend(payload)
   @checksum = crc.crc32c(@checksum, out[start..])
-  spec checked = out[start..]
   out.put_le32(@checksum)
-  prove out[start..][..checked.size] == checked
-  proof frame_reads_back(out[start..], old @checksum, count, payload)
-  proof unfold before.with_more(out[(old out).size..]).next()
-  prove out[(old out).size..] == (if old @has_begun { [] } else { signature.bytes }) + out[start..]
 }
 
 pub fn Writer.finish(edit self, edit out: List<u8>) { @put(0, [], edit out) }
@@ -171,7 +166,6 @@ pub fn Reader.next(edit self) -> Frame? fails Damaged {
       and @place() == after
   }
 
-  proof unfold @place().next()
   if @stage is :before_signature {
     start = try @buffer.slice(@used, @used + signature.size)
     if start != signature.bytes { fail :not_a_recording }

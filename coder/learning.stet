@@ -64,7 +64,6 @@ inline fn find_jumps(block: Block, stretches: [Priced]) -> List<Jumps> {
 
   var settled = List.filled(stretches.size + 1, u16(0)), settled_count = 0
   for at, one in stretches {
-    invariant 0 <= settled_count <= at
     invariant every i in 0..settled_count {
       settled[i] < at and stretches[settled[i]].stretch.size() > max_taps
     }

@@ -34,8 +34,6 @@ pub simd fn Noise.of(block: Block) -> Noise {
   count = max(block.size - 2, 0) / part_size
   var widths = [u32(0); max_samples / part_size], total = 0
   for part in 0..count {
-    invariant every width in widths { width <= max_width }
-
     widths[part] = total_width(block, part * part_size)
     total += widths[part]
   }
@@ -48,14 +46,8 @@ pub simd fn Noise.of(block: Block) -> Noise {
 
   // Few parts are far from the block's estimate, so they're picked out a row at a time.
   var near = [u32(0); max_samples / part_size]
-  for part in 0..count - 2 {
-    invariant every width in near { width <= 2 * max_width }
-
-    near[part] = widths[part + 1] +% widths[part + 2]
-  }
-
+  for part in 0..count - 2 { near[part] = widths[part + 1] +% widths[part + 2] }
   near[max(count - 2, 0)..ahead.size].fill(widths[max(count - 2, 0)] + widths[count - 1])
-  prove every width in near { width <= 2 * max_width }
   for first in 0..ahead.size by row_size {
     var means = [F32(0); row_size]
     for lane in 0..row_size {

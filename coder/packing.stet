@@ -82,9 +82,6 @@ pub inline fn Codes.push_row(edit self, numbers: Counts, shift: Shift, count: Si
   for lane in 0..row_size { number_slots[lane] = numbers[lane] }
   edit shift_slots = @shifts[@count..@count + row_size]
   for lane in 0..row_size { shift_slots[lane] = u8(shift) }
-  prove @numbers[..@count] == (old @numbers)[..@count]
-    and @shifts[..@count] == (old @shifts)[..@count]
-  prove @numbers[@count..@count + count] == numbers[..count]
   proof listed_splits(@numbers, @shifts, @count, @count + count)
   proof listed_with_one_shift(numbers[..count], @shifts[@count..@count + count], shift)
   @count += count
@@ -99,7 +96,6 @@ pub simd fn Codes.write(self, edit writer: rice.Writer) {
   simd512.enable()
   var start: Size = 0
   while start < @count {
-    invariant start <= @count
     invariant writer.written == old writer.written + listed(@numbers[..start], @shifts[..start])
 
     end = min(start + pack_size, @count)
@@ -127,9 +123,6 @@ inline fn put_pack(numbers: [u32], shifts: [u8], edit writer: rice.Writer) -> Bo
 
   var codes = [u32(0); pack_size], sizes = [u32(0); pack_size], too_long: u32 = 0
   for lane in 0..pack_size {
-    invariant every i in 0..lane { codes[i] == lane_code(numbers[i], shifts[i]) }
-    invariant every i in 0..lane { sizes[i] == lane_width(numbers[i], shifts[i]) }
-
     shift = u32(shifts[lane]) % zero_after
     codes[lane] = rice.lane_bits(numbers[lane], shift)
     sizes[lane] = rice.lane_size(numbers[lane], shift) +% u32(shifts[lane]) / zero_after
@@ -137,8 +130,6 @@ inline fn put_pack(numbers: [u32], shifts: [u8], edit writer: rice.Writer) -> Bo
 
   var twos = [u64(0); row_size], two_sizes = [u64(0); row_size]
   for lane in 0..row_size {
-    invariant every i in 0..lane { (twos[i], two_sizes[i]) == two(numbers, shifts, 2 * i) }
-
     (first, second) = (2 * lane, 2 * lane + 1)
     twos[lane] = u64(codes[first]) | (u64(codes[second]) <<% Int(sizes[first] & 63))
     two_sizes[lane] = u64(sizes[first]) +% u64(sizes[second])
@@ -146,8 +137,6 @@ inline fn put_pack(numbers: [u32], shifts: [u8], edit writer: rice.Writer) -> Bo
 
   var fours = [u64(0); four_count], four_sizes = [u64(0); four_count]
   for lane in 0..four_count {
-    invariant every i in 0..lane { (fours[i], four_sizes[i]) == four(numbers, shifts, 4 * i) }
-
     (first, second) = (2 * lane, 2 * lane + 1)
     fours[lane] = twos[first] | (twos[second] <<% Int(two_sizes[first] & 63))
     four_sizes[lane] = two_sizes[first] +% two_sizes[second]

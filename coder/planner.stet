@@ -40,8 +40,6 @@ pub fn plan(block: Block, previous: Codebook) -> Plan {
   estimate = Noise.of(block)
   var best = draft(block, previous, previous, estimate)
   for _ in 0..max_curves_tried {
-    invariant best.is_exact(block)
-
     curve = learning.better_curve(block, best.codebook.curve, best.stretches) else break
     next = draft(
       block,
@@ -73,7 +71,6 @@ fn pruned(
   var codebook = take first, stretches = take unpruned
   loop {
     decreases stretches.size
-    invariant tariff.cover(stretches, block.size), tariff.are_exact(stretches, block, codebook)
 
     count = stretches.size
     pruning.prune(block, Tariff.of(codebook), edit stretches)
@@ -111,13 +108,6 @@ proof fn plan_is_as_priced(chosen: Plan, stretches: [Priced], block: Block) {
 
   prove every at, one in stretches {
     layout.stretch_size(block, codebook, chosen.stretches[at]) == one.bits
-  }
-
-  prove every at in 2..stretches.size {
-    bits = stretches[at - 2].bits + stretches[at - 1].bits + stretches[at].bits
-    layout.pays(block, codebook, chosen.stretches[at - 2], chosen.stretches[at], bits)
-  } by {
-    prove tariff.triple_pays(stretches, at, block, codebook)
   }
 }
 
@@ -159,12 +149,6 @@ fn with_levels(block: Block, previous: Codebook, unshared: Draft) -> (Codebook, 
   var best = copy unshared.codebook, fewest = unshared.bits, snapped: Batches? = none
   found = recurring.find_levels(block, Tariff.of(unshared.codebook), unshared.stretches)
   for at, known in [previous.levels, found] {
-    invariant if snapped is some(shared) {
-      shared.cover(block) and shared.are_exact(block, best)
-    } else {
-      best == unshared.codebook
-    }
-
     if known.is_empty() or (at > 0 and known == previous.levels) { continue }
     codebook = Codebook { ..unshared.codebook, levels: known }
     var shared = copy unshared.fitted

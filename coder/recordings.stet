@@ -69,8 +69,6 @@ pub proof fn advancing_ignores_cuts(start: Reading, more: [u8]) {
   frames.next_ignores_cuts(start.place, more)
   if start.place.next() is :frame(count, payload, place)
       and start.after_block(count, payload, place) is some(after) {
-    prove start.with_more(more).after_block(count, payload, place.with_more(more))
-      == after.with_more(more)
     advancing_ignores_cuts(after, more)
   }
 }
@@ -82,5 +80,4 @@ pub proof fn only_whole_recordings_pass(first: [u8], more: [u8]) {
   claim samples_of(first) is none or samples_of(first + more) is none
 
   cuts_make_no_difference(first, more)
-  if read(first) is some(found) { unfold found.place.with_more(more).next() }
 }

@@ -6,7 +6,6 @@
 
 part proofs/rice
 
-import lemmas
 import cpu/simd512
 import cursor/low_bits
 import ./bit_lists { field, has_bits, is_padded }
@@ -158,7 +157,6 @@ pub proof fn short_lane_is_code(number: u32, shift: Shift) {
 
   lanes_agree(number, shift)
   codes_read_back(number, shift, 0)
-  unfold code(number, shift)
   prove if size <= 32 { bits == code_bits(number, shift) }
 }
 
@@ -167,8 +165,6 @@ pub proof fn narrow_code(number: u32, shift: Shift) {
   require number >> shift == 0
   claim code(number, shift) == field(1, 1) + field(u64(number), shift)
 
-  unfold code(number, shift)
-  prove code_bits(number, shift) == 1 | (u64(number) <<% 1) by bits
   bit_lists.fields_join(1, 1, u64(number), shift)
 }
 
@@ -225,7 +221,6 @@ pub simd fn best_shift(numbers: [u32]) -> (Shift, Int) {
   }
 
   for shift in guess + 1..1 << shift_width {
-    invariant fewest == total_size(numbers, best)
     invariant every other in 0..shift { fewest <= total_size(numbers, other) }
 
     // Each code is longer than its shift, so no larger shift can do better.
@@ -283,7 +278,6 @@ pub inline fn Writer.put(edit self, bits: u64, width: Width) {
   claim @written == old @written + field(bits, width)
 
   spec (before, at, word, waiting) = (@bytes, @at, @word, @waiting)
-  prove low_bits.word_with_bits(word, waiting, bits, width) == word | (bits <<% waiting) by bits
   low_bits.add_bits(edit @word, edit @waiting, bits, width)
   low_bits.flush_bytes(edit @bytes, edit @at, edit @word, edit @waiting)
   proof store_adds_run(before, @bytes, at, word, waiting, @written, bits, width)
@@ -319,9 +313,14 @@ pub inline fn Writer.put_runs(edit self, runs: [u64], sizes: [u64]) {
 
   var at = @at, word = @word, waiting = u64(@waiting)
   for index, run in runs {
-    spec so_far = @written + run_bits(runs, sizes, index)
-
-    invariant is_holding(@bytes, at, word, Int(waiting & 7), so_far)
+    // The locals stand in for the writer's fields until the loop ends.
+    invariant is_holding(
+      @bytes,
+      at,
+      word,
+      Int(waiting & 7),
+      @written + run_bits(runs, sizes, index),
+    )
 
     spec (before, was_at, was, had) = (@bytes, at, word, Int(waiting & 7))
     spec bits = @written + run_bits(runs, sizes, index)
@@ -342,7 +341,6 @@ pub inline fn Writer.put_runs(edit self, runs: [u64], sizes: [u64]) {
 pub fn Writer.finish(take self) -> List<u8> {
   claim is_padded(result, @written)
 
-  proof cut_is_padded(@bytes, @at, @word, @waiting, @written)
   size = @position().ceil_div(8)
   var bytes = take @bytes
   bytes.truncate(size)
@@ -379,8 +377,6 @@ pub proof fn code_reads_back(bytes: [u8], position: Int, number: u32, shift: Shi
   claim code_at(bytes, position, shift) == (number, code_size(number, shift))
 
   (word, size) = (low_bits.word_at(bytes, position), code_size(number, shift))
-  unfold code(number, shift)
-  unfold code_at(bytes, position, shift)
   codes_read_back(number, shift, word >> size)
   bit_lists.field_reads_back(bytes, position, code_bits(number, shift), size)
   prove (word & low_bits.low_mask(size)) | ((word >> size) <<% size) == word by bits
@@ -395,7 +391,6 @@ pub proof fn series_reads_back(bytes: [u8], start: Int, numbers: [u32], shift: S
 
   if numbers.last() is some(last) {
     earlier = numbers[..numbers.size - 1]
-    bit_lists.has_both(bytes, start, codes(earlier, shift), code(last, shift))
     series_reads_back(bytes, start, earlier, shift)
     code_reads_back(bytes, start + codes(earlier, shift).size, last, shift)
   }
@@ -500,12 +495,12 @@ inline fn Reader.find_fours(
 
   var at = from, position = @position, bits = low_bits.peek_at(@bytes, position)
   var reached = count
-  proof low_bits.buffer_has_fewer_bits(bits, @bytes, position, 64 - (position & 7), max_run)
   loop {
     invariant from <= at < count, 0 <= position <= @position + 48 * (at - from)
     invariant position == codes_end(@bytes, start, shift, at)
     invariant low_bits.is_buffer_at(bits, @bytes, position, max_run)
-    invariant every i in 0..from { windows[i] == (old windows)[i] }
+
+    // Each window so far holds the code that a reader would come to, one by one.
     invariant every i in from..at { is_window(windows[i], @bytes, start, shift, i) }
 
     // This doesn't depend on the four's sizes, so it's loaded while they're being found.
@@ -514,11 +509,6 @@ inline fn Reader.find_fours(
     spec (buffer, earlier) = (bits, windows)
     for index in 0..4 {
       invariant bits == after_codes(buffer, shift, index)
-      invariant every i in 0..at { windows[i] == earlier[i] }
-      invariant every i in 0..index { windows[at + i] == u32.wrap(after_codes(buffer, shift, i)) }
-      invariant every i in 0..index {
-        quotients[i] == after_codes(buffer, shift, i).trailing_zeros()
-      }
 
       windows[at + index] = u32.wrap(bits)
       quotients[index] = bits.trailing_zeros()
@@ -535,9 +525,7 @@ inline fn Reader.find_fours(
     }
 
     proof four_are_found(buffer, @bytes, start, shift, at, quotients)
-    prove every i in at..at + 4 { is_window(windows[i], @bytes, start, shift, i) } by {
-      prove windows[i] == u32.wrap(after_codes(buffer, shift, i - at))
-    }
+    prove every i in at..at + 4 { is_window(windows[i], @bytes, start, shift, i) }
 
     left = count - at
     if left <= 4 {

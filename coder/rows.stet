@@ -32,7 +32,6 @@ pub inline fn mask(passes: fn(Int) -> Bool) -> u32 {
     invariant bits >> lane == 0
     invariant every i in 0..lane { has_bit32(bits, i) == passes(i) }
 
-    proof set_bit_if32(bits, lane, passes(lane))
     bits |= if passes(lane) { u32(1) << lane } else { 0 }
   }
 

@@ -129,6 +129,7 @@ pub simd fn screen(block: Block, prices: Tariff, stretches: [Priced]) -> Doubts 
   var carried_pairs: u32 = 0, carried_triples: u32 = 0
   spec given = Given { block, codebook, stretches }
   for index in 0..run_count {
+    // The words so far are sound, and so are the bits that spill over into this run's.
     invariant given.are_cleared(pairs, triples, row_size * index)
     invariant given.are_carried(carried_pairs, carried_triples, row_size * index)
 
@@ -388,9 +389,6 @@ inline fn might_save(
       run.sizes[lane],
       added[lane],
     )
-    prove added[lane] > max_samples
-      or run.shifts[lane] > 31
-      or added[lane] * (run.shifts[lane] + 1) <= 32 * max_samples
   }
 
   lanes

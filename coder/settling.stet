@@ -82,7 +82,6 @@ pub fn read(edit reader: rice.Reader) -> Curve? {
   spec start = reader.position
   for age in 0..count {
     invariant reader.position == start + tap_width * age
-    invariant curve == parsing.taps(reader.bytes, start, age)
 
     curve.taps[age] = i32(reader.get(tap_width) - 2 * whole)
   }

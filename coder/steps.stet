@@ -216,7 +216,6 @@ inline fn list_leftovers(stretch: Stretch, block: Block, prices: Tariff, edit co
     codes.push_row(numbers, stretch.shift, count)
     at += row_size
     if at >= stretch.end { break }
-    proof tariff.level_is_expected(block, curve, stretch.start, stretch.level, at - stretch.start)
   }
 }
 

@@ -159,7 +159,6 @@ pub inline fn Tariff.matches(self, stretch: Stretch) -> u32 {
 
   shift = u32(stretch.shift)
   found = rows.mask(lane => (@level_values[lane] == stretch.level) & (@level_shifts[lane] == shift))
-  proof rows.lowest_lane(found)
   prove every at, level in @codebook.levels {
     has_bit32(found, at) == (level == stretch.as_level())
   }
@@ -273,22 +272,10 @@ pub inline fn Tariff.leftover_bits<n>(
   var expected = [[i32(0); row_size]; n], totals = [[u32(0); row_size]; n]
   spec curve = @codebook.curve
   for choice in 0..n {
-    invariant every i in 0..choice {
-      are_expected(block, curve, start, choices[i].value, 0, expected[i])
-    }
-
     expected[choice] = @expected_row(origin, choices[choice].value)
   }
 
   for at in start..end by row_size {
-    invariant every i in 0..n {
-      is_counted(block, curve, start, choices[i], min(at, end) - start, totals[i])
-    }
-
-    invariant every i in 0..n {
-      are_expected(block, curve, start, choices[i].value, at - start, expected[i])
-    }
-
     row = block.row(at)
     left = u32(end - at)
     for choice in 0..n {
@@ -313,16 +300,11 @@ pub inline fn Tariff.leftover_bits<n>(
         sums,
         totals[choice],
       )
-      proof level_is_expected(block, curve, start, level.value, at + row_size - start)
     }
   }
 
   var bits = [BitCount(0); n]
   for choice in 0..n {
-    invariant every i in 0..choice {
-      bits[i] == layout.leftovers_size(block, curve, start, choices[i], end - start)
-    }
-
     prove is_counted(block, curve, start, choices[choice], end - start, totals[choice])
     bits[choice] = rows.total(totals[choice])
   }

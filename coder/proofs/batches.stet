@@ -96,11 +96,6 @@ proof fn sum_falls(after: Counts, before: Counts) {
   require every lane in 0..row_size { after[lane] <= before[lane] }
   require any lane in 0..row_size { after[lane] < before[lane] }
   claim after.sum() < before.sum()
-
-  prove every count in 0..row_size + 1 {
-    after[..count].sum() + Int(any lane in 0..count { after[lane] < before[lane] })
-      <= before[..count].sum()
-  }
 }
 
 // Whether the first `count` ages have been loaded.
@@ -135,14 +130,6 @@ spec fn tally(spans: [Span], count: Int, kind: Int) -> Int {
   } else {
     tally(spans, count - 1, kind) + Int(kind_of(spans[count - 1]) == kind)
   }
-}
-
-proof fn tally_grows(spans: [Span], fewer: Int, more: Int, kind: Int) {
-  require 0 <= fewer <= more <= spans.size
-  decreases more
-  claim tally(spans, fewer, kind) <= tally(spans, more, kind)
-
-  if fewer < more { tally_grows(spans, fewer, more - 1, kind) }
 }
 
 // Whether each of the first `count` kinds has room for its spans, before the next kind and the end.
@@ -190,8 +177,4 @@ spec fn are_alike(batches: [Batch], others: [Batch]) -> Bool {
 proof fn alike_are_in_order(batches: [Batch], others: [Batch], slots: [u32], size: Int) {
   require are_alike(batches, others), are_in_order(others, slots, size)
   claim are_in_order(batches, slots, size)
-
-  prove every slot in slots {
-    has_span(batches, slot, slot_start(others, slot), slot_end(others, slot))
-  }
 }

@@ -82,7 +82,6 @@ proof fn two_is_run(numbers: [u32], shifts: [u8], at: Int) {
 
   (a, s, b, t) = (numbers[at], shifts[at], numbers[at + 1], shifts[at + 1])
   lane_is_run(a, s)
-  lane_is_run(b, t)
   runs_join(
     u64(lane_code(a, s)),
     u64(lane_width(a, s)),
@@ -112,14 +111,8 @@ proof fn four_is_run(numbers: [u32], shifts: [u8], at: Int) {
   a = entry(numbers[at], shifts[at]) + entry(numbers[at + 1], shifts[at + 1])
   b = entry(numbers[at + 2], shifts[at + 2]) + entry(numbers[at + 3], shifts[at + 3])
   runs_join(low.0, low.1, a, high.0, high.1, b)
-  prove every i in at..at + 4 {
-    listed(numbers[..i + 1], shifts[..i + 1])
-      == listed(numbers[..i], shifts[..i]) + entry(numbers[i], shifts[i])
-  }
 
   prove listed(numbers[..at + 2], shifts[..at + 2]) == listed(numbers[..at], shifts[..at]) + a
-  prove listed(numbers[..at + 4], shifts[..at + 4])
-    == listed(numbers[..at + 2], shifts[..at + 2]) + b
 }
 
 // Runs that are each four codes have the bits of those codes.

@@ -17,7 +17,6 @@ pub proof fn plain_payload_reads_back(
   claim payload(bytes, block.size, previous, last_sample)
     == Payload { samples: block.samples(), codebook: previous }
 
-  unfold payload(bytes, block.size, previous, last_sample)
   opening_reads_back(bytes, last_sample, before, false, body)
   differences_read_back(bytes, head.size, before, block.samples(), shift)
 }
@@ -34,9 +33,7 @@ pub proof fn stepped_payload_reads_back(bytes: [u8], block: Block, plan: Plan, l
     == Payload { samples: block.samples(), codebook: plan.codebook }
 
   book = layout.codebook_fields(plan.codebook, plan.previous)
-  unfold payload(bytes, block.size, plan.previous, last_sample)
   opening_reads_back(bytes, last_sample, before, true, plan.coded(block))
-  has_both(bytes, head.size, book, layout.stretches_fields(block, plan.codebook, plan.stretches))
   codebook_reads_back(bytes, head.size, plan.codebook, plan.previous)
   stretches_read_back(bytes, head.size + book.size, block, plan.codebook, plan.stretches, 0)
 }
@@ -58,8 +55,6 @@ proof fn opening_reads_back(
   if last_sample is none {
     first_field(bytes, 0, u64(u32.wrap(before)), 32, field(u64(has_steps), 1) + body)
   }
-
-  first_field(bytes, head.size - 1, u64(has_steps), 1, body)
 }
 
 proof fn differences_read_back(
@@ -77,7 +72,6 @@ proof fn differences_read_back(
     == Samples { samples, end: position + bits.size }
 
   numbers = layout.changes(before, samples)
-  has_both(bytes, position, field(u64(shift), shift_width), rice.codes(numbers, shift))
   bit_lists.field_reads_back(bytes, position, u64(shift), shift_width)
   rice.series_reads_back(bytes, position + shift_width, numbers, shift)
   prove every at in 0..samples.size { summed_sample(bytes, position, before, at) == samples[at] }
@@ -90,7 +84,6 @@ proof fn first_field(bytes: [u8], position: Int, value: u64, width: Int, rest: [
     has_bits(bytes, position, field(value, width) + rest)
   claim number_at(bytes, position, width) == value, has_bits(bytes, position + width, rest)
 
-  has_both(bytes, position, field(value, width), rest)
   bit_lists.field_reads_back(bytes, position, value, width)
 }
 
@@ -102,7 +95,6 @@ proof fn first_code(bytes: [u8], position: Int, number: u32, shift: Shift, rest:
   claim rice.code_at(bytes, position, shift) == (number, size),
     has_bits(bytes, position + size, rest)
 
-  has_both(bytes, position, rice.code(number, shift), rest)
   rice.code_reads_back(bytes, position, number, shift)
 }
 
@@ -115,7 +107,6 @@ proof fn taps_read_back(bytes: [u8], position: Int, curve: Curve, count: Int) {
 
   if count > 0 {
     last = u64(curve.tap(count - 1) + 2 * whole)
-    has_both(bytes, position, layout.tap_fields(curve, count - 1), field(last, tap_width))
     taps_read_back(bytes, position, curve, count - 1)
     bit_lists.field_reads_back(bytes, position + tap_width * (count - 1), last, tap_width)
   }
@@ -128,7 +119,6 @@ proof fn curve_reads_back(bytes: [u8], position: Int, curve: Curve) {
   count = curve.tap_count()
   first_field(bytes, position, u64(count), 4, layout.tap_fields(curve, count))
   taps_read_back(bytes, position + 4, curve, count)
-  prove taps(bytes, position + 4, count).taps == curve.taps
 }
 
 proof fn entries_read_back(
@@ -152,7 +142,6 @@ proof fn entries_read_back(
     (level, earlier) = (known[count - 1], layout.entry_fields(known, jump_shift, count - 1))
     number = rice.fold(level.value, if count == 1 { 0 } else { known[count - 2].value })
     shift = field(u64(level.shift), shift_width)
-    has_both(bytes, position, earlier, rice.code(number, jump_shift) + shift)
     entries_read_back(bytes, position, known, jump_shift, count - 1)
     first_code(bytes, position + earlier.size, number, jump_shift, shift)
     bit_lists.field_reads_back(
@@ -185,8 +174,6 @@ proof fn update_reads_back(bytes: [u8], position: Int, has_changed: Bool, fields
   require has_bits(bytes, position, layout.update(has_changed, fields))
   claim is_set(bytes, position) == has_changed
   claim if has_changed { has_bits(bytes, position + 1, fields) }
-
-  first_field(bytes, position, u64(has_changed), 1, if has_changed { fields } else { [] })
 }
 
 proof fn codebook_reads_back(bytes: [u8], position: Int, codebook: Codebook, previous: Codebook) {
@@ -205,18 +192,11 @@ proof fn codebook_reads_back(bytes: [u8], position: Int, codebook: Codebook, pre
   updates = layout.update(is_new_curve, curve) + layout.update(are_new_levels, known)
   from_usual = field(u64(codebook.usual_shift), shift_width) + updates
   from_jump = field(u64(codebook.jump_shift), shift_width) + from_usual
-  prove bits == field(u64(codebook.length_shift), shift_width) + from_jump
   first_field(bytes, position, u64(codebook.length_shift), shift_width, from_jump)
   first_field(bytes, position + 5, u64(codebook.jump_shift), shift_width, from_usual)
   first_field(bytes, position + 10, u64(codebook.usual_shift), shift_width, updates)
 
   middle = position + 15 + layout.update(is_new_curve, curve).size
-  has_both(
-    bytes,
-    position + 15,
-    layout.update(is_new_curve, curve),
-    layout.update(are_new_levels, known),
-  )
   update_reads_back(bytes, position + 15, is_new_curve, curve)
   update_reads_back(bytes, middle, are_new_levels, known)
   if is_new_curve { curve_reads_back(bytes, position + 16, codebook.curve) }
@@ -282,7 +262,6 @@ proof fn stretch_reads_back(
   header = layout.level_fields(codebook, origin, level)
   numbers = layout.leftovers(block, codebook.curve, stretch.start, stretch.level, stretch.size())
   middle = position + rice.code_size(length, codebook.length_shift)
-  unfold layout.stretch_fields(block, codebook, stretch)
   unfold stretch_at(bytes, position, codebook, origin)
   first_code(
     bytes,
@@ -323,8 +302,6 @@ proof fn stretches_read_back(
     has_both(bytes, position, own, layout.stretches_fields(block, codebook, rest))
     stretch_reads_back(bytes, position, block, codebook, first)
     stretches_read_back(bytes, position + own.size, block, codebook, rest, first.end)
-    prove block.samples()[start..first.end] + block.samples()[first.end..]
-      == block.samples()[start..]
   }
 }
 

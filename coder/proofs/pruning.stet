@@ -87,7 +87,6 @@ proof fn stack_takes_run(
   if from < to {
     stack_takes_run(stack, block, codebook, given, from, to - 1)
     stack_takes_one(stack + given[from..to - 1], block, codebook, given[to - 1])
-    prove stack + given[from..to] == stack + given[from..to - 1] + [given[to - 1]]
   }
 }
 
@@ -99,12 +98,4 @@ proof fn rise_is_between(height: Int, left_size: Int, right_size: Int) {
   spec rise = height * right_size / size
   claim min(height, 0) <= rise <= max(height, 0)
   claim 0 <= 2 * rise.abs() * left_size / size < 1 << 32
-
-  prove rise.abs() * size <= height.abs() * right_size
-  if left_size <= right_size {
-    prove 2 * rise.abs() * left_size <= rise.abs() * size
-  } else {
-    prove 2 * rise.abs() <= height.abs()
-    prove 2 * rise.abs() * left_size <= height.abs() * size
-  }
 }

@@ -30,20 +30,12 @@ proof fn store_adds_run(
   spec all = written + field(run, size)
   claim is_holding(after, at + count / 8, stored >> (count & 56), count % 8, all)
 
-  bit_lists.fields_join(word, waiting, run, size)
   prove (stored >> (count & 56)) >> (count % 8) == 0 by bits
-  prove byte_of(stored, count / 8) == stored >> (count & 56) by bits
   low_bits.same_bytes_match(stored, after, at)
   bit_lists.field_bits(run, size)
-  unfold has_bits(before, 0, written)
-  unfold has_bits(after, 0, all)
   prove every i in 0..all.size { low_bits.bit_at(after, i) == Int(all[i]) } by {
     if i >= 8 * at {
-      bit_lists.joined_bit(word, waiting, run, i - 8 * at)
-      prove low_bits.bit_at(after, i) == Int(has_bit(stored, i - 8 * at))
       if i < written.size { byte_has_bit(before, at, i - 8 * at) }
-    } else {
-      prove low_bits.bit_at(after, i) == low_bits.bit_at(before, i)
     }
   }
 }
@@ -61,21 +53,6 @@ proof fn byte_has_bit(bytes: [u8], at: Int, place: Int) {
   claim low_bits.bit_at(bytes, 8 * at + place) == Int(has_bit(u64(bytes[at]), place))
 }
 
-proof fn cut_is_padded(bytes: [u8], at: Int, word: u64, waiting: Int, written: [Bool]) {
-  require is_holding(bytes, at, word, waiting, written)
-
-  spec kept = bytes[..(written.size + 7) / 8]
-  claim is_padded(kept, written)
-
-  unfold has_bits(bytes, 0, written)
-  unfold has_bits(kept, 0, written)
-  prove every i in 0..8 * kept.size { low_bits.bit_at(kept, i) == low_bits.bit_at(bytes, i) }
-  prove every i in written.size..8 * kept.size { low_bits.bit_at(bytes, i) == 0 } by {
-    byte_has_bit(bytes, at, i - 8 * at)
-    prove not has_bit(word, i - 8 * at) by bits
-  }
-}
-
 // A buffer that has all of a code parses as the stream does.
 proof fn buffer_has_code(bits: u64, bytes: [u8], position: Int, count: Int, shift: Shift) {
   require low_bits.is_buffer_at(bits, bytes, position, count), 48 <= count
@@ -84,7 +61,6 @@ proof fn buffer_has_code(bits: u64, bytes: [u8], position: Int, count: Int, shif
   word = low_bits.word_at(bytes, position)
   low_bits.buffer_has_number(bits, bytes, position, count, 48)
   same_low_bits_parse_alike(bits, word, shift)
-  unfold code_at(bytes, position, shift)
 }
 
 proof fn same_low_bits_parse_alike(a: u64, b: u64, shift: Shift) {
@@ -121,7 +97,6 @@ proof fn window_has_code(bits: u64, bytes: [u8], position: Int, count: Int, shif
   (word, quotient) = (low_bits.word_at(bytes, position), bits.trailing_zeros())
   low_bits.buffer_has_number(bits, bytes, position, count, size)
   short_code_in_window(bits, word, shift)
-  unfold code_at(bytes, position, shift)
   low_bits.shift_keeps_buffer(bits, bytes, position, count, shift + 1)
   low_bits.shift_keeps_buffer(
     bits >> (shift + 1),
@@ -146,7 +121,6 @@ proof fn short_code_in_window(bits: u64, word: u64, shift: Shift) {
   prove 31 - (window & (0 -% window)).leading_zeros() == quotient by bits
   prove low_part(word >> (quotient + 1), shift)
     == ((window >> 1) >> quotient) & ((u32(1) << shift) - 1) by bits
-  prove parse_code(word, shift).0 == number_in(window, shift, 0) by bits
 }
 
 // The buffer after each of up to four codes.
@@ -183,7 +157,6 @@ proof fn four_are_found(
   claim codes_end(bytes, start, shift, at + 4) == position + used
   claim low_bits.is_buffer_at(after_codes(bits, shift, 4), bytes, position + used, max_run - used)
 
-  prove every i in 0..4 { quotients[i] >= 0 }
   one = shift + 1 + quotients[0]
   two = one + shift + 1 + quotients[1]
   three = two + shift + 1 + quotients[2]
@@ -208,20 +181,9 @@ proof fn zero_is_padding(bytes: [u8], position: Int) {
   claim if (position + 7) / 8 == bytes.size { (bits == 0) == ends_at(bytes, position) }
 
   if (position + 7) / 8 == bytes.size {
-    (word, valid) = (low_bits.word_at(bytes, 8 * (position >> 3)), 64 - (position & 7))
     low_bits.word_at_matches(bytes, 8 * (position >> 3))
-    low_bits.right_shift_matches(word, bytes, 8 * (position >> 3), 64, position & 7)
-    if bits == 0 {
-      prove every at in position..8 * bytes.size { low_bits.bit_at(bytes, at) == 0 } by {
-        prove not has_bit(bits, at - position)
-      }
-    } else if ends_at(bytes, position) {
-      prove every place in 0..64 { has_bit(bits, place) == has_bit(0, place) } by {
-        prove place < valid or not has_bit(bits, place) by bits
-        prove low_bits.bit_at(bytes, position + place) == 0
-      }
-
-      lemmas.same_bits_are_equal(bits, 0)
+    if bits != 0 and ends_at(bytes, position) {
+      prove every place in 0..64 { has_bit(bits, place) == has_bit(0, place) }
     }
   }
 }

@@ -237,16 +237,6 @@ proof fn masks_are_screened(
   spec pairs = over_one | ((back_one | close) <<% 1)
   spec triples = (over_two <<% 1) | (back_two <<% 2)
   claim given.are_screened(pairs, triples, first)
-
-  prove every lane in 0..16 { has_bit32(pairs, lane) or not has_bit32(over_one, lane) } by bits
-  prove every lane in 0..16 { has_bit32(pairs, lane + 1) or not has_bit32(back_one, lane) } by bits
-  prove every lane in 0..16 {
-    has_bit32(triples, lane + 1) or not has_bit32(over_two, lane)
-  } by bits
-
-  prove every lane in 0..16 {
-    has_bit32(triples, lane + 2) or not has_bit32(back_two, lane)
-  } by bits
 }
 
 // A run's own bits and those that were carried into it make up its words.
@@ -272,24 +262,11 @@ proof fn run_is_cleared(
     has_bit32(carried.0 | own.0, lane) == (has_bit32(carried.0, lane) or has_bit32(own.0, lane))
   } by bits
 
-  prove every lane in 0..16 {
-    has_bit32(carried.1 | own.1, lane) == (has_bit32(carried.1, lane) or has_bit32(own.1, lane))
-  } by bits
-
   prove has_bit32(own.0 >> 16, 0) == has_bit32(own.0, 16) by bits
-  prove has_bit32(own.1 >> 16, 0) == has_bit32(own.1, 16)
-    and has_bit32(own.1 >> 16, 1) == has_bit32(own.1, 17) by bits
-  prove every at in first..first + row_size {
-    is_set(pairs, at) or tariff.pair_pays(given.stretches, at, given.block, given.codebook)
-  } by {
-    prove is_set(pairs, at) == has_bit32(carried.0 | own.0, at - first)
-    prove is_set(pairs, at) or (given.is_dearer(at - 1, 1, 0) and given.is_dearer(at - 1, 1, 1))
-  }
 
   prove every at in first..first + row_size {
     is_set(triples, at) or tariff.triple_pays(given.stretches, at, given.block, given.codebook)
   } by {
-    prove is_set(triples, at) == has_bit32(carried.1 | own.1, at - first)
     prove is_set(triples, at) or (given.is_dearer(at - 2, 2, 0) and given.is_dearer(at - 2, 2, 2))
   }
 }

@@ -55,11 +55,6 @@ proof fn row_is_counted(
   claim is_counted(block, curve, start, level, age + min(count, row_size), after)
 
   prove every lane in 0..row_size { before[lane] <= before.sum() }
-  prove every lane in 0..row_size {
-    after[lane] - before[lane]
-      == layout.leftovers_size(block, curve, start, level, age + min(count, lane + 1))
-        - layout.leftovers_size(block, curve, start, level, age + min(count, lane))
-  }
 
   prove every lane in 0..row_size + 1 {
     after[..lane].sum() - before[..lane].sum() + before.sum()
