@@ -243,7 +243,7 @@ pub fn Decoder.push(edit self, bytes: [u8]) {
 // before a failure are sound, and every call after one fails in the same way.
 pub fn Decoder.next(edit self) -> DecodedBlock? fails Damaged {
   claim @received == old @received
-  claim if fails { recordings.read(@received) is none }
+  claim if fails { recordings.read(@received) is none and @given == old @given }
   claim if succeeds and result is none { @is_waiting() and @given == old @given }
   claim if succeeds and result is some(block) {
     @given == old @given + block.samples and @unread_size() < (old self).unread_size()

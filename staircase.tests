@@ -22,6 +22,22 @@ test "how the samples are cut into pieces doesn't change the bytes" {
   expect out == encode(samples)
 }
 
+// The wide sample gives the backlog its high halves partway through a block.
+test "pieces of any sizes give the same bytes" (sizes: List<u16>, wide_at: u16) {
+  var samples = sensor.two_levels().record(block_size + 200, 1)
+  samples[wide_at % samples.size] = 1 << 20
+  var encoder = Encoder.new(), out = List<u8>(), rest = samples[..]
+  for size in sizes {
+    piece = rest.first_items(size)
+    encoder.push(piece, edit out)
+    rest = rest[piece.size..]
+  }
+
+  encoder.push(rest, edit out)
+  encoder.finish(edit out)
+  expect out == encode(samples)
+}
+
 test "after a flush, a decoder has every sample so far" (pieces: List<List<i32>>) {
   var encoder = Encoder.new(), decoder = Decoder.new(), out = List<u8>()
   for piece in pieces {

@@ -119,6 +119,13 @@ inline fn parse_code(bits: u64, shift: Shift) -> (u32, Width) {
 
 inline fn low_part(bits: u64, width: Width) -> u64 { bits & ((u64(1) << width) - 1) }
 
+// Folding gives the numbers that FORMAT.md does.
+pub proof fn fold_alternates(value: i32, base: i32) {
+  spec difference = Int(value -% base)
+  claim fold(value, base)
+    == if difference >= 0 { 2 * difference } else { -2 * difference - 1 } by bits
+}
+
 // A code fits the size that's counted for it, and is read back exactly, whatever bits follow it.
 pub proof fn codes_read_back(number: u32, shift: Shift, later_bits: u64) {
   spec size = code_size(number, shift)

@@ -1,7 +1,7 @@
 // Small arrays that the compiler keeps in vectors.
 //
-// Lanes count bits with wrapping operators. A block has under 2^24 bits, so a lane that's in use
-// never wraps. One that's spare or switched off may, and its answer is thrown away.
+// Lanes count bits with wrapping operators, since one that's spare or switched off may overflow. A
+// stretch's count is proved to equal its size in layout.stet, so that one never does.
 
 pub const row_size = 16
 

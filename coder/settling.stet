@@ -33,6 +33,12 @@ pub inline fn expected(origin: i32, level: i32, tap: Tap) -> i32 {
   level +% (jump >> fraction_width) *% tap +% (low_half >> fraction_width)
 }
 
+// The two halves make the rounded product that FORMAT.md gives.
+pub proof fn expected_is_rounded(origin: i32, level: i32, tap: Tap) {
+  spec remaining = (Int(origin -% level) * tap + 2048).floor_div(4096)
+  claim expected(origin, level, tap) == i32.wrap(level + remaining)
+}
+
 // The tap for any sample of a stretch.
 pub spec fn Curve.tap(self, age: Int) -> Tap { @taps.get(age) else 0 }
 

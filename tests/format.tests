@@ -2,7 +2,7 @@
 
 import ../demo/awkward { Signal }
 import ../demo/sensor
-import ../staircase { Encoder, block_size }
+import ../staircase { Decoder, Encoder, Stretch, block_size }
 import ./audit
 import ./generated { any_signal }
 import ./plain
@@ -59,6 +59,18 @@ test "a spike of one reading survives, of any height and at any place" (at: u8, 
   var samples = sensor.two_levels().record(256, 5)
   samples[at] = height
   expect_rules_kept([samples])
+}
+
+test "a decoder reports the stretches that were written" (seed: u32) {
+  bytes = encode_blocks([any_signal(seed, 1000), any_signal(seed, 300)])
+  var decoder = Decoder.new()
+  decoder.push(bytes)
+  for block in plain.blocks(bytes) {
+    written =
+      block.stretches.map(one => Stretch { start: one.start, end: one.end, level: i32(one.level) })
+    expect decoder.next()?.storage
+      == if written.is_empty() { :differences } else { :steps(written) }
+  }
 }
 
 test "differences, worked by hand" {
