@@ -75,8 +75,8 @@ pub unique type Encoder {
   codebook: Codebook = Codebook {},
   last_sample: i32? = none,
   frames: frames.Writer,
-  pub readonly given: ProofOnly<List<i32>> = proof_only([]),  // All that's been pushed.
-  pub readonly sent: ProofOnly<List<u8>> = proof_only([]),    // All that's been added to `out`.
+  given: ProofOnly<List<i32>> = proof_only([]),  // All that's been pushed.
+  sent: ProofOnly<List<u8>> = proof_only([]),    // All that's been added to `out`.
 }
   // The bytes so far have just the samples so far, apart from those that are held back.
   claim recordings.read(@sent) is some(found)
@@ -146,7 +146,7 @@ pub fn Encoder.finish(take self, edit out: List<u8>) {
 }
 
 // Whether two lists have had the same bytes added to their ends.
-pub spec fn grew_alike(a_before: [u8], a: [u8], b_before: [u8], b: [u8]) -> Bool {
+spec fn grew_alike(a_before: [u8], a: [u8], b_before: [u8], b: [u8]) -> Bool {
   a_before.is_prefix_of(a) and b == b_before + a[a_before.size..]
 }
 
@@ -201,8 +201,8 @@ pub type Decoder {
   codebook: Codebook = Codebook {},
   last_sample: i32? = none,
   damage: Damaged? = none,
-  pub readonly received: ProofOnly<List<u8>> = proof_only([]),  // All that's been pushed.
-  pub readonly given: ProofOnly<List<i32>> = proof_only([]),    // All that `next` has returned.
+  received: ProofOnly<List<u8>> = proof_only([]),  // All that's been pushed.
+  given: ProofOnly<List<i32>> = proof_only([]),    // All that `next` has returned.
 }
   // Reading on from here comes to the same as reading all the bytes from their start.
   claim recordings.read(@received) == if @damage is none { @reading().advanced() } else { none }
@@ -217,7 +217,7 @@ spec fn Decoder.reading(self) -> Reading {
 }
 
 // Whether it has given out all the blocks that its bytes have, and found no damage.
-pub spec fn Decoder.is_waiting(self) -> Bool {
+spec fn Decoder.is_waiting(self) -> Bool {
   @damage is none and recordings.read(@received) == @reading()
 }
 

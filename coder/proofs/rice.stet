@@ -74,8 +74,17 @@ proof fn same_low_bits_parse_alike(a: u64, b: u64, shift: Shift) {
   } else {
     top = Int(low_part(a >> escape_quotient, shift_width))
     prove Int(low_part(b >> escape_quotient, shift_width)) == top by bits
-    prove low_part(a >> 17, top) == low_part(b >> 17, top) by bits
+
+    // A user's build proves this with no saved search, so it goes in two short steps.
+    prove low_part(a >> 17, 31) == low_part(b >> 17, 31) by bits
+    fewer_low_bits(a >> 17, top)
+    fewer_low_bits(b >> 17, top)
   }
+}
+
+proof fn fewer_low_bits(bits: u64, width: Int) {
+  require 0 <= width <= 31
+  claim low_part(bits, width) == low_part(low_part(bits, 31), width) by bits
 }
 
 // What `find_fours` has left in its buffer once it has passed a code.
