@@ -4,7 +4,7 @@
 - **May a faster encoder choose other steps?** Tuning had to keep every answer, which is read here as writing the same bytes for the same samples. The search takes over 40% of the encoder's time, and a rougher one could be faster, for a few more bits.
 - **How wide is a sample?** SPEC.md doesn't say. Samples are signed 32-bit integers, which covers 16-bit and 24-bit converters. A narrower sample takes no more room for being passed as a wide one.
 - **How fast is "hundreds of channels"?** No sample rate is given. The target here is 512 channels of 20,000 samples a second, on one core.
-- **What does a step "save"?** Here it's the bits by which its block would grow if the step were left out, and the stretch on either side of it ran on over the other.
+- **What does a step "save"?** Here it's the bits by which its block would grow if the step were left out, and the stretch on either side of it ran on over the other, with the same codebook.
 
 ## Rules that must always hold
 1. I get back exactly the samples that I put in, even a spike of one reading.

@@ -4,7 +4,7 @@ A lossless coder for noisy signals that rest at one level, jump, and rest again,
 Differences between samples have twice the noise's variance. So this divides each block into level stretches, by pruned dynamic programming over their cost in bits, and Rice-codes the noise around each level separately. It remembers up to 16 levels that recur, and learns the curve by which the first 8 samples settle after a jump. A block that would be no larger as plain differences is stored that way. [FORMAT.md](FORMAT.md) gives the bytes.
 
 ## Using it
-Add it to your project with `stet add PATH-TO-THIS-FOLDER lab/staircase`. Samples are `i32`, and a recording holds one channel.
+Add it to your project with `stet add PATH-TO-THIS-FOLDER lab/staircase`. Samples are `i32`, and a recording holds one channel. Your project proves for itself that the package's indexes and sums are safe, which takes about half a minute the first time.
 
 ```stet
 import lab/staircase { Decoder, Encoder }
@@ -59,21 +59,24 @@ At 20,000 samples a second, a core keeps up with 650 to 2,000 such channels, and
 An encoder keeps about 9 KB between calls, or 17 KB if its samples don't fit in signed 16 bits. A decoder keeps the bytes that it hasn't yet read.
 
 ## What's proved, and what's tested
-**Proved**
-- No input can crash `decode` or `Decoder.next`, short of running out of memory or reading 2⁶³ bytes.
-- A single Rice code, for any number and any shift, fits the size that's counted for it and is parsed back exactly.
-- The vector formulas for one code give that same size, and the same bits, up to the first 32.
-- Folding a sample's difference from any prediction loses nothing, even where the subtraction overflows.
+**Proved**, for every input
+- **Every sample comes back.** `decode(encode(samples))` gives the samples. An `Encoder`'s bytes have just what was pushed, after any series of pushes and flushes, and after a flush they have all of it. That covers the backlog's 16-bit halves, codes that are joined and found in fours, blocks and frames.
+- **A `Decoder` gives the samples that its bytes have,** however they're cut into pieces. `next` only fails on bytes that break the format, and once it has returned none, `finish` passes just if they're a whole recording.
+- **A recording that's cut short is refused,** and so is one with bytes added to its end.
+- **Every step that's written pays.** Its block would take more bits if the step were left out, or any two in a row, and the stretch on either side ran on. The block's codebook stays as it is in that comparison, and no level in between is tried.
+- **No block takes more bytes than its plain differences would,** at any Rice parameter.
+- **Each stretch's count of bits is exactly what's written for it,** so the lanes that make those counts never wrap, and the writer's buffer always has room.
+- **Nothing crashes or hangs.** No samples can crash the encoder, and no bytes the decoder, short of running out of memory or reading 2⁶³ bytes. Encoding, `decode` and `Decoder.next` always end. `stet add` still lists that one `panic`, and 6 loops, since it doesn't read the claims that show they end.
+
+The claims are in staircase.stet and proved.stet, and the one about steps is on `Plan.write` in coder/steps.stet. They describe the format by the spec functions in coder/layout.stet, parsing.stet, frames.stet and recordings.stet. They rely on the claims of Stet's own libraries, and are about the source and not the machine code.
 
 **Only tested**
-- That whole recordings come back exactly, spikes included. They're also read by a second, plain decoder that follows FORMAT.md.
-- That long series of codes come back exactly. They're joined, found and taken apart four or more at a time, by code that the proof about a single one doesn't cover.
-- That the bytes written, and what's read or refused, are the same as for the plain, untuned version in tests/original/, in builds with and without AVX-512.
-- That every step pays. The tests leave out each step, and each two in a row, let the stretch on either side run on, and check that the block then takes more bits.
-- That no block is larger than its plain differences at their best Rice parameter.
-- That damaged, reordered or cut recordings are refused. That rests on a 32-bit checksum, which stops accidents but not forgery.
-- That the sizes of the pieces you push make no difference to the result.
+- That those spec functions are the format in FORMAT.md. A second, plain decoder that follows FORMAT.md reads the encoder's bytes. On long recordings, it also recounts each block's size and the worth of each step.
+- That the coder finds steps, curves and levels at all, and makes recordings small. One that always stored differences would keep every claim. Other counts of bits only choose between levels, curves or drafts, and those aren't proved exact.
 - That the search comes within 3% of an exhaustive one, on short blocks. It isn't guaranteed to find the best division.
-- That the encoder doesn't crash. Its indexes and sums that aren't proved are checked at run time.
+- That changed or reordered recordings are refused. That rests on a 32-bit checksum, which stops accidents but not forgery.
+- That the sizes of the pieces you push make no difference to an encoder's bytes. Only their samples are proved the same.
+- The stretches that a decoder reports in `storage`, and which `Damaged` it fails with.
+- That the bytes written, and what's read or refused, are the same as for the plain, untuned version in tests/original/, in builds with and without AVX-512.
 
 Speed is measured by the benchmarks, and memory by hand. No test enforces either.
