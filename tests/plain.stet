@@ -6,6 +6,7 @@ import crc
 type Bits { bytes: List<u8>, at: Int = 0 }
 
 fn Bits.field(edit self, width: Int) -> Int {
+  insist(@at + width <= 8 * @bytes.size)
   var number = 0
   for place in 0..width {
     number += (Int(@bytes[@at / 8]) >> (@at % 8)) % 2 * (1 << place)
@@ -31,8 +32,11 @@ fn Bits.offset(edit self, base: Int, shift: Int) -> Int {
 
 pub fn signed(number: Int) -> Int { (number + (1 << 31)).floor_mod(1 << 32) - (1 << 31) }
 
+// The bytes don't follow FORMAT.md.
+pub data Malformed {}
+
 fn insist(is_true: Bool) {
-  if not is_true { panic("the recording doesn't follow FORMAT.md") }
+  if not is_true { fail Malformed {} }
 }
 
 pub data Codebook {
@@ -118,7 +122,8 @@ pub fn frames(bytes: [u8]) -> List<(Int, List<u8>)> {
   insist(bytes.starts_with("STR1"))
   var found = List<(Int, List<u8>)>(), checksum: u32 = 0, at = 4
   while at < bytes.size {
-    end = at + 4 + bytes.load_le16(at + 2)
+    end = at + 4 + (bytes.le16(at + 2) else fail Malformed {})
+    insist(end + 4 <= bytes.size)
     found.push((bytes.load_le16(at), copy bytes[at + 4..end]))
     checksum = crc.crc32c(checksum, bytes[at..end])
     insist(bytes.load_le32(end) == checksum)
