@@ -1,6 +1,6 @@
 import random
 import ./demo/awkward { Signal }
-import ./demo/sensor
+import ./demo/sensor { Sensor }
 
 test "decoding undoes encoding" (samples: List<i32>) { expect decode(encode(samples)) == samples }
 
@@ -149,4 +149,12 @@ test "each kind of signal stays as small as it has been" {
   source = sensor.all().first_where(source => source.name == name) else panic("no such sensor")
   samples = source.record(3 * block_size, 1)
   expect F64(8 * encode(samples).size) / F64(samples.size) < most_bits
+}
+
+test "a spike at the end of a quiet block doesn't stop later steps from being found" {
+  var quiet = noise(2 * block_size, 3)
+  quiet[block_size - 1] = 1000
+  busy = Sensor { name: "busy", levels: sensor.ladder(2, 20.0, 3.0), mean_dwell: 8.0 }
+  blocks = blocks_of(encode(quiet + busy.record(2 * block_size, 1)))
+  expect blocks[3].storage is :steps(stretches) and stretches.size > 300
 }
