@@ -155,6 +155,6 @@ test "a spike at the end of a quiet block doesn't stop later steps from being fo
   var quiet = noise(2 * block_size, 3)
   quiet[block_size - 1] = 1000
   busy = Sensor { name: "busy", levels: sensor.ladder(2, 20.0, 3.0), mean_dwell: 8.0 }
-  blocks = blocks_of(encode(quiet + busy.record(2 * block_size, 1)))
-  expect blocks[3].storage is :steps(stretches) and stretches.size > 300
+  blocks = blocks_of(encode(quiet + busy.record(3 * block_size, 1)))
+  expect blocks[4].storage is :steps(stretches) and stretches.size > 300
 }

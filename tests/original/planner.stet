@@ -15,6 +15,10 @@ import ./steps { Codebook, Plan, Stretch }
 // it's been learned, a block needs no further search.
 const max_curves_tried = 2
 
+// What a new encoder charges for a step. Prices only change in a block that has steps, so one that
+// was too high to find any would never come down. One that's too low is put right by pruning.
+const max_step_price = 15
+
 // `previous` is the codebook of the last block that had steps.
 pub fn plan(block: Block, previous: Codebook) -> Plan {
   require block.size > 0
@@ -89,7 +93,7 @@ fn step_price(codebook: Codebook) -> Int {
     level_bits = (level_bits + levels.index_width(codebook.levels.size)) / 2
   }
 
-  codebook.length_shift + level_bits + 3
+  min(codebook.length_shift + level_bits + 3, max_step_price)
 }
 
 // Returns the codebook with the shifts that suit these stretches.
