@@ -37,3 +37,27 @@ test "a curve is dropped when the signal stops following it" {
   learned = codebooks(sensor.two_levels(), 1)[0]
   expect_near(codebooks(Sensor { ..sensor.two_levels(), settling: [] }, 1, learned)[0].curve, [])
 }
+
+test "a tall jump's curve is learned, though its tail outlasts the taps" {
+  settling = List.filled_by(16, age => 0.6.powi(age + 1))
+  source = Sensor {
+    name: "tall",
+    levels: sensor.ladder(2, 4000.0, 3.0),
+    mean_dwell: 100.0,
+    settling,
+  }
+
+  expect_near(codebooks(source, 2)[1].curve, settling)
+}
+
+test "a curve that needs every tap is learned" {
+  settling = List.filled_by(max_taps, age => 1.0 - F64(age + 1) / 9.0)
+  source = Sensor {
+    name: "ramp",
+    levels: sensor.ladder(2, 4000.0, 3.0),
+    mean_dwell: 100.0,
+    settling,
+  }
+
+  expect_near(codebooks(source, 2)[1].curve, settling)
+}
