@@ -11,6 +11,10 @@ import ./tariff { BitCount, Priced }
 
 const fitting_rounds = 8
 
+// The most samples that a jump may take to reach its level. A tall one's tail stands out from the
+// noise well after the last tap, and its first samples are still worth learning.
+const max_settling = 2 * max_taps
+
 // No jump is taken to follow the curve more closely than this part of its height, so that a huge
 // one can't outvote the rest.
 const tolerance: F32 = 0.02
@@ -83,7 +87,7 @@ inline fn find_jumps(block: Block, stretches: [Priced]) -> List<Jumps> {
     lane = count & (row_size - 1)
     (jumps.starts[lane], jumps.origins[lane]) = (u32(start), block.before(start))
     (jumps.levels[lane], jumps.shifts[lane]) = (after.level, u32(after.shift))
-    count += Int(after.start - before.end < max_taps)
+    count += Int(after.start - before.end <= max_settling)
   }
 
   all.truncate(count.ceil_div(row_size))

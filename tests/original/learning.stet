@@ -8,6 +8,10 @@ import ./steps { Stretch }
 
 const fitting_rounds = 8
 
+// The most samples that a jump may take to reach its level. A tall one's tail stands out from the
+// noise well after the last tap, and its first samples are still worth learning.
+const max_settling = 2 * max_taps
+
 // No jump is taken to follow the curve more closely than this part of its height, so that a huge
 // one can't outvote the rest.
 const tolerance: F32 = 0.02
@@ -42,7 +46,7 @@ fn find_jumps(block: Block, stretches: [Stretch]) -> List<Jump> {
   var jumps = List<Jump>(), last_settled: Stretch? = none
   for stretch in stretches {
     if stretch.size() <= max_taps { continue }
-    if last_settled is some(before) and stretch.start - before.end < max_taps {
+    if last_settled is some(before) and stretch.start - before.end <= max_settling {
       start = departure(block, before, stretch.level)
       jumps.push(Jump { start, level: stretch.level, shift: stretch.shift })
     }
