@@ -158,3 +158,19 @@ test "a spike at the end of a quiet block doesn't stop later steps from being fo
   blocks = blocks_of(encode(quiet + busy.record(3 * block_size, 1)))
   expect blocks[4].storage is :steps(stretches) and stretches.size > 300
 }
+
+test "an old curve doesn't go on splitting sharp steps in two" {
+  var encoder = Encoder.new(), out = List<u8>()
+  encoder.push(sensor.two_levels().record(block_size, 1), edit out)
+
+  // These stretches are too brief to learn a curve from.
+  var square = noise(600, 3)
+  for at, edit sample in square { sample += i32(at / 6 % 2 * 400) }
+  for _ in 0..20 {
+    encoder.push(square, edit out)
+    encoder.flush(edit out)
+  }
+
+  encoder.finish(edit out)
+  expect blocks_of(out)[20].storage is :steps(stretches) and stretches.size == 100
+}
