@@ -68,12 +68,16 @@ pub fn decode(bytes: [u8]) -> List<i32> fails Damaged {
   samples
 }
 
+// Counts blocks, and comes round to 0 for each one that relearns the curve.
+type Beat = Int where 0 <= it < planner.relearning_period
+
 // Codes one channel. Each call appends the bytes that are ready to `out`, which the caller may
 // empty between calls.
 pub unique type Encoder {
   backlog: Backlog,
   codebook: Codebook = Codebook {},
   last_sample: i32? = none,
+  beat: Beat = 0,
   frames: frames.Writer,
   given: ProofOnly<List<i32>> = proof_only([]),  // All that's been pushed.
   sent: ProofOnly<List<u8>> = proof_only([]),    // All that's been added to `out`.
@@ -122,7 +126,8 @@ pub fn Encoder.flush(edit self, edit out: List<u8>) {
   // The first block has no sample before it, so its own first sample stands in. Starting from 0
   // would look like a jump that didn't settle.
   block.follow(@last_sample else block.samples()[0])
-  payload = payload_of(block, edit @codebook, @last_sample)
+  @beat = (@beat + 1) % planner.relearning_period
+  payload = payload_of(block, edit @codebook, @last_sample, relearns: @beat == 0)
   @frames.put(block.size, payload, edit out)
   @last_sample = block.samples().last()
 
@@ -151,7 +156,12 @@ spec fn grew_alike(a_before: [u8], a: [u8], b_before: [u8], b: [u8]) -> Bool {
 }
 
 // Codes a block as steps if that's smaller, and then keeps their codebook for the next.
-fn payload_of(block: Block, edit codebook: Codebook, last_sample: i32?) -> List<u8> {
+fn payload_of(
+  block: Block,
+  edit codebook: Codebook,
+  last_sample: i32?,
+  relearns: Bool,
+) -> List<u8> {
   require block.size > 0
   proved require last_sample is none or last_sample == block.before(0)
   claim result.size <= 0xffff
@@ -168,7 +178,7 @@ fn payload_of(block: Block, edit codebook: Codebook, last_sample: i32?) -> List<
   }
 
   plain = Differences.of(block)
-  plan = planner.plan(block, codebook)
+  plan = planner.plan(block, codebook, relearns)
   has_steps = plan.bits < plain.bits
   if has_steps { codebook = plan.codebook }
 

@@ -11,12 +11,17 @@ import ./pruning
 import ./recurring
 import ./rice { Shift }
 import ./search
+import ./settling { Curve }
 import ./steps { Codebook, Plan, Stretch }
 import ./tariff { Priced, Tariff }
 
 // A new curve changes where the steps are found, and they then show the curve more clearly. Once
 // it's been learned, a block needs no further search.
 const max_curves_tried = 2
+
+// A curve shapes the search, whose steps then teach the curve, so a wrong one can keep itself in
+// place. Once in this many blocks, it's compared with one that's learned from scratch.
+pub const relearning_period = 16
 
 // What a new encoder charges for a step. Prices only change in a block that has steps, so one that
 // was too high to find any would never come down. One that's too low is put right by pruning.
@@ -35,24 +40,17 @@ spec fn Draft.is_exact(self, block: Block) -> Bool {
 }
 
 // `previous` is the codebook of the last block that had steps.
-pub fn plan(block: Block, previous: Codebook) -> Plan {
+pub fn plan(block: Block, previous: Codebook, relearns: Bool = false) -> Plan {
   require block.size > 0
   claim result.previous == previous, result.is_exact(block), result.steps_pay(block)
   claim never panics
   claim terminates
 
   estimate = Noise.of(block)
-  var best = draft(block, previous, previous, estimate)
-  for _ in 0..max_curves_tried {
-    curve = learning.better_curve(block, best.codebook.curve, best.stretches) else break
-    next = draft(
-      block,
-      previous,
-      Codebook { ..best.codebook, curve, levels: copy previous.levels },
-      estimate,
-    )
-    if next.bits >= best.bits { break }
-    best = next
+  var best = learned(block, previous, previous.curve, estimate)
+  if relearns and previous.curve != (Curve {}) {
+    afresh = learned(block, previous, Curve {}, estimate)
+    if afresh.bits < best.bits { best = afresh }
   }
 
   (codebook, stretches) = with_levels(block, previous, best)
@@ -113,6 +111,30 @@ proof fn plan_is_as_priced(chosen: Plan, stretches: [Priced], block: Block) {
   prove every at, one in stretches {
     layout.stretch_size(block, codebook, chosen.stretches[at]) == one.bits
   }
+}
+
+// Drafts a block with a first curve, and then with any better ones that its steps show.
+fn learned(block: Block, previous: Codebook, first: Curve, estimate: Noise) -> Draft {
+  require block.size > 0
+  proved require estimate.ahead.size == block.size.ceil_div(noise.part_size)
+  claim result.is_exact(block)
+  claim never panics
+  claim terminates
+
+  var best = draft(block, previous, Codebook { ..previous, curve: first }, estimate)
+  for _ in 0..max_curves_tried {
+    curve = learning.better_curve(block, best.codebook.curve, best.stretches) else break
+    next = draft(
+      block,
+      previous,
+      Codebook { ..best.codebook, curve, levels: copy previous.levels },
+      estimate,
+    )
+    if next.bits >= best.bits { break }
+    best = next
+  }
+
+  best
 }
 
 // Searches for steps with the curve and the prices of `trial`, and fits a level to each stretch.

@@ -40,7 +40,7 @@ pub fn decode(bytes: [u8]) -> List<i32> fails Damaged {
 pub unique type Encoder {
   block: Block,
   codebook: Codebook = Codebook {},
-  has_begun: Bool = false,
+  block_count: Int = 0,
   frames: frames.Writer,
 }
 
@@ -70,11 +70,12 @@ pub fn Encoder.finish(take self, edit out: List<u8>) {
 }
 
 fn Encoder.payload(edit self) -> List<u8> {
-  is_first = not replace(edit @has_begun, true)
+  @block_count += 1
+  is_first = @block_count == 1
   if is_first { @block.begin_recording() }
 
   plain = Differences.of(@block)
-  plan = planner.plan(@block, @codebook)
+  plan = planner.plan(@block, @codebook, @block_count % planner.relearning_period == 0)
   has_steps = plan.bits < plain.bits
   if has_steps { @codebook = plan.codebook }
 
