@@ -100,3 +100,21 @@ test "a code that's too large for 32 bits is read as FORMAT.md says" {
   expect staircase.decode(bytes) == [0]
   expect_read_as_plainly(bytes)
 }
+
+// A checksum would stop these, so each is given one that matches.
+test "a block with any bit flipped is read or refused as FORMAT.md says" {
+  signals = Signal.all.map(signal => signal.record(60)) + List.filled_by(12, i => any_signal(i, 60))
+  samples = each(signals)
+  [(_, payload)] = plain.frames(staircase.encode(samples)) else panic("expected one block")
+  for bit in 0..8 * payload.size {
+    var changed = copy payload
+    changed[bit / 8] ^= u8(1) << (bit % 8)
+    expect_read_as_plainly(framed(samples.size, changed))
+  }
+}
+
+test "a block of any bits is read or refused as FORMAT.md says" (payload: List<u8>) {
+  for count in 1..=32 {
+    expect_read_as_plainly(framed(count, concat([[u8(0); 4], payload])))
+  }
+}

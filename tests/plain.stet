@@ -54,6 +54,7 @@ fn Codebook.read_next(edit self, edit bits: Bits) {
   if bits.field(1) == 1 {
     @taps = []
     for _ in 0..bits.field(4) { @taps.push(bits.field(14) - 8192) }
+    insist(@taps.size <= 8)
   }
 
   if bits.field(1) == 1 {
@@ -63,6 +64,8 @@ fn Codebook.read_next(edit self, edit bits: Bits) {
       level = bits.offset(level, @jump_shift)
       @levels.push((level, bits.field(5)))
     }
+
+    insist(@levels.size <= 16)
   }
 }
 
@@ -102,11 +105,12 @@ fn Block.read_steps(edit self, edit bits: Bits, count: Int) {
     origin = @sample_before(start)
     length = bits.code(codebook.length_shift) + 1
     (level, shift) = if codebook.levels.size > 0 and bits.field(1) == 1 {
-      codebook.levels[bits.field(codebook.index_width())]
+      codebook.levels.get(bits.field(codebook.index_width())) else fail Malformed {}
     } else {
       (bits.offset(origin, codebook.jump_shift), bits.offset(codebook.usual_shift, 0))
     }
 
+    insist(0 <= shift <= 31)
     for age in 0..length {
       @samples.push(i32(bits.offset(codebook.expected(origin, level, age), shift)))
     }
