@@ -12,7 +12,7 @@ A recording holds one channel. It's the four bytes `STR1`, a frame for each bloc
 ## Numbers in a payload
 A payload is a series of bits, which fill each byte from its lowest, and is padded with zeros to a whole byte. A field's lowest bit comes first. Arithmetic on samples and levels is modulo 2³².
 
-- **code(shift)** is a Rice code. If `number >> shift` is under 12, it's that many zeros, a one, and the number's low `shift` bits. Otherwise it's an escape: 12 zeros, 5 bits for the position of the number's highest one, and the bits below that one.
+- **code(shift)** is a Rice code. If `number >> shift` is under 12, it's that many zeros, a one, and the number's low `shift` bits. Otherwise it's an escape: 12 zeros, 5 bits for the position of the number's highest one, and the bits below that one. A reader keeps only a number's low 32 bits, though a writer has no need of more.
 - **offset(base, shift)** is a code(shift) whose numbers 0, 1, 2, 3, 4… stand for `base` plus 0, -1, 1, -2, 2….
 
 The sample *before* a block's first is the last of the block before. The first block has none, so its payload begins with 32 bits that stand in for it. The next bit, or any other payload's first, is 0 for differences or 1 for steps.

@@ -18,7 +18,7 @@ fn Bits.field(edit self, width: Int) -> Int {
 
 fn Bits.code(edit self, shift: Int) -> Int {
   for quotient in 0..12 {
-    if @field(1) == 1 { return quotient * (1 << shift) + @field(shift) }
+    if @field(1) == 1 { return (quotient * (1 << shift) + @field(shift)) % (1 << 32) }
   }
 
   top = @field(5)
