@@ -1,10 +1,10 @@
 // Checks what the encoder writes against FORMAT.md, and against rules 1 to 3 of NOTES.md.
 
-import ../coder/frames
 import ../demo/awkward { Signal }
 import ../demo/sensor
 import ../staircase { Decoder, Encoder, Stretch, block_size }
 import ./audit
+import ./forged { framed }
 import ./generated { any_signal }
 import ./plain
 
@@ -78,14 +78,6 @@ test "differences, worked by hand" {
   // The first sample, a 0 and the shift 1. The changes 0, 1 and 3 are the numbers 0, 2 and 6.
   bytes = staircase.encode([7, 8, 11])
   expect plain.frames(bytes) is [(3, [7, 0, 0, 0, 0b01_00001_0, 0b0_1000_0_10])]
-}
-
-// A recording of one payload, with checksums that match.
-fn framed(count: frames.SampleCount, payload: [u8]) -> List<u8> {
-  var writer = frames.Writer.new(), out = List<u8>()
-  writer.put(count, payload, edit out)
-  writer.finish(edit out)
-  out
 }
 
 fn expect_read_as_plainly(bytes: [u8]) {

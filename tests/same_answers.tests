@@ -1,11 +1,11 @@
 // Checks that the package writes the bytes that the plain version in original/ does, and reads or
 // refuses any bytes as that does.
 
-import ../coder/frames
 import ../demo/awkward { Signal }
 import ../demo/instrument { Channel, Kind }
 import ../demo/sensor
 import ../staircase { Decoder, Encoder, block_size }
+import ./forged { framed }
 import ./generated { any_signal }
 import ./original/coder as original
 
@@ -69,14 +69,6 @@ test "awkward signals are coded as they were" { expect_same([each(Signal.all).re
 
 test "generated signals are coded as they were" (seed: u32, is_changing: Bool) {
   expect_same([any_signal(seed, 1000), any_signal(Int(seed) + Int(is_changing), 400)])
-}
-
-// A recording of one payload, with checksums that match.
-fn framed(count: frames.SampleCount, payload: [u8]) -> List<u8> {
-  var writer = frames.Writer.new(), out = List<u8>()
-  writer.put(count, payload, edit out)
-  writer.finish(edit out)
-  out
 }
 
 test "a block of any bits is read or refused as it was" (payload: List<u8>) {
