@@ -231,6 +231,13 @@ spec fn Decoder.is_waiting(self) -> Bool {
   @damage is none and recordings.read(@received) == @reading()
 }
 
+// Where it would be after one more block, or none if its bytes don't go on with a sound one.
+spec fn Decoder.after_sound_block(self) -> Reading? {
+  if @damage is not none { return none }
+  :frame(count, payload, place) = @frames.place().next() else return none
+  @reading().after_block(count, payload, place)
+}
+
 spec fn Decoder.unread_size(self) -> Int { @frames.place().unread.size }
 
 pub fn Decoder.new() -> Decoder {
@@ -241,6 +248,7 @@ pub fn Decoder.new() -> Decoder {
 
 pub fn Decoder.push(edit self, bytes: [u8]) {
   claim @received == old @received + bytes, @given == old @given
+  claim @reading() == (old self).reading().with_more(bytes), @damage == old @damage
   claim never panics
 
   proof recordings.cuts_make_no_difference(@received, bytes)
@@ -258,6 +266,11 @@ pub fn Decoder.next(edit self) -> DecodedBlock? fails Damaged {
   claim if succeeds and result is some(block) {
     @given == old @given + block.samples and @unread_size() < (old self).unread_size()
   }
+
+  // It gives each sound block, and no other, whatever damage lies further on.
+  claim (old self).after_sound_block()
+    == if succeeds and result is not none { @reading() } else { none }
+  claim fails == (@damage is not none)
 
   claim never panics except [frames.offset_overflow]
   claim terminates
