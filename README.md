@@ -39,31 +39,31 @@ An encoder holds back up to 4,096 samples. `encoder.flush(edit out)` sends them 
 For a demo on a simulated sensor, run `stet build demo/main.stet -o tmp/demo && tmp/demo`.
 
 ## Size and speed
-`stet build bench/main.stet -o tmp/bench && tmp/bench` streams 20,000 samples of each of 512 simulated channels. These results are from one core of an Intel Xeon server with AVX-512. No real instrument's data has been tried.
+`stet build bench/main.stet -o tmp/bench && tmp/bench` streams 20,000 samples of each of 512 simulated channels. These results are from one core of an AMD EPYC server with AVX-512. An Intel Xeon server was about 2.5 times slower. No real instrument's data has been tried.
 
 | Signal | Bits a sample as differences | As staircase, with frames | Million samples encoded a second |
 |-|-:|-:|-:|
-| Two levels, with settling and spikes | 5.48 | 4.48 | 34 |
-| Five levels, a step every 25 samples | 5.95 | 4.60 | 28 |
-| 1,000 levels, a step every 10 samples | 6.35 | 5.39 | 20 |
-| Steps as faint as the noise | 5.24 | 4.83 | 30 |
-| 24-bit, three levels | 12.86 | 12.02 | 30 |
-| A quiet level and a loud one | 7.86 | 4.99 | 36 |
-| Noise with no steps | 4.95 | 4.56 | 40 |
-| A random walk | 4.54 | 4.56 | 13 |
+| Two levels, with settling and spikes | 5.48 | 4.48 | 82 |
+| Five levels, a step every 25 samples | 5.95 | 4.60 | 76 |
+| 1,000 levels, a step every 10 samples | 6.35 | 5.39 | 55 |
+| Steps as faint as the noise | 5.24 | 4.83 | 71 |
+| 24-bit, three levels | 12.86 | 12.02 | 79 |
+| A quiet level and a loud one | 7.86 | 4.99 | 98 |
+| Noise with no steps | 4.95 | 4.56 | 78 |
+| A random walk | 4.54 | 4.56 | 35 |
 
-At 20,000 samples a second, a core keeps up with 650 to 2,000 such channels, and about 600 with a step every two samples. These signals decode at over 100 million samples a second.
+At 20,000 samples a second, a core keeps up with 1,700 to 4,900 such channels, and about 1,100 with a step every two samples. These signals decode at over 100 million samples a second. Flushing often is slower: about 750 channels with a flush every 20 samples, and 70 with one after each. The slowest input that's known, in which half the samples are 29-bit garbage, allows about 50.
 
-`stet build bench/load.stet -o tmp/load && tmp/load` times a mixed instrument: 10 seconds of 512 channels at that rate. It encodes in about 3.5 s and decodes in under 0.5 s. Without AVX-512, it takes about 6 s to encode.
+`stet build bench/load.stet -o tmp/load && tmp/load` times a mixed instrument: 10 seconds of 512 channels at that rate. It encodes in about 1.6 s and decodes in 0.2 s. Without AVX-512, it takes about 3 s to encode.
 
 An encoder keeps about 9 KB between calls, or 17 KB if its samples don't fit in signed 16 bits. A decoder keeps the bytes that it hasn't yet read.
 
 ## What's proved, and what's tested
 **Proved**, for every input
 - **Every sample comes back.** `decode(encode(samples))` gives the samples. An `Encoder`'s bytes have just what was pushed, after any series of pushes and flushes, and after a flush they have all of it. That covers the backlog's 16-bit halves, codes that are joined and found in fours, blocks and frames.
-- **A `Decoder` gives the samples that its bytes have,** however they're cut into pieces. `next` only fails on bytes that break the format, and once it has returned none, `finish` passes just if they're a whole recording.
+- **A `Decoder` gives the samples that its bytes have,** however they're cut into pieces. It gives each sound block that comes before any damage, and no other. `next` only fails on bytes that break the format, and once it has returned none, `finish` passes just if they're a whole recording.
 - **A recording that's cut short is refused,** and so is one with bytes added to its end.
-- **Every step that's written pays.** Its block would take more bits if the step were left out, or any two in a row, and the stretch on either side ran on. The block's codebook stays as it is in that comparison, and no level in between is tried.
+- **Every step that's written pays.** Its block would take more bits if the step were left out, or any two in a row, and the stretch on either side ran on. The block's codebook stays as it is in that comparison, and no other level or Rice parameter is tried. So a block can still have steps that a better plan would do without.
 - **No block takes more bytes than its plain differences would,** at any Rice parameter.
 - **Each stretch's count of bits is exactly what's written for it,** so the lanes that make those counts never wrap, and the writer's buffer always has room.
 - **Nothing crashes or hangs.** No samples can crash the encoder, and no bytes the decoder, short of running out of memory or reading 2⁶³ bytes. Encoding, `decode` and `Decoder.next` always end. `stet add` still lists that one `panic`, and 6 loops, since it doesn't read the claims that show they end.
@@ -71,9 +71,10 @@ An encoder keeps about 9 KB between calls, or 17 KB if its samples don't fit in 
 The claims are in staircase.stet and proved.stet, and the one about steps is on `Plan.write` in coder/steps.stet. They describe the format by the spec functions in coder/layout.stet, parsing.stet, frames.stet and recordings.stet. They rely on the claims of Stet's own libraries, and are about the source and not the machine code.
 
 **Only tested**
-- That those spec functions are the format in FORMAT.md. A second, plain decoder that follows FORMAT.md reads the encoder's bytes. On long recordings, it also recounts each block's size and the worth of each step.
+- That those spec functions are the format in FORMAT.md. A second, plain decoder that follows FORMAT.md reads the encoder's bytes, and reads or refuses changed blocks as the real one does. On long recordings, it also recounts each block's size and the worth of each step.
 - That the coder finds steps, curves and levels at all, and makes recordings small. One that always stored differences would keep every claim. Other counts of bits only choose between levels, curves or drafts, and those aren't proved exact.
-- That the search comes within 3% of an exhaustive one, on short blocks. It isn't guaranteed to find the best division.
+- That a channel whose signal has changed is soon coded within 2% of its size in a new recording, and that settling costs under 5%. Both are tried on simulated signals, and neither is guaranteed. A few with a jump every 4 to 10 samples stay up to 35% larger.
+- That the search comes within 3% of an exhaustive one, on short blocks of one kind of signal. It isn't guaranteed to find the best division.
 - That changed or reordered recordings are refused. That rests on a 32-bit checksum, which stops accidents but not forgery.
 - That the sizes of the pieces you push make no difference to an encoder's bytes. Only their samples are proved the same.
 - The stretches that a decoder reports in `storage`, and which `Damaged` it fails with.

@@ -112,7 +112,7 @@ pub fn Encoder.push(edit self, samples: [i32], edit out: List<u8>) {
   }
 }
 
-// Ends the block early, so that a decoder can have every sample so far. That costs about 10 bytes.
+// Ends the block early, so that a decoder can have every sample so far. That costs about 12 bytes.
 pub fn Encoder.flush(edit self, edit out: List<u8>) {
   claim @given == old @given, grew_alike(old out, out, old @sent, @sent)
   claim recordings.read(@sent) is some(found) and found.samples == @given, @backlog.size == 0
