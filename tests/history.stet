@@ -1,11 +1,12 @@
 // An encoder carries what it has learned from block to block. That mustn't trap it: once a channel
 // has changed, it has to be coded about as well as if the recording had begun there.
+// test/history.sh runs this.
 
 import random
 import ../demo/awkward { Signal }
 import ../demo/sensor { Sensor }
 import ../staircase { Encoder, block_size }
-import ../tests/generated { any_signal }
+import ./generated { any_signal }
 
 const history_count = 100
 
