@@ -73,7 +73,7 @@ The claims are in staircase.stet and proved.stet, and the one about steps is on 
 **Only tested**
 - That those spec functions are the format in FORMAT.md. A second, plain decoder that follows FORMAT.md reads the encoder's bytes, and reads or refuses changed blocks as the real one does. On long recordings, it also recounts each block's size and the worth of each step.
 - That the coder finds steps, curves and levels at all, and makes recordings small. One that always stored differences would keep every claim. Other counts of bits only choose between levels, curves or drafts, and those aren't proved exact.
-- That a channel whose signal has changed is soon coded within 2% of its size in a new recording, and that settling costs under 5%. Both are tried on simulated signals, and neither is guaranteed. A few with a jump every 4 to 10 samples stay up to 35% larger.
+- That a channel whose signal has changed is soon coded within 2% of its size in a new recording, and that settling costs under 5%, on jumps of up to 8,192. Both are tried on simulated signals, and neither is guaranteed. A few with a jump every 4 to 10 samples stay up to 35% larger.
 - That the search comes within 3% of an exhaustive one, on short blocks of one kind of signal. It isn't guaranteed to find the best division.
 - That changed or reordered recordings are refused. That rests on a 32-bit checksum, which stops accidents but not forgery.
 - That the sizes of the pieces you push make no difference to an encoder's bytes. Only their samples are proved the same.
