@@ -1,27 +1,31 @@
 # Notes
 
 ## Open questions about the spec
-- **May a faster encoder choose other steps?** Tuning had to keep every answer, which is read here as writing the same bytes for the same samples. The search takes over 40% of the encoder's time, and a rougher one could be faster, for a few more bits.
-- **How wide is a sample?** SPEC.md doesn't say. Samples are signed 32-bit integers, which covers 16-bit and 24-bit converters. A narrower sample takes no more room for being passed as a wide one.
-- **How fast is "hundreds of channels"?** No sample rate is given. The target here is 512 channels of 20,000 samples a second, on one core.
-- **What does a step "save"?** Here it's the bits by which its block would grow if the step were left out, and the stretch on either side of it ran on over the other, with the same codebook. A stricter reading would fit the joined stretch afresh, at some cost in speed. By that one, a few steps in a hundred don't pay on very spiky signals, and such a block can be 0.7% larger than it would be with no steps.
-- **Should damage cost the rest of a recording?** Levels, the curve and the checksum carry over from block to block, so one flipped bit loses everything after it. Points to restart from would limit that, but need a new format.
-- **Should a live decoder notice a damaged size at once?** A frame's size has no checksum of its own, so the decoder may wait for up to 64 KB more before it fails. That's about 6 seconds of a channel, and a recording that ends sooner is reported as cut short. The cure needs a new format too.
-- **Should it be an error to drop an `Encoder` without `finish`?** It's allowed, and loses up to 4,095 samples, though the recording is then refused as cut short. `must finish` would catch that when a program is built, but some existing programs would no longer build.
+- **Does an empty range past the end fail?** The ticket on restart points fails a range that "asks for a sample past the end", and an empty one asks for none. So 60,000 to 60,000 of 50,000 samples gives no samples, and so does any empty range that isn't negative, whatever the bytes are.
 
 ## Rules that must always hold
 1. I get back exactly the samples that I put in, even a spike of one reading.
-2. A step is kept only when it saves more bits than it costs.
-3. No block is larger than it would be as plain differences.
-4. A recording that's damaged or cut short is refused. It never crashes my program, or passes for a good one.
+2. A step is kept only when it saves more bits than it costs. What it saves is the bits by which its block would grow if the stretch on either side ran on over the other, with the same codebook and no refit.
+3. No block is larger than it would be as plain differences. For this rule and the last, a section's first block is judged as a recording's first is.
+4. Ordinary decoding refuses a recording that's damaged or cut short, or has a section that's lost, repeated, moved or taken from another. No bytes crash my program, or pass for a good recording.
 5. How I cut my samples or bytes into pieces makes no difference to what comes out.
-6. The coder keeps up with hundreds of channels.
+6. The coder keeps up with 512 channels at 20 kHz on one core.
+7. Salvage and range reads never give me a wrong sample, or a right one under the wrong number. They needn't detect forgery, or sections of another recording.
+8. Damage costs me only the sections that it touches, and I'm told exactly which samples are missing.
+9. My old recordings read as before.
+10. A range read gives exactly the samples that I asked for, or fails. It succeeds if the bytes are undamaged from the restart point at or before its start through its last block.
+11. On any bytes, salvage takes time in proportion to their length, and once drained it holds a bounded amount.
 
 ## Other rules that a user would notice
 - Rule 2 holds for two steps in a row as well, so a spike that's cheaper as a leftover gets no steps.
 - Every block starts a new stretch, whether or not the signal jumps there.
 - A stretch may begin where only the noise changes. Its level is the one that codes it best, which can be a little off its mean.
-- Decoding starts at the beginning, and stops for good at the first damaged block.
+- Ordinary decoding starts at the beginning, and stops for good at the first damaged block. With restart points, it notices a damaged size within 64 bytes. Without them, it may wait for up to 64 KB more, and reports a recording that ends sooner as cut short.
+- Salvage reports a missing run only when it knows where the run ends: just before the next sound block, or once the bytes have ended. Without an end mark, nothing is reported after the last sound block.
+- A recording with no interval has no restart points, so salvage and range reads only find it if the bytes begin with its first.
+- At an interval of 16,384, the benchmark's signals are at most 1.5% larger and encode about as fast, and a read of 1,000 samples from an undamaged recording of 72 million takes under 10 ms.
+- A later encoder may choose other steps, if signals stay as small.
+- An `Encoder` may be dropped without `finish`. That loses up to 4,095 samples, and leaves the recording cut short.
 - `Decoder.finish` reports a whole recording as cut short if `next` hasn't yet returned none.
 - A curve is only learned from jumps that settle into the noise within 16 samples, between levels that last more than 8.
 - A curve that no longer suits the signal can stay for 16 blocks or more, and until then each jump may be reported as several steps.
