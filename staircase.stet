@@ -208,8 +208,7 @@ pub data DecodedBlock { samples: List<i32>, storage: Storage }
 // Reads one channel's recording from pieces of any size.
 pub type Decoder {
   frames: frames.Reader,
-  codebook: Codebook = Codebook {},
-  last_sample: i32? = none,
+  context: Context = Context {},
   damage: Damaged? = none,
   received: ProofOnly<List<u8>> = proof_only([]),  // All that's been pushed.
   given: ProofOnly<List<i32>> = proof_only([]),    // All that `next` has returned.
@@ -220,8 +219,8 @@ pub type Decoder {
 spec fn Decoder.reading(self) -> Reading {
   Reading {
     place: @frames.place(),
-    codebook: @codebook,
-    last_sample: @last_sample,
+    codebook: @context.codebook,
+    last_sample: @context.last_sample,
     samples: @given,
   }
 }
@@ -283,12 +282,11 @@ pub fn Decoder.next(edit self) -> DecodedBlock? fails Damaged {
   }
 
   frame = try next
-  block = read_payload(frame, edit @codebook, @last_sample) else {
+  block = @context.read(frame) else {
     @damage = :bad_block(frame.offset)
     fail :bad_block(frame.offset)
   }
 
-  @last_sample = block.samples.last()
   @given = proof_only(@given + block.samples)
   block
 }
@@ -304,21 +302,25 @@ pub fn Decoder.finish(self) fails Damaged {
   @frames.finish()
 }
 
+// What a block is coded in terms of, from the blocks before it.
+data Context { codebook: Codebook = Codebook {}, last_sample: i32? = none }
+
 // Returns none if the payload doesn't follow the format.
-fn read_payload(frame: frames.Frame, edit codebook: Codebook, last_sample: i32?) -> DecodedBlock? {
+fn Context.read(edit self, frame: frames.Frame) -> DecodedBlock? {
   require frame.count > 0
-  spec parsed = parsing.payload(frame.payload, frame.count, old codebook, last_sample)
+  spec parsed = parsing.payload(frame.payload, frame.count, old @codebook, old @last_sample)
   claim (result is none) == (parsed is none)
   claim if result is some(block) {
-    parsed == parsing.Payload { samples: block.samples, codebook }
+    parsed == parsing.Payload { samples: block.samples, codebook: @codebook }
+      and @last_sample == block.samples.last()
   }
 
   var reader = rice.Reader.new(frame.payload)
-  before = last_sample else i32.wrap(reader.get(sample_width))
+  before = @last_sample else i32.wrap(reader.get(sample_width))
   var samples = List.filled(frame.count + row_size, i32(0)), storage = Storage.differences
   if reader.get(1) == 1 {
-    codebook = try codebook.read_next(edit reader)
-    stretches = try codebook.read_stretches(edit reader, before, edit samples)
+    @codebook = try @codebook.read_next(edit reader)
+    stretches = try @codebook.read_stretches(edit reader, before, edit samples)
     storage = :steps(stretches.map(s => Stretch { start: s.start, end: s.end, level: s.level }))
   } else {
     differences.read(edit reader, before, edit samples)
@@ -327,5 +329,6 @@ fn read_payload(frame: frames.Frame, edit codebook: Codebook, last_sample: i32?)
   if not reader.is_at_end() { return none }
 
   samples.truncate(frame.count)
+  @last_sample = samples.last()
   DecodedBlock { samples, storage }
 }

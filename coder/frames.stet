@@ -38,8 +38,11 @@ pub Damaged is Shown {
 
 pub type Stage = before_signature | in_frames | ended
 
+// What a frame has to carry on from. It's all that the frames before it leave behind.
+pub data Chain { checksum: u32 = 0 }
+
 // How far a recording has been read, and the bytes that have come since.
-pub spec data Place { stage: Stage, checksum: u32, unread: List<u8> }
+pub spec data Place { stage: Stage, chain: Chain, unread: List<u8> }
 
 pub spec fn Place.with_more(self, bytes: [u8]) -> Place {
   Place { ..self, unread: @unread + bytes }
@@ -72,13 +75,13 @@ spec fn Place.next_frame(self) -> Next {
   (count, end) = (two_bytes(@unread, 0), header_size + two_bytes(@unread, 2))
   if @unread.size < end + checksum_size { return :waiting(self) }
 
-  checksum = crc.crc32c_of(@checksum, @unread[..end])
+  checksum = crc.crc32c_of(@chain.checksum, @unread[..end])
   if checksum != two_bytes(@unread, end) + 0x1_0000 * two_bytes(@unread, end + 2)
       or count > max_samples {
     return :damaged
   }
 
-  after = Place { ..self, checksum, unread: @unread[end + checksum_size..] }
+  after = Place { ..self, chain: Chain { checksum }, unread: @unread[end + checksum_size..] }
   if count > 0 { return :frame(count, @unread[header_size..end], after) }
   if end > header_size or after.unread.size > 0 { return :damaged }
   :waiting(Place { ..after, stage: :ended })
@@ -90,13 +93,13 @@ spec fn two_bytes(bytes: [u8], at: Int) -> Int {
   Int(bytes[at]) + 0x100 * Int(bytes[at + 1])
 }
 
-pub type Writer { checksum: u32 = 0, has_begun: Bool = false }
+pub type Writer { chain: Chain = Chain {}, has_begun: Bool = false }
 
 // Where a reader would be, once it had read all that's been written.
 pub spec fn Writer.place(self) -> Place {
   Place {
     stage: if @has_begun { :in_frames } else { :before_signature },
-    checksum: @checksum,
+    chain: @chain,
     unread: [],
   }
 }
@@ -122,25 +125,41 @@ pub fn Writer.put(edit self, count: SampleCount, payload: [u8], edit out: List<u
   out.put_le16(u16(count))
   out.put_le16(u16(payload.size))
   out.extend(payload)
-  @checksum = crc.crc32c(@checksum, out[start..])
-  out.put_le32(@checksum)
+  @chain = Chain { checksum: crc.crc32c(@chain.checksum, out[start..]) }
+  out.put_le32(@chain.checksum)
 }
 
 pub fn Writer.finish(edit self, edit out: List<u8>) { @put(0, [], edit out) }
 
-pub data Frame { offset: Int, count: SampleCount, payload: List<u8> }
+// `size` is that of the whole frame. One with no samples ends the recording.
+pub data Frame { offset: Int, size: Size, count: SampleCount, payload: List<u8> }
+
+// Reads the frame that the bytes begin with, or returns none if they don't have all of it. `offset`
+// is where they are in the recording.
+pub fn Chain.read(edit self, bytes: [u8], offset: Int) -> Frame? fails Damaged {
+  claim if succeeds and result is some(frame) { checksum_size < frame.size <= bytes.size }
+
+  end = header_size + Int(try bytes.le16(2))
+  stated = try bytes.le32(end)
+  if crc.crc32c(@checksum, bytes[..end]) != stated { fail :bad_checksum(offset) }
+  count = SampleCount.of(bytes.load_le16(0)) else fail :bad_block(offset)
+  if count == 0 and end > header_size { fail :bad_block(offset) }
+
+  @checksum = stated
+  Frame { offset, size: end + checksum_size, count, payload: copy bytes[header_size..end] }
+}
 
 // Takes a recording's bytes in pieces of any size, and gives out the frames that are whole.
 pub type Reader {
   buffer: List<u8> = [],
   used: Size = 0,   // How much of the buffer has been read.
   offset: Int = 0,  // How much of the recording has been read.
-  checksum: u32 = 0,
+  chain: Chain = Chain {},
   stage: Stage = :before_signature,
 } where used <= buffer.size
 
 pub spec fn Reader.place(self) -> Place {
-  Place { stage: @stage, checksum: @checksum, unread: @buffer[@used..] }
+  Place { stage: @stage, chain: @chain, unread: @buffer[@used..] }
 }
 
 pub fn Reader.new() -> Reader { Reader {} }
@@ -174,13 +193,13 @@ pub fn Reader.next(edit self) -> Frame? fails Damaged {
   }
 
   if @stage is :in_frames {
-    frame = @next_frame() else {
+    frame = @chain.read(@buffer[@used..], @offset) else {
       @shrink()
       return none
     }
 
+    @skip(frame.size)
     if frame.count > 0 { return frame }
-    if not frame.payload.is_empty() { fail :bad_block(frame.offset) }
     @stage = :ended
   }
 
@@ -195,19 +214,6 @@ pub fn Reader.finish(self) fails Damaged {
 
   if @stage is not :ended { fail :truncated(@offset) }
   if @used < @buffer.size { fail :trailing_bytes(@offset) }
-}
-
-fn Reader.next_frame(edit self) -> Frame? fails Damaged {
-  rest = @buffer[@used..]
-  end = header_size + Int(try rest.le16(2))
-  stated = try rest.le32(end)
-  if crc.crc32c(@checksum, rest[..end]) != stated { fail :bad_checksum(@offset) }
-  count = SampleCount.of(rest.load_le16(0)) else fail :bad_block(@offset)
-
-  frame = Frame { offset: @offset, count, payload: copy rest[header_size..end] }
-  @checksum = stated
-  @skip(end + checksum_size)
-  frame
 }
 
 // There may be hundreds of readers waiting for bytes, so each keeps just those that it hasn't read.

@@ -1,7 +1,7 @@
 // Says which samples a whole recording has, by FORMAT.md. The package's claims are in these terms.
 // None of this is compiled.
 
-import ./frames { Place }
+import ./frames { Chain, Place }
 import ./parsing
 import ./steps { Codebook }
 
@@ -13,7 +13,7 @@ pub spec fn samples_of(bytes: [u8]) -> [i32]? {
 
 // Reads all the blocks that the start of a recording has, or returns none if it's damaged.
 pub spec fn read(bytes: [u8]) -> Reading? {
-  place = Place { stage: :before_signature, checksum: 0, unread: bytes }
+  place = Place { stage: :before_signature, chain: Chain {}, unread: bytes }
   Reading { place, codebook: Codebook {}, last_sample: none, samples: [] }.advanced()
 }
 
@@ -54,7 +54,7 @@ pub proof fn cuts_make_no_difference(first: [u8], more: [u8]) {
   claim read(first + more)
     == if read(first) is some(found) { found.with_more(more).advanced() } else { none }
 
-  place = Place { stage: :before_signature, checksum: 0, unread: first }
+  place = Place { stage: :before_signature, chain: Chain {}, unread: first }
   advancing_ignores_cuts(
     Reading { place, codebook: Codebook {}, last_sample: none, samples: [] },
     more,
