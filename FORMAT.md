@@ -1,5 +1,5 @@
 # The format
-A recording holds one channel. It's the four bytes `STR1`, a frame for each block of samples, and a frame with no samples and no payload to end it.
+A recording holds one channel. It's the four bytes `STR1`, a frame for each block of samples, and a frame with no samples and no payload to end it. A recording with restart points has other frames and no `STR1`, as the last part of this page says.
 
 ## Frames
 | Bytes | Field, little-endian |
@@ -37,3 +37,25 @@ Stretches follow, until they cover the block exactly. A stretch's *origin* is th
 4. Each sample, as an offset(expected, shift).
 
 The expected sample is the level. For as long as the curve has taps, `floor(((origin - level) × tap + 2048) / 4096)` is added to it, where `origin - level` is a signed 32-bit number and the product is exact.
+
+## Restart points
+A recording with restart points is just its frames, and so begins with `SYNC`. Its samples are numbered from 0. The first frame of each *section* begins with a restart point, which is the first three fields here. Other frames begin with their count, which is never large enough to look like `SYNC`.
+
+| Bytes | Field, little-endian |
+|-|-|
+| 4 | `SYNC` |
+| 8 | The number of the section's first sample, modulo 2⁶⁴ |
+| 4 | The last four bytes of the frame before, or 0 if there's none |
+| 2 | How many samples the block has, up to 4,096 |
+| 2 | The size of the payload |
+| 4 | The CRC-32C of the section up to here |
+| that many | The payload |
+| 4 | The CRC-32C of the section up to here |
+
+Both checksums cover the restart point, and leave out the two checksums of each frame. The first lets a reader trust the size before it waits for the payload.
+
+A section's first payload is coded as a recording's first is. It begins with 32 bits that stand in for the sample before, and the curve and the levels are empty again.
+
+The *end mark* is a frame with a restart point, no samples and no payload, so its number is the recording's total. No other frame is without samples. A recording of no samples is just an end mark.
+
+A writer starts a section at each multiple of its interval. The interval isn't stored, and a reader takes sections of any length. One that reads from the start refuses a restart point whose number or third field isn't what came before it. One that starts elsewhere looks for `SYNC`, and believes a frame whose checksums both match. Nothing stops a payload from holding `SYNC`.

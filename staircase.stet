@@ -233,8 +233,8 @@ spec fn Decoder.is_waiting(self) -> Bool {
 // Where it would be after one more block, or none if its bytes don't go on with a sound one.
 spec fn Decoder.after_sound_block(self) -> Reading? {
   if @damage is not none { return none }
-  :frame(count, payload, place) = @frames.place().next() else return none
-  @reading().after_block(count, payload, place)
+  :frame(contents, place) = @frames.place().next() else return none
+  @reading().after_block(contents, place)
 }
 
 spec fn Decoder.unread_size(self) -> Int { @frames.place().unread.size }
@@ -308,13 +308,15 @@ data Context { codebook: Codebook = Codebook {}, last_sample: i32? = none }
 // Returns none if the payload doesn't follow the format.
 fn Context.read(edit self, frame: frames.Frame) -> DecodedBlock? {
   require frame.count > 0
-  spec parsed = parsing.payload(frame.payload, frame.count, old @codebook, old @last_sample)
+  spec known = if frame.restarts { Context {} } else { old self }
+  spec parsed = parsing.payload(frame.payload, frame.count, known.codebook, known.last_sample)
   claim (result is none) == (parsed is none)
   claim if result is some(block) {
     parsed == parsing.Payload { samples: block.samples, codebook: @codebook }
       and @last_sample == block.samples.last()
   }
 
+  if frame.restarts { self = Context {} }
   var reader = rice.Reader.new(frame.payload)
   before = @last_sample else i32.wrap(reader.get(sample_width))
   var samples = List.filled(frame.count + row_size, i32(0)), storage = Storage.differences

@@ -3,6 +3,9 @@
 //
 // Each frame's checksum carries on from the one before. A block is coded in terms of those before
 // it, so a frame that's lost, repeated or moved has to be caught just as a changed one is.
+//
+// A frame that begins with a restart point can be checked with no earlier bytes. It repeats the
+// checksum before it, so a reader that has those bytes still catches a section that's out of place.
 
 part proofs/frames
 
@@ -11,10 +14,17 @@ import crc
 pub const signature = "STR1"
 pub const max_samples = 4096
 
+// Its first two bytes are too large for a count, so no other frame begins with it.
+const restart_mark = "SYNC"
+
+const restart_size = 16
 const header_size = 4
 const checksum_size = 4
 
 pub type SampleCount = Int where 0 <= it <= max_samples
+
+// How many samples there are from one restart point to the next.
+pub type Interval = Int where it > 0 and it % max_samples == 0
 
 // Each case has the offset in the recording at which the problem was found.
 pub type Damaged =
@@ -39,7 +49,11 @@ pub Damaged is Shown {
 pub type Stage = before_signature | in_frames | ended
 
 // What a frame has to carry on from. It's all that the frames before it leave behind.
-pub data Chain { checksum: u32 = 0 }
+// `number` is that of the next sample, modulo 2^64.
+pub data Chain { has_restarts: Bool = false, checksum: u32 = 0, number: u64 = 0 }
+
+// A recording with restart points has no signature, and begins with the first of them.
+const first_restart = Chain { has_restarts: true }
 
 // How far a recording has been read, and the bytes that have come since.
 pub spec data Place { stage: Stage, chain: Chain, unread: List<u8> }
@@ -48,22 +62,28 @@ pub spec fn Place.with_more(self, bytes: [u8]) -> Place {
   Place { ..self, unread: @unread + bytes }
 }
 
-// What comes next in a recording. A frame has its count and its payload.
-pub spec type Next = damaged | waiting(Place) | frame(Int, List<u8>, Place)
+pub spec data Contents { restarts: Bool, count: Int, payload: List<u8> }
+
+// What comes next in a recording.
+pub spec type Next = damaged | waiting(Place) | frame(Contents, Place)
 
 // Reads up to the end of the next block's frame, as FORMAT.md says.
 pub spec fn Place.next(self) -> Next {
   opaque
 
-  claim if result is :frame(count, _, after) {
-    0 < count <= max_samples and after.unread.size < @unread.size
+  claim if result is :frame(contents, after) {
+    0 < contents.count <= max_samples and after.unread.size < @unread.size
   }
 
   match @stage {
     :before_signature => {
       if @unread.size < 4 { return :waiting(self) }
+      if @unread[..4] == restart_mark.bytes {
+        return Place { stage: :in_frames, chain: first_restart, unread: @unread }.next_frame()
+      }
+
       if @unread[..4] != signature.bytes { return :damaged }
-      Place { ..self, stage: :in_frames, unread: @unread[4..] }.next_frame()
+      Place { stage: :in_frames, chain: Chain {}, unread: @unread[4..] }.next_frame()
     }
     :in_frames => @next_frame()
     :ended => if @unread.size == 0 { :waiting(self) } else { :damaged }
@@ -71,20 +91,48 @@ pub spec fn Place.next(self) -> Next {
 }
 
 spec fn Place.next_frame(self) -> Next {
-  if @unread.size < header_size { return :waiting(self) }
-  (count, end) = (two_bytes(@unread, 0), header_size + two_bytes(@unread, 2))
-  if @unread.size < end + checksum_size { return :waiting(self) }
+  match @chain.frame_at(@unread) {
+    :damaged => :damaged
+    :partial => :waiting(self)
+    :whole(contents, size, chain) => {
+      after = Place { stage: :in_frames, chain, unread: @unread[size..] }
+      if contents.count > 0 { return :frame(contents, after) }
+      if after.unread.size > 0 { :damaged } else { :waiting(Place { ..after, stage: :ended }) }
+    }
+  }
+}
 
-  checksum = crc.crc32c_of(@chain.checksum, @unread[..end])
-  if checksum != two_bytes(@unread, end) + 0x1_0000 * two_bytes(@unread, end + 2)
-      or count > max_samples {
+// What some bytes begin with. A whole frame has its size, and what it leaves for the next.
+pub spec type Framing = damaged | partial | whole(Contents, Int, Chain)
+
+pub spec fn Chain.frame_at(self, bytes: [u8]) -> Framing {
+  opaque
+
+  claim if result is :whole(contents, size, _) {
+    0 <= contents.count <= max_samples and header_size + checksum_size <= size <= bytes.size
+  }
+
+  if bytes.size < header_size { return :partial }
+  restarts = @has_restarts and bytes[..4] == restart_mark.bytes
+  header = if restarts { restart_size } else { 0 }
+  start = header + header_size + if @has_restarts { checksum_size } else { 0 }
+  if bytes.size < start { return :partial }
+
+  check = crc.crc32c_of(if restarts { 0 } else { @checksum }, bytes[..header + header_size])
+  if @has_restarts and check != four_bytes(bytes, header + header_size) { return :damaged }
+  if restarts and (eight_bytes(bytes, 4) != @number or four_bytes(bytes, 12) != @checksum) {
     return :damaged
   }
 
-  after = Place { ..self, chain: Chain { checksum }, unread: @unread[end + checksum_size..] }
-  if count > 0 { return :frame(count, @unread[header_size..end], after) }
-  if end > header_size or after.unread.size > 0 { return :damaged }
-  :waiting(Place { ..after, stage: :ended })
+  (count, end) = (two_bytes(bytes, header), start + two_bytes(bytes, header + 2))
+  if bytes.size < end + checksum_size { return :partial }
+
+  checksum = crc.crc32c_of(check, bytes[start..end])
+  if checksum != four_bytes(bytes, end) or count > max_samples { return :damaged }
+  if count == 0 and (end > start or restarts != @has_restarts) { return :damaged }
+
+  after = Chain { ..self, checksum, number: @number +% u64(count) }
+  :whole(Contents { restarts, count, payload: bytes[start..end] }, end + checksum_size, after)
 }
 
 spec fn two_bytes(bytes: [u8], at: Int) -> Int {
@@ -93,60 +141,144 @@ spec fn two_bytes(bytes: [u8], at: Int) -> Int {
   Int(bytes[at]) + 0x100 * Int(bytes[at + 1])
 }
 
-pub type Writer { chain: Chain = Chain {}, has_begun: Bool = false }
+spec fn four_bytes(bytes: [u8], at: Int) -> Int {
+  require 0 <= at, at + 4 <= bytes.size
+
+  two_bytes(bytes, at) + 0x1_0000 * two_bytes(bytes, at + 2)
+}
+
+spec fn eight_bytes(bytes: [u8], at: Int) -> Int {
+  require 0 <= at, at + 8 <= bytes.size
+
+  four_bytes(bytes, at) + 0x1_0000_0000 * four_bytes(bytes, at + 4)
+}
+
+pub type Writer { interval: Interval?, chain: Chain, has_begun: Bool = false }
+  claim @chain.has_restarts == (@interval is not none)
+  claim @has_begun or (@chain.checksum == 0 and @chain.number == 0)
 
 // Where a reader would be, once it had read all that's been written.
 pub spec fn Writer.place(self) -> Place {
-  Place {
-    stage: if @has_begun { :in_frames } else { :before_signature },
-    chain: @chain,
-    unread: [],
+  if not @has_begun {
+    return Place { stage: :before_signature, chain: Chain {}, unread: [] }
   }
+
+  Place { stage: :in_frames, chain: @chain, unread: [] }
 }
 
-pub fn Writer.new() -> Writer { Writer {} }
+pub fn Writer.new(interval: Interval? = none) -> Writer {
+  Writer { interval, chain: Chain { has_restarts: interval is not none } }
+}
+
+// Whether the next block begins a section.
+pub fn Writer.is_at_restart(self) -> Bool {
+  @interval is some(interval) and @chain.number % u64(interval) == 0
+}
+
+// The most samples that the next block may have, since one has to end at each restart point.
+pub fn Writer.room(self) -> SampleCount {
+  claim result > 0
+
+  interval = @interval else return max_samples
+  min(interval - Int(@chain.number % u64(interval)), max_samples)
+}
 
 pub fn Writer.put(edit self, count: SampleCount, payload: [u8], edit out: List<u8>) {
   require payload.size <= 0xffff
   spec before = (old self).place()
   claim (old out).is_prefix_of(out)
   claim if count > 0 {
-    before.with_more(out[(old out).size..]).next() == :frame(count, payload, @place())
+    contents = Contents { restarts: (old self).is_at_restart(), count, payload }
+    before.with_more(out[(old out).size..]).next() == :frame(contents, @place())
   }
 
   claim if count == 0 and payload.size == 0 {
     before.with_more(out[(old out).size..]).next() == :waiting(Place { ..@place(), stage: :ended })
   }
 
-  if not @has_begun { out.extend(signature) }
+  // The end has a restart point too, so that a reader can find the total after damage.
+  restarts = if count == 0 { @chain.has_restarts } else { @is_at_restart() }
+  if not (@has_begun or @chain.has_restarts) { out.extend(signature) }
   @has_begun = true
-
-  start = out.size
-  out.put_le16(u16(count))
-  out.put_le16(u16(payload.size))
-  out.extend(payload)
-  @chain = Chain { checksum: crc.crc32c(@chain.checksum, out[start..]) }
-  out.put_le32(@chain.checksum)
+  @chain.write(restarts, count, payload, edit out)
 }
 
 pub fn Writer.finish(edit self, edit out: List<u8>) { @put(0, [], edit out) }
 
+fn Chain.write(edit self, restarts: Bool, count: SampleCount, payload: [u8], edit out: List<u8>) {
+  require payload.size <= 0xffff
+
+  start = out.size
+  if restarts {
+    out.extend(restart_mark)
+    out.put_le64(@number)
+    out.put_le32(@checksum)
+  }
+
+  out.put_le16(u16(count))
+  out.put_le16(u16(payload.size))
+  check = crc.crc32c(if restarts { 0 } else { @checksum }, out[start..])
+  if @has_restarts { out.put_le32(check) }
+  out.extend(payload)
+  @checksum = crc.crc32c(check, payload)
+  @number = @number +% u64(count)
+  out.put_le32(@checksum)
+}
+
+// Returns what a recording's first frame carries on from, and where it is. Returns none unless the
+// bytes begin as a recording does.
+pub fn opening(bytes: [u8]) -> (Chain, Size)? {
+  if bytes.starts_with(restart_mark) { return (first_restart, 0) }
+  if bytes.starts_with(signature) { (Chain {}, signature.size) } else { none }
+}
+
 // `size` is that of the whole frame. One with no samples ends the recording.
-pub data Frame { offset: Int, size: Size, count: SampleCount, payload: List<u8> }
+pub data Frame { offset: Int, size: Size, restarts: Bool, count: SampleCount, payload: List<u8> }
+
+pub spec fn Frame.contents(self) -> Contents {
+  Contents { restarts: @restarts, count: @count, payload: @payload }
+}
 
 // Reads the frame that the bytes begin with, or returns none if they don't have all of it. `offset`
 // is where they are in the recording.
 pub fn Chain.read(edit self, bytes: [u8], offset: Int) -> Frame? fails Damaged {
   claim if succeeds and result is some(frame) { checksum_size < frame.size <= bytes.size }
+  claim match (old self).frame_at(bytes) {
+    :damaged => fails
+    :partial => succeeds and result is none and self == old self
+    :whole(contents, size, after) => succeeds
+      and result is some(frame)
+      and frame.contents() == contents
+      and frame.size == size
+      and self == after
+  }
 
-  end = header_size + Int(try bytes.le16(2))
+  restarts = @has_restarts and bytes.starts_with(restart_mark)
+  header = if restarts { restart_size } else { 0 }
+  var start = header + header_size
+  check = crc.crc32c(if restarts { 0 } else { @checksum }, try bytes.slice(0, start))
+  if @has_restarts {
+    if check != (try bytes.le32(start)) { fail :bad_checksum(offset) }
+    if restarts and stated_chain(bytes) != self { fail :bad_checksum(offset) }
+    start += checksum_size
+  }
+
+  end = start + bytes.load_le16(header + 2)
   stated = try bytes.le32(end)
-  if crc.crc32c(@checksum, bytes[..end]) != stated { fail :bad_checksum(offset) }
-  count = SampleCount.of(bytes.load_le16(0)) else fail :bad_block(offset)
-  if count == 0 and end > header_size { fail :bad_block(offset) }
+  if crc.crc32c(check, bytes[start..end]) != stated { fail :bad_checksum(offset) }
+  count = SampleCount.of(bytes.load_le16(header)) else fail :bad_block(offset)
+  if count == 0 and (end > start or restarts != @has_restarts) { fail :bad_block(offset) }
 
   @checksum = stated
-  Frame { offset, size: end + checksum_size, count, payload: copy bytes[header_size..end] }
+  @number = @number +% u64(count)
+  Frame { offset, size: end + checksum_size, restarts, count, payload: copy bytes[start..end] }
+}
+
+// What the restart point at the start of some bytes says that it carries on from.
+fn stated_chain(bytes: [u8]) -> Chain {
+  require bytes.size >= restart_size
+
+  Chain { has_restarts: true, number: bytes.load_le64(4), checksum: bytes.load_le32(12) }
 }
 
 // Takes a recording's bytes in pieces of any size, and gives out the frames that are whole.
@@ -178,17 +310,15 @@ pub fn Reader.next(edit self) -> Frame? fails Damaged {
   claim match (old self).place().next() {
     :damaged => fails
     :waiting(after) => succeeds and result is none and @place() == after
-    :frame(count, payload, after) => succeeds
-      and result is some(frame)
-      and frame.count == count
-      and frame.payload == payload
-      and @place() == after
+    :frame(contents, after) =>
+      succeeds and result is some(frame) and frame.contents() == contents and @place() == after
   }
 
   if @stage is :before_signature {
     start = try @buffer.slice(@used, @used + signature.size)
-    if start != signature.bytes { fail :not_a_recording }
-    @skip(signature.size)
+    (chain, size) = opening(start) else fail :not_a_recording
+    @chain = chain
+    @skip(size)
     @stage = :in_frames
   }
 

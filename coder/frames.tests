@@ -55,3 +55,76 @@ test "an impossible count is refused, even with the right checksum" {
   frame.put_le32(crc.crc32c(0, frame))
   expect payloads(concat([signature, frame])) fails :bad_block(4)
 }
+
+// Sections of two frames, each with 2,048 samples. They begin at 0, 44 and 88, and the end mark is
+// at 132. A section's second frame is 30 bytes into it.
+fn three_sections(letters: Str = "abcdefghijkl") -> List<u8> {
+  var writer = Writer.new(4096), out = List<u8>()
+  for payload in letters.bytes.chunks(2) { writer.put(2048, payload, edit out) }
+  writer.finish(edit out)
+  out
+}
+
+fn damage(bytes: [u8]) -> Damaged? {
+  _ = payloads(bytes) catch found { return found }
+  none
+}
+
+test "sections are read back from pieces of any size" {
+  expect three_sections().size == 160
+  expect payloads(three_sections(), each(1..161)) == "abcdefghijkl".bytes
+}
+
+test "a block has to end at each restart point" {
+  var writer = Writer.new(8192), out = List<u8>(), found = List<(Bool, Int)>()
+  for count in [4096, 1000, 3095, 1, 7] {
+    found.push((writer.is_at_restart(), writer.room()))
+    writer.put(count, [], edit out)
+  }
+
+  expect found == [(true, 4096), (false, 4096), (false, 3096), (false, 1), (true, 4096)]
+}
+
+test "sections that are cut short, added to or changed in any bit are refused" {
+  bytes = three_sections()
+  for size in 0..bytes.size { expect payloads(bytes[..size]) fails :truncated(_) }
+  expect payloads(concat([bytes, "x"])) fails :trailing_bytes(160)
+  for bit in 0..8 * bytes.size {
+    var changed = copy bytes
+    changed[bit / 8] ^= u8(1) << (bit % 8)
+    expect payloads(changed) fails :bad_checksum(_) | :not_a_recording
+  }
+}
+
+test "a section that's lost, repeated or moved is caught" {
+  bytes = three_sections()
+  (first, second, third, end) = (bytes[..44], bytes[44..88], bytes[88..132], bytes[132..])
+  expect payloads(concat([second, third, end])) fails :bad_checksum(0)
+  expect payloads(concat([first, third, end])) fails :bad_checksum(44)
+  expect payloads(concat([first, second, end])) fails :bad_checksum(88)
+  expect payloads(concat([first, first, second, third, end])) fails :bad_checksum(44)
+  expect payloads(concat([first, third, second, end])) fails :bad_checksum(44)
+}
+
+test "a section from another recording is caught, even if only its last block differs" {
+  (ours, at) = (three_sections(), each(0, 1, 2))
+  theirs = three_sections(["abcXefghijkl", "abcdefgXijkl", "abcdefghijkX"][at])
+  (start, end) = (44 * at, 44 * at + 44)
+  expect damage(concat([ours[..start], theirs[start..end], ours[end..]])) == :bad_checksum(end)
+}
+
+test "with restart points, a damaged size is noticed as soon as its header has come" {
+  (frame, size_at) = each((0, 18), (30, 32), (44, 62), (132, 150))
+  for bit in 0..16 {
+    var bytes = three_sections()
+    bytes[size_at + bit / 8] ^= u8(1) << (bit % 8)
+    expect damage(bytes[..size_at + 6]) == :bad_checksum(frame)
+  }
+}
+
+test "an end with no restart point is refused, even with the right checksums" {
+  var chain = first_restart, out = List<u8>()
+  chain.write(true, 7, "ab", edit out)
+  chain.write(false, 0, [], edit out)
+  expect payloads(out) fails :bad_block(30)
+}

@@ -1,7 +1,7 @@
 // Says which samples a whole recording has, by FORMAT.md. The package's claims are in these terms.
 // None of this is compiled.
 
-import ./frames { Chain, Place }
+import ./frames { Chain, Contents, Place }
 import ./parsing
 import ./steps { Codebook }
 
@@ -33,14 +33,16 @@ pub spec fn Reading.advanced(self) -> Reading? {
   match @place.next() {
     :damaged => none
     :waiting(place) => Reading { ..self, place }
-    :frame(count, payload, place) => (try @after_block(count, payload, place)).advanced()
+    :frame(contents, place) => (try @after_block(contents, place)).advanced()
   }
 }
 
-pub spec fn Reading.after_block(self, count: Int, payload: [u8], place: Place) -> Reading? {
+pub spec fn Reading.after_block(self, contents: Contents, place: Place) -> Reading? {
   claim if result is some(after) { after.place == place }
 
-  block = try parsing.payload(payload, count, @codebook, @last_sample)
+  codebook = if contents.restarts { Codebook {} } else { @codebook }
+  last_sample = if contents.restarts { none } else { @last_sample }
+  block = try parsing.payload(contents.payload, contents.count, codebook, last_sample)
   Reading {
     place,
     codebook: block.codebook,
@@ -67,8 +69,8 @@ pub proof fn advancing_ignores_cuts(start: Reading, more: [u8]) {
     == if start.advanced() is some(found) { found.with_more(more).advanced() } else { none }
 
   frames.next_ignores_cuts(start.place, more)
-  if start.place.next() is :frame(count, payload, place)
-      and start.after_block(count, payload, place) is some(after) {
+  if start.place.next() is :frame(contents, place)
+      and start.after_block(contents, place) is some(after) {
     advancing_ignores_cuts(after, more)
   }
 }

@@ -5,7 +5,7 @@ pub proof fn next_ignores_cuts(place: Place, more: [u8]) {
   claim place.with_more(more).next() == match place.next() {
     :damaged => :damaged
     :waiting(after) => after.with_more(more).next()
-    :frame(count, payload, after) => :frame(count, payload, after.with_more(more))
+    :frame(contents, after) => :frame(contents, after.with_more(more))
   }
 }
 
