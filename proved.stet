@@ -1,13 +1,21 @@
 // Rules that take more than one call to state. Nothing has to run these, since they're proved.
 
 import ./coder/recordings
-import ./staircase { decode, encode }
+import ./staircase { decode, encode, encode_with_restarts }
 
 // Every sample comes back exactly.
 pub fn decoding_undoes_encoding(samples: [i32]) -> Bool {
   claim succeeds and result
 
   decode(encode(samples)) == samples
+}
+
+// So it does with restart points, at any interval that's allowed.
+pub fn decoding_undoes_encoding_with_restarts(samples: [i32], interval: Int) -> Bool {
+  require interval > 0, interval % 4096 == 0
+  claim succeeds and result
+
+  decode(encode_with_restarts(samples, interval)) == samples
 }
 
 // A recording that's cut short anywhere is refused.
@@ -28,6 +36,17 @@ pub fn refuses_extended_recording(samples: [i32], more: [u8]) -> Bool {
 
   bytes = encode(samples)
   proof recordings.only_whole_recordings_pass(bytes, more)
+  _ = decode(concat([bytes, more])) catch _ { return true }
+  false
+}
+
+// Both hold with restart points too, and for any other bytes that decode.
+pub fn refuses_one_of(bytes: [u8], more: [u8]) -> Bool {
+  require more.size > 0
+  claim result
+
+  proof recordings.only_whole_recordings_pass(bytes, more)
+  _ = decode(bytes) catch _ { return true }
   _ = decode(concat([bytes, more])) catch _ { return true }
   false
 }

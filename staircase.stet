@@ -29,6 +29,14 @@ const sample_width = 32
 
 pub type Damaged = frames.Damaged
 
+pub data BadInterval { interval: Int }
+
+pub BadInterval is Shown {
+  fn text(self) -> Text {
+    "the interval {@interval} isn't a positive multiple of {block_size}"
+  }
+}
+
 // Returns a whole recording of one channel's samples.
 pub fn encode(samples: [i32]) -> List<u8> {
   claim recordings.samples_of(result) == samples
@@ -36,6 +44,20 @@ pub fn encode(samples: [i32]) -> List<u8> {
   claim terminates
 
   var encoder = Encoder.new(), out = List<u8>()
+  encoder.push(samples, edit out)
+  encoder.finish(edit out)
+  out
+}
+
+// The same, with a restart point at each multiple of `interval` samples. Each begins a section that
+// can be read with no earlier bytes.
+pub fn encode_with_restarts(samples: [i32], interval: Int) -> List<u8> fails BadInterval {
+  claim succeeds == (interval > 0 and interval % 4096 == 0)
+  claim if succeeds { recordings.samples_of(result) == samples }
+  claim never panics
+  claim terminates
+
+  var encoder = Encoder.with_restarts(interval), out = List<u8>()
   encoder.push(samples, edit out)
   encoder.finish(edit out)
   out
@@ -88,12 +110,26 @@ pub unique type Encoder {
     and found
       == Reading { ..found, place: @frames.place(), codebook: @codebook, last_sample: @last_sample }
 
+  // What's held back never runs past a restart point.
+  claim @backlog.size <= @frames.room()
+
 pub fn Encoder.new() -> Encoder {
   claim result.given == [], result.sent == []
   claim never panics
   claim terminates
 
   Encoder { backlog: Backlog.new(), frames: frames.Writer.new() }
+}
+
+// Makes an encoder that puts a restart point at each multiple of `interval` samples.
+pub fn Encoder.with_restarts(interval: Int) -> Encoder fails BadInterval {
+  claim succeeds == (interval > 0 and interval % 4096 == 0)
+  claim if succeeds { result.given == [] and result.sent == [] }
+  claim never panics
+  claim terminates
+
+  checked = frames.Interval.of(interval) else fail BadInterval { interval }
+  Encoder { backlog: Backlog.new(), frames: frames.Writer.new(checked) }
 }
 
 pub fn Encoder.push(edit self, samples: [i32], edit out: List<u8>) {
@@ -105,10 +141,11 @@ pub fn Encoder.push(edit self, samples: [i32], edit out: List<u8>) {
   while not rest.is_empty() {
     decreases (rest.size, @backlog.size)
 
-    count = @backlog.fill(rest)
+    room = @frames.room()
+    count = @backlog.fill(rest.first_items(room - @backlog.size))
     @given = proof_only(@given + rest[..count])
     rest = rest[count..]
-    if @backlog.size == block_size { @flush(edit out) }
+    if @backlog.size == room { @flush(edit out) }
   }
 }
 
@@ -123,8 +160,10 @@ pub fn Encoder.flush(edit self, edit out: List<u8>) {
   var block = Block.new()
   @backlog.drain(edit block)
 
-  // The first block has no sample before it, so its own first sample stands in. Starting from 0
-  // would look like a jump that didn't settle.
+  if @frames.is_at_restart() { (@codebook, @last_sample, @beat) = (Codebook {}, none, 0) }
+
+  // A section's first block has no sample before it, so its own first sample stands in. Starting
+  // from 0 would look like a jump that didn't settle.
   block.follow(@last_sample else block.samples()[0])
   @beat = (@beat + 1) % planner.relearning_period
   payload = payload_of(block, edit @codebook, @last_sample, relearns: @beat == 0)

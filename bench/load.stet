@@ -1,7 +1,8 @@
 // Records 10 seconds of a 512-channel instrument on one core, reads the recordings back, and prints
 // the time that the coder took. Making and checking the samples isn't timed.
 //
-// Name a kind of channel, such as five_levels, to time just the 64 channels of that kind.
+// Name a kind of channel, such as five_levels, to time just the 64 channels of that kind. Give
+// an interval to record with restart points.
 
 import crc
 import ../demo/instrument { Channel, Kind }
@@ -24,8 +25,12 @@ fn digest_with(digest: u64, samples: [i32]) -> u64 {
   mixed
 }
 
-fn record(take sources: List<Channel>) -> List<Recording> {
-  var channels = take sources, encoders = channels.map(_ => Encoder.new())
+fn record(take sources: List<Channel>, interval: Int?) -> List<Recording> {
+  var channels = take sources
+  var encoders = channels.map(_ => {
+    if interval is some(size) { Encoder.with_restarts(size) } else { Encoder.new() }
+  })
+
   var recordings = channels.map(_ => Recording {}), ready = List<u8>(), spent = 0s
   for _ in 0..samples_per_channel by samples_per_piece {
     var pieces = List<List<i32>>()
@@ -78,14 +83,22 @@ fn read_back(recordings: [Recording]) {
 }
 
 fn main() {
-  chosen = Env.args().map(name => Kind.from_name("{name}") else panic("there's no such kind"))
+  var chosen = List<Kind>(), interval: Int? = none
+  for argument in Env.args() {
+    if argument.to_int() is some(size) {
+      interval = size
+    } else {
+      chosen.push(Kind.from_name("{argument}") else panic("there's no such kind"))
+    }
+  }
+
   var channels = List<Channel>()
   for index in 0..channel_count {
     kind = Kind.all[index % Kind.all.size]
     if chosen.is_empty() or chosen.has(kind) { channels.push(Channel.new(kind, index)) }
   }
 
-  recordings = record(channels)
+  recordings = record(channels, interval)
   read_back(recordings)
 
   // Two builds that print the same line wrote the same bytes.

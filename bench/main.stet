@@ -1,5 +1,5 @@
 // Streams a second of each simulated sensor through 512 encoders and decoders on one core, checks
-// every sample, and prints the sizes and speeds.
+// every sample, and prints the sizes and speeds. Give it an interval to record with restart points.
 
 import ../coder/block { Block }
 import ../coder/differences { Differences }
@@ -10,8 +10,12 @@ const channels = 512
 const samples_per_channel = 20_000
 const piece_size = 200  // The instrument delivers 10 ms of every channel at a time.
 
-fn encode_channels(signals: [List<i32>]) -> List<List<u8>> {
-  var encoders = signals.map(_ => Encoder.new()), recordings = signals.map(_ => List<u8>())
+fn encode_channels(signals: [List<i32>], interval: Int?) -> List<List<u8>> {
+  var encoders = signals.map(_ => {
+    if interval is some(size) { Encoder.with_restarts(size) } else { Encoder.new() }
+  })
+
+  var recordings = signals.map(_ => List<u8>())
   for at in 0..samples_per_channel by piece_size {
     for channel, signal in signals {
       encoders[channel].push(signal[at..at + piece_size], edit recordings[channel])
@@ -34,10 +38,10 @@ fn difference_bits(signal: [i32]) -> Int {
   bits
 }
 
-fn measure(source: Sensor) {
+fn measure(source: Sensor, interval: Int?) {
   signals = List.filled_by(channels, seed => source.record(samples_per_channel, seed))
   start = Clock.monotonic()
-  recordings = encode_channels(signals)
+  recordings = encode_channels(signals, interval)
   encoded = Clock.monotonic()
   decoded_signals = recordings.map(bytes => staircase.decode(bytes))
   decoded = Clock.monotonic()
@@ -57,7 +61,8 @@ fn print_row(name: Str, cells: [Text]) {
 }
 
 fn main() {
+  interval = Env.args().first().map(argument => argument.to_int() else panic("expected a number"))
   Console.print("Sizes are in bits a sample, and speeds in millions of samples a second.")
   print_row("", ["differences", "staircase", "encode", "decode"])
-  for source in sensor.all() { measure(source) }
+  for source in sensor.all() { measure(source, interval) }
 }

@@ -78,8 +78,7 @@ pub fn Codebook.expected(self, origin: Int, level: Int, age: Int) -> Int {
 // `bits` is how many the stretch took up in the payload.
 pub data Stretch { start: Int, end: Int, level: Int, shift: Int, bits: Int }
 
-// A block of differences has no stretches. `size` is in bytes, and leaves out a recording's
-// opening.
+// A block of differences has no stretches. `size` is in bytes, and leaves out a section's opening.
 pub data Block {
   before: Int,
   size: Int,
@@ -138,9 +137,60 @@ pub fn frames(bytes: [u8]) -> List<(Int, List<u8>)> {
   found
 }
 
+// A frame of a recording with restart points. It takes up the bytes from `start` to `end`, and
+// `first` is the number of its first sample.
+pub data Frame { start: Int, end: Int, restarts: Bool, first: Int, count: Int, payload: List<u8> }
+
+// Returns all the frames of a recording with restart points, with the end mark last.
+pub fn restart_frames(bytes: [u8]) -> List<Frame> {
+  var found = List<Frame>(), bits = Bits { bytes }, covered = List<u8>(), first = 0, checksum = 0
+  while bits.at < 8 * bytes.size {
+    start = bits.at / 8
+    restarts = bytes[start..].starts_with("SYNC")
+    if restarts {
+      bits.at += 32
+      insist(bits.field(32) == first % (1 << 32) and bits.field(32) == first >> 32)
+      insist(bits.field(32) == checksum)
+      covered.clear()
+    }
+
+    (count, size) = (bits.field(16), bits.field(16))
+    covered.extend(bytes[start..bits.at / 8])
+    insist(bits.field(32) == crc.crc32c(0, covered))
+    payload = List.filled_by(size, _ => u8(bits.field(8)))
+    covered.extend(payload)
+    checksum = bits.field(32)
+    insist(checksum == crc.crc32c(0, covered))
+
+    insist(count <= 4096 and (restarts or start > 0))
+    insist(if bits.at == 8 * bytes.size { restarts and count + size == 0 } else { count > 0 })
+    found.push(Frame { start, end: bits.at / 8, restarts, first, count, payload })
+    first += count
+  }
+
+  found
+}
+
+// Returns the counts and payloads of each section. Without restart points, there's just one.
+pub fn sections(bytes: [u8]) -> List<List<(Int, List<u8>)>> {
+  if not bytes.starts_with("SYNC") { return [frames(bytes)] }
+  var found = List<List<(Int, List<u8>)>>()
+  for frame in restart_frames(bytes) {
+    if frame.count == 0 { break }
+    if frame.restarts { found.push([]) }
+    found[found.size - 1].push((frame.count, frame.payload))
+  }
+
+  found
+}
+
 pub fn blocks(bytes: [u8]) -> List<Block> {
+  sections(bytes).flat_map(section => section_blocks(section))
+}
+
+fn section_blocks(section: [(Int, List<u8>)]) -> List<Block> {
   var found = List<Block>()
-  for (count, payload) in frames(bytes) {
+  for (count, payload) in section {
     var bits = Bits { bytes: payload }
     var block = if found.last() is some(last) {
       Block {

@@ -1,0 +1,94 @@
+// Checks the writing and the ordinary decoding of recordings with restart points.
+
+import crc
+import ../demo/awkward { Signal }
+import ../demo/sensor
+import ../staircase { BadInterval, Encoder, block_size, decode, encode, encode_with_restarts }
+import ./audit
+import ./generated { any_signal }
+import ./plain
+import ./sample { interval, recording, signal }
+
+test "a recording with restart points decodes, even if it has no samples" {
+  expect decode(recording()) == signal()
+  expect decode(encode_with_restarts([], interval)) == []
+}
+
+test "an interval has to be a positive multiple of 4,096" {
+  bad = each(0, 5000, 1, 4095, -4096, Int.min_value(), Int.max_value())
+  expect encode_with_restarts([1], bad) fails BadInterval { .. }
+  expect Encoder.with_restarts(bad) fails BadInterval { .. }
+}
+
+test "the smallest interval and the largest are allowed" {
+  bytes = encode_with_restarts(signal(9000), each(4096, Int.max_value() - 4095))
+  expect decode(bytes) == signal(9000)
+}
+
+test "a flush doesn't move the restart points" {
+  var encoder = Encoder.with_restarts(interval), out = List<u8>()
+  encoder.push(signal()[..10_000], edit out)
+  encoder.flush(edit out)
+  encoder.push(signal()[10_000..], edit out)
+  encoder.finish(edit out)
+
+  frames = plain.restart_frames(out)
+  expect frames[..7].map(frame => frame.first) == [0, 4096, 8192, 10_000, 14_096, 16_384, 20_480]
+  expect frames.filter(frame => frame.restarts).map(frame => frame.first)
+    == [0, 16_384, 32_768, 49_152, 50_000]
+  expect decode(out) == signal()
+}
+
+// The size and the checksum are from before there were restart points.
+test "without an interval, the bytes are as they were" {
+  bytes = encode(signal())
+  expect (bytes.size, crc.crc32(0, bytes)) == (17292, 0x952909ad)
+}
+
+test "any pushes and flushes keep the rules, and restart at each multiple" (
+  seed: u32,
+  steps: List<(u16, Bool)>,
+) {
+  samples = any_signal(seed, 3 * block_size) + any_signal(Int(seed) + 1, block_size)
+  var encoder = Encoder.with_restarts(block_size), out = List<u8>(), rest = samples[..]
+  for (size, flushes) in steps {
+    piece = rest.first_items(size)
+    rest = rest[piece.size..]
+    encoder.push(piece, edit out)
+    if flushes { encoder.flush(edit out) }
+  }
+
+  encoder.push(rest, edit out)
+  encoder.finish(edit out)
+  expect audit.broken_rules(out, samples) == []
+  expect decode(out) == samples
+  for frame in plain.restart_frames(out) {
+    expect frame.restarts == (frame.first % block_size == 0 or frame.count == 0)
+    expect frame.first % block_size + frame.count <= block_size
+  }
+}
+
+test "how the samples are cut into pieces doesn't change the sections" {
+  samples = signal(5 * block_size + 1)
+  var encoder = Encoder.with_restarts(2 * block_size), out = List<u8>()
+  for piece in samples.chunks(each(1, 777, block_size)) { encoder.push(piece, edit out) }
+  encoder.finish(edit out)
+  expect out == encode_with_restarts(samples, 2 * block_size)
+}
+
+test "every awkward signal keeps the rules across restart points" {
+  samples = each(Signal.all).record(block_size + 300)
+  bytes = encode_with_restarts(samples, block_size)
+  expect audit.broken_rules(bytes, samples) == []
+  expect decode(bytes) == samples
+}
+
+// The decoder has no codebook after the walk, though the section before it had one.
+test "a section may open with differences, and go on with steps" {
+  steps = sensor.two_levels().record(2 * block_size, 1)
+  samples = steps + sensor.random_walk().record(block_size, 1) + steps[..block_size]
+  bytes = encode_with_restarts(samples, 2 * block_size)
+  expect plain.blocks(bytes).map(block => block.stretches.is_empty()) == [false, false, true, false]
+  expect audit.broken_rules(bytes, samples) == []
+  expect decode(bytes) == samples
+}
