@@ -98,6 +98,8 @@ type Beat = Int where 0 <= it < planner.relearning_period
 pub unique type Encoder {
   backlog: Backlog,
   codebook: Codebook = Codebook {},
+  // What a restart point made the decoder forget, until it's replaced.
+  forgotten: Codebook? = none,
   last_sample: i32? = none,
   beat: Beat = 0,
   frames: frames.Writer,
@@ -160,13 +162,16 @@ pub fn Encoder.flush(edit self, edit out: List<u8>) {
   var block = Block.new()
   @backlog.drain(edit block)
 
-  if @frames.is_at_restart() { (@codebook, @last_sample, @beat) = (Codebook {}, none, 0) }
+  if @frames.is_at_restart() {
+    if @forgotten is none { @forgotten = @codebook }
+    (@codebook, @last_sample) = (Codebook {}, none)
+  }
 
   // A section's first block has no sample before it, so its own first sample stands in. Starting
   // from 0 would look like a jump that didn't settle.
   block.follow(@last_sample else block.samples()[0])
   @beat = (@beat + 1) % planner.relearning_period
-  payload = payload_of(block, edit @codebook, @last_sample, relearns: @beat == 0)
+  payload = payload_of(block, edit @codebook, edit @forgotten, @last_sample, relearns: @beat == 0)
   @frames.put(block.size, payload, edit out)
   @last_sample = block.samples().last()
 
@@ -198,6 +203,7 @@ spec fn grew_alike(a_before: [u8], a: [u8], b_before: [u8], b: [u8]) -> Bool {
 fn payload_of(
   block: Block,
   edit codebook: Codebook,
+  edit forgotten: Codebook?,
   last_sample: i32?,
   relearns: Bool,
 ) -> List<u8> {
@@ -217,9 +223,9 @@ fn payload_of(
   }
 
   plain = Differences.of(block)
-  plan = planner.plan(block, codebook, relearns)
+  plan = planner.plan(block, codebook, relearns, forgotten)
   has_steps = plan.bits < plain.bits
-  if has_steps { codebook = plan.codebook }
+  if has_steps { (codebook, forgotten) = (plan.codebook, none) }
 
   var writer = rice.Writer.new(sample_width + 1 + min(plan.bits, plain.bits))
   if last_sample is none { writer.put(u64(u32.wrap(block.before(0))), sample_width) }

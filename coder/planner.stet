@@ -39,17 +39,25 @@ spec fn Draft.is_exact(self, block: Block) -> Bool {
     and tariff.cover(@stretches, block.size)
 }
 
-// `previous` is the codebook of the last block that had steps.
-pub fn plan(block: Block, previous: Codebook, relearns: Bool = false) -> Plan {
+// `previous` is the codebook that the decoder has. That's the one of the last block that had steps,
+// unless there's been a restart point since. Then `forgotten` is that one, and the search still
+// starts from it, since learning it all again would take longer and find less.
+pub fn plan(
+  block: Block,
+  previous: Codebook,
+  relearns: Bool = false,
+  forgotten: Codebook? = none,
+) -> Plan {
   require block.size > 0
   claim result.previous == previous, result.is_exact(block), result.steps_pay(block)
   claim never panics
   claim terminates
 
   estimate = Noise.of(block)
-  var best = learned(block, previous, previous.curve, estimate)
-  if relearns and previous.curve != (Curve {}) {
-    afresh = learned(block, previous, Curve {}, estimate)
+  latest = forgotten else previous
+  var best = learned(block, previous, latest, estimate)
+  if relearns and latest.curve != (Curve {}) {
+    afresh = learned(block, previous, Codebook { ..latest, curve: Curve {} }, estimate)
     if afresh.bits < best.bits { best = afresh }
   }
 
@@ -113,21 +121,21 @@ proof fn plan_is_as_priced(chosen: Plan, stretches: [Priced], block: Block) {
   }
 }
 
-// Drafts a block with a first curve, and then with any better ones that its steps show.
-fn learned(block: Block, previous: Codebook, first: Curve, estimate: Noise) -> Draft {
+// Drafts a block with the curve of `first`, and then with any better ones that its steps show.
+fn learned(block: Block, previous: Codebook, first: Codebook, estimate: Noise) -> Draft {
   require block.size > 0
   proved require estimate.ahead.size == block.size.ceil_div(noise.part_size)
   claim result.is_exact(block)
   claim never panics
   claim terminates
 
-  var best = draft(block, previous, Codebook { ..previous, curve: first }, estimate)
+  var best = draft(block, previous, first, estimate)
   for _ in 0..max_curves_tried {
     curve = learning.better_curve(block, best.codebook.curve, best.stretches) else break
     next = draft(
       block,
       previous,
-      Codebook { ..best.codebook, curve, levels: copy previous.levels },
+      Codebook { ..best.codebook, curve, levels: copy first.levels },
       estimate,
     )
     if next.bits >= best.bits { break }

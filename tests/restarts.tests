@@ -2,6 +2,7 @@
 
 import crc
 import ../demo/awkward { Signal }
+import ../demo/instrument { Channel, Kind }
 import ../demo/sensor
 import ../staircase { BadInterval, Encoder, block_size, decode, encode, encode_with_restarts }
 import ./audit
@@ -91,4 +92,30 @@ test "a section may open with differences, and go on with steps" {
   expect plain.blocks(bytes).map(block => block.stretches.is_empty()) == [false, false, true, false]
   expect audit.broken_rules(bytes, samples) == []
   expect decode(bytes) == samples
+}
+
+fn expect_little_larger(samples: [i32]) {
+  expect 1000 * encode_with_restarts(samples, interval).size <= 1015 * encode(samples).size
+}
+
+test "restart points make a sensor's recording at most 1.5% larger" {
+  expect_little_larger(each(sensor.all()).record(20_000, 1))
+}
+
+test "restart points make an instrument's channel at most 1.5% larger" {
+  var channel = Channel.new(each(Kind.all), 1)
+  expect_little_larger(channel.record(4 * interval))
+}
+
+// It takes several blocks to learn, so this fails if each section's search has to start afresh.
+test "restart points make smoothed noise at most 1.5% larger" {
+  var channel = Channel.new(:smoothed_noise, each(0..8))
+  expect_little_larger(channel.record(8 * interval))
+}
+
+test "an old curve isn't handed on from section to section for good" {
+  // These stretches are too brief to learn a curve from.
+  square = List.filled_by(20 * block_size, at => i32(at / 8 % 2 * 400 + at * at % 7))
+  bytes = encode_with_restarts(sensor.two_levels().record(block_size, 1) + square, block_size)
+  expect plain.blocks(bytes)[20].stretches.size == block_size / 8
 }
