@@ -10,6 +10,8 @@ pub module
 // A crash would lose a live recording, so each index and sum in the package has to be proved safe.
 must only panic explicitly
 
+part ranges
+
 import ./coder/backlog { Backlog }
 import ./coder/block { Block }
 import ./coder/differences { Differences }

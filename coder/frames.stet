@@ -274,6 +274,33 @@ pub fn Chain.read(edit self, bytes: [u8], offset: Int) -> Frame? fails Damaged {
   Frame { offset, size: end + checksum_size, restarts, count, payload: copy bytes[start..end] }
 }
 
+// A restart point: where it is in some bytes, and what its frame carries on from.
+pub data Restart { at: Size, chain: Chain }
+
+// Finds the first restart point that begins in `from..to`, and has a whole and sound header.
+pub fn find_restart(bytes: [u8], from: Size, to: Size) -> Restart? {
+  require from <= to <= bytes.size
+  claim if result is some(found) { from <= found.at < to }
+  claim never panics
+  claim terminates
+
+  end = min(to + restart_mark.size - 1, bytes.size)
+  var at = from
+  while at < to {
+    decreases to - at
+
+    at += try bytes[at..end].find_bytes(restart_mark)
+    check = try bytes.le32(at + restart_size + header_size)
+    if crc.crc32c(0, bytes[at..at + restart_size + header_size]) == check {
+      return Restart { at, chain: stated_chain(bytes[at..]) }
+    }
+
+    at += 1
+  }
+
+  none
+}
+
 // What the restart point at the start of some bytes says that it carries on from.
 fn stated_chain(bytes: [u8]) -> Chain {
   require bytes.size >= restart_size

@@ -128,3 +128,16 @@ test "an end with no restart point is refused, even with the right checksums" {
   chain.write(false, 0, [], edit out)
   expect payloads(out) fails :bad_block(30)
 }
+
+test "the first restart point in a span is found, and a mere mark isn't" {
+  bytes = concat([three_sections(), "SYNC".repeat(10)])
+  for from in 0..=bytes.size {
+    for to in from..=bytes.size {
+      expect find_restart(bytes, from, to)?.at
+        == [0, 44, 88, 132].first_where(at => from <= at < to)
+    }
+  }
+
+  expect find_restart(bytes, 45, 160)?.chain.number == 8192
+  expect find_restart(bytes[..44 + 23], 1, 44 + 23) is none
+}
