@@ -3,14 +3,15 @@
 //     bytes = staircase.encode(samples)
 //     same_samples = staircase.decode(bytes)
 //
-// For a signal that's still arriving, keep an Encoder or a Decoder for each channel.
+// For a signal that's still arriving, keep an Encoder or a Decoder for each channel. If it's
+// written with restart points, a Salvager gets past damage, and `read_range` starts anywhere.
 
 pub module
 
 // A crash would lose a live recording, so each index and sum in the package has to be proved safe.
 must only panic explicitly
 
-part ranges
+part ranges, salvage
 
 import ./coder/backlog { Backlog }
 import ./coder/block { Block }

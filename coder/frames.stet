@@ -233,7 +233,14 @@ pub fn opening(bytes: [u8]) -> (Chain, Size)? {
 }
 
 // `size` is that of the whole frame. One with no samples ends the recording.
-pub data Frame { offset: Int, size: Size, restarts: Bool, count: SampleCount, payload: List<u8> }
+pub data Frame {
+  offset: Int,
+  size: Size,
+  restarts: Bool,
+  number: u64,  // That of its first sample.
+  count: SampleCount,
+  payload: List<u8>,
+}
 
 pub spec fn Frame.contents(self) -> Contents {
   Contents { restarts: @restarts, count: @count, payload: @payload }
@@ -270,8 +277,9 @@ pub fn Chain.read(edit self, bytes: [u8], offset: Int) -> Frame? fails Damaged {
   if count == 0 and (end > start or restarts != @has_restarts) { fail :bad_block(offset) }
 
   @checksum = stated
-  @number = @number +% u64(count)
-  Frame { offset, size: end + checksum_size, restarts, count, payload: copy bytes[start..end] }
+  number = replace(edit @number, @number +% u64(count))
+  payload = copy bytes[start..end]
+  Frame { offset, size: end + checksum_size, restarts, number, count, payload }
 }
 
 // A restart point: where it is in some bytes, and what its frame carries on from.
@@ -311,11 +319,12 @@ fn stated_chain(bytes: [u8]) -> Chain {
 // Takes a recording's bytes in pieces of any size, and gives out the frames that are whole.
 pub type Reader {
   buffer: List<u8> = [],
-  used: Size = 0,   // How much of the buffer has been read.
-  offset: Int = 0,  // How much of the recording has been read.
+  used: Size = 0,      // How much of the buffer has been read.
+  searched: Size = 0,  // Where in it a search for a restart point would begin.
+  offset: Int = 0,     // How much of the recording has been read.
   chain: Chain = Chain {},
   stage: Stage = :before_signature,
-} where used <= buffer.size
+} where used <= buffer.size and searched <= buffer.size
 
 pub spec fn Reader.place(self) -> Place {
   Place { stage: @stage, chain: @chain, unread: @buffer[@used..] }
@@ -327,7 +336,12 @@ pub fn Reader.push(edit self, bytes: [u8]) {
   claim @place() == (old self).place().with_more(bytes)
 
   // Waiting until half is spent keeps the cost of moving the rest in proportion to the input.
-  if @used > @buffer.size / 2 { @buffer.remove_range(0, replace(edit @used, 0)) }
+  spent = min(@used, @searched)
+  if spent > @buffer.size / 2 {
+    (@used, @searched) = (@used - spent, @searched - spent)
+    @buffer.remove_range(0, spent)
+  }
+
   @buffer.extend(bytes)
 }
 
@@ -345,7 +359,7 @@ pub fn Reader.next(edit self) -> Frame? fails Damaged {
     start = try @buffer.slice(@used, @used + signature.size)
     (chain, size) = opening(start) else fail :not_a_recording
     @chain = chain
-    @skip(size)
+    @move_to(@used + size)
     @stage = :in_frames
   }
 
@@ -355,7 +369,11 @@ pub fn Reader.next(edit self) -> Frame? fails Damaged {
       return none
     }
 
-    @skip(frame.size)
+    @move_to(@used + frame.size)
+
+    // A frame that has lost its last bytes still passes if the restart point after it happens to
+    // begin with the same ones. So a search has to look at them again.
+    @searched = @used - checksum_size
     if frame.count > 0 { return frame }
     @stage = :ended
   }
@@ -373,21 +391,45 @@ pub fn Reader.finish(self) fails Damaged {
   if @used < @buffer.size { fail :trailing_bytes(@offset) }
 }
 
-// There may be hundreds of readers waiting for bytes, so each keeps just those that it hasn't read.
+pub fn Reader.has_ended(self) -> Bool { @stage is :ended }
+
+// The number in the end mark, if that's just been read and the recording has restart points.
+pub fn Reader.stated_total(self) -> u64? {
+  if @stage is :ended and @chain.has_restarts { @chain.number } else { none }
+}
+
+// Gives up on the section, and goes to the next restart point. If that returns false, push more
+// bytes and call it again.
+pub fn Reader.seek_restart(edit self) -> Bool {
+  restart = find_restart(@buffer, @searched, @buffer.size) else {
+    // The last few bytes may be the start of one.
+    @searched = max(@searched, @buffer.size - (restart_size + header_size + checksum_size))
+    @move_to(@searched)
+    @shrink()
+    return false
+  }
+
+  @move_to(restart.at)
+  (@searched, @chain, @stage) = (restart.at + 1, restart.chain, :in_frames)
+  true
+}
+
+// There may be hundreds of readers waiting for bytes, so each keeps just those that it may need.
 fn Reader.shrink(edit self) {
   claim @place() == (old self).place()
 
-  if @used == 0 { return }
-  unread = copy @buffer[@used..]
-  @used = 0
-  @buffer = unread
+  spent = min(@used, @searched)
+  if spent == 0 { return }
+  kept = copy @buffer[spent..]
+  (@used, @searched) = (@used - spent, @searched - spent)
+  @buffer = kept
 }
 
-fn Reader.skip(edit self, size: Size) {
-  require @used + size <= @buffer.size
+fn Reader.move_to(edit self, at: Size) {
+  require at <= @buffer.size
 
-  @used += size
-  @offset = @offset.checked_add(size) else offset_overflow()
+  @offset = @offset.checked_add(at - @used) else offset_overflow()
+  @used = at
 }
 
 // This is the one panic that the decoder's claims allow.

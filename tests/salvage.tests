@@ -1,0 +1,160 @@
+// Checks salvage on the ticket's cases, and on others at the edges of sections.
+
+import ../staircase { Encoder, Finding, Salvager, block_size, decode, encode, encode_with_restarts }
+import ./sample { flipped, frame_at, interval, pieces, recording, signal }
+
+fn findings_of(bytes: [u8], piece_size: Int) -> staircase.Ending {
+  var salvager = Salvager.new(), findings = List<Finding>()
+  for piece in bytes.chunks(piece_size) {
+    salvager.push(piece)
+    while salvager.next() is some(finding) { findings.push(finding) }
+  }
+
+  ending = salvager.finish()
+  staircase.Ending { ..ending, findings: findings + ending.findings }
+}
+
+// Sums up what's salvaged, with blocks in a row as one range. Each block has to hold the samples
+// of its numbers, and the bytes have to give the same answer in pieces as all at once.
+fn salvaged(bytes: [u8], samples: [i32], piece_size: Int = 1) -> Text {
+  ending = findings_of(bytes, 1 << 30)
+  expect findings_of(bytes, piece_size) == ending
+
+  var runs = List<(Text, Int, Int)>()
+  for finding in ending.findings {
+    match finding {
+      :missing(start, end) => runs.push(("missing", start, end))
+      :block(first, block) => {
+        end = first + block.samples.size
+        expect block.samples == samples[first..end]
+        if runs.last() is some(("gives", _, last)) and last == first {
+          runs[runs.size - 1].2 = end
+        } else {
+          runs.push(("gives", first, end))
+        }
+      }
+    }
+  }
+
+  var words = runs.map(((kind, start, end)) => "{kind} {start}..{end}")
+  words.push(if ending.total is some(total) { "total {total}" } else { "no total" })
+  if ending.is_whole { words.push("whole") }
+  words.join(", ")
+}
+
+test "a whole recording is salvaged whole, with restart points or without" {
+  expect salvaged(each(recording(), encode(signal())), signal())
+    == "gives 0..50000, total 50000, whole"
+}
+
+test "a recording of no samples is whole" {
+  expect salvaged(each(encode_with_restarts([], interval), encode([])), []) == "total 0, whole"
+}
+
+test "bytes that aren't a recording give nothing" {
+  expect salvaged(each("", "S", "SYNC", "STR1", "RIFF and so on"), []) == "no total"
+}
+
+test "a block has the steps that a decoder gives it" {
+  var decoder = staircase.Decoder.new()
+  decoder.push(recording())
+  for finding in findings_of(recording(), 1000).findings {
+    expect finding is :block(_, block) and decoder.next() == block
+  }
+}
+
+test "a flipped bit costs the rest of its section" {
+  frame = frame_at(recording(), 20_480)
+  at = each(each(frame.start..frame.start + 9), each(frame.end - 5..frame.end))
+  bytes = flipped(recording(), at, at % 8)
+  expect decode(bytes) fails _
+  expect salvaged(bytes, signal())
+    == "gives 0..20480, missing 20480..32768, gives 32768..50000, total 50000"
+}
+
+test "the end mark gives the last missing run" {
+  bytes = flipped(recording(), frame_at(recording(), 49_152).start + 40)
+  expect salvaged(bytes, signal()) == "gives 0..49152, missing 49152..50000, total 50000"
+  expect salvaged(pieces(recording())[4], []) == "missing 0..50000, total 50000"
+}
+
+test "a recording may have lost its beginning and its end" {
+  bytes = recording()
+  expect salvaged(bytes[100..bytes.size - 1], signal())
+    == "missing 0..16384, gives 16384..50000, no total"
+}
+
+test "a section is found behind a block that's waiting for more bytes than are left" {
+  (whole, frame) = (recording(), frame_at(recording(), 45_056))
+  bytes = concat([whole[..frame.start + 100], whole[frame.end..]])
+  expect bytes.size < frame.end
+  expect salvaged(bytes, signal())
+    == "gives 0..45056, missing 45056..49152, gives 49152..50000, total 50000"
+}
+
+fn reordered(order: [Int]) -> List<u8> {
+  whole = pieces(recording())
+  order.flat_map(piece => whole[piece])
+}
+
+test "a section that starts before where salvage has reached is skipped" {
+  (swapped, repeated) = (reordered([0, 2, 1, 3, 4]), reordered([0, 1, 1, 2, 3, 4]))
+  expect decode(swapped) fails _
+  expect salvaged(swapped, signal())
+    == "gives 0..16384, missing 16384..32768, gives 32768..50000, total 50000"
+  expect decode(repeated) fails _
+  expect salvaged(repeated, signal()) == "gives 0..50000, total 50000"
+}
+
+test "without restart points, salvage stops at the damage" {
+  expect salvaged(sample.damaged_without_restarts(), signal()) == "gives 0..20480, no total"
+  expect salvaged(concat([encode(signal()), "x"]), signal()) == "gives 0..50000, no total"
+}
+
+test "an end mark counts wherever it is, and whatever follows it" {
+  bytes =
+    each(concat([recording(), "x"]), reordered([0, 4, 1, 2, 3]), reordered([4, 0, 1, 2, 3, 4]))
+  expect salvaged(bytes, signal()) == "gives 0..50000, total 50000"
+}
+
+test "a run that crosses a sound restart point is reported once" {
+  whole = recording()
+  bytes = flipped(flipped(whole, frame_at(whole, 20_480).end - 9), frame_at(whole, 32_768).end - 9)
+  expect salvaged(bytes, signal())
+    == "gives 0..20480, missing 20480..49152, gives 49152..50000, total 50000"
+}
+
+test "bytes between two sections cost no samples" {
+  (whole, at) = (recording(), frame_at(recording(), each(0, 16_384, 50_000)).start)
+  bytes =
+    concat([whole[..at], each("S".bytes, "SYNC".bytes, "STR1".bytes, whole[..30]), whole[at..]])
+  expect salvaged(bytes, signal()) == "gives 0..50000, total 50000"
+}
+
+// One section in 256 ends with the byte that the next begins with.
+test "a restart point is found when its first byte stood in for one that was lost" {
+  for level in 0..2000 {
+    samples = List.filled(block_size + 1, i32(level))
+    [first, second, end] = pieces(encode_with_restarts(samples, block_size)) else panic("no pieces")
+    if first.last() != second.first() { continue }
+    bytes = concat([first[..first.size - 1], second, end])
+    expect salvaged(bytes, samples) == "gives 0..4097, total 4097"
+    return
+  }
+
+  panic("no section ended with that byte")
+}
+
+test "a live stream may be joined, and each flush then gives all that's been pushed" {
+  var encoder = Encoder.with_restarts(block_size), salvager = Salvager.new(), out = List<u8>()
+  encoder.push(signal(5000), edit out)
+  encoder.flush(edit out)
+  out.clear()
+  encoder.push(signal(8200)[5000..], edit out)
+  encoder.flush(edit out)
+
+  salvager.push(out)
+  expect salvager.next() == :missing(0, 8192)
+  expect salvager.next() is some(:block(8192, block)) and block.samples == signal(8200)[8192..]
+  expect salvager.next() is none
+}
