@@ -63,6 +63,7 @@ test "a block has the steps that a decoder gives it" {
   }
 }
 
+// test/damage.sh tries every bit of the block.
 test "a flipped bit costs the rest of its section" {
   frame = frame_at(recording(), 20_480)
   at = each(each(frame.start..frame.start + 9), each(frame.end - 5..frame.end))

@@ -1,0 +1,171 @@
+// Damages recordings at random, and holds all three readers to what the ticket on restart points
+// says. test/damage.sh runs it.
+//
+// The model has no checksums and parses no damaged bytes. It just looks in them for the frames that
+// were written.
+
+import random
+import ../staircase { Encoder, Salvager, block_size }
+import ./generated { any_signal }
+import ./plain { Frame }
+
+const recording_count = 300
+const damages_per_recording = 60
+
+data Written { samples: List<i32>, bytes: List<u8>, frames: List<Frame> }
+
+fn Written.bytes_of(self, first: Frame, last: Frame) -> [u8] { @bytes[first.start..last.end] }
+
+// Each run is a block or is missing.
+data Outcome { runs: List<(Bool, Int, Int)> = [], total: Int? = none, is_whole: Bool = false }
+
+fn expected(written: Written, bytes: [u8]) -> Outcome {
+  var outcome = Outcome { is_whole: bytes == written.bytes }, reached = 0
+  for at in 0..bytes.size {
+    if not bytes[at..].starts_with("SYNC") { continue }
+    for index, opening in written.frames {
+      if not opening.restarts or opening.first < reached { continue }
+      for frame in written.frames[index..] {
+        if frame.restarts and frame != opening { break }
+        if not bytes[at..].starts_with(written.bytes_of(opening, frame)) { break }
+        if frame.count == 0 {
+          outcome.total = frame.first
+          break
+        }
+
+        if frame.first > reached { outcome.runs.push((false, reached, frame.first)) }
+        reached = frame.first + frame.count
+        outcome.runs.push((true, frame.first, reached))
+      }
+    }
+  }
+
+  if outcome.total is some(total) and total > reached { outcome.runs.push((false, reached, total)) }
+  outcome
+}
+
+// Returns none if a block has the wrong samples. It doesn't always drain the salvager.
+fn salvaged(written: Written, bytes: [u8], piece_size: Int, edit rng: random.Rng) -> Outcome? {
+  var salvager = Salvager.new(), findings = List<staircase.Finding>()
+  for piece in bytes.chunks(piece_size) {
+    salvager.push(piece)
+    while rng.chance(0.9) and salvager.next() is some(finding) { findings.push(finding) }
+  }
+
+  ending = salvager.finish()
+  var outcome = Outcome { total: ending.total, is_whole: ending.is_whole }
+  for finding in findings + ending.findings {
+    match finding {
+      :missing(start, end) => outcome.runs.push((false, start, end))
+      :block(first, block) => {
+        if not written.samples[first..].starts_with(block.samples) { return none }
+        outcome.runs.push((true, first, first + block.samples.size))
+      }
+    }
+  }
+
+  outcome
+}
+
+fn is_range_right(written: Written, bytes: [u8], start: Int, end: Int) -> Bool {
+  found: List<i32>? = staircase.read_range(bytes, start, end) catch _ { none }
+  if end > written.samples.size { return found is none }
+  first = written.frames.last_where(frame => frame.restarts and frame.first <= start)
+  last = written.frames.last_where(frame => frame.first < end)
+  needed = written.bytes_of(first else panic("no section"), last else panic("no block"))
+  found == if bytes.contains(needed) { copy written.samples[start..end] } else { none }
+}
+
+fn is_read_rightly(written: Written, bytes: [u8], edit rng: random.Rng) -> Bool {
+  outcome = expected(written, bytes)
+  for piece_size in [1, 2 + rng.below(100), 1 << 30] {
+    if salvaged(written, bytes, piece_size, edit rng) != outcome { return false }
+  }
+
+  for _ in 0..4 {
+    start = rng.below(written.samples.size)
+    if not is_range_right(written, bytes, start, start + 1 + rng.below(1 << rng.below(14))) {
+      return false
+    }
+  }
+
+  decoded: List<i32>? = staircase.decode(bytes) catch _ { none }
+  decoded == if outcome.is_whole { copy written.samples } else { none }
+}
+
+// Half of the places are at the edge of a frame, or close to it.
+fn any_place(written: Written, size: Int, edit rng: random.Rng) -> Int {
+  if rng.chance(0.5) { return rng.below(size + 1) }
+  edge = written.frames[rng.below(written.frames.size)].start
+  (edge + rng.below(2) * rng.between(-6, 28)).clamp(0, size)
+}
+
+fn damaged(written: Written, bytes: [u8], edit rng: random.Rng) -> List<u8> {
+  start = any_place(written, bytes.size, edit rng)
+  other = any_place(written, bytes.size, edit rng)
+  end = if rng.chance(0.5) { max(start, other) } else { min(start + rng.between(1, 5), bytes.size) }
+  (before, span, after) = (bytes[..start], bytes[start..end], bytes[end..])
+  noise = List.filled_by(1 + rng.below(1 << rng.below(10)), _ => u8(rng.below(256)))
+  match rng.below(8) {
+    0 => concat([before, after])
+    1 => concat([before, noise, after])
+    2 => concat([before, noise, span, after])
+    3 => concat([before, List.filled(span.size, u8(255 * rng.below(2))), after])
+    4 => concat([bytes[..other], span, bytes[other..]])
+    5 => concat([before, after, span])
+    6 => copy bytes[start..]
+    else => copy before
+  }
+}
+
+fn any_recording(seed: Int, edit rng: random.Rng) -> Written {
+  // A constant signal's sections differ in nothing but their numbers and checksums.
+  samples = if seed % 5 == 0 {
+    List.filled(rng.between(1, 6) * block_size, i32(seed))
+  } else {
+    any_signal(seed, 5 * block_size)
+  }
+
+  var encoder = Encoder.with_restarts(rng.between(1, 3) * block_size), bytes = List<u8>()
+  for piece in samples.chunks(1 << rng.between(8, 15)) {
+    encoder.push(piece, edit bytes)
+    if rng.chance(0.5) { encoder.flush(edit bytes) }
+  }
+
+  encoder.finish(edit bytes)
+  Written { samples, frames: plain.restart_frames(bytes), bytes }
+}
+
+// The ticket's third case, which is for any one bit of a block.
+fn survives_every_flip(edit rng: random.Rng) -> Bool {
+  samples = List.filled_by(50_000, i => i32(400 * (i / 500 % 2) + i * i % 7))
+  bytes = staircase.encode_with_restarts(samples, 16_384)
+  written = Written { samples, frames: plain.restart_frames(bytes), bytes }
+  for frame in written.frames.filter(frame => frame.first is 20_480 | 49_152 | 50_000) {
+    for bit in 8 * frame.start..8 * frame.end {
+      var changed = copy bytes
+      changed[bit / 8] ^= u8(1) << (bit % 8)
+      if not is_read_rightly(written, changed, edit rng) { return false }
+    }
+  }
+
+  true
+}
+
+fn main() -> u8 {
+  var wrong = List<Text>()
+  for seed in 0..recording_count {
+    var rng = random.new(seed)
+    written = any_recording(seed, edit rng)
+    for trial in 0..damages_per_recording {
+      var bytes = copy written.bytes
+      for _ in 0..trial % 5 { bytes = damaged(written, bytes, edit rng) }
+      if not is_read_rightly(written, bytes, edit rng) { wrong.push("seed {seed}, trial {trial}") }
+    }
+  }
+
+  var rng = random.new(0)
+  if not survives_every_flip(edit rng) { wrong.push("a flipped bit") }
+  for name in wrong { Log.line("a reader is wrong on {name}") }
+  if wrong.is_empty() { 0 } else { 1 }
+}
