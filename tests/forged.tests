@@ -1,5 +1,6 @@
 // Makes recordings that no encoder would, for the tests of the decoder.
 
+import crc
 import ../coder/frames
 
 // A recording of one payload, with checksums that match.
@@ -9,3 +10,20 @@ pub fn framed(count: frames.SampleCount, payload: [u8]) -> List<u8> {
   writer.finish(edit out)
   out
 }
+
+// A frame that begins a section at any number, with checksums that match.
+pub fn restart_frame(number: u64, count: frames.SampleCount, payload: [u8]) -> List<u8> {
+  var out = copy "SYNC".bytes
+  out.put_le64(number)
+  out.put_le32(0)
+  out.put_le16(u16(count))
+  out.put_le16(u16(payload.size))
+  check = crc.crc32c(0, out)
+  out.put_le32(check)
+  out.extend(payload)
+  out.put_le32(crc.crc32c(check, payload))
+  out
+}
+
+// The payload of a section's first block, which has the samples 7, 8 and 11.
+pub const three_samples: List<u8> = [7, 0, 0, 0, 0b01_00001_0, 0b0_1000_0_10]

@@ -1,6 +1,7 @@
 // Checks salvage on the ticket's cases, and on others at the edges of sections.
 
 import ../staircase { Encoder, Finding, Salvager, block_size, decode, encode, encode_with_restarts }
+import ./forged { restart_frame, three_samples }
 import ./sample { flipped, frame_at, interval, pieces, recording, signal }
 
 fn findings_of(bytes: [u8], piece_size: Int) -> staircase.Ending {
@@ -158,4 +159,33 @@ test "a live stream may be joined, and each flush then gives all that's been pus
   expect salvager.next() == :missing(0, 8192)
   expect salvager.next() is some(:block(8192, block)) and block.samples == signal(8200)[8192..]
   expect salvager.next() is none
+}
+
+// slow/long_count.sh really records this many.
+test "samples may number more than 2^32" {
+  first = each(1 << 32, 5 << 40, Int.max_value() - 3)
+  bytes =
+    concat([restart_frame(u64(first), 3, three_samples), restart_frame(u64(first + 3), 0, [])])
+  ending = findings_of(bytes, 1)
+  [missing, :block(number, block)] = ending.findings else panic("expected a run and a block")
+  expect (missing, number, ending.total) == (:missing(0, first), first, first + 3)
+  expect block.samples == [7, 8, 11]
+  expect staircase.read_range(bytes, first + 1, first + 3) == [8, 11]
+  expect staircase.read_range(bytes, 1, 3) fails :damaged_or_past_end
+}
+
+test "a number that's too large for an Int is damage" {
+  block = restart_frame(each(u64(Int.max_value() - 2), u64.max_value()), 3, three_samples)
+  expect salvaged(concat([block, restart_frame(u64.max_value(), 0, [])]), []) == "no total"
+}
+
+test "a block with impossible contents is dropped, even with the right checksums" {
+  bytes = concat([restart_frame(0, 9, three_samples), restart_frame(9, 0, [])])
+  expect salvaged(bytes, []) == "missing 0..9, total 9"
+  expect staircase.read_range(bytes, 0, 1) fails :damaged_or_past_end
+}
+
+test "an end mark that's before the last sample gives no total" {
+  bytes = concat([restart_frame(0, 3, three_samples), restart_frame(2, 0, [])])
+  expect salvaged(bytes, [7, 8, 11]) == "gives 0..3, no total"
 }

@@ -1,0 +1,83 @@
+// Times range reads of an hour's recording, and salvage of bytes that are chosen to be slow. It
+// fails if either is far slower than it should be.
+
+import crc
+import random
+import ../demo/instrument { Channel }
+import ../staircase { Encoder, Salvager }
+
+const hour = 3600 * instrument.samples_per_second
+const range_size = 1000
+
+// The median is what has to be fast, since a busy machine can hold up any one read.
+fn are_ranges_fast(interval: Int) -> Bool {
+  var channel = Channel.new(:two_levels, 1), rng = random.new(1)
+  second = channel.record(instrument.samples_per_second)
+  var encoder = Encoder.with_restarts(interval), bytes = List<u8>()
+  for _ in 0..hour by second.size { encoder.push(second, edit bytes) }
+  encoder.finish(edit bytes)
+
+  var times = List<Duration>()
+  for start in List.filled_by(1000, _ => rng.below(hour - range_size)) + [0, hour - range_size] {
+    began = Clock.monotonic()
+    samples = staircase.read_range(bytes, start, start + range_size)
+    times.push(Clock.monotonic() - began)
+    if samples != List.filled_by(range_size, at => second[(start + at) % second.size]) {
+      panic("the samples from {start} differ")
+    }
+  }
+
+  times.sort()
+  median = times[times.size / 2]
+  Console.print("a range takes {median}, and at most {times[times.size - 1]}")
+  median < 10ms
+}
+
+// A sound header that promises the largest payload, so that salvage has to check 64 KB for each.
+fn false_start() -> List<u8> {
+  var header = concat(["SYNC", [u8(0); 12], [u8(1), 0, 0xff, 0xff]])
+  header.put_le32(crc.crc32c(0, header))
+  header
+}
+
+// The best of three tries.
+fn salvage_time(pattern: [u8], size: Size, piece_size: Int) -> Duration {
+  bytes = List.filled_by(size, at => pattern[at % pattern.size])
+  var best = 1h
+  for _ in 0..3 {
+    began = Clock.monotonic()
+    var salvager = Salvager.new()
+    for piece in bytes.chunks(piece_size) {
+      salvager.push(piece)
+      while salvager.next() is not none {}
+    }
+
+    _ = salvager.finish()
+    best = min(best, Clock.monotonic() - began)
+  }
+
+  best
+}
+
+// Sixteen times the bytes would take 256 times as long if salvage were quadratic.
+fn is_salvage_linear(name: Str, pattern: [u8]) -> Bool {
+  [1, 1 << 30].all(piece_size => {
+    short = salvage_time(pattern, 1 << 18, piece_size)
+    long = salvage_time(pattern, 1 << 22, piece_size)
+    Console.print("{name} in pieces of {piece_size}: {short} for 256 KB, and {long} for 4 MB")
+    long < short * 80 + 100ms
+  })
+}
+
+fn main() -> u8 {
+  var rng = random.new(1)
+  results = [
+    are_ranges_fast(16_384),
+    is_salvage_linear("noise", List.filled_by(1 << 16, _ => u8(rng.below(256)))),
+    is_salvage_linear("marks", "SYNC"),
+    is_salvage_linear("false starts", false_start()),
+    is_salvage_linear("one section", staircase.encode_with_restarts([1, 2, 3], 4096)),
+  ]
+
+  if results.has(false) { 1 } else { 0 }
+}
