@@ -61,7 +61,8 @@ fn Salvager.find(edit self, has_all_bytes: Bool) -> Finding? {
   :block(next.first, next.block)
 }
 
-data Numbered { first: Int, block: DecodedBlock }
+type Numbered { first: Int, block: DecodedBlock }
+  claim @block.samples.size > 0, @first + @block.samples.size <= Int.max_value()
 
 // Gives the sound blocks that each section begins with.
 type Sections {

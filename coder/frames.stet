@@ -207,6 +207,13 @@ pub fn Writer.finish(edit self, edit out: List<u8>) { @put(0, [], edit out) }
 
 fn Chain.write(edit self, restarts: Bool, count: SampleCount, payload: [u8], edit out: List<u8>) {
   require payload.size <= 0xffff
+  proved require @has_restarts or not restarts
+  claim (old out).is_prefix_of(out), @has_restarts == old @has_restarts
+  claim if restarts { appears_at(out, restart_mark, (old out).size) }
+  claim if count > 0 or (payload.size == 0 and restarts == @has_restarts) {
+    added = out[(old out).size..]
+    (old self).frame_at(added) == :whole(Contents { restarts, count, payload }, added.size, self)
+  }
 
   start = out.size
   if restarts {
