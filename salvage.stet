@@ -6,6 +6,37 @@ part of staircase
 // leaves out. Each finding starts where the one before it ended, and the first at 0.
 pub type Finding = block(Int, DecodedBlock) | missing(Int, Int)
 
+spec fn Finding.start(self) -> Int {
+  match self {
+    :block(first, _) => first
+    :missing(start, _) => start
+  }
+}
+
+spec fn Finding.end(self) -> Int {
+  match self {
+    :block(first, block) => first + block.samples.size
+    :missing(_, end) => end
+  }
+}
+
+// Whether some findings have each number from `start` up to `end` just once, in order, with no two
+// missing runs in a row.
+spec fn account_for(findings: [Finding], start: Int, end: Int) -> Bool {
+  last = findings.last() else return start == end
+  findings[0].start() == start
+    and last.end() == end
+    and (every finding in findings { finding.start() < finding.end() })
+    and every at in 1..findings.size {
+      findings[at - 1].end() == findings[at].start()
+        and (findings[at - 1] is :block(_, _) or findings[at] is :block(_, _))
+    }
+}
+
+spec fn samples_in(finding: Finding?) -> [i32] {
+  if finding is some(:block(_, block)) { block.samples } else { [] }
+}
+
 // `findings` are those that `next` hadn't given. `total` is how many samples were recorded, if
 // that's known, and then the findings account for all of them.
 pub data Ending { findings: List<Finding>, total: Int?, is_whole: Bool }
@@ -14,24 +45,89 @@ pub data Ending { findings: List<Finding>, total: Int?, is_whole: Bool }
 // drops the rest of the section and goes on from the next restart point.
 pub type Salvager {
   sections: Sections,
-  reached: Int = 0,        // Where the last finding ended.
+  reached: Int = 0,  // Where the last finding ended.
   held: Numbered? = none,  // A block that's waiting while the run before it is reported.
+  given: ProofOnly<List<i32>> = proof_only([]),  // The samples of all the findings so far.
 }
+  claim if @held is some(held) { held.first == @reached }
+  claim @sections.given == @given + if @held is some(held) { held.block.samples } else { [] }
 
 pub fn Salvager.new() -> Salvager {
+  claim result.reached == 0, result.given == [], result.sections.received == []
+  claim never panics
+
   Salvager { sections: Sections { frames: frames.Reader.new() } }
 }
 
-pub fn Salvager.push(edit self, bytes: [u8]) { @sections.frames.push(bytes) }
+pub fn Salvager.push(edit self, bytes: [u8]) {
+  claim @sections.received == old @sections.received + bytes
+  claim @reached == old @reached, @held == old @held, @given == old @given
+  claim never panics
+
+  @sections.push(bytes)
+}
 
 // Returns the next block or missing run, or none if the bytes so far don't show another.
-pub fn Salvager.next(edit self) -> Finding? { @find(has_all_bytes: false) }
+pub fn Salvager.next(edit self) -> Finding? {
+  claim @follows(old self, result)
+  claim if result is none { @held is none and @sections.frames.is_drained() }
+  claim never panics except [frames.offset_overflow]
+  claim terminates
+
+  @find(has_all_bytes: false)
+}
+
+// Whether it has just given a finding that carries on from the last, or has given none and stayed
+// where it was. A missing run leaves a block held, which has to come next.
+spec fn Salvager.follows(self, before: Salvager, found: Finding?) -> Bool {
+  @sections.received == before.sections.received
+    and @given == before.given + samples_in(found)
+    and if found is some(finding) {
+      before.reached == finding.start() < finding.end() == @reached
+        and (finding is :missing(_, _)) == (@held is not none)
+        and (before.held is none or finding is :block(_, _))
+    } else {
+      @reached == before.reached and before.held is none and @held is none
+    }
+}
 
 // Call it once the bytes have ended. A block that was still waiting for some is then known to be
 // damaged, so there may be more to find behind it.
 pub fn Salvager.finish(take self) -> Ending {
+  spec start = old @reached
+  claim account_for(
+    result.findings,
+    start,
+    result.total else result.findings.last()?.end() else start,
+  )
+  claim if @held is not none { result.findings.first() is some(:block(_, _)) }
+
+  // Ordinary decoding would have given just the samples that salvage has.
+  claim if result.is_whole {
+    recordings.samples_of(@sections.received)
+      == @given + result.findings.flat_map(finding => samples_in(finding))
+  }
+
+  claim never panics except [frames.offset_overflow]
+  claim terminates
+
+  spec first = self
   var salvager = take self, findings = List<Finding>()
-  while salvager.find(has_all_bytes: true) is some(finding) { findings.push(finding) }
+  while salvager.find(has_all_bytes: true) is some(finding) {
+    invariant account_for(findings, start, salvager.reached)
+    invariant if findings.last() is some(last) {
+      (last is :missing(_, _)) == (salvager.held is not none)
+        and (first.held is none or findings[0] is :block(_, _))
+    } else {
+      salvager.held == first.held
+    }
+
+    invariant salvager.sections.received == first.sections.received
+    invariant salvager.given == first.given + findings.flat_map(each => samples_in(each))
+    decreases (salvager.sections.frames.unsearched_size(), Int(salvager.held is not none))
+
+    findings.push(finding)
+  }
 
   reached = salvager.reached
   if not salvager.sections.is_damaged { return Ending { findings, total: reached, is_whole: true } }
@@ -50,6 +146,16 @@ pub fn Salvager.finish(take self) -> Ending {
 // A run is only reported once the block after it has been read. A sound restart point isn't enough,
 // since its own block may be damaged, which would split the run in two.
 fn Salvager.find(edit self, has_all_bytes: Bool) -> Finding? {
+  claim @follows(old self, result)
+  claim if result is none { @sections.has_run_out(has_all_bytes) }
+  claim if result is not none {
+    @sections.frames.unsearched_size() + Int(old @held is none)
+      <= (old self).sections.frames.unsearched_size()
+  }
+
+  claim never panics except [frames.offset_overflow]
+  claim terminates
+
   next = @held.take() else try @sections.next(@reached, has_all_bytes)
   start = @reached
   if next.first > start {
@@ -58,6 +164,7 @@ fn Salvager.find(edit self, has_all_bytes: Bool) -> Finding? {
   }
 
   @reached = next.first + next.block.samples.size
+  @given = proof_only(@given + next.block.samples)
   :block(next.first, next.block)
 }
 
@@ -71,40 +178,80 @@ type Sections {
   is_damaged: Bool = false,
   is_seeking: Bool = false,  // Whether it has given up on a section, and not yet found another.
   stated_total: u64? = none,
+  received: ProofOnly<List<u8>> = proof_only([]),  // All that's been pushed.
+  given: ProofOnly<List<i32>> = proof_only([]),    // All that `next` has returned.
+}
+  // Until it finds damage, it's just where a Decoder would be.
+  claim @is_damaged or (not @is_seeking and recordings.read(@received) == @reading().advanced())
+
+spec fn Sections.reading(self) -> Reading {
+  Reading {
+    place: @frames.place(),
+    codebook: @context.codebook,
+    last_sample: @context.last_sample,
+    samples: @given,
+  }
+}
+
+spec fn Sections.has_run_out(self, has_all_bytes: Bool) -> Bool {
+  @frames.is_drained()
+    and if has_all_bytes and not @is_damaged { recordings.samples_of(@received) == @given }
+}
+
+fn Sections.push(edit self, bytes: [u8]) {
+  claim @received == old @received + bytes, @given == old @given
+
+  proof recordings.cuts_make_no_difference(@received, bytes)
+  proof recordings.advancing_ignores_cuts(@reading(), bytes)
+  @frames.push(bytes)
+  @received = proof_only(@received + bytes)
 }
 
 // Skips any section that starts before `reached`.
 fn Sections.next(edit self, reached: Int, has_all_bytes: Bool) -> Numbered? {
+  claim @received == old @received
+  claim if result is some(numbered) {
+    numbered.first >= reached
+      and @given == old @given + numbered.block.samples
+      and @frames.unsearched_size() < (old self).frames.unsearched_size()
+  } else {
+    @given == old @given and @has_run_out(has_all_bytes)
+  }
+
+  claim never panics except [frames.offset_overflow]
+  claim terminates
+
   loop {
+    invariant @received == old @received, @given == old @given
+    invariant @frames.unsearched_size() <= (old self).frames.unsearched_size()
+    invariant @is_damaged
+      or (not @is_seeking and recordings.read(@received) == @reading().advanced())
+    decreases (@frames.unsearched_size(), Int(not @is_seeking))
+
     if @is_seeking and not @frames.seek_restart() { return none }
     @is_seeking = false
 
-    found = @frames.next() catch _ {
-      @give_up()
-      continue
-    }
-
+    proof frames.waiting_lasts(@frames.place())
+    (found, has_failed) = (@frames.next(), false) catch _ { (none, true) }
+    if @frames.stated_total() is some(total) { @stated_total = total }
     if found is some(frame) {
-      if @read(frame, reached) is some(numbered) { return numbered }
-    } else if not has_all_bytes or @frames.has_ended() {
-      if @frames.stated_total() is some(total) { @stated_total = total }
+      if numbered_block(frame, reached, edit @context) is some(numbered) {
+        @given = proof_only(@given + numbered.block.samples)
+        return numbered
+      }
+    } else if not has_failed and (@frames.has_ended() or not has_all_bytes) {
       return none
     }
 
-    @give_up()
+    (@is_damaged, @is_seeking) = (true, true)
   }
 }
 
 // Returns none if the block comes too late, or doesn't follow the format.
-fn Sections.read(edit self, frame: frames.Frame, reached: Int) -> Numbered? {
+inline fn numbered_block(frame: frames.Frame, reached: Int, edit context: Context) -> Numbered? {
   require frame.count > 0
 
   first = try Int.of(frame.number)
   if first < reached or first > Int.max_value() - frame.count { return none }
-  Numbered { first, block: try @context.read(frame) }
-}
-
-fn Sections.give_up(edit self) {
-  if @frames.stated_total() is some(total) { @stated_total = total }
-  (@is_damaged, @is_seeking) = (true, true)
+  Numbered { first, block: try context.read(frame) }
 }

@@ -256,7 +256,8 @@ pub spec fn Frame.contents(self) -> Contents {
 // Reads the frame that the bytes begin with, or returns none if they don't have all of it. `offset`
 // is where they are in the recording.
 pub fn Chain.read(edit self, bytes: [u8], offset: Int) -> Frame? fails Damaged {
-  claim if succeeds and result is some(frame) { checksum_size < frame.size <= bytes.size }
+  claim if succeeds and result is some(frame) { 2 * checksum_size <= frame.size <= bytes.size }
+  claim if succeeds and result is none { bytes.size < 0xffff + 28 }
   claim match (old self).frame_at(bytes) {
     :damaged => fails
     :partial => succeeds and result is none and self == old self
@@ -332,6 +333,14 @@ pub type Reader {
   chain: Chain = Chain {},
   stage: Stage = :before_signature,
 } where used <= buffer.size and searched <= buffer.size
+  claim @used - checksum_size <= @searched <= @used + 1
+  claim if @stage is :before_signature { @used == 0 and @searched == 0 }
+
+// Reading and seeking both bring this down, so a reader can't go round in circles.
+pub spec fn Reader.unsearched_size(self) -> Int { @buffer.size - @searched }
+
+// Whether it holds less than the largest frame, and the checksum before it.
+pub spec fn Reader.is_drained(self) -> Bool { @buffer.size < 0xffff + 32 }
 
 pub spec fn Reader.place(self) -> Place {
   Place { stage: @stage, chain: @chain, unread: @buffer[@used..] }
@@ -354,7 +363,12 @@ pub fn Reader.push(edit self, bytes: [u8]) {
 
 // Returns the next block's frame, or none if more bytes are needed or the recording has ended.
 pub fn Reader.next(edit self) -> Frame? fails Damaged {
-  claim if succeeds and result is some(frame) { frame.count > 0 }
+  claim @unsearched_size() <= (old self).unsearched_size()
+  claim if succeeds and result is none { @is_drained() }
+  claim if succeeds and result is some(frame) {
+    frame.count > 0 and @unsearched_size() < (old self).unsearched_size()
+  }
+
   claim match (old self).place().next() {
     :damaged => fails
     :waiting(after) => succeeds and result is none and @place() == after
@@ -365,9 +379,8 @@ pub fn Reader.next(edit self) -> Frame? fails Damaged {
   if @stage is :before_signature {
     start = try @buffer.slice(@used, @used + signature.size)
     (chain, size) = opening(start) else fail :not_a_recording
-    @chain = chain
-    @move_to(@used + size)
-    @stage = :in_frames
+    (@chain, @stage) = (chain, :in_frames)
+    @move_to(size, searched: 0)
   }
 
   if @stage is :in_frames {
@@ -376,11 +389,10 @@ pub fn Reader.next(edit self) -> Frame? fails Damaged {
       return none
     }
 
-    @move_to(@used + frame.size)
-
     // A frame that has lost its last bytes still passes if the restart point after it happens to
     // begin with the same ones. So a search has to look at them again.
-    @searched = @used - checksum_size
+    end = @used + frame.size
+    @move_to(end, searched: end - checksum_size)
     if frame.count > 0 { return frame }
     @stage = :ended
   }
@@ -408,16 +420,20 @@ pub fn Reader.stated_total(self) -> u64? {
 // Gives up on the section, and goes to the next restart point. If that returns false, push more
 // bytes and call it again.
 pub fn Reader.seek_restart(edit self) -> Bool {
+  claim @unsearched_size() + Int(result) <= (old self).unsearched_size()
+  claim result or @is_drained()
+
+  @stage = :in_frames
   restart = find_restart(@buffer, @searched, @buffer.size) else {
     // The last few bytes may be the start of one.
-    @searched = max(@searched, @buffer.size - (restart_size + header_size + checksum_size))
-    @move_to(@searched)
+    tail = max(@searched, @buffer.size - (restart_size + header_size + checksum_size))
+    @move_to(tail, searched: tail)
     @shrink()
     return false
   }
 
-  @move_to(restart.at)
-  (@searched, @chain, @stage) = (restart.at + 1, restart.chain, :in_frames)
+  @chain = restart.chain
+  @move_to(restart.at, searched: restart.at + 1)
   true
 }
 
@@ -432,11 +448,12 @@ fn Reader.shrink(edit self) {
   @buffer = kept
 }
 
-fn Reader.move_to(edit self, at: Size) {
-  require at <= @buffer.size
+fn Reader.move_to(edit self, at: Size, searched: Size) {
+  require at <= @buffer.size, searched <= @buffer.size
+  proved require at - checksum_size <= searched <= at + 1, @stage is not :before_signature
 
   @offset = @offset.checked_add(at - @used) else offset_overflow()
-  @used = at
+  (@used, @searched) = (at, searched)
 }
 
 // This is the one panic that the decoder's claims allow.
