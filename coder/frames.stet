@@ -352,12 +352,7 @@ pub fn Reader.push(edit self, bytes: [u8]) {
   claim @place() == (old self).place().with_more(bytes)
 
   // Waiting until half is spent keeps the cost of moving the rest in proportion to the input.
-  spent = min(@used, @searched)
-  if spent > @buffer.size / 2 {
-    (@used, @searched) = (@used - spent, @searched - spent)
-    @buffer.remove_range(0, spent)
-  }
-
+  if @searched > @buffer.size / 2 { @shrink() }
   @buffer.extend(bytes)
 }
 
