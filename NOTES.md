@@ -22,7 +22,7 @@
 - A stretch may begin where only the noise changes. Its level is the one that codes it best, which can be a little off its mean.
 - Ordinary decoding starts at the beginning, and stops for good at the first damaged block. With restart points, it notices a damaged size within 64 bytes. Without them, it may wait for up to 64 KB more, and reports a recording that ends sooner as cut short.
 - Salvage reports a missing run only when it knows where the run ends: just before the next sound block, or once the bytes have ended. Without an end mark, nothing is reported after the last sound block.
-- A recording with no interval has no restart points, so salvage and range reads only find it if the bytes begin with its first.
+- A recording with no interval has no restart points, so salvage and range reads only read it if nothing has been lost or put in before its beginning.
 - At an interval of 16,384, the benchmark's signals are at most 1.5% larger and encode about as fast, and a read of 1,000 samples from an undamaged recording of 72 million takes under 10 ms.
 - A later encoder may choose other steps, if signals stay as small.
 - An `Encoder` may be dropped without `finish`. That loses up to 4,095 samples, and leaves the recording cut short.

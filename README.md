@@ -36,6 +36,49 @@ fn main() {
 
 An encoder holds back up to 4,096 samples. `encoder.flush(edit out)` sends them at once, for about 12 bytes. Decoding fails with `Damaged`, which says what's wrong and where. Encoders share nothing, so channels can be spread over cores.
 
+## Restart points
+Without them, one flipped bit loses the rest of a recording. Give an encoder an interval, and it puts a restart point at each multiple of that many samples, whatever you flush. Each begins a *section* that can be read with no earlier bytes. An interval that isn't a positive multiple of 4,096 fails with `BadInterval`.
+
+```stet
+import lab/staircase { Salvager }
+
+fn main() {
+  samples = List.filled_by(50_000, i => i32(i / 500 % 2 * 400 + i * i % 7))
+
+  // For a stream, use Encoder.with_restarts(16_384).
+  var bytes = staircase.encode_with_restarts(samples, 16_384)
+  bytes[8000] ^= 1
+
+  // A range gives just the samples from its start up to its end, or fails with RangeError.
+  Console.print("{staircase.read_range(bytes, 40_000, 40_004)}")
+
+  // A salvager takes pieces of any size, starting at any byte.
+  var salvager = Salvager.new()
+  for piece in bytes.chunks(1000) {
+    salvager.push(piece)
+    while salvager.next() is some(finding) { report(finding) }
+  }
+
+  // Knowing that the bytes have ended may turn up more.
+  ending = salvager.finish()
+  for finding in ending.findings { report(finding) }
+  if ending.total is some(total) { Console.print("{total} in all, whole: {ending.is_whole}") }
+}
+
+fn report(finding: staircase.Finding) {
+  match finding {
+    :block(first, block) => Console.print("{block.samples.size} samples from {first}")
+    :missing(start, end) => Console.print("{start} to {end} is missing")
+  }
+}
+```
+
+- **`decode` and `Decoder`** read both kinds of recording, and refuse any damage.
+- **A `Salvager`** drops the rest of a damaged section, and goes on from the next restart point. Numbers only go up, so it skips a section that starts before where it has reached. After damage, the total is only known if the recording has restart points and its end mark is intact.
+- **`read_range`** only needs the bytes from the restart point at or before its start through its last block, so the recording may be damaged or unfinished. It decodes from that point, which with no interval is the recording's beginning.
+
+**Salvage and range reads don't detect forgery, or sections of another recording.** They believe any section whose checksums match, even one that someone has spelled out inside a block by choosing its samples. So keep each recording's bytes apart from others'.
+
 For a demo on a simulated sensor, run `stet build demo/main.stet -o tmp/demo && tmp/demo`.
 
 ## Size and speed
@@ -56,28 +99,37 @@ At 20,000 samples a second, a core keeps up with 1,700 to 4,900 such channels, a
 
 `stet build bench/load.stet -o tmp/load && tmp/load` times a mixed instrument: 10 seconds of 512 channels at that rate. It encodes in about 1.6 s and decodes in 0.2 s. Without AVX-512, it takes about 3 s to encode.
 
-An encoder keeps about 9 KB between calls, or 17 KB if its samples don't fit in signed 16 bits. A decoder keeps the bytes that it hasn't yet read.
+Both take an interval as an argument. At 16,384, their signals are 0.2 to 0.8% larger, and encode as fast. With restart points, a flush costs 4 bytes more.
+
+bench/reading.stet times the other readers. On the Xeon, 1,000 samples from an hour's 72 million take about 0.04 ms. A range that fails, or one among sections that are out of order, may search all the bytes. The slowest bytes that are known for salvage are forged headers, at about 7 MB a second.
+
+An encoder keeps about 9 KB between calls, or 17 KB if its samples don't fit in signed 16 bits. A decoder keeps the bytes that it hasn't yet read, and a salvager whose `next` has returned none keeps at most 65,566 of them.
 
 ## What's proved, and what's tested
 **Proved**, for every input
-- **Every sample comes back.** `decode(encode(samples))` gives the samples. An `Encoder`'s bytes have just what was pushed, after any series of pushes and flushes, and after a flush they have all of it. That covers the backlog's 16-bit halves, codes that are joined and found in fours, blocks and frames.
+- **Every sample comes back.** `decode(encode(samples))` gives the samples, and so it does with restart points. Every positive multiple of 4,096 is taken as an interval, and nothing else is. An `Encoder`'s bytes have just what was pushed, after any series of pushes and flushes, and after a flush they have all of it. That covers the backlog's 16-bit halves, codes that are joined and found in fours, blocks and frames.
 - **A `Decoder` gives the samples that its bytes have,** however they're cut into pieces. It gives each sound block that comes before any damage, and no other. `next` only fails on bytes that break the format, and once it has returned none, `finish` passes just if they're a whole recording.
 - **A recording that's cut short is refused,** and so is one with bytes added to its end.
+- **Salvage accounts for each number once.** Each block or missing run starts where the last one ended, the first at 0, and no two missing runs come in a row. If there's a total, they end there.
+- **Salvage only calls a recording whole if `decode` would,** and has then given just the samples that `decode` does. Once drained, it holds a bounded number of bytes.
+- **A range read gives as many samples as were asked for, or fails.**
 - **Every step that's written pays.** Its block would take more bits if the step were left out, or any two in a row, and the stretch on either side ran on. The block's codebook stays as it is in that comparison, and no other level or Rice parameter is tried. So a block can still have steps that a better plan would do without.
 - **No block takes more bytes than its plain differences would,** at any Rice parameter.
 - **Each stretch's count of bits is exactly what's written for it,** so the lanes that make those counts never wrap, and the writer's buffer always has room.
-- **Nothing crashes or hangs.** No samples can crash the encoder, and no bytes the decoder, short of running out of memory or reading 2⁶³ bytes. Encoding, `decode` and `Decoder.next` always end. `stet add` still lists that one `panic`, and 6 loops, since it doesn't read the claims that show they end.
+- **Nothing crashes or hangs.** No samples can crash the encoder, and no bytes the decoder, salvage or a range read, short of running out of memory or reading 2⁶³ bytes. Encoding and all three ways of reading always end. `stet add` still lists that one `panic`, and some loops, since it doesn't read the claims that show they end.
 
-The claims are in staircase.stet and proved.stet, and the one about steps is on `Plan.write` in coder/steps.stet. They describe the format by the spec functions in coder/layout.stet, parsing.stet, frames.stet and recordings.stet. They rely on the claims of Stet's own libraries, and are about the source and not the machine code.
+The claims are in staircase.stet, salvage.stet, ranges.stet and proved.stet, and the one about steps is on `Plan.write` in coder/steps.stet. They describe the format by the spec functions in coder/layout.stet, parsing.stet, frames.stet and recordings.stet. They rely on the claims of Stet's own libraries, and are about the source and not the machine code.
 
 **Only tested**
 - That those spec functions are the format in FORMAT.md. A second, plain decoder that follows FORMAT.md reads the encoder's bytes, and reads or refuses changed blocks as the real one does. On long recordings, it also recounts each block's size and the worth of each step.
 - That the coder finds steps, curves and levels at all, and makes recordings small. One that always stored differences would keep every claim. Other counts of bits only choose between levels, curves or drafts, and those aren't proved exact.
 - That a channel whose signal has changed is soon coded within 2% of its size in a new recording, and that settling costs under 5%, on jumps of up to 8,192. Both are tried on simulated signals, and neither is guaranteed. A few with a jump every 4 to 10 samples stay up to 35% larger.
 - That the search comes within 3% of an exhaustive one, on short blocks of one kind of signal. It isn't guaranteed to find the best division.
-- That changed or reordered recordings are refused. That rests on a 32-bit checksum, which stops accidents but not forgery.
+- That changed or reordered recordings are refused, and with restart points, that a damaged size is noticed within 64 bytes. That rests on 32-bit checksums, which stop accidents but not forgery.
+- That restart points come at each multiple of the interval, and cost at most 1.5%.
+- That salvage and range reads find all that they should, and that what they give from a damaged recording, or any range, has the right samples under the right numbers. A salvager that found nothing, or a range read that failed unless it was empty, would keep every claim. They're compared with a model on about 30,000 damaged recordings, in pieces of several sizes.
 - That the sizes of the pieces you push make no difference to an encoder's bytes. Only their samples are proved the same.
 - The stretches that a decoder reports in `storage`, and which `Damaged` it fails with.
-- That the bytes written, and what's read or refused, are the same as for the plain, untuned version in tests/original/, in builds with and without AVX-512.
+- That without an interval, the bytes written, and what's read or refused, are the same as for the plain, untuned version in tests/original/, in builds with and without AVX-512.
 
-Speed is measured by the benchmarks, and memory by hand. No test enforces either.
+Speed is measured by the benchmarks, and memory by hand. The only speeds that a test enforces are that a typical range read takes under 10 ms, and that salvage's time grows in proportion to four kinds of hostile bytes.
