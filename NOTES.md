@@ -1,20 +1,21 @@
 # Notes
 
 ## Open questions about the spec
-- **Does an empty range past the end fail?** The ticket on restart points fails a range that "asks for a sample past the end", and an empty one asks for none. So 60,000 to 60,000 of 50,000 samples gives no samples, and so does any empty range that isn't negative, whatever the bytes are.
+None.
 
 ## Rules that must always hold
-1. I get back exactly the samples that I put in, even a spike of one reading.
+1. I get back exactly the samples that I put in, even a spike of one reading, whatever number they start from.
 2. A step is kept only when it saves more bits than it costs. What it saves is the bits by which its block would grow if the stretch on either side ran on over the other, with the same codebook and no refit.
 3. No block is larger than it would be as plain differences. For this rule and the last, a section's first block is judged as a recording's first is.
 4. Ordinary decoding refuses a recording that's damaged or cut short, or has a section that's lost, repeated, moved or taken from another. No bytes crash my program, or pass for a good recording.
 5. How I cut my samples or bytes into pieces makes no difference to what comes out.
 6. The coder keeps up with 512 channels at 20 kHz on one core.
 7. Salvage and range reads never give me a wrong sample, or a right one under the wrong number. They needn't detect forgery, or sections of another recording.
-8. Damage costs me only the sections that it touches, and I'm told exactly which samples are missing.
+8. Damage costs me only the sections that it touches, and I'm told exactly which samples are missing. Numbers before the first were never recorded, so they're never among them, even if the recording's beginning is lost.
 9. My old recordings read as before.
 10. A range read gives exactly the samples that I asked for, or fails. It succeeds if the bytes are undamaged from the restart point at or before its start through its last block.
 11. On any bytes, salvage takes time in proportion to their length, and once drained it holds a bounded amount.
+12. A sample has the same number, whichever way I read it.
 
 ## Other rules that a user would notice
 - Rule 2 holds for two steps in a row as well, so a spike that's cheaper as a leftover gets no steps.
@@ -22,6 +23,8 @@
 - A stretch may begin where only the noise changes. Its level is the one that codes it best, which can be a little off its mean.
 - Ordinary decoding starts at the beginning, and stops for good at the first damaged block. With restart points, it notices a damaged size within 64 bytes. Without them, it may wait for up to 64 KB more, and reports a recording that ends sooner as cut short.
 - Salvage reports a missing run only when it knows where the run ends: just before the next sound block, or once the bytes have ended. Without an end mark, nothing is reported after the last sound block.
+- An empty range that isn't negative gives no samples, wherever it lies and whatever the bytes are.
+- With a first number of 0, or with none, a recording's bytes are as they were before there were first numbers.
 - A recording with no interval has no restart points, so salvage and range reads only read it if nothing has been lost or put in before its beginning.
 - At an interval of 16,384, the benchmark's signals are at most 1.5% larger and encode about as fast, and a read of 1,000 samples from an undamaged recording of 72 million takes under 10 ms.
 - A later encoder may choose other steps, if signals stay as small.
