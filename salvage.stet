@@ -46,11 +46,11 @@ pub data Ending { findings: List<Finding>, total: Int?, is_whole: Bool }
 pub type Salvager {
   sections: Sections,
   reached: Int = 0,  // Where the last finding ended.
-  held: Numbered? = none,  // A block that's waiting while the run before it is reported.
+  held: DecodedBlock? = none,  // A block that's waiting while the run before it is reported.
   given: ProofOnly<List<i32>> = proof_only([]),  // The samples of all the findings so far.
 }
-  claim if @held is some(held) { held.first == @reached }
-  claim @sections.given == @given + if @held is some(held) { held.block.samples } else { [] }
+  claim if @held is some(held) { held.first == @reached and is_countable(held) }
+  claim @sections.given == @given + if @held is some(held) { held.samples } else { [] }
 
 pub fn Salvager.new() -> Salvager {
   claim result.reached == 0, result.given == [], result.sections.received == []
@@ -71,7 +71,7 @@ pub fn Salvager.push(edit self, bytes: [u8]) {
 pub fn Salvager.next(edit self) -> Finding? {
   claim @follows(old self, result)
   claim if result is none { @held is none and @sections.frames.is_drained() }
-  claim never panics except [frames.offset_overflow]
+  claim never panics except [frames.count_overflow]
   claim terminates
 
   @find(has_all_bytes: false)
@@ -108,7 +108,7 @@ pub fn Salvager.finish(take self) -> Ending {
       == @given + result.findings.flat_map(finding => samples_in(finding))
   }
 
-  claim never panics except [frames.offset_overflow]
+  claim never panics except [frames.count_overflow]
   claim terminates
 
   spec first = self
@@ -153,7 +153,7 @@ fn Salvager.find(edit self, has_all_bytes: Bool) -> Finding? {
       <= (old self).sections.frames.unsearched_size()
   }
 
-  claim never panics except [frames.offset_overflow]
+  claim never panics except [frames.count_overflow]
   claim terminates
 
   next = @held.take() else try @sections.next(@reached, has_all_bytes)
@@ -163,13 +163,15 @@ fn Salvager.find(edit self, has_all_bytes: Bool) -> Finding? {
     return :missing(start, @reached)
   }
 
-  @reached = next.first + next.block.samples.size
-  @given = proof_only(@given + next.block.samples)
-  :block(next.first, next.block)
+  @reached = next.first + next.samples.size
+  @given = proof_only(@given + next.samples)
+  :block(next.first, next)
 }
 
-type Numbered { first: Int, block: DecodedBlock }
-  claim @block.samples.size > 0, @first + @block.samples.size <= Int.max_value()
+// Whether a block has samples, and the number after its last fits in an Int.
+spec fn is_countable(block: DecodedBlock) -> Bool {
+  block.samples.size > 0 and block.first + block.samples.size <= Int.max_value()
+}
 
 // Gives the sound blocks that each section begins with.
 type Sections {
@@ -208,17 +210,18 @@ fn Sections.push(edit self, bytes: [u8]) {
 }
 
 // Skips any section that starts before `reached`.
-fn Sections.next(edit self, reached: Int, has_all_bytes: Bool) -> Numbered? {
+fn Sections.next(edit self, reached: Int, has_all_bytes: Bool) -> DecodedBlock? {
   claim @received == old @received
-  claim if result is some(numbered) {
-    numbered.first >= reached
-      and @given == old @given + numbered.block.samples
+  claim if result is some(block) {
+    block.first >= reached
+      and is_countable(block)
+      and @given == old @given + block.samples
       and @frames.unsearched_size() < (old self).frames.unsearched_size()
   } else {
     @given == old @given and @has_run_out(has_all_bytes)
   }
 
-  claim never panics except [frames.offset_overflow]
+  claim never panics except [frames.count_overflow]
   claim terminates
 
   loop {
@@ -235,9 +238,9 @@ fn Sections.next(edit self, reached: Int, has_all_bytes: Bool) -> Numbered? {
     (found, has_failed) = (@frames.next(), false) catch _ { (none, true) }
     if @frames.stated_total() is some(total) { @stated_total = total }
     if found is some(frame) {
-      if numbered_block(frame, reached, edit @context) is some(numbered) {
-        @given = proof_only(@given + numbered.block.samples)
-        return numbered
+      if numbered_block(frame, reached, edit @context) is some(block) {
+        @given = proof_only(@given + block.samples)
+        return block
       }
     } else if not has_failed and (@frames.has_ended() or not has_all_bytes) {
       return none
@@ -248,10 +251,14 @@ fn Sections.next(edit self, reached: Int, has_all_bytes: Bool) -> Numbered? {
 }
 
 // Returns none if the block comes too late, or doesn't follow the format.
-inline fn numbered_block(frame: frames.Frame, reached: Int, edit context: Context) -> Numbered? {
+inline fn numbered_block(
+  frame: frames.Frame,
+  reached: Int,
+  edit context: Context,
+) -> DecodedBlock? {
   require frame.count > 0
 
   first = try Int.of(frame.number)
   if first < reached or first > Int.max_value() - frame.count { return none }
-  Numbered { first, block: try context.read(frame) }
+  context.read(frame, first)
 }

@@ -69,7 +69,7 @@ pub fn encode_with_restarts(samples: [i32], interval: Int) -> List<u8> fails Bad
 // Returns the samples of a whole recording. There are at most eight for each byte.
 pub fn decode(bytes: [u8]) -> List<i32> fails Damaged {
   claim recordings.samples_of(bytes) == if succeeds { result } else { none }
-  claim never panics except [frames.offset_overflow]
+  claim never panics except [frames.count_overflow]
   claim terminates
 
   var decoder = Decoder.new(), samples = List<i32>()
@@ -251,7 +251,8 @@ pub data Stretch { start: Size, end: Size, level: i32 }
 // A block that has steps is divided into stretches, which are in order and cover all of it.
 pub type Storage = differences | steps(List<Stretch>)
 
-pub data DecodedBlock { samples: List<i32>, storage: Storage }
+// `first` is the number of the block's first sample.
+pub data DecodedBlock { first: Int, samples: List<i32>, storage: Storage }
 
 // Reads one channel's recording from pieces of any size.
 pub type Decoder {
@@ -319,7 +320,7 @@ pub fn Decoder.next(edit self) -> DecodedBlock? fails Damaged {
     == if succeeds and result is not none { @reading() } else { none }
   claim fails == (@damage is not none)
 
-  claim never panics except [frames.offset_overflow]
+  claim never panics except [frames.count_overflow]
   claim terminates
 
   if @damage is some(damage) { fail damage }
@@ -330,7 +331,8 @@ pub fn Decoder.next(edit self) -> DecodedBlock? fails Damaged {
   }
 
   frame = try next
-  block = @context.read(frame) else {
+  first = Int.of(frame.number) else frames.count_overflow()
+  block = @context.read(frame, first) else {
     @damage = :bad_block(frame.offset)
     fail :bad_block(frame.offset)
   }
@@ -354,7 +356,7 @@ pub fn Decoder.finish(self) fails Damaged {
 data Context { codebook: Codebook = Codebook {}, last_sample: i32? = none }
 
 // Returns none if the payload doesn't follow the format.
-fn Context.read(edit self, frame: frames.Frame) -> DecodedBlock? {
+fn Context.read(edit self, frame: frames.Frame, first: Int) -> DecodedBlock? {
   require frame.count > 0
   spec known = if frame.restarts { Context {} } else { old self }
   spec parsed = parsing.payload(frame.payload, frame.count, known.codebook, known.last_sample)
@@ -362,6 +364,7 @@ fn Context.read(edit self, frame: frames.Frame) -> DecodedBlock? {
   claim if result is some(block) {
     parsed == parsing.Payload { samples: block.samples, codebook: @codebook }
       and @last_sample == block.samples.last()
+      and block.first == first
   }
 
   if frame.restarts { self = Context {} }
@@ -380,5 +383,5 @@ fn Context.read(edit self, frame: frames.Frame) -> DecodedBlock? {
 
   samples.truncate(frame.count)
   @last_sample = samples.last()
-  DecodedBlock { samples, storage }
+  DecodedBlock { first, samples, storage }
 }

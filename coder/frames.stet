@@ -447,11 +447,11 @@ fn Reader.move_to(edit self, at: Size, searched: Size) {
   require at <= @buffer.size, searched <= @buffer.size
   proved require at - checksum_size <= searched <= at + 1, @stage is not :before_signature
 
-  @offset = @offset.checked_add(at - @used) else offset_overflow()
+  @offset = @offset.checked_add(at - @used) else count_overflow()
   (@used, @searched) = (at, searched)
 }
 
 // This is the one panic that the decoder's claims allow.
-pub fn offset_overflow() -> never {
-  panic("a recording of 2^63 bytes can't be read in a lifetime")
+pub fn count_overflow() -> never {
+  panic("a recording of 2^63 bytes or 2^62 samples can't be read in a lifetime")
 }

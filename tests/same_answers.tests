@@ -15,7 +15,7 @@ fn reading(bytes: [u8]) -> List<Text> {
   var decoder = Decoder.new(), lines = List<Text>()
   decoder.push(bytes)
   {
-    while decoder.next() is some(block) { lines.push("{block}") }
+    while decoder.next() is some(block) { lines.push("{block.samples} {block.storage}") }
     decoder.finish()
   } catch damage {
     lines.push("{damage}")
@@ -28,7 +28,7 @@ fn original_reading(bytes: [u8]) -> List<Text> {
   var decoder = original.Decoder.new(), lines = List<Text>()
   decoder.push(bytes)
   {
-    while decoder.next() is some(block) { lines.push("{block}") }
+    while decoder.next() is some(block) { lines.push("{block.samples} {block.storage}") }
     decoder.finish()
   } catch damage {
     lines.push("{damage}")
