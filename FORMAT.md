@@ -1,5 +1,5 @@
 # The format
-A recording holds one channel. It's the four bytes `STR1`, a frame for each block of samples, and a frame with no samples and no payload to end it. A recording with restart points has other frames and no `STR1`, as the last part of this page says.
+A recording holds one channel. It's the four bytes `STR1`, a frame for each block of samples, and a frame with no samples and no payload to end it. A recording with restart points has other frames and no `STR1`, as the last two parts of this page say.
 
 ## Frames
 | Bytes | Field, little-endian |
@@ -39,7 +39,7 @@ Stretches follow, until they cover the block exactly. A stretch's *origin* is th
 The expected sample is the level. For as long as the curve has taps, `floor(((origin - level) × tap + 2048) / 4096)` is added to it, where `origin - level` is a signed 32-bit number and the product is exact.
 
 ## Restart points
-A recording with restart points is just its frames, and so begins with `SYNC`. Its samples are numbered from 0. The first frame of each *section* begins with a restart point, which is the first three fields here. Other frames begin with their count, which is never large enough to look like `SYNC`.
+A recording with restart points is just its frames, and so begins with `SYNC`. Its samples are numbered from 0, as they are with `STR1`, unless it has a first number. The first frame of each *section* begins with a restart point, which is the first three fields here. Other frames begin with their count, which is never large enough to look like `SYNC`.
 
 | Bytes | Field, little-endian |
 |-|-|
@@ -56,6 +56,18 @@ Both checksums cover the restart point, and leave out the two checksums of each 
 
 A section's first payload is coded as a recording's first is. It begins with 32 bits that stand in for the sample before, and the curve and the levels are empty again.
 
-The *end mark* is a frame with a restart point, no samples and no payload, so its number is the recording's total. No other frame is without samples. A recording of no samples is just an end mark.
+The *end mark* is a frame with a restart point, no samples and no payload, so its number is the recording's *total*: the one that the next sample would have had. No other frame is without samples. A recording of no samples is just an end mark.
 
-A writer starts a section at each multiple of its interval. The interval isn't stored, and a reader takes sections of any length. One that reads from the start refuses a restart point whose number or third field isn't what came before it. One that starts elsewhere looks for `SYNC`, and believes a frame whose checksums both match. Nothing stops a payload from holding `SYNC`.
+A writer starts a section at its first sample, and then at each number that's a multiple of its interval. The interval isn't stored, and a reader takes sections of any length. One that reads from the start refuses a restart point whose number or third field isn't what came before it. One that starts elsewhere looks for `SYNC`, and believes a frame whose checksums both match. Nothing stops a payload from holding `SYNC`.
+
+## First numbers
+A recording with restart points may number its samples from anywhere up to 2⁶². Unless that's 0, every restart point, even the end mark's, has `SYNF` in place of `SYNC`, and a fourth field. The rest of the frame is the same, and all that's said above of `SYNC` goes for `SYNF`.
+
+| Bytes | Field, little-endian |
+|-|-|
+| 4 | `SYNF` |
+| 8 | The number of the section's first sample, modulo 2⁶⁴ |
+| 4 | The last four bytes of the frame before, or 0 if there's none |
+| 8 | The number of the recording's first sample, from 1 to 2⁶² |
+
+A reader that starts at the beginning refuses a recording whose first restart point has two different numbers, since it has lost a section. It also refuses one whose mark or first number changes. One that starts elsewhere looks for either mark, and learns from any restart point which numbers were never recorded.

@@ -134,7 +134,7 @@ pub fn Encoder.with_restarts(interval: Int) -> Encoder fails BadInterval {
   claim terminates
 
   checked = frames.Interval.of(interval) else fail BadInterval { interval }
-  Encoder { backlog: Backlog.new(), frames: frames.Writer.new(checked) }
+  Encoder { backlog: Backlog.new(), frames: frames.Writer.with_restarts(checked) }
 }
 
 pub fn Encoder.push(edit self, samples: [i32], edit out: List<u8>) {

@@ -6,6 +6,9 @@
 //
 // A frame that begins with a restart point can be checked with no earlier bytes. It repeats the
 // checksum before it, so a reader that has those bytes still catches a section that's out of place.
+//
+// If samples aren't numbered from 0, every restart point has the recording's first number, so that
+// a reader that has lost the beginning can tell what's missing from what was never recorded.
 
 part proofs/frames
 
@@ -14,10 +17,13 @@ import crc
 pub const signature = "STR1"
 pub const max_samples = 4096
 
-// Its first two bytes are too large for a count, so no other frame begins with it.
+// Their first two bytes are too large for a count, so no other frame begins with either mark.
+const mark_prefix = "SYN"
 const restart_mark = "SYNC"
+const numbered_mark = "SYNF"  // For a restart point that has a first number.
 
 const restart_size = 16
+const numbered_size = restart_size + 8
 const header_size = 4
 const checksum_size = 4
 
@@ -25,6 +31,9 @@ pub type SampleCount = Int where 0 <= it <= max_samples
 
 // How many samples there are from one restart point to the next.
 pub type Interval = Int where it > 0 and it % max_samples == 0
+
+// The number of a recording's first sample.
+pub type FirstNumber = Int where 0 <= it <= 1 << 62
 
 // Each case has the offset in the recording at which the problem was found.
 pub type Damaged =
@@ -50,10 +59,21 @@ pub type Stage = before_signature | in_frames | ended
 
 // What a frame has to carry on from. It's all that the frames before it leave behind.
 // `number` is that of the next sample, modulo 2^64.
-pub data Chain { has_restarts: Bool = false, checksum: u32 = 0, number: u64 = 0 }
+pub data Chain {
+  has_restarts: Bool = false,
+  checksum: u32 = 0,
+  number: u64 = 0,
+  first: FirstNumber = 0,
+}
 
 // A recording with restart points has no signature, and begins with the first of them.
-const first_restart = Chain { has_restarts: true }
+fn first_restart(first: FirstNumber) -> Chain {
+  Chain { has_restarts: true, number: u64(first), first }
+}
+
+fn Chain.mark(self) -> Str {
+  if @first == 0 { restart_mark } else { numbered_mark }
+}
 
 // How far a recording has been read, and the bytes that have come since.
 pub spec data Place { stage: Stage, chain: Chain, unread: List<u8> }
@@ -79,7 +99,18 @@ pub spec fn Place.next(self) -> Next {
     :before_signature => {
       if @unread.size < 4 { return :waiting(self) }
       if @unread[..4] == restart_mark.bytes {
-        return Place { stage: :in_frames, chain: first_restart, unread: @unread }.next_frame()
+        return Place { stage: :in_frames, chain: first_restart(0), unread: @unread }.next_frame()
+      }
+
+      if @unread[..4] == numbered_mark.bytes {
+        if @unread.size < numbered_size { return :waiting(self) }
+        first = eight_bytes(@unread, 16)
+        if first == 0 or first > 1 << 62 { return :damaged }
+        return Place {
+          stage: :in_frames,
+          chain: first_restart(first),
+          unread: @unread,
+        }.next_frame()
       }
 
       if @unread[..4] != signature.bytes { return :damaged }
@@ -113,8 +144,8 @@ pub spec fn Chain.frame_at(self, bytes: [u8]) -> Framing {
   }
 
   if bytes.size < header_size { return :partial }
-  restarts = @has_restarts and bytes[..4] == restart_mark.bytes
-  header = if restarts { restart_size } else { 0 }
+  restarts = @has_restarts and bytes[..4] == @mark().bytes
+  header = if not restarts { 0 } else if @first == 0 { restart_size } else { numbered_size }
   start = header + header_size + if @has_restarts { checksum_size } else { 0 }
   if bytes.size < start { return :partial }
 
@@ -123,6 +154,8 @@ pub spec fn Chain.frame_at(self, bytes: [u8]) -> Framing {
   if restarts and (eight_bytes(bytes, 4) != @number or four_bytes(bytes, 12) != @checksum) {
     return :damaged
   }
+
+  if restarts and @first > 0 and eight_bytes(bytes, 16) != @first { return :damaged }
 
   (count, end) = (two_bytes(bytes, header), start + two_bytes(bytes, header + 2))
   if bytes.size < end + checksum_size { return :partial }
@@ -155,7 +188,8 @@ spec fn eight_bytes(bytes: [u8], at: Int) -> Int {
 
 pub type Writer { interval: Interval?, chain: Chain, has_begun: Bool = false }
   claim @chain.has_restarts == (@interval is not none)
-  claim @has_begun or (@chain.checksum == 0 and @chain.number == 0)
+  claim @chain.has_restarts or @chain.first == 0
+  claim @has_begun or (@chain.checksum == 0 and @chain.number == @chain.first)
 
 // Where a reader would be, once it had read all that's been written.
 pub spec fn Writer.place(self) -> Place {
@@ -166,13 +200,15 @@ pub spec fn Writer.place(self) -> Place {
   Place { stage: :in_frames, chain: @chain, unread: [] }
 }
 
-pub fn Writer.new(interval: Interval? = none) -> Writer {
-  Writer { interval, chain: Chain { has_restarts: interval is not none } }
+pub fn Writer.new() -> Writer { Writer { interval: none, chain: Chain {} } }
+
+pub fn Writer.with_restarts(interval: Interval, first: FirstNumber = 0) -> Writer {
+  Writer { interval, chain: first_restart(first) }
 }
 
 // Whether the next block begins a section.
 pub fn Writer.is_at_restart(self) -> Bool {
-  @interval is some(interval) and @chain.number % u64(interval) == 0
+  @interval is some(interval) and (not @has_begun or @chain.number % u64(interval) == 0)
 }
 
 // The most samples that the next block may have, since one has to end at each restart point.
@@ -208,8 +244,8 @@ pub fn Writer.finish(edit self, edit out: List<u8>) { @put(0, [], edit out) }
 fn Chain.write(edit self, restarts: Bool, count: SampleCount, payload: [u8], edit out: List<u8>) {
   require payload.size <= 0xffff
   proved require @has_restarts or not restarts
-  claim (old out).is_prefix_of(out), @has_restarts == old @has_restarts
-  claim if restarts { appears_at(out, restart_mark, (old out).size) }
+  claim (old out).is_prefix_of(out), @has_restarts == old @has_restarts, @first == old @first
+  claim if restarts { appears_at(out, @mark(), (old out).size) }
   claim if count > 0 or (payload.size == 0 and restarts == @has_restarts) {
     added = out[(old out).size..]
     (old self).frame_at(added) == :whole(Contents { restarts, count, payload }, added.size, self)
@@ -217,9 +253,10 @@ fn Chain.write(edit self, restarts: Bool, count: SampleCount, payload: [u8], edi
 
   start = out.size
   if restarts {
-    out.extend(restart_mark)
+    out.extend(@mark())
     out.put_le64(@number)
     out.put_le32(@checksum)
+    if @first > 0 { out.put_le64(u64(@first)) }
   }
 
   out.put_le16(u16(count))
@@ -235,7 +272,8 @@ fn Chain.write(edit self, restarts: Bool, count: SampleCount, payload: [u8], edi
 // Returns what a recording's first frame carries on from, and where it is. Returns none unless the
 // bytes begin as a recording does.
 pub fn opening(bytes: [u8]) -> (Chain, Size)? {
-  if bytes.starts_with(restart_mark) { return (first_restart, 0) }
+  if bytes.starts_with(restart_mark) { return (first_restart(0), 0) }
+  if bytes.starts_with(numbered_mark) { return (first_restart(try stated_first(bytes)), 0) }
   if bytes.starts_with(signature) { (Chain {}, signature.size) } else { none }
 }
 
@@ -257,7 +295,7 @@ pub spec fn Frame.contents(self) -> Contents {
 // is where they are in the recording.
 pub fn Chain.read(edit self, bytes: [u8], offset: Int) -> Frame? fails Damaged {
   claim if succeeds and result is some(frame) { 2 * checksum_size <= frame.size <= bytes.size }
-  claim if succeeds and result is none { bytes.size < 0xffff + 28 }
+  claim if succeeds and result is none { bytes.size < 0xffff + 36 }
   claim match (old self).frame_at(bytes) {
     :damaged => fails
     :partial => succeeds and result is none and self == old self
@@ -268,8 +306,8 @@ pub fn Chain.read(edit self, bytes: [u8], offset: Int) -> Frame? fails Damaged {
       and self == after
   }
 
-  restarts = @has_restarts and bytes.starts_with(restart_mark)
-  header = if restarts { restart_size } else { 0 }
+  restarts = @has_restarts and bytes.starts_with(@mark())
+  header = if restarts { restart_point_size(bytes) } else { 0 }
   var start = header + header_size
   check = crc.crc32c(if restarts { 0 } else { @checksum }, try bytes.slice(0, start))
   if @has_restarts {
@@ -300,15 +338,17 @@ pub fn find_restart(bytes: [u8], from: Size, to: Size) -> Restart? {
   claim never panics
   claim terminates
 
-  end = min(to + restart_mark.size - 1, bytes.size)
+  end = min(to + mark_prefix.size - 1, bytes.size)
   var at = from
   while at < to {
     decreases to - at
 
-    at += try bytes[at..end].find_bytes(restart_mark)
-    check = try bytes.le32(at + restart_size + header_size)
-    if crc.crc32c(0, bytes[at..at + restart_size + header_size]) == check {
-      return Restart { at, chain: stated_chain(bytes[at..]) }
+    at += try bytes[at..end].find_bytes(mark_prefix)
+    checked = restart_point_size(bytes[at..]) + header_size
+    check = try bytes.le32(at + checked)  // If it's cut off, no whole frame can come after it.
+    if crc.crc32c(0, bytes[at..at + checked]) == check
+        and stated_chain(bytes[at..]) is some(chain) {
+      return Restart { at, chain }
     }
 
     at += 1
@@ -317,11 +357,23 @@ pub fn find_restart(bytes: [u8], from: Size, to: Size) -> Restart? {
   none
 }
 
-// What the restart point at the start of some bytes says that it carries on from.
-fn stated_chain(bytes: [u8]) -> Chain {
+fn restart_point_size(bytes: [u8]) -> Size {
+  if bytes.starts_with(numbered_mark) { numbered_size } else { restart_size }
+}
+
+// What the restart point at the start of some bytes says that it carries on from, if there is one.
+fn stated_chain(bytes: [u8]) -> Chain? {
   require bytes.size >= restart_size
 
-  Chain { has_restarts: true, number: bytes.load_le64(4), checksum: bytes.load_le32(12) }
+  first = try stated_first(bytes)
+  Chain { has_restarts: true, number: bytes.load_le64(4), checksum: bytes.load_le32(12), first }
+}
+
+fn stated_first(bytes: [u8]) -> FirstNumber? {
+  if bytes.starts_with(restart_mark) { return 0 }
+  if not bytes.starts_with(numbered_mark) { return none }
+  first = try FirstNumber.of(try bytes.le64(restart_size))
+  if first == 0 { none } else { first }
 }
 
 // Takes a recording's bytes in pieces of any size, and gives out the frames that are whole.
@@ -340,7 +392,7 @@ pub type Reader {
 pub spec fn Reader.unsearched_size(self) -> Int { @buffer.size - @searched }
 
 // Whether it holds less than the largest frame, and the checksum before it.
-pub spec fn Reader.is_drained(self) -> Bool { @buffer.size < 0xffff + 32 }
+pub spec fn Reader.is_drained(self) -> Bool { @buffer.size < 0xffff + 40 }
 
 pub spec fn Reader.place(self) -> Place {
   Place { stage: @stage, chain: @chain, unread: @buffer[@used..] }
@@ -372,7 +424,8 @@ pub fn Reader.next(edit self) -> Frame? fails Damaged {
   }
 
   if @stage is :before_signature {
-    start = try @buffer.slice(@used, @used + signature.size)
+    needed = if @buffer.starts_with(numbered_mark) { numbered_size } else { signature.size }
+    start = try @buffer.slice(0, needed)
     (chain, size) = opening(start) else fail :not_a_recording
     (@chain, @stage) = (chain, :in_frames)
     @move_to(size, searched: 0)
@@ -421,7 +474,7 @@ pub fn Reader.seek_restart(edit self) -> Bool {
   @stage = :in_frames
   restart = find_restart(@buffer, @searched, @buffer.size) else {
     // The last few bytes may be the start of one.
-    tail = max(@searched, @buffer.size - (restart_size + header_size + checksum_size))
+    tail = max(@searched, @buffer.size - (numbered_size + header_size + checksum_size))
     @move_to(tail, searched: tail)
     @shrink()
     return false

@@ -57,9 +57,10 @@ test "an impossible count is refused, even with the right checksum" {
 }
 
 // Sections of two frames, each with 2,048 samples. They begin at 0, 44 and 88, and the end mark is
-// at 132. A section's second frame is 30 bytes into it.
-fn three_sections(letters: Str = "abcdefghijkl") -> List<u8> {
-  var writer = Writer.new(4096), out = List<u8>()
+// at 132. A section's second frame is 30 bytes into it. A first number adds 8 bytes to each
+// section.
+fn three_sections(letters: Str = "abcdefghijkl", first: FirstNumber = 0) -> List<u8> {
+  var writer = Writer.with_restarts(4096, first), out = List<u8>()
   for payload in letters.bytes.chunks(2) { writer.put(2048, payload, edit out) }
   writer.finish(edit out)
   out
@@ -76,7 +77,7 @@ test "sections are read back from pieces of any size" {
 }
 
 test "a block has to end at each restart point" {
-  var writer = Writer.new(8192), out = List<u8>(), found = List<(Bool, Int)>()
+  var writer = Writer.with_restarts(8192), out = List<u8>(), found = List<(Bool, Int)>()
   for count in [4096, 1000, 3095, 1, 7] {
     found.push((writer.is_at_restart(), writer.room()))
     writer.put(count, [], edit out)
@@ -123,7 +124,7 @@ test "with restart points, a damaged size is noticed as soon as its header has c
 }
 
 test "an end with no restart point is refused, even with the right checksums" {
-  var chain = first_restart, out = List<u8>()
+  var chain = first_restart(0), out = List<u8>()
   chain.write(true, 7, "ab", edit out)
   chain.write(false, 0, [], edit out)
   expect payloads(out) fails :bad_block(30)
@@ -140,4 +141,78 @@ test "the first restart point in a span is found, and a mere mark isn't" {
 
   expect find_restart(bytes, 45, 160)?.chain.number == 8192
   expect find_restart(bytes[..44 + 23], 1, 44 + 23) is none
+}
+
+// Its sections begin at 0, 52 and 104, and the end mark is at 156.
+fn numbered_sections() -> List<u8> { three_sections(first: 5 << 32) }
+
+test "sections with a first number are read back from pieces of any size" {
+  expect numbered_sections().size == 192
+  expect payloads(numbered_sections(), each(1..193)) == "abcdefghijkl".bytes
+}
+
+test "the first section runs from the first number to the next multiple of the interval" {
+  var writer = Writer.with_restarts(8192, 11_000), out = List<u8>(), found = List<(Bool, Int)>()
+  for count in [4096, 1288, 7] {
+    found.push((writer.is_at_restart(), writer.room()))
+    writer.put(count, [], edit out)
+  }
+
+  expect found == [(true, 4096), (false, 1288), (true, 4096)]
+}
+
+test "with a first number, bytes that are cut short or changed in any bit are refused" {
+  bytes = numbered_sections()
+  for size in 0..bytes.size { expect payloads(bytes[..size]) fails :truncated(_) }
+  for bit in 0..8 * bytes.size {
+    var changed = copy bytes
+    changed[bit / 8] ^= u8(1) << (bit % 8)
+    expect payloads(changed) fails :bad_checksum(_) | :not_a_recording
+  }
+}
+
+test "with a first number, a damaged size is noticed as soon as its header has come" {
+  (frame, size_at) = each((0, 26), (38, 40), (52, 78), (156, 182))
+  for bit in 0..16 {
+    var bytes = numbered_sections()
+    bytes[size_at + bit / 8] ^= u8(1) << (bit % 8)
+    expect damage(bytes[..size_at + 6]) == :bad_checksum(frame)
+  }
+}
+
+test "a recording that has lost its first sections doesn't pass for one that starts later" {
+  expect payloads(numbered_sections()[each(52, 104, 156)..]) fails :bad_checksum(0)
+
+  // The checksum before a section may happen to be 0, as it is before the first.
+  var chain = Chain { ..first_restart(each(0, 1)), number: 4096 }, out = List<u8>()
+  chain.write(true, 7, "ab", edit out)
+  chain.write(true, 0, [], edit out)
+  expect payloads(out) fails :bad_checksum(0)
+}
+
+test "the first number can't change, even with the right checksums" {
+  (before, after) = each((5, 6), (5, 0), (0, 5))
+  var chain = first_restart(before), out = List<u8>()
+  chain.write(true, 7, "ab", edit out)
+  end_at = out.size
+  chain.first = after
+  chain.write(true, 0, [], edit out)
+  expect damage(out) == :bad_checksum(end_at)
+}
+
+test "a stated first number of 0 or over 2^62 is refused, even with the right checksums" {
+  first: u64 = each(0, (1 << 62) + 1, u64.max_value())
+  var bytes = concat([numbered_mark, first.le_bytes(), [u8(0); 4], first.le_bytes(), [u8(0); 4]])
+  check = crc.crc32c(0, bytes)
+  for _ in 0..2 { bytes.put_le32(check) }
+  expect payloads(bytes) fails :not_a_recording
+  expect find_restart(bytes, 0, bytes.size) is none
+}
+
+test "every restart point that's found has the first number" {
+  bytes = concat(["SYNFSYN", numbered_sections()])
+  for from in 0..=bytes.size {
+    expect find_restart(bytes, from, bytes.size).map(found => (found.at, found.chain.first))
+      == [7, 59, 111, 163].first_where(at => from <= at).map(at => (at, 5 << 32))
+  }
 }
