@@ -2,19 +2,20 @@
 
 part of staircase
 
+// A range that asks for a sample before the first fails as one past the end does.
 pub type RangeError = negative_or_backward | damaged_or_past_end
 
 pub RangeError is Shown {
   fn text(self) -> Text {
     match self {
       :negative_or_backward => "the range is negative, or ends before it starts"
-      :damaged_or_past_end => "some of the range is damaged, or is past the recording's end"
+      :damaged_or_past_end => "some of the range is damaged, or is outside the recording"
     }
   }
 }
 
-// Returns the samples from `start` up to `end`. It only needs the bytes from the restart point at
-// or before `start` through the last of their blocks, so the recording may be damaged or
+// Returns the samples numbered from `start` up to `end`. It only needs the bytes from the restart
+// point at or before `start` through the last of their blocks, so the recording may be damaged or
 // unfinished.
 pub fn read_range(bytes: [u8], start: Int, end: Int) -> List<i32> fails RangeError {
   claim if succeeds { 0 <= start <= end and result.size == end - start }

@@ -40,6 +40,12 @@ pub BadInterval is Shown {
   }
 }
 
+pub data BadFirstNumber { first: Int }
+
+pub BadFirstNumber is Shown {
+  fn text(self) -> Text { "the first number {@first} isn't from 0 to 2^62" }
+}
+
 // Returns a whole recording of one channel's samples.
 pub fn encode(samples: [i32]) -> List<u8> {
   claim recordings.samples_of(result) == samples
@@ -61,6 +67,21 @@ pub fn encode_with_restarts(samples: [i32], interval: Int) -> List<u8> fails Bad
   claim terminates
 
   var encoder = Encoder.with_restarts(interval), out = List<u8>()
+  encoder.push(samples, edit out)
+  encoder.finish(edit out)
+  out
+}
+
+// The same, with the samples numbered from `first` and not from 0. Restart points come at the first
+// sample, and then at each number that's a multiple of `interval`.
+pub fn encode_numbered(samples: [i32], interval: Int, first: Int) -> List<u8>
+    fails BadInterval | BadFirstNumber {
+  claim succeeds == (interval > 0 and interval % 4096 == 0 and 0 <= first <= 1 << 62)
+  claim if succeeds { recordings.samples_of(result) == samples }
+  claim never panics
+  claim terminates
+
+  var encoder = Encoder.numbered(interval, first), out = List<u8>()
   encoder.push(samples, edit out)
   encoder.finish(edit out)
   out
@@ -135,6 +156,19 @@ pub fn Encoder.with_restarts(interval: Int) -> Encoder fails BadInterval {
 
   checked = frames.Interval.of(interval) else fail BadInterval { interval }
   Encoder { backlog: Backlog.new(), frames: frames.Writer.with_restarts(checked) }
+}
+
+// Makes an encoder that numbers its samples from `first`. It puts a restart point at that one, and
+// then at each number that's a multiple of `interval`.
+pub fn Encoder.numbered(interval: Int, first: Int) -> Encoder fails BadInterval | BadFirstNumber {
+  claim succeeds == (interval > 0 and interval % 4096 == 0 and 0 <= first <= 1 << 62)
+  claim if succeeds { result.given == [] and result.sent == [] }
+  claim never panics
+  claim terminates
+
+  checked = frames.Interval.of(interval) else fail BadInterval { interval }
+  number = frames.FirstNumber.of(first) else fail BadFirstNumber { first }
+  Encoder { backlog: Backlog.new(), frames: frames.Writer.with_restarts(checked, number) }
 }
 
 pub fn Encoder.push(edit self, samples: [i32], edit out: List<u8>) {

@@ -16,6 +16,10 @@ fn Bits.field(edit self, width: Int) -> Int {
   number
 }
 
+fn Bits.has_number(edit self, number: Int) -> Bool {
+  @field(32) == number % (1 << 32) and @field(32) == number >> 32
+}
+
 fn Bits.code(edit self, shift: Int) -> Int {
   for quotient in 0..12 {
     if @field(1) == 1 { return (quotient * (1 << shift) + @field(shift)) % (1 << 32) }
@@ -144,13 +148,21 @@ pub data Frame { start: Int, end: Int, restarts: Bool, first: Int, count: Int, p
 // Returns all the frames of a recording with restart points, with the end mark last.
 pub fn restart_frames(bytes: [u8]) -> List<Frame> {
   var found = List<Frame>(), bits = Bits { bytes }, covered = List<u8>(), first = 0, checksum = 0
+  is_numbered = bytes.starts_with("SYNF")
+  if is_numbered {
+    first = Int.of(bytes.le64(4) else fail Malformed {}) else fail Malformed {}
+    insist(1 <= first <= 1 << 62)
+  }
+
+  first_number = first
   while bits.at < 8 * bytes.size {
     start = bits.at / 8
-    restarts = bytes[start..].starts_with("SYNC")
+    restarts = bytes[start..].starts_with(if is_numbered { "SYNF" } else { "SYNC" })
     if restarts {
       bits.at += 32
-      insist(bits.field(32) == first % (1 << 32) and bits.field(32) == first >> 32)
+      insist(bits.has_number(first))
       insist(bits.field(32) == checksum)
+      if is_numbered { insist(bits.has_number(first_number)) }
       covered.clear()
     }
 
@@ -173,7 +185,7 @@ pub fn restart_frames(bytes: [u8]) -> List<Frame> {
 
 // Returns the counts and payloads of each section. Without restart points, there's just one.
 pub fn sections(bytes: [u8]) -> List<List<(Int, List<u8>)>> {
-  if not bytes.starts_with("SYNC") { return [frames(bytes)] }
+  if bytes.starts_with("STR1") { return [frames(bytes)] }
   var found = List<List<(Int, List<u8>)>>()
   for frame in restart_frames(bytes) {
     if frame.count == 0 { break }

@@ -1,4 +1,4 @@
-// The signal and the recording that the ticket on restart points uses in its cases.
+// The signal and the recordings that the tickets use in their cases.
 
 import ../staircase
 import ./plain { Frame }
@@ -10,6 +10,8 @@ pub fn signal(size: Size = 50_000) -> List<i32> {
 }
 
 pub fn recording() -> List<u8> { staircase.encode_with_restarts(signal(), interval) }
+
+pub fn numbered_recording() -> List<u8> { staircase.encode_numbered(signal(), interval, 100_000) }
 
 // The frame whose first sample has a number. The end mark's is the total.
 pub fn frame_at(bytes: [u8], first: Int) -> Frame {
