@@ -3,7 +3,8 @@
 part of staircase
 
 // A block has the number of its first sample. A missing run has its start and its end, which it
-// leaves out. Each finding starts where the one before it ended, and the first at 0.
+// leaves out. Each finding starts where the one before it ended, and the first at the recording's
+// first number.
 pub type Finding = block(Int, DecodedBlock) | missing(Int, Int)
 
 spec fn Finding.start(self) -> Int {
@@ -37,15 +38,15 @@ spec fn samples_in(finding: Finding?) -> [i32] {
   if finding is some(:block(_, block)) { block.samples } else { [] }
 }
 
-// `findings` are those that `next` hadn't given. `total` is how many samples were recorded, if
-// that's known, and then the findings account for all of them.
+// `findings` are those that `next` hadn't given. `total` is the number that the next sample would
+// have had, if that's known, and then the findings account for all that were recorded.
 pub data Ending { findings: List<Finding>, total: Int?, is_whole: Bool }
 
 // Reads one channel's recording from pieces of any size, starting at any byte. After damage, it
 // drops the rest of the section and goes on from the next restart point.
 pub type Salvager {
   sections: Sections,
-  reached: Int = 0,  // Where the last finding ended.
+  reached: Int? = none,  // Where the last finding ended.
   held: DecodedBlock? = none,  // A block that's waiting while the run before it is reported.
   given: ProofOnly<List<i32>> = proof_only([]),  // The samples of all the findings so far.
 }
@@ -53,7 +54,7 @@ pub type Salvager {
   claim @sections.given == @given + if @held is some(held) { held.samples } else { [] }
 
 pub fn Salvager.new() -> Salvager {
-  claim result.reached == 0, result.given == [], result.sections.received == []
+  claim result.reached is none, result.given == [], result.sections.received == []
   claim never panics
 
   Salvager { sections: Sections { frames: frames.Reader.new() } }
@@ -83,7 +84,8 @@ spec fn Salvager.follows(self, before: Salvager, found: Finding?) -> Bool {
   @sections.received == before.sections.received
     and @given == before.given + samples_in(found)
     and if found is some(finding) {
-      before.reached == finding.start() < finding.end() == @reached
+      (before.reached else @sections.frames.first_number()) == finding.start() < finding.end()
+        and finding.end() == @reached
         and (finding is :missing(_, _)) == (@held is not none)
         and (before.held is none or finding is :block(_, _))
     } else {
@@ -94,7 +96,7 @@ spec fn Salvager.follows(self, before: Salvager, found: Finding?) -> Bool {
 // Call it once the bytes have ended. A block that was still waiting for some is then known to be
 // damaged, so there may be more to find behind it.
 pub fn Salvager.finish(take self) -> Ending {
-  spec start = old @reached
+  spec start = old @reached else result.findings.first()?.start() else result.total else 0
   claim account_for(
     result.findings,
     start,
@@ -114,12 +116,13 @@ pub fn Salvager.finish(take self) -> Ending {
   spec first = self
   var salvager = take self, findings = List<Finding>()
   while salvager.find(has_all_bytes: true) is some(finding) {
-    invariant account_for(findings, start, salvager.reached)
     invariant if findings.last() is some(last) {
-      (last is :missing(_, _)) == (salvager.held is not none)
+      salvager.reached is some(end)
+        and account_for(findings, first.reached else findings[0].start(), end)
+        and (last is :missing(_, _)) == (salvager.held is not none)
         and (first.held is none or findings[0] is :block(_, _))
     } else {
-      salvager.held == first.held
+      salvager.held == first.held and salvager.reached == first.reached
     }
 
     invariant salvager.sections.received == first.sections.received
@@ -129,14 +132,15 @@ pub fn Salvager.finish(take self) -> Ending {
     findings.push(finding)
   }
 
-  reached = salvager.reached
-  if not salvager.sections.is_damaged { return Ending { findings, total: reached, is_whole: true } }
+  if not salvager.sections.is_damaged {
+    total = salvager.reached else salvager.sections.frames.first_number()
+    return Ending { findings, total, is_whole: true }
+  }
 
   var total: Int? = none
-  if salvager.sections.stated_total is some(stated)
-      and Int.of(stated) is some(end)
-      and end >= reached {
-    total = end
+  if salvager.sections.end_mark is some(mark) and Int.of(mark.number) is some(end) {
+    reached = salvager.reached else mark.first
+    if end >= reached { total = end }
     if end > reached { findings.push(:missing(reached, end)) }
   }
 
@@ -156,11 +160,11 @@ fn Salvager.find(edit self, has_all_bytes: Bool) -> Finding? {
   claim never panics except [frames.count_overflow]
   claim terminates
 
-  next = @held.take() else try @sections.next(@reached, has_all_bytes)
-  start = @reached
+  next = @held.take() else try @sections.next(@reached else 0, has_all_bytes)
+  start = @reached else @sections.frames.first_number()
   if next.first > start {
     (@reached, @held) = (next.first, next)
-    return :missing(start, @reached)
+    return :missing(start, next.first)
   }
 
   @reached = next.first + next.samples.size
@@ -179,7 +183,7 @@ type Sections {
   context: Context = Context {},
   is_damaged: Bool = false,
   is_seeking: Bool = false,  // Whether it has given up on a section, and not yet found another.
-  stated_total: u64? = none,
+  end_mark: frames.Chain? = none,
   received: ProofOnly<List<u8>> = proof_only([]),  // All that's been pushed.
   given: ProofOnly<List<i32>> = proof_only([]),    // All that `next` has returned.
 }
@@ -209,11 +213,11 @@ fn Sections.push(edit self, bytes: [u8]) {
   @received = proof_only(@received + bytes)
 }
 
-// Skips any section that starts before `reached`.
+// Skips any section that starts before `reached`, or before its own recording does.
 fn Sections.next(edit self, reached: Int, has_all_bytes: Bool) -> DecodedBlock? {
   claim @received == old @received
   claim if result is some(block) {
-    block.first >= reached
+    block.first >= max(reached, @frames.first_number())
       and is_countable(block)
       and @given == old @given + block.samples
       and @frames.unsearched_size() < (old self).frames.unsearched_size()
@@ -236,9 +240,9 @@ fn Sections.next(edit self, reached: Int, has_all_bytes: Bool) -> DecodedBlock? 
 
     proof frames.waiting_lasts(@frames.place())
     (found, has_failed) = (@frames.next(), false) catch _ { (none, true) }
-    if @frames.stated_total() is some(total) { @stated_total = total }
+    if @frames.end_mark() is some(mark) { @end_mark = mark }
     if found is some(frame) {
-      if numbered_block(frame, reached, edit @context) is some(block) {
+      if numbered_block(frame, max(reached, @frames.first_number()), edit @context) is some(block) {
         @given = proof_only(@given + block.samples)
         return block
       }

@@ -460,9 +460,12 @@ pub fn Reader.finish(self) fails Damaged {
 
 pub fn Reader.has_ended(self) -> Bool { @stage is :ended }
 
-// The number in the end mark, if that's just been read and the recording has restart points.
-pub fn Reader.stated_total(self) -> u64? {
-  if @stage is :ended and @chain.has_restarts { @chain.number } else { none }
+// The recording's first number, by the last restart point that's been read.
+pub fn Reader.first_number(self) -> FirstNumber { @chain.first }
+
+// What the end mark says, if that's just been read and the recording has restart points.
+pub fn Reader.end_mark(self) -> Chain? {
+  if @stage is :ended and @chain.has_restarts { @chain } else { none }
 }
 
 // Gives up on the section, and goes to the next restart point. If that returns false, push more

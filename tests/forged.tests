@@ -12,10 +12,16 @@ pub fn framed(count: frames.SampleCount, payload: [u8]) -> List<u8> {
 }
 
 // A frame that begins a section at any number, with checksums that match.
-pub fn restart_frame(number: u64, count: frames.SampleCount, payload: [u8]) -> List<u8> {
-  var out = copy "SYNC".bytes
+pub fn restart_frame(
+  number: u64,
+  count: frames.SampleCount,
+  payload: [u8],
+  first: u64 = 0,
+) -> List<u8> {
+  var out = concat([if first == 0 { "SYNC" } else { "SYNF" }])
   out.put_le64(number)
   out.put_le32(0)
+  if first > 0 { out.put_le64(first) }
   out.put_le16(u16(count))
   out.put_le16(u16(payload.size))
   check = crc.crc32c(0, out)

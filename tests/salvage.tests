@@ -1,8 +1,10 @@
 // Checks salvage on the ticket's cases, and on others at the edges of sections.
 
-import ../staircase { Encoder, Finding, Salvager, block_size, decode, encode, encode_with_restarts }
+import ../staircase {
+  Encoder, Finding, Salvager, block_size, decode, encode, encode_numbered, encode_with_restarts,
+}
 import ./forged { restart_frame, three_samples }
-import ./sample { flipped, frame_at, interval, pieces, recording, signal }
+import ./sample { flipped, frame_at, interval, numbered_recording, pieces, recording, signal }
 
 fn findings_of(bytes: [u8], piece_size: Int) -> staircase.Ending {
   var salvager = Salvager.new(), findings = List<Finding>()
@@ -16,8 +18,9 @@ fn findings_of(bytes: [u8], piece_size: Int) -> staircase.Ending {
 }
 
 // Sums up what's salvaged, with blocks in a row as one range. Each block has to hold the samples
-// of its numbers, and the bytes have to give the same answer in pieces as all at once.
-fn salvaged(bytes: [u8], samples: [i32], piece_size: Int = 1) -> Text {
+// of its numbers, and the bytes have to give the same answer in pieces as all at once. `from` is
+// the number of the first of the samples.
+fn salvaged(bytes: [u8], samples: [i32], piece_size: Int = 1, from: Int = 0) -> Text {
   ending = findings_of(bytes, 1 << 30)
   expect findings_of(bytes, piece_size) == ending
 
@@ -27,7 +30,7 @@ fn salvaged(bytes: [u8], samples: [i32], piece_size: Int = 1) -> Text {
       :missing(start, end) => runs.push(("missing", start, end))
       :block(first, block) => {
         end = first + block.samples.size
-        expect block.samples == samples[first..end]
+        expect block.first == first and block.samples == samples[first - from..end - from]
         if runs.last() is some(("gives", _, last)) and last == first {
           runs[runs.size - 1].2 = end
         } else {
@@ -56,10 +59,11 @@ test "bytes that aren't a recording give nothing" {
   expect salvaged(each("", "S", "SYNC", "STR1", "RIFF and so on"), []) == "no total"
 }
 
-test "a block has the steps that a decoder gives it" {
+test "a block has the number and the steps that a decoder gives it" {
+  bytes = each(recording(), numbered_recording())
   var decoder = staircase.Decoder.new()
-  decoder.push(recording())
-  for finding in findings_of(recording(), 1000).findings {
+  decoder.push(bytes)
+  for finding in findings_of(bytes, 1000).findings {
     expect finding is :block(_, block) and decoder.next() == block
   }
 }
@@ -188,4 +192,44 @@ test "a block with impossible contents is dropped, even with the right checksums
 test "an end mark that's before the last sample gives no total" {
   bytes = concat([restart_frame(0, 3, three_samples), restart_frame(2, 0, [])])
   expect salvaged(bytes, [7, 8, 11]) == "gives 0..3, no total"
+}
+
+test "a recording with a first number is whole, and nothing before that is missing" {
+  expect salvaged(numbered_recording(), signal(), from: 100_000)
+    == "gives 100000..150000, total 150000, whole"
+  expect salvaged(encode_numbered([], interval, 100_000), []) == "total 100000, whole"
+
+  first = 5_000_000_000
+  expect salvaged(encode_numbered(signal(10_000), 4096, first), signal(), from: first)
+    == "gives 5000000000..5000010000, total 5000010000, whole"
+}
+
+test "damage is reported by the recording's own numbers" {
+  bytes = flipped(numbered_recording(), frame_at(numbered_recording(), 118_784).start + 100)
+  expect decode(bytes) fails _
+  expect salvaged(bytes, signal(), from: 100_000)
+    == "gives 100000..118784, missing 118784..131072, gives 131072..150000, total 150000"
+}
+
+test "a lost beginning is missing from the first number on" {
+  whole = numbered_recording()
+  bytes = each(flipped(whole, each(0..40)), copy whole[each(1, frame_at(whole, 114_688).start)..])
+  expect decode(bytes) fails _
+  expect salvaged(bytes, signal(), piece_size: 7, from: 100_000)
+    == "missing 100000..114688, gives 114688..150000, total 150000"
+}
+
+test "an end mark alone says which numbers were recorded" {
+  expect salvaged(pieces(numbered_recording())[4], []) == "missing 100000..150000, total 150000"
+  expect salvaged(concat(["x", encode_numbered([], interval, 100_000)]), []) == "total 100000"
+}
+
+test "a section or an end mark that's before its own first number is damage" {
+  bytes = concat([restart_frame(4, 3, three_samples, first: 9), restart_frame(7, 0, [], first: 9)])
+  expect salvaged(bytes, []) == "no total"
+}
+
+test "a stray mark just before the end mark doesn't hide it" {
+  bytes = concat([pieces(recording())[0], each("SYN", "SYNF"), pieces(recording())[4]])
+  expect salvaged(bytes, signal()) == "gives 0..16384, missing 16384..50000, total 50000"
 }
