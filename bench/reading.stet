@@ -10,17 +10,17 @@ const hour = 3600 * instrument.samples_per_second
 const range_size = 1000
 
 // The median is what has to be fast, since a busy machine can hold up any one read.
-fn are_ranges_fast(interval: Int) -> Bool {
+fn are_ranges_fast(interval: Int, first: Int) -> Bool {
   var channel = Channel.new(:two_levels, 1), rng = random.new(1)
   second = channel.record(instrument.samples_per_second)
-  var encoder = Encoder.with_restarts(interval), bytes = List<u8>()
+  var encoder = Encoder.numbered(interval, first), bytes = List<u8>()
   for _ in 0..hour by second.size { encoder.push(second, edit bytes) }
   encoder.finish(edit bytes)
 
   var times = List<Duration>()
   for start in List.filled_by(1000, _ => rng.below(hour - range_size)) + [0, hour - range_size] {
     began = Clock.monotonic()
-    samples = staircase.read_range(bytes, start, start + range_size)
+    samples = staircase.read_range(bytes, first + start, first + start + range_size)
     times.push(Clock.monotonic() - began)
     if samples != List.filled_by(range_size, at => second[(start + at) % second.size]) {
       panic("the samples from {start} differ")
@@ -29,13 +29,15 @@ fn are_ranges_fast(interval: Int) -> Bool {
 
   times.sort()
   median = times[times.size / 2]
-  Console.print("a range takes {median}, and at most {times[times.size - 1]}")
+  Console.print(
+    "numbered from {first}, a range takes {median}, and at most {times[times.size - 1]}"
+  )
   median < 10ms
 }
 
 // A sound header that promises the largest payload, so that salvage has to check 64 KB for each.
-fn false_start() -> List<u8> {
-  var header = concat(["SYNC", [u8(0); 12], [u8(1), 0, 0xff, 0xff]])
+fn false_start(restart_point: [u8]) -> List<u8> {
+  var header = concat([restart_point, [u8(1), 0, 0xff, 0xff]])
   header.put_le32(crc.crc32c(0, header))
   header
 }
@@ -72,10 +74,12 @@ fn is_salvage_linear(name: Str, pattern: [u8]) -> Bool {
 fn main() -> u8 {
   var rng = random.new(1)
   results = [
-    are_ranges_fast(16_384),
+    are_ranges_fast(16_384, first: 0),
+    are_ranges_fast(16_384, first: (1 << 62) - 1),
     is_salvage_linear("noise", List.filled_by(1 << 16, _ => u8(rng.below(256)))),
     is_salvage_linear("marks", "SYNC"),
-    is_salvage_linear("false starts", false_start()),
+    is_salvage_linear("false starts", false_start(concat(["SYNC", [u8(0); 12]]))),
+    is_salvage_linear("numbered false starts", false_start(concat(["SYNF", [u8(1); 20]]))),
     is_salvage_linear("one section", staircase.encode_with_restarts([1, 2, 3], 4096)),
   ]
 

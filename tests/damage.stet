@@ -1,28 +1,33 @@
-// Damages recordings at random, and holds all three readers to what the ticket on restart points
-// says. test/damage.sh runs it.
+// Damages recordings at random, and holds all three readers to what the tickets on restart points
+// and first numbers say. test/damage.sh runs it, and test/numbered_damage.sh runs it with an
+// argument, which gives the recordings first numbers.
 //
 // The model has no checksums and parses no damaged bytes. It just looks in them for the frames that
 // were written.
 
 import random
-import ../staircase { Encoder, Salvager, block_size }
+import ../staircase { Decoder, Encoder, Salvager, block_size }
 import ./generated { any_signal }
 import ./plain { Frame }
 
 const recording_count = 300
 const damages_per_recording = 60
 
-data Written { samples: List<i32>, bytes: List<u8>, frames: List<Frame> }
+data Written { first: Int, samples: List<i32>, bytes: List<u8>, frames: List<Frame> }
 
 fn Written.bytes_of(self, first: Frame, last: Frame) -> [u8] { @bytes[first.start..last.end] }
+
+fn Written.has(self, block: staircase.DecodedBlock) -> Bool {
+  @samples[block.first - @first..].starts_with(block.samples)
+}
 
 // Each run is a block or is missing.
 data Outcome { runs: List<(Bool, Int, Int)> = [], total: Int? = none, is_whole: Bool = false }
 
 fn expected(written: Written, bytes: [u8]) -> Outcome {
-  var outcome = Outcome { is_whole: bytes == written.bytes }, reached = 0
+  var outcome = Outcome { is_whole: bytes == written.bytes }, reached = written.first
   for at in 0..bytes.size {
-    if not bytes[at..].starts_with("SYNC") { continue }
+    if not bytes[at..].starts_with("SYN") { continue }
     for index, opening in written.frames {
       if not opening.restarts or opening.first < reached { continue }
       for frame in written.frames[index..] {
@@ -58,7 +63,7 @@ fn salvaged(written: Written, bytes: [u8], piece_size: Int, edit rng: random.Rng
     match finding {
       :missing(start, end) => outcome.runs.push((false, start, end))
       :block(first, block) => {
-        if not written.samples[first..].starts_with(block.samples) { return none }
+        if block.first != first or not written.has(block) { return none }
         outcome.runs.push((true, first, first + block.samples.size))
       }
     }
@@ -69,11 +74,24 @@ fn salvaged(written: Written, bytes: [u8], piece_size: Int, edit rng: random.Rng
 
 fn is_range_right(written: Written, bytes: [u8], start: Int, end: Int) -> Bool {
   found: List<i32>? = staircase.read_range(bytes, start, end) catch _ { none }
-  if end > written.samples.size { return found is none }
+  if start < written.first or end > written.first + written.samples.size { return found is none }
   first = written.frames.last_where(frame => frame.restarts and frame.first <= start)
   last = written.frames.last_where(frame => frame.first < end)
   needed = written.bytes_of(first else panic("no section"), last else panic("no block"))
-  found == if bytes.contains(needed) { copy written.samples[start..end] } else { none }
+  wanted = written.samples[start - written.first..end - written.first]
+  found == if bytes.contains(needed) { copy wanted } else { none }
+}
+
+// Whether each block that a decoder gives before it stops has the number that it was written with.
+fn are_numbers_right(written: Written, bytes: [u8]) -> Bool {
+  var decoder = Decoder.new()
+  decoder.push(bytes)
+  for frame in written.frames {
+    block = (decoder.next() catch _ { none }) else break
+    if block.first != frame.first or not written.has(block) { return false }
+  }
+
+  true
 }
 
 fn is_read_rightly(written: Written, bytes: [u8], edit rng: random.Rng) -> Bool {
@@ -83,11 +101,15 @@ fn is_read_rightly(written: Written, bytes: [u8], edit rng: random.Rng) -> Bool 
   }
 
   for _ in 0..4 {
-    start = rng.below(written.samples.size)
+    start = written.first + rng.below(written.samples.size)
     if not is_range_right(written, bytes, start, start + 1 + rng.below(1 << rng.below(14))) {
       return false
     }
   }
+
+  before = written.first - 1 - rng.below(3)
+  if before >= 0 and not is_range_right(written, bytes, before, before + 2) { return false }
+  if not are_numbers_right(written, bytes) { return false }
 
   decoded: List<i32>? = staircase.decode(bytes) catch _ { none }
   decoded == if outcome.is_whole { copy written.samples } else { none }
@@ -118,7 +140,13 @@ fn damaged(written: Written, bytes: [u8], edit rng: random.Rng) -> List<u8> {
   }
 }
 
-fn any_recording(seed: Int, edit rng: random.Rng) -> Written {
+// Half of them are at a multiple of the interval, or next to one.
+fn any_first_number(interval: Int, edit rng: random.Rng) -> Int {
+  number = 1 + rng.below(1 << rng.below(62))
+  if rng.chance(0.5) { number } else { number.round_up(interval) + rng.below(3) - 1 }
+}
+
+fn any_recording(seed: Int, is_numbered: Bool, edit rng: random.Rng) -> Written {
   // A constant signal's sections differ in nothing but their numbers and checksums.
   samples = if seed % 5 == 0 {
     List.filled(rng.between(1, 6) * block_size, i32(seed))
@@ -126,22 +154,24 @@ fn any_recording(seed: Int, edit rng: random.Rng) -> Written {
     any_signal(seed, 5 * block_size)
   }
 
-  var encoder = Encoder.with_restarts(rng.between(1, 3) * block_size), bytes = List<u8>()
+  interval = rng.between(1, 3) * block_size
+  first = if is_numbered { any_first_number(interval, edit rng) } else { 0 }
+  var encoder = Encoder.numbered(interval, first), bytes = List<u8>()
   for piece in samples.chunks(1 << rng.between(8, 15)) {
     encoder.push(piece, edit bytes)
     if rng.chance(0.5) { encoder.flush(edit bytes) }
   }
 
   encoder.finish(edit bytes)
-  Written { samples, frames: plain.restart_frames(bytes), bytes }
+  Written { first, samples, frames: plain.restart_frames(bytes), bytes }
 }
 
-// The ticket's third case, which is for any one bit of a block.
-fn survives_every_flip(edit rng: random.Rng) -> Bool {
+// Flips each bit of the frames that have these numbers.
+fn survives_every_flip(first: Int, numbers: [Int], edit rng: random.Rng) -> Bool {
   samples = List.filled_by(50_000, i => i32(400 * (i / 500 % 2) + i * i % 7))
-  bytes = staircase.encode_with_restarts(samples, 16_384)
-  written = Written { samples, frames: plain.restart_frames(bytes), bytes }
-  for frame in written.frames.filter(frame => frame.first is 20_480 | 49_152 | 50_000) {
+  bytes = staircase.encode_numbered(samples, 16_384, first)
+  written = Written { first, samples, frames: plain.restart_frames(bytes), bytes }
+  for frame in written.frames.filter(frame => numbers.has(frame.first)) {
     for bit in 8 * frame.start..8 * frame.end {
       var changed = copy bytes
       changed[bit / 8] ^= u8(1) << (bit % 8)
@@ -153,10 +183,11 @@ fn survives_every_flip(edit rng: random.Rng) -> Bool {
 }
 
 fn main() -> u8 {
+  is_numbered = Env.args().size > 0
   var wrong = List<Text>()
   for seed in 0..recording_count {
     var rng = random.new(seed)
-    written = any_recording(seed, edit rng)
+    written = any_recording(seed, is_numbered, edit rng)
     for trial in 0..damages_per_recording {
       var bytes = copy written.bytes
       for _ in 0..trial % 5 { bytes = damaged(written, bytes, edit rng) }
@@ -165,7 +196,13 @@ fn main() -> u8 {
   }
 
   var rng = random.new(0)
-  if not survives_every_flip(edit rng) { wrong.push("a flipped bit") }
+  survives = if is_numbered {
+    survives_every_flip(100_000, [100_000, 150_000], edit rng)
+  } else {
+    survives_every_flip(0, [20_480, 49_152, 50_000], edit rng)
+  }
+
+  if not survives { wrong.push("a flipped bit") }
   for name in wrong { Log.line("a reader is wrong on {name}") }
   if wrong.is_empty() { 0 } else { 1 }
 }
