@@ -1,7 +1,7 @@
 // Rules that take more than one call to state. Nothing has to run these, since they're proved.
 
 import ./coder/recordings
-import ./staircase { decode, encode, encode_with_restarts }
+import ./staircase { decode, encode, encode_numbered, encode_with_restarts }
 
 // Every sample comes back exactly.
 pub fn decoding_undoes_encoding(samples: [i32]) -> Bool {
@@ -16,6 +16,14 @@ pub fn decoding_undoes_encoding_with_restarts(samples: [i32], interval: Int) -> 
   claim succeeds and result
 
   decode(encode_with_restarts(samples, interval)) == samples
+}
+
+// And whatever number the samples start from.
+pub fn decoding_undoes_numbered_encoding(samples: [i32], interval: Int, first: Int) -> Bool {
+  require interval > 0, interval % 4096 == 0, 0 <= first <= 1 << 62
+  claim succeeds and result
+
+  decode(encode_numbered(samples, interval, first)) == samples
 }
 
 // A recording that's cut short anywhere is refused.

@@ -53,6 +53,16 @@ pub type Salvager {
   claim if @held is some(held) { held.first == @reached and is_countable(held) }
   claim @sections.given == @given + if @held is some(held) { held.samples } else { [] }
 
+  // Until it finds damage, nothing is missing.
+  claim if not @sections.is_damaged {
+    @held is none
+      and if @reached is some(reached) {
+        @given.size > 0 and reached == @sections.next_number()
+      } else {
+        @given.size == 0
+      }
+  }
+
 pub fn Salvager.new() -> Salvager {
   claim result.reached is none, result.given == [], result.sections.received == []
   claim never panics
@@ -79,10 +89,17 @@ pub fn Salvager.next(edit self) -> Finding? {
 }
 
 // Whether it has just given a finding that carries on from the last, or has given none and stayed
-// where it was. A missing run leaves a block held, which has to come next.
+// where it was. A missing run leaves a block held, which has to come next. Until there's
+// damage, it only gives blocks, with the numbers that a Decoder does.
 spec fn Salvager.follows(self, before: Salvager, found: Finding?) -> Bool {
   @sections.received == before.sections.received
     and @given == before.given + samples_in(found)
+    and (@sections.is_damaged or not before.sections.is_damaged)
+    and (if found is some(:block(first, block)) { block.first == first })
+    and (if not @sections.is_damaged and found is some(finding) {
+      finding is :block(first, _)
+        and first == first_number_of(@sections.received) + before.given.size
+    })
     and if found is some(finding) {
       (before.reached else @sections.frames.first_number()) == finding.start() < finding.end()
         and finding.end() == @reached
@@ -110,6 +127,12 @@ pub fn Salvager.finish(take self) -> Ending {
       == @given + result.findings.flat_map(finding => samples_in(finding))
   }
 
+  claim if result.is_whole {
+    recordings.samples_of(@sections.received) is some(samples)
+      and result.total == first_number_of(@sections.received) + samples.size
+      and start == first_number_of(@sections.received) + @given.size
+  }
+
   claim never panics except [frames.count_overflow]
   claim terminates
 
@@ -123,6 +146,13 @@ pub fn Salvager.finish(take self) -> Ending {
         and (first.held is none or findings[0] is :block(_, _))
     } else {
       salvager.held == first.held and salvager.reached == first.reached
+    }
+
+    invariant if not salvager.sections.is_damaged {
+      not first.sections.is_damaged
+        and if findings.first() is some(earliest) {
+          earliest.start() == first_number_of(first.sections.received) + first.given.size
+        }
     }
 
     invariant salvager.sections.received == first.sections.received
@@ -189,6 +219,9 @@ type Sections {
 }
   // Until it finds damage, it's just where a Decoder would be.
   claim @is_damaged or (not @is_seeking and recordings.read(@received) == @reading().advanced())
+  claim @is_damaged or @reading().is_counting(@received)
+
+spec fn Sections.next_number(self) -> Int { first_number_of(@received) + @given.size }
 
 spec fn Sections.reading(self) -> Reading {
   Reading {
@@ -215,7 +248,11 @@ fn Sections.push(edit self, bytes: [u8]) {
 
 // Skips any section that starts before `reached`, or before its own recording does.
 fn Sections.next(edit self, reached: Int, has_all_bytes: Bool) -> DecodedBlock? {
-  claim @received == old @received
+  claim @received == old @received, @is_damaged or not old @is_damaged
+  claim if not @is_damaged and result is some(block) {
+    block.first == (old self).next_number() and @frames.first_number() == first_number_of(@received)
+  }
+
   claim if result is some(block) {
     block.first >= max(reached, @frames.first_number())
       and is_countable(block)
@@ -233,12 +270,14 @@ fn Sections.next(edit self, reached: Int, has_all_bytes: Bool) -> DecodedBlock? 
     invariant @frames.unsearched_size() <= (old self).frames.unsearched_size()
     invariant @is_damaged
       or (not @is_seeking and recordings.read(@received) == @reading().advanced())
+    invariant @is_damaged or (not old @is_damaged and @reading().is_counting(@received))
     decreases (@frames.unsearched_size(), Int(not @is_seeking))
 
     if @is_seeking and not @frames.seek_restart() { return none }
     @is_seeking = false
 
     proof frames.waiting_lasts(@frames.place())
+    proof if not @is_damaged { frames.next_keeps_numbers(@frames.place(), @received) }
     (found, has_failed) = (@frames.next(), false) catch _ { (none, true) }
     if @frames.end_mark() is some(mark) { @end_mark = mark }
     if found is some(frame) {

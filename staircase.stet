@@ -16,7 +16,7 @@ part ranges, salvage
 import ./coder/backlog { Backlog }
 import ./coder/block { Block }
 import ./coder/differences { Differences }
-import ./coder/frames
+import ./coder/frames { first_number_of }
 import ./coder/layout
 import ./coder/parsing
 import ./coder/planner
@@ -48,7 +48,7 @@ pub BadFirstNumber is Shown {
 
 // Returns a whole recording of one channel's samples.
 pub fn encode(samples: [i32]) -> List<u8> {
-  claim recordings.samples_of(result) == samples
+  claim recordings.samples_of(result) == samples, first_number_of(result) == 0
   claim never panics
   claim terminates
 
@@ -62,7 +62,10 @@ pub fn encode(samples: [i32]) -> List<u8> {
 // can be read with no earlier bytes.
 pub fn encode_with_restarts(samples: [i32], interval: Int) -> List<u8> fails BadInterval {
   claim succeeds == (interval > 0 and interval % 4096 == 0)
-  claim if succeeds { recordings.samples_of(result) == samples }
+  claim if succeeds {
+    recordings.samples_of(result) == samples and first_number_of(result) == 0
+  }
+
   claim never panics
   claim terminates
 
@@ -77,7 +80,10 @@ pub fn encode_with_restarts(samples: [i32], interval: Int) -> List<u8> fails Bad
 pub fn encode_numbered(samples: [i32], interval: Int, first: Int) -> List<u8>
     fails BadInterval | BadFirstNumber {
   claim succeeds == (interval > 0 and interval % 4096 == 0 and 0 <= first <= 1 << 62)
-  claim if succeeds { recordings.samples_of(result) == samples }
+  claim if succeeds {
+    recordings.samples_of(result) == samples and first_number_of(result) == first
+  }
+
   claim never panics
   claim terminates
 
@@ -139,8 +145,10 @@ pub unique type Encoder {
   // What's held back never runs past a restart point.
   claim @backlog.size <= @frames.room()
 
+spec fn Encoder.first_number(self) -> Int { @frames.first_number() }
+
 pub fn Encoder.new() -> Encoder {
-  claim result.given == [], result.sent == []
+  claim result.given == [], result.sent == [], result.first_number() == 0
   claim never panics
   claim terminates
 
@@ -150,7 +158,10 @@ pub fn Encoder.new() -> Encoder {
 // Makes an encoder that puts a restart point at each multiple of `interval` samples.
 pub fn Encoder.with_restarts(interval: Int) -> Encoder fails BadInterval {
   claim succeeds == (interval > 0 and interval % 4096 == 0)
-  claim if succeeds { result.given == [] and result.sent == [] }
+  claim if succeeds {
+    result.given == [] and result.sent == [] and result.first_number() == 0
+  }
+
   claim never panics
   claim terminates
 
@@ -162,7 +173,10 @@ pub fn Encoder.with_restarts(interval: Int) -> Encoder fails BadInterval {
 // then at each number that's a multiple of `interval`.
 pub fn Encoder.numbered(interval: Int, first: Int) -> Encoder fails BadInterval | BadFirstNumber {
   claim succeeds == (interval > 0 and interval % 4096 == 0 and 0 <= first <= 1 << 62)
-  claim if succeeds { result.given == [] and result.sent == [] }
+  claim if succeeds {
+    result.given == [] and result.sent == [] and result.first_number() == first
+  }
+
   claim never panics
   claim terminates
 
@@ -173,6 +187,7 @@ pub fn Encoder.numbered(interval: Int, first: Int) -> Encoder fails BadInterval 
 
 pub fn Encoder.push(edit self, samples: [i32], edit out: List<u8>) {
   claim @given == old @given + samples, grew_alike(old out, out, old @sent, @sent)
+  claim @first_number() == (old self).first_number()
   claim never panics
   claim terminates
 
@@ -192,14 +207,24 @@ pub fn Encoder.push(edit self, samples: [i32], edit out: List<u8>) {
 pub fn Encoder.flush(edit self, edit out: List<u8>) {
   claim @given == old @given, grew_alike(old out, out, old @sent, @sent)
   claim recordings.read(@sent) is some(found) and found.samples == @given, @backlog.size == 0
+  claim @first_number() == (old self).first_number()
   claim never panics
   claim terminates
 
   if @backlog.size == 0 { return }
+  spec before = Reading {
+    place: @frames.place(),
+    codebook: @codebook,
+    last_sample: @last_sample,
+    samples: @given[..@given.size - @backlog.size],
+  }
+
+  prove recordings.read(@sent) == before
   var block = Block.new()
   @backlog.drain(edit block)
 
-  if @frames.is_at_restart() {
+  restarts = @frames.is_at_restart()
+  if restarts {
     if @forgotten is none { @forgotten = @codebook }
     (@codebook, @last_sample) = (Codebook {}, none)
   }
@@ -214,13 +239,25 @@ pub fn Encoder.flush(edit self, edit out: List<u8>) {
 
   spec added = out[(old out).size..]
   proof recordings.cuts_make_no_difference(@sent, added)
-  proof unfold @frames.place().next()
+  spec contents = frames.Contents { restarts, count: block.size, payload }
+  spec after = Reading {
+    place: @frames.place(),
+    codebook: @codebook,
+    last_sample: @last_sample,
+    samples: @given,
+  }
+
+  prove before.with_more(added).place.next() == :frame(contents, after.place)
+  prove before.with_more(added).after_block(contents, after.place) == after
+  prove after.advanced() == after by { unfold @frames.place().next() }
+  prove before.with_more(added).advanced() == after
   @sent = proof_only(@sent + added)
 }
 
 // Writes the samples that were held back, and marks the end of the recording.
 pub fn Encoder.finish(take self, edit out: List<u8>) {
   claim (old out).is_prefix_of(out), recordings.samples_of(@sent + out[(old out).size..]) == @given
+  claim first_number_of(@sent + out[(old out).size..]) == @first_number()
   claim never panics
   claim terminates
 
@@ -229,6 +266,7 @@ pub fn Encoder.finish(take self, edit out: List<u8>) {
   spec flushed = out.size
   encoder.frames.finish(edit out)
   proof recordings.cuts_make_no_difference(encoder.sent, out[flushed..])
+  proof recordings.first_number_lasts(encoder.sent + out[flushed..])
 }
 
 // Whether two lists have had the same bytes added to their ends.
@@ -298,6 +336,7 @@ pub type Decoder {
 }
   // Reading on from here comes to the same as reading all the bytes from their start.
   claim recordings.read(@received) == if @damage is none { @reading().advanced() } else { none }
+  claim if @damage is none { @reading().is_counting(@received) }
 
 spec fn Decoder.reading(self) -> Reading {
   Reading {
@@ -349,6 +388,11 @@ pub fn Decoder.next(edit self) -> DecodedBlock? fails Damaged {
     @given == old @given + block.samples and @unread_size() < (old self).unread_size()
   }
 
+  // Its number is the recording's first number, plus the count of the samples before it.
+  claim if succeeds and result is some(block) {
+    block.first == first_number_of(@received) + (old @given).size
+  }
+
   // It gives each sound block, and no other, whatever damage lies further on.
   claim (old self).after_sound_block()
     == if succeeds and result is not none { @reading() } else { none }
@@ -359,13 +403,18 @@ pub fn Decoder.next(edit self) -> DecodedBlock? fails Damaged {
 
   if @damage is some(damage) { fail damage }
   proof frames.waiting_lasts(@frames.place())
+  proof frames.next_keeps_numbers(@frames.place(), @received)
   next = @frames.next() catch damage {
     @damage = damage
     fail damage
   }
 
   frame = try next
-  first = Int.of(frame.number) else frames.count_overflow()
+  first = Int.of(frame.number) else {
+    prove @given.size >= 1 << 62  // No forged number can bring it here any sooner.
+    frames.count_overflow()
+  }
+
   block = @context.read(frame, first) else {
     @damage = :bad_block(frame.offset)
     fail :bad_block(frame.offset)
@@ -399,6 +448,7 @@ fn Context.read(edit self, frame: frames.Frame, first: Int) -> DecodedBlock? {
     parsed == parsing.Payload { samples: block.samples, codebook: @codebook }
       and @last_sample == block.samples.last()
       and block.first == first
+      and block.samples.size == frame.count
   }
 
   if frame.restarts { self = Context {} }

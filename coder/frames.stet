@@ -82,6 +82,28 @@ pub spec fn Place.with_more(self, bytes: [u8]) -> Place {
   Place { ..self, unread: @unread + bytes }
 }
 
+// The number of a recording's first sample, as its first bytes give it.
+pub spec fn first_number_of(bytes: [u8]) -> Int {
+  if bytes.size >= numbered_size and bytes[..4] == numbered_mark.bytes {
+    eight_bytes(bytes, 16)
+  } else {
+    0
+  }
+}
+
+// Whether it has yet to read any of these bytes, or has taken its first number from them.
+pub spec fn Place.opens(self, bytes: [u8]) -> Bool {
+  if @stage is :before_signature { return @unread == bytes }
+  bytes.size >= 4
+    and (bytes.size >= numbered_size or bytes[..4] != numbered_mark.bytes)
+    and @chain.first == first_number_of(bytes)
+}
+
+// How many samples its numbers say that it has passed.
+pub spec fn Place.sample_count(self) -> Int {
+  if @stage is :before_signature { 0 } else { Int(@chain.number) - @chain.first }
+}
+
 pub spec data Contents { restarts: Bool, count: Int, payload: List<u8> }
 
 // What comes next in a recording.
@@ -139,8 +161,11 @@ pub spec type Framing = damaged | partial | whole(Contents, Int, Chain)
 pub spec fn Chain.frame_at(self, bytes: [u8]) -> Framing {
   opaque
 
-  claim if result is :whole(contents, size, _) {
-    0 <= contents.count <= max_samples and header_size + checksum_size <= size <= bytes.size
+  claim if result is :whole(contents, size, after) {
+    0 <= contents.count <= max_samples
+      and header_size + checksum_size <= size <= bytes.size
+      and after.first == @first
+      and after.number == @number +% u64(contents.count)
   }
 
   if bytes.size < header_size { return :partial }
@@ -200,6 +225,8 @@ pub spec fn Writer.place(self) -> Place {
   Place { stage: :in_frames, chain: @chain, unread: [] }
 }
 
+pub spec fn Writer.first_number(self) -> Int { @chain.first }
+
 pub fn Writer.new() -> Writer { Writer { interval: none, chain: Chain {} } }
 
 pub fn Writer.with_restarts(interval: Interval, first: FirstNumber = 0) -> Writer {
@@ -222,7 +249,7 @@ pub fn Writer.room(self) -> SampleCount {
 pub fn Writer.put(edit self, count: SampleCount, payload: [u8], edit out: List<u8>) {
   require payload.size <= 0xffff
   spec before = (old self).place()
-  claim (old out).is_prefix_of(out)
+  claim (old out).is_prefix_of(out), @first_number() == (old self).first_number()
   claim if count > 0 {
     contents = Contents { restarts: (old self).is_at_restart(), count, payload }
     before.with_more(out[(old out).size..]).next() == :frame(contents, @place())
@@ -303,6 +330,7 @@ pub fn Chain.read(edit self, bytes: [u8], offset: Int) -> Frame? fails Damaged {
       and result is some(frame)
       and frame.contents() == contents
       and frame.size == size
+      and frame.number == old @number
       and self == after
   }
 
@@ -413,7 +441,9 @@ pub fn Reader.next(edit self) -> Frame? fails Damaged {
   claim @unsearched_size() <= (old self).unsearched_size()
   claim if succeeds and result is none { @is_drained() }
   claim if succeeds and result is some(frame) {
-    frame.count > 0 and @unsearched_size() < (old self).unsearched_size()
+    frame.count > 0
+      and @unsearched_size() < (old self).unsearched_size()
+      and frame.number == @first_number() + (old self).place().sample_count()
   }
 
   claim match (old self).place().next() {

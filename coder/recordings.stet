@@ -22,6 +22,11 @@ pub spec data Reading { place: Place, codebook: Codebook, last_sample: i32?, sam
 
 pub spec fn Reading.has_ended(self) -> Bool { @place.stage is :ended and @place.unread.size == 0 }
 
+// Whether the next sample's number is these bytes' first number, plus all the samples so far.
+pub spec fn Reading.is_counting(self, bytes: [u8]) -> Bool {
+  @place.opens(bytes) and @place.sample_count() == @samples.size
+}
+
 pub spec fn Reading.with_more(self, bytes: [u8]) -> Reading {
   Reading { ..self, place: @place.with_more(bytes) }
 }
@@ -72,6 +77,29 @@ pub proof fn advancing_ignores_cuts(start: Reading, more: [u8]) {
   if start.place.next() is :frame(contents, place)
       and start.after_block(contents, place) is some(after) {
     advancing_ignores_cuts(after, more)
+  }
+}
+
+// All that's read has the first number that the bytes begin with.
+pub proof fn first_number_lasts(bytes: [u8]) {
+  claim if read(bytes) is some(found) { found.place.opens(bytes) }
+
+  place = Place { stage: :before_signature, chain: Chain {}, unread: bytes }
+  advancing_keeps_first_number(
+    Reading { place, codebook: Codebook {}, last_sample: none, samples: [] },
+    bytes,
+  )
+}
+
+proof fn advancing_keeps_first_number(start: Reading, bytes: [u8]) {
+  require start.place.opens(bytes)
+  decreases start.place.unread.size
+  claim if start.advanced() is some(found) { found.place.opens(bytes) }
+
+  frames.next_keeps_numbers(start.place, bytes)
+  if start.place.next() is :frame(contents, place)
+      and start.after_block(contents, place) is some(after) {
+    advancing_keeps_first_number(after, bytes)
   }
 }
 

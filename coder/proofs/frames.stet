@@ -13,3 +13,17 @@ pub proof fn next_ignores_cuts(place: Place, more: [u8]) {
 pub proof fn waiting_lasts(place: Place) {
   claim if place.next() is :waiting(after) { after.next() == :waiting(after) }
 }
+
+// The first number is read once, and each block's samples are counted on from it.
+pub proof fn next_keeps_numbers(place: Place, bytes: [u8]) {
+  require place.opens(bytes)
+  claim match place.next() {
+    :damaged => true
+    :waiting(after) => after.opens(bytes) and after.sample_count() == place.sample_count()
+    :frame(contents, after) => after.opens(bytes)
+      and after.stage is :in_frames
+      and if after.chain.first + place.sample_count() <= Int.max_value() {
+        after.sample_count() == place.sample_count() + contents.count
+      }
+  }
+}
