@@ -101,8 +101,12 @@ spec fn Salvager.follows(self, before: Salvager, found: Finding?) -> Bool {
         and first == first_number_of(@sections.received) + before.given.size
     })
     and if found is some(finding) {
-      (before.reached else @sections.frames.first_number()) == finding.start() < finding.end()
-        and finding.end() == @reached
+      finding.start() < finding.end() == @reached
+        and (if before.reached is some(reached) {
+          finding.start() == reached
+        } else {
+          frames.is_stated(@sections.received, finding.start())
+        })
         and (finding is :missing(_, _)) == (@held is not none)
         and (before.held is none or finding is :block(_, _))
     } else {
@@ -119,6 +123,7 @@ pub fn Salvager.finish(take self) -> Ending {
     start,
     result.total else result.findings.last()?.end() else start,
   )
+  claim if @reached is none { frames.is_stated(@sections.received, start) }
   claim if @held is not none { result.findings.first() is some(:block(_, _)) }
 
   // Ordinary decoding would have given just the samples that salvage has.
@@ -142,6 +147,8 @@ pub fn Salvager.finish(take self) -> Ending {
     invariant if findings.last() is some(last) {
       salvager.reached is some(end)
         and account_for(findings, first.reached else findings[0].start(), end)
+        and (first.reached is not none
+          or frames.is_stated(first.sections.received, findings[0].start()))
         and (last is :missing(_, _)) == (salvager.held is not none)
         and (first.held is none or findings[0] is :block(_, _))
     } else {
@@ -220,6 +227,8 @@ type Sections {
   // Until it finds damage, it's just where a Decoder would be.
   claim @is_damaged or (not @is_seeking and recordings.read(@received) == @reading().advanced())
   claim @is_damaged or @reading().is_counting(@received)
+  claim @frames.received == @received
+  claim if @end_mark is some(mark) { frames.is_stated(@received, mark.first) }
 
 spec fn Sections.next_number(self) -> Int { first_number_of(@received) + @given.size }
 
@@ -242,6 +251,7 @@ fn Sections.push(edit self, bytes: [u8]) {
 
   proof recordings.cuts_make_no_difference(@received, bytes)
   proof recordings.advancing_ignores_cuts(@reading(), bytes)
+  proof if @end_mark is some(mark) { frames.stating_lasts(@received, bytes, mark.first) }
   @frames.push(bytes)
   @received = proof_only(@received + bytes)
 }
@@ -266,7 +276,8 @@ fn Sections.next(edit self, reached: Int, has_all_bytes: Bool) -> DecodedBlock? 
   claim terminates
 
   loop {
-    invariant @received == old @received, @given == old @given
+    invariant @received == old @received, @given == old @given, @frames.received == @received
+    invariant if @end_mark is some(mark) { frames.is_stated(@received, mark.first) }
     invariant @frames.unsearched_size() <= (old self).frames.unsearched_size()
     invariant @is_damaged
       or (not @is_seeking and recordings.read(@received) == @reading().advanced())

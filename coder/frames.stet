@@ -91,6 +91,11 @@ pub spec fn first_number_of(bytes: [u8]) -> Int {
   }
 }
 
+// Whether a first number is 0, or is one that a restart point somewhere in the bytes has.
+pub spec fn is_stated(bytes: [u8], first: Int) -> Bool {
+  first == 0 or any at in 0..bytes.size { first_number_of(bytes[at..]) == first }
+}
+
 // Whether it has yet to read any of these bytes, or has taken its first number from them.
 pub spec fn Place.opens(self, bytes: [u8]) -> Bool {
   if @stage is :before_signature { return @unread == bytes }
@@ -321,6 +326,7 @@ pub spec fn Frame.contents(self) -> Contents {
 // Reads the frame that the bytes begin with, or returns none if they don't have all of it. `offset`
 // is where they are in the recording.
 pub fn Chain.read(edit self, bytes: [u8], offset: Int) -> Frame? fails Damaged {
+  claim @first == old @first
   claim if succeeds and result is some(frame) { 2 * checksum_size <= frame.size <= bytes.size }
   claim if succeeds and result is none { bytes.size < 0xffff + 36 }
   claim match (old self).frame_at(bytes) {
@@ -362,7 +368,10 @@ pub data Restart { at: Size, chain: Chain }
 // Finds the first restart point that begins in `from..to`, and has a whole and sound header.
 pub fn find_restart(bytes: [u8], from: Size, to: Size) -> Restart? {
   require from <= to <= bytes.size
-  claim if result is some(found) { from <= found.at < to }
+  claim if result is some(found) {
+    from <= found.at < to and found.chain.first == first_number_of(bytes[found.at..])
+  }
+
   claim never panics
   claim terminates
 
@@ -412,9 +421,12 @@ pub type Reader {
   offset: Int = 0,     // How much of the recording has been read.
   chain: Chain = Chain {},
   stage: Stage = :before_signature,
+  pub readonly received: ProofOnly<List<u8>> = proof_only([]),  // All that's been pushed.
 } where used <= buffer.size and searched <= buffer.size
   claim @used - checksum_size <= @searched <= @used + 1
   claim if @stage is :before_signature { @used == 0 and @searched == 0 }
+  claim @buffer.size <= @received.size and @buffer == @received[@received.size - @buffer.size..]
+  claim is_stated(@received, @chain.first)
 
 // Reading and seeking both bring this down, so a reader can't go round in circles.
 pub spec fn Reader.unsearched_size(self) -> Int { @buffer.size - @searched }
@@ -429,11 +441,13 @@ pub spec fn Reader.place(self) -> Place {
 pub fn Reader.new() -> Reader { Reader {} }
 
 pub fn Reader.push(edit self, bytes: [u8]) {
-  claim @place() == (old self).place().with_more(bytes)
+  claim @place() == (old self).place().with_more(bytes), @received == old @received + bytes
 
   // Waiting until half is spent keeps the cost of moving the rest in proportion to the input.
   if @searched > @buffer.size / 2 { @shrink() }
   @buffer.extend(bytes)
+  proof stating_lasts(@received, bytes, @chain.first)
+  @received = proof_only(@received + bytes)
 }
 
 // Returns the next block's frame, or none if more bytes are needed or the recording has ended.
@@ -457,6 +471,7 @@ pub fn Reader.next(edit self) -> Frame? fails Damaged {
     needed = if @buffer.starts_with(numbered_mark) { numbered_size } else { signature.size }
     start = try @buffer.slice(0, needed)
     (chain, size) = opening(start) else fail :not_a_recording
+    proof states_from(@received, @received.size - @buffer.size, chain.first)
     (@chain, @stage) = (chain, :in_frames)
     @move_to(size, searched: 0)
   }
@@ -513,6 +528,7 @@ pub fn Reader.seek_restart(edit self) -> Bool {
     return false
   }
 
+  proof states_from(@received, @received.size - @buffer.size + restart.at, restart.chain.first)
   @chain = restart.chain
   @move_to(restart.at, searched: restart.at + 1)
   true
