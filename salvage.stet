@@ -89,8 +89,8 @@ pub fn Salvager.next(edit self) -> Finding? {
 }
 
 // Whether it has just given a finding that carries on from the last, or has given none and stayed
-// where it was. A missing run leaves a block held, which has to come next. Until there's
-// damage, it only gives blocks, with the numbers that a Decoder does.
+// where it was. A missing run leaves a block held, which has to come next. Until there's damage,
+// it only gives blocks, with the numbers that a Decoder does.
 spec fn Salvager.follows(self, before: Salvager, found: Finding?) -> Bool {
   @sections.received == before.sections.received
     and @given == before.given + samples_in(found)
@@ -171,6 +171,10 @@ pub fn Salvager.finish(take self) -> Ending {
 
   if not salvager.sections.is_damaged {
     total = salvager.reached else salvager.sections.frames.first_number()
+
+    // With no damage, all the samples have been given, and counted on from the first number.
+    prove recordings.samples_of(first.sections.received) == salvager.given
+    prove total == first_number_of(first.sections.received) + salvager.given.size
     return Ending { findings, total, is_whole: true }
   }
 
@@ -251,7 +255,6 @@ fn Sections.push(edit self, bytes: [u8]) {
 
   proof recordings.cuts_make_no_difference(@received, bytes)
   proof recordings.advancing_ignores_cuts(@reading(), bytes)
-  proof if @end_mark is some(mark) { frames.stating_lasts(@received, bytes, mark.first) }
   @frames.push(bytes)
   @received = proof_only(@received + bytes)
 }

@@ -446,7 +446,6 @@ pub fn Reader.push(edit self, bytes: [u8]) {
   // Waiting until half is spent keeps the cost of moving the rest in proportion to the input.
   if @searched > @buffer.size / 2 { @shrink() }
   @buffer.extend(bytes)
-  proof stating_lasts(@received, bytes, @chain.first)
   @received = proof_only(@received + bytes)
 }
 
@@ -471,7 +470,7 @@ pub fn Reader.next(edit self) -> Frame? fails Damaged {
     needed = if @buffer.starts_with(numbered_mark) { numbered_size } else { signature.size }
     start = try @buffer.slice(0, needed)
     (chain, size) = opening(start) else fail :not_a_recording
-    proof states_from(@received, @received.size - @buffer.size, chain.first)
+    prove first_number_of(@received[@received.size - @buffer.size..]) == chain.first
     (@chain, @stage) = (chain, :in_frames)
     @move_to(size, searched: 0)
   }
@@ -528,7 +527,6 @@ pub fn Reader.seek_restart(edit self) -> Bool {
     return false
   }
 
-  proof states_from(@received, @received.size - @buffer.size + restart.at, restart.chain.first)
   @chain = restart.chain
   @move_to(restart.at, searched: restart.at + 1)
   true

@@ -96,7 +96,6 @@ proof fn advancing_keeps_first_number(start: Reading, bytes: [u8]) {
   decreases start.place.unread.size
   claim if start.advanced() is some(found) { found.place.opens(bytes) }
 
-  frames.next_keeps_numbers(start.place, bytes)
   if start.place.next() is :frame(contents, place)
       and start.after_block(contents, place) is some(after) {
     advancing_keeps_first_number(after, bytes)

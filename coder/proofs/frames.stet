@@ -27,19 +27,3 @@ pub proof fn next_keeps_numbers(place: Place, bytes: [u8]) {
       }
   }
 }
-
-pub proof fn states_from(bytes: [u8], at: Int, first: Int) {
-  require 0 <= at <= bytes.size, first_number_of(bytes[at..]) == first
-  claim is_stated(bytes, first)
-}
-
-pub proof fn stating_lasts(bytes: [u8], more: [u8], first: Int) {
-  require is_stated(bytes, first)
-  claim is_stated(bytes + more, first)
-
-  prove every at in 0..bytes.size {
-    if first != 0 and first_number_of(bytes[at..]) == first {
-      first_number_of((bytes + more)[at..]) == first
-    }
-  }
-}
