@@ -21,12 +21,12 @@ fn main() {
   for piece in samples.chunks(200) { encoder.push(piece, edit out) }
   encoder.finish(edit out)
 
-  // A decoder takes bytes in pieces of any size, and also tells you where the steps are.
+  // A decoder takes bytes in pieces of any size. It also numbers each block, and gives its steps.
   var decoder = Decoder.new()
   decoder.push(out)
   while decoder.next() is some(block) {
     if block.storage is :steps(stretches) {
-      Console.print("{block.samples.size} samples in {stretches.size} stretches")
+      Console.print("{block.samples.size} samples from {block.first}, {stretches.size} stretches")
     }
   }
 
@@ -62,7 +62,7 @@ fn main() {
   // Knowing that the bytes have ended may turn up more.
   ending = salvager.finish()
   for finding in ending.findings { report(finding) }
-  if ending.total is some(total) { Console.print("{total} in all, whole: {ending.is_whole}") }
+  if ending.total is some(total) { Console.print("ends at {total}, whole: {ending.is_whole}") }
 }
 
 fn report(finding: staircase.Finding) {
@@ -73,11 +73,33 @@ fn report(finding: staircase.Finding) {
 }
 ```
 
-- **`decode` and `Decoder`** read both kinds of recording, and refuse any damage.
+- **`decode` and `Decoder`** read every kind of recording, and refuse any damage.
 - **A `Salvager`** drops the rest of a damaged section, and goes on from the next restart point. Numbers only go up, so it skips a section that starts before where it has reached. After damage, the total is only known if the recording has restart points and its end mark is intact.
 - **`read_range`** only needs the bytes from the restart point at or before its start through its last block, so the recording may be damaged or unfinished. It decodes from that point, which with no interval is the recording's beginning.
 
 **Salvage and range reads don't detect forgery, or sections of another recording.** They believe any section whose checksums match, even one that someone has spelled out inside a block by choosing its samples. So keep each recording's bytes apart from others'.
+
+## First numbers
+Samples are numbered from 0, unless you give an encoder the instrument's own count as well as an interval. That may be from 0 to 2⁶², and any other fails with `BadFirstNumber`. The recording carries it, so no reader has to be told.
+
+```stet
+import lab/staircase
+
+fn main() {
+  samples = List.filled_by(50_000, i => i32(i / 500 % 2 * 400 + i * i % 7))
+
+  // For a stream, use Encoder.numbered(16_384, first: 100_000).
+  bytes = staircase.encode_numbered(samples, 16_384, first: 100_000)
+  Console.print("{staircase.read_range(bytes, 100_000, 100_004)}")  // [0, 1, 4, 2]
+}
+```
+
+- **Restart points** come at the first sample, and then at each number that's a multiple of the interval, so channels' sections line up. Here they're at 100,000, 114,688, 131,072 and 147,456.
+- **A `Decoder`** gives each block's number as `block.first`, and `decode` just gives the samples.
+- **A `Salvager`** never reports numbers before the first as missing, even if the recording's beginning is lost. Its total is the number that the next sample would have had, here 150,000.
+- **`read_range`** fails with `:damaged_or_past_end` if you ask for a sample before the first.
+
+With 0, the bytes are those of `encode_with_restarts`. Any other number adds 8 bytes to each restart point, and earlier versions of this package can't read the recording.
 
 For a demo on a simulated sensor, run `stet build demo/main.stet -o tmp/demo && tmp/demo`.
 
@@ -101,22 +123,23 @@ At 20,000 samples a second, a core keeps up with 1,700 to 4,900 such channels, a
 
 Both take an interval as an argument. At 16,384, their signals are 0.2 to 0.8% larger, and encode as fast. With restart points, a flush costs 4 bytes more.
 
-bench/reading.stet times the other readers. On the Xeon, 1,000 samples from an hour's 72 million take about 0.04 ms. A range that fails, or one among sections that are out of order, may search all the bytes. The slowest bytes that are known for salvage are forged headers, at about 7 MB a second.
+bench/reading.stet times the other readers. On the Xeon, 1,000 samples from an hour's 72 million take about 0.04 ms, with a first number or without. A range that fails, or one among sections that are out of order, may search all the bytes. The slowest bytes that are known for salvage are forged headers, at about 7 MB a second.
 
-An encoder keeps about 9 KB between calls, or 17 KB if its samples don't fit in signed 16 bits. A decoder keeps the bytes that it hasn't yet read, and a salvager whose `next` has returned none keeps at most 65,566 of them.
+An encoder keeps about 9 KB between calls, or 17 KB if its samples don't fit in signed 16 bits. A decoder keeps the bytes that it hasn't yet read, and a salvager whose `next` has returned none keeps at most 65,574 of them.
 
 ## What's proved, and what's tested
 **Proved**, for every input
-- **Every sample comes back.** `decode(encode(samples))` gives the samples, and so it does with restart points. Every positive multiple of 4,096 is taken as an interval, and nothing else is. An `Encoder`'s bytes have just what was pushed, after any series of pushes and flushes, and after a flush they have all of it. That covers the backlog's 16-bit halves, codes that are joined and found in fours, blocks and frames.
+- **Every sample comes back.** `decode(encode(samples))` gives the samples, and so it does with restart points and any first number. Every positive multiple of 4,096 is taken as an interval, and every number from 0 to 2⁶² as a first number, and nothing else is. An `Encoder`'s bytes have just what was pushed, after any series of pushes and flushes, and after a flush they have all of it. That covers the backlog's 16-bit halves, codes that are joined and found in fours, blocks and frames.
 - **A `Decoder` gives the samples that its bytes have,** however they're cut into pieces. It gives each sound block that comes before any damage, and no other. `next` only fails on bytes that break the format, and once it has returned none, `finish` passes just if they're a whole recording.
+- **A `Decoder` numbers samples as the encoder was told to.** A finished recording has the first number that its encoder was given, or 0. Each block's number is that plus the count of the samples before it. Until salvage meets damage, it gives the same numbers and reports nothing missing, and a whole recording's total is its first number plus its count.
 - **A recording that's cut short is refused,** and so is one with bytes added to its end.
-- **Salvage accounts for each number once.** Each block or missing run starts where the last one ended, the first at 0, and no two missing runs come in a row. If there's a total, they end there.
+- **Salvage accounts for each number once.** Each block or missing run starts where the last one ended, and no two missing runs come in a row. If there's a total, they end there. The first starts at 0, or at a first number that's stated somewhere in the bytes. That it's the right one after damage is only tested.
 - **Salvage only calls a recording whole if `decode` would,** and has then given just the samples that `decode` does. Once drained, it holds a bounded number of bytes.
 - **A range read gives as many samples as were asked for, or fails.**
 - **Every step that's written pays.** Its block would take more bits if the step were left out, or any two in a row, and the stretch on either side ran on. The block's codebook stays as it is in that comparison, and no other level or Rice parameter is tried. So a block can still have steps that a better plan would do without.
 - **No block takes more bytes than its plain differences would,** at any Rice parameter.
 - **Each stretch's count of bits is exactly what's written for it,** so the lanes that make those counts never wrap, and the writer's buffer always has room.
-- **Nothing crashes or hangs.** No samples can crash the encoder, and no bytes the decoder, salvage or a range read, short of running out of memory or reading 2⁶³ bytes. Encoding and all three ways of reading always end. `stet add` still lists that one `panic`, and some loops, since it doesn't read the claims that show they end.
+- **Nothing crashes or hangs.** No samples can crash the encoder, and no bytes the decoder, salvage or a range read, short of running out of memory or reading 2⁶³ bytes or 2⁶² samples. Encoding and all three ways of reading always end. `stet add` still lists that one `panic`, and some loops, since it doesn't read the claims that show they end.
 
 The claims are in staircase.stet, salvage.stet, ranges.stet and proved.stet, and the one about steps is on `Plan.write` in coder/steps.stet. They describe the format by the spec functions in coder/layout.stet, parsing.stet, frames.stet and recordings.stet. They rely on the claims of Stet's own libraries, and are about the source and not the machine code.
 
@@ -126,10 +149,12 @@ The claims are in staircase.stet, salvage.stet, ranges.stet and proved.stet, and
 - That a channel whose signal has changed is soon coded within 2% of its size in a new recording, and that settling costs under 5%, on jumps of up to 8,192. Both are tried on simulated signals, and neither is guaranteed. A few with a jump every 4 to 10 samples stay up to 35% larger.
 - That the search comes within 3% of an exhaustive one, on short blocks of one kind of signal. It isn't guaranteed to find the best division.
 - That changed or reordered recordings are refused, and with restart points, that a damaged size is noticed within 64 bytes. That rests on 32-bit checksums, which stop accidents but not forgery.
-- That restart points come at each multiple of the interval, and cost at most 1.5%.
-- That salvage and range reads find all that they should, and that what they give from a damaged recording, or any range, has the right samples under the right numbers. A salvager that found nothing, or a range read that failed unless it was empty, would keep every claim. They're compared with a model on about 30,000 damaged recordings, in pieces of several sizes.
+- That restart points come at each multiple of the interval, and that they cost at most 1.5% when numbers start from 0.
+- That salvage and range reads find all that they should, and that what they give from a damaged recording, or any range, has the right samples under the right numbers. A salvager that found nothing, or a range read that failed unless it was empty, would keep every claim. They're compared with a model on about 60,000 damaged recordings, with first numbers and without, in pieces of several sizes.
+- That a range fails if it asks for a sample before the first.
 - That the sizes of the pieces you push make no difference to an encoder's bytes. Only their samples are proved the same.
 - The stretches that a decoder reports in `storage`, and which `Damaged` it fails with.
+- That with a first number of 0, the bytes are as they were before there were first numbers.
 - That without an interval, the bytes written, and what's read or refused, are the same as for the plain, untuned version in tests/original/, in builds with and without AVX-512.
 
-Speed is measured by the benchmarks, and memory by hand. The only speeds that a test enforces are that a typical range read takes under 10 ms, and that salvage's time grows in proportion to four kinds of hostile bytes.
+Speed is measured by the benchmarks, and memory by hand. The only speeds that a test enforces are that a typical range read takes under 10 ms, and that salvage's time grows in proportion to five kinds of hostile bytes.
