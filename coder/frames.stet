@@ -174,7 +174,8 @@ pub spec fn Chain.frame_at(self, bytes: [u8]) -> Framing {
   }
 
   if bytes.size < header_size { return :partial }
-  restarts = @has_restarts and bytes[..4] == @mark().bytes
+  mark = if @first == 0 { restart_mark } else { numbered_mark }
+  restarts = @has_restarts and bytes[..4] == mark.bytes
   header = if not restarts { 0 } else if @first == 0 { restart_size } else { numbered_size }
   start = header + header_size + if @has_restarts { checksum_size } else { 0 }
   if bytes.size < start { return :partial }
