@@ -129,28 +129,35 @@ An encoder keeps about 9 KB between calls, or 17 KB if its samples don't fit in 
 
 ## What's proved, and what's tested
 **Proved**, for every input
-- **Every sample comes back.** `decode(encode(samples))` gives the samples, and so it does with restart points and any first number. Every positive multiple of 4,096 is taken as an interval, and every number from 0 to 2⁶² as a first number, and nothing else is. An `Encoder`'s bytes have just what was pushed, after any series of pushes and flushes, and after a flush they have all of it. That covers the backlog's 16-bit halves, codes that are joined and found in fours, blocks and frames.
-- **A `Decoder` gives the samples that its bytes have,** however they're cut into pieces. It gives each sound block that comes before any damage, and no other. `next` only fails on bytes that break the format, and once it has returned none, `finish` passes just if they're a whole recording.
-- **A `Decoder` numbers samples as the encoder was told to.** A finished recording has the first number that its encoder was given, or 0. Each block's number is that plus the count of the samples before it. Until salvage meets damage, it gives the same numbers and reports nothing missing, and a whole recording's total is its first number plus its count.
-- **A recording that's cut short is refused,** and so is one with bytes added to its end.
-- **Salvage accounts for each number once.** Each block or missing run starts where the last one ended, and no two missing runs come in a row. If there's a total, they end there. The first starts at 0, or at a first number that's stated somewhere in the bytes. That it's the right one after damage is only tested.
-- **Salvage only calls a recording whole if `decode` would,** and has then given just the samples that `decode` does. Once drained, it holds a bounded number of bytes.
-- **A range read gives as many samples as were asked for, or fails.**
-- **Every step that's written pays.** Its block would take more bits if the step were left out, or any two in a row, and the stretch on either side ran on. The block's codebook stays as it is in that comparison, and no other level or Rice parameter is tried. So a block can still have steps that a better plan would do without.
+- **Every sample comes back.** `decode(encode(samples))` gives the samples, with restart points or without, and from any first number. So does decoding an `Encoder`'s bytes, after any series of pushes and flushes. After a flush, its bytes have all that was pushed.
+- **An encoder refuses a bad interval or first number, and nothing else.** An interval has to be a positive multiple of 4,096, and a first number from 0 to 2⁶².
+- **A `Decoder` gives each sound block up to the first damage, and no other,** however the bytes are cut into pieces. `next` only fails on bytes that break the format. Once it has returned none, `finish` passes if they're a whole recording, and fails if not.
+- **A `Decoder` numbers samples as the encoder was told to.** Each block's number is the encoder's first number, or 0, plus the count of the samples before it.
+- **Ordinary decoding refuses a recording that's cut short,** or has bytes added to its end.
+- **If salvage calls a recording whole, it is.** Salvage has then given the same samples and numbers as a `Decoder`, and its total is the first number plus their count.
+- **Salvage accounts for each number once.** Each block or missing run starts where the last one ended, and no two missing runs come in a row. If there's a total, they end there. They begin at 0, or at a first number that's stated somewhere in the bytes.
+- **A drained salvager keeps a bounded number of bytes.**
+- **A range read gives as many samples as were asked for, or fails.** That they're the right ones is only tested.
+- **Every step that's written saves bits.** Its block would be larger if the step were left out, or any two in a row, and the stretch on either side ran on in their place. That comparison tries no other level or Rice parameter, so a block can still have steps that a better plan would do without.
 - **No block takes more bytes than its plain differences would,** at any Rice parameter.
-- **Each stretch's count of bits is exactly what's written for it,** so the lanes that make those counts never wrap, and the writer's buffer always has room.
-- **Nothing crashes or hangs.** No samples can crash the encoder, and no bytes the decoder, salvage or a range read, short of running out of memory or reading 2⁶³ bytes or 2⁶² samples. Encoding and all three ways of reading always end. `stet add` still lists that one `panic`, and some loops, since it doesn't read the claims that show they end.
+- **Nothing hangs, and no samples can crash the encoder,** short of running out of memory.
+- **No bytes can crash a reader,** short of running out of memory or overflowing a count. A `Decoder`'s count of samples takes at least 2⁶² of them to overflow. The count of bytes should take 2⁶³, but that it's kept correctly is only tested.
+
+`stet add` lists the `panic` for that overflow. It also lists some loops that may not end, since it doesn't read the claims that show they do.
 
 The claims are in staircase.stet, salvage.stet, ranges.stet and proved.stet, and the one about steps is on `Plan.write` in coder/steps.stet. They describe the format by the spec functions in coder/layout.stet, parsing.stet, frames.stet and recordings.stet. They rely on the claims of Stet's own libraries, and are about the source and not the machine code.
 
 **Only tested**
 - That those spec functions are the format in FORMAT.md. A second, plain decoder that follows FORMAT.md reads the encoder's bytes, and reads or refuses changed blocks as the real one does. On long recordings, it also recounts each block's size and the worth of each step.
-- That the coder finds steps, curves and levels at all, and makes recordings small. One that always stored differences would keep every claim. Other counts of bits only choose between levels, curves or drafts, and those aren't proved exact.
-- That a channel whose signal has changed is soon coded within 2% of its size in a new recording, and that settling costs under 5%, on jumps of up to 8,192. Both are tried on simulated signals, and neither is guaranteed. A few with a jump every 4 to 10 samples stay up to 35% larger.
+- That the coder finds steps, curves and levels at all, and makes recordings small. One that always stored differences would keep every claim.
+- That once a channel's signal has changed, it's soon coded within 2% of its size in a new recording. That isn't guaranteed, and a few simulated signals with a jump every 4 to 10 samples stay up to 35% larger.
+- That fast settling costs under 5%, on jumps of up to 8,192 that come every 100 to 300 samples. Slower settling, or taller or more frequent jumps, can cost far more.
 - That the search comes within 3% of an exhaustive one, on short blocks of one kind of signal. It isn't guaranteed to find the best division.
 - That changed or reordered recordings are refused, and with restart points, that a damaged size is noticed within 64 bytes. That rests on 32-bit checksums, which stop accidents but not forgery.
-- That restart points come at each multiple of the interval, and that they cost at most 1.5% when numbers start from 0.
-- That salvage and range reads find all that they should, and that what they give from a damaged recording, or any range, has the right samples under the right numbers. A salvager that found nothing, or a range read that failed unless it was empty, would keep every claim. They're compared with a model on about 60,000 damaged recordings, with first numbers and without, in pieces of several sizes.
+- That restart points come at each multiple of the interval.
+- That they make the benchmark's signals at most 1.5% larger, at an interval of 16,384 and numbered from 0. Other signals, a shorter interval or a first number can cost more.
+- That salvage and range reads find all that they should, even in an undamaged recording, and that salvage then calls it whole. A salvager that found nothing, or a range read that failed unless it was empty, would keep every claim.
+- That range reads give the right samples, and that salvage gives the right samples, numbers and total when it doesn't call a recording whole. Both readers are compared with a model on about 60,000 damaged recordings, with first numbers and without, in pieces of several sizes.
 - That a range fails if it asks for a sample before the first.
 - That the sizes of the pieces you push make no difference to an encoder's bytes. Only their samples are proved the same.
 - The stretches that a decoder reports in `storage`, and which `Damaged` it fails with.
