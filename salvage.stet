@@ -34,6 +34,12 @@ spec fn account_for(findings: [Finding], start: Int, end: Int) -> Bool {
     }
 }
 
+spec fn have_near_levels(findings: [Finding]) -> Bool {
+  every finding in findings {
+    if finding is :block(_, block) { block.has_near_levels() }
+  }
+}
+
 spec fn samples_in(finding: Finding?) -> [i32] {
   if finding is some(:block(_, block)) { block.samples } else { [] }
 }
@@ -50,7 +56,9 @@ pub type Salvager {
   held: DecodedBlock? = none,  // A block that's waiting while the run before it is reported.
   given: ProofOnly<List<i32>> = proof_only([]),  // The samples of all the findings so far.
 }
-  claim if @held is some(held) { held.first == @reached and is_countable(held) }
+  claim if @held is some(held) {
+    held.first == @reached and is_countable(held) and held.has_near_levels()
+  }
   claim @sections.given == @given + if @held is some(held) { held.samples } else { [] }
 
   // Until it finds damage, nothing is missing.
@@ -95,7 +103,9 @@ spec fn Salvager.follows(self, before: Salvager, found: Finding?) -> Bool {
   @sections.received == before.sections.received
     and @given == before.given + samples_in(found)
     and (@sections.is_damaged or not before.sections.is_damaged)
-    and (if found is some(:block(first, block)) { block.first == first })
+    and (if found is some(:block(first, block)) {
+      block.first == first and block.has_near_levels()
+    })
     and (if not @sections.is_damaged and found is some(finding) {
       finding is :block(first, _)
         and first == first_number_of(@sections.received) + before.given.size
@@ -125,6 +135,7 @@ pub fn Salvager.finish(take self) -> Ending {
   )
   claim if @reached is none { frames.is_stated(@sections.received, start) }
   claim if @held is not none { result.findings.first() is some(:block(_, _)) }
+  claim have_near_levels(result.findings)
 
   // Ordinary decoding would have given just the samples that salvage has.
   claim if result.is_whole {
@@ -162,7 +173,7 @@ pub fn Salvager.finish(take self) -> Ending {
         }
     }
 
-    invariant salvager.sections.received == first.sections.received
+    invariant salvager.sections.received == first.sections.received, have_near_levels(findings)
     invariant salvager.given == first.given + findings.flat_map(each => samples_in(each))
     decreases (salvager.sections.frames.unsearched_size(), Int(salvager.held is not none))
 
@@ -269,6 +280,7 @@ fn Sections.next(edit self, reached: Int, has_all_bytes: Bool) -> DecodedBlock? 
   claim if result is some(block) {
     block.first >= max(reached, @frames.first_number())
       and is_countable(block)
+      and block.has_near_levels()
       and @given == old @given + block.samples
       and @frames.unsearched_size() < (old self).frames.unsearched_size()
   } else {

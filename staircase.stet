@@ -326,6 +326,18 @@ pub type Storage = differences | steps(List<Stretch>)
 // `first` is the number of the block's first sample.
 pub data DecodedBlock { first: Int, samples: List<i32>, storage: Storage }
 
+// Whether no level is more than 2^31 away from over half of its stretch's samples.
+spec fn DecodedBlock.has_near_levels(self) -> Bool {
+  :steps(stretches) = @storage else return true
+  every one in stretches {
+    one.start < one.end <= @samples.size and is_near(one.level, @samples[one.start..one.end])
+  }
+}
+
+spec fn is_near(level: i32, samples: [i32]) -> Bool {
+  2 * samples.count(sample => (Int(sample) - Int(level)).abs() > 1 << 31) <= samples.size
+}
+
 // Reads one channel's recording from pieces of any size.
 pub type Decoder {
   frames: frames.Reader,
@@ -393,6 +405,8 @@ pub fn Decoder.next(edit self) -> DecodedBlock? fails Damaged {
     block.first == first_number_of(@received) + (old @given).size
   }
 
+  claim if succeeds and result is some(block) { block.has_near_levels() }
+
   // It gives each sound block, and no other, whatever damage lies further on.
   claim (old self).after_sound_block()
     == if succeeds and result is not none { @reading() } else { none }
@@ -449,6 +463,7 @@ fn Context.read(edit self, frame: frames.Frame, first: Int) -> DecodedBlock? {
       and @last_sample == block.samples.last()
       and block.first == first
       and block.samples.size == frame.count
+      and block.has_near_levels()
   }
 
   if frame.restarts { self = Context {} }

@@ -231,6 +231,10 @@ pub simd fn Codebook.read_stretches(
   spec size = old padded.size - row_size
   spec parsed = parsing.stretches_at(old reader.bytes, old reader.position, self, before, size)
   claim (result is none) == (parsed is none)
+  claim if result is some(all) {
+    every stretch in all { stretch.end <= size }
+  }
+
   claim if parsed is some(found) {
     padded[..size] == found.samples and reader.position == found.end
   }
@@ -251,6 +255,7 @@ pub simd fn Codebook.read_stretches(
     spec rest = parsing.stretches_at(reader.bytes, reader.position, self, last, count - start)
 
     invariant start <= count, (rest is none) == (parsed is none)
+    invariant every stretch in stretches { stretch.end <= count }
     invariant if rest is some(later) and parsed is some(found) {
       found.samples == padded[..start] + later.samples and found.end == later.end
     }
