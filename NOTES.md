@@ -12,15 +12,16 @@ None.
 6. The coder keeps up with 512 channels at 20 kHz on one core.
 7. Salvage and range reads never give me a wrong sample, or a right one under the wrong number. They needn't detect forgery, or sections of another recording.
 8. Damage costs me only the sections that it touches, and I'm told exactly which samples are missing. Numbers before the first were never recorded, so they're never among them, even if the recording's beginning is lost.
-9. My old recordings read as before.
+9. My old recordings read as before, except that their levels are listed by rule 13 too.
 10. A range read gives exactly the samples that I asked for, or fails. It succeeds if the bytes are undamaged from the restart point at or before its start through its last block.
 11. On any bytes, salvage takes time in proportion to their length, and once drained it holds a bounded amount.
 12. A sample has the same number, whichever way I read it.
+13. A stretch is never listed at the other end of the range from most of its samples: no level is more than 2³¹ away from over half of them.
 
 ## Other rules that a user would notice
 - Rule 2 holds for two steps in a row as well, so a spike that's cheaper as a leftover gets no steps.
 - Every block starts a new stretch, whether or not the signal jumps there.
-- A stretch may begin where only the noise changes. Its level is the one that codes it best, which can be a little off its mean.
+- A stretch may begin where only the noise changes. Its level is the one that codes it best, which can be a little off its mean. One that would break rule 13 is listed as the 32-bit limit on its samples' side.
 - Ordinary decoding starts at the beginning, and stops for good at the first damaged block. With restart points, it notices a damaged size within 64 bytes. Without them, it may wait for up to 64 KB more, and reports a recording that ends sooner as cut short.
 - Salvage reports a missing run only when it knows where the run ends: just before the next sound block, or once the bytes have ended. Without an end mark, nothing is reported after the last sound block.
 - An empty range that isn't negative gives no samples, wherever it lies and whatever the bytes are.

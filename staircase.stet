@@ -18,6 +18,7 @@ import ./coder/block { Block }
 import ./coder/differences { Differences }
 import ./coder/frames { first_number_of }
 import ./coder/layout
+import ./coder/listing
 import ./coder/parsing
 import ./coder/planner
 import ./coder/recordings { Reading }
@@ -330,12 +331,9 @@ pub data DecodedBlock { first: Int, samples: List<i32>, storage: Storage }
 spec fn DecodedBlock.has_near_levels(self) -> Bool {
   :steps(stretches) = @storage else return true
   every one in stretches {
-    one.start < one.end <= @samples.size and is_near(one.level, @samples[one.start..one.end])
+    one.start < one.end <= @samples.size
+      and listing.is_near(one.level, @samples[one.start..one.end])
   }
-}
-
-spec fn is_near(level: i32, samples: [i32]) -> Bool {
-  2 * samples.count(sample => (Int(sample) - Int(level)).abs() > 1 << 31) <= samples.size
 }
 
 // Reads one channel's recording from pieces of any size.
@@ -473,7 +471,11 @@ fn Context.read(edit self, frame: frames.Frame, first: Int) -> DecodedBlock? {
   if reader.get(1) == 1 {
     @codebook = try @codebook.read_next(edit reader)
     stretches = try @codebook.read_stretches(edit reader, before, edit samples)
-    storage = :steps(stretches.map(s => Stretch { start: s.start, end: s.end, level: s.level }))
+    extent = listing.Extent.of(samples[..frame.count])
+    storage = :steps(stretches.map(s => {
+      level = listing.level(s.level, samples[s.start..s.end], extent)
+      Stretch { start: s.start, end: s.end, level }
+    }))
   } else {
     differences.read(edit reader, before, edit samples)
   }

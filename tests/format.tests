@@ -67,8 +67,21 @@ test "a decoder reports the stretches that were written" (seed: u32) {
   var decoder = Decoder.new()
   decoder.push(bytes)
   for block in plain.blocks(bytes) {
-    written =
-      block.stretches.map(one => Stretch { start: one.start, end: one.end, level: i32(one.level) })
+    written = block.stretches.map(one => {
+      // A level at the other end of the range from most of its samples is listed at their limit.
+      far = block.samples[one.start..one.end].filter(x => (Int(x) - one.level).abs() > 1 << 31)
+      is_wrapped = 2 * far.size > one.end - one.start
+      level = if not is_wrapped {
+        one.level
+      } else if far[0] < 0 {
+        -(1 << 31)
+      } else {
+        (1 << 31) - 1
+      }
+
+      Stretch { start: one.start, end: one.end, level: i32(level) }
+    })
+
     expect decoder.next()?.storage
       == if written.is_empty() { :differences } else { :steps(written) }
   }

@@ -133,7 +133,9 @@ fn Decoder.read_block(edit self) -> DecodedBlock? fails Damaged {
     @codebook = @codebook.read_next(edit reader) else fail :bad_block(frame.offset)
     stretches =
       @codebook.read_stretches(edit reader, before, edit samples) else fail :bad_block(frame.offset)
-    storage = :steps(stretches.map(s => Stretch { start: s.start, end: s.end, level: s.level }))
+    storage = :steps(stretches.map(s => {
+      Stretch { start: s.start, end: s.end, level: listed_level(s.level, samples[s.start..s.end]) }
+    }))
   } else {
     differences.read(edit reader, before, edit samples)
   }
@@ -142,4 +144,14 @@ fn Decoder.read_block(edit self) -> DecodedBlock? fails Damaged {
 
   @last_sample = samples[frame.count - 1]
   DecodedBlock { samples, storage }
+}
+
+// A level that has wrapped around from one limit is listed at that limit.
+fn listed_level(level: i32, samples: [i32]) -> i32 {
+  if 2 * samples.count(sample => Int(sample) - Int(level) > 1 << 31) > samples.size {
+    return i32.max_value()
+  }
+
+  is_wrapped = 2 * samples.count(sample => Int(level) - Int(sample) > 1 << 31) > samples.size
+  if is_wrapped { i32.min_value() } else { level }
 }
