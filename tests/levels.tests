@@ -47,3 +47,10 @@ test "so is each of several, at both limits" {
   stretches = stretches_of(samples)
   for (start, limit) in pinned { expect lists(stretches, start, start + 300, limit) }
 }
+
+// This step saves about 60 bytes.
+test "a jump straight from one limit to the other is listed" {
+  (first, second) = each((top, bottom), (bottom, top))
+  stretches = stretches_of(noise(500) + List.filled(500, first) + List.filled(500, second))
+  expect lists(stretches, 500, 1000, first) and lists(stretches, 1000, 1500, second)
+}
