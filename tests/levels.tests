@@ -54,3 +54,25 @@ test "a jump straight from one limit to the other is listed" {
   stretches = stretches_of(noise(500) + List.filled(500, first) + List.filled(500, second))
   expect lists(stretches, 500, 1000, first) and lists(stretches, 1000, 1500, second)
 }
+
+type Run = noisy | at_top | at_bottom
+
+test "whatever comes before it, each long stay at a limit is a stretch at that limit" (
+  runs: [(Run, u8); 6],
+) {
+  var samples = noise(100), stays = List<(Int, Int, i32)>()
+  for same in runs.chunks_by(run => run.0) {
+    (start, size) = (samples.size, same.sum(run => 100 + Int(run.1)))
+    limit: i32? = match same[0].0 {
+      :noisy => none
+      :at_top => top
+      :at_bottom => bottom
+    }
+
+    samples += if limit is some(value) { List.filled(size, value) } else { noise(size) }
+    if limit is some(value) { stays.push((start, samples.size, value)) }
+  }
+
+  stretches = stretches_of(samples)
+  for (start, end, limit) in stays { expect lists(stretches, start, end, limit) }
+}
