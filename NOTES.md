@@ -20,6 +20,7 @@ None.
 
 ## Other rules that a user would notice
 - Rule 2 holds for two steps in a row as well, so a spike that's cheaper as a leftover gets no steps.
+- A jump straight from one 32-bit limit to the other is a step of 1 to the format. It may go unlisted where a step saves no bits, or where the signal stays at either limit for under 16 samples of the block.
 - Every block starts a new stretch, whether or not the signal jumps there.
 - A stretch may begin where only the noise changes. Its level is the one that codes it best, which can be a little off its mean. One that would break rule 13 is listed as the 32-bit limit on its samples' side.
 - Ordinary decoding starts at the beginning, and stops for good at the first damaged block. With restart points, it notices a damaged size within 64 bytes. Without them, it may wait for up to 64 KB more, and reports a recording that ends sooner as cut short.

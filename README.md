@@ -36,6 +36,8 @@ fn main() {
 
 An encoder holds back up to 4,096 samples. `encoder.flush(edit out)` sends them at once, for about 12 bytes. Decoding fails with `Damaged`, which says what's wrong and where. Encoders share nothing, so channels can be spread over cores.
 
+A saturated stretch is listed at its own limit, even in an old recording. But **a jump straight from one 32-bit limit to the other may go unlisted** where a step saves no bits, since the format's arithmetic wraps around and makes it a step of 1. It may also be missed if the signal stays at either limit for under 16 samples of the block.
+
 ## Restart points
 Without them, one flipped bit loses the rest of a recording. Give an encoder an interval, and it puts a restart point at each multiple of that many samples, whatever you flush. Each begins a *section* that can be read with no earlier bytes. An interval that isn't a positive multiple of 4,096 fails with `BadInterval`.
 
@@ -138,6 +140,7 @@ An encoder keeps about 9 KB between calls, or 17 KB if its samples don't fit in 
 - **Salvage accounts for each number once.** Each block or missing run starts where the last one ended, and no two missing runs come in a row. If there's a total, they end there. They begin at 0, or at a first number that's stated somewhere in the bytes.
 - **A drained salvager keeps a bounded number of bytes.**
 - **A range read gives as many samples as were asked for, or fails.** That they're the right ones is only tested.
+- **No stretch is listed at the other end of the range from most of its samples.** In any block that a `Decoder` or a `Salvager` gives, no level is more than 2³¹ away from over half of its stretch's samples. That it's any closer is only tested.
 - **Every step that's written saves bits.** Its block would be larger if the step were left out, or any two in a row, and the stretch on either side ran on in their place. That comparison tries no other level or Rice parameter, so a block can still have steps that a better plan would do without.
 - **No block takes more bytes than its plain differences would,** at any Rice parameter.
 - **Nothing hangs, and no samples can crash the encoder,** short of running out of memory.
@@ -160,7 +163,7 @@ The claims are in staircase.stet, salvage.stet, ranges.stet and proved.stet, and
 - That range reads give the right samples, and that salvage gives the right samples, numbers and total when it doesn't call a recording whole. Both readers are compared with a model on about 60,000 damaged recordings, with first numbers and without, in pieces of several sizes.
 - That a range fails if it asks for a sample before the first.
 - That the sizes of the pieces you push make no difference to an encoder's bytes. Only their samples are proved the same.
-- The stretches that a decoder reports in `storage`, and which `Damaged` it fails with.
+- That the stretches that a decoder reports in `storage` are those that were written, that a saturated one is listed within 1 of its limit, and which `Damaged` it fails with.
 - That with a first number of 0, the bytes are as they were before there were first numbers.
 - That without an interval, the bytes written, and what's read or refused, are the same as for the plain, untuned version in tests/original/, in builds with and without AVX-512.
 

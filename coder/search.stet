@@ -45,6 +45,9 @@ const divisor_per_number: F32 = 0.693
 // What an escape takes, on average, besides the logarithm of its number.
 const escape_bits = F32(escape_quotient + rice.shift_width) - 0.5
 
+// A step between the 32-bit limits seldom pays unless the signal stays at each for this long.
+const min_stay = 16
+
 pub data Span { start: SampleCount, end: SampleCount, level: i32 } where start < end
 
 // Whether the spans, in order, have each of a block's samples just once.
@@ -512,13 +515,38 @@ inline fn trace_back(block: Block, trails: [Trail]) -> List<Span> {
     // one that was wrong should only cost some bits, and not the recording.
     start = min(Int(trail.keys[at]) & start_mask, end - 1)
     level = block.before(start) +% i32.wrap(trail.jumps[at].round().to_int_clamped())
-    spans.push(Span { start, end, level })
-    end = start
+    span = pinned_part(block, Span { start, end, level })
+    spans.push(span)
+    end = span.start
   }
 
   spans.reverse()
   spans
 }
+
+// A float is too coarse to tell the two 32-bit limits apart, since they wrap around to be 1 apart.
+// So this gives a span that's pinned its exact level, and keeps just the part after its last jump
+// between them.
+inline fn pinned_part(block: Block, span: Span) -> Span {
+  proved require span.end <= block.size
+  claim span.start <= result.start, result.end == span.end
+
+  samples = block.samples()
+  middle = samples[(span.start + span.end) / 2]
+  if not is_limit(middle) { return span }
+  for at in reverse span.start + min_stay..span.end - min_stay + 1 {
+    level = samples[at]
+    if is_limit(level)
+        and samples[at - min_stay..at].all(sample => sample == ~level)
+        and samples[at..at + min_stay].all(sample => sample == level) {
+      return Span { start: at, end: span.end, level }
+    }
+  }
+
+  Span { ..span, level: middle }
+}
+
+inline fn is_limit(sample: i32) -> Bool { sample == i32.min_value() or sample == i32.max_value() }
 
 // Adding 2^23 leaves a float's whole part in its low bits.
 inline fn to_key(bits: F32) -> i32 {

@@ -67,6 +67,11 @@ test "the sensors are coded as they were" {
 
 test "awkward signals are coded as they were" { expect_same([each(Signal.all).record(2500)]) }
 
+test "jumps between the 32-bit limits are coded as they were" {
+  stay = each(15, 16, 40)
+  expect_same([List.filled_by(400, at => [7, i32.max_value(), i32.min_value()][at / stay % 3])])
+}
+
 test "generated signals are coded as they were" (seed: u32, is_changing: Bool) {
   expect_same([any_signal(seed, 1000), any_signal(Int(seed) + Int(is_changing), 400)])
 }

@@ -165,14 +165,36 @@ pub simd fn divide(block: Block, curve: Curve, estimate: Noise, step_bits: Int) 
 fn trace_back(block: Block, starts: [u16], jumps: [F32]) -> List<Span> {
   var spans = List<Span>(), end: SampleCount = block.size
   while end > 0 {
-    start = starts[end - 1]
-    level = block.before(start) +% i32.wrap(jumps[end - 1].round().to_int_clamped())
+    var start: SampleCount = starts[end - 1]
+    var level = block.before(start) +% i32.wrap(jumps[end - 1].round().to_int_clamped())
+
+    // The search can't tell the 32-bit limits apart, since they wrap around to be 1 apart.
+    middle = block.samples()[(start + end) / 2]
+    if middle == i32.min_value() or middle == i32.max_value() {
+      level = middle
+      if last_crossing(block.samples()[start..end]) is some(at) {
+        start += at
+        level = block.samples()[start]
+      }
+    }
+
     spans.push(Span { start, end, level })
     end = start
   }
 
   spans.reverse()
   spans
+}
+
+// The last place that has 16 samples at one limit before it, and 16 at the other after it.
+fn last_crossing(samples: [i32]) -> Int? {
+  (top, bottom) = ([i32.max_value(); 16], [i32.min_value(); 16])
+  for at in reverse 16..samples.size - 15 {
+    (left, right) = (samples[at - 16..at], samples[at..at + 16])
+    if (left == top and right == bottom) or (left == bottom and right == top) { return at }
+  }
+
+  none
 }
 
 // Adding 2^23 leaves a float's whole part in its low bits.
