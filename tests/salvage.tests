@@ -103,13 +103,46 @@ fn reordered(order: [Int]) -> List<u8> {
   order.flat_map(piece => whole[piece])
 }
 
-test "a section that starts before where salvage has reached is skipped" {
+test "a section that ends before where salvage has reached is skipped" {
   (swapped, repeated) = (reordered([0, 2, 1, 3, 4]), reordered([0, 1, 1, 2, 3, 4]))
   expect decode(swapped) fails _
   expect salvaged(swapped, signal())
     == "gives 0..16384, missing 16384..32768, gives 32768..50000, total 50000"
   expect decode(repeated) fails _
   expect salvaged(repeated, signal()) == "gives 0..50000, total 50000"
+}
+
+// The link drops 100 bytes into the block at 118,784, and then sends `again` from a restart point.
+fn resent(again: [u8], from: Int) -> List<u8> {
+  whole = numbered_recording()
+  concat([whole[..frame_at(whole, 118_784).start + 100], again[frame_at(whole, from).start..]])
+}
+
+test "samples that were sent again are given once" {
+  bytes = resent(numbered_recording(), from: each(114_688, 100_000))
+  expect decode(bytes) fails _
+  expect salvaged(bytes, signal(), from: 100_000) == "gives 100000..150000, total 150000"
+}
+
+test "damage to a section that was sent again costs the rest of that copy" {
+  (damaged_block, missing) = each((126_976, 126_976), (114_688, 118_784))
+  again = flipped(numbered_recording(), frame_at(numbered_recording(), damaged_block).start + 100)
+  expect salvaged(resent(again, from: 114_688), signal(), from: 100_000)
+    == "gives 100000..{missing}, missing {missing}..131072, gives 131072..150000, total 150000"
+}
+
+test "a late section that arrives early costs those that it jumped" {
+  bytes = concat([pieces(numbered_recording())[3], numbered_recording()])
+  expect salvaged(bytes, signal(), from: 100_000)
+    == "missing 100000..147456, gives 147456..150000, total 150000"
+}
+
+test "a block that was sent again is left out if it starts before where salvage has reached" {
+  var encoder = Encoder.with_restarts(interval), first_try = List<u8>()
+  encoder.push(signal(5000), edit first_try)
+  encoder.flush(edit first_try)
+  expect salvaged(concat([first_try, recording()]), signal())
+    == "gives 0..5000, missing 5000..8192, gives 8192..50000, total 50000"
 }
 
 test "without restart points, salvage stops at the damage" {
