@@ -1,6 +1,6 @@
-// Damages recordings at random, and holds all three readers to what the tickets on restart points
-// and first numbers say. test/damage.sh runs it, and test/numbered_damage.sh runs it with an
-// argument, which gives the recordings first numbers.
+// Damages recordings at random, and holds all three readers to what the tickets on restart points,
+// first numbers and resends say. test/damage.sh runs it, and test/numbered_damage.sh runs it with
+// an argument, which gives the recordings first numbers.
 //
 // The model has no checksums and parses no damaged bytes. It just looks in them for the frames that
 // were written.
@@ -12,6 +12,7 @@ import ./plain { Frame }
 
 const recording_count = 300
 const damages_per_recording = 60
+const resends_per_recording = 10
 
 data Written { first: Int, samples: List<i32>, bytes: List<u8>, frames: List<Frame> }
 
@@ -29,10 +30,11 @@ fn expected(written: Written, bytes: [u8]) -> Outcome {
   for at in 0..bytes.size {
     if not bytes[at..].starts_with("SYN") { continue }
     for index, opening in written.frames {
-      if not opening.restarts or opening.first < reached { continue }
+      if not opening.restarts { continue }
       for frame in written.frames[index..] {
         if frame.restarts and frame != opening { break }
         if not bytes[at..].starts_with(written.bytes_of(opening, frame)) { break }
+        if frame.first < reached { continue }
         if frame.count == 0 {
           outcome.total = frame.first
           break
@@ -140,6 +142,31 @@ fn damaged(written: Written, bytes: [u8], edit rng: random.Rng) -> List<u8> {
   }
 }
 
+// What arrives over a link that drops a few times. Each time, the sender goes back to some restart
+// point before where it had got to.
+fn resent(written: Written, edit rng: random.Rng) -> List<u8> {
+  var bytes = List<u8>(), from = 0
+  for _ in 0..rng.between(1, 4) {
+    dropped = max(from, any_place(written, written.bytes.size, edit rng))
+    bytes.extend(written.bytes[from..dropped])
+    restarts = written.frames.filter(frame => frame.restarts and frame.start <= dropped)
+    from = restarts[rng.below(restarts.size)].start
+  }
+
+  concat([bytes, written.bytes[from..]])
+}
+
+// Every block has then arrived intact and in its turn, so whatever the model says, none may be
+// lost.
+fn survives_resending(written: Written, edit rng: random.Rng) -> Bool {
+  bytes = resent(written, edit rng)
+  outcome = salvaged(written, bytes, 1 + rng.below(1000), edit rng) else return false
+  blocks = written.frames.filter(frame => frame.count > 0)
+  outcome.runs == blocks.map(frame => (true, frame.first, frame.first + frame.count))
+    and is_read_rightly(written, bytes, edit rng)
+    and is_read_rightly(written, damaged(written, bytes, edit rng), edit rng)
+}
+
 // Half of them are at a multiple of the interval, or next to one.
 fn any_first_number(interval: Int, edit rng: random.Rng) -> Int {
   number = 1 + rng.below(1 << rng.below(62))
@@ -192,6 +219,10 @@ fn main() -> u8 {
       var bytes = copy written.bytes
       for _ in 0..trial % 5 { bytes = damaged(written, bytes, edit rng) }
       if not is_read_rightly(written, bytes, edit rng) { wrong.push("seed {seed}, trial {trial}") }
+    }
+
+    for trial in 0..resends_per_recording {
+      if not survives_resending(written, edit rng) { wrong.push("seed {seed}, resend {trial}") }
     }
   }
 
