@@ -10,8 +10,8 @@ None.
 4. Ordinary decoding refuses a recording that's damaged or cut short, or has a section that's lost, repeated, moved or taken from another. No bytes crash my program, or pass for a good recording.
 5. How I cut my samples or bytes into pieces makes no difference to what comes out.
 6. The coder keeps up with 512 channels at 20 kHz on one core.
-7. Salvage and range reads never give me a wrong sample, or a right one under the wrong number. They needn't detect forgery, or sections of another recording.
-8. Damage costs me only the sections that it touches, and I'm told exactly which samples are missing. Numbers before the first were never recorded, so they're never among them, even if the recording's beginning is lost.
+7. Salvage and range reads never give me a wrong sample, a right one under the wrong number, or any twice. They needn't detect forgery, or sections of another recording.
+8. Damage costs me only the rest of the copy of a section that it touches, and a copy that's sent again gives me its sound blocks that start at or after where salvage has reached. But numbers only go up, so a late section that arrives early also costs me those that it jumped. I'm told exactly which samples are missing. Numbers before the first were never recorded, so they're never among them, even if the recording's beginning is lost.
 9. My old recordings read as before, except that their levels are listed by rule 13 too.
 10. A range read gives exactly the samples that I asked for, or fails. It succeeds if the bytes are undamaged from the restart point at or before its start through its last block.
 11. On any bytes, salvage takes time in proportion to their length, and once drained it holds a bounded amount.
@@ -25,6 +25,7 @@ None.
 - A stretch may begin where only the noise changes. Its level is the one that codes it best, which can be a little off its mean. One that would break rule 13 is listed as the 32-bit limit on its samples' side.
 - Ordinary decoding starts at the beginning, and stops for good at the first damaged block. With restart points, it notices a damaged size within 64 bytes. Without them, it may wait for up to 64 KB more, and reports a recording that ends sooner as cut short.
 - Salvage reports a missing run only when it knows where the run ends: just before the next sound block, or once the bytes have ended. Without an end mark, nothing is reported after the last sound block.
+- If a section is sent again with other flushes, a block that straddles where salvage has reached is left out, and the rest of its samples are reported missing.
 - An empty range that isn't negative gives no samples, wherever it lies and whatever the bytes are.
 - With a first number of 0, or with none, a recording's bytes are as they were before there were first numbers.
 - A recording with no interval has no restart points, so salvage and range reads only read it if nothing has been lost or put in before its beginning.

@@ -76,7 +76,7 @@ fn report(finding: staircase.Finding) {
 ```
 
 - **`decode` and `Decoder`** read every kind of recording, and refuse any damage.
-- **A `Salvager`** drops the rest of a damaged section, and goes on from the next restart point. Numbers only go up, so it skips a section that starts before where it has reached. After damage, the total is only known if the recording has restart points and its end mark is intact.
+- **A `Salvager`** drops the rest of a damaged section, and goes on from the next restart point. If a section is sent again, it gives that copy's sound blocks that start at or after where it has reached, and leaves out the earlier ones. Such a recording isn't whole. Numbers only go up, so **a late section that arrives early costs those that it jumped,** even if they then arrive intact. After damage, the total is only known if the recording has restart points and its end mark is intact.
 - **`read_range`** only needs the bytes from the restart point at or before its start through its last block, so the recording may be damaged or unfinished. It decodes from that point, which with no interval is the recording's beginning.
 
 **Salvage and range reads don't detect forgery, or sections of another recording.** They believe any section whose checksums match, even one that someone has spelled out inside a block by choosing its samples. So keep each recording's bytes apart from others'.
@@ -161,10 +161,11 @@ The claims are in staircase.stet, salvage.stet, ranges.stet and proved.stet, and
 - That they make the benchmark's signals at most 1.5% larger, at an interval of 16,384 and numbered from 0. Other signals, a shorter interval or a first number can cost more.
 - That salvage and range reads find all that they should, even in an undamaged recording, and that salvage then calls it whole. A salvager that found nothing, or a range read that failed unless it was empty, would keep every claim.
 - That range reads give the right samples, and that salvage gives the right samples, numbers and total when it doesn't call a recording whole. Both readers are compared with a model on about 60,000 damaged recordings, with first numbers and without, in pieces of several sizes.
+- That salvage loses nothing if a sender goes back to an earlier restart point whenever its link drops, and sends the same bytes again.
 - That a range fails if it asks for a sample before the first.
 - That the sizes of the pieces you push make no difference to an encoder's bytes. Only their samples are proved the same.
 - That the stretches that a decoder reports in `storage` are those that were written, that a saturated one is listed within 1 of its limit, and which `Damaged` it fails with.
 - That with a first number of 0, the bytes are as they were before there were first numbers.
 - That without an interval, the bytes written, and what's read or refused, are the same as for the plain, untuned version in tests/original/, in builds with and without AVX-512.
 
-Speed is measured by the benchmarks, and memory by hand. The only speeds that a test enforces are that a typical range read takes under 10 ms, and that salvage's time grows in proportion to five kinds of hostile bytes.
+Speed is measured by the benchmarks, and memory by hand. The only speeds that a test enforces are that a typical range read takes under 10 ms, and that salvage's time grows in proportion to six kinds of hostile bytes.

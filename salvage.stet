@@ -49,7 +49,8 @@ spec fn samples_in(finding: Finding?) -> [i32] {
 pub data Ending { findings: List<Finding>, total: Int?, is_whole: Bool }
 
 // Reads one channel's recording from pieces of any size, starting at any byte. After damage, it
-// drops the rest of the section and goes on from the next restart point.
+// drops the rest of the section and goes on from the next restart point. If a section is sent
+// again, it gives the blocks that start at or after where it has reached.
 pub type Salvager {
   sections: Sections,
   reached: Int? = none,  // Where the last finding ended.
@@ -270,7 +271,8 @@ fn Sections.push(edit self, bytes: [u8]) {
   @received = proof_only(@received + bytes)
 }
 
-// Skips any section that starts before `reached`, or before its own recording does.
+// Leaves out any block that starts before `reached`. It still reads one, since the rest of its
+// section is coded in terms of it, and may be new.
 fn Sections.next(edit self, reached: Int, has_all_bytes: Bool) -> DecodedBlock? {
   claim @received == old @received, @is_damaged or not old @is_damaged
   claim if not @is_damaged and result is some(block) {
@@ -307,7 +309,12 @@ fn Sections.next(edit self, reached: Int, has_all_bytes: Bool) -> DecodedBlock? 
     (found, has_failed) = (@frames.next(), false) catch _ { (none, true) }
     if @frames.end_mark() is some(mark) { @end_mark = mark }
     if found is some(frame) {
-      if numbered_block(frame, max(reached, @frames.first_number()), edit @context) is some(block) {
+      if numbered_block(frame, @frames.first_number(), edit @context) is some(block) {
+        if block.first < reached {
+          @is_damaged = true
+          continue
+        }
+
         @given = proof_only(@given + block.samples)
         return block
       }
@@ -319,15 +326,15 @@ fn Sections.next(edit self, reached: Int, has_all_bytes: Bool) -> DecodedBlock? 
   }
 }
 
-// Returns none if the block comes too late, or doesn't follow the format.
+// Returns none if the block starts before its own recording does, or doesn't follow the format.
 inline fn numbered_block(
   frame: frames.Frame,
-  reached: Int,
+  first_number: Int,
   edit context: Context,
 ) -> DecodedBlock? {
   require frame.count > 0
 
   first = try Int.of(frame.number)
-  if first < reached or first > Int.max_value() - frame.count { return none }
+  if first < first_number or first > Int.max_value() - frame.count { return none }
   context.read(frame, first)
 }

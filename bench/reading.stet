@@ -81,6 +81,7 @@ fn main() -> u8 {
     is_salvage_linear("false starts", false_start(concat(["SYNC", [u8(0); 12]]))),
     is_salvage_linear("numbered false starts", false_start(concat(["SYNF", [u8(1); 20]]))),
     is_salvage_linear("one section", staircase.encode_with_restarts([1, 2, 3], 4096)),
+    is_salvage_linear("a long resend", staircase.encode_with_restarts([0; 20_000], 1 << 20)),
   ]
 
   if results.has(false) { 1 } else { 0 }
