@@ -439,8 +439,10 @@ pub fn Decoder.next(edit self) -> DecodedBlock? fails Damaged {
 // Fails unless the whole recording has been read. Call it once the bytes have run out, and `next`
 // has returned none.
 pub fn Decoder.finish(self) fails Damaged {
-  claim if succeeds { recordings.samples_of(@received) == @given }
-  claim if fails and @is_waiting() { recordings.samples_of(@received) is none }
+  claim succeeds == (recordings.samples_of(@received) == @given)
+
+  // A whole recording is never called damaged or cut short, however much of it has been taken.
+  claim if fails Damaged(_) { recordings.samples_of(@received) is none }
   claim never panics
 
   if @damage is some(damage) { fail damage }

@@ -1,7 +1,8 @@
 // Checks what a decoder's `finish` says, when `next` hasn't yet returned none.
 
-import ../staircase { Decoder, decode, encode }
-import ./sample { numbered_recording, signal }
+import ../staircase { Decoder, Encoder, decode, encode }
+import ./forged { framed }
+import ./sample { flipped, numbered_recording, signal }
 
 // Pushes all the bytes, and takes blocks until they make `count` samples.
 fn decoder_after(bytes: [u8], count: Int) -> Decoder {
@@ -41,4 +42,42 @@ test "one with a byte added fails as ordinary decoding does" {
 
 test "while a sound block is waiting, finishing says that blocks remain unread" {
   expect verdict(decoder_after(numbered_recording(), 1)) == "blocks remain unread"
+}
+
+// Finishes before each call of `next`, and holds the answer to what that call then finds.
+fn expect_finishing_looks_ahead(bytes: [u8], piece_size: Int) {
+  var decoder = Decoder.new()
+  for piece in bytes.chunks(piece_size) {
+    decoder.push(piece)
+    loop {
+      early = verdict(decoder)
+      is_block = (decoder.next() is not none) catch _ { false }
+      expect early == if is_block { "blocks remain unread" } else { verdict(decoder) }
+      if not is_block { break }
+    }
+  }
+}
+
+test "at any point of any recording, finishing answers as if one more block had been asked for" (
+  blocks: List<List<i32>>,
+  first: u8?,
+  flip: u16?,
+  more: List<u8>,
+  piece_size: u8,
+) {
+  var encoder = if first is some(number) { Encoder.numbered(4096, number) } else { Encoder.new() }
+  var bytes = List<u8>()
+  for block in blocks {
+    encoder.push(block, edit bytes)
+    encoder.flush(edit bytes)
+  }
+
+  encoder.finish(edit bytes)
+  if flip is some(bit) { bytes = flipped(bytes, bit / 8 % bytes.size, bit % 8) }
+  expect_finishing_looks_ahead(bytes + more, 1 + Int(piece_size))
+}
+
+test "so it does before a block of any bits, even the largest" (payload: List<u8>, count: u8) {
+  padding = List.filled(each(0, 0xffff - payload.size), u8(0))
+  expect_finishing_looks_ahead(framed(1 + Int(count), payload + padding), 1 << 20)
 }
