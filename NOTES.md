@@ -17,6 +17,7 @@ None.
 11. On any bytes, salvage takes time in proportion to their length, and once drained it holds a bounded amount.
 12. A sample has the same number, whichever way I read it.
 13. A stretch is never listed at the other end of the range from most of its samples: no level is more than 2³¹ away from over half of them.
+14. A whole recording, fully pushed, is never called damaged or cut short.
 
 ## Other rules that a user would notice
 - Rule 2 holds for two steps in a row as well, so a spike that's cheaper as a leftover gets no steps.
@@ -32,7 +33,6 @@ None.
 - At an interval of 16,384, the benchmark's signals are at most 1.5% larger and encode about as fast, and a read of 1,000 samples from an undamaged recording of 72 million takes under 10 ms.
 - A later encoder may choose other steps, if signals stay as small.
 - An `Encoder` may be dropped without `finish`. That loses up to 4,095 samples, and leaves the recording cut short.
-- `Decoder.finish` reports a whole recording as cut short if `next` hasn't yet returned none.
 - A curve is only learned from jumps that settle into the noise within 16 samples, between levels that last more than 8.
 - A curve that no longer suits the signal can stay for 16 blocks or more, and until then each jump may be reported as several steps.
 - An encoder does its work in the call that completes a block. If all channels start together, their work comes in bursts. On a channel with a curve, every 16th block takes two or three times as long, since it learns the curve again.

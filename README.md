@@ -34,7 +34,9 @@ fn main() {
 }
 ```
 
-An encoder holds back up to 4,096 samples. `encoder.flush(edit out)` sends them at once, for about 12 bytes. Decoding fails with `Damaged`, which says what's wrong and where. Encoders share nothing, so channels can be spread over cores.
+An encoder holds back up to 4,096 samples. `encoder.flush(edit out)` sends them at once, for about 12 bytes. Encoders share nothing, so channels can be spread over cores.
+
+Decoding fails with `Damaged`, which says what's wrong and where. Once you've taken every sound block, `decoder.finish()` answers as if you'd first asked for one more. While one is still waiting, it fails with `BlocksUnread` instead, and you can go on taking blocks.
 
 A saturated stretch is listed at its own limit, even in an old recording. But **a jump straight from one 32-bit limit to the other may go unlisted** where a step saves no bits, since the format's arithmetic wraps around and makes it a step of 1. It may also be missed if the signal stays at either limit for under 16 samples of the block.
 
@@ -133,7 +135,8 @@ An encoder keeps about 9 KB between calls, or 17 KB if its samples don't fit in 
 **Proved**, for every input
 - **Every sample comes back.** `decode(encode(samples))` gives the samples, with restart points or without, and from any first number. So does decoding an `Encoder`'s bytes, after any series of pushes and flushes. After a flush, its bytes have all that was pushed.
 - **An encoder refuses a bad interval or first number, and nothing else.** An interval has to be a positive multiple of 4,096, and a first number from 0 to 2⁶².
-- **A `Decoder` gives each sound block up to the first damage, and no other,** however the bytes are cut into pieces. `next` only fails on bytes that break the format. Once it has returned none, `finish` passes if they're a whole recording, and fails if not.
+- **A `Decoder` gives each sound block up to the first damage, and no other,** however the bytes are cut into pieces. `next` only fails on bytes that break the format.
+- **A whole recording, fully pushed, is never called damaged or cut short.** A `Decoder`'s `finish` passes just when the bytes are a whole recording and all its blocks have been taken. It fails with `BlocksUnread` just when a sound block is waiting.
 - **A `Decoder` numbers samples as the encoder was told to.** Each block's number is the encoder's first number, or 0, plus the count of the samples before it.
 - **Ordinary decoding refuses a recording that's cut short,** or has bytes added to its end.
 - **If salvage calls a recording whole, it is.** Salvage has then given the same samples and numbers as a `Decoder`, and its total is the first number plus their count.

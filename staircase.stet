@@ -33,6 +33,13 @@ const sample_width = 32
 
 pub type Damaged = frames.Damaged
 
+// A decoder was finished while a sound block was waiting. That says nothing against the recording.
+pub data BlocksUnread {}
+
+pub BlocksUnread is Shown {
+  fn text(self) -> Text { "blocks remain unread" }
+}
+
 pub data BadInterval { interval: Int }
 
 pub BadInterval is Shown {
@@ -117,7 +124,7 @@ pub fn decode(bytes: [u8]) -> List<i32> fails Damaged {
     }
   }
 
-  decoder.finish()
+  decoder.frames.finish()  // No block is left unread.
   samples
 }
 
@@ -436,17 +443,25 @@ pub fn Decoder.next(edit self) -> DecodedBlock? fails Damaged {
   block
 }
 
-// Fails unless the whole recording has been read. Call it once the bytes have run out, and `next`
-// has returned none.
-pub fn Decoder.finish(self) fails Damaged {
+// Fails unless every block of a whole recording has been taken. Call it once the bytes have run
+// out. After BlocksUnread, you can take more blocks and call it again.
+pub fn Decoder.finish(self) fails Damaged | BlocksUnread {
   claim succeeds == (recordings.samples_of(@received) == @given)
 
   // A whole recording is never called damaged or cut short, however much of it has been taken.
   claim if fails Damaged(_) { recordings.samples_of(@received) is none }
-  claim never panics
+  claim (fails BlocksUnread(_)) == (@after_sound_block() is not none)
+  claim never panics except [frames.count_overflow]
+  claim terminates
 
   if @damage is some(damage) { fail damage }
-  @frames.finish()
+  frame = @frames.peek() else return
+
+  // The block is only read to see whether it's sound, so its number doesn't matter.
+  var context = copy @context
+  if context.read(frame, first: 0) is none { fail Damaged.bad_block(frame.offset) }
+  proof if @after_sound_block() is some(after) { recordings.advancing_loses_no_samples(after) }
+  fail BlocksUnread {}
 }
 
 // What a block is coded in terms of, from the blocks before it.

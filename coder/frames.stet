@@ -27,6 +27,9 @@ const numbered_size = restart_size + 8
 const header_size = 4
 const checksum_size = 4
 
+// This many bytes always decide what comes next, since they'd hold a signature and any frame.
+const max_lookahead = 0xffff + 41
+
 pub type SampleCount = Int where 0 <= it <= max_samples
 
 // How many samples there are from one restart point to the next.
@@ -501,6 +504,25 @@ pub fn Reader.finish(self) fails Damaged {
 
   if @stage is not :ended { fail :truncated(@offset) }
   if @used < @buffer.size { fail :trailing_bytes(@offset) }
+}
+
+// Returns the frame that `next` would, and leaves it unread. If there's none, it fails as `next` or
+// `finish` then would.
+pub fn Reader.peek(self) -> Frame? fails Damaged {
+  claim match @place().next() {
+    :damaged => fails
+    :waiting(after) => if after.stage is :ended { succeeds and result is none } else { fails }
+    :frame(contents, _) => succeeds and result is some(frame) and frame.contents() == contents
+  }
+
+  unread = @buffer[@used..]
+  var ahead = Reader { offset: @offset, chain: @chain, stage: @stage, received: @received }
+  ahead.push(unread.first_items(max_lookahead))
+  proof next_ignores_cuts(ahead.place(), unread[ahead.buffer.size..])
+  proof waits_for_little(ahead.place())
+  if ahead.next() is some(frame) { return frame }
+  ahead.finish()
+  none
 }
 
 pub fn Reader.has_ended(self) -> Bool { @stage is :ended }

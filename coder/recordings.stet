@@ -102,6 +102,16 @@ proof fn advancing_keeps_first_number(start: Reading, bytes: [u8]) {
   }
 }
 
+pub proof fn advancing_loses_no_samples(start: Reading) {
+  decreases start.place.unread.size
+  claim if start.advanced() is some(found) { found.samples.size >= start.samples.size }
+
+  if start.place.next() is :frame(contents, place)
+      and start.after_block(contents, place) is some(after) {
+    advancing_loses_no_samples(after)
+  }
+}
+
 // No recording is the start of another. So one that's cut short is refused, and so is one that has
 // anything added to its end.
 pub proof fn only_whole_recordings_pass(first: [u8], more: [u8]) {

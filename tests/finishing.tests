@@ -1,6 +1,6 @@
 // Checks what a decoder's `finish` says, when `next` hasn't yet returned none.
 
-import ../staircase { Decoder, Encoder, decode, encode }
+import ../staircase { BlocksUnread, Decoder, Encoder, decode, encode }
 import ./forged { framed }
 import ./sample { flipped, numbered_recording, signal }
 
@@ -41,7 +41,10 @@ test "one with a byte added fails as ordinary decoding does" {
 }
 
 test "while a sound block is waiting, finishing says that blocks remain unread" {
-  expect verdict(decoder_after(numbered_recording(), 1)) == "blocks remain unread"
+  var decoder = decoder_after(numbered_recording(), 1)
+  expect decoder.finish() fails BlocksUnread(_)
+  expect verdict(decoder) == "blocks remain unread"
+  expect decoder.next()?.first == 104_096
 }
 
 // Finishes before each call of `next`, and holds the answer to what that call then finds.

@@ -27,3 +27,8 @@ pub proof fn next_keeps_numbers(place: Place, bytes: [u8]) {
       }
   }
 }
+
+// A reader only waits while it has less than a frame.
+proof fn waits_for_little(place: Place) {
+  claim if place.next() is :waiting(_) { place.unread.size < max_lookahead }
+}
