@@ -1,0 +1,8 @@
+#!/bin/sh
+# This codes hundreds of millions of samples, which needs an optimized build.
+set -e
+folder=$(mktemp -d)
+trap 'rm -rf "$folder"' EXIT
+
+stet build tests/rhythms.stet -o "$folder/rhythms"
+"$folder/rhythms"
