@@ -1,9 +1,11 @@
 // Once a channel has changed, it has to be coded about as well as if the recording had begun there,
 // whatever the rhythm of its flushes. test/rhythms.sh runs this.
 
-import ../staircase { Encoder }
+import random
+import ../staircase { Encoder, block_size }
 
 const allowed_percent = 3
+const drawn_count = 150
 
 // The first three samples after each jump fall short of the new level.
 fn settling_square(size: Size) -> List<i32> {
@@ -40,11 +42,12 @@ fn later_size(history: [i32], signal: [i32], rhythm: [Int]) -> Size {
   play(edit encoder, signal[signal.size / 2..], rhythm)
 }
 
-// The signal changes after 4 bars, and goes on for 100.
+// The signal changes after 4 bars, and goes on for 100. A short bar is played more often.
 fn catches_up(rhythm: [Int], dwell: Int) -> Bool {
   bar = rhythm.sum()
-  signal = sharp_square(100 * bar, dwell)
-  size = later_size(settling_square(4 * bar), signal, rhythm)
+  times = block_size.ceil_div(bar)
+  signal = sharp_square(100 * bar * times.ceil_div(8), dwell)
+  size = later_size(settling_square(4 * bar * times), signal, rhythm)
   alone = later_size([], signal, rhythm)
   is_close = 100 * size <= (100 + allowed_percent) * alone
   if not is_close {
@@ -54,7 +57,26 @@ fn catches_up(rhythm: [Int], dwell: Int) -> Bool {
   is_close
 }
 
+// A long piece and some others of any scale, or a piece that's a little over some whole blocks.
+fn any_rhythm(edit rng: random.Rng) -> List<Int> {
+  if rng.chance(0.3) {
+    return [rng.between(1, 3) * block_size + rng.below(1 << rng.below(8))]
+  }
+
+  other = 1 + rng.below(1 << rng.below(9))
+  [rng.between(100, 5000)] + List.filled((1 << rng.below(6)) - rng.below(2), other)
+}
+
 fn main() -> u8 {
-  results = [catches_up([4100], 8), catches_up([12_300], 8), catches_up([4097], 4)]
+  var results: List<Bool> = [catches_up([4100], 8), catches_up([12_300], 8), catches_up([4097], 4)]
+  var rng = random.new(1)
+  for _ in 0..drawn_count {
+    results.push(catches_up(any_rhythm(edit rng), rng.between(4, 12)))
+  }
+
+  for size in 1..=128 {
+    for dwell in [4, 6, 8, 12, 30] { results.push(catches_up([size], dwell)) }
+  }
+
   if results.has(false) { 1 } else { 0 }
 }
