@@ -131,6 +131,10 @@ pub fn decode(bytes: [u8]) -> List<i32> fails Damaged {
 // Counts blocks, and comes round to 0 for each one that relearns the curve.
 type Beat = Int where 0 <= it < planner.relearning_period
 
+// Blocks are counted apart by the power of two that their size rounds up to. With one count, a
+// rhythm of flushes could give every turn to a block that's too short to learn from.
+const beat_count = 13
+
 // Codes one channel. Each call appends the bytes that are ready to `out`, which the caller may
 // empty between calls.
 pub unique type Encoder {
@@ -139,7 +143,7 @@ pub unique type Encoder {
   // What a restart point made the decoder forget, until it's replaced.
   forgotten: Codebook? = none,
   last_sample: i32? = none,
-  beat: Beat = 0,
+  beats: [Beat; beat_count] = [0; beat_count],
   frames: frames.Writer,
   given: ProofOnly<List<i32>> = proof_only([]),  // All that's been pushed.
   sent: ProofOnly<List<u8>> = proof_only([]),    // All that's been added to `out`.
@@ -240,8 +244,10 @@ pub fn Encoder.flush(edit self, edit out: List<u8>) {
   // A section's first block has no sample before it, so its own first sample stands in. Starting
   // from 0 would look like a jump that didn't settle.
   block.follow(@last_sample else block.samples()[0])
-  @beat = (@beat + 1) % planner.relearning_period
-  payload = payload_of(block, edit @codebook, edit @forgotten, @last_sample, relearns: @beat == 0)
+  edit beat = @beats[(block.size - 1).bit_width()]
+  beat = (beat + 1) % planner.relearning_period
+  relearns = beat == 0
+  payload = payload_of(block, edit @codebook, edit @forgotten, @last_sample, relearns)
   @frames.put(block.size, payload, edit out)
   @last_sample = block.samples().last()
 

@@ -20,7 +20,7 @@ import ./tariff { Priced, Tariff }
 const max_curves_tried = 2
 
 // A curve shapes the search, whose steps then teach the curve, so a wrong one can keep itself in
-// place. Once in this many blocks, it's compared with one that's learned from scratch.
+// place. Once in this many blocks of about a size, it's compared with one learned from scratch.
 pub const relearning_period = 16
 
 // What a new encoder charges for a step. Prices only change in a block that has steps, so one that

@@ -34,6 +34,20 @@ fn generated_pieces(seed: Int) -> List<List<i32>> {
   List.filled_by(3, at => any_signal(3 * seed + at, 1 << rng.between(4, 15)))
 }
 
+// The same samples, flushed often and unevenly.
+fn recut(pieces: [List<i32>], seed: Int) -> List<List<i32>> {
+  var rng = random.new(seed), short = List<List<i32>>()
+  longest = 1 << rng.between(4, 11)
+  for piece in pieces {
+    for chunk in piece.chunks(longest) {
+      cut = rng.below(chunk.size)
+      short += [copy chunk[..cut], copy chunk[cut..]]
+    }
+  }
+
+  short
+}
+
 fn main() -> u8 {
   numbers = Env.args().map(argument => argument.to_int() else panic("expected a number"))
   [first, count] = numbers else panic("expected a seed and a count")
@@ -53,7 +67,9 @@ fn main() -> u8 {
   }
 
   for seed in first..first + count {
-    if not is_same(generated_pieces(seed)) { wrong.push("seed {seed}") }
+    pieces = generated_pieces(seed)
+    if not is_same(pieces) { wrong.push("seed {seed}") }
+    if not is_same(recut(pieces, seed)) { wrong.push("seed {seed}, flushed often") }
   }
 
   for name in wrong { Log.line("the two versions differ on {name}") }

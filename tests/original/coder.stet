@@ -40,7 +40,7 @@ pub fn decode(bytes: [u8]) -> List<i32> fails Damaged {
 pub unique type Encoder {
   block: Block,
   codebook: Codebook = Codebook {},
-  block_count: Int = 0,
+  block_counts: Map<Int, Int> = Map(),  // By the power of two that their size rounds up to.
   frames: frames.Writer,
 }
 
@@ -70,12 +70,15 @@ pub fn Encoder.finish(take self, edit out: List<u8>) {
 }
 
 fn Encoder.payload(edit self) -> List<u8> {
-  @block_count += 1
-  is_first = @block_count == 1
+  is_first = @block_counts.is_empty()
+  var rounded_size = 1
+  while rounded_size < @block.size { rounded_size *= 2 }
+  block_count = (@block_counts.get(rounded_size) else 0) + 1
+  @block_counts[rounded_size] = block_count
   if is_first { @block.begin_recording() }
 
   plain = Differences.of(@block)
-  plan = planner.plan(@block, @codebook, @block_count % planner.relearning_period == 0)
+  plan = planner.plan(@block, @codebook, block_count % planner.relearning_period == 0)
   has_steps = plan.bits < plain.bits
   if has_steps { @codebook = plan.codebook }
 
