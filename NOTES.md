@@ -18,6 +18,7 @@ None.
 12. A sample has the same number, whichever way I read it.
 13. A stretch is never listed at the other end of the range from most of its samples: no level is more than 2³¹ away from over half of them.
 14. A whole recording, fully pushed, is never called damaged or cut short.
+15. The coder catches up with a changed signal, whatever the rhythm of my flushes.
 
 ## Other rules that a user would notice
 - Rule 2 holds for two steps in a row as well, so a spike that's cheaper as a leftover gets no steps.
@@ -35,6 +36,7 @@ None.
 - An `Encoder` may be dropped without `finish`. That loses up to 4,095 samples, and leaves the recording cut short.
 - A curve is only learned from jumps that settle into the noise within 16 samples, between levels that last more than 8.
 - A curve that no longer suits the signal can stay for 16 blocks of about one size, or more, and until then each jump may be reported as several steps.
+- A block of under 1,024 samples may send levels that only pay for themselves over the blocks after it.
 - An encoder does its work in the call that completes a block. If all channels start together, their work comes in bursts. On a channel with a curve, every 16th block of about one size takes two or three times as long, since it learns the curve again.
 - Every sample takes at least one bit, even in a constant signal.
 - Flushing changes the bytes of a recording, but not its samples.

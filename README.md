@@ -157,6 +157,7 @@ The claims are in staircase.stet, salvage.stet, ranges.stet and proved.stet, and
 - That those spec functions are the format in FORMAT.md. A second, plain decoder that follows FORMAT.md reads the encoder's bytes, and reads or refuses changed blocks as the real one does. On long recordings, it also recounts each block's size and the worth of each step.
 - That the coder finds steps, curves and levels at all, and makes recordings small. One that always stored differences would keep every claim.
 - That once a channel's signal has changed, it's soon coded within 2% of its size in a new recording. That isn't guaranteed, and a few simulated signals with a jump every 4 to 10 samples stay up to 35% larger.
+- That it catches up whatever the rhythm of your flushes. One change of signal is tried at about 800 rhythms, and comes within 3% at each.
 - That fast settling costs under 5%, on jumps of up to 8,192 that come every 100 to 300 samples. Slower settling, or taller or more frequent jumps, can cost far more.
 - That the search comes within 3% of an exhaustive one, on short blocks of one kind of signal. It isn't guaranteed to find the best division.
 - That changed or reordered recordings are refused, and with restart points, that a damaged size is noticed within 64 bytes. That rests on 32-bit checksums, which stop accidents but not forgery.

@@ -23,6 +23,7 @@ import ./coder/parsing
 import ./coder/planner
 import ./coder/recordings { Reading }
 import ./coder/rice
+import ./coder/rivalry { Rival }
 import ./coder/rows { row_size }
 import ./coder/steps { Codebook }
 
@@ -142,6 +143,7 @@ pub unique type Encoder {
   codebook: Codebook = Codebook {},
   // What a restart point made the decoder forget, until it's replaced.
   forgotten: Codebook? = none,
+  rival: Rival = Rival.new(),
   last_sample: i32? = none,
   beats: [Beat; beat_count] = [0; beat_count],
   frames: frames.Writer,
@@ -247,7 +249,7 @@ pub fn Encoder.flush(edit self, edit out: List<u8>) {
   edit beat = @beats[(block.size - 1).bit_width()]
   beat = (beat + 1) % planner.relearning_period
   relearns = beat == 0
-  payload = payload_of(block, edit @codebook, edit @forgotten, @last_sample, relearns)
+  payload = payload_of(block, edit @codebook, edit @forgotten, edit @rival, @last_sample, relearns)
   @frames.put(block.size, payload, edit out)
   @last_sample = block.samples().last()
 
@@ -293,6 +295,7 @@ fn payload_of(
   block: Block,
   edit codebook: Codebook,
   edit forgotten: Codebook?,
+  edit rival: Rival,
   last_sample: i32?,
   relearns: Bool,
 ) -> List<u8> {
@@ -312,7 +315,7 @@ fn payload_of(
   }
 
   plain = Differences.of(block)
-  plan = planner.plan(block, codebook, relearns, forgotten)
+  plan = planner.plan(block, codebook, plain.bits, edit rival, relearns, forgotten)
   has_steps = plan.bits < plain.bits
   if has_steps { (codebook, forgotten) = (plan.codebook, none) }
 

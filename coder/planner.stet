@@ -10,6 +10,7 @@ import ./noise { Noise }
 import ./pruning
 import ./recurring
 import ./rice { Shift }
+import ./rivalry { Gain, Rival }
 import ./search
 import ./settling { Curve }
 import ./steps { Codebook, Plan, Stretch }
@@ -41,14 +42,18 @@ spec fn Draft.is_exact(self, block: Block) -> Bool {
 
 // `previous` is the codebook that the decoder has. That's the one of the last block that had steps,
 // unless there's been a restart point since. Then `forgotten` is that one, and the search still
-// starts from it, since learning it all again would take longer and find less.
+// starts from it, since learning it all again would take longer and find less. The plan will only
+// be used if it's smaller than `plain_bits`.
 pub fn plan(
   block: Block,
   previous: Codebook,
+  plain_bits: Size,
+  edit rival: Rival,
   relearns: Bool = false,
   forgotten: Codebook? = none,
 ) -> Plan {
   require block.size > 0
+  proved require plain_bits < 1 << 33
   claim result.previous == previous, result.is_exact(block), result.steps_pay(block)
   claim never panics
   claim terminates
@@ -61,7 +66,7 @@ pub fn plan(
     if afresh.bits < best.bits { best = afresh }
   }
 
-  (codebook, stretches) = with_levels(block, previous, best)
+  (codebook, stretches) = with_levels(block, previous, best, plain_bits, edit rival)
   pruned(block, previous, codebook, stretches)
 }
 
@@ -125,7 +130,7 @@ proof fn plan_is_as_priced(chosen: Plan, stretches: [Priced], block: Block) {
 fn learned(block: Block, previous: Codebook, first: Codebook, estimate: Noise) -> Draft {
   require block.size > 0
   proved require estimate.ahead.size == block.size.ceil_div(noise.part_size)
-  claim result.is_exact(block)
+  claim result.is_exact(block), 0 <= result.bits < 1 << 33
   claim never panics
   claim terminates
 
@@ -172,22 +177,38 @@ fn draft(block: Block, previous: Codebook, trial: Codebook, estimate: Noise) -> 
   Draft { codebook, fitted, stretches, bits }
 }
 
-// Returns the smallest of three codings: with no levels remembered, with the ones that the decoder
-// already has, or with the ones that recur in this block.
-fn with_levels(block: Block, previous: Codebook, unshared: Draft) -> (Codebook, List<Priced>) {
-  proved require unshared.is_exact(block)
+// Returns the smallest of four codings: with no levels remembered, with the ones that the decoder
+// already has, with the ones that recur in this block, or with the rival's, less their credit.
+fn with_levels(
+  block: Block,
+  previous: Codebook,
+  unshared: Draft,
+  plain_bits: Size,
+  edit rival: Rival,
+) -> (Codebook, List<Priced>) {
+  proved require unshared.is_exact(block), 0 <= unshared.bits < 1 << 33, plain_bits < 1 << 33
   claim tariff.cover(result.1, block.size), tariff.are_exact(result.1, block, result.0)
   claim never panics
   claim terminates
 
   var best = copy unshared.codebook, fewest = unshared.bits, snapped: Batches? = none
+  var gains = [Gain(0); 3]
   found = recurring.find_levels(block, Tariff.of(unshared.codebook), unshared.stretches)
-  for at, known in [previous.levels, found] {
+  for at, known in [previous.levels, found, rival.levels] {
     if known.is_empty() or (at > 0 and known == previous.levels) { continue }
     codebook = Codebook { ..unshared.codebook, levels: known }
     var shared = copy unshared.fitted
     bits = codebook.bits(previous) + shared.snap(block, Tariff.of(codebook))
-    if bits < fewest { (best, fewest, snapped) = (codebook, bits, shared) }
+    bits_once_sent = bits - levels.bits(known, codebook.jump_shift)
+    gains[at] = min(fewest, plain_bits) - min(bits_once_sent, plain_bits)
+    credit = if at == 2 and bits < plain_bits { rival.credit() } else { 0 }
+    if bits - credit < fewest { (best, fewest, snapped) = (codebook, bits, shared) }
+  }
+
+  if best.levels == previous.levels {
+    rival.compare(gains[2], found, gains[1], block.size)
+  } else {
+    rival = Rival.new()
   }
 
   chosen = if snapped is some(shared) { shared } else { unshared.fitted }

@@ -7,6 +7,11 @@ fn block_of(samples: [i32]) -> Block {
   block
 }
 
+fn first_plan(block: Block, previous: Codebook) -> Plan {
+  var rival = Rival.new()
+  plan(block, previous, 1 << 20, edit rival)
+}
+
 // Counts bits by writing them, so that it doesn't rely on the sizes that the planner worked with.
 fn written_bits(block: Block, codebook: Codebook, stretches: [Stretch]) -> Int {
   var writer = rice.Writer.new(2000 + 200 * block.size)
@@ -34,7 +39,7 @@ fn expect_every_step_pays(block: Block, chosen: Plan) {
 test "leaving out any step of an awkward block makes it larger" {
   block = block_of(each(Signal.all).record(400))
   previous = each(Codebook {}, Codebook { length_shift: 0, jump_shift: 0 })
-  expect_every_step_pays(block, plan(block, previous))
+  expect_every_step_pays(block, first_plan(block, previous))
 }
 
 test "leaving out any step of a sensor's block makes it larger" {
@@ -42,7 +47,7 @@ test "leaving out any step of a sensor's block makes it larger" {
 
   // A codebook that makes steps look cheap has the search propose far too many.
   previous = each(Codebook {}, Codebook { length_shift: 0, jump_shift: 0 })
-  expect_every_step_pays(block, plan(block, previous))
+  expect_every_step_pays(block, first_plan(block, previous))
 }
 
 test "leaving out any step of any block makes it larger" (
@@ -51,7 +56,7 @@ test "leaving out any step of any block makes it larger" (
   previous: Codebook,
 ) {
   block = block_of([first] + rest)
-  expect_every_step_pays(block, plan(block, previous))
+  expect_every_step_pays(block, first_plan(block, previous))
 }
 
 // The unpruned search, by exact sizes. It tries every stretch, around its median, at every shift.
@@ -79,7 +84,7 @@ test "the pruned search comes within 3% of an exhaustive one" {
   var found = 0, fewest = 0
   for seed in 0..6 {
     block = block_of(source.record(100, seed))
-    chosen = plan(block, Codebook {})
+    chosen = first_plan(block, Codebook {})
     found += written_bits(block, chosen.codebook, chosen.stretches)
     fewest += exhaustive_bits(block, chosen.codebook)
   }

@@ -1,12 +1,13 @@
 import ../demo/sensor { Sensor }
 import ./planner
+import ./rivalry { Rival }
 import ./steps { Codebook, Plan }
 import ./frames
 
 fn first_plan(source: Sensor, seed: Int, previous: Codebook = Codebook {}) -> Plan {
-  var block = Block.new()
+  var block = Block.new(), rival = Rival.new()
   _ = block.fill(source.record(frames.max_samples, seed))
-  planner.plan(block, previous)
+  planner.plan(block, previous, 1 << 20, edit rival)
 }
 
 test "two levels are remembered with their own noise, and used in the next block" {

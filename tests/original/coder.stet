@@ -40,6 +40,7 @@ pub fn decode(bytes: [u8]) -> List<i32> fails Damaged {
 pub unique type Encoder {
   block: Block,
   codebook: Codebook = Codebook {},
+  rival: planner.Rival = planner.Rival {},
   block_counts: Map<Int, Int> = Map(),  // By the power of two that their size rounds up to.
   frames: frames.Writer,
 }
@@ -78,7 +79,8 @@ fn Encoder.payload(edit self) -> List<u8> {
   if is_first { @block.begin_recording() }
 
   plain = Differences.of(@block)
-  plan = planner.plan(@block, @codebook, block_count % planner.relearning_period == 0)
+  relearns = block_count % planner.relearning_period == 0
+  plan = planner.plan(@block, @codebook, plain.bits, edit @rival, relearns)
   has_steps = plan.bits < plain.bits
   if has_steps { @codebook = plan.codebook }
 

@@ -24,8 +24,17 @@ pub const relearning_period = 16
 // was too high to find any would never come down. One that's too low is put right by pruning.
 const max_step_price = 15
 
+// Levels that were too dear for a short block to send, and the bits that they'd have saved since.
+pub data Rival { levels: levels.Levels = [], savings: Int = 0 }
+
 // `previous` is the codebook of the last block that had steps.
-pub fn plan(block: Block, previous: Codebook, relearns: Bool = false) -> Plan {
+pub fn plan(
+  block: Block,
+  previous: Codebook,
+  plain_bits: Int,
+  edit rival: Rival,
+  relearns: Bool = false,
+) -> Plan {
   require block.size > 0
 
   estimate = Noise.of(block)
@@ -35,7 +44,7 @@ pub fn plan(block: Block, previous: Codebook, relearns: Bool = false) -> Plan {
     if afresh.bits < best.bits { best = afresh }
   }
 
-  pruned(block, previous, with_levels(block, previous, best))
+  pruned(block, previous, with_levels(block, previous, best, plain_bits, edit rival))
 }
 
 // Pruning can change which shifts suit the stretches, and new shifts change what a step is worth.
@@ -85,19 +94,52 @@ fn draft(block: Block, previous: Codebook, trial: Codebook, estimate: Noise) -> 
 }
 
 // Returns the smallest of three plans: with no levels remembered, with the ones that the decoder
-// already has, or with the ones that recur in this block.
-fn with_levels(block: Block, previous: Codebook, take unshared: Plan) -> Plan {
+// already has, or with the ones that recur in this block. The rival's levels are sent instead once
+// they'd have saved twice what that costs.
+fn with_levels(
+  block: Block,
+  previous: Codebook,
+  take unshared: Plan,
+  plain_bits: Int,
+  edit rival: Rival,
+) -> Plan {
   var best = copy unshared
   found = recurring.find_levels(block, unshared.codebook, unshared.stretches)
   for known in [previous.levels, found] {
-    if known.is_empty() { continue }
-    codebook = Codebook { ..unshared.codebook, levels: known }
-    shared =
-      Plan.new(block, previous, codebook, recurring.snap(block, codebook, unshared.stretches))
-    if shared.bits < best.bits { best = shared }
+    if snapped(block, previous, unshared, known) is some(shared) and shared.bits < best.bits {
+      best = shared
+    }
   }
 
+  if rival.levels != previous.levels
+      and snapped(block, previous, unshared, rival.levels) is some(shared) {
+    credit = if shared.bits < plain_bits { rival.savings / 2 } else { 0 }
+    if shared.bits < best.bits + credit { best = copy shared }
+    rival.savings += gain(shared, best, plain_bits)
+  }
+
+  if block.size < 1024
+      and found != previous.levels
+      and snapped(block, previous, unshared, found) is some(shared)
+      and gain(shared, best, plain_bits) > rival.savings {
+    rival = Rival { levels: found, savings: gain(shared, best, plain_bits) }
+  }
+
+  rival.savings = min(rival.savings, 2048)
+  if rival.savings <= 0 or best.codebook.levels != previous.levels { rival = Rival {} }
   best
+}
+
+fn snapped(block: Block, previous: Codebook, unshared: Plan, known: levels.Levels) -> Plan? {
+  if known.is_empty() { return none }
+  codebook = Codebook { ..unshared.codebook, levels: known }
+  Plan.new(block, previous, codebook, recurring.snap(block, codebook, unshared.stretches))
+}
+
+// The bits that a plan would have saved the block, if its levels hadn't had to be sent.
+fn gain(other: Plan, best: Plan, plain_bits: Int) -> Int {
+  sending_bits = levels.bits(other.codebook.levels, other.codebook.jump_shift)
+  min(best.bits, plain_bits) - min(other.bits - sending_bits, plain_bits)
 }
 
 // About what one more step would cost: the shortest codes for a length and a level. The search
