@@ -42,11 +42,16 @@ fn later_size(history: [i32], signal: [i32], rhythm: [Int]) -> Size {
   play(edit encoder, signal[signal.size / 2..], rhythm)
 }
 
-// The signal changes after 4 bars, and goes on for 100. A short bar is played more often.
-fn catches_up(rhythm: [Int], dwell: Int) -> Bool {
+// The signal changes after 4 bars, and goes on for 100. A short bar is played more often. It rests
+// for the last `rest` samples of each.
+fn catches_up(rhythm: [Int], dwell: Int, rest: Int = 0) -> Bool {
   bar = rhythm.sum()
   times = block_size.ceil_div(bar)
-  signal = sharp_square(100 * bar * times.ceil_div(8), dwell)
+  var signal = sharp_square(100 * bar * times.ceil_div(8), dwell)
+  for at, edit sample in signal {
+    if at % bar >= bar - rest { sample %= 400 }
+  }
+
   size = later_size(settling_square(4 * bar * times), signal, rhythm)
   alone = later_size([], signal, rhythm)
   is_close = 100 * size <= (100 + allowed_percent) * alone
@@ -76,6 +81,13 @@ fn main() -> u8 {
 
   for size in 1..=128 {
     for dwell in [4, 6, 8, 12, 30] { results.push(catches_up([size], dwell)) }
+  }
+
+  // The flushes keep time with a signal that's only busy in one block of each bar.
+  for count in 2..=8 {
+    for size in [3000, 4096] {
+      results.push(catches_up(List.filled(count, size), 4, rest: (count - 1) * size))
+    }
   }
 
   if results.has(false) { 1 } else { 0 }
