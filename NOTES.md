@@ -35,8 +35,8 @@ None.
 - A later encoder may choose other steps, if signals stay as small.
 - An `Encoder` may be dropped without `finish`. That loses up to 4,095 samples, and leaves the recording cut short.
 - A curve is only learned from jumps that settle into the noise within 16 samples, between levels that last more than 8.
-- A curve that no longer suits the signal can stay for 16 blocks of about one size, or more, and until then each jump may be reported as several steps.
+- A curve that no longer suits the signal is only put to the test in every 17th block of about one size. Until one of those has jumps that show it up, each jump may be reported as several steps.
 - A block of under 1,024 samples may send levels that only pay for themselves over the blocks after it.
-- An encoder does its work in the call that completes a block. If all channels start together, their work comes in bursts. On a channel with a curve, every 16th block of about one size takes two or three times as long, since it learns the curve again.
+- An encoder does its work in the call that completes a block. If all channels start together, their work comes in bursts. On a channel with a curve, every 17th block of about one size takes two or three times as long, since it learns the curve again.
 - Every sample takes at least one bit, even in a constant signal.
 - Flushing changes the bytes of a recording, but not its samples.

@@ -18,7 +18,8 @@ const max_curves_tried = 2
 
 // A curve shapes the search, whose steps then teach the curve, so a wrong one can keep itself in
 // place. Once in this many blocks of about a size, it's compared with one learned from scratch.
-pub const relearning_period = 16
+// It's a prime, so that each block of a shorter cycle gets a turn.
+pub const relearning_period = 17
 
 // What a new encoder charges for a step. Prices only change in a block that has steps, so one that
 // was too high to find any would never come down. One that's too low is put right by pruning.
