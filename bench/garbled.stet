@@ -1,6 +1,8 @@
 // Times channels with garbage among their samples, and fails if any is too slow to keep up.
 
+import ../demo/sensor { Sensor }
 import ../staircase { Encoder }
+import ../tests/generated { garbled }
 
 // In millions of samples a second, for 512 channels at 20 kHz.
 const needed_speed = 10.24
@@ -45,11 +47,42 @@ fn half_garbled(size: Size) -> List<i32> {
 
 expect half_garbled(6) == [100, -1_267_516_731, 104, -1_906_155_575, 102, 104]
 
+// Loud noise makes the search propose the most steps, and a signal that fills 24 bits has garbage
+// within its own range.
+fn sources() -> List<Sensor> {
+  sensor.all() + [
+    Sensor { name: "constant", levels: sensor.ladder(1, 0.0, 0.0), mean_dwell: 1000.0 },
+    Sensor { name: "loud", levels: sensor.ladder(1, 0.0, 600.0), mean_dwell: 1000.0 },
+    Sensor { name: "very loud", levels: sensor.ladder(1, 0.0, 50_000.0), mean_dwell: 1000.0 },
+    Sensor { name: "full scale", levels: sensor.ladder(2, 8e6, 600.0), mean_dwell: 2000.0 },
+  ]
+}
+
+// The speed at the worst share of garbage, and that share in percent.
+fn slowest(source: Sensor, width: Int, burst: Size) -> (F64, Int) {
+  samples = source.record(40_000, 1)
+  percents = [1, 2, 3, 5, 10, 15, 20, 30, 40, 50, 60, 70, 80, 90, 100]
+  speeds = percents.map(percent => speed(garbled(samples, percent, width, burst), 1))
+  at = speeds.find_min_by(one => one) else panic("there are no shares")
+  (speeds[at], percents[at])
+}
+
 fn main() -> u8 {
   clean = speed(resting(40_000), 512)
   least = min(needed_speed, clean / allowed_slowdown)
-  garbled = speed(half_garbled(40_000), 512)
+  half = speed(half_garbled(40_000), 512)
   Console.print("In millions of samples a second, a channel needs {least.to_fixed(1)}.")
-  Console.print("clean: {clean.to_fixed(1)}, half garbage: {garbled.to_fixed(1)}")
-  if garbled < least { 1 } else { 0 }
+  Console.print("clean: {clean.to_fixed(1)}, half garbage: {half.to_fixed(1)}")
+
+  var slow_count = Int(half < least)
+  for source in sources() {
+    for (width, burst) in [(24, 1), (24, 3), (29, 1), (32, 1), (32, 2), (32, 8)] {
+      (worst, percent) = slowest(source, width, burst)
+      Console.print("{source.name}, {percent}% of {width} bits in {burst}s: {worst.to_fixed(1)}")
+      slow_count += Int(worst < least)
+    }
+  }
+
+  if slow_count > 0 { Log.line("{slow_count} are too slow") }
+  if slow_count > 0 { 1 } else { 0 }
 }

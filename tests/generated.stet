@@ -22,3 +22,16 @@ pub fn any_signal(seed: Int, size: Size) -> List<i32> {
   offset = i32.wrap(rng.below(4) << 30)
   source.record(size / 4 + rng.below(size), seed).map(sample => (sample <<% scale) +% offset)
 }
+
+// Replaces about `percent` of the samples with garbage that's `width` bits wide, `burst` at a time.
+pub fn garbled(samples: [i32], percent: Int, width: Int, burst: Size = 1) -> List<i32> {
+  var rng = random.new(percent), changed = copy samples
+  for start in 0..samples.size by burst {
+    if rng.below(100) >= percent { continue }
+    for edit sample in changed[start..min(start + burst, samples.size)] {
+      sample = i32(rng.below(1 << width) - (1 << (width - 1)))
+    }
+  }
+
+  changed
+}
