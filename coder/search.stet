@@ -45,7 +45,8 @@ const divisor_per_number: F32 = 0.693
 // What an escape takes, on average, besides the logarithm of its number.
 const escape_bits = F32(escape_quotient + rice.shift_width) - 0.5
 
-// A step between the 32-bit limits seldom pays unless the signal stays at each for this long.
+// A signal is pinned once it has stayed at a 32-bit limit for this long. Between briefer stays, a
+// step seldom pays.
 const min_stay = 16
 
 pub data Span { start: SampleCount, end: SampleCount, level: i32 } where start < end
@@ -533,7 +534,7 @@ inline fn pinned_part(block: Block, span: Span) -> Span {
 
   samples = block.samples()
   middle = samples[(span.start + span.end) / 2]
-  if not is_limit(middle) { return span }
+  if span.end - span.start < min_stay or not is_limit(middle) { return span }
   for at in reverse span.start + min_stay..span.end - min_stay + 1 {
     level = samples[at]
     if is_limit(level)

@@ -170,7 +170,7 @@ fn trace_back(block: Block, starts: [u16], jumps: [F32]) -> List<Span> {
 
     // The search can't tell the 32-bit limits apart, since they wrap around to be 1 apart.
     middle = block.samples()[(start + end) / 2]
-    if middle == i32.min_value() or middle == i32.max_value() {
+    if end - start >= 16 and (middle == i32.min_value() or middle == i32.max_value()) {
       level = middle
       if last_crossing(block.samples()[start..end]) is some(at) {
         start += at
