@@ -1,7 +1,7 @@
 # Notes
 
 ## Open questions about the spec
-None.
+- Should rule 6 hold for every signal that isn't flushed often? A few that are neither sensors' nor garbled at 24 or 32 bits allow only 220 to 500 channels, and README.md describes them. Limiting the work on each block would speed them up, but in a trial it made 3% of generated signals larger, by up to 78%.
 
 ## Rules that must always hold
 1. I get back exactly the samples that I put in, even a spike of one reading, whatever number they start from.
@@ -9,7 +9,7 @@ None.
 3. No block is larger than it would be as plain differences. For this rule and the last, a section's first block is judged as a recording's first is.
 4. Ordinary decoding refuses a recording that's damaged or cut short, or has a section that's lost, repeated, moved or taken from another. No bytes crash my program, or pass for a good recording.
 5. How I cut my samples or bytes into pieces makes no difference to what comes out.
-6. The coder keeps up with 512 channels at 20 kHz on one core.
+6. The coder keeps up with 512 channels at 20 kHz on one core, whatever share of their samples is 24-bit or 32-bit garbage. Flushing very often may be slower.
 7. Salvage and range reads never give me a wrong sample, a right one under the wrong number, or any twice. They needn't detect forgery, or sections of another recording.
 8. Damage costs me only the rest of the copy of a section that it touches, and a copy that's sent again gives me its sound blocks that start at or after where salvage has reached. But numbers only go up, so a late section that arrives early also costs me those that it jumped. I'm told exactly which samples are missing. Numbers before the first were never recorded, so they're never among them, even if the recording's beginning is lost.
 9. My old recordings read as before, except that their levels are listed by rule 13 too.
@@ -36,6 +36,7 @@ None.
 - An `Encoder` may be dropped without `finish`. That loses up to 4,095 samples, and leaves the recording cut short.
 - A curve is only learned from jumps that settle into the noise within 16 samples, between levels that last more than 8.
 - A curve that no longer suits the signal is only put to the test in every 17th block of about one size. Until one of those has jumps that show it up, each jump may be reported as several steps.
+- A block is garbled if about 1% of it, and at least 16 samples, have values of their own that are far from where the signal rests. The more there are, the more a step has to save to be found, up to about 1,000 bits.
 - A block of under 1,024 samples may send levels that only pay for themselves over the blocks after it.
 - An encoder does its work in the call that completes a block. If all channels start together, their work comes in bursts. On a channel with a curve, every 17th block of about one size takes two or three times as long, since it learns the curve again.
 - Every sample takes at least one bit, even in a constant signal.

@@ -121,7 +121,13 @@ For a demo on a simulated sensor, run `stet build demo/main.stet -o tmp/demo && 
 | Noise with no steps | 4.95 | 4.56 | 78 |
 | A random walk | 4.54 | 4.56 | 35 |
 
-At 20,000 samples a second, a core keeps up with 1,700 to 4,900 such channels, and about 1,100 with a step every two samples. These signals decode at over 100 million samples a second. Flushing often is slower: about 750 channels with a flush every 20 samples, and 70 with one after each. The slowest input that's known, in which half the samples are 29-bit garbage, allows about 50.
+At 20,000 samples a second, a core keeps up with 1,700 to 4,900 such channels, and about 1,100 with a step every two samples. These signals decode at over 100 million samples a second.
+
+A garbled channel keeps up too. With any share of 24-bit or 32-bit garbage, bench/garbled.stet finds that a core allows over 1,000 channels. Once about 1% of a block is garbage, the search only looks for steps that save a lot, so the block may list fewer steps and be larger than it could be.
+
+**Flushing very often is too slow for 512 channels.** A core allows about 550 with a flush every 20 samples, and a garbled channel needs about 300 samples between flushes to reach 512. **The slowest input that's known** is a garbled channel with a flush after every sample, which allows about 45.
+
+A few odd signals fall short even with no flushes. The slowest that's known has noise of ±1,000, with a fifth of its samples 21-bit garbage, and allows about 220 channels. Some that jump by millions every two or three samples, or only move in multiples of millions, allow 300 to 500.
 
 `stet build bench/load.stet -o tmp/load && tmp/load` times a mixed instrument: 10 seconds of 512 channels at that rate. It encodes in about 1.6 s and decodes in 0.2 s. Without AVX-512, it takes about 3 s to encode.
 
@@ -172,4 +178,4 @@ The claims are in staircase.stet, salvage.stet, ranges.stet and proved.stet, and
 - That with a first number of 0, the bytes are as they were before there were first numbers.
 - That without an interval, the bytes written, and what's read or refused, are the same as for the plain, untuned version in tests/original/, in builds with and without AVX-512.
 
-Speed is measured by the benchmarks, and memory by hand. The only speeds that a test enforces are that a typical range read takes under 10 ms, and that salvage's time grows in proportion to six kinds of hostile bytes.
+Speed is measured by the benchmarks, and memory by hand. The only speeds that a test enforces are that garbled channels keep up, or on a slow processor reach an eighth of a clean one's speed, that a typical range read takes under 10 ms, and that salvage's time grows in proportion to six kinds of hostile bytes.

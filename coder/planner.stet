@@ -29,6 +29,9 @@ pub const relearning_period = 17
 // was too high to find any would never come down. One that's too low is put right by pruning.
 const max_step_price = 15
 
+// This leaves a few steps in a block at most, and is well within what the search's keys can hold.
+const max_garbage_price = 1024
+
 // Stretches whose lengths call for this shift last 500 samples or more.
 const rare_shift = 9
 
@@ -166,7 +169,7 @@ fn draft(block: Block, previous: Codebook, trial: Codebook, estimate: Noise) -> 
     block,
     untuned.curve,
     estimate,
-    step_price(trial),
+    step_price(trial) + garbage_price(estimate.garbage_count),
     trial.length_shift >= rare_shift,
   )
   var fitted = Batches.of(block, spans, shift)
@@ -227,6 +230,11 @@ fn step_price(codebook: Codebook) -> Int {
 
   min(codebook.length_shift + level_bits + 3, max_step_price)
 }
+
+// Garbage makes a stretch look ever louder to the search, so it keeps starting new ones. Pruning
+// would then join hundreds of them in turn, and count the whole of the longer one each time. So the
+// more garbage there is, the more a step has to save.
+fn garbage_price(count: frames.SampleCount) -> Int { min(count * count / 64, max_garbage_price) }
 
 // Returns the codebook with the shifts that suit these stretches.
 simd fn tuned(block: Block, codebook: Codebook, stretches: [Priced]) -> Codebook {

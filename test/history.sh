@@ -1,5 +1,5 @@
 #!/bin/sh
-# This codes about 180 million samples, which takes an unoptimized script most of a minute.
+# This codes about 320 million samples, which needs an optimized build.
 set -e
 folder=$(mktemp -d)
 trap 'rm -rf "$folder"' EXIT

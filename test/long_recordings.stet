@@ -6,7 +6,7 @@ import ../demo/awkward { Signal }
 import ../demo/sensor
 import ../staircase { Decoder, Encoder }
 import ../tests/audit
-import ../tests/generated { any_signal }
+import ../tests/generated { any_signal, garbled }
 
 const size = 1_000_000
 const generated_count = 200
@@ -55,6 +55,8 @@ fn main() -> u8 {
   for seed in 0..generated_count {
     samples = any_signal(2 * seed, 10_000) + any_signal(2 * seed + 1, 10_000)
     results.push(keeps_rules("seed {seed}", samples))
+    changed = garbled(samples, percent: seed / 2, width: 24 + 8 * (seed % 2))
+    results.push(keeps_rules("seed {seed}, garbled", changed))
   }
 
   if results.has(false) { 1 } else { 0 }

@@ -7,7 +7,7 @@ import ../demo/awkward { Signal }
 import ../demo/instrument { Channel, Kind }
 import ../demo/sensor
 import ../staircase { Encoder }
-import ./generated { any_signal }
+import ./generated { any_signal, garbled }
 import ./original/coder as original
 
 const size = 200_000
@@ -70,6 +70,11 @@ fn main() -> u8 {
     pieces = generated_pieces(seed)
     if not is_same(pieces) { wrong.push("seed {seed}") }
     if not is_same(recut(pieces, seed)) { wrong.push("seed {seed}, flushed often") }
+
+    (percent, width, burst) = (seed * 7 % 100, 20 + seed % 13, 1 + seed % 5)
+    if not is_same([garbled(pieces[0], percent, width, burst), copy pieces[1]]) {
+      wrong.push("seed {seed}, garbled")
+    }
   }
 
   for name in wrong { Log.line("the two versions differ on {name}") }

@@ -6,7 +6,7 @@ import random
 import ../demo/awkward { Signal }
 import ../demo/sensor { Sensor }
 import ../staircase { Encoder, block_size }
-import ./generated { any_signal }
+import ./generated { any_signal, garbled }
 
 const history_count = 100
 
@@ -47,6 +47,10 @@ fn any_history(seed: Int) -> List<i32> {
   if Signal.all.get(seed) is some(signal) { signal.record(size) } else { any_signal(seed, size) }
 }
 
+fn garbled_history(seed: Int) -> List<i32> {
+  garbled(any_history(seed), percent: seed, width: 24 + 8 * (seed % 2))
+}
+
 // The bytes of a signal's last blocks, when it follows a history.
 fn last_size(history: [i32], signal: [i32]) -> Int {
   var encoder = Encoder.new(), out = List<u8>()
@@ -78,5 +82,9 @@ fn recovers(blocks: Size, history_of: fn(Int) -> List<i32>) -> Bool {
 }
 
 fn main() -> u8 {
-  if recovers(3, sharp_history) & recovers(20, any_history) { 0 } else { 1 }
+  if recovers(3, sharp_history) & recovers(20, any_history) & recovers(20, garbled_history) {
+    0
+  } else {
+    1
+  }
 }

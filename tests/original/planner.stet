@@ -2,6 +2,7 @@
 
 import ./block { Block }
 import ./fitting
+import ./garbage
 import ./learning
 import ./levels
 import ./noise { Noise }
@@ -86,7 +87,8 @@ fn learned(block: Block, previous: Codebook, first: Curve, estimate: Noise) -> P
 fn draft(block: Block, previous: Codebook, trial: Codebook, estimate: Noise) -> Plan {
   shift = estimate.typical.log2().round().to_int_clamped(0, 31)
   codebook = Codebook { ..trial, usual_shift: shift, levels: [] }
-  stretches = search.divide(block, codebook.curve, estimate, step_price(trial)).map(span => {
+  price = step_price(trial) + min(garbage.count(block).pow(2) / 64, 1024)
+  stretches = search.divide(block, codebook.curve, estimate, price).map(span => {
     guess = Stretch { start: span.start, end: span.end, level: span.level, shift }
     fitting.fit(block, codebook, guess).stretch
   })
