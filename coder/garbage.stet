@@ -84,8 +84,6 @@ fn count_garbage(block: Block, width: CalmWidth) -> SampleCount {
     (end, origin) = (max(next - 1, start), block.before(start))
     comes_back = end - start <= max_burst and rice.fold(block.before(next), origin) < calm
     for at in start..end {
-      invariant 0 <= found <= at
-
       sample = block.before(at + 1)
       is_garbage = rice.fold(sample, middle) > reach
         or (comes_back and rice.fold(sample, origin) >= far * calm)

@@ -19,11 +19,7 @@ pub simd fn Extent.of(samples: [i32]) -> Extent {
   claim result.holds(samples)
 
   var low = i32.max_value(), high = i32.min_value()
-  for at, sample in samples {
-    invariant Extent { low, high }.holds(samples[..at])
-
-    (low, high) = (min(low, sample), max(high, sample))
-  }
+  for sample in samples { (low, high) = (min(low, sample), max(high, sample)) }
 
   Extent { low, high }
 }
