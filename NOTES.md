@@ -11,14 +11,14 @@
 5. How I cut my samples or bytes into pieces makes no difference to what comes out.
 6. The coder keeps up with 512 channels at 20 kHz on one core, whatever share of their samples is 24-bit or 32-bit garbage. Flushing very often may be slower.
 7. Salvage and range reads never give me a wrong sample, a right one under the wrong number, or any twice. They needn't detect forgery, or sections of another recording.
-8. Damage costs me only the rest of the copy of a section that it touches, and a copy that's sent again gives me its sound blocks that start at or after where salvage has reached. But numbers only go up, so a late section that arrives early also costs me those that it jumped. I'm told exactly which samples are missing. Numbers before the first were never recorded, so they're never among them, even if the recording's beginning is lost.
+8. Damage costs me only the sections that it touches. If one is sent again, I get that copy's sound blocks that start at or after where salvage has reached, up to any damage of its own. But numbers only go up, so a late section that arrives early also costs me those that it jumped. I'm told exactly which samples are missing. Numbers before the first were never recorded, so they're never among them, even if the recording's beginning is lost.
 9. My old recordings read as before, except that their levels are listed by rule 13 too.
 10. A range read gives exactly the samples that I asked for, or fails. It succeeds if the bytes are undamaged from the restart point at or before its start through its last block.
 11. On any bytes, salvage takes time in proportion to their length, and once drained it holds a bounded amount.
 12. A sample has the same number, whichever way I read it.
 13. A stretch is never listed at the other end of the range from most of its samples: no level is more than 2³¹ away from over half of them.
 14. A whole recording, fully pushed, is never called damaged or cut short.
-15. The coder catches up with a changed signal, whatever the rhythm of my flushes.
+15. No rhythm of flushing keeps the coder from catching up with a changed signal.
 
 ## Other rules that a user would notice
 - Rule 2 holds for two steps in a row as well, so a spike that's cheaper as a leftover gets no steps.
@@ -29,7 +29,7 @@
 - Salvage reports a missing run only when it knows where the run ends: just before the next sound block, or once the bytes have ended. Without an end mark, nothing is reported after the last sound block.
 - If a section is sent again with other flushes, a block that straddles where salvage has reached is left out, and the rest of its samples are reported missing.
 - An empty range that isn't negative gives no samples, wherever it lies and whatever the bytes are.
-- With a first number of 0, or with none, a recording's bytes are as they were before there were first numbers.
+- With a first number of 0, or with none, a recording's format is as it was before there were first numbers.
 - A recording with no interval has no restart points, so salvage and range reads only read it if nothing has been lost or put in before its beginning.
 - At an interval of 16,384, the benchmark's signals are at most 1.5% larger and encode about as fast, and a read of 1,000 samples from an undamaged recording of 72 million takes under 10 ms.
 - A later encoder may choose other steps, if signals stay as small.

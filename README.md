@@ -123,7 +123,7 @@ For a demo on a simulated sensor, run `stet build demo/main.stet -o tmp/demo && 
 
 At 20,000 samples a second, a core keeps up with 1,700 to 4,900 such channels, and about 1,100 with a step every two samples. These signals decode at over 100 million samples a second.
 
-A garbled channel keeps up too. With any share of 24-bit or 32-bit garbage, bench/garbled.stet finds that a core allows over 1,000 channels. Once about 1% of a block is garbage, the search only looks for steps that save a lot, so the block may list fewer steps and be larger than it could be.
+A garbled channel keeps up too. bench/garbled.stet puts shares of 24-bit and 32-bit garbage from 1% to 100% into a dozen signals, and at each a core allows over 1,000 channels. Once about 1% of a block is garbage, the search only looks for steps that save a lot, so the block may list fewer steps and be larger than it could be.
 
 **Flushing very often is too slow for 512 channels.** A core allows about 550 with a flush every 20 samples, and a garbled channel needs about 300 samples between flushes to reach 512. **The slowest input that's known** is a garbled channel with a flush after every sample, which allows about 45.
 
@@ -142,7 +142,7 @@ An encoder keeps about 9 KB between calls, or 17 KB if its samples don't fit in 
 - **Every sample comes back.** `decode(encode(samples))` gives the samples, with restart points or without, and from any first number. So does decoding an `Encoder`'s bytes, after any series of pushes and flushes. After a flush, its bytes have all that was pushed.
 - **An encoder refuses a bad interval or first number, and nothing else.** An interval has to be a positive multiple of 4,096, and a first number from 0 to 2⁶².
 - **A `Decoder` gives each sound block up to the first damage, and no other,** however the bytes are cut into pieces. `next` only fails on bytes that break the format.
-- **A whole recording, fully pushed, is never called damaged or cut short.** A `Decoder`'s `finish` passes just when the bytes are a whole recording and all its blocks have been taken. It fails with `BlocksUnread` just when a sound block is waiting.
+- **A `Decoder` never calls a whole recording damaged or cut short, once it's fully pushed.** `finish` passes just when the bytes are a whole recording and all its blocks have been taken. It fails with `BlocksUnread` just when a sound block is waiting.
 - **A `Decoder` numbers samples as the encoder was told to.** Each block's number is the encoder's first number, or 0, plus the count of the samples before it.
 - **Ordinary decoding refuses a recording that's cut short,** or has bytes added to its end.
 - **If salvage calls a recording whole, it is.** Salvage has then given the same samples and numbers as a `Decoder`, and its total is the first number plus their count.
@@ -170,12 +170,13 @@ The claims are in staircase.stet, salvage.stet, ranges.stet and proved.stet, and
 - That restart points come at each multiple of the interval.
 - That they make the benchmark's signals at most 1.5% larger, at an interval of 16,384 and numbered from 0. Other signals, a shorter interval or a first number can cost more.
 - That salvage and range reads find all that they should, even in an undamaged recording, and that salvage then calls it whole. A salvager that found nothing, or a range read that failed unless it was empty, would keep every claim.
-- That range reads give the right samples, and that salvage gives the right samples, numbers and total when it doesn't call a recording whole. Both readers are compared with a model on about 60,000 damaged recordings, with first numbers and without, in pieces of several sizes.
+- That range reads give the right samples, and that salvage gives the right samples, numbers and total when it doesn't call a recording whole. Both readers are compared with a model on about 70,000 damaged recordings, with first numbers and without, in pieces of several sizes.
 - That salvage loses nothing if a sender goes back to an earlier restart point whenever its link drops, and sends the same bytes again.
 - That a range fails if it asks for a sample before the first.
 - That the sizes of the pieces you push make no difference to an encoder's bytes. Only their samples are proved the same.
-- That the stretches that a decoder reports in `storage` are those that were written, that a saturated one is listed within 1 of its limit, and which `Damaged` it fails with.
-- That with a first number of 0, the bytes are as they were before there were first numbers.
+- That the stretches that a decoder reports in `storage` are those that were written, apart from levels that wrapped around, and that a saturated one is listed within 1 of its limit.
+- Which `Damaged` a decoder fails with, and that `finish` gives the same one as it would after one more call of `next`.
+- That with a first number of 0, the format is as it was before there were first numbers.
 - That without an interval, the bytes written, and what's read or refused, are the same as for the plain, untuned version in tests/original/, in builds with and without AVX-512.
 
 Speed is measured by the benchmarks, and memory by hand. The only speeds that a test enforces are that garbled channels keep up, or on a slow processor reach an eighth of a clean one's speed, that a typical range read takes under 10 ms, and that salvage's time grows in proportion to six kinds of hostile bytes.
