@@ -1,37 +1,30 @@
 # Notes
 
-## Open questions about the spec
-- Should rule 6 hold for every signal that isn't flushed often? A few that are neither sensors' nor garbled at 24 or 32 bits allow only 220 to 500 channels, and README.md describes them. Limiting the work on each block would speed them up, but in a trial it made 3% of generated signals larger, by up to 78%.
-
 ## Rules that must always hold
-1. I get back exactly the samples that I put in, even a spike of one reading, whatever number they start from.
-2. A step is kept only when it saves more bits than it costs. What it saves is the bits by which its block would grow if the stretch on either side ran on over the other, with the same codebook and no refit.
+1. I get back exactly the samples that I put in, even a spike of one reading, whatever number they start from. A sample has the same number, whichever way I read it.
+2. A step is kept only when it saves more bits than it costs. What it saves is the bits by which its block would grow if the stretch on either side ran on over the other, with the same codebook and no refit. The same goes for two steps in a row, so a spike that's cheaper as a leftover gets no steps.
 3. No block is larger than it would be as plain differences. For this rule and the last, a section's first block is judged as a recording's first is.
-4. Ordinary decoding refuses a recording that's damaged or cut short, or has a section that's lost, repeated, moved or taken from another. No bytes crash my program, or pass for a good recording.
+4. Ordinary decoding refuses a recording that's damaged or cut short, or has a section that's lost, repeated, moved or taken from another. It never calls a whole recording damaged or cut short, once that's fully pushed. No bytes crash my program, or pass for a good recording.
 5. How I cut my samples or bytes into pieces makes no difference to what comes out.
-6. The coder keeps up with 512 channels at 20 kHz on one core, whatever share of their samples is 24-bit or 32-bit garbage. Flushing very often may be slower.
-7. Salvage and range reads never give me a wrong sample, a right one under the wrong number, or any twice. They needn't detect forgery, or sections of another recording.
-8. Damage costs me only the sections that it touches. If one is sent again, I get that copy's sound blocks that start at or after where salvage has reached, up to any damage of its own. But numbers only go up, so a late section that arrives early also costs me those that it jumped. I'm told exactly which samples are missing. Numbers before the first were never recorded, so they're never among them, even if the recording's beginning is lost.
-9. My old recordings read as before, except that their levels are listed by rule 13 too.
-10. A range read gives exactly the samples that I asked for, or fails. It succeeds if the bytes are undamaged from the restart point at or before its start through its last block.
-11. On any bytes, salvage takes time in proportion to their length, and once drained it holds a bounded amount.
-12. A sample has the same number, whichever way I read it.
-13. A stretch is never listed at the other end of the range from most of its samples: no level is more than 2³¹ away from over half of them.
-14. A whole recording, fully pushed, is never called damaged or cut short.
-15. No rhythm of flushing keeps the coder from catching up with a changed signal.
+6. The coder keeps up with 512 channels at 20 kHz on one core, whatever share of their samples is 24-bit or 32-bit garbage. It may be slower if I flush very often, and on the few odd signals that README.md lists among its limits.
+7. Salvage and range reads never give me a wrong sample, a right one under the wrong number, or any twice. A range read gives all the samples that I asked for and no others, or fails. Neither has to detect forgery, or sections of another recording.
+8. Damage costs me only the sections that it touches.
+   - A range read succeeds if the bytes are undamaged from the restart point at or before its start through its last block.
+   - If a section is sent again, salvage gives me that copy's sound blocks that start at or after where it has reached, up to any damage of its own. But numbers only go up, so a late section that arrives early also costs me those that it jumped.
+   - Salvage tells me exactly which samples are missing. Numbers before the first were never recorded, so they're never among them, even if the recording's beginning is lost.
+9. My old recordings still read, and give what they always did, except that their levels are listed by rule 11 too.
+10. On any bytes, salvage takes time in proportion to their length, and once drained it holds a bounded amount.
+11. A stretch is never listed at the other end of the range from most of its samples: no level is more than 2³¹ away from over half of them.
+12. No rhythm of flushing keeps the coder from catching up with a changed signal.
 
 ## Other rules that a user would notice
-- Rule 2 holds for two steps in a row as well, so a spike that's cheaper as a leftover gets no steps.
-- A jump straight from one 32-bit limit to the other is a step of 1 to the format. It may go unlisted where a step saves no bits, or where the signal stays at either limit for under 16 samples of the block.
 - Every block starts a new stretch, whether or not the signal jumps there.
-- A stretch may begin where only the noise changes. Its level is the one that codes it best, which can be a little off its mean. One that would break rule 13 is listed as the 32-bit limit on its samples' side.
+- A stretch may begin where only the noise changes. Its level is the one that codes it best, which can be a little off its mean. One that would break rule 11 is listed as the 32-bit limit on its samples' side.
 - Ordinary decoding starts at the beginning, and stops for good at the first damaged block. With restart points, it notices a damaged size within 64 bytes. Without them, it may wait for up to 64 KB more, and reports a recording that ends sooner as cut short.
 - Salvage reports a missing run only when it knows where the run ends: just before the next sound block, or once the bytes have ended. Without an end mark, nothing is reported after the last sound block.
 - If a section is sent again with other flushes, a block that straddles where salvage has reached is left out, and the rest of its samples are reported missing.
 - An empty range that isn't negative gives no samples, wherever it lies and whatever the bytes are.
-- With a first number of 0, or with none, a recording's format is as it was before there were first numbers.
 - A recording with no interval has no restart points, so salvage and range reads only read it if nothing has been lost or put in before its beginning.
-- At an interval of 16,384, the benchmark's signals are at most 1.5% larger and encode about as fast, and a read of 1,000 samples from an undamaged recording of 72 million takes under 10 ms.
 - A later encoder may choose other steps, if signals stay as small.
 - An `Encoder` may be dropped without `finish`. That loses up to 4,095 samples, and leaves the recording cut short.
 - A curve is only learned from jumps that settle into the noise within 16 samples, between levels that last more than 8.
