@@ -1,0 +1,133 @@
+// Holds the package to exact answers on a few fixed inputs. The sizes, checksums and levels here
+// follow from what the planner chooses, so they should only change when that's meant to.
+
+import crc
+import ../staircase { DecodedBlock, Decoder, Encoder, Salvager, Stretch }
+import ../staircase { decode, encode, encode_numbered, read_range }
+import ./sample { interval, numbered_recording, signal }
+
+fn size_and_crc(bytes: [u8]) -> (Size, u32) { (bytes.size, crc.crc32(0, bytes)) }
+
+fn flushed_every(size: Int, samples: [i32], take encoder: Encoder) -> List<u8> {
+  var flushing = take encoder, out = List<u8>()
+  for piece in samples.chunks(size) {
+    flushing.push(piece, edit out)
+    flushing.flush(edit out)
+  }
+
+  flushing.finish(edit out)
+  out
+}
+
+fn stretches_in(bytes: [u8], index: Int) -> List<Stretch> {
+  var decoder = Decoder.new(), blocks = List<DecodedBlock>()
+  decoder.push(bytes)
+  while decoder.next() is some(block) { blocks.push(block) }
+  :steps(stretches) = blocks[index].storage else panic("expected steps")
+  stretches
+}
+
+test "an encoder gives bytes just when a block is complete" {
+  samples = signal(4096)
+  var encoder = Encoder.new(), out = List<u8>()
+  encoder.flush(edit out)
+  encoder.push(samples[..4095], edit out)
+  expect out.size == 0
+  encoder.push(samples[4095..], edit out)
+  expect out.size == 1426
+
+  encoder.flush(edit out)
+  encoder.push([], edit out)
+  encoder.flush(edit out)
+  expect out.size == 1426
+  encoder.finish(edit out)
+  expect out.size == 1434 and out == encode(samples)
+}
+
+test "each failure has its own words" {
+  expect encode_numbered(signal(), 5000, -1) fails failure
+    and "{failure}" == "the interval 5000 isn't a positive multiple of 4096"
+  expect encode_numbered(signal(), 4096, -1) fails failure
+    and "{failure}" == "the first number -1 isn't from 0 to 2^62"
+  expect read_range(numbered_recording(), 8, 7) fails failure
+    and "{failure}" == "the range is negative, or ends before it starts"
+  expect read_range(numbered_recording(), 0, 4) fails failure
+    and "{failure}" == "some of the range is damaged, or is outside the recording"
+  expect decode([]) fails failure
+    and "{failure}" == "the recording is cut short, and is whole only up to byte 0"
+}
+
+test "a decoder can't be finished until all 13 blocks have been taken" {
+  var decoder = Decoder.new()
+  decoder.push(numbered_recording())
+  for _ in 0..13 {
+    expect decoder.finish() fails staircase.BlocksUnread(_)
+    expect decoder.next() is not none
+  }
+
+  expect decoder.finish() succeeds
+}
+
+fn ending_of(bytes: [u8]) -> staircase.Ending {
+  var salvager = Salvager.new()
+  salvager.push(bytes)
+  salvager.finish()
+}
+
+test "a salvager that's finished at once has all 13 blocks in its ending" {
+  ending = ending_of(numbered_recording())
+  expect ending.findings.size == 13 and ending.total == 150_000 and ending.is_whole
+}
+
+test "two recordings in a row are salvaged, but aren't one recording" {
+  bytes = numbered_recording() + encode_numbered(signal(), interval, 150_000)
+  expect decode(bytes) fails failure
+    and "{failure}" == "there's more data after the recording's end, at byte 17489"
+
+  ending = ending_of(bytes)
+  var samples = List<i32>()
+  for finding in ending.findings {
+    :block(number, block) = finding else panic("expected nothing to be missing")
+    expect number == 100_000 + samples.size
+    samples.extend(block.samples)
+  }
+
+  expect samples == signal() + signal() and ending.total == 200_000 and not ending.is_whole
+  expect read_range(bytes, 149_998, 150_000) == [402, 404]
+  expect read_range(bytes, 150_000, 150_002) == [0, 1]
+  expect read_range(bytes, 149_998, 150_002) fails :damaged_or_past_end
+}
+
+test "a numbered recording has known bytes, with frequent flushes and without" {
+  expect size_and_crc(numbered_recording()) == (17_489, 0xac45a448)
+  expect size_and_crc(flushed_every(50, signal(), Encoder.numbered(interval, 100_000)))
+    == (33_288, 0xe34c0a69)
+}
+
+test "every step is found again once the garbage has stopped" {
+  var samples = signal(16_384)
+  for i in 0..8192 by 10 { samples[i] = i32.wrap(2_654_435_761 * i) }
+  expect samples[10] == 774_553_834
+
+  bytes = encode(samples)
+  expect size_and_crc(bytes) == (10_279, 0x32dfb13f)
+  expect decode(bytes) == samples
+  for index in 2..4 {
+    start = 4096 * index
+    starts = List.filled_by(4096, at => start + at).filter(i => i == start or i % 500 == 0)
+    expect stretches_in(bytes, index).map(one => (start + one.start, Int(one.level)))
+      == starts.map(i => (i, 2 + 400 * (i / 500 % 2)))
+  }
+}
+
+test "a brief stretch's level can be far from any that the signal has" {
+  samples = List.filled_by(8192, i => {
+    short = if i < 150 { 0 } else { [340, 180, 48].get(i % 150) else 0 }
+    i32(i * i % 7 + if i / 150 % 2 == 1 { 400 - short } else { short })
+  })
+
+  expect samples[4051..4055] == [224, 353, 400, 401]
+  stretches = stretches_in(flushed_every(4051, samples, Encoder.new()), 1)
+  expect stretches[..4].map(one => (one.end - one.start, Int(one.level)))
+    == [(1, 1143), (1, 1085), (1, 667), (146, 402)]
+}
