@@ -20,10 +20,9 @@ import ./coder/frames { first_number_of }
 import ./coder/layout
 import ./coder/listing
 import ./coder/parsing
-import ./coder/planner
+import ./coder/planner { Planner }
 import ./coder/recordings { Reading }
 import ./coder/rice
-import ./coder/rivalry { Rival }
 import ./coder/rows { row_size }
 import ./coder/steps { Codebook }
 
@@ -129,23 +128,13 @@ pub fn decode(bytes: [u8]) -> List<i32> fails Damaged {
   samples
 }
 
-// Counts blocks, and comes round to 0 for each one that relearns the curve.
-type Beat = Int where 0 <= it < planner.relearning_period
-
-// Blocks are counted apart by the power of two that their size rounds up to. With one count, a
-// rhythm of flushes could give every turn to a block that's too short to learn from.
-const beat_count = 13
-
 // Codes one channel. Each call appends the bytes that are ready to `out`, which the caller may
 // empty between calls.
 pub unique type Encoder {
   backlog: Backlog,
   codebook: Codebook = Codebook {},
-  // What a restart point made the decoder forget, until it's replaced.
-  forgotten: Codebook? = none,
-  rival: Rival = Rival.new(),
+  planner: Planner = Planner.new(),
   last_sample: i32? = none,
-  beats: [Beat; beat_count] = [0; beat_count],
   frames: frames.Writer,
   given: ProofOnly<List<i32>> = proof_only([]),  // All that's been pushed.
   sent: ProofOnly<List<u8>> = proof_only([]),    // All that's been added to `out`.
@@ -238,18 +227,12 @@ pub fn Encoder.flush(edit self, edit out: List<u8>) {
   @backlog.drain(edit block)
 
   restarts = @frames.is_at_restart()
-  if restarts {
-    if @forgotten is none { @forgotten = @codebook }
-    (@codebook, @last_sample) = (Codebook {}, none)
-  }
+  if restarts { (@codebook, @last_sample) = (Codebook {}, none) }
 
   // A section's first block has no sample before it, so its own first sample stands in. Starting
   // from 0 would look like a jump that didn't settle.
   block.follow(@last_sample else block.samples()[0])
-  edit beat = @beats[(block.size - 1).bit_width()]
-  beat = (beat + 1) % planner.relearning_period
-  relearns = beat == 0
-  payload = payload_of(block, edit @codebook, edit @forgotten, edit @rival, @last_sample, relearns)
+  payload = payload_of(block, edit @codebook, @last_sample, edit @planner)
   @frames.put(block.size, payload, edit out)
   @last_sample = block.samples().last()
 
@@ -294,10 +277,8 @@ spec fn grew_alike(a_before: [u8], a: [u8], b_before: [u8], b: [u8]) -> Bool {
 fn payload_of(
   block: Block,
   edit codebook: Codebook,
-  edit forgotten: Codebook?,
-  edit rival: Rival,
   last_sample: i32?,
-  relearns: Bool,
+  edit planner: Planner,
 ) -> List<u8> {
   require block.size > 0
   proved require last_sample is none or last_sample == block.before(0)
@@ -315,21 +296,19 @@ fn payload_of(
   }
 
   plain = Differences.of(block)
-  plan = planner.plan(block, codebook, plain.bits, edit rival, relearns, forgotten)
-  has_steps = plan.bits < plain.bits
-  if has_steps { (codebook, forgotten) = (plan.codebook, none) }
-
-  var writer = rice.Writer.new(sample_width + 1 + min(plan.bits, plain.bits))
+  plan = planner.plan(block, codebook, plain.bits)
+  var writer = rice.Writer.new(sample_width + 1 + (plan?.bits else plain.bits))
   if last_sample is none { writer.put(u64(u32.wrap(block.before(0))), sample_width) }
-  writer.put(u64(has_steps), 1)
-  if has_steps { plan.write(block, edit writer) } else { plain.write(edit writer) }
+  writer.put(u64(plan is not none), 1)
+  if plan is some(chosen) { chosen.write(block, edit writer) } else { plain.write(edit writer) }
   bytes = writer.finish()
-  proof if has_steps {
-    parsing.stepped_payload_reads_back(bytes, block, plan, last_sample)
+  proof if plan is some(chosen) {
+    parsing.stepped_payload_reads_back(bytes, block, chosen, last_sample)
   } else {
     parsing.plain_payload_reads_back(bytes, block, plain.shift, codebook, last_sample)
   }
 
+  if plan is some(chosen) { codebook = chosen.codebook }
   bytes
 }
 

@@ -1,15 +1,13 @@
 import ../demo/sensor { Sensor }
-import ./planner
-import ./rivalry { Rival }
+import ./planner { plan_after }
 import ./steps { Codebook }
 
 // The codebook after each of a sensor's next blocks.
 fn codebooks(source: Sensor, count: Size, start: Codebook = Codebook {}) -> List<Codebook> {
   var block = Block.new(), codebook = start, all = List<Codebook>()
-  var rival = Rival.new()
   for samples in source.record(count * frames.max_samples, 1).chunks(frames.max_samples) {
     _ = block.fill(samples)
-    codebook = planner.plan(block, codebook, 1 << 20, edit rival).codebook
+    codebook = plan_after(block, codebook).codebook
     all.push(codebook)
     block.advance()
   }

@@ -23,7 +23,14 @@ const max_curves_tried = 2
 // A curve shapes the search, whose steps then teach the curve, so a wrong one can keep itself in
 // place. Once in this many blocks of about a size, it's compared with one learned from scratch.
 // It's a prime, so that each block of a shorter cycle gets a turn.
-pub const relearning_period = 17
+const relearning_period = 17
+
+// Counts blocks, and comes round to 0 for each one that relearns the curve.
+type Beat = Int where 0 <= it < relearning_period
+
+// Blocks are counted apart by the power of two that their size rounds up to. With one count, a
+// rhythm of flushes could give every turn to a block that's too short to learn from.
+const beat_count = 13
 
 // What a new encoder charges for a step. Prices only change in a block that has steps, so one that
 // was too high to find any would never come down. One that's too low is put right by pruning.
@@ -35,6 +42,57 @@ const max_garbage_price = 1024
 // Stretches whose lengths call for this shift last 500 samples or more.
 const rare_shift = 9
 
+// All that an encoder has learned about its channel. It only steers the choices for later blocks,
+// and a decoder needs none of it. So it lasts through a restart point, since learning it all again
+// would take longer and find less.
+pub type Planner {
+  // The codebook of the last block that had steps. The search starts from its curve and its prices.
+  latest: Codebook = Codebook {},
+  rival: Rival = Rival.new(),
+  beats: [Beat; beat_count] = [0; beat_count],
+}
+
+pub fn Planner.new() -> Planner { Planner {} }
+
+// Returns a plan for the block that the caller has to use, or none if the best that's found is no
+// smaller than `plain_bits`. `previous` is the codebook that the decoder has.
+pub fn Planner.plan(edit self, block: Block, previous: Codebook, plain_bits: Size) -> Plan? {
+  require block.size > 0
+  proved require plain_bits < 1 << 33
+  claim if result is some(chosen) {
+    chosen.previous == previous
+      and chosen.is_exact(block)
+      and chosen.steps_pay(block)
+      and chosen.bits < plain_bits
+  }
+
+  claim never panics
+  claim terminates
+
+  estimate = Noise.of(block)
+  var best = learned(block, previous, @latest, estimate)
+  is_relearning = @count_block(block.size)
+  if is_relearning and @latest.curve != (Curve {}) {
+    afresh = learned(block, previous, Codebook { ..@latest, curve: Curve {} }, estimate)
+    if afresh.bits < best.bits { best = afresh }
+  }
+
+  (codebook, stretches) = with_levels(block, previous, best, plain_bits, edit @rival)
+  chosen = pruned(block, previous, codebook, stretches)
+  if chosen.bits >= plain_bits { return none }
+  @latest = chosen.codebook
+  chosen
+}
+
+// Returns whether it's this block's turn to learn the curve from scratch.
+fn Planner.count_block(edit self, size: frames.SampleCount) -> Bool {
+  require size > 0
+
+  edit beat = @beats[(size - 1).bit_width()]
+  beat = (beat + 1) % relearning_period
+  beat == 0
+}
+
 // A way to code a block that may still have steps that don't pay. `bits` is its exact size.
 data Draft { codebook: Codebook, fitted: Batches, stretches: List<Priced>, bits: Int }
 
@@ -42,36 +100,6 @@ spec fn Draft.is_exact(self, block: Block) -> Bool {
   @fitted.cover(block)
     and @fitted.are_exact(block, @codebook)
     and tariff.cover(@stretches, block.size)
-}
-
-// `previous` is the codebook that the decoder has. That's the one of the last block that had steps,
-// unless there's been a restart point since. Then `forgotten` is that one, and the search still
-// starts from it, since learning it all again would take longer and find less. The plan will only
-// be used if it's smaller than `plain_bits`.
-pub fn plan(
-  block: Block,
-  previous: Codebook,
-  plain_bits: Size,
-  edit rival: Rival,
-  relearns: Bool = false,
-  forgotten: Codebook? = none,
-) -> Plan {
-  require block.size > 0
-  proved require plain_bits < 1 << 33
-  claim result.previous == previous, result.is_exact(block), result.steps_pay(block)
-  claim never panics
-  claim terminates
-
-  estimate = Noise.of(block)
-  latest = forgotten else previous
-  var best = learned(block, previous, latest, estimate)
-  if relearns and latest.curve != (Curve {}) {
-    afresh = learned(block, previous, Codebook { ..latest, curve: Curve {} }, estimate)
-    if afresh.bits < best.bits { best = afresh }
-  }
-
-  (codebook, stretches) = with_levels(block, previous, best, plain_bits, edit rival)
-  pruned(block, previous, codebook, stretches)
 }
 
 // Pruning can change which shifts suit the stretches, and new shifts change what a step is worth.

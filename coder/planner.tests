@@ -7,9 +7,10 @@ fn block_of(samples: [i32]) -> Block {
   block
 }
 
-fn first_plan(block: Block, previous: Codebook) -> Plan {
-  var rival = Rival.new()
-  plan(block, previous, 1 << 20, edit rival)
+// Plans a block as if the one before it had left this codebook, however large the plan is.
+pub fn plan_after(block: Block, previous: Codebook) -> Plan {
+  var planner = Planner { latest: previous }
+  planner.plan(block, previous, 1 << 20) else panic("no block takes that many bits")
 }
 
 // Counts bits by writing them, so that it doesn't rely on the sizes that the planner worked with.
@@ -39,7 +40,7 @@ fn expect_every_step_pays(block: Block, chosen: Plan) {
 test "leaving out any step of an awkward block makes it larger" {
   block = block_of(each(Signal.all).record(400))
   previous = each(Codebook {}, Codebook { length_shift: 0, jump_shift: 0 })
-  expect_every_step_pays(block, first_plan(block, previous))
+  expect_every_step_pays(block, plan_after(block, previous))
 }
 
 test "leaving out any step of a sensor's block makes it larger" {
@@ -47,7 +48,7 @@ test "leaving out any step of a sensor's block makes it larger" {
 
   // A codebook that makes steps look cheap has the search propose far too many.
   previous = each(Codebook {}, Codebook { length_shift: 0, jump_shift: 0 })
-  expect_every_step_pays(block, first_plan(block, previous))
+  expect_every_step_pays(block, plan_after(block, previous))
 }
 
 test "leaving out any step of any block makes it larger" (
@@ -56,7 +57,7 @@ test "leaving out any step of any block makes it larger" (
   previous: Codebook,
 ) {
   block = block_of([first] + rest)
-  expect_every_step_pays(block, first_plan(block, previous))
+  expect_every_step_pays(block, plan_after(block, previous))
 }
 
 // The unpruned search, by exact sizes. It tries every stretch, around its median, at every shift.
@@ -84,7 +85,7 @@ test "the pruned search comes within 3% of an exhaustive one" {
   var found = 0, fewest = 0
   for seed in 0..6 {
     block = block_of(source.record(100, seed))
-    chosen = first_plan(block, Codebook {})
+    chosen = plan_after(block, Codebook {})
     found += written_bits(block, chosen.codebook, chosen.stretches)
     fewest += exhaustive_bits(block, chosen.codebook)
   }

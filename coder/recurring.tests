@@ -1,13 +1,12 @@
 import ../demo/sensor { Sensor }
-import ./planner
-import ./rivalry { Rival }
+import ./planner { plan_after }
 import ./steps { Codebook, Plan }
 import ./frames
 
 fn first_plan(source: Sensor, seed: Int, previous: Codebook = Codebook {}) -> Plan {
-  var block = Block.new(), rival = Rival.new()
+  var block = Block.new()
   _ = block.fill(source.record(frames.max_samples, seed))
-  planner.plan(block, previous, 1 << 20, edit rival)
+  plan_after(block, previous)
 }
 
 test "two levels are remembered with their own noise, and used in the next block" {
