@@ -101,10 +101,10 @@ fn read_from(bytes: [u8], first: frames.Chain, start: Int, end: Int) -> List<i32
     if frame.count == 0 { return none }
     at += frame.size
 
-    block = try context.read(frame, try Int.of(frame.number))
-    skipped = min(unwanted, block.samples.size)
+    payload = try context.read(frame)
+    skipped = min(unwanted, payload.samples.size)
     unwanted -= skipped
-    samples.extend(block.samples[skipped..].first_items(end - start - samples.size))
+    samples.extend(payload.samples[skipped..].first_items(end - start - samples.size))
   }
 
   samples

@@ -248,14 +248,7 @@ type Sections {
 
 spec fn Sections.next_number(self) -> Int { first_number_of(@received) + @given.size }
 
-spec fn Sections.reading(self) -> Reading {
-  Reading {
-    place: @frames.place(),
-    codebook: @context.codebook,
-    last_sample: @context.last_sample,
-    samples: @given,
-  }
-}
+spec fn Sections.reading(self) -> Reading { @context.reading(@frames.place(), @given) }
 
 spec fn Sections.has_run_out(self, has_all_bytes: Bool) -> Bool {
   @frames.is_drained()
@@ -336,5 +329,5 @@ inline fn numbered_block(
 
   first = try Int.of(frame.number)
   if first < first_number or first > Int.max_value() - frame.count { return none }
-  context.read(frame, first)
+  listed(first, try context.read(frame))
 }

@@ -15,21 +15,14 @@ part ranges, salvage
 
 import ./coder/backlog { Backlog }
 import ./coder/block { Block }
-import ./coder/differences { Differences }
 import ./coder/frames { first_number_of }
-import ./coder/layout
 import ./coder/listing
-import ./coder/parsing
+import ./coder/payloads { Context, Payload }
 import ./coder/planner { Planner }
 import ./coder/recordings { Reading }
-import ./coder/rice
-import ./coder/rows { row_size }
-import ./coder/steps { Codebook }
 
 // An encoder holds back samples until it has this many, or is flushed.
 pub const block_size = frames.max_samples
-
-const sample_width = 32
 
 pub type Damaged = frames.Damaged
 
@@ -132,9 +125,8 @@ pub fn decode(bytes: [u8]) -> List<i32> fails Damaged {
 // empty between calls.
 pub unique type Encoder {
   backlog: Backlog,
-  codebook: Codebook = Codebook {},
+  context: Context = Context {},
   planner: Planner = Planner.new(),
-  last_sample: i32? = none,
   frames: frames.Writer,
   given: ProofOnly<List<i32>> = proof_only([]),  // All that's been pushed.
   sent: ProofOnly<List<u8>> = proof_only([]),    // All that's been added to `out`.
@@ -142,8 +134,7 @@ pub unique type Encoder {
   // The bytes so far have just the samples so far, apart from those that are held back.
   claim recordings.read(@sent) is some(found)
     and found.samples + @backlog.samples() == @given
-    and found
-      == Reading { ..found, place: @frames.place(), codebook: @codebook, last_sample: @last_sample }
+    and found == @context.reading(@frames.place(), found.samples)
 
   // What's held back never runs past a restart point.
   claim @backlog.size <= @frames.room()
@@ -215,37 +206,24 @@ pub fn Encoder.flush(edit self, edit out: List<u8>) {
   claim terminates
 
   if @backlog.size == 0 { return }
-  spec before = Reading {
-    place: @frames.place(),
-    codebook: @codebook,
-    last_sample: @last_sample,
-    samples: @given[..@given.size - @backlog.size],
-  }
-
+  spec before = @context.reading(@frames.place(), @given[..@given.size - @backlog.size])
   prove recordings.read(@sent) == before
   var block = Block.new()
   @backlog.drain(edit block)
 
   restarts = @frames.is_at_restart()
-  if restarts { (@codebook, @last_sample) = (Codebook {}, none) }
+  if restarts { @context = Context {} }
 
   // A section's first block has no sample before it, so its own first sample stands in. Starting
   // from 0 would look like a jump that didn't settle.
-  block.follow(@last_sample else block.samples()[0])
-  payload = payload_of(block, edit @codebook, @last_sample, edit @planner)
+  block.follow(@context.last_sample else block.samples()[0])
+  payload = @context.write(block, edit @planner)
   @frames.put(block.size, payload, edit out)
-  @last_sample = block.samples().last()
 
   spec added = out[(old out).size..]
   proof recordings.cuts_make_no_difference(@sent, added)
   spec contents = frames.Contents { restarts, count: block.size, payload }
-  spec after = Reading {
-    place: @frames.place(),
-    codebook: @codebook,
-    last_sample: @last_sample,
-    samples: @given,
-  }
-
+  spec after = @context.reading(@frames.place(), @given)
   prove before.with_more(added).place.next() == :frame(contents, after.place)
   prove before.with_more(added).after_block(contents, after.place) == after
   prove after.advanced() == after by { unfold @frames.place().next() }
@@ -273,45 +251,6 @@ spec fn grew_alike(a_before: [u8], a: [u8], b_before: [u8], b: [u8]) -> Bool {
   a_before.is_prefix_of(a) and b == b_before + a[a_before.size..]
 }
 
-// Codes a block as steps if that's smaller, and then keeps their codebook for the next.
-fn payload_of(
-  block: Block,
-  edit codebook: Codebook,
-  last_sample: i32?,
-  edit planner: Planner,
-) -> List<u8> {
-  require block.size > 0
-  proved require last_sample is none or last_sample == block.before(0)
-  claim result.size <= 0xffff
-
-  // A decoder that has kept up reads just these samples, and is left with this codebook.
-  claim parsing.payload(result, block.size, old codebook, last_sample)
-    == parsing.Payload { samples: block.samples(), codebook }
-
-  // The payload is no larger than it would be as plain differences, with any shift.
-  claim every shift in 0..32 {
-    opening = layout.opening(last_sample, block.before(0), false)
-    result.size
-      <= (opening + layout.differences(block.before(0), block.samples(), shift)).size.ceil_div(8)
-  }
-
-  plain = Differences.of(block)
-  plan = planner.plan(block, codebook, plain.bits)
-  var writer = rice.Writer.new(sample_width + 1 + (plan?.bits else plain.bits))
-  if last_sample is none { writer.put(u64(u32.wrap(block.before(0))), sample_width) }
-  writer.put(u64(plan is not none), 1)
-  if plan is some(chosen) { chosen.write(block, edit writer) } else { plain.write(edit writer) }
-  bytes = writer.finish()
-  proof if plan is some(chosen) {
-    parsing.stepped_payload_reads_back(bytes, block, chosen, last_sample)
-  } else {
-    parsing.plain_payload_reads_back(bytes, block, plain.shift, codebook, last_sample)
-  }
-
-  if plan is some(chosen) { codebook = chosen.codebook }
-  bytes
-}
-
 // The samples from `start` up to `end` of a block, which rest at one level. If a stretch ends
 // before it has settled, its level is the one that it was heading for.
 pub data Stretch { start: Size, end: Size, level: i32 }
@@ -331,6 +270,22 @@ spec fn DecodedBlock.has_near_levels(self) -> Bool {
   }
 }
 
+// The block that a caller is given for a payload, whose first sample has this number.
+fn listed(number: Int, take payload: Payload) -> DecodedBlock {
+  proved require payload.has_stretches_inside()
+  claim result.first == number, result.samples == payload.samples, result.has_near_levels()
+
+  Payload { samples, stretches } = take payload
+  stored = stretches else return DecodedBlock { first: number, samples, storage: :differences }
+  extent = listing.Extent.of(samples)
+  storage = Storage.steps(stored.map(one => {
+    level = listing.level(one.level, samples[one.start..one.end], extent)
+    Stretch { start: one.start, end: one.end, level }
+  }))
+
+  DecodedBlock { first: number, samples, storage }
+}
+
 // Reads one channel's recording from pieces of any size.
 pub type Decoder {
   frames: frames.Reader,
@@ -343,14 +298,7 @@ pub type Decoder {
   claim recordings.read(@received) == if @damage is none { @reading().advanced() } else { none }
   claim if @damage is none { @reading().is_counting(@received) }
 
-spec fn Decoder.reading(self) -> Reading {
-  Reading {
-    place: @frames.place(),
-    codebook: @context.codebook,
-    last_sample: @context.last_sample,
-    samples: @given,
-  }
-}
+spec fn Decoder.reading(self) -> Reading { @context.reading(@frames.place(), @given) }
 
 // Whether it has given out all the blocks that its bytes have, and found no damage.
 spec fn Decoder.is_waiting(self) -> Bool {
@@ -422,13 +370,13 @@ pub fn Decoder.next(edit self) -> DecodedBlock? fails Damaged {
     frames.count_overflow()
   }
 
-  block = @context.read(frame, first) else {
+  payload = @context.read(frame) else {
     @damage = :bad_block(frame.offset)
     fail :bad_block(frame.offset)
   }
 
-  @given = proof_only(@given + block.samples)
-  block
+  @given = proof_only(@given + payload.samples)
+  listed(first, payload)
 }
 
 // Fails unless every block of a whole recording has been taken. Call it once the bytes have run
@@ -444,50 +392,8 @@ pub fn Decoder.finish(self) fails Damaged | BlocksUnread {
 
   if @damage is some(damage) { fail damage }
   frame = @frames.peek() else return
-
-  // The block is only read to see whether it's sound, so its number doesn't matter.
   var context = copy @context
-  if context.read(frame, first: 0) is none { fail Damaged.bad_block(frame.offset) }
+  if context.read(frame) is none { fail Damaged.bad_block(frame.offset) }
   proof if @after_sound_block() is some(after) { recordings.advancing_loses_no_samples(after) }
   fail BlocksUnread {}
-}
-
-// What a block is coded in terms of, from the blocks before it.
-data Context { codebook: Codebook = Codebook {}, last_sample: i32? = none }
-
-// Returns none if the payload doesn't follow the format.
-fn Context.read(edit self, frame: frames.Frame, first: Int) -> DecodedBlock? {
-  require frame.count > 0
-  spec known = if frame.restarts { Context {} } else { old self }
-  spec parsed = parsing.payload(frame.payload, frame.count, known.codebook, known.last_sample)
-  claim (result is none) == (parsed is none)
-  claim if result is some(block) {
-    parsed == parsing.Payload { samples: block.samples, codebook: @codebook }
-      and @last_sample == block.samples.last()
-      and block.first == first
-      and block.samples.size == frame.count
-      and block.has_near_levels()
-  }
-
-  if frame.restarts { self = Context {} }
-  var reader = rice.Reader.new(frame.payload)
-  before = @last_sample else i32.wrap(reader.get(sample_width))
-  var samples = List.filled(frame.count + row_size, i32(0)), storage = Storage.differences
-  if reader.get(1) == 1 {
-    @codebook = try @codebook.read_next(edit reader)
-    stretches = try @codebook.read_stretches(edit reader, before, edit samples)
-    extent = listing.Extent.of(samples[..frame.count])
-    storage = :steps(stretches.map(s => {
-      level = listing.level(s.level, samples[s.start..s.end], extent)
-      Stretch { start: s.start, end: s.end, level }
-    }))
-  } else {
-    differences.read(edit reader, before, edit samples)
-  }
-
-  if not reader.is_at_end() { return none }
-
-  samples.truncate(frame.count)
-  @last_sample = samples.last()
-  DecodedBlock { first, samples, storage }
 }
