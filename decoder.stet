@@ -10,63 +10,64 @@ pub BlocksUnread is Shown {
 }
 
 // Reads one channel's recording from pieces of any size.
-pub type Decoder {
-  frames: frames.Reader,
-  context: Context = Context {},
-  damage: Damaged? = none,
-  received: ProofOnly<List<u8>> = proof_only([]),  // All that's been pushed.
-  given: ProofOnly<List<i32>> = proof_only([]),    // All that `next` has returned.
-}
+pub type Decoder { reader: BlockReader = BlockReader {}, damage: Damaged? = none }
   // Reading on from here comes to the same as reading all the bytes from their start.
-  claim recordings.read(@received) == if @damage is none { @reading().advanced() } else { none }
-  claim if @damage is none { @reading().is_counting(@received) }
+  claim if @damage is none {
+    @reader.is_after(@given())
+  } else {
+    recordings.read(@received()) is none
+  }
 
-spec fn Decoder.reading(self) -> Reading { @context.reading(@frames.place(), @given) }
+// All that's been pushed.
+spec fn Decoder.received(self) -> [u8] { @reader.received() }
+
+// All that `next` has returned.
+spec fn Decoder.given(self) -> [i32] { @reader.given }
+
+spec fn Decoder.reading(self) -> Reading { @reader.reading(@given()) }
 
 // Whether it has given out all the blocks that its bytes have, and found no damage.
 spec fn Decoder.is_waiting(self) -> Bool {
-  @damage is none and recordings.read(@received) == @reading()
+  @damage is none and recordings.read(@received()) == @reading()
 }
 
-// Where it would be after one more block, or none if its bytes don't go on with a sound one.
 spec fn Decoder.after_sound_block(self) -> Reading? {
-  if @damage is not none { return none }
-  :frame(contents, place) = @frames.place().next() else return none
-  @reading().after_block(contents, place)
+  if @damage is none { @reader.after_sound_block() } else { none }
 }
 
-spec fn Decoder.unread_size(self) -> Int { @frames.place().unread.size }
+spec fn Decoder.unread_size(self) -> Int { @reader.frames.place().unread.size }
 
 pub fn Decoder.new() -> Decoder {
-  claim result.received == [], result.given == [], result.is_waiting()
+  claim result.received() == [], result.given() == [], result.is_waiting()
 
-  Decoder { frames: frames.Reader.new() }
+  Decoder {}
 }
 
 pub fn Decoder.push(edit self, bytes: [u8]) {
-  claim @received == old @received + bytes, @given == old @given
+  claim @received() == (old self).received() + bytes, @given() == (old self).given()
   claim @reading() == (old self).reading().with_more(bytes), @damage == old @damage
   claim never panics
 
-  proof recordings.cuts_make_no_difference(@received, bytes)
-  proof recordings.advancing_ignores_cuts(@reading(), bytes)
-  @frames.push(bytes)
-  @received = proof_only(@received + bytes)
+  proof recordings.cuts_make_no_difference(@received(), bytes)
+  @reader.push(bytes)
 }
 
 // Returns the next block, or none if the bytes so far don't hold another. The blocks that came
 // before a failure are sound, and every call after one fails in the same way.
 pub fn Decoder.next(edit self) -> DecodedBlock? fails Damaged {
-  claim @received == old @received
-  claim if fails { recordings.read(@received) is none and @given == old @given }
-  claim if succeeds and result is none { @is_waiting() and @given == old @given }
+  claim @received() == (old self).received()
+  claim if fails {
+    recordings.read(@received()) is none and @given() == (old self).given()
+  }
+
+  claim if succeeds and result is none { @is_waiting() and @given() == (old self).given() }
   claim if succeeds and result is some(block) {
-    @given == old @given + block.samples and @unread_size() < (old self).unread_size()
+    @given() == (old self).given() + block.samples and @unread_size() < (old self).unread_size()
   }
 
   // Its number is the recording's first number, plus the count of the samples before it.
   claim if succeeds and result is some(block) {
-    block.first == first_number_of(@received) + (old @given).size
+    block.first == first_number_of(@received()) + (old self).given().size
   }
 
   claim if succeeds and result is some(block) { block.has_near_levels() }
@@ -80,42 +81,34 @@ pub fn Decoder.next(edit self) -> DecodedBlock? fails Damaged {
   claim terminates
 
   if @damage is some(damage) { fail damage }
-  proof frames.waiting_lasts(@frames.place())
-  proof frames.next_keeps_numbers(@frames.place(), @received)
-  next = @frames.next() catch damage {
+  next = @reader.next() catch damage {
     @damage = damage
     fail damage
   }
 
-  frame = try next
-  first = Int.of(frame.number) else {
-    prove @given.size >= 1 << 62  // No forged number can bring it here any sooner.
+  (stated, payload) = try take next
+  number = Int.of(stated) else {
+    prove @given().size >= 1 << 62  // No forged number can bring it here any sooner.
     frames.count_overflow()
   }
 
-  payload = @context.read(frame) else {
-    @damage = :bad_block(frame.offset)
-    fail :bad_block(frame.offset)
-  }
-
-  @given = proof_only(@given + payload.samples)
-  listed(first, payload)
+  @reader.give(number, payload)
 }
 
 // Fails unless every block of a whole recording has been taken. Call it once the bytes have run
 // out. After BlocksUnread, you can take more blocks and call it again.
 pub fn Decoder.finish(self) fails Damaged | BlocksUnread {
-  claim succeeds == (recordings.samples_of(@received) == @given)
+  claim succeeds == (recordings.samples_of(@received()) == @given())
 
   // A whole recording is never called damaged or cut short, however much of it has been taken.
-  claim if fails Damaged(_) { recordings.samples_of(@received) is none }
+  claim if fails Damaged(_) { recordings.samples_of(@received()) is none }
   claim (fails BlocksUnread(_)) == (@after_sound_block() is not none)
   claim never panics except [frames.count_overflow]
   claim terminates
 
   if @damage is some(damage) { fail damage }
-  frame = @frames.peek() else return
-  var context = copy @context
+  frame = @reader.frames.peek() else return
+  var context = copy @reader.context
   if context.read(frame) is none { fail Damaged.bad_block(frame.offset) }
   proof if @after_sound_block() is some(after) { recordings.advancing_loses_no_samples(after) }
   fail BlocksUnread {}

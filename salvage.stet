@@ -52,7 +52,7 @@ pub data Ending { findings: List<Finding>, total: Int?, is_whole: Bool }
 // drops the rest of the section and goes on from the next restart point. If a section is sent
 // again, it gives the blocks that start at or after where it has reached.
 pub type Salvager {
-  sections: Sections,
+  sections: Sections = Sections {},
   reached: Int? = none,  // Where the last finding ended.
   held: DecodedBlock? = none,  // A block that's waiting while the run before it is reported.
   given: ProofOnly<List<i32>> = proof_only([]),  // The samples of all the findings so far.
@@ -60,7 +60,7 @@ pub type Salvager {
   claim if @held is some(held) {
     held.first == @reached and is_countable(held) and held.has_near_levels()
   }
-  claim @sections.given == @given + if @held is some(held) { held.samples } else { [] }
+  claim @sections.reader.given == @given + if @held is some(held) { held.samples } else { [] }
 
   // Until it finds damage, nothing is missing.
   claim if not @sections.is_damaged {
@@ -72,25 +72,28 @@ pub type Salvager {
       }
   }
 
+// All that's been pushed.
+spec fn Salvager.received(self) -> [u8] { @sections.reader.received() }
+
 pub fn Salvager.new() -> Salvager {
-  claim result.reached is none, result.given == [], result.sections.received == []
+  claim result.reached is none, result.given == [], result.received() == []
   claim never panics
 
-  Salvager { sections: Sections { frames: frames.Reader.new() } }
+  Salvager {}
 }
 
 pub fn Salvager.push(edit self, bytes: [u8]) {
-  claim @sections.received == old @sections.received + bytes
+  claim @received() == (old self).received() + bytes
   claim @reached == old @reached, @held == old @held, @given == old @given
   claim never panics
 
-  @sections.push(bytes)
+  @sections.reader.push(bytes)
 }
 
 // Returns the next block or missing run, or none if the bytes so far don't show another.
 pub fn Salvager.next(edit self) -> Finding? {
   claim @follows(old self, result)
-  claim if result is none { @held is none and @sections.frames.is_drained() }
+  claim if result is none { @held is none and @sections.reader.frames.is_drained() }
   claim never panics except [frames.count_overflow]
   claim terminates
 
@@ -101,22 +104,21 @@ pub fn Salvager.next(edit self) -> Finding? {
 // where it was. A missing run leaves a block held, which has to come next. Until there's damage,
 // it only gives blocks, with the numbers that a Decoder does.
 spec fn Salvager.follows(self, before: Salvager, found: Finding?) -> Bool {
-  @sections.received == before.sections.received
+  @received() == before.received()
     and @given == before.given + samples_in(found)
     and (@sections.is_damaged or not before.sections.is_damaged)
     and (if found is some(:block(first, block)) {
       block.first == first and block.has_near_levels()
     })
     and (if not @sections.is_damaged and found is some(finding) {
-      finding is :block(first, _)
-        and first == first_number_of(@sections.received) + before.given.size
+      finding is :block(first, _) and first == first_number_of(@received()) + before.given.size
     })
     and if found is some(finding) {
       finding.start() < finding.end() == @reached
         and (if before.reached is some(reached) {
           finding.start() == reached
         } else {
-          frames.is_stated(@sections.received, finding.start())
+          frames.is_stated(@received(), finding.start())
         })
         and (finding is :missing(_, _)) == (@held is not none)
         and (before.held is none or finding is :block(_, _))
@@ -134,20 +136,20 @@ pub fn Salvager.finish(take self) -> Ending {
     start,
     result.total else result.findings.last()?.end() else start,
   )
-  claim if @reached is none { frames.is_stated(@sections.received, start) }
+  claim if @reached is none { frames.is_stated(@received(), start) }
   claim if @held is not none { result.findings.first() is some(:block(_, _)) }
   claim have_near_levels(result.findings)
 
   // Ordinary decoding would have given just the samples that salvage has.
   claim if result.is_whole {
-    recordings.samples_of(@sections.received)
+    recordings.samples_of(@received())
       == @given + result.findings.flat_map(finding => samples_in(finding))
   }
 
   claim if result.is_whole {
-    recordings.samples_of(@sections.received) is some(samples)
-      and result.total == first_number_of(@sections.received) + samples.size
-      and start == first_number_of(@sections.received) + @given.size
+    recordings.samples_of(@received()) is some(samples)
+      and result.total == first_number_of(@received()) + samples.size
+      and start == first_number_of(@received()) + @given.size
   }
 
   claim never panics except [frames.count_overflow]
@@ -159,8 +161,7 @@ pub fn Salvager.finish(take self) -> Ending {
     invariant if findings.last() is some(last) {
       salvager.reached is some(end)
         and account_for(findings, first.reached else findings[0].start(), end)
-        and (first.reached is not none
-          or frames.is_stated(first.sections.received, findings[0].start()))
+        and (first.reached is not none or frames.is_stated(first.received(), findings[0].start()))
         and (last is :missing(_, _)) == (salvager.held is not none)
         and (first.held is none or findings[0] is :block(_, _))
     } else {
@@ -170,23 +171,23 @@ pub fn Salvager.finish(take self) -> Ending {
     invariant if not salvager.sections.is_damaged {
       not first.sections.is_damaged
         and if findings.first() is some(earliest) {
-          earliest.start() == first_number_of(first.sections.received) + first.given.size
+          earliest.start() == first_number_of(first.received()) + first.given.size
         }
     }
 
-    invariant salvager.sections.received == first.sections.received, have_near_levels(findings)
+    invariant salvager.received() == first.received(), have_near_levels(findings)
     invariant salvager.given == first.given + findings.flat_map(each => samples_in(each))
-    decreases (salvager.sections.frames.unsearched_size(), Int(salvager.held is not none))
+    decreases (salvager.sections.reader.frames.unsearched_size(), Int(salvager.held is not none))
 
     findings.push(finding)
   }
 
   if not salvager.sections.is_damaged {
-    total = salvager.reached else salvager.sections.frames.first_number()
+    total = salvager.reached else salvager.sections.reader.frames.first_number()
 
     // With no damage, all the samples have been given, and counted on from the first number.
-    prove recordings.samples_of(first.sections.received) == salvager.given
-    prove total == first_number_of(first.sections.received) + salvager.given.size
+    prove recordings.samples_of(first.received()) == salvager.given
+    prove total == first_number_of(first.received()) + salvager.given.size
     return Ending { findings, total, is_whole: true }
   }
 
@@ -206,15 +207,15 @@ fn Salvager.find(edit self, has_all_bytes: Bool) -> Finding? {
   claim @follows(old self, result)
   claim if result is none { @sections.has_run_out(has_all_bytes) }
   claim if result is not none {
-    @sections.frames.unsearched_size() + Int(old @held is none)
-      <= (old self).sections.frames.unsearched_size()
+    @sections.reader.frames.unsearched_size() + Int(old @held is none)
+      <= (old self).sections.reader.frames.unsearched_size()
   }
 
   claim never panics except [frames.count_overflow]
   claim terminates
 
   next = @held.take() else try @sections.next(@reached else 0, has_all_bytes)
-  start = @reached else @sections.frames.first_number()
+  start = @reached else @sections.reader.frames.first_number()
   if next.first > start {
     (@reached, @held) = (next.first, next)
     return :missing(start, next.first)
@@ -232,86 +233,68 @@ spec fn is_countable(block: DecodedBlock) -> Bool {
 
 // Gives the sound blocks that each section begins with.
 type Sections {
-  frames: frames.Reader,
-  context: Context = Context {},
+  reader: BlockReader = BlockReader {},
   is_damaged: Bool = false,
   is_seeking: Bool = false,  // Whether it has given up on a section, and not yet found another.
   end_mark: frames.Chain? = none,
-  received: ProofOnly<List<u8>> = proof_only([]),  // All that's been pushed.
-  given: ProofOnly<List<i32>> = proof_only([]),    // All that `next` has returned.
 }
   // Until it finds damage, it's just where a Decoder would be.
-  claim @is_damaged or (not @is_seeking and recordings.read(@received) == @reading().advanced())
-  claim @is_damaged or @reading().is_counting(@received)
-  claim @frames.received == @received
-  claim if @end_mark is some(mark) { frames.is_stated(@received, mark.first) }
+  claim @is_damaged or (not @is_seeking and @reader.is_after(@reader.given))
+  claim if @end_mark is some(mark) { frames.is_stated(@reader.received(), mark.first) }
 
-spec fn Sections.next_number(self) -> Int { first_number_of(@received) + @given.size }
-
-spec fn Sections.reading(self) -> Reading { @context.reading(@frames.place(), @given) }
-
-spec fn Sections.has_run_out(self, has_all_bytes: Bool) -> Bool {
-  @frames.is_drained()
-    and if has_all_bytes and not @is_damaged { recordings.samples_of(@received) == @given }
+spec fn Sections.next_number(self) -> Int {
+  first_number_of(@reader.received()) + @reader.given.size
 }
 
-fn Sections.push(edit self, bytes: [u8]) {
-  claim @received == old @received + bytes, @given == old @given
-
-  proof recordings.cuts_make_no_difference(@received, bytes)
-  proof recordings.advancing_ignores_cuts(@reading(), bytes)
-  @frames.push(bytes)
-  @received = proof_only(@received + bytes)
+spec fn Sections.has_run_out(self, has_all_bytes: Bool) -> Bool {
+  @reader.frames.is_drained()
+    and if has_all_bytes and not @is_damaged {
+      recordings.samples_of(@reader.received()) == @reader.given
+    }
 }
 
 // Leaves out any block that starts before `reached`. It still reads one, since the rest of its
 // section is coded in terms of it, and may be new.
 fn Sections.next(edit self, reached: Int, has_all_bytes: Bool) -> DecodedBlock? {
-  claim @received == old @received, @is_damaged or not old @is_damaged
+  claim @reader.received() == (old @reader).received(), @is_damaged or not old @is_damaged
   claim if not @is_damaged and result is some(block) {
-    block.first == (old self).next_number() and @frames.first_number() == first_number_of(@received)
+    block.first == (old self).next_number()
+      and @reader.frames.first_number() == first_number_of(@reader.received())
   }
 
   claim if result is some(block) {
-    block.first >= max(reached, @frames.first_number())
+    block.first >= max(reached, @reader.frames.first_number())
       and is_countable(block)
       and block.has_near_levels()
-      and @given == old @given + block.samples
-      and @frames.unsearched_size() < (old self).frames.unsearched_size()
+      and @reader.given == old @reader.given + block.samples
+      and @reader.frames.unsearched_size() < (old @reader).frames.unsearched_size()
   } else {
-    @given == old @given and @has_run_out(has_all_bytes)
+    @reader.given == old @reader.given and @has_run_out(has_all_bytes)
   }
 
   claim never panics except [frames.count_overflow]
   claim terminates
 
   loop {
-    invariant @received == old @received, @given == old @given, @frames.received == @received
-    invariant if @end_mark is some(mark) { frames.is_stated(@received, mark.first) }
-    invariant @frames.unsearched_size() <= (old self).frames.unsearched_size()
+    invariant @reader.received() == (old @reader).received(), @reader.given == old @reader.given
+    invariant if @end_mark is some(mark) { frames.is_stated(@reader.received(), mark.first) }
+    invariant @reader.frames.unsearched_size() <= (old @reader).frames.unsearched_size()
     invariant @is_damaged
-      or (not @is_seeking and recordings.read(@received) == @reading().advanced())
-    invariant @is_damaged or (not old @is_damaged and @reading().is_counting(@received))
-    decreases (@frames.unsearched_size(), Int(not @is_seeking))
+      or (not old @is_damaged and not @is_seeking and @reader.is_after(@reader.given))
+    decreases (@reader.frames.unsearched_size(), Int(not @is_seeking))
 
-    if @is_seeking and not @frames.seek_restart() { return none }
+    if @is_seeking and not @reader.frames.seek_restart() { return none }
     @is_seeking = false
 
-    proof frames.waiting_lasts(@frames.place())
-    proof if not @is_damaged { frames.next_keeps_numbers(@frames.place(), @received) }
-    (found, has_failed) = (@frames.next(), false) catch _ { (none, true) }
-    if @frames.end_mark() is some(mark) { @end_mark = mark }
-    if found is some(frame) {
-      if numbered_block(frame, @frames.first_number(), edit @context) is some(block) {
-        if block.first < reached {
-          @is_damaged = true
-          continue
-        }
-
-        @given = proof_only(@given + block.samples)
-        return block
+    (next, has_failed) = (@reader.next(), false) catch _ { (none, true) }
+    if @reader.frames.end_mark() is some(mark) { @end_mark = mark }
+    if take next is some((stated, payload)) {
+      if block_number(stated, payload, @reader.frames.first_number()) is some(number) {
+        if number >= reached { return @reader.give(number, payload) }
+        @is_damaged = true
+        continue
       }
-    } else if not has_failed and (@frames.has_ended() or not has_all_bytes) {
+    } else if not has_failed and (@reader.frames.has_ended() or not has_all_bytes) {
       return none
     }
 
@@ -319,15 +302,8 @@ fn Sections.next(edit self, reached: Int, has_all_bytes: Bool) -> DecodedBlock? 
   }
 }
 
-// Returns none if the block starts before its own recording does, or doesn't follow the format.
-inline fn numbered_block(
-  frame: frames.Frame,
-  first_number: Int,
-  edit context: Context,
-) -> DecodedBlock? {
-  require frame.count > 0
-
-  first = try Int.of(frame.number)
-  if first < first_number or first > Int.max_value() - frame.count { return none }
-  listed(first, try context.read(frame))
+// Returns none if a block would start before its own recording does, or end past the largest Int.
+fn block_number(stated: u64, payload: Payload, first_number: Int) -> Int? {
+  number = try Int.of(stated)
+  if first_number <= number <= Int.max_value() - payload.samples.size { number } else { none }
 }

@@ -82,20 +82,20 @@ pub fn decode(bytes: [u8]) -> List<i32> fails Damaged {
   var decoder = Decoder.new(), samples = List<i32>()
   var rest = bytes
   while not rest.is_empty() {
-    invariant decoder.received + rest == bytes, decoder.given == samples, decoder.is_waiting()
+    invariant decoder.received() + rest == bytes, decoder.given() == samples, decoder.is_waiting()
 
     piece = rest.first_items(1 << 16)
     rest = rest[piece.size..]
     decoder.push(piece)
-    proof recordings.cuts_make_no_difference(decoder.received, rest)
+    proof recordings.cuts_make_no_difference(decoder.received(), rest)
     while decoder.next() is some(block) {
-      invariant decoder.received + rest == bytes, decoder.given == samples
+      invariant decoder.received() + rest == bytes, decoder.given() == samples
       decreases decoder.unread_size()
 
       samples.extend(block.samples)
     }
   }
 
-  decoder.frames.finish()  // No block is left unread.
+  decoder.reader.frames.finish()  // No block is left unread.
   samples
 }
