@@ -85,15 +85,15 @@ fn nearest_restarts(bytes: [u8], number: Int) -> List<frames.Restart> {
 }
 
 // Reads on from a frame as strictly as a Decoder does, and stops at the range's last block.
-fn read_from(bytes: [u8], first: frames.Chain, start: Int, end: Int) -> List<i32>? {
+fn read_from(bytes: [u8], opening: frames.Chain, start: Int, end: Int) -> List<i32>? {
   require 0 <= start < end
   claim if result is some(samples) { samples.size == end - start }
   claim never panics
   claim terminates
 
-  if first.number > u64(start) { return none }
-  var chain = first, context = Context {}, at: Size = 0
-  var unwanted = start - Int(first.number), samples = List<i32>()
+  if opening.number > u64(start) { return none }
+  var chain = opening, context = Context {}, at: Size = 0
+  var unwanted = start - Int(opening.number), samples = List<i32>()
   while samples.size < end - start {
     decreases bytes.size - at
 

@@ -9,14 +9,14 @@ pub type Finding = block(Int, DecodedBlock) | missing(Int, Int)
 
 spec fn Finding.start(self) -> Int {
   match self {
-    :block(first, _) => first
+    :block(number, _) => number
     :missing(start, _) => start
   }
 }
 
 spec fn Finding.end(self) -> Int {
   match self {
-    :block(first, block) => first + block.samples.size
+    :block(number, block) => number + block.samples.size
     :missing(_, end) => end
   }
 }
@@ -107,11 +107,11 @@ spec fn Salvager.follows(self, before: Salvager, found: Finding?) -> Bool {
   @received() == before.received()
     and @given == before.given + samples_in(found)
     and (@sections.is_damaged or not before.sections.is_damaged)
-    and (if found is some(:block(first, block)) {
-      block.first == first and block.has_near_levels()
+    and (if found is some(:block(number, block)) {
+      block.first == number and block.has_near_levels()
     })
     and (if not @sections.is_damaged and found is some(finding) {
-      finding is :block(first, _) and first == first_number_of(@received()) + before.given.size
+      finding is :block(number, _) and number == first_number_of(@received()) + before.given.size
     })
     and if found is some(finding) {
       finding.start() < finding.end() == @reached
@@ -155,28 +155,28 @@ pub fn Salvager.finish(take self) -> Ending {
   claim never panics except [frames.count_overflow]
   claim terminates
 
-  spec first = self
+  spec before = self
   var salvager = take self, findings = List<Finding>()
   while salvager.find(has_all_bytes: true) is some(finding) {
     invariant if findings.last() is some(last) {
       salvager.reached is some(end)
-        and account_for(findings, first.reached else findings[0].start(), end)
-        and (first.reached is not none or frames.is_stated(first.received(), findings[0].start()))
+        and account_for(findings, before.reached else findings[0].start(), end)
+        and (before.reached is not none or frames.is_stated(before.received(), findings[0].start()))
         and (last is :missing(_, _)) == (salvager.held is not none)
-        and (first.held is none or findings[0] is :block(_, _))
+        and (before.held is none or findings[0] is :block(_, _))
     } else {
-      salvager.held == first.held and salvager.reached == first.reached
+      salvager.held == before.held and salvager.reached == before.reached
     }
 
     invariant if not salvager.sections.is_damaged {
-      not first.sections.is_damaged
+      not before.sections.is_damaged
         and if findings.first() is some(earliest) {
-          earliest.start() == first_number_of(first.received()) + first.given.size
+          earliest.start() == first_number_of(before.received()) + before.given.size
         }
     }
 
-    invariant salvager.received() == first.received(), have_near_levels(findings)
-    invariant salvager.given == first.given + findings.flat_map(each => samples_in(each))
+    invariant salvager.received() == before.received(), have_near_levels(findings)
+    invariant salvager.given == before.given + findings.flat_map(each => samples_in(each))
     decreases (salvager.sections.reader.frames.unsearched_size(), Int(salvager.held is not none))
 
     findings.push(finding)
@@ -186,14 +186,14 @@ pub fn Salvager.finish(take self) -> Ending {
     total = salvager.reached else salvager.sections.reader.frames.first_number()
 
     // With no damage, all the samples have been given, and counted on from the first number.
-    prove recordings.samples_of(first.received()) == salvager.given
-    prove total == first_number_of(first.received()) + salvager.given.size
+    prove recordings.samples_of(before.received()) == salvager.given
+    prove total == first_number_of(before.received()) + salvager.given.size
     return Ending { findings, total, is_whole: true }
   }
 
   var total: Int? = none
   if salvager.sections.end_mark is some(mark) and Int.of(mark.number) is some(end) {
-    reached = salvager.reached else mark.first
+    reached = salvager.reached else mark.first_number
     if end >= reached { total = end }
     if end > reached { findings.push(:missing(reached, end)) }
   }
@@ -240,7 +240,7 @@ type Sections {
 }
   // Until it finds damage, it's just where a Decoder would be.
   claim @is_damaged or (not @is_seeking and @reader.is_after(@reader.given))
-  claim if @end_mark is some(mark) { frames.is_stated(@reader.received(), mark.first) }
+  claim if @end_mark is some(mark) { frames.is_stated(@reader.received(), mark.first_number) }
 
 spec fn Sections.next_number(self) -> Int {
   first_number_of(@reader.received()) + @reader.given.size
@@ -277,7 +277,7 @@ fn Sections.next(edit self, reached: Int, has_all_bytes: Bool) -> DecodedBlock? 
 
   loop {
     invariant @reader.received() == (old @reader).received(), @reader.given == old @reader.given
-    invariant if @end_mark is some(mark) { frames.is_stated(@reader.received(), mark.first) }
+    invariant if @end_mark is some(mark) { frames.is_stated(@reader.received(), mark.first_number) }
     invariant @reader.frames.unsearched_size() <= (old @reader).frames.unsearched_size()
     invariant @is_damaged
       or (not old @is_damaged and not @is_seeking and @reader.is_after(@reader.given))

@@ -66,16 +66,16 @@ pub data Chain {
   has_restarts: Bool = false,
   checksum: u32 = 0,
   number: u64 = 0,
-  first: FirstNumber = 0,
+  first_number: FirstNumber = 0,
 }
 
 // A recording with restart points has no signature, and begins with the first of them.
 fn first_restart(first: FirstNumber) -> Chain {
-  Chain { has_restarts: true, number: u64(first), first }
+  Chain { has_restarts: true, number: u64(first), first_number: first }
 }
 
 fn Chain.mark(self) -> Str {
-  if @first == 0 { restart_mark } else { numbered_mark }
+  if @first_number == 0 { restart_mark } else { numbered_mark }
 }
 
 // How far a recording has been read, and the bytes that have come since.
@@ -104,12 +104,12 @@ pub spec fn Place.opens(self, bytes: [u8]) -> Bool {
   if @stage is :before_signature { return @unread == bytes }
   bytes.size >= 4
     and (bytes.size >= numbered_size or bytes[..4] != numbered_mark.bytes)
-    and @chain.first == first_number_of(bytes)
+    and @chain.first_number == first_number_of(bytes)
 }
 
 // How many samples its numbers say that it has passed.
 pub spec fn Place.sample_count(self) -> Int {
-  if @stage is :before_signature { 0 } else { Int(@chain.number) - @chain.first }
+  if @stage is :before_signature { 0 } else { Int(@chain.number) - @chain.first_number }
 }
 
 pub spec data Contents { restarts: Bool, count: Int, payload: List<u8> }
@@ -172,14 +172,14 @@ pub spec fn Chain.frame_at(self, bytes: [u8]) -> Framing {
   claim if result is :whole(contents, size, after) {
     0 <= contents.count <= max_samples
       and header_size + checksum_size <= size <= bytes.size
-      and after.first == @first
+      and after.first_number == @first_number
       and after.number == @number +% u64(contents.count)
   }
 
   if bytes.size < header_size { return :partial }
-  mark = if @first == 0 { restart_mark } else { numbered_mark }
+  mark = if @first_number == 0 { restart_mark } else { numbered_mark }
   restarts = @has_restarts and bytes[..4] == mark.bytes
-  header = if not restarts { 0 } else if @first == 0 { restart_size } else { numbered_size }
+  header = if not restarts { 0 } else if @first_number == 0 { restart_size } else { numbered_size }
   start = header + header_size + if @has_restarts { checksum_size } else { 0 }
   if bytes.size < start { return :partial }
 
@@ -189,7 +189,7 @@ pub spec fn Chain.frame_at(self, bytes: [u8]) -> Framing {
     return :damaged
   }
 
-  if restarts and @first > 0 and eight_bytes(bytes, 16) != @first { return :damaged }
+  if restarts and @first_number > 0 and eight_bytes(bytes, 16) != @first_number { return :damaged }
 
   (count, end) = (two_bytes(bytes, header), start + two_bytes(bytes, header + 2))
   if bytes.size < end + checksum_size { return :partial }
@@ -222,8 +222,8 @@ spec fn eight_bytes(bytes: [u8], at: Int) -> Int {
 
 pub type Writer { interval: Interval?, chain: Chain, has_begun: Bool = false }
   claim @chain.has_restarts == (@interval is not none)
-  claim @chain.has_restarts or @chain.first == 0
-  claim @has_begun or (@chain.checksum == 0 and @chain.number == @chain.first)
+  claim @chain.has_restarts or @chain.first_number == 0
+  claim @has_begun or (@chain.checksum == 0 and @chain.number == @chain.first_number)
 
 // Where a reader would be, once it had read all that's been written.
 pub spec fn Writer.place(self) -> Place {
@@ -234,7 +234,7 @@ pub spec fn Writer.place(self) -> Place {
   Place { stage: :in_frames, chain: @chain, unread: [] }
 }
 
-pub spec fn Writer.first_number(self) -> Int { @chain.first }
+pub spec fn Writer.first_number(self) -> Int { @chain.first_number }
 
 pub fn Writer.new() -> Writer { Writer { interval: none, chain: Chain {} } }
 
@@ -280,7 +280,9 @@ pub fn Writer.finish(edit self, edit out: List<u8>) { @put(0, [], edit out) }
 fn Chain.write(edit self, restarts: Bool, count: SampleCount, payload: [u8], edit out: List<u8>) {
   require payload.size <= 0xffff
   proved require @has_restarts or not restarts
-  claim (old out).is_prefix_of(out), @has_restarts == old @has_restarts, @first == old @first
+  claim (old out).is_prefix_of(out),
+    @has_restarts == old @has_restarts,
+    @first_number == old @first_number
   claim if restarts { appears_at(out, @mark(), (old out).size) }
   claim if count > 0 or (payload.size == 0 and restarts == @has_restarts) {
     added = out[(old out).size..]
@@ -292,7 +294,7 @@ fn Chain.write(edit self, restarts: Bool, count: SampleCount, payload: [u8], edi
     out.extend(@mark())
     out.put_le64(@number)
     out.put_le32(@checksum)
-    if @first > 0 { out.put_le64(u64(@first)) }
+    if @first_number > 0 { out.put_le64(u64(@first_number)) }
   }
 
   out.put_le16(u16(count))
@@ -330,7 +332,7 @@ pub spec fn Frame.contents(self) -> Contents {
 // Reads the frame that the bytes begin with, or returns none if they don't have all of it. `offset`
 // is where they are in the recording.
 pub fn Chain.read(edit self, bytes: [u8], offset: Int) -> Frame? fails Damaged {
-  claim @first == old @first
+  claim @first_number == old @first_number
   claim if succeeds and result is some(frame) { 2 * checksum_size <= frame.size <= bytes.size }
   claim if succeeds and result is none { bytes.size < 0xffff + 36 }
   claim match (old self).frame_at(bytes) {
@@ -373,7 +375,7 @@ pub data Restart { at: Size, chain: Chain }
 pub fn find_restart(bytes: [u8], from: Size, to: Size) -> Restart? {
   require from <= to <= bytes.size
   claim if result is some(found) {
-    from <= found.at < to and found.chain.first == first_number_of(bytes[found.at..])
+    from <= found.at < to and found.chain.first_number == first_number_of(bytes[found.at..])
   }
 
   claim never panics
@@ -407,7 +409,12 @@ fn stated_chain(bytes: [u8]) -> Chain? {
   require bytes.size >= restart_size
 
   first = try stated_first(bytes)
-  Chain { has_restarts: true, number: bytes.load_le64(4), checksum: bytes.load_le32(12), first }
+  Chain {
+    has_restarts: true,
+    number: bytes.load_le64(4),
+    checksum: bytes.load_le32(12),
+    first_number: first,
+  }
 }
 
 fn stated_first(bytes: [u8]) -> FirstNumber? {
@@ -430,7 +437,7 @@ pub type Reader {
   claim @used - checksum_size <= @searched <= @used + 1
   claim if @stage is :before_signature { @used == 0 and @searched == 0 }
   claim @buffer.size <= @received.size and @buffer == @received[@received.size - @buffer.size..]
-  claim is_stated(@received, @chain.first)
+  claim is_stated(@received, @chain.first_number)
 
 // Reading and seeking both bring this down, so a reader can't go round in circles.
 pub spec fn Reader.unsearched_size(self) -> Int { @buffer.size - @searched }
@@ -474,7 +481,7 @@ pub fn Reader.next(edit self) -> Frame? fails Damaged {
     needed = if @buffer.starts_with(numbered_mark) { numbered_size } else { signature.size }
     start = try @buffer.slice(0, needed)
     (chain, size) = opening(start) else fail :not_a_recording
-    prove first_number_of(@received[@received.size - @buffer.size..]) == chain.first
+    prove first_number_of(@received[@received.size - @buffer.size..]) == chain.first_number
     (@chain, @stage) = (chain, :in_frames)
     @move_to(size, searched: 0)
   }
@@ -528,7 +535,7 @@ pub fn Reader.peek(self) -> Frame? fails Damaged {
 pub fn Reader.has_ended(self) -> Bool { @stage is :ended }
 
 // The recording's first number, by the last restart point that's been read.
-pub fn Reader.first_number(self) -> FirstNumber { @chain.first }
+pub fn Reader.first_number(self) -> FirstNumber { @chain.first_number }
 
 // What the end mark says, if that's just been read and the recording has restart points.
 pub fn Reader.end_mark(self) -> Chain? {

@@ -195,7 +195,7 @@ test "the first number can't change, even with the right checksums" {
   var chain = first_restart(before), out = List<u8>()
   chain.write(true, 7, "ab", edit out)
   end_at = out.size
-  chain.first = after
+  chain.first_number = after
   chain.write(true, 0, [], edit out)
   expect damage(out) == :bad_checksum(end_at)
 }
@@ -212,7 +212,7 @@ test "a stated first number of 0 or over 2^62 is refused, even with the right ch
 test "every restart point that's found has the first number" {
   bytes = concat(["SYNFSYN", numbered_sections()])
   for from in 0..=bytes.size {
-    expect find_restart(bytes, from, bytes.size).map(found => (found.at, found.chain.first))
+    expect find_restart(bytes, from, bytes.size).map(found => (found.at, found.chain.first_number))
       == [7, 59, 111, 163].first_where(at => from <= at).map(at => (at, 5 << 32))
   }
 }

@@ -22,7 +22,7 @@ pub proof fn next_keeps_numbers(place: Place, bytes: [u8]) {
     :waiting(after) => after.opens(bytes) and after.sample_count() == place.sample_count()
     :frame(contents, after) => after.opens(bytes)
       and after.stage is :in_frames
-      and if after.chain.first + place.sample_count() <= Int.max_value() {
+      and if after.chain.first_number + place.sample_count() <= Int.max_value() {
         after.sample_count() == place.sample_count() + contents.count
       }
   }
