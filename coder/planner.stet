@@ -10,9 +10,10 @@ import ./noise { Noise }
 import ./pruning
 import ./recurring
 import ./rice { Shift }
-import ./rivalry { Gain, Rival }
+import ./rivalry { Rival }
 import ./search
 import ./settling { Curve }
+import ./sharing { Candidates, Coding }
 import ./steps { Codebook, Plan, Stretch }
 import ./tariff { Priced, Tariff }
 
@@ -74,11 +75,16 @@ pub fn Planner.plan(edit self, block: Block, previous: Codebook, plain_bits: Siz
   is_relearning = @count_block(block.size)
   if is_relearning and @latest.curve != (Curve {}) {
     afresh = learned(block, previous, Codebook { ..@latest, curve: Curve {} }, estimate)
-    if afresh.bits < best.bits { best = afresh }
+    if afresh.coding.bits < best.coding.bits { best = afresh }
   }
 
-  (codebook, stretches) = with_levels(block, previous, best, plain_bits, edit @rival)
-  chosen = pruned(block, previous, codebook, stretches)
+  found = recurring.find_levels(block, Tariff.of(best.coding.codebook), best.stretches)
+  candidates = Candidates.of(block, previous, take best.coding, found, @rival.levels)
+  coding = candidates.best(@rival.credit(), plain_bits)
+  @rival.update(block, previous, candidates, coding, plain_bits)
+
+  stretches = coding.fitted.in_order(proof_only(block), proof_only(coding.codebook))
+  chosen = pruned(block, previous, coding.codebook, stretches)
   if chosen.bits >= plain_bits { return none }
   @latest = chosen.codebook
   chosen
@@ -93,13 +99,11 @@ fn Planner.count_block(edit self, size: frames.SampleCount) -> Bool {
   beat == 0
 }
 
-// A way to code a block that may still have steps that don't pay. `bits` is its exact size.
-data Draft { codebook: Codebook, fitted: Batches, stretches: List<Priced>, bits: Int }
+// A coding with no remembered levels, which may still have steps that don't pay.
+data Draft { coding: Coding, stretches: List<Priced> }
 
 spec fn Draft.is_exact(self, block: Block) -> Bool {
-  @fitted.cover(block)
-    and @fitted.are_exact(block, @codebook)
-    and tariff.cover(@stretches, block.size)
+  @coding.is_exact(block) and tariff.cover(@stretches, block.size)
 }
 
 // Pruning can change which shifts suit the stretches, and new shifts change what a step is worth.
@@ -162,20 +166,20 @@ proof fn plan_is_as_priced(chosen: Plan, stretches: [Priced], block: Block) {
 fn learned(block: Block, previous: Codebook, first: Codebook, estimate: Noise) -> Draft {
   require block.size > 0
   proved require estimate.ahead.size == block.size.ceil_div(noise.part_size)
-  claim result.is_exact(block), 0 <= result.bits < 1 << 33
+  claim result.is_exact(block)
   claim never panics
   claim terminates
 
   var best = draft(block, previous, first, estimate)
   for _ in 0..max_curves_tried {
-    curve = learning.better_curve(block, best.codebook.curve, best.stretches) else break
+    curve = learning.better_curve(block, best.coding.codebook.curve, best.stretches) else break
     next = draft(
       block,
       previous,
-      Codebook { ..best.codebook, curve, levels: copy first.levels },
+      Codebook { ..best.coding.codebook, curve, levels: copy first.levels },
       estimate,
     )
-    if next.bits >= best.bits { break }
+    if next.coding.bits >= best.coding.bits { break }
     best = next
   }
 
@@ -187,7 +191,6 @@ fn draft(block: Block, previous: Codebook, trial: Codebook, estimate: Noise) -> 
   require block.size > 0
   claim result.is_exact(block)
   proved require estimate.ahead.size == block.size.ceil_div(noise.part_size)
-  claim 0 <= result.bits < 1 << 33
   claim never panics
   claim terminates
 
@@ -206,45 +209,7 @@ fn draft(block: Block, previous: Codebook, trial: Codebook, estimate: Noise) -> 
   stretches = fitted.in_order(proof_only(block), proof_only(untuned))
   codebook = tuned(block, untuned, stretches)
   bits = codebook.bits(previous) + fitted.reprice(proof_only(block), Tariff.of(codebook))
-  Draft { codebook, fitted, stretches, bits }
-}
-
-// Returns the smallest of four codings: with no levels remembered, with the ones that the decoder
-// already has, with the ones that recur in this block, or with the rival's, less their credit.
-fn with_levels(
-  block: Block,
-  previous: Codebook,
-  unshared: Draft,
-  plain_bits: Size,
-  edit rival: Rival,
-) -> (Codebook, List<Priced>) {
-  proved require unshared.is_exact(block), 0 <= unshared.bits < 1 << 33, plain_bits < 1 << 33
-  claim tariff.cover(result.1, block.size), tariff.are_exact(result.1, block, result.0)
-  claim never panics
-  claim terminates
-
-  var best = copy unshared.codebook, fewest = unshared.bits, snapped: Batches? = none
-  var gains = [Gain(0); 3]
-  found = recurring.find_levels(block, Tariff.of(unshared.codebook), unshared.stretches)
-  for at, known in [previous.levels, found, rival.levels] {
-    if known.is_empty() or (at > 0 and known == previous.levels) { continue }
-    codebook = Codebook { ..unshared.codebook, levels: known }
-    var shared = copy unshared.fitted
-    bits = codebook.bits(previous) + shared.snap(block, Tariff.of(codebook))
-    bits_once_sent = bits - levels.bits(known, codebook.jump_shift)
-    gains[at] = min(fewest, plain_bits) - min(bits_once_sent, plain_bits)
-    credit = if at == 2 and bits < plain_bits { rival.credit() } else { 0 }
-    if bits - credit < fewest { (best, fewest, snapped) = (codebook, bits, shared) }
-  }
-
-  if best.levels == previous.levels {
-    rival.compare(gains[2], found, gains[1], block.size)
-  } else {
-    rival = Rival.new()
-  }
-
-  chosen = if snapped is some(shared) { shared } else { unshared.fitted }
-  (best, chosen.in_order(proof_only(block), proof_only(best)))
+  Draft { coding: Coding { codebook, fitted, bits }, stretches }
 }
 
 // About what one more step would cost: the shortest codes for a length and a level. The search

@@ -4,7 +4,10 @@
 // its own, a channel that's flushed often would keep the ones that it had for good, however badly
 // they suited it.
 
+import ./block { Block }
 import ./levels { Levels }
+import ./sharing { Bits, Candidates, Coding }
+import ./steps { Codebook }
 
 // A block of this size loses about 1% at most by keeping levels that it can't pay to replace.
 const long_block = 1024
@@ -15,9 +18,6 @@ const max_savings = 2048
 
 type Savings = Int where 0 <= it <= max_savings
 
-// What some levels would have saved a block if the decoder already had them.
-pub type Gain = Int where -(1 << 40) < it < 1 << 40
-
 // Levels that weren't worth sending, and the bits that they'd have saved since.
 pub type Rival { pub readonly levels: Levels = [], savings: Savings = 0 }
 
@@ -27,15 +27,36 @@ pub fn Rival.new() -> Rival { Rival {} }
 // levels would keep replacing each other in a signal that has more than a block shows.
 pub fn Rival.credit(self) -> Savings { @savings / 2 }
 
-// Takes account of a block that kept the decoder's levels. Those that were found in it become the
-// rival if they'd have saved more.
-pub fn Rival.compare(edit self, gain: Gain, found: Levels, found_gain: Gain, block_size: Size) {
-  total = @savings + gain
-  self = if block_size < long_block and found_gain > max(total, 0) {
-    Rival { levels: found, savings: min(found_gain, max_savings) }
-  } else if total > 0 {
-    Rival { levels: @levels, savings: min(total, max_savings) }
-  } else {
-    Rival {}
+// Takes account of a block for which `chosen` was the best of the candidates. If that kept the
+// decoder's levels, those that were found in the block become the rival if they'd have saved more.
+// If it didn't, the savings were against levels that are gone, so there's no rival.
+pub fn Rival.update(
+  edit self,
+  block: Block,
+  previous: Codebook,
+  candidates: Candidates,
+  chosen: Coding,
+  plain_bits: Bits,
+) {
+  if chosen.codebook.levels != previous.levels {
+    self = Rival {}
+    return
   }
+
+  total = @savings + gain(candidates.rival, chosen, plain_bits)
+  found_gain = gain(candidates.found, chosen, plain_bits)
+  if block.size < long_block and found_gain > max(total, 0) and candidates.found is some(found) {
+    self = Rival { levels: found.codebook.levels, savings: min(found_gain, max_savings) }
+  } else if total > 0 {
+    @savings = min(total, max_savings)
+  } else {
+    self = Rival {}
+  }
+}
+
+// What a candidate would have saved the block, if the decoder had already had its levels.
+fn gain(candidate: Coding?, chosen: Coding, plain_bits: Bits) -> Int {
+  Coding { codebook, bits, .. } = candidate else return 0
+  bits_once_sent = bits - levels.bits(codebook.levels, codebook.jump_shift)
+  min(chosen.bits, plain_bits) - min(bits_once_sent, plain_bits)
 }
