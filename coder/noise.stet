@@ -6,8 +6,7 @@
 
 import cpu/simd512
 import ./block { Block }
-import ./frames { SampleCount, max_samples }
-import ./garbage
+import ./frames { max_samples }
 import ./rice
 import ./rows { row_size }
 
@@ -20,11 +19,10 @@ const max_width = 32 * part_size
 // whole block's, the block's is the better one.
 const max_scatter: F32 = 1.0
 
-// The first two are Rice divisors, which haven't been rounded to a power of two.
+// These are Rice divisors, which haven't been rounded to a power of two.
 pub data Noise {
   typical: F32,
   ahead: List<F32>,  // For the stretches that start in each part, from the two parts after it.
-  garbage_count: SampleCount,
 }
 
 pub simd fn Noise.of(block: Block) -> Noise {
@@ -44,8 +42,7 @@ pub simd fn Noise.of(block: Block) -> Noise {
   overall = if count == 0 { 2.0 } else { F32(total) / F32(part_size) / F32(count) }
   typical = divisor_for(overall)
   var ahead = List.filled(block.size.ceil_div(part_size), typical)
-  garbage_count = garbage.count(block)
-  if count == 0 { return Noise { typical, ahead, garbage_count } }
+  if count == 0 { return Noise { typical, ahead } }
 
   // Few parts are far from the block's estimate, so they're picked out a row at a time.
   var near = [u32(0); max_samples / part_size]
@@ -66,7 +63,7 @@ pub simd fn Noise.of(block: Block) -> Noise {
     }
   }
 
-  Noise { typical, ahead, garbage_count }
+  Noise { typical, ahead }
 }
 
 // The constants were measured on rounded Gaussian noise.

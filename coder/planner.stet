@@ -3,6 +3,7 @@
 import ./batches { Batches }
 import ./block { Block }
 import ./frames
+import ./garbage
 import ./layout
 import ./learning
 import ./levels
@@ -37,9 +38,6 @@ const beat_count = 13
 // was too high to find any would never come down. One that's too low is put right by pruning.
 const max_step_price = 15
 
-// This leaves a few steps in a block at most, and is well within what the search's keys can hold.
-const max_garbage_price = 1024
-
 // Stretches whose lengths call for this shift last 500 samples or more.
 const rare_shift = 9
 
@@ -70,11 +68,11 @@ pub fn Planner.plan(edit self, block: Block, previous: Codebook, plain_bits: Siz
   claim never panics
   claim terminates
 
-  estimate = Noise.of(block)
-  var best = learned(block, previous, @latest, estimate)
+  survey = Survey { noise: Noise.of(block), garbage_price: garbage.price(block) }
+  var best = learned(block, previous, @latest, survey)
   is_relearning = @count_block(block.size)
   if is_relearning and @latest.curve != (Curve {}) {
-    afresh = learned(block, previous, Codebook { ..@latest, curve: Curve {} }, estimate)
+    afresh = learned(block, previous, Codebook { ..@latest, curve: Curve {} }, survey)
     if afresh.coding.bits < best.coding.bits { best = afresh }
   }
 
@@ -98,6 +96,9 @@ fn Planner.count_block(edit self, size: frames.SampleCount) -> Bool {
   beat = (beat + 1) % relearning_period
   beat == 0
 }
+
+// What's measured once in a block, for all its drafts.
+data Survey { noise: Noise, garbage_price: garbage.Price }
 
 // A coding with no remembered levels, which may still have steps that don't pay.
 data Draft { coding: Coding, stretches: List<Priced> }
@@ -163,21 +164,21 @@ proof fn plan_is_as_priced(chosen: Plan, stretches: [Priced], block: Block) {
 }
 
 // Drafts a block with the curve of `first`, and then with any better ones that its steps show.
-fn learned(block: Block, previous: Codebook, first: Codebook, estimate: Noise) -> Draft {
+fn learned(block: Block, previous: Codebook, first: Codebook, survey: Survey) -> Draft {
   require block.size > 0
-  proved require estimate.ahead.size == block.size.ceil_div(noise.part_size)
+  proved require survey.noise.ahead.size == block.size.ceil_div(noise.part_size)
   claim result.is_exact(block)
   claim never panics
   claim terminates
 
-  var best = draft(block, previous, first, estimate)
+  var best = draft(block, previous, first, survey)
   for _ in 0..max_curves_tried {
     curve = learning.better_curve(block, best.coding.codebook.curve, best.stretches) else break
     next = draft(
       block,
       previous,
       Codebook { ..best.coding.codebook, curve, levels: copy first.levels },
-      estimate,
+      survey,
     )
     if next.coding.bits >= best.coding.bits { break }
     best = next
@@ -187,20 +188,20 @@ fn learned(block: Block, previous: Codebook, first: Codebook, estimate: Noise) -
 }
 
 // Searches for steps with the curve and the prices of `trial`, and fits a level to each stretch.
-fn draft(block: Block, previous: Codebook, trial: Codebook, estimate: Noise) -> Draft {
+fn draft(block: Block, previous: Codebook, trial: Codebook, survey: Survey) -> Draft {
   require block.size > 0
   claim result.is_exact(block)
-  proved require estimate.ahead.size == block.size.ceil_div(noise.part_size)
+  proved require survey.noise.ahead.size == block.size.ceil_div(noise.part_size)
   claim never panics
   claim terminates
 
-  shift = estimate.typical.log2().round().to_int_clamped(0, 31)
+  shift = survey.noise.typical.log2().round().to_int_clamped(0, 31)
   untuned = Codebook { ..trial, usual_shift: shift, levels: [] }
   spans = search.divide(
     block,
     untuned.curve,
-    estimate,
-    step_price(trial) + garbage_price(estimate.garbage_count),
+    survey.noise,
+    step_price(trial) + survey.garbage_price,
     trial.length_shift >= rare_shift,
   )
   var fitted = Batches.of(block, spans, shift)
@@ -223,11 +224,6 @@ fn step_price(codebook: Codebook) -> Int {
 
   min(codebook.length_shift + level_bits + 3, max_step_price)
 }
-
-// Garbage makes a stretch look ever louder to the search, so it keeps starting new ones. Pruning
-// would then join hundreds of them in turn, and count the whole of the longer one each time. So the
-// more garbage there is, the more a step has to save.
-fn garbage_price(count: frames.SampleCount) -> Int { min(count * count / 64, max_garbage_price) }
 
 // Returns the codebook with the shifts that suit these stretches.
 simd fn tuned(block: Block, codebook: Codebook, stretches: [Priced]) -> Codebook {
