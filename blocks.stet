@@ -89,8 +89,8 @@ fn BlockReader.next(edit self) -> (u64, Payload)? fails Damaged {
   claim never panics except [frames.count_overflow]
   claim terminates
 
-  proof frames.waiting_lasts(@frames.place())
-  proof if @is_after(@given) { frames.next_keeps_numbers(@frames.place(), @received()) }
+  proof framing.waiting_lasts(@frames.place())
+  proof if @is_after(@given) { framing.next_keeps_numbers(@frames.place(), @received()) }
   frame = try @frames.next()
   payload = @context.read(frame) else fail :bad_block(frame.offset)
   (frame.number, payload)

@@ -117,7 +117,7 @@ pub fn Encoder.flush(edit self, edit out: List<u8>) {
 
   spec added = out[(old out).size..]
   proof recordings.cuts_make_no_difference(@sent, added)
-  spec contents = frames.Contents { restarts, count: block.size, payload }
+  spec contents = framing.Contents { restarts, count: block.size, payload }
   spec after = @context.reading(@frames.place(), @given)
   prove before.with_more(added).place.next() == :frame(contents, after.place)
   prove before.with_more(added).after_block(contents, after.place) == after

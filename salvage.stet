@@ -118,7 +118,7 @@ spec fn Salvager.follows(self, before: Salvager, found: Finding?) -> Bool {
         and (if before.reached is some(reached) {
           finding.start() == reached
         } else {
-          frames.is_stated(@received(), finding.start())
+          framing.is_stated(@received(), finding.start())
         })
         and (finding is :missing(_, _)) == (@held is not none)
         and (before.held is none or finding is :block(_, _))
@@ -136,7 +136,7 @@ pub fn Salvager.finish(take self) -> Ending {
     start,
     result.total else result.findings.last()?.end() else start,
   )
-  claim if @reached is none { frames.is_stated(@received(), start) }
+  claim if @reached is none { framing.is_stated(@received(), start) }
   claim if @held is not none { result.findings.first() is some(:block(_, _)) }
   claim have_near_levels(result.findings)
 
@@ -161,7 +161,8 @@ pub fn Salvager.finish(take self) -> Ending {
     invariant if findings.last() is some(last) {
       salvager.reached is some(end)
         and account_for(findings, before.reached else findings[0].start(), end)
-        and (before.reached is not none or frames.is_stated(before.received(), findings[0].start()))
+        and (before.reached is not none
+          or framing.is_stated(before.received(), findings[0].start()))
         and (last is :missing(_, _)) == (salvager.held is not none)
         and (before.held is none or findings[0] is :block(_, _))
     } else {
@@ -240,7 +241,7 @@ type Sections {
 }
   // Until it finds damage, it's just where a Decoder would be.
   claim @is_damaged or (not @is_seeking and @reader.is_after(@reader.given))
-  claim if @end_mark is some(mark) { frames.is_stated(@reader.received(), mark.first_number) }
+  claim if @end_mark is some(mark) { framing.is_stated(@reader.received(), mark.first_number) }
 
 spec fn Sections.next_number(self) -> Int {
   first_number_of(@reader.received()) + @reader.given.size
@@ -277,7 +278,10 @@ fn Sections.next(edit self, reached: Int, has_all_bytes: Bool) -> DecodedBlock? 
 
   loop {
     invariant @reader.received() == (old @reader).received(), @reader.given == old @reader.given
-    invariant if @end_mark is some(mark) { frames.is_stated(@reader.received(), mark.first_number) }
+    invariant if @end_mark is some(mark) {
+      framing.is_stated(@reader.received(), mark.first_number)
+    }
+
     invariant @reader.frames.unsearched_size() <= (old @reader).frames.unsearched_size()
     invariant @is_damaged
       or (not old @is_damaged and not @is_seeking and @reader.is_after(@reader.given))

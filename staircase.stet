@@ -15,7 +15,8 @@ part blocks, decoder, encoder, ranges, salvage
 
 import ./coder/backlog { Backlog }
 import ./coder/block { Block }
-import ./coder/frames { first_number_of }
+import ./coder/frames
+import ./coder/framing { first_number_of }
 import ./coder/listing
 import ./coder/payloads { Context, Payload }
 import ./coder/planner { Planner }

@@ -3,6 +3,7 @@
 import ./block { Block }
 import ./differences { Differences }
 import ./frames { Frame }
+import ./framing
 import ./layout
 import ./parsing
 import ./planner { Planner }
@@ -18,7 +19,7 @@ const sample_width = 32
 pub data Context { codebook: Codebook = Codebook {}, last_sample: i32? = none }
 
 // All that a reader with this context knows, once it has come to a place and read some samples.
-pub spec fn Context.reading(self, place: frames.Place, samples: [i32]) -> Reading {
+pub spec fn Context.reading(self, place: framing.Place, samples: [i32]) -> Reading {
   Reading { place, codebook: @codebook, last_sample: @last_sample, samples }
 }
 

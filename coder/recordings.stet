@@ -1,7 +1,8 @@
 // Says which samples a whole recording has, by FORMAT.md. The package's claims are in these terms.
 // None of this is compiled.
 
-import ./frames { Chain, Contents, Place }
+import ./frames { Chain }
+import ./framing { Contents, Place }
 import ./parsing
 import ./steps { Codebook }
 
@@ -73,7 +74,7 @@ pub proof fn advancing_ignores_cuts(start: Reading, more: [u8]) {
   claim start.with_more(more).advanced()
     == if start.advanced() is some(found) { found.with_more(more).advanced() } else { none }
 
-  frames.next_ignores_cuts(start.place, more)
+  framing.next_ignores_cuts(start.place, more)
   if start.place.next() is :frame(contents, place)
       and start.after_block(contents, place) is some(after) {
     advancing_ignores_cuts(after, more)

@@ -1,4 +1,4 @@
-part of frames
+part of framing
 
 // Bytes that come later change nothing that's been decided.
 pub proof fn next_ignores_cuts(place: Place, more: [u8]) {
@@ -29,6 +29,6 @@ pub proof fn next_keeps_numbers(place: Place, bytes: [u8]) {
 }
 
 // A reader only waits while it has less than a frame.
-proof fn waits_for_little(place: Place) {
-  claim if place.next() is :waiting(_) { place.unread.size < max_lookahead }
+pub proof fn waits_for_little(place: Place) {
+  claim if place.next() is :waiting(_) { place.unread.size < frames.max_lookahead }
 }
