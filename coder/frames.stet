@@ -28,8 +28,19 @@ internal const numbered_size = restart_size + 8
 internal const header_size = 4
 internal const checksum_size = 4
 
-// This many bytes always decide what comes next, since they'd hold a signature and any frame.
-internal const max_lookahead = 0xffff + 41
+pub const max_payload_size = 0xffff
+
+// The largest frame has a restart point with a first number, and a checksum after both its header
+// and its payload.
+const max_frame_size = numbered_size + header_size + max_payload_size + 2 * checksum_size
+
+// A reader that's waiting has less than a frame. It also keeps the checksum before that, since a
+// search for a restart point would begin there.
+const max_held_size = checksum_size + max_frame_size - 1
+
+// This many bytes always decide what comes next, since they'd hold a signature, any frame, and a
+// byte that shouldn't follow it.
+internal const max_lookahead = signature.size + max_frame_size + 1
 
 pub type SampleCount = Int where 0 <= it <= max_samples
 

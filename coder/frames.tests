@@ -17,6 +17,13 @@ fn payloads(bytes: [u8], piece_size: Int = 1000) -> List<u8> {
   all
 }
 
+// The claims are in terms of these, and README.md promises the second.
+test "the bounds on a reader come from the largest frame" {
+  var writer = Writer.with_restarts(4096, 1), out = List<u8>()
+  writer.put(1, List.filled(0xffff, u8(0)), edit out)
+  expect (max_frame_size, max_held_size, max_lookahead) == (out.size, 65_574, 65_576)
+}
+
 test "frames are read back from pieces of any size" {
   expect payloads(three_frames(), each(1..43)) == "abcdef".bytes
 }

@@ -27,7 +27,7 @@ pub spec fn Context.reading(self, place: framing.Place, samples: [i32]) -> Readi
 pub fn Context.write(edit self, block: Block, edit planner: Planner) -> List<u8> {
   require block.size > 0
   proved require @last_sample is none or @last_sample == block.before(0)
-  claim result.size <= 0xffff, @last_sample == block.samples().last()
+  claim result.size <= frames.max_payload_size, @last_sample == block.samples().last()
 
   // A decoder that has kept up reads just these samples, and is left with this codebook.
   claim parsing.payload(result, block.size, old @codebook, old @last_sample)

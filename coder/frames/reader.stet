@@ -29,7 +29,7 @@ pub spec fn Frame.contents(self) -> Contents {
 pub fn Chain.read(edit self, bytes: [u8], offset: Int) -> Frame? fails Damaged {
   claim @first_number == old @first_number
   claim if succeeds and result is some(frame) { 2 * checksum_size <= frame.size <= bytes.size }
-  claim if succeeds and result is none { bytes.size < 0xffff + 36 }
+  claim if succeeds and result is none { bytes.size < max_frame_size }
   claim match frame_at(old self, bytes) {
     :damaged => fails
     :partial => succeeds and result is none and self == old self
@@ -81,8 +81,8 @@ pub type Reader {
 // Reading and seeking both bring this down, so a reader can't go round in circles.
 pub spec fn Reader.unsearched_size(self) -> Int { @buffer.size - @searched }
 
-// Whether it holds less than the largest frame, and the checksum before it.
-pub spec fn Reader.is_drained(self) -> Bool { @buffer.size < 0xffff + 40 }
+// Whether it holds no more than it may need while it waits for bytes.
+pub spec fn Reader.is_drained(self) -> Bool { @buffer.size <= max_held_size }
 
 pub spec fn Reader.place(self) -> Place {
   Place { stage: @stage, chain: @chain, unread: @buffer[@used..] }

@@ -38,7 +38,7 @@ pub fn Writer.room(self) -> SampleCount {
 }
 
 pub fn Writer.put(edit self, count: SampleCount, payload: [u8], edit out: List<u8>) {
-  require payload.size <= 0xffff
+  require payload.size <= max_payload_size
   spec before = (old self).place()
   claim (old out).is_prefix_of(out), @first_number() == (old self).first_number()
   claim if count > 0 {
@@ -60,7 +60,7 @@ pub fn Writer.put(edit self, count: SampleCount, payload: [u8], edit out: List<u
 pub fn Writer.finish(edit self, edit out: List<u8>) { @put(0, [], edit out) }
 
 fn Chain.write(edit self, restarts: Bool, count: SampleCount, payload: [u8], edit out: List<u8>) {
-  require payload.size <= 0xffff
+  require payload.size <= max_payload_size
   proved require @has_restarts or not restarts
   claim (old out).is_prefix_of(out),
     @has_restarts == old @has_restarts,
