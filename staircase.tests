@@ -1,5 +1,5 @@
 import random
-import ./demo/awkward { Signal }
+import ./tests/signals/awkward { Signal }
 import ./demo/sensor { Sensor }
 
 test "decoding undoes encoding" (samples: List<i32>) { expect decode(encode(samples)) == samples }

@@ -2,7 +2,7 @@
 
 import ../demo/sensor { Sensor }
 import ../staircase { Encoder }
-import ../tests/generated { garbled }
+import ../tests/signals/generated { garbled }
 
 // In millions of samples a second, for 512 channels at 20 kHz.
 const needed_speed = 10.24

@@ -5,7 +5,7 @@
 // an interval to record with restart points.
 
 import crc
-import ../demo/instrument { Channel, Kind }
+import ../tests/signals/instrument { Channel, Kind }
 import ../staircase { Decoder, Encoder }
 
 const channel_count = 512

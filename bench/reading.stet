@@ -3,7 +3,7 @@
 
 import crc
 import random
-import ../demo/instrument { Channel }
+import ../tests/signals/instrument { Channel }
 import ../staircase { Encoder, Salvager }
 
 const hour = 3600 * instrument.samples_per_second

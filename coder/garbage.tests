@@ -1,6 +1,6 @@
-import ../demo/awkward { Signal }
+import ../tests/signals/awkward { Signal }
 import ../demo/sensor { Sensor }
-import ../tests/generated { garbled }
+import ../tests/signals/generated { garbled }
 
 fn count_in(samples: [i32]) -> Int {
   var block = Block.new()

@@ -1,4 +1,4 @@
-import ../demo/awkward { Signal }
+import ../tests/signals/awkward { Signal }
 import ../demo/sensor { Sensor }
 
 fn block_of(samples: [i32]) -> Block {

@@ -4,5 +4,5 @@ set -e
 folder=$(mktemp -d)
 trap 'rm -rf "$folder"' EXIT
 
-stet build tests/long_count.stet -o "$folder/long_count"
+stet build tests/programs/long_count.stet -o "$folder/long_count"
 "$folder/long_count"

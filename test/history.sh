@@ -4,5 +4,5 @@ set -e
 folder=$(mktemp -d)
 trap 'rm -rf "$folder"' EXIT
 
-stet build tests/history.stet -o "$folder/history"
+stet build tests/programs/history.stet -o "$folder/history"
 "$folder/history"

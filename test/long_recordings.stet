@@ -2,11 +2,11 @@
 // Hundreds of blocks in a row reach changes of codebook that the short tests don't. Each
 // block's bytes are also held to rules 2 and 3, without the help of tests/original/.
 
-import ../demo/awkward { Signal }
+import ../tests/signals/awkward { Signal }
 import ../demo/sensor
 import ../staircase { Decoder, Encoder }
 import ../tests/audit
-import ../tests/generated { any_signal, garbled }
+import ../tests/signals/generated { any_signal, garbled }
 
 const size = 1_000_000
 const generated_count = 200

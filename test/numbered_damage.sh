@@ -4,5 +4,5 @@ set -e
 folder=$(mktemp -d)
 trap 'rm -rf "$folder"' EXIT
 
-stet build tests/damage.stet -o "$folder/damage"
+stet build tests/programs/damage.stet -o "$folder/damage"
 "$folder/damage" numbered

@@ -4,5 +4,5 @@ set -e
 folder=$(mktemp -d)
 trap 'rm -rf "$folder"' EXIT
 
-stet build tests/rhythms.stet -o "$folder/rhythms"
+stet build tests/programs/rhythms.stet -o "$folder/rhythms"
 "$folder/rhythms"

@@ -4,7 +4,7 @@ set -e
 folder=$(mktemp -d)
 trap 'rm -rf "$folder"' EXIT
 
-stet build tests/compare.stet -o "$folder/widest"
+stet build tests/programs/compare.stet -o "$folder/widest"
 "$folder/widest" 0 500
-stet build tests/compare.stet --no-avx512 -o "$folder/avx2"
+stet build tests/programs/compare.stet --no-avx512 -o "$folder/avx2"
 "$folder/avx2" 500 500

@@ -1,8 +1,8 @@
 // Checks what a decoder's `finish` says, when `next` hasn't yet returned none.
 
 import ../staircase { BlocksUnread, Decoder, Encoder, decode, encode }
-import ./forged { framed }
-import ./sample { flipped, numbered_recording, signal }
+import ./helpers/forged { framed }
+import ./helpers/sample { flipped, numbered_recording, signal }
 
 // Pushes all the bytes, and takes blocks until they make `count` samples.
 fn decoder_after(bytes: [u8], count: Int) -> Decoder {

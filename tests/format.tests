@@ -1,11 +1,11 @@
 // Checks what the encoder writes against FORMAT.md, and against rules 1 to 3 of NOTES.md.
 
-import ../demo/awkward { Signal }
+import ./signals/awkward { Signal }
 import ../demo/sensor
 import ../staircase { Decoder, Encoder, Stretch, block_size }
 import ./audit
-import ./forged { framed }
-import ./generated { any_signal }
+import ./helpers/forged { framed }
+import ./signals/generated { any_signal }
 import ./plain
 
 fn encode_blocks(blocks: [List<i32>]) -> List<u8> {

@@ -4,7 +4,7 @@
 import crc
 import ../staircase { DecodedBlock, Decoder, Encoder, Salvager, Stretch }
 import ../staircase { decode, encode, encode_numbered, read_range }
-import ./sample { interval, numbered_recording, signal }
+import ./helpers/sample { interval, numbered_recording, signal }
 
 fn size_and_crc(bytes: [u8]) -> (Size, u32) { (bytes.size, crc.crc32(0, bytes)) }
 

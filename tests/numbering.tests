@@ -5,9 +5,9 @@ import ../staircase {
   BadFirstNumber, BadInterval, Encoder, block_size, decode, encode, encode_numbered, read_range,
 }
 import ./audit
-import ./generated { any_signal }
+import ./signals/generated { any_signal }
 import ./plain
-import ./sample { block_numbers, interval, numbered_recording, recording, signal }
+import ./helpers/sample { block_numbers, interval, numbered_recording, recording, signal }
 
 test "a decoder numbers blocks from 0, with an interval or without" {
   expect block_numbers(each(recording(), encode(signal())))

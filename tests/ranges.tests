@@ -1,7 +1,7 @@
 // Checks range reads, on whole recordings and on damaged ones.
 
 import ../staircase { Encoder, block_size, encode, encode_with_restarts, read_range }
-import ./sample { flipped, frame_at, interval, pieces, recording, signal }
+import ./helpers/sample { flipped, frame_at, interval, pieces, recording, signal }
 
 test "a range may cross a restart point, with an interval or without" {
   bytes = each(recording(), encode(signal()))

@@ -1,14 +1,14 @@
 // Checks the writing and the ordinary decoding of recordings with restart points.
 
 import crc
-import ../demo/awkward { Signal }
-import ../demo/instrument { Channel, Kind }
+import ./signals/awkward { Signal }
+import ./signals/instrument { Channel, Kind }
 import ../demo/sensor
 import ../staircase { BadInterval, Encoder, block_size, decode, encode, encode_with_restarts }
 import ./audit
-import ./generated { any_signal }
+import ./signals/generated { any_signal }
 import ./plain
-import ./sample { interval, recording, signal }
+import ./helpers/sample { interval, recording, signal }
 
 test "a recording with restart points decodes, even if it has no samples" {
   expect decode(recording()) == signal()

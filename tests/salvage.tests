@@ -3,8 +3,10 @@
 import ../staircase {
   Encoder, Finding, Salvager, block_size, decode, encode, encode_numbered, encode_with_restarts,
 }
-import ./forged { restart_frame, three_samples }
-import ./sample { flipped, frame_at, interval, numbered_recording, pieces, recording, signal }
+import ./helpers/forged { restart_frame, three_samples }
+import ./helpers/sample {
+  flipped, frame_at, interval, numbered_recording, pieces, recording, signal,
+}
 
 fn findings_of(bytes: [u8], piece_size: Int) -> staircase.Ending {
   var salvager = Salvager.new(), findings = List<Finding>()

@@ -1,12 +1,12 @@
 // Checks that the package writes the bytes that the plain version in original/ does, and reads or
 // refuses any bytes as that does.
 
-import ../demo/awkward { Signal }
-import ../demo/instrument { Channel, Kind }
+import ./signals/awkward { Signal }
+import ./signals/instrument { Channel, Kind }
 import ../demo/sensor
 import ../staircase { Decoder, Encoder, block_size }
-import ./forged { framed }
-import ./generated { any_signal }
+import ./helpers/forged { framed }
+import ./signals/generated { any_signal }
 import ./original/coder as original
 
 // Each block's samples and steps, and then how the recording ended. It's text, since the two

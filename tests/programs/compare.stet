@@ -3,12 +3,12 @@
 // Its arguments are the first seed and the number of generated recordings.
 
 import random
-import ../demo/awkward { Signal }
-import ../demo/instrument { Channel, Kind }
-import ../demo/sensor
-import ../staircase { Encoder }
-import ./generated { any_signal, garbled }
-import ./original/coder as original
+import ../signals/awkward { Signal }
+import ../signals/instrument { Channel, Kind }
+import ../../demo/sensor
+import ../../staircase { Encoder }
+import ../signals/generated { any_signal, garbled }
+import ../original/coder as original
 
 const size = 200_000
 

@@ -1,7 +1,7 @@
 // Makes recordings that no encoder would, for the tests of the decoder.
 
 import crc
-import ../coder/frames
+import ../../coder/frames
 
 // A recording of one payload, with checksums that match.
 pub fn framed(count: frames.SampleCount, payload: [u8]) -> List<u8> {

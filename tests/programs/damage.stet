@@ -6,9 +6,9 @@
 // were written.
 
 import random
-import ../staircase { Decoder, Encoder, Salvager, block_size }
-import ./generated { any_signal }
-import ./plain { Frame }
+import ../../staircase { Decoder, Encoder, Salvager, block_size }
+import ../signals/generated { any_signal }
+import ../plain { Frame }
 
 const recording_count = 300
 const damages_per_recording = 60

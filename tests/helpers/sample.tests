@@ -1,7 +1,7 @@
 // The signal and the recordings that the tickets use in their cases.
 
-import ../staircase
-import ./plain { Frame }
+import ../../staircase
+import ../plain { Frame }
 
 pub const interval = 16_384
 

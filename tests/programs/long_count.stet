@@ -1,7 +1,7 @@
 // Streams more than 2^32 samples to a decoder and a salvager, and reads a range from the last of
 // them. slow/long_count.sh runs it.
 
-import ../staircase { Decoder, Encoder, Salvager, block_size }
+import ../../staircase { Decoder, Encoder, Salvager, block_size }
 
 // It doesn't divide 2^32, so a count that wrapped there would move the restart points.
 const interval = 3 * block_size

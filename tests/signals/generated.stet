@@ -1,7 +1,7 @@
 // Signals of every shape, for comparing the package with its plain version.
 
 import random
-import ../demo/sensor { Sensor }
+import ../../demo/sensor { Sensor }
 
 // Every scale is equally likely, from the smallest to the widest that a sample can hold.
 pub fn any_signal(seed: Int, size: Size) -> List<i32> {

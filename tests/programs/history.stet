@@ -3,10 +3,10 @@
 // test/history.sh runs this.
 
 import random
-import ../demo/awkward { Signal }
-import ../demo/sensor { Sensor }
-import ../staircase { Encoder, block_size }
-import ./generated { any_signal, garbled }
+import ../signals/awkward { Signal }
+import ../../demo/sensor { Sensor }
+import ../../staircase { Encoder, block_size }
+import ../signals/generated { any_signal, garbled }
 
 const history_count = 100
 

@@ -2,7 +2,7 @@
 // whatever the rhythm of its flushes. test/rhythms.sh runs this.
 
 import random
-import ../staircase { Encoder, block_size }
+import ../../staircase { Encoder, block_size }
 
 const allowed_percent = 3
 const drawn_count = 150
