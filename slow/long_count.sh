@@ -1,8 +1,3 @@
 #!/bin/sh
 # This records more than 2^32 samples, which takes a few minutes. Run it from the project's top.
-set -e
-folder=$(mktemp -d)
-trap 'rm -rf "$folder"' EXIT
-
-stet build tests/programs/long_count.stet -o "$folder/long_count"
-"$folder/long_count"
+exec tests/helpers/run_optimized.sh tests/programs/long_count.stet

@@ -1,8 +1,3 @@
 #!/bin/sh
-# This codes about 320 million samples, which needs an optimized build.
-set -e
-folder=$(mktemp -d)
-trap 'rm -rf "$folder"' EXIT
-
-stet build tests/programs/history.stet -o "$folder/history"
-"$folder/history"
+# This checks that the coder catches up after any history, on about 320 million samples.
+exec tests/helpers/run_optimized.sh tests/programs/history.stet

@@ -1,8 +1,3 @@
 #!/bin/sh
-# This codes hundreds of millions of samples, which needs an optimized build.
-set -e
-folder=$(mktemp -d)
-trap 'rm -rf "$folder"' EXIT
-
-stet build tests/programs/rhythms.stet -o "$folder/rhythms"
-"$folder/rhythms"
+# This checks that the coder catches up at about 800 rhythms of flushing.
+exec tests/helpers/run_optimized.sh tests/programs/rhythms.stet
