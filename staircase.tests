@@ -1,6 +1,9 @@
 import random
-import ./tests/signals/awkward { Signal }
 import ./demo/sensor { Sensor }
+import ./tests/helpers/forged { framed, framed_blocks, opening }
+import ./tests/helpers/reading { blocks_of }
+import ./tests/helpers/streaming { encode_flushed, encode_in_pieces, encode_in_steps }
+import ./tests/signals/awkward { Signal }
 
 test "decoding undoes encoding" (samples: List<i32>) { expect decode(encode(samples)) == samples }
 
@@ -16,26 +19,14 @@ test "noise of any width survives, at the edges of a block" {
 
 test "how the samples are cut into pieces doesn't change the bytes" {
   samples = noise(block_size + 500, 6)
-  var encoder = Encoder.new(), out = List<u8>()
-  for piece in samples.chunks(each(1, 777, block_size)) { encoder.push(piece, edit out) }
-  encoder.finish(edit out)
-  expect out == encode(samples)
+  expect encode_in_pieces(samples, each(1, 777, block_size)) == encode(samples)
 }
 
 // The wide sample gives the backlog its high halves partway through a block.
 test "pieces of any sizes give the same bytes" (sizes: List<u16>, wide_at: u16) {
   var samples = sensor.two_levels().record(block_size + 200, 1)
   samples[wide_at % samples.size] = 1 << 20
-  var encoder = Encoder.new(), out = List<u8>(), rest = samples[..]
-  for size in sizes {
-    piece = rest.first_items(size)
-    encoder.push(piece, edit out)
-    rest = rest[piece.size..]
-  }
-
-  encoder.push(rest, edit out)
-  encoder.finish(edit out)
-  expect out == encode(samples)
+  expect encode_in_steps(samples, sizes.map(size => (size, false))) == encode(samples)
 }
 
 test "after a flush, a decoder has every sample so far" (pieces: List<List<i32>>) {
@@ -66,21 +57,10 @@ test "bytes after the end are refused, even if no more blocks are asked for" {
   expect decoder.finish() fails :trailing_bytes(12)
 }
 
-// What a recording's first payload begins with.
-const opening: List<u8> = [0, 0, 0, 0]
-
-// A recording of any payloads, with checksums that match.
-fn framed(blocks: [(frames.SampleCount, List<u8>)]) -> List<u8> {
-  var writer = frames.Writer.new(), out = List<u8>()
-  for (count, payload) in blocks { writer.put(count, payload, edit out) }
-  writer.finish(edit out)
-  out
-}
-
 test "a decoder gives the blocks before a bad one, and none after it" {
   good: List<u8> = [0b11_00000_0]
   var decoder = Decoder.new()
-  decoder.push(framed([(2, concat([opening, good])), (9, good), (2, good)]))
+  decoder.push(framed_blocks([(2, concat([opening, good])), (9, good), (2, good)]))
   expect decoder.next()?.samples == [0, 0]
   expect decoder.next() fails :bad_block(17)
   expect decoder.next() fails :bad_block(17)
@@ -95,14 +75,6 @@ test "every simulated sensor's signal survives" {
 test "a recording doesn't open with a false step" {
   samples = sensor.two_levels().record(block_size, 1)
   expect blocks_of(encode(samples))[0].storage is :steps([first, ..]) and first.end > 100
-}
-
-fn blocks_of(bytes: [u8]) -> List<DecodedBlock> {
-  var decoder = Decoder.new(), blocks = List<DecodedBlock>()
-  decoder.push(bytes)
-  while decoder.next() is some(block) { blocks.push(block) }
-  decoder.finish()
-  blocks
 }
 
 test "noise is coded around its level, and a random walk as differences" {
@@ -120,7 +92,7 @@ test "every awkward signal survives" {
 // The checksums would stop almost all damage before it reached the code that reads a block.
 test "a block of any bits is read or refused" (payload: List<u8>) {
   for count in 1..=256 {
-    samples = decode(framed([(count, concat([opening, payload]))])) catch :bad_block(4) { continue }
+    samples = decode(framed(count, concat([opening, payload]))) catch :bad_block(4) { continue }
     expect samples.size == count and count <= 8 * payload.size
   }
 }
@@ -130,7 +102,7 @@ test "a real block with any bit flipped is read or refused" {
   for bit in 0..8 * 60 {
     var payload = copy bytes[8..bytes.size - 12]
     payload[bit / 8] ^= u8(1) << (bit % 8)
-    samples = decode(framed([(500, payload)])) catch :bad_block(4) { continue }
+    samples = decode(framed(500, payload)) catch :bad_block(4) { continue }
     expect samples.size == 500
   }
 }
@@ -160,17 +132,9 @@ test "a spike at the end of a quiet block doesn't stop later steps from being fo
 }
 
 test "an old curve doesn't go on splitting sharp steps in two" {
-  var encoder = Encoder.new(), out = List<u8>()
-  encoder.push(sensor.two_levels().record(block_size, 1), edit out)
-
   // These stretches are too brief to learn a curve from.
   var square = noise(600, 3)
   for at, edit sample in square { sample += i32(at / 6 % 2 * 400) }
-  for _ in 0..20 {
-    encoder.push(square, edit out)
-    encoder.flush(edit out)
-  }
-
-  encoder.finish(edit out)
+  out = encode_flushed([sensor.two_levels().record(block_size, 1)] + List.filled(20, square))
   expect blocks_of(out)[20].storage is :steps(stretches) and stretches.size == 100
 }

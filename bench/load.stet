@@ -5,8 +5,8 @@
 // an interval to record with restart points.
 
 import crc
-import ../tests/signals/instrument { Channel, Kind }
 import ../staircase { Decoder, Encoder }
+import ../tests/signals/instrument { Channel, Kind }
 
 const channel_count = 512
 const samples_per_channel = 10 * instrument.samples_per_second

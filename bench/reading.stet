@@ -3,8 +3,8 @@
 
 import crc
 import random
-import ../tests/signals/instrument { Channel }
 import ../staircase { Encoder, Salvager }
+import ../tests/signals/instrument { Channel }
 
 const hour = 3600 * instrument.samples_per_second
 const range_size = 1000

@@ -1,5 +1,5 @@
-import ../tests/signals/awkward { Signal }
 import ../demo/sensor { Sensor }
+import ../tests/signals/awkward { Signal }
 import ../tests/signals/generated { garbled }
 
 fn count_in(samples: [i32]) -> Int {

@@ -1,5 +1,5 @@
-import ../tests/signals/awkward { Signal }
 import ../demo/sensor { Sensor }
+import ../tests/signals/awkward { Signal }
 
 fn block_of(samples: [i32]) -> Block {
   var block = Block.new()

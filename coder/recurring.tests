@@ -1,7 +1,7 @@
 import ../demo/sensor { Sensor }
+import ./frames
 import ./planner { plan_after }
 import ./steps { Codebook, Plan }
-import ./frames
 
 fn first_plan(source: Sensor, seed: Int, previous: Codebook = Codebook {}) -> Plan {
   var block = Block.new()

@@ -2,10 +2,10 @@
 // Hundreds of blocks in a row reach changes of codebook that the short tests don't. Each
 // block's bytes are also held to rules 2 and 3, without the help of tests/original/.
 
-import ../tests/signals/awkward { Signal }
 import ../demo/sensor
 import ../staircase { Decoder, Encoder }
 import ../tests/audit
+import ../tests/signals/awkward { Signal }
 import ../tests/signals/generated { any_signal, garbled }
 
 const size = 1_000_000

@@ -1,17 +1,14 @@
 // The encoder gives the audit nothing to find, so these recordings are made by hand.
 
 import ../coder/frames
+import ./helpers/forged { framed }
 
 // A recording of one block. Its payload is 32 zeros, and then these bits in the order given.
 fn recording(count: frames.SampleCount, bits: Str) -> List<u8> {
   digits = bits.replace(" ", "")
   var payload = List.filled(4 + digits.size.ceil_div(8), u8(0))
   for at, digit in digits.bytes { payload[4 + at / 8] |= u8(digit == '1') << (at % 8) }
-
-  var writer = frames.Writer.new(), out = List<u8>()
-  writer.put(count, payload, edit out)
-  writer.finish(edit out)
-  out
+  framed(count, payload)
 }
 
 test "the audit finds samples that have changed" {

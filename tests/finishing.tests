@@ -3,6 +3,7 @@
 import ../staircase { BlocksUnread, Decoder, Encoder, decode, encode }
 import ./helpers/forged { framed }
 import ./helpers/sample { flipped, numbered_recording, signal }
+import ./helpers/streaming { encode_flushed }
 
 // Pushes all the bytes, and takes blocks until they make `count` samples.
 fn decoder_after(bytes: [u8], count: Int) -> Decoder {
@@ -68,14 +69,8 @@ test "at any point of any recording, finishing answers as if one more block had 
   more: List<u8>,
   piece_size: u8,
 ) {
-  var encoder = if first is some(number) { Encoder.numbered(4096, number) } else { Encoder.new() }
-  var bytes = List<u8>()
-  for block in blocks {
-    encoder.push(block, edit bytes)
-    encoder.flush(edit bytes)
-  }
-
-  encoder.finish(edit bytes)
+  encoder = if first is some(number) { Encoder.numbered(4096, number) } else { Encoder.new() }
+  var bytes = encode_flushed(blocks, encoder)
   if flip is some(bit) { bytes = flipped(bytes, bit / 8 % bytes.size, bit % 8) }
   expect_finishing_looks_ahead(bytes + more, 1 + Int(piece_size))
 }

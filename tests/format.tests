@@ -1,26 +1,16 @@
 // Checks what the encoder writes against FORMAT.md, and against rules 1 to 3 of NOTES.md.
 
-import ./signals/awkward { Signal }
 import ../demo/sensor
-import ../staircase { Decoder, Encoder, Stretch, block_size }
+import ../staircase { Decoder, Stretch, block_size }
 import ./audit
-import ./helpers/forged { framed }
-import ./signals/generated { any_signal }
+import ./helpers/forged { framed, opening }
+import ./helpers/streaming { encode_flushed, pieces_of }
 import ./plain
-
-fn encode_blocks(blocks: [List<i32>]) -> List<u8> {
-  var encoder = Encoder.new(), out = List<u8>()
-  for block in blocks {
-    encoder.push(block, edit out)
-    encoder.flush(edit out)
-  }
-
-  encoder.finish(edit out)
-  out
-}
+import ./signals/awkward { Signal }
+import ./signals/generated { any_signal }
 
 fn expect_rules_kept(blocks: [List<i32>]) {
-  bytes = encode_blocks(blocks)
+  bytes = encode_flushed(blocks)
   samples = blocks.flat_map(block => block)
   expect audit.broken_rules(bytes, samples) == []
   expect staircase.decode(bytes) == samples
@@ -32,11 +22,11 @@ test "any blocks are exact and small, and their steps pay" (blocks: List<List<i3
 
 test "a sensor's blocks are exact and small, and their steps pay" {
   samples = each(sensor.all()).record(1800, 3)
-  expect_rules_kept(samples.chunks(each(7, 600)).map(block => copy block))
+  expect_rules_kept(pieces_of(samples, each(7, 600)))
 }
 
 test "awkward blocks are exact and small, and their steps pay" {
-  expect_rules_kept(each(Signal.all).record(1400).chunks(700).map(block => copy block))
+  expect_rules_kept(pieces_of(each(Signal.all).record(1400), 700))
 }
 
 // Only a full block has four searches, and only a later one starts with a curve and levels.
@@ -63,7 +53,7 @@ test "a spike of one reading survives, of any height and at any place" (at: u8, 
 }
 
 test "a decoder reports the stretches that were written" (seed: u32) {
-  bytes = encode_blocks([any_signal(seed, 1000), any_signal(seed, 300)])
+  bytes = encode_flushed([any_signal(seed, 1000), any_signal(seed, 300)])
   var decoder = Decoder.new()
   decoder.push(bytes)
   for block in plain.blocks(bytes) {
@@ -120,6 +110,6 @@ test "a block with any bit flipped is read or refused as FORMAT.md says" {
 
 test "a block of any bits is read or refused as FORMAT.md says" (payload: List<u8>) {
   for count in 1..=32 {
-    expect_read_as_plainly(framed(count, concat([[u8(0); 4], payload])))
+    expect_read_as_plainly(framed(count, concat([opening, payload])))
   }
 }

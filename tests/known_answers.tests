@@ -2,28 +2,18 @@
 // follow from what the planner chooses, so they should only change when that's meant to.
 
 import crc
-import ../staircase { DecodedBlock, Decoder, Encoder, Salvager, Stretch }
-import ../staircase { decode, encode, encode_numbered, read_range }
+import ../staircase {
+  Decoder, Encoder, Salvager, Stretch, decode, encode, encode_numbered, read_range,
+}
+import ./helpers/reading { blocks_of }
 import ./helpers/sample { interval, numbered_recording, signal }
+import ./helpers/streaming { encode_flushed, pieces_of }
+import ./signals/generated { settling_square }
 
 fn size_and_crc(bytes: [u8]) -> (Size, u32) { (bytes.size, crc.crc32(0, bytes)) }
 
-fn flushed_every(size: Int, samples: [i32], take encoder: Encoder) -> List<u8> {
-  var flushing = take encoder, out = List<u8>()
-  for piece in samples.chunks(size) {
-    flushing.push(piece, edit out)
-    flushing.flush(edit out)
-  }
-
-  flushing.finish(edit out)
-  out
-}
-
 fn stretches_in(bytes: [u8], index: Int) -> List<Stretch> {
-  var decoder = Decoder.new(), blocks = List<DecodedBlock>()
-  decoder.push(bytes)
-  while decoder.next() is some(block) { blocks.push(block) }
-  :steps(stretches) = blocks[index].storage else panic("expected steps")
+  :steps(stretches) = blocks_of(bytes)[index].storage else panic("expected steps")
   stretches
 }
 
@@ -100,7 +90,7 @@ test "two recordings in a row are salvaged, but aren't one recording" {
 
 test "a numbered recording has known bytes, with frequent flushes and without" {
   expect size_and_crc(numbered_recording()) == (17_489, 0xac45a448)
-  expect size_and_crc(flushed_every(50, signal(), Encoder.numbered(interval, 100_000)))
+  expect size_and_crc(encode_flushed(pieces_of(signal(), 50), Encoder.numbered(interval, 100_000)))
     == (33_288, 0xe34c0a69)
 }
 
@@ -121,13 +111,9 @@ test "every step is found again once the garbage has stopped" {
 }
 
 test "a brief stretch's level can be far from any that the signal has" {
-  samples = List.filled_by(8192, i => {
-    short = if i < 150 { 0 } else { [340, 180, 48].get(i % 150) else 0 }
-    i32(i * i % 7 + if i / 150 % 2 == 1 { 400 - short } else { short })
-  })
-
+  samples = settling_square(8192)
   expect samples[4051..4055] == [224, 353, 400, 401]
-  stretches = stretches_in(flushed_every(4051, samples, Encoder.new()), 1)
+  stretches = stretches_in(encode_flushed(pieces_of(samples, 4051)), 1)
   expect stretches[..4].map(one => (one.end - one.start, Int(one.level)))
     == [(1, 1143), (1, 1085), (1, 667), (146, 402)]
 }

@@ -1,24 +1,12 @@
 // Checks the levels that are listed for signals at the ends of the 32-bit range.
 
-import ../staircase { DecodedBlock, Decoder, Salvager, Stretch, encode, encode_with_restarts }
+import ../staircase { Stretch, encode, encode_with_restarts }
+import ./helpers/reading { blocks_of }
 
 const top = i32.max_value()
 const bottom = i32.min_value()
 
 fn noise(size: Size) -> List<i32> { List.filled_by(size, i => i32(i * i % 101)) }
-
-// The blocks of a whole recording, which salvage has to agree on.
-fn blocks_of(bytes: [u8]) -> List<DecodedBlock> {
-  var decoder = Decoder.new(), salvager = Salvager.new(), blocks = List<DecodedBlock>()
-  decoder.push(bytes)
-  salvager.push(bytes)
-  while decoder.next() is some(block) {
-    expect salvager.next() == :block(block.first, block)
-    blocks.push(block)
-  }
-
-  blocks
-}
 
 // The stretches of samples that fit in one block, with an interval and without.
 fn stretches_of(samples: [i32]) -> List<Stretch> {

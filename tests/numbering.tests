@@ -5,9 +5,15 @@ import ../staircase {
   BadFirstNumber, BadInterval, Encoder, block_size, decode, encode, encode_numbered, read_range,
 }
 import ./audit
-import ./signals/generated { any_signal }
+import ./helpers/reading { blocks_of }
+import ./helpers/sample { interval, numbered_recording, recording, signal }
+import ./helpers/streaming { encode_flushed, encode_in_pieces, encode_in_steps }
 import ./plain
-import ./helpers/sample { block_numbers, interval, numbered_recording, recording, signal }
+import ./signals/generated { any_signal }
+
+fn block_numbers(bytes: [u8], piece_size: Int = 1 << 30) -> List<Int> {
+  blocks_of(bytes, piece_size).map(block => block.first)
+}
 
 test "a decoder numbers blocks from 0, with an interval or without" {
   expect block_numbers(each(recording(), encode(signal())))
@@ -15,14 +21,8 @@ test "a decoder numbers blocks from 0, with an interval or without" {
 }
 
 test "a block's number counts the samples before it, however they were flushed" {
-  var encoder = if each(false, true) { Encoder.with_restarts(interval) } else { Encoder.new() }
-  var out = List<u8>()
-  for size in [3, 0, 5000, 1] {
-    encoder.push(signal(size), edit out)
-    encoder.flush(edit out)
-  }
-
-  encoder.finish(edit out)
+  encoder = if each(false, true) { Encoder.with_restarts(interval) } else { Encoder.new() }
+  out = encode_flushed([3, 0, 5000, 1].map(size => signal(size)), encoder)
   expect block_numbers(out, each(1, 1000)) == [0, 3, 4099, 5003]
 }
 
@@ -41,10 +41,8 @@ test "sections start at the first number, and then at each multiple of the inter
 }
 
 test "a streaming encoder with a first number writes the same bytes" {
-  var encoder = Encoder.numbered(interval, 100_000), out = List<u8>()
-  for piece in signal().chunks(200) { encoder.push(piece, edit out) }
-  encoder.finish(edit out)
-  expect out == numbered_recording()
+  expect encode_in_pieces(signal(), 200, Encoder.numbered(interval, 100_000))
+    == numbered_recording()
 }
 
 test "a range is read by the recording's own numbers" {
@@ -97,22 +95,15 @@ test "from any first number, any pushes and flushes keep the rules, and sections
   steps: List<(u16, Bool)>,
 ) {
   (first, samples) = (Int(number % (1 << 62)), any_signal(seed, 3 * block_size))
-  var encoder = Encoder.numbered(2 * block_size, first), out = List<u8>(), rest = samples[..]
-  var flushes = List<Int>()
-  for (size, is_flushed) in steps {
-    piece = rest.first_items(size)
-    rest = rest[piece.size..]
-    encoder.push(piece, edit out)
-    if is_flushed {
-      encoder.flush(edit out)
-      flushes.push(first + samples.size - rest.size)
-    }
-  }
-
-  encoder.push(rest, edit out)
-  encoder.finish(edit out)
+  out = encode_in_steps(samples, steps, Encoder.numbered(2 * block_size, first))
   expect audit.broken_rules(out, samples) == []
   expect decode(out) == samples
+
+  var flushes = List<Int>(), reached = first
+  for (size, is_flushed) in steps {
+    reached += size
+    if is_flushed { flushes.push(reached) }
+  }
 
   var sections: List<Int> = [first], blocks: List<Int> = [first]
   for at in first + 1..first + samples.size {

@@ -1,14 +1,15 @@
 // Checks the writing and the ordinary decoding of recordings with restart points.
 
 import crc
-import ./signals/awkward { Signal }
-import ./signals/instrument { Channel, Kind }
 import ../demo/sensor
 import ../staircase { BadInterval, Encoder, block_size, decode, encode, encode_with_restarts }
 import ./audit
-import ./signals/generated { any_signal }
-import ./plain
 import ./helpers/sample { interval, recording, signal }
+import ./helpers/streaming { encode_in_pieces, encode_in_steps }
+import ./plain
+import ./signals/awkward { Signal }
+import ./signals/generated { any_signal }
+import ./signals/instrument { Channel, Kind }
 
 test "a recording with restart points decodes, even if it has no samples" {
   expect decode(recording()) == signal()
@@ -27,12 +28,7 @@ test "the smallest interval and the largest are allowed" {
 }
 
 test "a flush doesn't move the restart points" {
-  var encoder = Encoder.with_restarts(interval), out = List<u8>()
-  encoder.push(signal()[..10_000], edit out)
-  encoder.flush(edit out)
-  encoder.push(signal()[10_000..], edit out)
-  encoder.finish(edit out)
-
+  out = encode_in_steps(signal(), [(10_000, true)], Encoder.with_restarts(interval))
   frames = plain.restart_frames(out)
   expect frames[..7].map(frame => frame.first) == [0, 4096, 8192, 10_000, 14_096, 16_384, 20_480]
   expect frames.filter(frame => frame.restarts).map(frame => frame.first)
@@ -51,16 +47,7 @@ test "any pushes and flushes keep the rules, and restart at each multiple" (
   steps: List<(u16, Bool)>,
 ) {
   samples = any_signal(seed, 3 * block_size) + any_signal(Int(seed) + 1, block_size)
-  var encoder = Encoder.with_restarts(block_size), out = List<u8>(), rest = samples[..]
-  for (size, flushes) in steps {
-    piece = rest.first_items(size)
-    rest = rest[piece.size..]
-    encoder.push(piece, edit out)
-    if flushes { encoder.flush(edit out) }
-  }
-
-  encoder.push(rest, edit out)
-  encoder.finish(edit out)
+  out = encode_in_steps(samples, steps, Encoder.with_restarts(block_size))
   expect audit.broken_rules(out, samples) == []
   expect decode(out) == samples
   for frame in plain.restart_frames(out) {
@@ -71,9 +58,7 @@ test "any pushes and flushes keep the rules, and restart at each multiple" (
 
 test "how the samples are cut into pieces doesn't change the sections" {
   samples = signal(5 * block_size + 1)
-  var encoder = Encoder.with_restarts(2 * block_size), out = List<u8>()
-  for piece in samples.chunks(each(1, 777, block_size)) { encoder.push(piece, edit out) }
-  encoder.finish(edit out)
+  out = encode_in_pieces(samples, each(1, 777, block_size), Encoder.with_restarts(2 * block_size))
   expect out == encode_with_restarts(samples, 2 * block_size)
 }
 

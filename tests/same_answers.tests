@@ -1,13 +1,14 @@
 // Checks that the package writes the bytes that the plain version in original/ does, and reads or
 // refuses any bytes as that does.
 
-import ./signals/awkward { Signal }
-import ./signals/instrument { Channel, Kind }
 import ../demo/sensor
-import ../staircase { Decoder, Encoder, block_size }
-import ./helpers/forged { framed }
-import ./signals/generated { any_signal }
+import ../staircase { Decoder, block_size }
+import ./helpers/forged { framed, opening }
+import ./helpers/streaming { encode_flushed }
 import ./original/coder as original
+import ./signals/awkward { Signal }
+import ./signals/generated { any_signal }
+import ./signals/instrument { Channel, Kind }
 
 // Each block's samples and steps, and then how the recording ended. It's text, since the two
 // versions have types of their own.
@@ -39,18 +40,8 @@ fn original_reading(bytes: [u8]) -> List<Text> {
 
 // Flushes after each piece.
 fn expect_same(pieces: [List<i32>]) {
-  var encoder = Encoder.new(), bytes = List<u8>()
-  var original_encoder = original.Encoder.new(), original_bytes = List<u8>()
-  for piece in pieces {
-    encoder.push(piece, edit bytes)
-    encoder.flush(edit bytes)
-    original_encoder.push(piece, edit original_bytes)
-    original_encoder.flush(edit original_bytes)
-  }
-
-  encoder.finish(edit bytes)
-  original_encoder.finish(edit original_bytes)
-  expect bytes == original_bytes
+  bytes = encode_flushed(pieces)
+  expect bytes == original.encode_flushed(pieces)
   expect reading(bytes) == original_reading(bytes)
 }
 
@@ -78,7 +69,7 @@ test "generated signals are coded as they were" (seed: u32, is_changing: Bool) {
 
 test "a block of any bits is read or refused as it was" (payload: List<u8>) {
   for count in 1..=64 {
-    bytes = framed(count, concat([[u8(0); 4], payload]))
+    bytes = framed(count, concat([opening, payload]))
     expect reading(bytes) == original_reading(bytes)
   }
 }

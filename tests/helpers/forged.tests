@@ -3,12 +3,20 @@
 import crc
 import ../../coder/frames
 
-// A recording of one payload, with checksums that match.
-pub fn framed(count: frames.SampleCount, payload: [u8]) -> List<u8> {
+// What a recording's first payload begins with, if the sample before it is 0.
+pub const opening: List<u8> = [0, 0, 0, 0]
+
+// A recording of any payloads, with checksums that match.
+pub fn framed_blocks(blocks: [(frames.SampleCount, List<u8>)]) -> List<u8> {
   var writer = frames.Writer.new(), out = List<u8>()
-  writer.put(count, payload, edit out)
+  for (count, payload) in blocks { writer.put(count, payload, edit out) }
   writer.finish(edit out)
   out
+}
+
+// The same, with just one payload.
+pub fn framed(count: frames.SampleCount, payload: [u8]) -> List<u8> {
+  framed_blocks([(count, copy payload)])
 }
 
 // A frame that begins a section at any number, with checksums that match.

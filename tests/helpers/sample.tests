@@ -40,15 +40,3 @@ pub fn damaged_without_restarts() -> List<u8> {
   bytes = staircase.encode(signal())
   flipped(bytes, 4 + plain.frames(bytes)[..5].sum(frame => 8 + frame.1.size) + 100)
 }
-
-// The number that a decoder gives each block, when it's pushed the bytes in pieces.
-pub fn block_numbers(bytes: [u8], piece_size: Int = 1 << 30) -> List<Int> {
-  var decoder = staircase.Decoder.new(), numbers = List<Int>()
-  for piece in bytes.chunks(piece_size) {
-    decoder.push(piece)
-    while decoder.next() is some(block) { numbers.push(block.first) }
-  }
-
-  decoder.finish()
-  numbers
-}

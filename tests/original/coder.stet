@@ -23,6 +23,18 @@ pub fn encode(samples: [i32]) -> List<u8> {
   out
 }
 
+// The same, with a flush after each piece.
+pub fn encode_flushed(pieces: [List<i32>]) -> List<u8> {
+  var encoder = Encoder.new(), out = List<u8>()
+  for piece in pieces {
+    encoder.push(piece, edit out)
+    encoder.flush(edit out)
+  }
+
+  encoder.finish(edit out)
+  out
+}
+
 // Returns the samples of a whole recording. There are at most eight for each byte.
 pub fn decode(bytes: [u8]) -> List<i32> fails Damaged {
   var decoder = Decoder.new(), samples = List<i32>()

@@ -3,29 +3,21 @@
 // Its arguments are the first seed and the number of generated recordings.
 
 import random
-import ../signals/awkward { Signal }
-import ../signals/instrument { Channel, Kind }
 import ../../demo/sensor
-import ../../staircase { Encoder }
-import ../signals/generated { any_signal, garbled }
+import ../../staircase
+import ../helpers/streaming { encode_flushed }
 import ../original/coder as original
+import ../signals/awkward { Signal }
+import ../signals/generated { any_signal, garbled }
+import ../signals/instrument { Channel, Kind }
 
 const size = 200_000
 
 // Flushes after each piece.
 fn is_same(pieces: [List<i32>]) -> Bool {
-  var encoder = Encoder.new(), bytes = List<u8>()
-  var original_encoder = original.Encoder.new(), original_bytes = List<u8>()
-  for piece in pieces {
-    encoder.push(piece, edit bytes)
-    encoder.flush(edit bytes)
-    original_encoder.push(piece, edit original_bytes)
-    original_encoder.flush(edit original_bytes)
-  }
-
-  encoder.finish(edit bytes)
-  original_encoder.finish(edit original_bytes)
-  bytes == original_bytes and staircase.decode(bytes) == pieces.flat_map(piece => piece)
+  bytes = encode_flushed(pieces)
+  bytes == original.encode_flushed(pieces)
+    and staircase.decode(bytes) == pieces.flat_map(piece => piece)
 }
 
 // A few signals in a row, so that each meets what was learned from another.

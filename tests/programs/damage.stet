@@ -7,8 +7,9 @@
 
 import random
 import ../../staircase { Decoder, Encoder, Salvager, block_size }
-import ../signals/generated { any_signal }
+import ../helpers/streaming { encode_in_steps }
 import ../plain { Frame }
+import ../signals/generated { any_signal }
 
 const recording_count = 300
 const damages_per_recording = 60
@@ -183,13 +184,9 @@ fn any_recording(seed: Int, is_numbered: Bool, edit rng: random.Rng) -> Written 
 
   interval = rng.between(1, 3) * block_size
   first = if is_numbered { any_first_number(interval, edit rng) } else { 0 }
-  var encoder = Encoder.numbered(interval, first), bytes = List<u8>()
-  for piece in samples.chunks(1 << rng.between(8, 15)) {
-    encoder.push(piece, edit bytes)
-    if rng.chance(0.5) { encoder.flush(edit bytes) }
-  }
-
-  encoder.finish(edit bytes)
+  size = 1 << rng.between(8, 15)
+  steps = List.filled_by(samples.size.ceil_div(size), _ => (u16(size), rng.chance(0.5)))
+  bytes = encode_in_steps(samples, steps, Encoder.numbered(interval, first))
   Written { first, samples, frames: plain.restart_frames(bytes), bytes }
 }
 

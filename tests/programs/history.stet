@@ -3,9 +3,9 @@
 // test/history.sh runs this.
 
 import random
-import ../signals/awkward { Signal }
 import ../../demo/sensor { Sensor }
 import ../../staircase { Encoder, block_size }
+import ../signals/awkward { Signal }
 import ../signals/generated { any_signal, garbled }
 
 const history_count = 100

@@ -3,17 +3,11 @@
 
 import random
 import ../../staircase { Encoder, block_size }
+import ../helpers/streaming { flush_each }
+import ../signals/generated { settling_square }
 
 const allowed_percent = 3
 const drawn_count = 150
-
-// The first three samples after each jump fall short of the new level.
-fn settling_square(size: Size) -> List<i32> {
-  List.filled_by(size, i => {
-    short = if i < 150 { 0 } else { [340, 180, 48].get(i % 150) else 0 }
-    i32(i * i % 7 + if i / 150 % 2 == 1 { 400 - short } else { short })
-  })
-}
 
 fn sharp_square(size: Size, dwell: Int) -> List<i32> {
   List.filled_by(size, j => i32(400 * (j / dwell % 2) + j * j % 7))
@@ -21,16 +15,16 @@ fn sharp_square(size: Size, dwell: Int) -> List<i32> {
 
 // A rhythm is a bar of pieces that repeats, with a flush after each.
 fn play(edit encoder: Encoder, samples: [i32], rhythm: [Int]) -> Size {
-  var out = List<u8>()
+  var pieces = List<List<i32>>(), out = List<u8>()
   for bar in samples.chunks(rhythm.sum()) {
     var rest = bar
     for size in rhythm {
-      encoder.push(rest[..size], edit out)
-      encoder.flush(edit out)
+      pieces.push(copy rest[..size])
       rest = rest[size..]
     }
   }
 
+  flush_each(edit encoder, pieces, edit out)
   out.size
 }
 

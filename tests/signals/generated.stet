@@ -1,4 +1,4 @@
-// Signals of every shape, for comparing the package with its plain version.
+// Signals of every shape, and garbage to put in them.
 
 import random
 import ../../demo/sensor { Sensor }
@@ -34,4 +34,12 @@ pub fn garbled(samples: [i32], percent: Int, width: Int, burst: Size = 1) -> Lis
   }
 
   changed
+}
+
+// A jump every 150 samples, after which the first three fall short of the new level.
+pub fn settling_square(size: Size) -> List<i32> {
+  List.filled_by(size, i => {
+    short = if i < 150 { 0 } else { [340, 180, 48].get(i % 150) else 0 }
+    i32(i * i % 7 + if i / 150 % 2 == 1 { 400 - short } else { short })
+  })
 }
