@@ -28,11 +28,13 @@ fn encode_channels(signals: [List<i32>], interval: Int?) -> List<List<u8>> {
 
 // The size of the differences alone, with no frames around them.
 fn difference_bits(signal: [i32]) -> Int {
-  var block = Block.new(), bits = 0
+  var before = i32(0), bits = 0
   for samples in signal.chunks(staircase.block_size) {
-    _ = block.fill(samples)
+    var block = Block.new()
+    block.grow_to(samples.size).copy_from(samples)
+    block.follow(before)
     bits += Differences.of(block).bits
-    block.advance()
+    before = samples[samples.size - 1]
   }
 
   bits

@@ -21,7 +21,7 @@ test "high halves are only kept while they're needed" {
   backlog.drain(edit block)
   expect not backlog.highs.is_empty()
 
-  block.advance()
+  block = Block.new()
   _ = backlog.fill([1])
   backlog.drain(edit block)
   expect backlog.highs.is_empty()

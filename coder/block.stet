@@ -46,14 +46,6 @@ pub inline fn Block.columns(self, starts: Counts, age: SampleCount) -> [Samples;
   columns
 }
 
-// Adds as many of the samples as there's room for, and returns how many that was.
-pub fn Block.fill(edit self, samples: [i32]) -> Size {
-  count = min(samples.size, max_samples - @size)
-  @values[1 + @size..1 + @size + count].copy_from(samples[..count])
-  @size += count
-  count
-}
-
 // Gives an empty block some samples, and returns them to be filled in.
 pub fn Block.grow_to(edit self, size: SampleCount) -> edit [i32] {
   require @size == 0
@@ -64,9 +56,3 @@ pub fn Block.grow_to(edit self, size: SampleCount) -> edit [i32] {
 
 // Says which sample came before the block's first.
 pub fn Block.follow(edit self, before: i32) { @values[0] = before }
-
-// Starts the block that follows this one.
-pub fn Block.advance(edit self) {
-  @values[0] = @values[@size]
-  @size = 0
-}

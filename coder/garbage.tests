@@ -1,13 +1,9 @@
 import ../demo/sensor { Sensor }
 import ../tests/signals/awkward { Signal }
 import ../tests/signals/generated { garbled }
+import ./block { block_of }
 
-fn count_in(samples: [i32]) -> Int {
-  var block = Block.new()
-  _ = block.fill(samples)
-  block.follow(samples[0])
-  count(block)
-}
+fn count_in(samples: [i32]) -> Int { count(block_of(samples, before: samples[0])) }
 
 test "garbage of either width is counted, singly or in pairs" {
   samples = each(sensor.all()).record(4096, 1)

@@ -1,15 +1,16 @@
 import ../demo/sensor { Sensor }
+import ./block { block_of }
 import ./planner { plan_after }
 import ./steps { Codebook }
 
 // The codebook after each of a sensor's next blocks.
 fn codebooks(source: Sensor, count: Size, start: Codebook = Codebook {}) -> List<Codebook> {
-  var block = Block.new(), codebook = start, all = List<Codebook>()
+  var before = i32(0), codebook = start, all = List<Codebook>()
   for samples in source.record(count * frames.max_samples, 1).chunks(frames.max_samples) {
-    _ = block.fill(samples)
+    block = block_of(samples, before)
     codebook = plan_after(block, codebook).codebook
     all.push(codebook)
-    block.advance()
+    before = samples[samples.size - 1]
   }
 
   all

@@ -1,10 +1,7 @@
 import ../demo/sensor { Sensor }
+import ./block { block_of }
 
-fn noise_of(samples: [i32]) -> Noise {
-  var block = Block.new()
-  _ = block.fill(samples)
-  Noise.of(block)
-}
+fn noise_of(samples: [i32]) -> Noise { Noise.of(block_of(samples)) }
 
 fn steady(deviation: F64, size: Size) -> List<i32> {
   Sensor { name: "steady", levels: sensor.ladder(1, 0.0, deviation), mean_dwell: 1.0 }.record(

@@ -1,11 +1,6 @@
 import ../demo/sensor { Sensor }
 import ../tests/signals/awkward { Signal }
-
-fn block_of(samples: [i32]) -> Block {
-  var block = Block.new()
-  _ = block.fill(samples)
-  block
-}
+import ./block { block_of }
 
 // Plans a block as if the one before it had left this codebook, however large the plan is.
 pub fn plan_after(block: Block, previous: Codebook) -> Plan {

@@ -1,11 +1,11 @@
 import ../demo/sensor { Sensor }
+import ./block { block_of }
 import ./frames
 import ./planner { plan_after }
 import ./steps { Codebook, Plan }
 
 fn first_plan(source: Sensor, seed: Int, previous: Codebook = Codebook {}) -> Plan {
-  var block = Block.new()
-  _ = block.fill(source.record(frames.max_samples, seed))
+  block = block_of(source.record(frames.max_samples, seed))
   plan_after(block, previous)
 }
 

@@ -1,3 +1,4 @@
+import ./block { block_of }
 import ./steps { Codebook, Stretch }
 
 fn price_all(block: Block, prices: Tariff, starts: [Int], shift: rice.Shift) -> List<Priced> {
@@ -14,13 +15,13 @@ test "a step that's cleared does pay, alone and with the one before" (
   shift: rice.Shift,
   codebook: Codebook,
 ) {
-  var block = Block.new(), starts: List<Int> = [0]
-  _ = block.fill([first])
+  var samples: List<i32> = [first], starts: List<Int> = [0]
   for (change, is_step) in changes {
-    if is_step { starts.push(block.size) }
-    _ = block.fill([block.before(block.size) +% (i32(change) <<% (scale * Int(is_step)))])
+    if is_step { starts.push(samples.size) }
+    samples.push(samples[samples.size - 1] +% (i32(change) <<% (scale * Int(is_step))))
   }
 
+  block = block_of(samples)
   prices = Tariff.of(codebook)
   stretches = price_all(block, prices, starts, shift)
   doubts = screen(block, prices, stretches)
@@ -38,8 +39,7 @@ test "a step that's cleared does pay, alone and with the one before" (
 }
 
 test "clear steps are cleared" {
-  var block = Block.new()
-  _ = block.fill(List.filled_by(400, at => i32(at / 10 * 1000)))
+  block = block_of(List.filled_by(400, at => i32(at / 10 * 1000)))
   prices = Tariff.of(Codebook {})
   doubts = screen(block, prices, price_all(block, prices, List.filled_by(40, at => 10 * at), 0))
   for at in 2..40 { expect not doubts.has_pair(at) and not doubts.has_triple(at) }

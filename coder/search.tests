@@ -1,10 +1,5 @@
 import random
-
-fn block_of(samples: [i32]) -> Block {
-  var block = Block.new()
-  _ = block.fill(samples)
-  block
-}
+import ./block { block_of }
 
 // Levels that last for the given lengths, with noise from -3 to 3.
 fn noisy(levels: [(Int, Size)]) -> List<i32> {

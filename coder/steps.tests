@@ -1,3 +1,4 @@
+import ./block { block_of }
 import ./tariff { Tariff }
 
 // The samples of a stretch, with any level, or else one that's remembered.
@@ -8,15 +9,15 @@ test "any plan is as large as it says, and is read back" (
   codebook: Codebook,
   pieces: List<Piece>,
 ) {
-  var block = Block.new(), stretches = List<Stretch>()
+  var written = List<i32>(), stretches = List<Stretch>()
   for piece in pieces {
-    start = block.size
-    _ = block.fill([piece.first])
-    _ = block.fill(piece.rest)
+    start = written.size
+    written += [piece.first] + piece.rest
     level = codebook.levels.get(piece.recalled % 20) else piece.level
-    stretches.push(Stretch { start, end: block.size, level: level.value, shift: level.shift })
+    stretches.push(Stretch { start, end: written.size, level: level.value, shift: level.shift })
   }
 
+  block = block_of(written)
   priced = stretches.map(stretch => Tariff.of(codebook).price(block, stretch))
   plan = Plan.new(each(previous, codebook), codebook, priced)
   var writer = rice.Writer.new(plan.bits)
@@ -46,8 +47,7 @@ test "a stretch that overruns its block, or has an impossible shift, is refused"
 }
 
 test "samples that follow the curve cost a bit each" {
-  var block = Block.new()
-  _ = block.fill([500, 750, 875, 1000, 1000, 1000, 1000, 1000, 1000, 1000])
+  block = block_of([500, 750, 875, 1000, 1000, 1000, 1000, 1000, 1000, 1000])
   codebook = Codebook { curve: Curve { taps: [2048, 1024, 512, 0, 0, 0, 0, 0] } }
   stretch = Stretch { start: 0, end: 10, level: 1000, shift: 0 }
   expect Tariff.of(codebook).price(block, stretch).leftover_bits == 10
