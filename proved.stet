@@ -26,35 +26,14 @@ pub fn decoding_undoes_numbered_encoding(samples: [i32], interval: Int, first: I
   decode(encode_numbered(samples, interval, first)) == samples
 }
 
-// A recording that's cut short anywhere is refused.
-pub fn refuses_cut_recording(samples: [i32], size: Size) -> Bool {
-  claim result
-
-  bytes = encode(samples)
-  if size >= bytes.size { return true }
-  proof recordings.only_whole_recordings_pass(bytes[..size], bytes[size..])
-  _ = decode(bytes[..size]) catch _ { return true }
-  false
-}
-
-// So is one that has anything added to its end.
-pub fn refuses_extended_recording(samples: [i32], more: [u8]) -> Bool {
+// A recording that's cut short anywhere is refused, and so is one that has anything added to its
+// end. Whichever of `shorter` and `shorter + more` is a recording, the other one doesn't decode.
+pub fn cut_or_extended_recordings_are_refused(shorter: [u8], more: [u8]) -> Bool {
   require more.size > 0
   claim result
 
-  bytes = encode(samples)
-  proof recordings.only_whole_recordings_pass(bytes, more)
-  _ = decode(concat([bytes, more])) catch _ { return true }
-  false
-}
-
-// Both hold with restart points too, and for any other bytes that decode.
-pub fn refuses_one_of(bytes: [u8], more: [u8]) -> Bool {
-  require more.size > 0
-  claim result
-
-  proof recordings.only_whole_recordings_pass(bytes, more)
-  _ = decode(bytes) catch _ { return true }
-  _ = decode(concat([bytes, more])) catch _ { return true }
+  proof recordings.only_whole_recordings_pass(shorter, more)
+  _ = decode(shorter) catch _ { return true }
+  _ = decode(concat([shorter, more])) catch _ { return true }
   false
 }

@@ -38,12 +38,6 @@ pub inline fn mask(passes: fn(Int) -> Bool) -> u32 {
   bits
 }
 
-// A mask's trailing zeros count up to its first lane that passes.
-pub proof fn lowest_lane(bits: u32) {
-  claim bits == 0 or has_bit32(bits, bits.trailing_zeros()) by bits
-  claim every lane in 0..32 { lane >= bits.trailing_zeros() or not has_bit32(bits, lane) } by bits
-}
-
 pub inline fn is_zero(row: Counts) -> Bool {
   claim result == every lane in 0..row_size { row[lane] == 0 }
 
