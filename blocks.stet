@@ -3,7 +3,8 @@
 part of staircase
 
 // The samples from `start` up to `end` of a block, which rest at one level. If a stretch ends
-// before it has settled, its level is the one that it was heading for.
+// before it has settled, its level is only an estimate, and can be far from any that the signal
+// has.
 pub data Stretch { start: Size, end: Size, level: i32 }
 
 // A block that has steps is divided into stretches, which are in order and cover all of it.

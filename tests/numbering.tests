@@ -1,4 +1,4 @@
-// Checks the numbers that samples are given, on the cases of the ticket on first numbers.
+// Checks the numbers that samples are given, with a first number and without.
 
 import crc
 import ../staircase {

@@ -1,4 +1,4 @@
-// Checks salvage on the ticket's cases, and on others at the edges of sections.
+// Checks salvage on recordings that are whole, damaged, reordered or sent again.
 
 import ../staircase {
   Encoder, Finding, Salvager, block_size, decode, encode, encode_numbered, encode_with_restarts,

@@ -45,36 +45,43 @@ fn expect_same(pieces: [List<i32>]) {
   expect reading(bytes) == original_reading(bytes)
 }
 
-test "any blocks are coded as they were" (blocks: List<List<i32>>) { expect_same(blocks) }
+test "any blocks are coded as in the plain version" (blocks: List<List<i32>>) {
+  expect_same(blocks)
+}
 
-test "the instrument's channels are coded as they were" {
+test "the instrument's channels are coded as in the plain version" {
   var channel = Channel.new(each(Kind.all), 1)
   expect_same([channel.record(block_size + 1500)])
 }
 
-test "the sensors are coded as they were" {
+test "the sensors are coded as in the plain version" {
   expect_same([each(sensor.all()).record(block_size + 700, 2)])
 }
 
-test "awkward signals are coded as they were" { expect_same([each(Signal.all).record(2500)]) }
+test "awkward signals are coded as in the plain version" {
+  expect_same([each(Signal.all).record(2500)])
+}
 
-test "jumps between the 32-bit limits are coded as they were" {
+test "jumps between the 32-bit limits are coded as in the plain version" {
   stay = each(15, 16, 40)
   expect_same([List.filled_by(400, at => [7, i32.max_value(), i32.min_value()][at / stay % 3])])
 }
 
-test "generated signals are coded as they were" (seed: u32, is_changing: Bool) {
+test "generated signals are coded as in the plain version" (seed: u32, is_changing: Bool) {
   expect_same([any_signal(seed, 1000), any_signal(Int(seed) + Int(is_changing), 400)])
 }
 
-test "a block of any bits is read or refused as it was" (payload: List<u8>) {
+test "a block of any bits is read or refused as in the plain version" (payload: List<u8>) {
   for count in 1..=64 {
     bytes = framed(count, concat([opening, payload]))
     expect reading(bytes) == original_reading(bytes)
   }
 }
 
-test "a real block with a bit flipped is read or refused as it was" (seed: u32, bit: u16) {
+test "a real block with a bit flipped is read or refused as in the plain version" (
+  seed: u32,
+  bit: u16,
+) {
   samples = any_signal(seed, 200)
   whole = original.encode(samples)
   var payload = copy whole[8..whole.size - 12]

@@ -1,4 +1,4 @@
-// The signal and the recordings that the tickets use in their cases.
+// A fixed signal with a step every 500 samples, its recordings, and ways to take those apart.
 
 import ../../staircase
 import ../plain { Frame }

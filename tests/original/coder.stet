@@ -1,5 +1,6 @@
-// The package as it was before it was tuned, without its claims. It's the plain version that the
-// tests compare the package with, so the two mustn't share code.
+// A plain version of the package, with no tuning, claims or restart points. It makes the same
+// choices, so it changes whenever the planner does. The tests compare the package with it, so the
+// two mustn't share code.
 
 import ./block { Block }
 import ./differences { Differences }
@@ -103,8 +104,7 @@ fn Encoder.payload(edit self) -> List<u8> {
   writer.finish()
 }
 
-// The samples from `start` up to `end` of a block, which rest at one level. If a stretch ends
-// before it has settled, its level is the one that it was heading for.
+// The samples from `start` up to `end` of a block, and the level that they were coded around.
 pub data Stretch { start: Size, end: Size, level: i32 }
 
 // A block that has steps is divided into stretches, which are in order and cover all of it.

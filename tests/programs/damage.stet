@@ -1,6 +1,6 @@
-// Damages recordings at random, and holds all three readers to what the tickets on restart points,
-// first numbers and resends say. test/damage.sh runs it, and test/numbered_damage.sh runs it with
-// an argument, which gives the recordings first numbers.
+// Damages recordings at random or sends parts of them again, and holds all three readers to rules
+// 1, 4, 5, 7 and 8 of NOTES.md. test/damage.sh runs it, and test/numbered_damage.sh runs it with an
+// argument, which gives the recordings first numbers.
 //
 // The model has no checksums and parses no damaged bytes. It just looks in them for the frames that
 // were written.
