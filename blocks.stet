@@ -3,8 +3,7 @@
 part of staircase
 
 // The samples from `start` up to `end` of a block, which rest at one level. If a stretch ends
-// before it has settled, its level is only an estimate, and can be far from any that the signal
-// has.
+// before it has settled, its level is only an estimate, and can be far off.
 pub data Stretch { start: Size, end: Size, level: i32 }
 
 // A block that has steps is divided into stretches, which are in order and cover all of it.
@@ -67,7 +66,6 @@ fn BlockReader.next(edit self) -> (u64, Payload)? fails Damaged {
   claim if succeeds and result is none { @frames.is_drained() }
   claim if succeeds and result is some((_, payload)) {
     0 < payload.samples.size <= block_size
-      and payload.has_stretches_inside()
       and @frames.unsearched_size() < (old self).frames.unsearched_size()
       and (old self).after_sound_block() == @reading(@given + payload.samples)
   } else {
@@ -99,7 +97,6 @@ fn BlockReader.next(edit self) -> (u64, Payload)? fails Damaged {
 
 // Makes the block that a caller gets, from a payload that has just been read.
 fn BlockReader.give(edit self, number: Int, take payload: Payload) -> DecodedBlock {
-  proved require payload.has_stretches_inside()
   claim result.first == number, result.samples == payload.samples, result.has_near_levels()
   claim @given == old @given + payload.samples
 

@@ -60,11 +60,9 @@ pub fn Context.write(edit self, block: Block, edit planner: Planner) -> List<u8>
 
 // What a payload holds. It has no stretches if it's stored as differences.
 pub data Payload { samples: List<i32>, stretches: List<Stretch>? }
-
-pub spec fn Payload.has_stretches_inside(self) -> Bool {
-  stretches = @stretches else return true
-  every stretch in stretches { stretch.end <= @samples.size }
-}
+  where if stretches is some(all) {
+    every stretch in all { stretch.end <= samples.size }
+  }
 
 // Returns none if the frame's payload doesn't follow the format.
 pub fn Context.read(edit self, frame: Frame) -> Payload? {
@@ -76,7 +74,6 @@ pub fn Context.read(edit self, frame: Frame) -> Payload? {
     parsed == parsing.Payload { samples: payload.samples, codebook: @codebook }
       and @last_sample == payload.samples.last()
       and payload.samples.size == frame.count
-      and payload.has_stretches_inside()
   }
 
   if frame.restarts { self = Context {} }
