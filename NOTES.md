@@ -20,10 +20,11 @@
 ## Other rules that a user would notice
 - Every block starts a new stretch, whether or not the signal jumps there.
 - A stretch may begin where only the noise changes. Its level is the one that codes it best, which can be a little off its mean. One that would break rule 11 is listed as the 32-bit limit on its samples' side.
-- Ordinary decoding starts at the beginning, and stops for good at the first damaged block. With restart points, it notices a damaged size within 64 bytes. Without them, it may wait for up to 64 KB more, and reports a recording that ends sooner as cut short.
+- Ordinary decoding starts at the beginning, and stops for good at the first damaged block. Without restart points, it may wait for up to 64 KB more before it notices a damaged size, and reports a recording that ends sooner as cut short.
 - Salvage reports a missing run only when it knows where the run ends: just before the next sound block, or once the bytes have ended. Without an end mark, nothing is reported after the last sound block.
-- If a section is sent again with other flushes, a block that straddles where salvage has reached is left out, and the rest of its samples are reported missing.
-- An empty range that isn't negative gives no samples, wherever it lies and whatever the bytes are.
+- A recording in which a section was sent again isn't whole, even if nothing is missing. If the copy has other flushes, a block that straddles where salvage has reached is left out, and the rest of its samples are reported missing.
+- An empty range that isn't negative gives no samples, wherever it lies and whatever the bytes are. Any other that asks for a sample before the first fails as one past the end does, with `:damaged_or_past_end`.
+- A decoder keeps the bytes that it hasn't yet read, however many you push.
 - A recording with no interval has no restart points, so salvage and range reads only read it if nothing has been lost or put in before its beginning.
 - A later encoder may choose other steps, if signals stay as small.
 - An `Encoder` may be dropped without `finish`. That loses up to 4,095 samples, and leaves the recording cut short.
@@ -33,4 +34,3 @@
 - A block of under 1,024 samples may send levels that only pay for themselves over the blocks after it.
 - An encoder does its work in the call that completes a block. If all channels start together, their work comes in bursts. On a channel with a curve, every 17th block of about one size takes two or three times as long, since it learns the curve again.
 - Every sample takes at least one bit, even in a constant signal.
-- Flushing changes the bytes of a recording, but not its samples.
