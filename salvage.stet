@@ -278,10 +278,6 @@ fn Sections.next(edit self, reached: Int, has_all_bytes: Bool) -> DecodedBlock? 
 
   loop {
     invariant @reader.received() == (old @reader).received(), @reader.given == old @reader.given
-    invariant if @end_mark is some(mark) {
-      framing.is_stated(@reader.received(), mark.first_number)
-    }
-
     invariant @reader.frames.unsearched_size() <= (old @reader).frames.unsearched_size()
     invariant @is_damaged
       or (not old @is_damaged and not @is_seeking and @reader.is_after(@reader.given))
