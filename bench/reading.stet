@@ -3,11 +3,18 @@
 
 import crc
 import random
-import ../staircase { Encoder, Salvager }
+import ../staircase { Encoder, Ending, Salvager }
+import ../tests/helpers/forged { hollow_section, repeated }
+import ../tests/helpers/sample
 import ../tests/signals/instrument { Channel }
 
 const hour = 3600 * instrument.samples_per_second
 const range_size = 1000
+
+// In MB a second. README.md gives the first for forged sections, on a machine that salvages sound
+// recordings at the second or more. A slower machine may take longer in proportion.
+const forged_speed = 7.0
+const sound_speed = 100.0
 
 // The median is what has to be fast, since a busy machine can hold up any one read.
 fn are_ranges_fast(interval: Int, first: Int) -> Bool {
@@ -43,8 +50,7 @@ fn false_start(restart_point: [u8]) -> List<u8> {
 }
 
 // The best of three tries.
-fn salvage_time(pattern: [u8], size: Size, piece_size: Int) -> Duration {
-  bytes = List.filled_by(size, at => pattern[at % pattern.size])
+fn salvage_time(bytes: [u8], piece_size: Int) -> Duration {
   var best = 1h
   for _ in 0..3 {
     began = Clock.monotonic()
@@ -64,11 +70,49 @@ fn salvage_time(pattern: [u8], size: Size, piece_size: Int) -> Duration {
 // Sixteen times the bytes would take 256 times as long if salvage were quadratic.
 fn is_salvage_linear(name: Str, pattern: [u8]) -> Bool {
   [1, 1 << 30].all(piece_size => {
-    short = salvage_time(pattern, 1 << 18, piece_size)
-    long = salvage_time(pattern, 1 << 22, piece_size)
+    short = salvage_time(repeated(pattern, (1 << 18) / pattern.size), piece_size)
+    long = salvage_time(repeated(pattern, (1 << 22) / pattern.size), piece_size)
     Console.print("{name} in pieces of {piece_size}: {short} for 256 KB, and {long} for 4 MB")
     long < short * 80 + 100ms
   })
+}
+
+// In MB a second.
+fn salvage_speed(bytes: [u8], piece_size: Int = 65_536) -> F64 {
+  F64(bytes.size) / 1e6 / salvage_time(bytes, piece_size).float_seconds()
+}
+
+// A busy machine can hold up many tries in a row. So a miss is tried again, beside a sound
+// recording that shows how fast the machine is just then.
+fn is_salvaged_at(needed_speed: F64, bytes: [u8]) -> Bool {
+  if salvage_speed(bytes) >= needed_speed { return true }
+  sound = staircase.encode_with_restarts(sample.signal(1 << 21), sample.interval)
+  for _ in 0..3 {
+    if salvage_speed(bytes) >= needed_speed * min(salvage_speed(sound) / sound_speed, 1.0) {
+      return true
+    }
+  }
+
+  false
+}
+
+fn ending_of(bytes: [u8]) -> Ending {
+  var salvager = Salvager.new()
+  salvager.push(bytes)
+  salvager.finish()
+}
+
+// Puts copies of a forged section before a sound recording, which still has to be found.
+fn is_passed_over(name: Str, section: [u8], copies: Size, needed_speed: F64) -> Bool {
+  recording = sample.numbered_recording()
+  bytes = repeated(section, copies) + recording
+  if ending_of(bytes) != (Ending { ..ending_of(recording), is_whole: false })
+      or staircase.read_range(bytes, 120_000, 120_004) != [1, 4, 2, 2] {
+    panic("the recording behind {name} differs")
+  }
+
+  Console.print("{name}: {salvage_speed(bytes).to_fixed(1)} MB a second")
+  is_salvaged_at(needed_speed, bytes)
 }
 
 fn main() -> u8 {
@@ -82,6 +126,10 @@ fn main() -> u8 {
     is_salvage_linear("numbered false starts", false_start(concat(["SYNF", [u8(1); 20]]))),
     is_salvage_linear("one section", staircase.encode_with_restarts([1, 2, 3], 4096)),
     is_salvage_linear("a long resend", staircase.encode_with_restarts([0; 20_000], 1 << 20)),
+    // These 4.2 MB have to take under 0.1 seconds.
+    is_passed_over("empty sections numbered 2^63", hollow_section(1 << 63, 0), 150_000, 42.2),
+    is_passed_over("empty sections", hollow_section(0, 0), 150_000, forged_speed),
+    is_passed_over("sections of 64 zeros", hollow_section(0, 64), 45_000, forged_speed),
   ]
 
   if results.has(false) { 1 } else { 0 }

@@ -1,10 +1,12 @@
 // Holds the package to exact answers on a few fixed inputs. The sizes, checksums and levels here
 // follow from what the planner chooses, so they should only change when that's meant to.
 
+import codec
 import crc
 import ../staircase {
   Decoder, Encoder, Salvager, Stretch, decode, encode, encode_numbered, read_range,
 }
+import ./helpers/forged { hollow_section, repeated }
 import ./helpers/reading { blocks_of }
 import ./helpers/sample { interval, numbered_recording, signal }
 import ./helpers/streaming { encode_flushed, pieces_of }
@@ -86,6 +88,34 @@ test "two recordings in a row are salvaged, but aren't one recording" {
   expect read_range(bytes, 149_998, 150_000) == [402, 404]
   expect read_range(bytes, 150_000, 150_002) == [0, 1]
   expect read_range(bytes, 149_998, 150_002) fails :damaged_or_past_end
+}
+
+test "a section that's too short for its samples has impossible contents" {
+  expect codec.hex(hollow_section(1 << 63, 0))
+    == "53594e43000000000000008000000000001000007e7119667e711966"
+  expect codec.hex(hollow_section(0, 0))
+    == "53594e4300000000000000000000000000100000957471c0957471c0"
+  expect decode(hollow_section(0, each(0, 64))) fails failure
+    and "{failure}" == "the block at byte 0 has impossible contents"
+}
+
+// bench/reading.stet tries megabytes of these.
+test "a recording is found behind sections that are too short for their samples" {
+  section = each(hollow_section(1 << 63, 0), hollow_section(0, 0), hollow_section(0, 64))
+  bytes = repeated(section, 100) + numbered_recording()
+  expect ending_of(bytes) == staircase.Ending { ..ending_of(numbered_recording()), is_whole: false }
+  expect read_range(bytes, 120_000, 120_004) == [1, 4, 2, 2]
+}
+
+test "a constant signal takes little over a bit a sample, and is whole" {
+  samples = List.filled(8192, i32(7))
+  bytes = staircase.encode_with_restarts(samples, 4096)
+  expect bytes.size == 1118 and decode(bytes) == samples
+
+  ending = ending_of(bytes)
+  expect ending.findings is [:block(0, first), :block(4096, second)]
+    and first.samples + second.samples == samples
+  expect ending.total == 8192 and ending.is_whole
 }
 
 test "a numbered recording has known bytes, with frequent flushes and without" {

@@ -1,4 +1,4 @@
-// Makes recordings that no encoder would, for the tests of the decoder.
+// Makes recordings that no encoder would, for the tests and benchmarks of the readers.
 
 import crc
 import ../../coder/frames
@@ -41,3 +41,12 @@ pub fn restart_frame(
 
 // The payload of a section's first block, which has the samples 7, 8 and 11.
 pub const three_samples: List<u8> = [7, 0, 0, 0, 0b01_00001_0, 0b0_1000_0_10]
+
+// A section that claims a whole block, and has just some zeros for a payload.
+pub fn hollow_section(number: u64, payload_size: Size) -> List<u8> {
+  restart_frame(number, frames.max_samples, List.filled(payload_size, u8(0)))
+}
+
+pub fn repeated(bytes: [u8], copies: Size) -> List<u8> {
+  List.filled_by(copies * bytes.size, at => bytes[at % bytes.size])
+}
