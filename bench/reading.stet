@@ -6,6 +6,7 @@ import random
 import ../staircase { Encoder, Ending, Salvager }
 import ../tests/helpers/forged { hollow_section, repeated }
 import ../tests/helpers/sample
+import ../tests/signals/forgeries
 import ../tests/signals/instrument { Channel }
 
 const hour = 3600 * instrument.samples_per_second
@@ -115,6 +116,24 @@ fn is_passed_over(name: Str, section: [u8], copies: Size, needed_speed: F64) -> 
   is_salvaged_at(needed_speed, bytes)
 }
 
+// Salvages 64 KB of copies of each drawn section, and stops at the first that's too slow.
+fn are_forgeries_passed_over() -> Bool {
+  var slowest = F64.infinity()
+  for seed in 0..5000 {
+    section = forgeries.any_section(seed)
+    bytes = repeated(section, 65_536 / section.size)
+    speed = salvage_speed(bytes)
+    slowest = min(slowest, speed)
+    if speed < forged_speed and not is_salvaged_at(forged_speed, bytes) {
+      Console.print("forged section {seed} is too slow: {speed.to_fixed(1)} MB a second")
+      return false
+    }
+  }
+
+  Console.print("the slowest forged section that was drawn: {slowest.to_fixed(1)} MB a second")
+  true
+}
+
 fn main() -> u8 {
   var rng = random.new(1)
   results = [
@@ -130,6 +149,7 @@ fn main() -> u8 {
     is_passed_over("empty sections numbered 2^63", hollow_section(1 << 63, 0), 150_000, 42.2),
     is_passed_over("empty sections", hollow_section(0, 0), 150_000, forged_speed),
     is_passed_over("sections of 64 zeros", hollow_section(0, 64), 45_000, forged_speed),
+    are_forgeries_passed_over(),
   ]
 
   if results.has(false) { 1 } else { 0 }

@@ -7,6 +7,7 @@ import ./helpers/forged { framed, opening }
 import ./helpers/streaming { encode_flushed, pieces_of }
 import ./plain
 import ./signals/awkward { Signal }
+import ./signals/forgeries
 import ./signals/generated { any_signal }
 
 fn expect_rules_kept(blocks: [List<i32>]) {
@@ -112,4 +113,10 @@ test "a block of any bits is read or refused as FORMAT.md says" (payload: List<u
   for count in 1..=32 {
     expect_read_as_plainly(framed(count, concat([opening, payload])))
   }
+}
+
+// bench/reading.stet times these.
+test "a forged block is read or refused as FORMAT.md says" {
+  (count, payload) = forgeries.any_block(each(0..1000))
+  expect_read_as_plainly(framed(count, payload))
 }
