@@ -13,7 +13,7 @@
    - If a section is sent again, salvage gives me that copy's sound blocks that start at or after where it has reached, up to any damage of its own. But numbers only go up, so a late section that arrives early also costs me those that it jumped.
    - Salvage tells me exactly which samples are missing. Numbers before the first were never recorded, so they're never among them, even if the recording's beginning is lost.
 9. My old recordings still read, and give what they always did, except that their levels are listed by rule 11 too.
-10. On any bytes, salvage takes time in proportion to their length, and once drained it holds a bounded amount.
+10. On any bytes, salvage takes time in proportion to their length, and once drained it holds a bounded amount. A forged section costs time for the bytes that it has, and not for the samples that it claims.
 11. A stretch is never listed at the other end of the range from most of its samples: no level is more than 2³¹ away from over half of them.
 12. No rhythm of flushing keeps the coder from catching up with a changed signal.
 

@@ -126,7 +126,7 @@ pub spec fn settled(
 pub spec fn stretch_at(bytes: [u8], position: Int, codebook: Codebook, origin: i32) -> Samples? {
   opaque
 
-  claim if result is some(found) { found.samples.size > 0 }
+  claim if result is some(found) { 0 < found.samples.size <= found.end - position }
 
   (length, length_size) = rice.code_at(bytes, position, codebook.length_shift)
   (level, start) = try level_at(bytes, position + length_size, codebook, origin)
@@ -145,7 +145,7 @@ pub spec fn stretches_at(
   count: Int,
 ) -> Samples? {
   decreases count
-  claim if result is some(found) { found.samples.size == max(count, 0) }
+  claim if result is some(found) { found.samples.size == max(count, 0) <= found.end - position }
 
   if count <= 0 { return Samples { samples: [], end: position } }
   first = try stretch_at(bytes, position, codebook, origin)
@@ -161,7 +161,8 @@ pub spec data Payload { samples: List<i32>, codebook: Codebook }
 pub spec fn payload(bytes: [u8], count: Int, previous: Codebook, last_sample: i32?) -> Payload? {
   opaque
 
-  claim if result is some(found) { found.samples.size == max(count, 0) }
+  // Every sample takes at least one bit.
+  claim if result is some(found) { found.samples.size == max(count, 0) <= 8 * bytes.size }
 
   before = last_sample else i32.wrap(number_at(bytes, 0, 32))
   flag = if last_sample is none { 32 } else { 0 }

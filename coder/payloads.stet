@@ -78,6 +78,7 @@ pub fn Context.read(edit self, frame: Frame) -> Payload? {
 
   if frame.restarts { self = Context {} }
   var reader = rice.Reader.new(frame.payload)
+  if not reader.could_hold(frame.count) { return none }
   before = @last_sample else i32.wrap(reader.get(sample_width))
   var samples = List.filled(frame.count + row_size, i32(0)), stretches: List<Stretch>? = none
   if reader.get(1) == 1 {

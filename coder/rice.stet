@@ -355,6 +355,7 @@ pub fn Writer.finish(take self) -> List<u8> {
 }
 
 // Reads zeros once the bytes have run out, so that no read has to fail. Ask `is_at_end` afterward.
+// Those zeros take time to read too, so ask `could_hold` before believing a count.
 // The limits on `position` in the other modules only serve to show that it can't overflow.
 pub type Reader { pub readonly bytes: [u8], pub readonly position: Int = 0 } where position >= 0
 
@@ -363,11 +364,16 @@ pub fn Reader.new(bytes: [u8]) -> Reader { Reader { bytes } }
 // The number whose code is at a position, and the size of that code.
 pub spec fn code_at(bytes: [u8], position: Int, shift: Shift) -> (u32, Width) {
   opaque
+
+  claim result.1 > 0
+
   parse_code(low_bits.word_at(bytes, position), shift)
 }
 
 // Where a series of `count` codes ends, if they're read one by one.
 pub spec fn codes_end(bytes: [u8], start: Int, shift: Shift, count: Int) -> Int {
+  claim result >= start + count
+
   if count <= 0 { return start }
   last = codes_end(bytes, start, shift, count - 1)
   last + code_at(bytes, last, shift).1
@@ -552,6 +558,9 @@ inline fn Reader.find_fours(
   @position = position
   reached
 }
+
+// Whether there's a bit left for each of `count` codes, which is the least that one takes.
+pub inline fn Reader.could_hold(self, count: Size) -> Bool { @position <= 8 * @bytes.size - count }
 
 // Whether the reads took up exactly the bytes, apart from the zeros that pad the last one.
 pub fn Reader.is_at_end(self) -> Bool {

@@ -219,8 +219,8 @@ inline fn list_leftovers(stretch: Stretch, block: Block, prices: Tariff, edit co
   }
 }
 
-// Fills in the samples and returns their stretches, or returns none if a field is out of range.
-// `padded` has a row to spare after the samples.
+// Fills in the samples and returns their stretches, or returns none if a field is out of range or
+// too few bits are left. `padded` has a row to spare after the samples.
 pub simd fn Codebook.read_stretches(
   self,
   edit reader: rice.Reader,
@@ -230,13 +230,13 @@ pub simd fn Codebook.read_stretches(
   require reader.position <= 1100, row_size <= padded.size <= max_samples + row_size
   spec size = old padded.size - row_size
   spec parsed = parsing.stretches_at(old reader.bytes, old reader.position, self, before, size)
-  claim (result is none) == (parsed is none)
   claim if result is some(all) {
-    every stretch in all { stretch.end <= size }
-  }
-
-  claim if parsed is some(found) {
-    padded[..size] == found.samples and reader.position == found.end
+    parsed is some(found)
+      and padded[..size] == found.samples
+      and reader.position == found.end
+      and every stretch in all { stretch.end <= size }
+  } else if parsed is some(found) {
+    found.end > 8 * reader.bytes.size
   }
 
   simd512.enable()
@@ -263,6 +263,7 @@ pub simd fn Codebook.read_stretches(
     origin = if start == 0 { before } else { padded[start - 1] }
     spec (done, position) = (padded[..start], reader.position)
     proof unfold parsing.stretch_at(reader.bytes, position, self, origin)
+    if not reader.could_hold(count - start) { return none }
     end = start + 1 + reader.get_code(@length_shift)
     if end > count { return none }
     Level { value: level, shift } = try @read_level(origin, edit reader)
