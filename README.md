@@ -151,7 +151,8 @@ No real instrument's data has been tried.
 - Salvage never goes back. If a late section arrives early, you lose those that it jumped, even if they then arrive intact.
 - After damage, salvage only knows the total if the recording has restart points and its end mark is intact.
 - A range read decodes from a restart point, or from the beginning if there are none. One that fails, or is among sections that are out of order, may search all the bytes.
-- Forged headers can slow salvage to about 7 MB a second.
+- Forged bytes can slow salvage to about 7 MB a second if you push 4 KB or more at a time, and to about 3 in smaller pieces. The slowest that are known are headers that overlap, and each promise up to 64 KB to check. Those figures are for the Xeon without AVX-512, and bench/reading.stet repeats them.
+- Take findings as you push. If you leave them all to `finish`, sound blocks with a stretch for each sample take about 80 times their size in memory, and can slow salvage to about 5 MB a second.
 
 **Versions of this package from before first numbers can't read a recording that has one,** unless it's 0.
 
@@ -182,7 +183,7 @@ These are only tested.
 - **Changed or reordered recordings are refused,** and `next` and `finish` fail with the right kind of `Damaged`. With restart points, a damaged size is noticed within 64 bytes. This rests on 32-bit checksums, which stop accidents but not forgery.
 - **Salvage and range reads find all that they should, and give the right samples.** A salvager that found nothing, or a range read that failed unless it was empty, would pass every proof. So both are compared with a model on about 70,000 recordings that are whole, damaged or partly sent again.
 - **A reader's count of bytes is right,** so that it takes 2⁶³ of them to overflow.
-- **The package is fast.** Tests check that garbled channels keep up, or on a slow processor reach an eighth of a clean one's speed. They also check that a typical range read takes under 10 ms, and that salvage's time grows in proportion to its bytes. Other speeds come from the benchmarks, and an encoder's memory was measured by hand.
+- **The package is fast.** Tests check that garbled channels keep up, or on a slow processor reach an eighth of a clean one's speed. They also check that a typical range read takes under 10 ms, and that salvage's time grows in proportion to its bytes. Salvage has to get through each of 5,000 kinds of forged section at 7 MB a second, or on a slow processor at 7% of its speed on a sound recording. Other speeds come from the benchmarks. Memory, and the cost of leaving findings to `finish`, were measured by hand.
 
 ## Working on the package
 [NOTES.md](NOTES.md) has the rules that a change has to keep, and [AGENTS.md](AGENTS.md) says where the code, the claims and the tests are.

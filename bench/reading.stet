@@ -1,5 +1,5 @@
 // Times range reads of an hour's recording, and salvage of bytes that are chosen to be slow. It
-// fails if either is far slower than it should be.
+// fails if either is slower than it should be.
 
 import crc
 import random
@@ -12,8 +12,8 @@ import ../tests/signals/instrument { Channel }
 const hour = 3600 * instrument.samples_per_second
 const range_size = 1000
 
-// In MB a second. README.md gives the first for forged sections, on a machine that salvages sound
-// recordings at the second or more. A slower machine may take longer in proportion.
+// In MB a second. The first is README.md's limit for forged bytes. A machine that salvages sound
+// recordings at less than the second may take longer in proportion.
 const forged_speed = 7.0
 const sound_speed = 100.0
 
@@ -134,7 +134,22 @@ fn are_forgeries_passed_over() -> Bool {
   true
 }
 
+// README.md's limit for salvage comes from these. They depend too much on the processor to test.
+fn print_slowest(name: Str, bytes: [u8]) {
+  speeds = [1, 4096, 65_536].map(size => "{salvage_speed(bytes, size).to_fixed(1)} in {size}s")
+  Console.print("{name}, in MB a second: {speeds.join(", ")}")
+}
+
 fn main() -> u8 {
+  // Each of the first promises the largest payload. The second are closer, and promise less.
+  singles = forgeries.overlapping_headers(concat(["SYNC", [u8(1), 0, 0xff, 0xff]]), 1 << 22)
+  fours =
+    forgeries.overlapping_headers(concat(["SYNC".repeat(4), [u8(0x74), 0x82, 0xfe, 0xff]]), 1 << 22)
+
+  print_slowest("a header every 12 bytes", singles)
+  print_slowest("four headers every 36 bytes", fours)
+  print_slowest("a stretch for each sample", forgeries.brief_stretches(1 << 22))
+
   var rng = random.new(1)
   results = [
     are_ranges_fast(16_384, first: 0),

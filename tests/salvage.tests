@@ -7,6 +7,7 @@ import ./helpers/forged { restart_frame, three_samples }
 import ./helpers/sample {
   flipped, frame_at, interval, numbered_recording, pieces, recording, signal,
 }
+import ./signals/forgeries
 
 fn findings_of(bytes: [u8], piece_size: Int) -> staircase.Ending {
   var salvager = Salvager.new(), findings = List<Finding>()
@@ -222,6 +223,11 @@ test "a block with impossible contents is dropped, even with the right checksums
   bytes = concat([restart_frame(0, 9, three_samples), restart_frame(9, 0, [])])
   expect salvaged(bytes, []) == "missing 0..9, total 9"
   expect staircase.read_range(bytes, 0, 1) fails :damaged_or_past_end
+}
+
+// bench/reading.stet times these.
+test "a block is given even if each of its samples is a stretch" {
+  expect salvaged(forgeries.brief_stretches(4000), [0; 8192]) == "gives 0..8192, no total"
 }
 
 test "an end mark that's before the last sample gives no total" {

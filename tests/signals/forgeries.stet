@@ -1,5 +1,7 @@
-// Forged sections of every shape, with checksums that match.
+// Forged sections of every shape, with checksums that match, and the forgeries that are slowest to
+// salvage.
 
+import crc
 import random { Rng }
 import ../helpers/forged { restart_frame }
 
@@ -27,9 +29,36 @@ pub fn any_block(seed: Int) -> (Int, List<u8>) {
     bits.push(rng.chance(density))
   }
 
-  payload = List.filled_by(size, at => u8(List.filled_by(8, i => Int(bits[8 * at + i]) << i).sum()))
   count = [4096, any_size(edit rng, 4096), min(size * rng.between(1, 9), 4096)][rng.below(3)]
-  (max(count, 1), payload)
+  (max(count, 1), packed(bits[..8 * size]))
+}
+
+// Sound headers that overlap, and promise payloads that aren't there. `lead` comes over and over,
+// with a checksum after it for each of its marks.
+pub fn overlapping_headers(lead: [u8], size: Size) -> List<u8> {
+  var bytes = List<u8>()
+  while bytes.size < size {
+    bytes.extend(lead)
+    for _ in 0..lead.count(byte => byte == 'S') {
+      bytes.put_le32(crc.crc32c(0, bytes.last_items(20)))
+    }
+  }
+
+  bytes
+}
+
+// Sound sections in which each sample is a stretch of its own, and takes three bits.
+pub fn brief_stretches(size: Size) -> List<u8> {
+  // It has steps, shifts of 0, no curve and one level.
+  var bits = List<Bool>()
+  for (field, width) in [(0, 32), (1, 1), (0, 15), (0, 1), (1, 1), (1, 5), (1, 1), (0, 5)] {
+    put(edit bits, field, width)
+  }
+
+  bits.grow_by(3 * 4096, true)
+  payload = packed(bits)
+  numbers = List.filled_by(size / payload.size, at => u64(4096 * at))
+  numbers.flat_map(number => restart_frame(number, 4096, payload))
 }
 
 // It has no curve, and up to two levels.
@@ -47,6 +76,10 @@ fn put_codebook(edit bits: List<Bool>, edit rng: Rng) {
 
 fn put(edit bits: List<Bool>, field: Int, width: Int) {
   for place in 0..width { bits.push((field >> place) & 1 == 1) }
+}
+
+fn packed(bits: [Bool]) -> List<u8> {
+  bits.chunks(8).map(byte => u8(List.filled_by(byte.size, at => Int(byte[at]) << at).sum()))
 }
 
 // Every scale is equally likely.
