@@ -136,8 +136,11 @@ fn are_forgeries_passed_over() -> Bool {
 
 // README.md's limit for salvage comes from these. They depend too much on the processor to test.
 fn print_slowest(name: Str, bytes: [u8]) {
-  speeds = [1, 4096, 65_536].map(size => "{salvage_speed(bytes, size).to_fixed(1)} in {size}s")
-  Console.print("{name}, in MB a second: {speeds.join(", ")}")
+  for size in [1, 4096, 65_536] {
+    Console.print(
+      "{name} in pieces of {size}: {salvage_speed(bytes, size).to_fixed(1)} MB a second"
+    )
+  }
 }
 
 fn main() -> u8 {
