@@ -151,7 +151,7 @@ No real instrument's data has been tried.
 - Salvage never goes back. If a late section arrives early, you lose those that it jumped, even if they then arrive intact.
 - After damage, salvage only knows the total if the recording has restart points and its end mark is intact.
 - A range read decodes from a restart point, or from the beginning if there are none. One that fails, or is among sections that are out of order, may search all the bytes.
-- Forged bytes can slow salvage to about 7 MB a second if you push 4 KB or more at a time, and to about 3 in smaller pieces. The slowest that are known are headers that overlap, and each promise up to 64 KB to check. Those figures are for the Xeon without AVX-512, and bench/reading.stet repeats them.
+- Forged bytes can slow salvage to about 7 MB a second if you push 4 KB or more at a time, and to about 3 in smaller pieces. The slowest that are known are headers that overlap, and each promise up to 64 KB to check. Those figures are from bench/reading.stet, built without AVX-512, on an Intel Xeon server.
 - Take findings as you push. If you leave them all to `finish`, sound blocks with a stretch for each sample take about 80 times their size in memory, and can slow salvage to about 5 MB a second.
 
 **Versions of this package from before first numbers can't read a recording that has one,** unless it's 0.
